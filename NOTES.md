@@ -1,0 +1,36 @@
+# Notes
+
+## Open questions
+- **May a sender see a draft that isn't approved yet?** Read strictly, the brief forbids it, but then nobody could approve one. A resident sees the drafts of their own messages, and never their neighbor's.
+- **Can a resident take back an acceptance after a mediation is closed?** Not today. Closing fixes the agreement as it stands, and the mediator has to reopen it first.
+- **Should a new mediator read what was written to the one before?** Today they can, so that nobody has to tell their story twice. A coordinator could therefore read a mediation by taking it over, but not without both residents being shown that.
+- **How long are mediations kept?** For good, since the brief gives no limit.
+- **Is the program in the United States?** The screens assume so, and give 911 and the Veterans Crisis Line.
+
+## Rules that must always hold
+Who may see and do what:
+- A **resident** sees only their own mediations. In one, they see their private conversation with the mediator, the messages that have crossed over, the terms, their own answers and the agreement.
+- A **mediator** opens mediations, and invites residents. They see all of a mediation that they run, and nothing of any other. They lose it if it's handed over, or if they stop being staff.
+- A **coordinator** is a mediator who also gives out roles and hands mediations over. They see who is in each mediation and its topic, but nothing that's written in one that they don't run.
+- A **visitor** sees only the sign-in screens. Nobody joins without an invitation.
+
+Messages:
+- I never see my neighbor's own words, or a draft that they didn't approve. I can't even tell that they've written.
+- Nothing crosses over in my name unless I approved it, in exactly the words that I was shown.
+- A message crosses over once, and can't be changed or taken back afterward.
+- What I mark as just for the mediator, or withdraw, never crosses over.
+- Nobody can write in my name, or change what I wrote.
+- Only the mediator writes drafts.
+
+Terms:
+- A term is in the agreement only while both of us accept its current wording.
+- Rewording a term clears both answers.
+- Only I can answer for myself, and only the mediator proposes, rewords or removes a term.
+- My neighbor never sees my answer or my reason. They learn that I've accepted only if they accept too, and can't tell a no from no answer yet.
+
+Mediations:
+- A mediation is between two different residents, who never change. Neither can be its mediator.
+- Nothing is written, carried or answered in a closed mediation.
+- Every change of mediator is recorded, and both residents see it.
+
+## Other rules

@@ -1,0 +1,24 @@
+// The rows that the server saves. A form shows the message that follows each `where`.
+
+pub type UserName = Text
+  where not it.is_blank() and it.char_count() <= 100, "Enter a name of up to 100 characters."
+
+// ## Mediations
+
+pub type Topic = Text
+  where not it.is_blank() and it.char_count() <= 80, "Enter a topic of up to 80 characters."
+
+pub data Mediation {
+  topic: Topic,
+  first_id: Text,
+  second_id: Text,
+  mediator_id: Text,
+  opened_at: Moment,
+} where first_id != second_id and mediator_id != first_id and mediator_id != second_id
+
+pub fn Mediation.has_resident(self, user_id: Str) -> Bool {
+  // The rules and the code that they check both call this, so it has a claim of its own.
+  claim result == [@first_id, @second_id].has(user_id)
+
+  user_id == @first_id or user_id == @second_id
+}

@@ -16,7 +16,7 @@ pub check Seat {
 
 fn find_seat(db: State, user: User, id: Str) -> Seat? {
   mediation = try db.mediations.get(id)
-  is_mediator = mediation.mediator_id == user.id and user.role >= Role.staff.rank()
+  is_mediator = mediation.mediator_id == user.id and user.role >= Role.mediator.rank()
   if not is_mediator and not mediation.has_resident(user.id) { return none }
   Seat { id, mediation, user_id: user.id, is_mediator }
 }

@@ -6,7 +6,7 @@ part of state
 // it. The server names the first coordinator itself.
 fn staff_set_names(before: State, after: State, tx: saved_state.Tx) -> Bool {
   after.names.all_changes(before.names, (id, old_name, _) => {
-    tx.role >= Role.staff.rank() or (old_name is none and id == tx.user_id)
+    tx.role >= Role.mediator.rank() or (old_name is none and id == tx.user_id)
   })
 }
 
@@ -14,7 +14,7 @@ fn staff_set_names(before: State, after: State, tx: saved_state.Tx) -> Bool {
 
 fn staff_open(before: State, after: State, tx: saved_state.Tx) -> Bool {
   after.mediations.all_changes(before.mediations, (_, was, now) => {
-    was is not none or (tx.role >= Role.staff.rank() and now?.mediator_id == tx.user_id)
+    was is not none or (tx.role >= Role.mediator.rank() and now?.mediator_id == tx.user_id)
   })
 }
 

@@ -21,9 +21,9 @@ fn opened() -> State {
 }
 
 table role_of(user_id: Str) -> Role {
-  "cora"         => :admin
-  "mia" or "max" => :staff
-  else           => :member
+  "cora"         => :coordinator
+  "mia" or "max" => :mediator
+  else           => :resident
 }
 
 // Returns the name of the first rule that `user_id` would break by making this edit.

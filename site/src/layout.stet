@@ -1,4 +1,10 @@
-// What the screens share.
+// The frame around the screens.
+import avatar { Avatar }
+import icons { Icon }
+import router
+import widgets/dialog
+import widgets/toasts
+import ../../src/account
 import ./sign_in { SignInAgain }
 
 // Goes around every screen.
@@ -6,13 +12,63 @@ pub view Layout(children: view()) {
   <title>"Go-Between"</title>
   if Server.session_ended { <SignInAgain/> }
 
-  // Put any header in here too. An invisible screen keeps its typing and its scroll position.
-  <div class.signed-out={Server.session_ended}>
-    <main class="flow narrow">children()</main>
-  </div>
+  // Neighbors may share a computer, so nothing that's typed is stored on it.
+  <div class.signed-out={Server.session_ended} data-never-store="">children()</div>
+  <dialog.ConfirmDialog/>
+  <toasts.ToastList/>
 
   // The last title wins, and the screen's may be private.
   if Server.session_ended { <title>"Sign in again"</title> }
+}
+
+// Goes around the screens that need an account.
+pub view Shell(children: view()) in Layout {
+  live me = await Server.account.me()
+
+  task live { await Server.follow_changes() }
+
+  <div class="shell">
+    <header>
+      <a class="brand" href="/"><Icon name={icons.messages_square}/>"Go-Between"</a>
+      <nav>
+        <NavLink section=""><Icon name={icons.house}/>"Home"</NavLink>
+        if @me.role is not :resident {
+          <NavLink section="people"><Icon name={icons.users}/>"People"</NavLink>
+        }
+        <NavLink section="account"><Icon name={icons.key_round}/>"Account"</NavLink>
+      </nav>
+      <div class="row">
+        <Avatar name={@me.name}/>
+        <span class="wide-only">{@me.name}</span>
+        <button class="small" on.click={Server.sign_out("/")}>"Sign out"</button>
+      </div>
+    </header>
+    <main class="flow screen">
+      children()
+      <CrisisLine/>
+    </main>
+  </div>
+}
+
+view NavLink(section: Str, children: view()) {
+  live is_current = (router.segments().first() else "") == section
+
+  <a href="/{section}" aria-current={if @is_current { "page" }}>
+    children()
+  </a>
+}
+
+// Goes around the small screens that a visitor can open.
+pub view Plain(children: view()) in Layout { <main class="flow narrow">children()</main> }
+
+pub view CrisisLine() {
+  <p class="crisis">
+    "Staff may not read this right away. If anyone is in danger, call "
+    <a href="tel:911">"911"</a>
+    ". For the Veterans Crisis Line, day or night, dial "
+    <a href="tel:988">"988"</a>
+    " and press 1."
+  </p>
 }
 
 // An input and its label. If what's typed is refused, Stet puts the reason after the label, inside

@@ -37,3 +37,10 @@ h2 { font-size: 1.3rem }
 .sign-in-again[open] { display: grid; gap: 1rem }
 .sign-in-again > .row { order: -1 }
 .sign-in-again::backdrop { background: var(--background) }
+
+/* Home */
+.mediations { display: grid; grid-template-columns: repeat(auto-fill, minmax(min(22rem, 100%), 1fr)); gap: 1rem; padding: 0; list-style: none }
+.mediations > li { position: relative; display: flex; flex-direction: column; gap: .3rem; margin: 0 }
+.mediations > li:hover { border-color: var(--primary) }
+.mediations a { color: inherit; text-decoration: none }
+.mediations a::after { content: ""; position: absolute; inset: 0 }

@@ -1,5 +1,6 @@
 // Who may see and do what. Queries and mutations get their rows from these functions, and don't
 // test the user themselves.
+import calls
 import server/backend { User }
 import ./roles { Role }
 import ./rows { Mediation }
@@ -19,6 +20,22 @@ fn find_seat(db: State, user: User, id: Str) -> Seat? {
   is_mediator = mediation.mediator_id == user.id and user.role >= Role.mediator.rank()
   if not is_mediator and not mediation.has_resident(user.id) { return none }
   Seat { id, mediation, user_id: user.id, is_mediator }
+}
+
+// A stranger gets the same answer as they would for a mediation that doesn't exist.
+pub fn seat(db: State, user: User, id: Str) -> Seat {
+  claim succeeds
+    == (db.mediations.row(id) is some(saved)
+      and (saved.has_resident(user.id)
+        or (saved.mediator_id == user.id and user.role >= Role.mediator.rank())))
+  claim if succeeds {
+    result.id == id
+      and result.user_id == user.id
+      and db.mediations.row(id) == result.mediation
+      and result.is_mediator == (result.mediation.mediator_id == user.id)
+  }
+
+  find_seat(db, user, id) else fail calls.not_found("That isn't one of your mediations.")
 }
 
 // The user's seat in each of their mediations, newest first.

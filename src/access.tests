@@ -4,10 +4,10 @@ import server/two_worlds
 import ./account { signed_in }
 import ./main { play }
 import ./people { invited }
+import ./mediations
 
 // This fails if a user can see or change what's another's, or use what's only for staff. It finds
-// each export by itself, so keep it when you replace the example. If the app is meant to share
-// something, list that here.
+// each export by itself.
 test "each route keeps users apart" with scenarios {
   set_time_limit(5m)
   access_test.run(play, set_up_users, [:shared("/_calls/reset/*")])
@@ -35,18 +35,20 @@ const only_for_coordinators = """
   /_calls/people/set_disabled
   """
 
-// This is called for each of two users, on one server. If the test can't make an export work, it
-// prints a line to add here, and a release waits for that.
+// A customer here is one mediation's people. Two of them share a server.
 fn set_up_users(name: Str) -> Customer {
-  (user, signed_out, admin) = (invited(name).0, invited("old-{name}").0, signed_in("admin"))
+  (coordinator, (signed_out, _)) = (signed_in("admin"), invited("old-{name}"))
   expect signed_out.post("/_calls/sign_out", "").status() == 204
-  ((clerk, _), (leaver, leaver_id)) =
-    (invited("clerk-{name}", :mediator), invited("left-{name}", :mediator))
+  ((ann, ann_id), (bo, bo_id)) = (invited("ann-{name}"), invited("bo-{name}"))
+  ((mia, _), (leaver, leaver_id)) =
+    (invited("mia-{name}", :mediator), invited("left-{name}", :mediator))
+  _ = leaver.send(Server.mediations.open("Parking, {name}", ann_id, bo_id))
+  _ = mia.send(Server.mediations.open("Noise, {name}", ann_id, bo_id))
   Customer {
-    people: [user],
-    staff: [copy admin, copy clerk],  // They may see every user's data.
-    staff_only: ["/_calls/people/*"],
-    refused: [(signed_out, "/_calls/account/me"), (clerk, only_for_coordinators)],
-    leavers: [(leaver, admin.new_call(Server.people.set_disabled(leaver_id, true)))],
+    people: [ann, bo],
+    staff: [copy coordinator, copy mia],
+    staff_only: ["/_calls/people/*", "/_calls/mediations/open"],
+    refused: [(signed_out, "/_calls/account/me"), (mia, only_for_coordinators)],
+    leavers: [(leaver, coordinator.new_call(Server.people.set_disabled(leaver_id, true)))],
   }
 }

@@ -1,19 +1,90 @@
 // Mediations, each of which has two residents and the mediator who goes between them.
-import server/backend { User }
+import calls
+import server/backend { Staff, Tx, User }
 import ./access { Seat }
 import ./account { name_of }
+import ./roles
+import ./rows { Mediation, Topic }
 import ./state { State }
 
-pub data Summary { key id: Text, topic: Text, mediator: Text }
+pub data Resident { key id: Text, name: Text }
 
-fn summary(db: State, seat: Seat) -> Summary {
-  Summary {
+pub data Overview {
+  key id: Text,
+  topic: Text,
+  residents: List<Resident>,
+  mediator: Text,
+  neighbor: Text?,  // the other resident's name, or none if the user is the mediator
+  opened_at: Moment,
+}
+
+// These go by name, since the order in which they were picked may tell who complained.
+pub fn residents_of(db: State, mediation: Mediation) -> List<Resident> {
+  both = [mediation.first_id, mediation.second_id].map(id => Resident { id, name: name_of(db, id) })
+  both.sorted_by(resident => (resident.name[..], resident.id[..]))
+}
+
+fn overview(db: State, seat: Seat) -> Overview {
+  mediation = seat.mediation
+  Overview {
     id: seat.id,
-    topic: seat.mediation.topic,
-    mediator: name_of(db, seat.mediation.mediator_id),
+    topic: mediation.topic,
+    residents: residents_of(db, mediation),
+    mediator: name_of(db, mediation.mediator_id),
+    neighbor: if seat.is_mediator {
+      none
+    } else {
+      name_of(db, mediation.neighbor_of(seat.user_id))
+    },
+    opened_at: mediation.opened_at,
   }
 }
 
-export query mine(user: User, db: State) -> List<Summary> {
-  access.seats(db, user).map(seat => summary(db, seat))
+export query mine(user: User, db: State) -> List<Overview> {
+  access.seats(db, user).map(seat => overview(db, seat))
+}
+
+export query one(user: User, db: State, id: Text) -> Overview {
+  overview(db, access.seat(db, user, id))
+}
+
+// Whoever opens a mediation is its mediator. Returns its id.
+export mutation open(
+  _: Staff,
+  edit db: State,
+  edit tx: Tx,
+  topic: Topic,
+  first_id: Text,
+  second_id: Text,
+) -> Text {
+  check_is_resident(tx, first_id, "first_id")
+  check_is_resident(tx, second_id, "second_id")
+  if first_id == second_id {
+    fail calls.invalid("Choose two different residents.", field: "second_id")
+  }
+
+  if tx.user_id == first_id or tx.user_id == second_id {
+    fail calls.invalid("Nobody can mediate their own dispute.")
+  }
+
+  id = tx.new_id()
+  db.mediations.insert(id, Mediation {
+    topic,
+    first_id,
+    second_id,
+    mediator_id: tx.user_id,
+    opened_at: tx.now,
+  })
+
+  id
+}
+
+fn check_is_resident(tx: Tx, user_id: Str, field: Str) {
+  if tx.members.get(user_id) is some(member)
+      and roles.with_rank(member.role) is :resident
+      and not member.disabled {
+    return
+  }
+
+  fail calls.invalid("Choose someone who is a resident now.", field: field)
 }

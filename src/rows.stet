@@ -22,3 +22,7 @@ pub fn Mediation.has_resident(self, user_id: Str) -> Bool {
 
   user_id == @first_id or user_id == @second_id
 }
+
+pub fn Mediation.neighbor_of(self, resident_id: Str) -> Text {
+  if resident_id == @first_id { @second_id } else { @first_id }
+}

@@ -1,13 +1,48 @@
 // The first screen, which lists the user's mediations.
-import ../../src/mediations
+import icons { Icon }
+import locale
+import ../../src/account
+import ../../src/mediations { Overview }
 import ./layout { Shell }
+import ./mediation_screen { who_is_in }
+import ./new_mediation { NewMediation }
+import ./sign_in { HowItWorks }
 
 view HomeScreen() at "/" in Shell {
+  live me = await Server.account.me()
   live mine = await Server.mediations.mine()
+  live is_staff = @me.role is not :resident
+  var is_opening = false
 
-  <h1>"Your mediations"</h1>
-  if @mine.is_empty() { <p class="empty">"You have no mediations."</p> }
-  <ul class="list">
-    for mediation in @mine { <li>{mediation.topic}</li> }
-  </ul>
+  <header>
+    <h1>"Your mediations"</h1>
+    if @is_staff {
+      <button class="primary" on.click={@is_opening = true}>
+        <Icon name={icons.plus}/>"New mediation"
+      </button>
+    }
+  </header>
+  if @is_opening { <NewMediation on.close={@is_opening = false}/> }
+  if @mine.is_empty() {
+    <p class="empty">
+      if @is_staff {
+        "You aren't mediating anything yet. Invite two residents from People, and then open a mediation."
+      } else {
+        "You aren't in a mediation."
+      }
+    </p>
+  } else {
+    <ul class="mediations">
+      for mediation in @mine { <MediationCard mediation={mediation}/> }
+    </ul>
+  }
+  if not @is_staff { <section><h2>"How it works"</h2><HowItWorks/></section> }
+}
+
+view MediationCard(mediation: Overview) {
+  <li class="card">
+    <h2><a href="/mediations/{mediation.id}">{mediation.topic}</a></h2>
+    <p>{who_is_in(mediation)}</p>
+    <small class="muted">"Opened {locale.moment_date(mediation.opened_at)}"</small>
+  </li>
 }

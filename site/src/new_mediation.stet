@@ -1,0 +1,56 @@
+// The dialog in which a mediator opens a mediation.
+import router
+import text_search
+import widgets/combobox
+import widgets/dialog
+import ../../src/mediations
+import ../../src/people
+
+pub view NewMediation(on.close) {
+  <dialog.Dialog aria-label="Open a mediation" on.close={on.close()}>
+    <h2>"Open a mediation"</h2>
+    <form
+      on.submit={
+        id = await Server.mediations.open(form)
+        router.push("/mediations/{id}")
+      }
+    >
+      <ResidentField label="One resident" name="first_id"/>
+      <ResidentField label="The other resident" name="second_id"/>
+      <label>
+        "Topic"
+        <input name="topic" required autocomplete="off" placeholder="Evening noise"/>
+        <small>"Both residents will see this, so keep it neutral."</small>
+      </label>
+      <footer>
+        <button type="button" on.click={on.close()}>"Cancel"</button>
+        <button class="primary">"Open mediation"</button>
+      </footer>
+    </form>
+  </dialog.Dialog>
+}
+
+// Each choice has the resident's address, in case two have the same name.
+view ResidentField(label: Str, name: HtmlName) {
+  live everyone = Server.people.list()
+  var search = ""
+  live options = @everyone.map(
+    listed => listed
+      .filter(person => person.role is :resident and not person.is_disabled)
+      .map(person => combobox.Option { value: person.id, label: "{person.name} ({person.email})" })
+      .filter(option => text_search.contains(option.label, @search))
+  )
+
+  <label>
+    {label}
+    <combobox.SearchableSelect
+      name={name}
+      options={@options}
+      mode={:auto_highlight}
+      required
+      placeholder="Type a name"
+      no_options="No resident has that name. Invite them from People."
+      on.search={@search = value}
+    />
+  </label>
+}

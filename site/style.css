@@ -44,3 +44,22 @@ h2 { font-size: 1.3rem }
 .mediations > li:hover { border-color: var(--primary) }
 .mediations a { color: inherit; text-decoration: none }
 .mediations a::after { content: ""; position: absolute; inset: 0 }
+
+/* A mediation. What's private is sand colored, and what both residents see is blue. */
+:root {
+  --private: light-dark(#f3ead8, #2e281c);
+  --private-text: light-dark(#654b16, #e5cf9f);
+  --shared: light-dark(#e4eff3, #172a32);
+}
+[role=tablist] { overflow-x: auto }
+[role=tab] { white-space: nowrap }
+.panel:not([hidden]) { display: flex; flex-direction: column; gap: 1rem }
+.audience { display: flex; gap: .6rem; padding: .65rem 1rem; border-radius: var(--radius); background: var(--shared); color: var(--primary-text) }
+.audience svg { flex: none; margin-top: .2em }
+.audience.private { background: var(--private); color: var(--private-text) }
+
+.message { display: grid; gap: .6rem; width: min(44rem, 94%); padding: 1rem; border: 1px solid var(--border); border-radius: 4px 16px 16px; background: var(--card) }
+.message.mine { align-self: end; border-radius: 16px 4px 16px 16px }
+.byline { display: flex; flex-wrap: wrap; gap: 0 .6rem; align-items: center }
+.words { white-space: pre-wrap; overflow-wrap: anywhere }
+.composer textarea { min-height: 6rem }

@@ -2,8 +2,9 @@
 // test the user themselves.
 import calls
 import server/backend { User }
+import server/private_rows
 import ./roles { Role }
-import ./rows { Mediation }
+import ./rows { Mediation, Message }
 import ./state { State }
 
 // Someone's place in one mediation, as its mediator or as one of its two residents. Only this
@@ -42,4 +43,30 @@ pub fn seat(db: State, user: User, id: Str) -> Seat {
 pub fn seats(db: State, user: User) -> List<Seat> {
   ids = db.mediations.all_with_key(it => it.person, user.id).reversed().keys()
   ids.filter_map(id => find_seat(db, user, id))
+}
+
+// ## What's between one resident and the mediator
+
+pub fn Seat.is_trusted_by(self, resident_id: Str) -> Bool {
+  @mediation.has_resident(resident_id) and (@is_mediator or resident_id == @user_id)
+}
+
+pub fn Seat.check_trusted_by(self, resident_id: Str) {
+  if not @is_trusted_by(resident_id) { fail calls.forbidden("That isn't your conversation.") }
+}
+
+pub fn message(db: State, seat: Seat, resident_id: Str, number: Int) -> Message? {
+  claim if result is not none {
+    seat.is_mediator or db.messages.row((seat.id, resident_id, number))?.owner == seat.user_id
+  }
+
+  if not seat.is_trusted_by(resident_id) { return none }
+  stored = try db.messages.get((seat.id, resident_id, number))
+  stored.read(private_rows.read_as(resident_id))
+}
+
+// The numbers of the messages in a resident's thread, oldest first.
+pub fn message_numbers(db: State, seat: Seat, resident_id: Str) -> List<Int> {
+  if not seat.is_trusted_by(resident_id) { return [] }
+  List.filled_by(db.messages.count_under((seat.id, resident_id)), index => index + 1)
 }

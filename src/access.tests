@@ -5,6 +5,7 @@ import ./account { signed_in }
 import ./main { play }
 import ./people { invited }
 import ./mediations
+import ./threads
 
 // This fails if a user can see or change what's another's, or use what's only for staff. It finds
 // each export by itself.
@@ -43,7 +44,8 @@ fn set_up_users(name: Str) -> Customer {
   ((mia, _), (leaver, leaver_id)) =
     (invited("mia-{name}", :mediator), invited("left-{name}", :mediator))
   _ = leaver.send(Server.mediations.open("Parking, {name}", ann_id, bo_id))
-  _ = mia.send(Server.mediations.open("Noise, {name}", ann_id, bo_id))
+  id = mia.send(Server.mediations.open("Noise, {name}", ann_id, bo_id))
+  ann.send(Server.threads.write(id, ann_id, "Shut up, {name}!"))
   Customer {
     people: [ann, bo],
     staff: [copy coordinator, copy mia],

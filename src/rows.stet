@@ -26,3 +26,16 @@ pub fn Mediation.has_resident(self, user_id: Str) -> Bool {
 pub fn Mediation.neighbor_of(self, resident_id: Str) -> Text {
   if resident_id == @first_id { @second_id } else { @first_id }
 }
+
+// ## Messages
+
+pub type Words = Text
+  where not it.is_blank() and it.char_count() <= 4_000,
+    "Write something, in up to 4,000 characters."
+
+// Each resident has a private thread with the mediator. A message's key is the mediation's id, that
+// resident's id and its number in the thread. A shared counter would tell, by its gaps, how much a
+// neighbor had written.
+pub type MessageKey = (Text, Text, Int)
+
+pub data Message { author_id: Text, text: Words, written_at: Moment }

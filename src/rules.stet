@@ -2,6 +2,20 @@
 // State after it. `all_changes` passes none for a row that didn't exist, or no longer does.
 part of state
 
+// The rules have to look inside everyone's private rows. Nothing that they see leaves this file.
+fn inside<T: Copy + Owned>(stored: Private<T>?) -> T? {
+  row = try stored
+  row.read(private_rows.read_as(row.owner))
+}
+
+fn is_mediator(db: State, tx: saved_state.Tx, mediation_id: Str) -> Bool {
+  db.mediations.get(mediation_id)?.mediator_id == tx.user_id
+}
+
+fn is_resident(db: State, user_id: Str, mediation_id: Str) -> Bool {
+  db.mediations.get(mediation_id) is some(mediation) and mediation.has_resident(user_id)
+}
+
 // Neighbors see each other's names, so a resident who could set their own could send a message in
 // it. The server names the first coordinator itself.
 fn staff_set_names(before: State, after: State, tx: saved_state.Tx) -> Bool {
@@ -21,5 +35,24 @@ fn staff_open(before: State, after: State, tx: saved_state.Tx) -> Bool {
 fn residents_stay(before: State, after: State) -> Bool {
   after.mediations.all_changes(before.mediations, (_, was, now) => {
     was is none or (now?.first_id == was?.first_id and now?.second_id == was?.second_id)
+  })
+}
+
+// ## Messages
+
+fn authors_are_real(before: State, after: State, tx: saved_state.Tx) -> Bool {
+  after.messages.all_changes(before.messages, ((id, resident_id, _), was, now) => {
+    was is not none
+      or (inside(now)?.author_id == tx.user_id
+        and is_resident(before, resident_id, id)
+        and (resident_id == tx.user_id or is_mediator(before, tx, id)))
+  })
+}
+
+fn originals_stay(before: State, after: State) -> Bool {
+  after.messages.all_changes(before.messages, (_, was, now) => {
+    written = inside(was) else return true
+    kept = inside(now) else return false
+    kept == written and now?.owner == was?.owner
   })
 }

@@ -3,14 +3,18 @@
 part rules
 
 import server/members
+import server/private_rows { Private }
 import server/saved_state
 import server/store
 import ./roles { Role }
-import ./rows { Mediation, UserName }
+import ./rows { Mediation, Message, MessageKey, UserName }
 
 pub type State {
   pub names: store.Table<Text, UserName> = store.Table(),  // by user id
   pub mediations: store.Table<Text, Mediation, store.InMemory, MediationIndexes> = store.Table(),
+
+  // A private row's owner is the resident whose secret it is. Only access.stet can open one.
+  pub messages: store.Table<MessageKey, Private<Message>> = store.Table(),
 }
 
 pub State is store.Tables
@@ -47,7 +51,7 @@ pub State is saved_state.Stored {
   // also shows that no mutation can break its rule. The rules are spelled out in rules.stet.
   fn rules(before: State, after: State, edit tx: saved_state.Tx) {
     // A new table won't compile until it's listed here, as a reminder to give it a rule.
-    State { names: _, mediations: _ } = after
+    State { names: _, mediations: _, messages: _ } = after
 
     kept_names = tx.keeps_rule("only staff set names", staff_set_names(before, after, tx))
     proved require kept_names
@@ -57,5 +61,14 @@ pub State is saved_state.Stored {
 
     kept_residents = tx.keeps_rule("a mediation keeps its residents", residents_stay(before, after))
     proved require kept_residents
+
+    kept_authors = tx.keeps_rule(
+      "people write in their own name and thread",
+      authors_are_real(before, after, tx),
+    )
+    proved require kept_authors
+
+    kept_originals = tx.keeps_rule("what was written never changes", originals_stay(before, after))
+    proved require kept_originals
   }
 }

@@ -55,3 +55,36 @@ test "a mediation keeps its residents" {
   expect broken(opened(), "mia", db => db.mediations.put("m", swapped)) == rule
   expect broken(opened(), "mia", db => db.mediations.remove("m")) == rule
 }
+
+// ## Messages
+
+const rant = Message { author_id: "ann", text: "Shut up!", written_at: Moment.epoch() }
+
+// Saves the first message in Ann's thread.
+fn put_message(edit db: State, message: Message) {
+  db.messages.put(("m", "ann", 1), Private("ann", message))
+}
+
+fn with_message(message: Message) -> State {
+  var db = opened()
+  put_message(edit db, message)
+  db
+}
+
+test "people write in their own name and thread" {
+  rule = "people write in their own name and thread"
+  author_id = each("ann", "mia", "bo", "cora")
+  refusal = broken(opened(), author_id, db => put_message(edit db, Message { ..rant, author_id }))
+  expect if author_id is "ann" | "mia" { refusal is none } else { refusal == rule }
+  expect broken(opened(), "mia", db => put_message(edit db, rant)) == rule
+}
+
+test "what was written never changes" {
+  (rule, before, user_id) =
+    ("what was written never changes", with_message(rant), each("ann", "mia"))
+  expect broken(before, user_id, db => put_message(edit db, Message { ..rant, text: "Hush." }))
+    == rule
+  expect broken(before, user_id, db => db.messages.put(("m", "ann", 1), Private("bo", rant)))
+    == rule
+  expect broken(before, user_id, db => db.messages.remove(("m", "ann", 1))) == rule
+}

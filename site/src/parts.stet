@@ -1,0 +1,22 @@
+// Small pieces that a mediation's panels share.
+import avatar { Avatar }
+import icons { Icon }
+import locale
+
+// Each panel begins by saying who can read it.
+pub view Audience(is_private: Bool, children: view()) {
+  <p class="audience" class.private={is_private}>
+    <Icon name={if is_private { icons.lock } else { icons.users }}/>
+    <span>children()</span>
+  </p>
+}
+
+pub view Byline(name: Str, is_mine: Bool, at: Moment) {
+  <div class="byline">
+    <Avatar name={name}/>
+    <strong>
+      if is_mine { "You" } else { {name} }
+    </strong>
+    <small class="muted">{locale.date_time(at)}</small>
+  </div>
+}

@@ -1,0 +1,45 @@
+// A resident's private conversation with the mediator, from either side.
+import icons { Icon }
+import ../../src/mediations { Overview }
+import ../../src/threads { Thread }
+import ./parts { Audience, Byline }
+
+pub view ThreadPanel(mediation: Overview, thread: Thread) {
+  live is_mediator = mediation.neighbor is none
+  live partner = if @is_mediator { thread.resident.name } else { mediation.mediator }
+  live outsider = mediation.residents.first_where(it => it.id != thread.resident.id)?.name else ""
+
+  <Audience is_private={true}>
+    "Only you and {@partner} can read this. {@outsider} never sees it."
+  </Audience>
+  if thread.entries.is_empty() {
+    <p class="empty">
+      if @is_mediator {
+        "{@partner} hasn't written yet. A few words from you may help them start."
+      } else {
+        "Tell {@partner} what's going on, in your own words. You don't have to be polite here."
+      }
+    </p>
+  }
+  for entry in thread.entries {
+    <article class="message" class.mine={entry.is_mine}>
+      <Byline name={entry.author} is_mine={entry.is_mine} at={entry.written_at}/>
+      <p class="words">{entry.text}</p>
+    </article>
+  }
+  <Composer mediation={mediation} resident_id={thread.resident.id} partner={@partner}/>
+}
+
+view Composer(mediation: Overview, resident_id: Str, partner: Str) {
+  <form
+    class="card composer"
+    key={resident_id}
+    on.submit={
+      await Server.threads.write(mediation.id, resident_id, form)
+      form.reset()
+    }
+  >
+    <label>"Write to {partner}" <textarea name="text" required></textarea></label>
+    <footer><button class="primary"><Icon name={icons.send}/>"Send to {partner}"</button></footer>
+  </form>
+}

@@ -1,0 +1,58 @@
+// Each resident's private conversation with the mediator.
+import calls
+import server/backend { Tx, User }
+import server/private_rows { Private }
+import ./access { Seat }
+import ./account { name_of }
+import ./mediations { Resident }
+import ./rows { Message, Words }
+import ./state { State }
+
+// This is far more than a dispute needs, and keeps one person from flooding the mediator's screen.
+const max_messages = 500
+
+pub data Entry { key number: Int, author: Text, is_mine: Bool, text: Text, written_at: Moment }
+pub data Thread { resident: Resident, entries: List<Entry> }
+
+fn entry(db: State, seat: Seat, resident_id: Str, number: Int) -> Entry {
+  message =
+    access.message(db, seat, resident_id, number) else panic("a thread's numbers have no gaps")
+  Entry {
+    number,
+    author: name_of(db, message.author_id),
+    is_mine: message.author_id == seat.user_id,
+    text: message.text,
+    written_at: message.written_at,
+  }
+}
+
+fn thread(db: State, seat: Seat, resident: Resident) -> Thread {
+  numbers = access.message_numbers(db, seat, resident.id)
+  Thread { resident, entries: numbers.map(number => entry(db, seat, resident.id, number)) }
+}
+
+// A resident gets their own thread, and the mediator gets both.
+export query list(user: User, db: State, id: Text) -> List<Thread> {
+  seat = access.seat(db, user, id)
+  residents =
+    mediations.residents_of(db, seat.mediation).filter(resident => seat.is_trusted_by(resident.id))
+  residents.map(resident => thread(db, seat, resident))
+}
+
+export mutation write(
+  user: User,
+  edit db: State,
+  edit tx: Tx,
+  id: Text,
+  resident_id: Text,
+  text: Words,
+) {
+  access.seat(db, user, id).check_trusted_by(resident_id)
+  count = db.messages.count_under((id, resident_id))
+  if count >= max_messages {
+    fail calls.invalid("This conversation is full. The mediator can open a new mediation to go on.")
+  }
+
+  message = Message { author_id: user.id, text, written_at: tx.now }
+  db.messages.insert((id, resident_id, count + 1), Private(resident_id, message))
+}

@@ -37,3 +37,4 @@ Mediations:
 - A message has up to 4,000 characters, and a private conversation holds 500 messages.
 - Nothing that's typed is stored on the device, since neighbors may share a computer. So a reload loses an unsent message.
 - Only staff set names, so that a name can't be used to send a neighbor a message.
+- The mediator can hold a message back for good, with a reason that only its sender sees.

@@ -4,7 +4,7 @@ import calls
 import server/backend { User }
 import server/private_rows
 import ./roles { Role }
-import ./rows { Mediation, Message }
+import ./rows { Delivery, Mediation, Message }
 import ./state { State }
 
 // Someone's place in one mediation, as its mediator or as one of its two residents. Only this
@@ -43,6 +43,24 @@ pub fn seat(db: State, user: User, id: Str) -> Seat {
 pub fn seats(db: State, user: User) -> List<Seat> {
   ids = db.mediations.all_with_key(it => it.person, user.id).reversed().keys()
   ids.filter_map(id => find_seat(db, user, id))
+}
+
+pub fn Seat.check_mediator(self) {
+  if not @is_mediator { fail calls.forbidden("Only the mediator can do that.") }
+}
+
+pub fn Seat.check_resident(self) {
+  if @is_mediator {
+    fail calls.forbidden("Residents have to decide that for themselves.")
+  }
+}
+
+// ## What both residents see
+
+// Each delivery with its sender's id, in the order that they crossed over.
+pub fn deliveries(db: State, seat: Seat) -> List<(Text, Delivery)> {
+  found = db.deliveries.all().under(seat.id).map(row => (row.key().1, row.value()))
+  found.sorted_by(((_, delivery)) => delivery.position)
 }
 
 // ## What's between one resident and the mediator

@@ -2,10 +2,12 @@ import server/access_test { Customer }
 import server/scenarios { anonymous }
 import server/two_worlds
 import ./account { signed_in }
+import ./cast { Cast }
+import ./rows { Words }
 import ./main { play }
 import ./people { invited }
 import ./mediations
-import ./threads
+import ./relay
 
 // This fails if a user can see or change what's another's, or use what's only for staff. It finds
 // each export by itself.
@@ -41,15 +43,21 @@ fn set_up_users(name: Str) -> Customer {
   (coordinator, (signed_out, _)) = (signed_in("admin"), invited("old-{name}"))
   expect signed_out.post("/_calls/sign_out", "").status() == 204
   ((ann, ann_id), (bo, bo_id)) = (invited("ann-{name}"), invited("bo-{name}"))
-  ((mia, _), (leaver, leaver_id)) =
+  ((mia, mia_id), (leaver, leaver_id)) =
     (invited("mia-{name}", :mediator), invited("left-{name}", :mediator))
   _ = leaver.send(Server.mediations.open("Parking, {name}", ann_id, bo_id))
   id = mia.send(Server.mediations.open("Noise, {name}", ann_id, bo_id))
-  ann.send(Server.threads.write(id, ann_id, "Shut up, {name}!"))
+  cast = Cast { id, mia, ann, bo, mia_id, ann_id, bo_id }
+  cast.carry(ann, "Shut up, {name}!", Words.of("Quieter, {name}.") else never)
+  seen = cast.mia_drafts(cast.ann_writes("Move out, {name}!"), "Let's talk, {name}.")
+  ann.send(Server.relay.send_back(id, 2, seen, "Too soft, {name}."))
+  _ = cast.mia_drafts(2, "We have to talk, {name}.")
   Customer {
     people: [ann, bo],
     staff: [copy coordinator, copy mia],
-    staff_only: ["/_calls/people/*", "/_calls/mediations/open"],
+    staff_only: [
+      "/_calls/people/*", "/_calls/mediations/open", "/_calls/relay/draft", "/_calls/relay/hold",
+    ],
     refused: [(signed_out, "/_calls/account/me"), (mia, only_for_coordinators)],
     leavers: [(leaver, coordinator.new_call(Server.people.set_disabled(leaver_id, true)))],
   }

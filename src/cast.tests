@@ -1,8 +1,12 @@
 // The people whom most scenes start with.
+import calls { Seen }
 import test_tabs { BrowserTab }
 import server/scenarios { TestClient }
 import ./people { invited }
+import ./rows { Stage, Words }
 import ./mediations
+import ./threads
+import ./relay
 
 // Mia mediates between the residents Ann and Bo, in the mediation whose id is `id`.
 pub data Cast {
@@ -24,3 +28,32 @@ pub fn Cast.new() -> Cast {
 
 // Opens the mediation's screen.
 pub fn Cast.open(self, person: TestClient) -> BrowserTab { person.open_tab("/mediations/{@id}") }
+
+// Has Ann write something to pass on, and returns its number.
+pub fn Cast.ann_writes(self, text: Str) -> Int {
+  @ann.send(Server.threads.write(@id, @ann_id, text, :pass_on))
+  @ann.send(Server.threads.list(@id))[0].entries.size
+}
+
+pub fn Cast.stage(self, number: Int) -> Stage {
+  @ann.send(Server.threads.list(@id))[0].entries[number - 1].stage
+}
+
+// Has Mia draft one of Ann's messages, and returns what Ann then sees.
+pub fn Cast.mia_drafts(self, number: Int, wording: Str) -> Seen<Stage> {
+  @mia.send(Server.relay.draft(@id, @ann_id, number, Seen.of(@stage(number)), wording))
+  Seen.of(@stage(number))
+}
+
+// Takes a message from either resident all the way across.
+pub fn Cast.carry(self, sender: TestClient, text: Str, wording: Words) {
+  before = sender.send(Server.threads.list(@id))[0]
+  (sender_id, number) = (before.resident.id, before.entries.size + 1)
+  sender.send(Server.threads.write(@id, sender_id, text, :pass_on))
+  @mia.send(Server.relay.draft(@id, sender_id, number, Seen.of(:needs_draft), wording))
+  sender.send(Server.relay.approve(@id, number, Seen.of(:drafted(wording))))
+}
+
+pub fn Cast.what_bo_reads(self) -> List<Text> {
+  @bo.send(Server.relay.crossed(@id)).map(crossed => crossed.wording)
+}

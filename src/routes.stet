@@ -5,6 +5,7 @@ import ./account
 import ./account_mail
 import ./mediations
 import ./people
+import ./relay
 import ./reset
 import ./state { database }
 import ./threads
@@ -20,6 +21,7 @@ pub fn add(edit router: backend.Router) {
   account.add_routes(edit router)
   mediations.add_routes(edit router)
   people.add_routes(edit router)
+  relay.add_routes(edit router)
   reset.add_routes(edit router)
   threads.add_routes(edit router)
   backend.add_sign_out(edit router, database)

@@ -38,4 +38,27 @@ pub type Words = Text
 // neighbor had written.
 pub type MessageKey = (Text, Text, Int)
 
-pub data Message { author_id: Text, text: Words, written_at: Moment }
+pub type Reason = Text
+  where not it.is_blank() and it.char_count() <= 1_000, "Give a reason of up to 1,000 characters."
+
+// How far a message has got on its way to the neighbor.
+pub type Stage =
+  | private  // It isn't meant for the neighbor at all.
+  | needs_draft
+  | drafted(wording: Words)
+  | sent_back(wording: Words, reason: Reason)
+  | approved(wording: Words)
+  | withdrawn
+  | held(reason: Reason)  // The mediator won't carry it.
+
+pub table Stage.is_final(self) -> Bool {
+  :needs_draft or :drafted(_) or :sent_back(_, _) => false
+  else => true
+}
+
+pub data Message { author_id: Text, text: Words, written_at: Moment, stage: Stage }
+
+// A message that has crossed over, which is all that a neighbor ever gets of it. It's saved under
+// the message's key, so none can cross twice. `position` is its place among those that both can
+// read.
+pub data Delivery { wording: Words, position: Int, delivered_at: Moment }

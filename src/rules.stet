@@ -53,6 +53,40 @@ fn originals_stay(before: State, after: State) -> Bool {
   after.messages.all_changes(before.messages, (_, was, now) => {
     written = inside(was) else return true
     kept = inside(now) else return false
-    kept == written and now?.owner == was?.owner
+    kept == Message { ..written, stage: kept.stage } and now?.owner == was?.owner
+  })
+}
+
+fn mediator_drafts(before: State, after: State, tx: saved_state.Tx) -> Bool {
+  after.messages.all_changes(before.messages, ((id, _, _), was, now) => {
+    stage = inside(now)?.stage
+    stage is not some(:drafted(_)) or stage == inside(was)?.stage or is_mediator(before, tx, id)
+  })
+}
+
+// A delivery is only ever added, by its sender, and in the words of the draft that was waiting.
+fn sender_approves(before: State, after: State, tx: saved_state.Tx) -> Bool {
+  after.deliveries.all_changes(before.deliveries, (key, was, now) => {
+    (_, sender_id, _) = key
+    was is none
+      and sender_id == tx.user_id
+      and inside(before.messages.get(key))?.stage is some(:drafted(wording))
+      and now?.wording == wording
+  })
+}
+
+fn approved_is_delivered(before: State, after: State) -> Bool {
+  after.messages.all_changes(before.messages, (key, _, now) => {
+    some(:approved(wording)) = inside(now)?.stage else return true
+    after.deliveries.get(key)?.wording == wording
+  })
+}
+
+// So a message that's private, withdrawn or held can never get the draft that it needs to cross.
+fn final_stages_stay(before: State, after: State) -> Bool {
+  after.messages.all_changes(before.messages, (_, was, now) => {
+    stage = inside(was)?.stage
+    stage is not some(:private | :withdrawn | :held(_) | :approved(_))
+      or inside(now)?.stage == stage
   })
 }

@@ -7,11 +7,12 @@ import server/private_rows { Private }
 import server/saved_state
 import server/store
 import ./roles { Role }
-import ./rows { Mediation, Message, MessageKey, UserName }
+import ./rows { Delivery, Mediation, Message, MessageKey, UserName }
 
 pub type State {
   pub names: store.Table<Text, UserName> = store.Table(),  // by user id
   pub mediations: store.Table<Text, Mediation, store.InMemory, MediationIndexes> = store.Table(),
+  pub deliveries: store.Table<MessageKey, Delivery> = store.Table(),
 
   // A private row's owner is the resident whose secret it is. Only access.stet can open one.
   pub messages: store.Table<MessageKey, Private<Message>> = store.Table(),
@@ -51,7 +52,7 @@ pub State is saved_state.Stored {
   // also shows that no mutation can break its rule. The rules are spelled out in rules.stet.
   fn rules(before: State, after: State, edit tx: saved_state.Tx) {
     // A new table won't compile until it's listed here, as a reminder to give it a rule.
-    State { names: _, mediations: _, messages: _ } = after
+    State { names: _, mediations: _, deliveries: _, messages: _ } = after
 
     kept_names = tx.keeps_rule("only staff set names", staff_set_names(before, after, tx))
     proved require kept_names
@@ -70,5 +71,21 @@ pub State is saved_state.Stored {
 
     kept_originals = tx.keeps_rule("what was written never changes", originals_stay(before, after))
     proved require kept_originals
+
+    kept_drafts = tx.keeps_rule("only the mediator drafts", mediator_drafts(before, after, tx))
+    proved require kept_drafts
+
+    kept_approval = tx.keeps_rule(
+      "only what its sender approves crosses over",
+      sender_approves(before, after, tx),
+    )
+    proved require kept_approval
+
+    kept_delivery =
+      tx.keeps_rule("what's approved is delivered", approved_is_delivered(before, after))
+    proved require kept_delivery
+
+    kept_final = tx.keeps_rule("a final stage is final", final_stages_stay(before, after))
+    proved require kept_final
   }
 }

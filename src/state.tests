@@ -58,7 +58,12 @@ test "a mediation keeps its residents" {
 
 // ## Messages
 
-const rant = Message { author_id: "ann", text: "Shut up!", written_at: Moment.epoch() }
+const rant = Message {
+  author_id: "ann",
+  text: "Shut up!",
+  written_at: Moment.epoch(),
+  stage: :needs_draft,
+}
 
 // Saves the first message in Ann's thread.
 fn put_message(edit db: State, message: Message) {
@@ -87,4 +92,44 @@ test "what was written never changes" {
   expect broken(before, user_id, db => db.messages.put(("m", "ann", 1), Private("bo", rant)))
     == rule
   expect broken(before, user_id, db => db.messages.remove(("m", "ann", 1))) == rule
+}
+
+const drafted = Message { ..rant, stage: :drafted("Quieter, please.") }
+
+fn deliver(edit db: State, wording: rows.Words) {
+  put_message(edit db, Message { ..rant, stage: :approved(wording) })
+  db.deliveries.put(("m", "ann", 1), Delivery {
+    wording,
+    position: 1,
+    delivered_at: Moment.epoch(),
+  })
+}
+
+test "only the mediator drafts" {
+  expect broken(with_message(rant), "mia", db => put_message(edit db, drafted)) is none
+  expect broken(with_message(rant), each("ann", "bo", "cora"), db => put_message(edit db, drafted))
+    == "only the mediator drafts"
+}
+
+test "only what its sender approves crosses over, and it stays as it was" {
+  (rule, before) = ("only what its sender approves crosses over", with_message(drafted))
+  expect broken(before, "ann", db => deliver(edit db, "Quieter, please.")) is none
+  expect broken(before, each("mia", "bo"), db => deliver(edit db, "Quieter, please.")) == rule
+  expect broken(before, "ann", db => deliver(edit db, "Shut up!")) == rule
+  expect broken(with_message(rant), "ann", db => deliver(edit db, "Shut up!")) == rule
+
+  var delivered = copy before
+  deliver(edit delivered, "Quieter, please.")
+  expect broken(delivered, "ann", db => db.deliveries.remove(("m", "ann", 1))) == rule
+}
+
+test "what's approved is delivered" {
+  approved = Message { ..rant, stage: :approved("Quieter, please.") }
+  expect broken(with_message(drafted), "ann", db => put_message(edit db, approved))
+    == "what's approved is delivered"
+}
+
+test "a message that's private, withdrawn or held never gets a draft" {
+  before = with_message(Message { ..rant, stage: each(:private, :withdrawn, :held("No.")) })
+  expect broken(before, "mia", db => put_message(edit db, drafted)) == "a final stage is final"
 }

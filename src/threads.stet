@@ -5,13 +5,21 @@ import server/private_rows { Private }
 import ./access { Seat }
 import ./account { name_of }
 import ./mediations { Resident }
-import ./rows { Message, Words }
+import ./rows { Message, Stage, Words }
 import ./state { State }
 
 // This is far more than a dispute needs, and keeps one person from flooding the mediator's screen.
 const max_messages = 500
 
-pub data Entry { key number: Int, author: Text, is_mine: Bool, text: Text, written_at: Moment }
+pub data Entry {
+  key number: Int,
+  author: Text,
+  is_mine: Bool,
+  text: Text,
+  written_at: Moment,
+  stage: Stage,
+}
+
 pub data Thread { resident: Resident, entries: List<Entry> }
 
 fn entry(db: State, seat: Seat, resident_id: Str, number: Int) -> Entry {
@@ -23,6 +31,7 @@ fn entry(db: State, seat: Seat, resident_id: Str, number: Int) -> Entry {
     is_mine: message.author_id == seat.user_id,
     text: message.text,
     written_at: message.written_at,
+    stage: message.stage,
   }
 }
 
@@ -39,6 +48,8 @@ export query list(user: User, db: State, id: Text) -> List<Thread> {
   residents.map(resident => thread(db, seat, resident))
 }
 
+pub type Purpose = pass_on | keep_private
+
 export mutation write(
   user: User,
   edit db: State,
@@ -46,13 +57,18 @@ export mutation write(
   id: Text,
   resident_id: Text,
   text: Words,
+  purpose: Purpose = :keep_private,
 ) {
-  access.seat(db, user, id).check_trusted_by(resident_id)
+  seat = access.seat(db, user, id)
+  seat.check_trusted_by(resident_id)
+  if purpose is :pass_on { seat.check_resident() }
+
   count = db.messages.count_under((id, resident_id))
   if count >= max_messages {
     fail calls.invalid("This conversation is full. The mediator can open a new mediation to go on.")
   }
 
-  message = Message { author_id: user.id, text, written_at: tx.now }
+  stage: Stage = if purpose is :pass_on { :needs_draft } else { :private }
+  message = Message { author_id: user.id, text, written_at: tx.now, stage }
   db.messages.insert((id, resident_id, count + 1), Private(resident_id, message))
 }

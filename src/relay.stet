@@ -1,0 +1,137 @@
+// Carrying a message across. The mediator drafts a calmer version, and its sender decides.
+import calls { Seen }
+import server/backend { Tx, User }
+import server/private_rows { Private }
+import ./access { Seat }
+import ./account { name_of }
+import ./rows { Delivery, Message, Reason, Stage, Words }
+import ./state { State }
+
+pub data Crossed {
+  key position: Int,
+  sender_id: Text,
+  sender: Text,
+  is_mine: Bool,
+  wording: Text,
+  delivered_at: Moment,
+}
+
+export query crossed(user: User, db: State, id: Text) -> List<Crossed> {
+  access.deliveries(db, access.seat(db, user, id)).map(((sender_id, delivery)) => Crossed {
+    position: delivery.position,
+    sender_id,
+    sender: name_of(db, sender_id),
+    is_mine: sender_id == user.id,
+    wording: delivery.wording,
+    delivered_at: delivery.delivered_at,
+  })
+}
+
+// ## The mediator's part
+
+// `seen` keeps a draft from replacing a request for changes that the mediator hasn't read.
+export mutation draft(
+  user: User,
+  edit db: State,
+  id: Text,
+  sender_id: Text,
+  number: Int,
+  seen: Seen<Stage>,
+  wording: Words,
+) {
+  seat = access.seat(db, user, id)
+  seat.check_mediator()
+  message = on_its_way(db, seat, sender_id, number)
+  seen.check_unchanged(message.stage)
+  move(edit db, seat, sender_id, number, message, :drafted(wording))
+}
+
+export mutation hold(
+  user: User,
+  edit db: State,
+  id: Text,
+  sender_id: Text,
+  number: Int,
+  seen: Seen<Stage>,
+  reason: Reason,
+) {
+  seat = access.seat(db, user, id)
+  seat.check_mediator()
+  message = on_its_way(db, seat, sender_id, number)
+  seen.check_unchanged(message.stage)
+  move(edit db, seat, sender_id, number, message, :held(reason))
+}
+
+// ## The sender's part
+
+const redrafted = "This draft has changed since you read it. Please read it again."
+
+export mutation approve(
+  user: User,
+  edit db: State,
+  edit tx: Tx,
+  id: Text,
+  number: Int,
+  seen: Seen<Stage>,
+) {
+  // What crosses over is word for word what the sender was looking at.
+  claim if succeeds {
+    seen.value is :drafted(shown) and db.deliveries.row((id, user.id, number))?.wording == shown
+  }
+
+  seat = access.seat(db, user, id)
+  (message, wording) = draft_to_decide(db, seat, number, seen)
+  move(edit db, seat, user.id, number, message, :approved(wording))
+  position = db.deliveries.count_under(id) + 1
+  db.deliveries.insert((id, user.id, number), Delivery { wording, position, delivered_at: tx.now })
+}
+
+export mutation send_back(
+  user: User,
+  edit db: State,
+  id: Text,
+  number: Int,
+  seen: Seen<Stage>,
+  reason: Reason,
+) {
+  seat = access.seat(db, user, id)
+  (message, wording) = draft_to_decide(db, seat, number, seen)
+  move(edit db, seat, user.id, number, message, :sent_back(wording, reason))
+}
+
+// This takes no Seen, since a newer draft is no reason to keep what its sender wants dropped.
+export mutation withdraw(user: User, edit db: State, id: Text, number: Int) {
+  seat = access.seat(db, user, id)
+  seat.check_resident()
+  message = on_its_way(db, seat, user.id, number)
+  move(edit db, seat, user.id, number, message, :withdrawn)
+}
+
+// Returns the user's message and its draft, if that's still the one that they saw.
+fn draft_to_decide(db: State, seat: Seat, number: Int, seen: Seen<Stage>) -> (Message, Words) {
+  seat.check_resident()
+  message = on_its_way(db, seat, seat.user_id, number)
+  :drafted(wording) =
+    message.stage else fail calls.invalid("The mediator is still working on a draft.")
+  seen.check_unchanged(message.stage, message: redrafted)
+  (message, wording)
+}
+
+// ## For both
+
+// Returns a message that can still be acted on, or else says what has become of it.
+fn on_its_way(db: State, seat: Seat, sender_id: Str, number: Int) -> Message {
+  message = access.message(db, seat, sender_id, number)
+    else fail calls.not_found("There's no such message.")
+  match message.stage {
+    :needs_draft | :drafted(_) | :sent_back(_, _) => message
+    :private => fail calls.invalid("That message is private, and can't be passed on.")
+    :approved(_) => fail calls.invalid("That message has already crossed over.")
+    :withdrawn => fail calls.invalid("That message has been withdrawn.")
+    :held(_) => fail calls.invalid("The mediator has held that message back.")
+  }
+}
+
+fn move(edit db: State, seat: Seat, sender_id: Str, number: Int, message: Message, stage: Stage) {
+  db.messages.put((seat.id, sender_id, number), Private(sender_id, Message { ..message, stage }))
+}

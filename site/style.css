@@ -63,3 +63,13 @@ h2 { font-size: 1.3rem }
 .byline { display: flex; flex-wrap: wrap; gap: 0 .6rem; align-items: center }
 .words { white-space: pre-wrap; overflow-wrap: anywhere }
 .composer textarea { min-height: 6rem }
+.composer fieldset { display: grid; gap: .5rem; padding: 0; border: 0 }
+
+/* A draft has a dashed edge until it has crossed over. */
+.draft { display: grid; gap: .7rem; padding-top: .8rem; border-top: 1px solid var(--border) }
+.draft .status { white-space: normal; font-weight: 500 }
+.draft textarea { min-height: 5rem }
+.message:has(.your-turn) { border-color: var(--primary); box-shadow: 0 0 0 1px var(--primary) }
+.wording { padding: .8rem 1rem; border: 1px dashed var(--muted-foreground); border-radius: var(--radius) }
+.crossed { border: 1px solid transparent; background: var(--shared) }
+.wording, .crossed > .words { font-family: var(--font-heading); font-size: 1.1rem }

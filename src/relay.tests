@@ -1,5 +1,6 @@
 import tasks
-import server/scenarios { kill, start }
+import test_tabs { css }
+import server/scenarios { kill, start, wait }
 import ./cast { Cast }
 import ./main { play }
 import ./threads
@@ -107,5 +108,97 @@ test "a message crosses once, even if the server crashes or its disk fails" {
     _ = simulate(() => same_call.post_call(approval))
     same_call.send(approval)
     expect cast.what_bo_reads() == ["Hush."] and cast.stage(1) == :approved("Hush.")
+  })
+}
+
+// ## Through the page
+
+test "a message is written, drafted, sent back, redrafted, approved and read" with test_tabs {
+  play(() => {
+    cast = Cast()
+    (ann, bo, mia) = (cast.open(cast.ann), cast.open(cast.bo), cast.open(cast.mia))
+    bo.click(css("[role=tab]", text: "Shared"))
+    ann.type("Write to mia", "Shut up!")
+    ann.click("Send to mia")
+    wait(3s)
+    mia.click("Write a draft")
+    mia.type("A calmer version, for bo to read", "Quieter, please.")
+    mia.click("Ask for approval")
+    wait(3s)
+    ann.click("Ask for changes")
+    ann.type("What should be different?", "Say when.")
+    ann.click("Ask for a new draft")
+    wait(3s)
+
+    expect mia.is_visible("ann asked: “Say when.”")
+    mia.click("Revise the draft")
+    expect mia.value("A calmer version, for bo to read") == "Quieter, please."
+    mia.type("A calmer version, for bo to read", "Could it be quiet after ten?")
+    mia.click("Ask for approval")
+    wait(3s)
+    expect ann.texts(css(".wording")) == ["Could it be quiet after ten?"]
+    expect bo.is_visible("Nothing has crossed over yet.")
+    ann.click("Approve and send")
+    ann.click("Yes, send it")
+    wait(3s)
+
+    expect ann.is_visible("Sent to bo in these words")
+      and mia.is_visible("Approved, and sent to bo")
+    expect bo.texts(css(".words")) == ["Could it be quiet after ten?"]
+    for secret in ["Shut up", "Quieter", "Say when"] {
+      expect not bo.received_text().contains(secret)
+    }
+  })
+}
+
+test "a draft that's swapped while its sender is confirming doesn't cross" with test_tabs {
+  play(() => {
+    cast = Cast()
+    _ = cast.mia_drafts(cast.ann_writes("Shut up!"), "Quieter, please.")
+    tab = cast.open(cast.ann)
+    tab.click("Approve and send")
+    _ = cast.mia_drafts(1, "It's all my fault.")
+    wait(3s)
+    tab.click("Yes, send it")
+    expect tab.screen().contains("changed since") and cast.what_bo_reads().is_empty()
+  })
+}
+
+test "a message can be kept private, withdrawn or held back" with test_tabs {
+  play(() => {
+    cast = Cast()
+    ann = cast.open(cast.ann)
+    ann.type("Write to mia", "I have nightmares.")
+    ann.click("Keep this between us")
+    ann.click("Send to mia")
+    _ = cast.ann_writes("Shut up!")
+    wait(3s)
+    ann.click("Withdraw")
+    ann.click("Yes, withdraw it")
+    _ = cast.ann_writes("You'll be sorry.")
+    mia = cast.open(cast.mia)
+    mia.click("Hold back")
+    mia.type("Tell ann why you won't carry this", "It's a threat.")
+    mia.click("Hold it back for good")
+    wait(3s)
+    expect [1, 2, 3].map(number => cast.stage(number))
+      == [:private, :withdrawn, :held("It's a threat.")]
+    expect ann.is_visible("“It's a threat.”")
+  })
+}
+
+test "shared messages are in the order that they crossed, under their senders' names"
+    with test_tabs {
+  play(() => {
+    cast = Cast()
+    written_first = cast.mia_drafts(cast.ann_writes("Ugh."), "Third")
+    cast.carry(cast.ann, "Ugh.", "First")
+    cast.carry(cast.bo, "Ugh.", "Second")
+    cast.ann.send(Server.relay.approve(cast.id, 1, written_first))
+    tab = cast.bo.open_tab("/mediations/{cast.id}?part=shared")
+    expect tab.texts(css("article.crossed .words")) == ["First", "Second", "Third"]
+    expect tab.texts(css("article.crossed strong")) == ["ann", "You", "ann"]
+    tab.click("Write through the mediator")
+    expect tab.is_focused("Write to mia")
   })
 }

@@ -51,11 +51,6 @@ pub type Stage =
   | withdrawn
   | held(reason: Reason)  // The mediator won't carry it.
 
-pub table Stage.is_final(self) -> Bool {
-  :needs_draft or :drafted(_) or :sent_back(_, _) => false
-  else => true
-}
-
 pub data Message { author_id: Text, text: Words, written_at: Moment, stage: Stage }
 
 // A message that has crossed over, which is all that a neighbor ever gets of it. It's saved under

@@ -2,6 +2,7 @@
 import avatar { Avatar }
 import icons { Icon }
 import locale
+import ../../src/rows { Reason }
 
 // Each panel begins by saying who can read it.
 pub view Audience(is_private: Bool, children: view()) {
@@ -19,4 +20,17 @@ pub view Byline(name: Str, is_mine: Bool, at: Moment) {
     </strong>
     <small class="muted">{locale.date_time(at)}</small>
   </div>
+}
+
+// A short form that unfolds in place, to ask why.
+pub view ReasonForm(label: Str, submit: Str, on.send: Reason, on.cancel) {
+  fn send(reason: Reason) { await on.send(reason) }
+
+  <form on.submit={await send(form)}>
+    <label>{label} <textarea name="reason" required autofocus></textarea></label>
+    <div class="row">
+      <button class="primary">{submit}</button>
+      <button type="button" class="ghost" on.click={on.cancel()}>"Cancel"</button>
+    </div>
+  </form>
 }

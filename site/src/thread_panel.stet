@@ -2,7 +2,9 @@
 import icons { Icon }
 import ../../src/mediations { Overview }
 import ../../src/threads { Thread }
+import ./mediator_draft { MediatorDraft }
 import ./parts { Audience, Byline }
+import ./sender_draft { SenderDraft }
 
 pub view ThreadPanel(mediation: Overview, thread: Thread) {
   live is_mediator = mediation.neighbor is none
@@ -25,6 +27,24 @@ pub view ThreadPanel(mediation: Overview, thread: Thread) {
     <article class="message" class.mine={entry.is_mine}>
       <Byline name={entry.author} is_mine={entry.is_mine} at={entry.written_at}/>
       <p class="words">{entry.text}</p>
+      if entry.stage is not :private {
+        if @is_mediator {
+          <MediatorDraft
+            mediation={mediation}
+            sender={thread.resident}
+            neighbor={@outsider}
+            number={entry.number}
+            stage={entry.stage}
+          />
+        } else {
+          <SenderDraft
+            mediation={mediation}
+            neighbor={@outsider}
+            number={entry.number}
+            stage={entry.stage}
+          />
+        }
+      }
     </article>
   }
   <Composer mediation={mediation} resident_id={thread.resident.id} partner={@partner}/>
@@ -39,7 +59,26 @@ view Composer(mediation: Overview, resident_id: Str, partner: Str) {
       form.reset()
     }
   >
-    <label>"Write to {partner}" <textarea name="text" required></textarea></label>
+    <label>
+      "Write to {partner}"
+      <textarea
+        id={if mediation.neighbor is not none { "composer" }}
+        name="text"
+        required
+      ></textarea>
+    </label>
+    if mediation.neighbor is some(neighbor) {
+      <fieldset>
+        <legend class="sr-only">"What should happen to it?"</legend>
+        <label>
+          <input type="radio" name="purpose" value="pass_on" checked/>
+          "Draft a version for {neighbor}, and show me first"
+        </label>
+        <label>
+          <input type="radio" name="purpose" value="keep_private"/>"Keep this between us"
+        </label>
+      </fieldset>
+    }
     <footer><button class="primary"><Icon name={icons.send}/>"Send to {partner}"</button></footer>
   </form>
 }

@@ -1,0 +1,113 @@
+// What the mediator sees under a message that a resident wants passed on.
+import calls
+import icons { Icon }
+import ../../src/mediations { Overview, Resident }
+import ../../src/relay
+import ../../src/rows { Stage }
+import ./parts { ReasonForm }
+
+type Activity = drafting | holding
+
+pub view MediatorDraft(
+  mediation: Overview,
+  sender: Resident,
+  neighbor: Str,
+  number: Int,
+  stage: Stage,
+) {
+  live needs_draft = stage is :needs_draft | :sent_back(_, _)
+  var activity: Activity? = none
+
+  <div class="draft" class.your-turn={@needs_draft}>
+    <Progress sender={sender.name} neighbor={neighbor} stage={stage}/>
+    if @needs_draft or stage is :drafted(_) {
+      if @activity is some(chosen) {
+        <Response
+          activity={chosen}
+          id={mediation.id}
+          sender={sender}
+          neighbor={neighbor}
+          number={number}
+          stage={stage}
+          on.close={@activity = none}
+        />
+      } else {
+        <div class="row">
+          <button class.primary={@needs_draft} on.click={@activity = :drafting}>
+            <Icon name={icons.pen_line}/>
+            if stage is :needs_draft { "Write a draft" } else { "Revise the draft" }
+          </button>
+          <button on.click={@activity = :holding}>"Hold back"</button>
+        </div>
+      }
+    }
+  </div>
+}
+
+// The decision is declared here, so that only a change since the form was opened stops it.
+view Response(
+  activity: Activity,
+  id: Str,
+  sender: Resident,
+  neighbor: Str,
+  number: Int,
+  stage: Stage,
+  on.close,
+) {
+  live decision = calls.deciding_on(stage)
+
+  match activity {
+    :drafting => <form
+      on.submit={
+        await Server.relay.draft(id, sender.id, number, @decision.seen, form)
+        on.close()
+      }
+    >
+      <label>
+        "A calmer version, for {neighbor} to read"
+        <textarea name="wording" value={last_wording(stage)} required autofocus></textarea>
+      </label>
+      <small class="muted">"Keep the facts and the request, and leave out the blame."</small>
+      <div class="row">
+        <button class="primary">"Ask for approval"</button>
+        <button type="button" class="ghost" on.click={on.close()}>"Cancel"</button>
+      </div>
+    </form>
+    :holding => <ReasonForm
+      label="Tell {sender.name} why you won't carry this"
+      submit="Hold it back for good"
+      on.send={await Server.relay.hold(id, sender.id, number, @decision.seen, value)}
+      on.cancel={on.close()}
+    />
+  }
+}
+
+// A first draft starts blank, so that none of the original slips into it by accident.
+fn last_wording(stage: Stage) -> Text {
+  if stage is :drafted(wording) | :sent_back(wording, _) { wording } else { "" }
+}
+
+view Progress(sender: Str, neighbor: Str, stage: Stage) {
+  match stage {
+    :private => {}
+    :needs_draft => <p class="status warning">"Needs a draft"</p>
+    :drafted(wording) => {
+      <p class="status">"Waiting for {sender} to approve"</p>
+      <p class="words wording">{wording}</p>
+    }
+    :sent_back(wording, reason) => {
+      <p class="status warning">"Needs a new draft"</p>
+      <p class="words wording">{wording}</p>
+      <p class="words">"{sender} asked: “{reason}”"</p>
+    }
+    :approved(wording) => {
+      <p class="status success">"Approved, and sent to {neighbor}"</p>
+      <p class="words wording crossed">{wording}</p>
+    }
+    :withdrawn => <p class="status">"{sender} withdrew this. Nothing was sent."</p>
+    :held(reason) => {
+      <p class="status">"Held back. Nothing was sent."</p>
+      <p class="words">"“{reason}”"</p>
+    }
+  }
+}

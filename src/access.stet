@@ -4,7 +4,7 @@ import calls
 import server/backend { User }
 import server/private_rows
 import ./roles { Role }
-import ./rows { Delivery, Mediation, Message }
+import ./rows { Answer, Delivery, Mediation, Message, Term }
 import ./state { State }
 
 // Someone's place in one mediation, as its mediator or as one of its two residents. Only this
@@ -63,6 +63,40 @@ pub fn deliveries(db: State, seat: Seat) -> List<(Text, Delivery)> {
   found.sorted_by(((_, delivery)) => delivery.position)
 }
 
+pub fn term(db: State, seat: Seat, number: Int) -> Term? { db.terms.get((seat.id, number)) }
+
+pub fn term_numbers(db: State, seat: Seat) -> List<Int> { one_to(db.terms.count_under(seat.id)) }
+
+// Returns when the second resident accepted a term, or none if it isn't in the agreement. This is
+// all that a resident ever learns of their neighbor's answer.
+pub fn agreed_at(db: State, seat: Seat, number: Int) -> Moment? {
+  claim (result is not none)
+    == (accepts(db, seat.id, number, seat.mediation.first_id)
+      and accepts(db, seat.id, number, seat.mediation.second_id))
+
+  first = try accepted_at(db, seat, number, seat.mediation.first_id)
+  second = try accepted_at(db, seat, number, seat.mediation.second_id)
+  max(first, second)
+}
+
+fn accepted_at(db: State, seat: Seat, number: Int, resident_id: Str) -> Moment? {
+  proposed = try term(db, seat, number)
+  stored = try db.answers.get((seat.id, number, resident_id))
+  given = try stored.read(private_rows.read_as(resident_id))
+  if proposed.is_removed or given.wording != proposed.wording { return none }
+  if given.choice is :accepted { given.answered_at } else { none }
+}
+
+// What the brief means by accepting a term's current wording.
+pub spec fn accepts(db: State, id: Str, number: Int, resident_id: Str) -> Bool {
+  db.terms.row((id, number)) is some(current)
+    and not current.is_removed
+    and db.answers.row((id, number, resident_id)) is some(stored)
+    and stored.read(private_rows.read_as(resident_id)) is some(given)
+    and given.choice is :accepted
+    and given.wording == current.wording
+}
+
 // ## What's between one resident and the mediator
 
 pub fn Seat.is_trusted_by(self, resident_id: Str) -> Bool {
@@ -86,5 +120,17 @@ pub fn message(db: State, seat: Seat, resident_id: Str, number: Int) -> Message?
 // The numbers of the messages in a resident's thread, oldest first.
 pub fn message_numbers(db: State, seat: Seat, resident_id: Str) -> List<Int> {
   if not seat.is_trusted_by(resident_id) { return [] }
-  List.filled_by(db.messages.count_under((seat.id, resident_id)), index => index + 1)
+  one_to(db.messages.count_under((seat.id, resident_id)))
 }
+
+pub fn answer(db: State, seat: Seat, number: Int, resident_id: Str) -> Answer? {
+  claim if result is not none {
+    seat.is_mediator or db.answers.row((seat.id, number, resident_id))?.owner == seat.user_id
+  }
+
+  if not seat.is_trusted_by(resident_id) { return none }
+  stored = try db.answers.get((seat.id, number, resident_id))
+  stored.read(private_rows.read_as(resident_id))
+}
+
+fn one_to(count: Int) -> List<Int> { List.filled_by(count, index => index + 1) }

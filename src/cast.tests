@@ -1,12 +1,14 @@
 // The people whom most scenes start with.
-import calls { Seen }
+import calls { Edit, Seen }
 import test_tabs { BrowserTab }
 import server/scenarios { TestClient }
 import ./people { invited }
-import ./rows { Stage, Words }
+import ./rows { Choice, Stage, Wording, Words }
+import ./terms { Question }
 import ./mediations
 import ./threads
 import ./relay
+import ./agreement
 
 // Mia mediates between the residents Ann and Bo, in the mediation whose id is `id`.
 pub data Cast {
@@ -56,4 +58,31 @@ pub fn Cast.carry(self, sender: TestClient, text: Str, wording: Words) {
 
 pub fn Cast.what_bo_reads(self) -> List<Text> {
   @bo.send(Server.relay.crossed(@id)).map(crossed => crossed.wording)
+}
+
+// What a resident's screen shows of a term.
+pub fn Cast.question(self, resident: TestClient, number: Int) -> Question {
+  current = resident.send(Server.terms.list(@id)).current
+  term = current.first_where(it => it.proposal.number == number) else panic("no such term")
+  Question { proposal: term.proposal, choice: term.stances[0].choice }
+}
+
+pub fn Cast.answer(self, resident: TestClient, number: Int, choice: Choice) {
+  resident.send(Server.terms.answer(@id, Seen.of(@question(resident, number)), choice))
+}
+
+pub fn Cast.propose(self, wording: Str) { @mia.send(Server.terms.propose(@id, wording)) }
+
+pub fn Cast.both_accept(self, number: Int) {
+  @answer(@ann, number, :accepted)
+  @answer(@bo, number, :accepted)
+}
+
+pub fn Cast.reword(self, number: Int, wording: Wording) {
+  before = @question(@ann, number).proposal.wording
+  _ = @mia.send(Server.terms.reword(@id, number, Edit.of(before, wording)))
+}
+
+pub fn Cast.agreed(self) -> List<Text> {
+  @bo.send(Server.agreement.terms(@id)).map(term => term.wording)
 }

@@ -24,6 +24,11 @@ pub fn residents_of(db: State, mediation: Mediation) -> List<Resident> {
   both.sorted_by(resident => (resident.name[..], resident.id[..]))
 }
 
+// The residents whose private words the user may read: themselves, or for the mediator, both.
+pub fn confiding_in(db: State, seat: Seat) -> List<Resident> {
+  residents_of(db, seat.mediation).filter(resident => seat.is_trusted_by(resident.id))
+}
+
 fn overview(db: State, seat: Seat) -> Overview {
   mediation = seat.mediation
   Overview {

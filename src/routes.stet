@@ -3,11 +3,13 @@ import server/backend
 import server/http
 import ./account
 import ./account_mail
+import ./agreement
 import ./mediations
 import ./people
 import ./relay
 import ./reset
 import ./state { database }
+import ./terms
 import ./threads
 
 pub fn config() -> http.Config {
@@ -19,10 +21,12 @@ pub fn config() -> http.Config {
 // A file's add_routes serves its queries and mutations.
 pub fn add(edit router: backend.Router) {
   account.add_routes(edit router)
+  agreement.add_routes(edit router)
   mediations.add_routes(edit router)
   people.add_routes(edit router)
   relay.add_routes(edit router)
   reset.add_routes(edit router)
+  terms.add_routes(edit router)
   threads.add_routes(edit router)
   backend.add_sign_out(edit router, database)
   router.background(() => account_mail.send_links(database))

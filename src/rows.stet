@@ -57,3 +57,27 @@ pub data Message { author_id: Text, text: Words, written_at: Moment, stage: Stag
 // the message's key, so none can cross twice. `position` is its place among those that both can
 // read.
 pub data Delivery { wording: Words, position: Int, delivered_at: Moment }
+
+// ## Terms
+
+pub type Wording = Text
+  where not it.is_blank() and it.char_count() <= 300, "Write the term in up to 300 characters."
+
+// A term's key is its mediation's id and its number there. One that's removed keeps its number.
+pub type TermKey = (Text, Int)
+
+// `revision` counts the wordings, which tells one apart from the same words proposed again later.
+pub data Term {
+  wording: Wording,
+  revision: Int = 1,
+  earlier_wording: Wording? = none,
+  is_removed: Bool = false,
+}
+
+// An answer's key is its term's, and then the resident's id.
+pub type AnswerKey = (Text, Int, Text)
+
+pub type Choice = accepted | declined(reason: Reason?)
+
+// `wording` is what the resident was answering.
+pub data Answer { choice: Choice, wording: Wording, answered_at: Moment }

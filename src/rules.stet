@@ -90,3 +90,29 @@ fn final_stages_stay(before: State, after: State) -> Bool {
       or inside(now)?.stage == stage
   })
 }
+
+// ## Terms
+
+fn mediator_words_terms(before: State, after: State, tx: saved_state.Tx) -> Bool {
+  after.terms.all_changes(before.terms, ((id, _), _, _) => is_mediator(before, tx, id))
+}
+
+// An answer is its own resident's, and is to the current wording. It only goes if its term changes.
+fn own_answers(before: State, after: State, tx: saved_state.Tx) -> Bool {
+  after.answers.all_changes(before.answers, ((id, number, resident_id), _, now) => {
+    term = after.terms.get((id, number))
+    answer = inside(now) else return term != before.terms.get((id, number))
+    resident_id == tx.user_id
+      and is_resident(before, resident_id, id)
+      and term?.wording == answer.wording
+  })
+}
+
+fn rewording_clears(before: State, after: State) -> Bool {
+  after.terms.all_changes(before.terms, ((id, number), was, now) => {
+    if was is none or was?.wording == now?.wording { return true }
+    mediation = before.mediations.get(id) else return false
+    not after.answers.has((id, number, mediation.first_id))
+      and not after.answers.has((id, number, mediation.second_id))
+  })
+}

@@ -7,15 +7,19 @@ import server/private_rows { Private }
 import server/saved_state
 import server/store
 import ./roles { Role }
-import ./rows { Delivery, Mediation, Message, MessageKey, UserName }
+import ./rows {
+  Answer, AnswerKey, Delivery, Mediation, Message, MessageKey, Term, TermKey, UserName,
+}
 
 pub type State {
   pub names: store.Table<Text, UserName> = store.Table(),  // by user id
   pub mediations: store.Table<Text, Mediation, store.InMemory, MediationIndexes> = store.Table(),
   pub deliveries: store.Table<MessageKey, Delivery> = store.Table(),
+  pub terms: store.Table<TermKey, Term> = store.Table(),
 
   // A private row's owner is the resident whose secret it is. Only access.stet can open one.
   pub messages: store.Table<MessageKey, Private<Message>> = store.Table(),
+  pub answers: store.Table<AnswerKey, Private<Answer>> = store.Table(),
 }
 
 pub State is store.Tables
@@ -52,7 +56,7 @@ pub State is saved_state.Stored {
   // also shows that no mutation can break its rule. The rules are spelled out in rules.stet.
   fn rules(before: State, after: State, edit tx: saved_state.Tx) {
     // A new table won't compile until it's listed here, as a reminder to give it a rule.
-    State { names: _, mediations: _, deliveries: _, messages: _ } = after
+    State { names: _, mediations: _, deliveries: _, terms: _, messages: _, answers: _ } = after
 
     kept_names = tx.keeps_rule("only staff set names", staff_set_names(before, after, tx))
     proved require kept_names
@@ -87,5 +91,15 @@ pub State is saved_state.Stored {
 
     kept_final = tx.keeps_rule("a final stage is final", final_stages_stay(before, after))
     proved require kept_final
+
+    kept_terms =
+      tx.keeps_rule("only the mediator words terms", mediator_words_terms(before, after, tx))
+    proved require kept_terms
+
+    kept_answers = tx.keeps_rule("residents answer for themselves", own_answers(before, after, tx))
+    proved require kept_answers
+
+    kept_clearing = tx.keeps_rule("rewording clears both answers", rewording_clears(before, after))
+    proved require kept_clearing
   }
 }

@@ -133,3 +133,49 @@ test "a message that's private, withdrawn or held never gets a draft" {
   before = with_message(Message { ..rant, stage: each(:private, :withdrawn, :held("No.")) })
   expect broken(before, "mia", db => put_message(edit db, drafted)) == "a final stage is final"
 }
+
+// ## Terms
+
+fn put_term(edit db: State, wording: rows.Wording) { db.terms.put(("m", 1), Term { wording }) }
+
+fn accept(edit db: State, resident_id: Str, wording: rows.Wording) {
+  answer = Answer { choice: :accepted, wording, answered_at: Moment.epoch() }
+  db.answers.put(("m", 1, resident_id), Private(resident_id, answer))
+}
+
+fn accepted_by(resident_ids: [Str]) -> State {
+  var db = opened()
+  put_term(edit db, "Quiet after ten")
+  for id in resident_ids { accept(edit db, id, "Quiet after ten") }
+  db
+}
+
+test "only the mediator words terms" {
+  expect broken(opened(), "mia", db => put_term(edit db, "No TV")) is none
+  expect broken(
+    each(opened(), accepted_by([])),
+    each("ann", "cora"),
+    db => put_term(edit db, "No TV"),
+  ) == "only the mediator words terms"
+}
+
+test "residents answer for themselves, and to the current wording" {
+  (rule, before) = ("residents answer for themselves", accepted_by(["bo"]))
+  expect broken(before, "ann", db => accept(edit db, "ann", "Quiet after ten")) is none
+  expect broken(before, each("bo", "mia"), db => accept(edit db, "ann", "Quiet after ten")) == rule
+  expect broken(before, "cy", db => accept(edit db, "cy", "Quiet after ten")) == rule
+  expect broken(before, "ann", db => accept(edit db, "ann", "Quiet after nine")) == rule
+  expect broken(before, each("ann", "mia"), db => db.answers.remove(("m", 1, "bo"))) == rule
+}
+
+fn reword(edit db: State, cleared_ids: [Str]) {
+  put_term(edit db, "Quiet after nine")
+  for id in cleared_ids { db.answers.remove(("m", 1, id)) }
+}
+
+test "rewording clears both answers" {
+  before = accepted_by(["ann", "bo"])
+  expect broken(before, "mia", db => reword(edit db, ["ann", "bo"])) is none
+  only_one = each("ann", "bo")
+  expect broken(before, "mia", db => reword(edit db, [only_one])) == "rewording clears both answers"
+}

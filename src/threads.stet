@@ -43,9 +43,7 @@ fn thread(db: State, seat: Seat, resident: Resident) -> Thread {
 // A resident gets their own thread, and the mediator gets both.
 export query list(user: User, db: State, id: Text) -> List<Thread> {
   seat = access.seat(db, user, id)
-  residents =
-    mediations.residents_of(db, seat.mediation).filter(resident => seat.is_trusted_by(resident.id))
-  residents.map(resident => thread(db, seat, resident))
+  mediations.confiding_in(db, seat).map(resident => thread(db, seat, resident))
 }
 
 pub type Purpose = pass_on | keep_private

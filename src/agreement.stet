@@ -1,0 +1,27 @@
+// The agreement isn't saved. It's gathered from the answers each time, so it can't fall behind
+// them.
+import server/backend { User }
+import ./access { Seat }
+import ./state { State }
+
+pub data AgreedTerm { key number: Int, wording: Text, agreed_at: Moment }
+
+fn agreed_term(db: State, seat: Seat, number: Int) -> AgreedTerm? {
+  term = try access.term(db, seat, number)
+  AgreedTerm { number, wording: term.wording, agreed_at: try access.agreed_at(db, seat, number) }
+}
+
+export query terms(user: User, db: State, id: Text) -> List<AgreedTerm> {
+  // A term appears only while both residents accept its current wording.
+  claim if succeeds {
+    every shown in result {
+      db.mediations.row(id) is some(mediation)
+        and db.terms.row((id, shown.number))?.wording == shown.wording
+        and access.accepts(db, id, shown.number, mediation.first_id)
+        and access.accepts(db, id, shown.number, mediation.second_id)
+    }
+  }
+
+  seat = access.seat(db, user, id)
+  access.term_numbers(db, seat).filter_map(number => agreed_term(db, seat, number))
+}

@@ -1,0 +1,138 @@
+// The terms that the mediator proposes, and each resident's private answers.
+import calls { Edit, Seen }
+import server/backend { Tx, User }
+import server/private_rows { Private }
+import ./access { Seat }
+import ./mediations { Resident }
+import ./rows { Answer, Choice, Term, Wording }
+import ./state { State }
+
+pub data Proposal { number: Int, wording: Wording, revision: Int }
+
+// `choice` is none until the resident answers.
+pub data Stance { resident: Resident, choice: Choice? }
+
+// A resident gets only their own stance, and the mediator gets both.
+pub data ListedTerm {
+  proposal: Proposal,
+  earlier_wording: Text?,
+  stances: List<Stance>,
+  is_agreed: Bool,
+}
+
+// A removed term's words aren't shown, so that the mediator can take back one that said too much.
+pub data TermList { current: List<ListedTerm>, removed_numbers: List<Int> }
+
+fn Proposal.new(number: Int, term: Term) -> Proposal {
+  Proposal { number, wording: term.wording, revision: term.revision }
+}
+
+fn listed(db: State, seat: Seat, number: Int) -> ListedTerm? {
+  term = try access.term(db, seat, number)
+  if term.is_removed { return none }
+  ListedTerm {
+    proposal: Proposal(number, term),
+    earlier_wording: term.earlier_wording,
+    stances: mediations.confiding_in(db, seat).map(resident => Stance {
+      resident,
+      choice: access.answer(db, seat, number, resident.id)?.choice,
+    }),
+    is_agreed: access.agreed_at(db, seat, number) is not none,
+  }
+}
+
+export query list(user: User, db: State, id: Text) -> TermList {
+  seat = access.seat(db, user, id)
+  numbers = access.term_numbers(db, seat)
+  TermList {
+    current: numbers.filter_map(number => listed(db, seat, number)),
+    removed_numbers: numbers.filter(number => access.term(db, seat, number)?.is_removed == true),
+  }
+}
+
+// ## The mediator's part
+
+export mutation propose(user: User, edit db: State, id: Text, wording: Wording) {
+  access.seat(db, user, id).check_mediator()
+  db.terms.insert((id, db.terms.count_under(id) + 1), Term { wording })
+}
+
+export mutation reword(
+  user: User,
+  edit db: State,
+  id: Text,
+  number: Int,
+  change: Edit<Wording>,
+) -> Wording {
+  seat = access.seat(db, user, id)
+  seat.check_mediator()
+  term = current_term(db, seat, number)
+  wording = change.over(term.wording)
+  if wording != term.wording {
+    replace_term(edit db, seat, number, Term {
+      wording,
+      revision: term.revision + 1,
+      earlier_wording: term.wording,
+    })
+  }
+
+  wording
+}
+
+export mutation remove(user: User, edit db: State, id: Text, seen: Seen<Proposal>) {
+  seat = access.seat(db, user, id)
+  seat.check_mediator()
+  number = seen.value.number
+  term = current_term(db, seat, number)
+  seen.check_unchanged(Proposal(number, term))
+  replace_term(edit db, seat, number, Term { ..term, is_removed: true })
+}
+
+fn replace_term(edit db: State, seat: Seat, number: Int, term: Term) {
+  db.terms.put((seat.id, number), term)
+  db.answers.remove((seat.id, number, seat.mediation.first_id))
+  db.answers.remove((seat.id, number, seat.mediation.second_id))
+}
+
+// ## A resident's part
+
+// What a resident saw as they answered. It has their answer so far, so that a slow yes from one
+// device can't undo a later no from another.
+pub data Question { proposal: Proposal, choice: Choice? }
+
+const out_of_date =
+  "This term, or your answer to it, has changed since you read it. Please look again."
+
+export mutation answer(
+  user: User,
+  edit db: State,
+  edit tx: Tx,
+  id: Text,
+  seen: Seen<Question>,
+  choice: Choice,
+) {
+  // Nobody is recorded as accepting what they declined, or words that they weren't looking at.
+  claim if succeeds {
+    shown = seen.value.proposal
+    db.terms.row((id, shown.number))?.wording == shown.wording
+      and access.accepts(db, id, shown.number, user.id) == (choice is :accepted)
+  }
+
+  seat = access.seat(db, user, id)
+  seat.check_resident()
+  number = seen.value.proposal.number
+  term = current_term(db, seat, number)
+  so_far = access.answer(db, seat, number, user.id)?.choice
+  seen.check_unchanged(
+    Question { proposal: Proposal(number, term), choice: so_far },
+    message: out_of_date,
+  )
+  given = Answer { choice, wording: term.wording, answered_at: tx.now }
+  db.answers.put((id, number, user.id), Private(user.id, given))
+}
+
+fn current_term(db: State, seat: Seat, number: Int) -> Term {
+  term = access.term(db, seat, number) else fail calls.not_found("There's no such term.")
+  if term.is_removed { fail calls.invalid("The mediator has removed that term.") }
+  term
+}

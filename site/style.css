@@ -17,7 +17,7 @@ h2 { font-size: 1.3rem }
 .screen { max-width: 66rem }
 .short-form { max-width: 28rem }
 
-.crisis { margin-top: 2rem; padding: 1rem; color: var(--muted-foreground); font-size: .875rem; text-align: center; text-wrap: balance }
+.crisis { margin: 2rem auto 0; padding: 1rem; color: var(--muted-foreground); font-size: .875rem; text-align: center; text-wrap: balance }
 
 /* Signing in */
 .welcome { display: grid; gap: 2rem 4rem; align-content: center; max-width: 64rem; min-height: 85dvh; margin-inline: auto; padding: 2rem 1.25rem }
@@ -54,6 +54,7 @@ h2 { font-size: 1.3rem }
 [role=tablist] { overflow-x: auto }
 [role=tab] { white-space: nowrap }
 .panel:not([hidden]) { display: flex; flex-direction: column; gap: 1rem }
+.panel p { max-width: none; margin: 0 }
 .audience { display: flex; gap: .6rem; padding: .65rem 1rem; border-radius: var(--radius); background: var(--shared); color: var(--primary-text) }
 .audience svg { flex: none; margin-top: .2em }
 .audience.private { background: var(--private); color: var(--private-text) }
@@ -73,3 +74,23 @@ h2 { font-size: 1.3rem }
 .wording { padding: .8rem 1rem; border: 1px dashed var(--muted-foreground); border-radius: var(--radius) }
 .crossed { border: 1px solid transparent; background: var(--shared) }
 .wording, .crossed > .words { font-family: var(--font-heading); font-size: 1.1rem }
+
+/* Terms and the agreement */
+.term { display: grid; gap: .7rem }
+.term > *, .message > *, .draft > * { margin: 0 }
+.term.agreed { border-inline-start: 4px solid var(--success) }
+.term .status { white-space: normal }
+.term-wording { font-family: var(--font-heading); font-size: 1.25rem; line-height: 1.4 }
+.stances { display: grid; grid-template-columns: repeat(auto-fit, minmax(14rem, 1fr)); gap: .6rem }
+.stances > div { padding: .6rem .9rem; border-radius: var(--radius); background: var(--muted) }
+.agreement { display: grid; gap: .5rem; justify-items: center; padding: clamp(1.25rem, 5vw, 3rem); text-align: center }
+.agreement > * { margin: 0 }
+.agreement > svg { width: 2.5rem; height: 2.5rem; color: var(--primary-text) }
+.agreement h2 { font-size: 1.6rem }
+.agreement dl { display: block; width: 100%; margin-top: 1.25rem; text-align: start }
+.agreement dl > div { display: block; padding-block: 1rem; border-top: 1px solid var(--border); break-inside: avoid }
+.agreement dt { color: var(--muted-foreground); font-size: .875rem }
+
+@media print {
+  .not-printed, .audience, .crisis, [role=tablist], .screen > header { display: none }
+}

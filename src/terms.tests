@@ -1,5 +1,6 @@
 import tasks
-import server/scenarios
+import test_tabs { BrowserTab, css }
+import server/scenarios { TestClient, wait }
 import ./cast { Cast }
 import ./main { play }
 
@@ -77,5 +78,78 @@ test "a removed term leaves the agreement, and can't be answered" {
       == TermList { current: [], removed_numbers: [1] }
     expect cast.ann.send(Server.terms.answer(cast.id, Seen.of(question), :accepted)) fails e
       and e.message == "The mediator has removed that term."
+  })
+}
+
+// ## Through the page
+
+fn open_terms(cast: Cast, person: TestClient) -> BrowserTab {
+  person.open_tab("/mediations/{cast.id}?part=terms")
+}
+
+test "a term is proposed, declined, reworded, accepted and removed" with test_tabs {
+  play(() => {
+    cast = Cast()
+    (mia, ann, bo) =
+      (open_terms(cast, cast.mia), open_terms(cast, cast.ann), open_terms(cast, cast.bo))
+    mia.click("Quiet hours")
+    mia.click("Propose to both")
+    wait(3s)
+    expect ann.texts(css(".term .term-wording")) == ["We both keep it quiet from 10 PM to 7 AM."]
+    ann.click("Accept, term 1")
+    bo.click("Decline, term 1")
+    bo.type("What would work better? (optional)", "I work late.")
+    bo.click("Decline this term")
+    wait(3s)
+    expect mia.texts(css(".stances p")) == ["ann accepted", "bo declined", "“I work late.”"]
+    expect ann.texts(css(".term .status")) == ["You accepted"]
+      and bo.texts(css(".term .status")) == ["You declined"]
+    expect not ann.received_text().contains("work late")
+
+    mia.click("Reword term 1")
+    mia.type("New wording", "Quiet after eleven")
+    mia.click("Save and ask again")
+    for resident in [cast.ann, cast.bo] {
+      tab = open_terms(cast, resident)
+      expect tab.is_visible("You haven't answered") and not tab.is_visible("In the agreement")
+      expect tab.is_visible("This was reworded. See what changed")
+      tab.click("Accept, term 1")
+    }
+
+    wait(3s)
+    expect ann.is_visible("In the agreement")
+    mia.click("Remove term 1")
+    mia.click("Remove it")
+    wait(3s)
+    expect ann.is_visible("The mediator removed term 1.") and ann.count(css(".term")) == 0
+  })
+}
+
+test "Accept is stopped once if the words change under the resident's eyes" with test_tabs {
+  play(() => {
+    cast = with_one_term()
+    tab = open_terms(cast, cast.ann)
+    cast.reword(1, "Quiet after six")
+    wait(3s)
+    tab.click("Accept, term 1")
+    expect tab.screen().contains("changed since") and cast.question(cast.ann, 1).choice is none
+  })
+}
+
+test "everyone's agreement has just what both accept, dated by the second yes" with test_tabs {
+  play(() => {
+    cast = with_one_term()
+    for wording in ["No guests", "Wash up", "Knock first"] { cast.propose(wording) }
+    cast.both_accept(3)
+    for number in [1, 2, 4] { cast.answer(cast.ann, number, :accepted) }
+    wait(48h)
+    cast.answer(cast.bo, 1, :accepted)
+    cast.answer(cast.bo, 2, :declined(none))
+    for person in [cast.ann, cast.bo, cast.mia] {
+      tab = person.open_tab("/mediations/{cast.id}?part=agreement")
+      expect tab.texts(css(".agreement dd")) == ["Quiet after ten", "Wash up"]
+      expect tab.texts(css(".agreement dt"))
+        == ["Term 1 · Agreed March 3, 2027", "Term 3 · Agreed March 1, 2027"]
+    }
   })
 }

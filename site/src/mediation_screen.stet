@@ -2,25 +2,34 @@
 import icons { Icon }
 import locale
 import widgets/tabs
+import ../../src/agreement
 import ../../src/mediations { Overview }
 import ../../src/relay
+import ../../src/terms
 import ../../src/threads
+import ./agreement_panel { AgreementPanel }
 import ./crossed_panel { CrossedPanel }
 import ./layout { Shell }
+import ./terms_panel { TermsPanel }
 import ./thread_panel { ThreadPanel }
 
 // A resident has one private thread, and the mediator has a second.
-pub type Part = private | second | shared
-
-const thread_parts = [Part.private, Part.second]
+pub type Part = private | second | shared | terms | agreement
 
 // This has no title of its own, so that the topic stays out of a shared browser's history.
 view MediationScreen(id: Text, edit part: Part = :private) at "/mediations/{id}" in Shell {
   live mediation = await Server.mediations.one(id)
   live my_threads = await Server.threads.list(id)
   live crossed = await Server.relay.crossed(id)
+  live listed = await Server.terms.list(id)
+  live agreed = await Server.agreement.terms(id)
   live parts = Part.all.filter(it => it is not :second or @mediation.neighbor is none)
   live shown = if @parts.has(@part) { @part } else { Part.private }
+
+  fn start_reply() {
+    @part = :private
+    Window.focus("composer")
+  }
 
   <header>
     <hgroup><h1>{@mediation.topic}</h1><p>{who_is_in(@mediation)}</p></hgroup>
@@ -35,25 +44,23 @@ view MediationScreen(id: Text, edit part: Part = :private) at "/mediations/{id}"
     view label(item) { <PartLabel mediation={@mediation} part={item}/> }
   </tabs.Tabs>
   <tabs.Panel id="parts">
-    // A thread is hidden and not removed, so that half a message survives a look at another tab.
-    for index, thread in @my_threads key thread.resident.id {
-      <div class="panel" hidden={thread_parts.get(index) != @shown}>
-        <ThreadPanel mediation={@mediation} thread={thread}/>
+    // The other parts are hidden and not removed, so that half a message survives a look at them.
+    for item in @parts {
+      <div class="panel" hidden={item != @shown}>
+        match item {
+          :private | :second => if @my_threads.get(Int(item)) is some(thread) {
+            <ThreadPanel key={thread.resident.id} mediation={@mediation} thread={thread}/>
+          }
+          :shared => <CrossedPanel
+            mediation={@mediation}
+            messages={@crossed}
+            on.reply={start_reply()}
+          />
+          :terms => <TermsPanel mediation={@mediation} listed={@listed}/>
+          :agreement => <AgreementPanel mediation={@mediation} agreed={@agreed}/>
+        }
       </div>
     }
-    <div class="panel" hidden={thread_parts.has(@shown)}>
-      match @shown {
-        :private | :second => {}
-        :shared => <CrossedPanel
-          mediation={@mediation}
-          messages={@crossed}
-          on.reply={
-            @part = :private
-            Window.focus("composer")
-          }
-        />
-      }
-    </div>
   </tabs.Panel>
 }
 
@@ -67,6 +74,8 @@ view PartLabel(mediation: Overview, part: Part) {
         "Private"
       }
     }
+    :terms => { <Icon name={icons.list_checks}/> "Terms" }
+    :agreement => { <Icon name={icons.handshake}/> "Agreement" }
     :shared => { <Icon name={icons.arrow_left_right}/> "Shared" }
   }
 }

@@ -1,0 +1,59 @@
+// Where a resident accepts or declines one term.
+import calls
+import icons { Icon }
+import ../../src/mediations { Overview }
+import ../../src/rows { Reason }
+import ../../src/terms { Question }
+
+pub view TermAnswer(mediation: Overview, question: Question) {
+  match question.choice {
+    none => <p class="status warning">"You haven't answered"</p>
+    some(:accepted) => <p class="status success">"You accepted"</p>
+    some(:declined(reason)) => {
+      <p class="status danger">"You declined"</p>
+      if reason is some(given) { <p class="words muted">"“{given}”"</p> }
+    }
+  }
+  <Choices id={mediation.id} question={question}/>
+}
+
+view Choices(id: Str, question: Question) {
+  live decision = calls.deciding_on(question)
+  live number = question.proposal.number
+  var is_declining = false
+
+  fn decline(reason: Reason?) {
+    await Server.terms.answer(id, @decision.seen, :declined(reason))
+    @is_declining = false
+  }
+
+  if @is_declining {
+    <form on.submit={await decline(form)}>
+      <label>
+        "What would work better? (optional)" <textarea name="reason" autofocus></textarea>
+      </label>
+      <div class="row">
+        <button class="primary">"Decline this term"</button>
+        <button type="button" class="ghost" on.click={@is_declining = false}>"Cancel"</button>
+      </div>
+    </form>
+  } else {
+    // The two buttons look alike, so that neither answer is pressed on anyone.
+    instead = if question.choice is none { "" } else { " instead" }
+    <div class="row">
+      if question.choice is not some(:accepted) {
+        <button
+          aria-label="Accept{instead}, term {@number}"
+          on.click={await Server.terms.answer(id, @decision.seen, :accepted)}
+        >
+          <Icon name={icons.check}/>"Accept{instead}"
+        </button>
+      }
+      if question.choice is not some(:declined(_)) {
+        <button aria-label="Decline{instead}, term {@number}" on.click={@is_declining = true}>
+          <Icon name={icons.x}/>"Decline{instead}"
+        </button>
+      }
+    </div>
+  }
+}

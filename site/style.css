@@ -42,6 +42,7 @@ h2 { font-size: 1.3rem }
 .mediations { display: grid; grid-template-columns: repeat(auto-fill, minmax(min(22rem, 100%), 1fr)); gap: 1rem; padding: 0; list-style: none }
 .mediations > li { position: relative; display: flex; flex-direction: column; gap: .3rem; margin: 0 }
 .mediations > li:hover { border-color: var(--primary) }
+.mediations > .closed { background: none; box-shadow: none; color: var(--muted-foreground) }
 .mediations a { color: inherit; text-decoration: none }
 .mediations a::after { content: ""; position: absolute; inset: 0 }
 

@@ -39,6 +39,13 @@ pub fn seat(db: State, user: User, id: Str) -> Seat {
   find_seat(db, user, id) else fail calls.not_found("That isn't one of your mediations.")
 }
 
+// The same, for a change that a closed mediation doesn't allow.
+pub fn open_seat(db: State, user: User, id: Str) -> Seat {
+  found = seat(db, user, id)
+  if found.mediation.closed_at is not none { fail calls.invalid("This mediation has been closed.") }
+  found
+}
+
 // The user's seat in each of their mediations, newest first.
 pub fn seats(db: State, user: User) -> List<Seat> {
   ids = db.mediations.all_with_key(it => it.person, user.id).reversed().keys()

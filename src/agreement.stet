@@ -11,6 +11,10 @@ fn agreed_term(db: State, seat: Seat, number: Int) -> AgreedTerm? {
   AgreedTerm { number, wording: term.wording, agreed_at: try access.agreed_at(db, seat, number) }
 }
 
+pub fn gather(db: State, seat: Seat) -> List<AgreedTerm> {
+  access.term_numbers(db, seat).filter_map(number => agreed_term(db, seat, number))
+}
+
 export query terms(user: User, db: State, id: Text) -> List<AgreedTerm> {
   // A term appears only while both residents accept its current wording.
   claim if succeeds {
@@ -22,6 +26,5 @@ export query terms(user: User, db: State, id: Text) -> List<AgreedTerm> {
     }
   }
 
-  seat = access.seat(db, user, id)
-  access.term_numbers(db, seat).filter_map(number => agreed_term(db, seat, number))
+  gather(db, access.seat(db, user, id))
 }

@@ -1,8 +1,9 @@
 // Mediations, each of which has two residents and the mediator who goes between them.
-import calls
+import calls { Seen }
 import server/backend { Staff, Tx, User }
 import ./access { Seat }
 import ./account { name_of }
+import ./agreement { AgreedTerm }
 import ./roles
 import ./rows { Mediation, Topic }
 import ./state { State }
@@ -16,6 +17,7 @@ pub data Overview {
   mediator: Text,
   neighbor: Text?,  // the other resident's name, or none if the user is the mediator
   opened_at: Moment,
+  closed_at: Moment?,
 }
 
 // These go by name, since the order in which they were picked may tell who complained.
@@ -42,6 +44,7 @@ fn overview(db: State, seat: Seat) -> Overview {
       name_of(db, mediation.neighbor_of(seat.user_id))
     },
     opened_at: mediation.opened_at,
+    closed_at: mediation.closed_at,
   }
 }
 
@@ -92,4 +95,27 @@ fn check_is_resident(tx: Tx, user_id: Str, field: Str) {
   }
 
   fail calls.invalid("Choose someone who is a resident now.", field: field)
+}
+
+// Closing fixes the agreement, so it's refused if that isn't the one that the mediator saw.
+export mutation close(
+  user: User,
+  edit db: State,
+  edit tx: Tx,
+  id: Text,
+  seen: Seen<List<AgreedTerm>>,
+) {
+  seat = access.open_seat(db, user, id)
+  seat.check_mediator()
+  seen.check_unchanged(
+    agreement.gather(db, seat),
+    message: "The agreement has just changed. Please look at it before you close.",
+  )
+  db.mediations.put(id, Mediation { ..seat.mediation, closed_at: tx.now })
+}
+
+export mutation reopen(user: User, edit db: State, id: Text) {
+  seat = access.seat(db, user, id)
+  seat.check_mediator()
+  db.mediations.put(id, Mediation { ..seat.mediation, closed_at: none })
 }

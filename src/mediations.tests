@@ -1,9 +1,13 @@
+import calls { Edit }
 import test_tabs { css }
-import server/scenarios { anonymous }
+import server/scenarios { anonymous, wait }
 import ./account { signed_in }
 import ./cast { Cast }
 import ./people { invited }
 import ./main { play }
+import ./threads
+import ./relay
+import ./terms
 
 test "a newcomer has no mediations, and a visitor is asked to sign in" with scenarios {
   play(() => {
@@ -64,5 +68,62 @@ test "a mediator who stops being staff loses their mediations" with scenarios {
     signed_in("admin").send(Server.people.set_role(mia_id, :resident))
     expect mia.send(Server.mediations.mine()).is_empty()
     expect mia.send(Server.mediations.one(id)) fails e and e.kind is :not_found
+  })
+}
+
+// ## Closing
+
+test "a closed mediation can be read but not changed, until it's reopened"
+    with scenarios, test_tabs {
+  play(() => {
+    cast = Cast()
+    _ = cast.mia_drafts(cast.ann_writes("Shut up!"), "Quieter, please.")
+    (mia, ann) = (cast.open(cast.mia), cast.open(cast.ann))
+    mia.click("Close mediation")
+    mia.click("Close it")
+    wait(3s)
+    expect ann.is_visible("Shut up!")
+      and ann.is_visible("This wasn't sent before the mediation closed.")
+    expect not ann.is_visible("Approve and send") and not ann.is_visible("Send to mia")
+    mia.click("Reopen")
+    wait(3s)
+    expect ann.is_visible("Approve and send") and ann.is_visible("Send to mia")
+  })
+}
+
+test "the server refuses each change to a closed mediation" with scenarios {
+  play(() => {
+    cast = Cast()
+    Cast { id, mia, ann, ann_id, .. } = cast
+    draft = cast.mia_drafts(cast.ann_writes("Shut up!"), "Quieter, please.")
+    cast.propose("No TV")
+    question = cast.question(ann, 1)
+    mia.send(Server.mediations.close(id, Seen.of([])))
+    replies = [
+      ann.post_call(Server.threads.write(id, ann_id, "Wait!")),
+      ann.post_call(Server.relay.approve(id, 1, draft)),
+      ann.post_call(Server.relay.send_back(id, 1, draft, "No.")),
+      ann.post_call(Server.relay.withdraw(id, 1)),
+      ann.post_call(Server.terms.answer(id, Seen.of(question), :accepted)),
+      mia.post_call(Server.relay.draft(id, ann_id, 1, draft, "Hush.")),
+      mia.post_call(Server.relay.hold(id, ann_id, 1, draft, "No.")),
+      mia.post_call(Server.terms.propose(id, "No guests")),
+      mia.post_call(Server.terms.reword(id, 1, Edit.of("No TV", "No radio"))),
+      mia.post_call(Server.terms.remove(id, Seen.of(question.proposal))),
+    ]
+    for reply in replies { expect reply.contains("This mediation has been closed.") }
+    expect ann.send(Server.mediations.reopen(id)) fails e and e.kind is :forbidden
+  })
+}
+
+test "a mediation isn't closed on an agreement that a resident has just left" with scenarios {
+  play(() => {
+    cast = Cast()
+    cast.propose("No TV")
+    cast.both_accept(1)
+    seen = Seen.of(cast.mia.send(Server.agreement.terms(cast.id)))
+    cast.answer(cast.bo, 1, :declined(none))
+    expect cast.mia.send(Server.mediations.close(cast.id, seen)) fails e
+      and e.message.starts_with("The agreement has just changed.")
   })
 }

@@ -39,7 +39,7 @@ export mutation draft(
   seen: Seen<Stage>,
   wording: Words,
 ) {
-  seat = access.seat(db, user, id)
+  seat = access.open_seat(db, user, id)
   seat.check_mediator()
   message = on_its_way(db, seat, sender_id, number)
   seen.check_unchanged(message.stage)
@@ -55,7 +55,7 @@ export mutation hold(
   seen: Seen<Stage>,
   reason: Reason,
 ) {
-  seat = access.seat(db, user, id)
+  seat = access.open_seat(db, user, id)
   seat.check_mediator()
   message = on_its_way(db, seat, sender_id, number)
   seen.check_unchanged(message.stage)
@@ -79,7 +79,7 @@ export mutation approve(
     seen.value is :drafted(shown) and db.deliveries.row((id, user.id, number))?.wording == shown
   }
 
-  seat = access.seat(db, user, id)
+  seat = access.open_seat(db, user, id)
   (message, wording) = draft_to_decide(db, seat, number, seen)
   move(edit db, seat, user.id, number, message, :approved(wording))
   position = db.deliveries.count_under(id) + 1
@@ -94,14 +94,14 @@ export mutation send_back(
   seen: Seen<Stage>,
   reason: Reason,
 ) {
-  seat = access.seat(db, user, id)
+  seat = access.open_seat(db, user, id)
   (message, wording) = draft_to_decide(db, seat, number, seen)
   move(edit db, seat, user.id, number, message, :sent_back(wording, reason))
 }
 
 // This takes no Seen, since a newer draft is no reason to keep what its sender wants dropped.
 export mutation withdraw(user: User, edit db: State, id: Text, number: Int) {
-  seat = access.seat(db, user, id)
+  seat = access.open_seat(db, user, id)
   seat.check_resident()
   message = on_its_way(db, seat, user.id, number)
   move(edit db, seat, user.id, number, message, :withdrawn)

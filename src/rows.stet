@@ -14,6 +14,7 @@ pub data Mediation {
   second_id: Text,
   mediator_id: Text,
   opened_at: Moment,
+  closed_at: Moment? = none,
 } where first_id != second_id and mediator_id != first_id and mediator_id != second_id
 
 pub fn Mediation.has_resident(self, user_id: Str) -> Bool {

@@ -38,6 +38,23 @@ fn residents_stay(before: State, after: State) -> Bool {
   })
 }
 
+fn mediator_closes(before: State, after: State, tx: saved_state.Tx) -> Bool {
+  after.mediations.all_changes(before.mediations, (id, was, now) => {
+    was?.closed_at == now?.closed_at or is_mediator(before, tx, id)
+  })
+}
+
+fn closed_is_still(before: State, after: State) -> Bool {
+  after.messages.all_changes(before.messages, (key, _, _) => is_open(before, key.0))
+    and after.deliveries.all_changes(before.deliveries, (key, _, _) => is_open(before, key.0))
+    and after.terms.all_changes(before.terms, (key, _, _) => is_open(before, key.0))
+    and after.answers.all_changes(before.answers, (key, _, _) => is_open(before, key.0))
+}
+
+fn is_open(db: State, mediation_id: Str) -> Bool {
+  db.mediations.get(mediation_id) is some(mediation) and mediation.closed_at is none
+}
+
 // ## Messages
 
 fn authors_are_real(before: State, after: State, tx: saved_state.Tx) -> Bool {

@@ -67,6 +67,14 @@ pub State is saved_state.Stored {
     kept_residents = tx.keeps_rule("a mediation keeps its residents", residents_stay(before, after))
     proved require kept_residents
 
+    kept_closing =
+      tx.keeps_rule("only its mediator closes or reopens it", mediator_closes(before, after, tx))
+    proved require kept_closing
+
+    kept_closed =
+      tx.keeps_rule("nothing happens in a closed mediation", closed_is_still(before, after))
+    proved require kept_closed
+
     kept_authors = tx.keeps_rule(
       "people write in their own name and thread",
       authors_are_real(before, after, tx),

@@ -179,3 +179,24 @@ test "rewording clears both answers" {
   only_one = each("ann", "bo")
   expect broken(before, "mia", db => reword(edit db, [only_one])) == "rewording clears both answers"
 }
+
+// ## Closing
+
+fn close(edit db: State) {
+  db.mediations.put("m", Mediation { ..noise(), closed_at: Moment.epoch() })
+}
+
+test "only its mediator closes a mediation" {
+  expect broken(opened(), "mia", db => close(edit db)) is none
+  expect broken(opened(), each("ann", "cora"), db => close(edit db))
+    == "only its mediator closes or reopens it"
+}
+
+test "nothing happens in a closed mediation" {
+  rule = "nothing happens in a closed mediation"
+  var closed = accepted_by([])
+  close(edit closed)
+  expect broken(closed, "ann", db => put_message(edit db, rant)) == rule
+  expect broken(closed, "mia", db => put_term(edit db, "No TV")) == rule
+  expect broken(closed, "ann", db => accept(edit db, "ann", "Quiet after ten")) == rule
+}

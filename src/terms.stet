@@ -53,7 +53,7 @@ export query list(user: User, db: State, id: Text) -> TermList {
 // ## The mediator's part
 
 export mutation propose(user: User, edit db: State, id: Text, wording: Wording) {
-  access.seat(db, user, id).check_mediator()
+  access.open_seat(db, user, id).check_mediator()
   db.terms.insert((id, db.terms.count_under(id) + 1), Term { wording })
 }
 
@@ -64,7 +64,7 @@ export mutation reword(
   number: Int,
   change: Edit<Wording>,
 ) -> Wording {
-  seat = access.seat(db, user, id)
+  seat = access.open_seat(db, user, id)
   seat.check_mediator()
   term = current_term(db, seat, number)
   wording = change.over(term.wording)
@@ -80,7 +80,7 @@ export mutation reword(
 }
 
 export mutation remove(user: User, edit db: State, id: Text, seen: Seen<Proposal>) {
-  seat = access.seat(db, user, id)
+  seat = access.open_seat(db, user, id)
   seat.check_mediator()
   number = seen.value.number
   term = current_term(db, seat, number)
@@ -118,7 +118,7 @@ export mutation answer(
       and access.accepts(db, id, shown.number, user.id) == (choice is :accepted)
   }
 
-  seat = access.seat(db, user, id)
+  seat = access.open_seat(db, user, id)
   seat.check_resident()
   number = seen.value.proposal.number
   term = current_term(db, seat, number)

@@ -57,7 +57,7 @@ export mutation write(
   text: Words,
   purpose: Purpose = :keep_private,
 ) {
-  seat = access.seat(db, user, id)
+  seat = access.open_seat(db, user, id)
   seat.check_trusted_by(resident_id)
   if purpose is :pass_on { seat.check_resident() }
 

@@ -20,7 +20,7 @@ pub view CrossedPanel(mediation: Overview, messages: [Crossed], on.reply) {
       <p class="words">{message.wording}</p>
     </article>
   }
-  if mediation.neighbor is not none {
+  if mediation.neighbor is not none and mediation.closed_at is none {
     <div class="row">
       <button class="primary end" on.click={on.reply()}>
         <Icon name={icons.pen_line}/>"Write through the mediator"

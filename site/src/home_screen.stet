@@ -4,7 +4,7 @@ import locale
 import ../../src/account
 import ../../src/mediations { Overview }
 import ./layout { Shell }
-import ./mediation_screen { who_is_in }
+import ./mediation_header { who_is_in }
 import ./new_mediation { NewMediation }
 import ./sign_in { HowItWorks }
 
@@ -33,16 +33,24 @@ view HomeScreen() at "/" in Shell {
     </p>
   } else {
     <ul class="mediations">
-      for mediation in @mine { <MediationCard mediation={mediation}/> }
+      for mediation in @mine.sorted_by(it => it.closed_at is not none) {
+        <MediationCard mediation={mediation}/>
+      }
     </ul>
   }
   if not @is_staff { <section><h2>"How it works"</h2><HowItWorks/></section> }
 }
 
 view MediationCard(mediation: Overview) {
-  <li class="card">
+  <li class="card" class.closed={mediation.closed_at is not none}>
     <h2><a href="/mediations/{mediation.id}">{mediation.topic}</a></h2>
     <p>{who_is_in(mediation)}</p>
-    <small class="muted">"Opened {locale.moment_date(mediation.opened_at)}"</small>
+    <small class="muted">
+      if mediation.closed_at is some(closed_at) {
+        "Closed {locale.moment_date(closed_at)}"
+      } else {
+        "Opened {locale.moment_date(mediation.opened_at)}"
+      }
+    </small>
   </li>
 }

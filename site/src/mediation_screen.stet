@@ -1,6 +1,5 @@
 // One mediation, as its mediator or one of its residents sees it.
 import icons { Icon }
-import locale
 import widgets/tabs
 import ../../src/agreement
 import ../../src/mediations { Overview }
@@ -10,6 +9,7 @@ import ../../src/threads
 import ./agreement_panel { AgreementPanel }
 import ./crossed_panel { CrossedPanel }
 import ./layout { Shell }
+import ./mediation_header { MediationHeader }
 import ./terms_panel { TermsPanel }
 import ./thread_panel { ThreadPanel }
 
@@ -31,9 +31,7 @@ view MediationScreen(id: Text, edit part: Part = :private) at "/mediations/{id}"
     Window.focus("composer")
   }
 
-  <header>
-    <hgroup><h1>{@mediation.topic}</h1><p>{who_is_in(@mediation)}</p></hgroup>
-  </header>
+  <MediationHeader mediation={@mediation} agreed={@agreed}/>
   <tabs.Tabs
     id="parts"
     aria-label="Parts of this mediation"
@@ -77,12 +75,5 @@ view PartLabel(mediation: Overview, part: Part) {
     :terms => { <Icon name={icons.list_checks}/> "Terms" }
     :agreement => { <Icon name={icons.handshake}/> "Agreement" }
     :shared => { <Icon name={icons.arrow_left_right}/> "Shared" }
-  }
-}
-
-pub fn who_is_in(mediation: Overview) -> Text {
-  match mediation.neighbor {
-    some(neighbor) => "With {neighbor}, through {mediation.mediator}"
-    none => "Between {locale.list(mediation.residents.map(resident => resident.name))}"
   }
 }

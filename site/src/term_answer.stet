@@ -14,7 +14,7 @@ pub view TermAnswer(mediation: Overview, question: Question) {
       if reason is some(given) { <p class="words muted">"“{given}”"</p> }
     }
   }
-  <Choices id={mediation.id} question={question}/>
+  if mediation.closed_at is none { <Choices id={mediation.id} question={question}/> }
 }
 
 view Choices(id: Str, question: Question) {

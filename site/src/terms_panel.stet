@@ -23,7 +23,7 @@ pub view TermsPanel(mediation: Overview, listed: TermList) {
   for number in listed.removed_numbers {
     <p class="muted">"The mediator removed term {number}."</p>
   }
-  if mediation.neighbor is none { <ProposeForm id={mediation.id}/> }
+  if mediation.neighbor is none and mediation.closed_at is none { <ProposeForm id={mediation.id}/> }
 }
 
 view TermCard(mediation: Overview, term: ListedTerm) {
@@ -47,7 +47,7 @@ view TermCard(mediation: Overview, term: ListedTerm) {
     }
     if mediation.neighbor is none {
       <Stances stances={term.stances}/>
-      <TermTools id={mediation.id} proposal={term.proposal}/>
+      if mediation.closed_at is none { <TermTools id={mediation.id} proposal={term.proposal}/> }
     } else {
       <TermAnswer
         mediation={mediation}

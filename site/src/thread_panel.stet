@@ -14,7 +14,7 @@ pub view ThreadPanel(mediation: Overview, thread: Thread) {
   <Audience is_private={true}>
     "Only you and {@partner} can read this. {@outsider} never sees it."
   </Audience>
-  if thread.entries.is_empty() {
+  if thread.entries.is_empty() and mediation.closed_at is none {
     <p class="empty">
       if @is_mediator {
         "{@partner} hasn't written yet. A few words from you may help them start."
@@ -27,7 +27,12 @@ pub view ThreadPanel(mediation: Overview, thread: Thread) {
     <article class="message" class.mine={entry.is_mine}>
       <Byline name={entry.author} is_mine={entry.is_mine} at={entry.written_at}/>
       <p class="words">{entry.text}</p>
-      if entry.stage is not :private {
+      if mediation.closed_at is not none
+          and entry.stage is :needs_draft | :drafted(_) | :sent_back(_, _) {
+        <div class="draft">
+          <p class="status">"This wasn't sent before the mediation closed."</p>
+        </div>
+      } else if entry.stage is not :private {
         if @is_mediator {
           <MediatorDraft
             mediation={mediation}
@@ -47,7 +52,9 @@ pub view ThreadPanel(mediation: Overview, thread: Thread) {
       }
     </article>
   }
-  <Composer mediation={mediation} resident_id={thread.resident.id} partner={@partner}/>
+  if mediation.closed_at is none {
+    <Composer mediation={mediation} resident_id={thread.resident.id} partner={@partner}/>
+  }
 }
 
 view Composer(mediation: Overview, resident_id: Str, partner: Str) {

@@ -1,0 +1,44 @@
+// The top of a mediation's screen: who is in it, and whether it's open.
+import calls
+import locale
+import widgets/dialog
+import ../../src/agreement { AgreedTerm }
+import ../../src/mediations { Overview }
+
+pub view MediationHeader(mediation: Overview, agreed: List<AgreedTerm>) {
+  <header>
+    <hgroup><h1>{mediation.topic}</h1><p>{who_is_in(mediation)}</p></hgroup>
+    if mediation.neighbor is none {
+      if mediation.closed_at is none {
+        <CloseButton id={mediation.id} agreed={agreed}/>
+      } else {
+        <button on.click={await Server.mediations.reopen(mediation.id)}>"Reopen"</button>
+      }
+    }
+  </header>
+  if mediation.closed_at is some(closed_at) {
+    <div class="alert not-printed">
+      "This mediation was closed on {locale.moment_date(closed_at, :long)}. Nothing in it can change unless the mediator reopens it."
+    </div>
+  }
+}
+
+view CloseButton(id: Str, agreed: List<AgreedTerm>) {
+  fn close() {
+    // allow(unchecked-edit): the agreement grows as the mediator watches, and the question restates it.
+    seen = calls.Seen.of(agreed)
+    detail = "The agreement has {agreed.size.with_noun("term", "terms")}. Everyone can still read, but nobody can write or answer."
+    if await dialog.confirm("Close this mediation?", detail: detail, accept: "Close it") {
+      await Server.mediations.close(id, seen)
+    }
+  }
+
+  <button on.click={await close()}>"Close mediation"</button>
+}
+
+pub fn who_is_in(mediation: Overview) -> Text {
+  match mediation.neighbor {
+    some(neighbor) => "With {neighbor}, through {mediation.mediator}"
+    none => "Between {locale.list(mediation.residents.map(resident => resident.name))}"
+  }
+}

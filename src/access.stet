@@ -1,7 +1,7 @@
 // Who may see and do what. Queries and mutations get their rows from these functions, and don't
 // test the user themselves.
 import calls
-import server/backend { User }
+import server/backend { Staff, User }
 import server/private_rows
 import ./roles { Role }
 import ./rows { Answer, Delivery, Mediation, Message, Term }
@@ -60,6 +60,24 @@ pub fn Seat.check_resident(self) {
   if @is_mediator {
     fail calls.forbidden("Residents have to decide that for themselves.")
   }
+}
+
+// ## What a coordinator sees
+// These give no Seat, and so no way to anything that's written in a mediation.
+
+pub fn all_mediations(db: State, staff: Staff) -> List<(Text, Mediation)> {
+  roles.check_coordinator(staff.role)
+  db.mediations.all().reversed().to_list()
+}
+
+pub fn mediation_to_hand_over(db: State, staff: Staff, id: Str) -> Mediation {
+  roles.check_coordinator(staff.role)
+  mediation = db.mediations.get(id) else fail calls.not_found("There's no such mediation.")
+  if mediation.has_resident(staff.id) {
+    fail calls.forbidden("You can't choose the mediator of your own dispute.")
+  }
+
+  mediation
 }
 
 // ## What both residents see

@@ -34,7 +34,7 @@ test "only staff can tell what a member's email address is" with scenarios {
 
 // List what a lower role may use after `except`, so that a route that's added later is refused too.
 const only_for_coordinators = """
-  /_calls/people/* except /_calls/people/list /_calls/people/invite /_calls/people/withdraw
+  /_calls/oversight/* /_calls/people/* except /_calls/people/list /_calls/people/invite /_calls/people/withdraw
   /_calls/people/set_disabled
   """
 
@@ -56,7 +56,8 @@ fn set_up_users(name: Str) -> Customer {
     people: [ann, bo],
     staff: [copy coordinator, copy mia],
     staff_only: [
-      "/_calls/people/*", "/_calls/mediations/open", "/_calls/relay/draft", "/_calls/relay/hold",
+      "/_calls/people/*", "/_calls/oversight/*", "/_calls/mediations/open", "/_calls/relay/draft",
+      "/_calls/relay/hold",
     ],
     refused: [(signed_out, "/_calls/account/me"), (mia, only_for_coordinators)],
     leavers: [(leaver, coordinator.new_call(Server.people.set_disabled(leaver_id, true)))],

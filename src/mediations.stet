@@ -10,6 +10,8 @@ import ./state { State }
 
 pub data Resident { key id: Text, name: Text }
 
+pub data MediatorChange { from: Text, to: Text, at: Moment }
+
 pub data Overview {
   key id: Text,
   topic: Text,
@@ -18,6 +20,7 @@ pub data Overview {
   neighbor: Text?,  // the other resident's name, or none if the user is the mediator
   opened_at: Moment,
   closed_at: Moment?,
+  handovers: List<MediatorChange>,
 }
 
 // These go by name, since the order in which they were picked may tell who complained.
@@ -45,6 +48,11 @@ fn overview(db: State, seat: Seat) -> Overview {
     },
     opened_at: mediation.opened_at,
     closed_at: mediation.closed_at,
+    handovers: mediation.handovers.map(it => MediatorChange {
+      from: name_of(db, it.from_id),
+      to: name_of(db, it.to_id),
+      at: it.at,
+    }),
   }
 }
 

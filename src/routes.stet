@@ -5,6 +5,7 @@ import ./account
 import ./account_mail
 import ./agreement
 import ./mediations
+import ./oversight
 import ./people
 import ./relay
 import ./reset
@@ -23,6 +24,7 @@ pub fn add(edit router: backend.Router) {
   account.add_routes(edit router)
   agreement.add_routes(edit router)
   mediations.add_routes(edit router)
+  oversight.add_routes(edit router)
   people.add_routes(edit router)
   relay.add_routes(edit router)
   reset.add_routes(edit router)

@@ -8,6 +8,8 @@ pub type UserName = Text
 pub type Topic = Text
   where not it.is_blank() and it.char_count() <= 80, "Enter a topic of up to 80 characters."
 
+pub data Handover { from_id: Text, to_id: Text, at: Moment }
+
 pub data Mediation {
   topic: Topic,
   first_id: Text,
@@ -15,6 +17,7 @@ pub data Mediation {
   mediator_id: Text,
   opened_at: Moment,
   closed_at: Moment? = none,
+  handovers: List<Handover> = [],
 } where first_id != second_id and mediator_id != first_id and mediator_id != second_id
 
 pub fn Mediation.has_resident(self, user_id: Str) -> Bool {

@@ -38,6 +38,16 @@ fn residents_stay(before: State, after: State) -> Bool {
   })
 }
 
+fn handovers_are_recorded(before: State, after: State, tx: saved_state.Tx) -> Bool {
+  after.mediations.all_changes(before.mediations, (_, old_row, new_row) => {
+    (some(was), some(now)) = (old_row, new_row) else return true
+    if now.mediator_id == was.mediator_id { return now.handovers == was.handovers }
+    var recorded = copy was.handovers
+    recorded.push(rows.Handover { from_id: was.mediator_id, to_id: now.mediator_id, at: tx.now })
+    tx.role >= Role.coordinator.rank() and now.handovers == recorded
+  })
+}
+
 fn mediator_closes(before: State, after: State, tx: saved_state.Tx) -> Bool {
   after.mediations.all_changes(before.mediations, (id, was, now) => {
     was?.closed_at == now?.closed_at or is_mediator(before, tx, id)

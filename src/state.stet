@@ -67,6 +67,12 @@ pub State is saved_state.Stored {
     kept_residents = tx.keeps_rule("a mediation keeps its residents", residents_stay(before, after))
     proved require kept_residents
 
+    kept_handovers = tx.keeps_rule(
+      "a coordinator changes the mediator, on the record",
+      handovers_are_recorded(before, after, tx),
+    )
+    proved require kept_handovers
+
     kept_closing =
       tx.keeps_rule("only its mediator closes or reopens it", mediator_closes(before, after, tx))
     proved require kept_closing

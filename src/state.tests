@@ -56,6 +56,23 @@ test "a mediation keeps its residents" {
   expect broken(opened(), "mia", db => db.mediations.remove("m")) == rule
 }
 
+test "a coordinator changes the mediator, on the record" {
+  rule = "a coordinator changes the mediator, on the record"
+  quietly = Mediation { ..noise(), mediator_id: "max" }
+  openly = Mediation {
+    ..quietly,
+    handovers: [rows.Handover { from_id: "mia", to_id: "max", at: Moment.epoch() }],
+  }
+
+  expect broken(opened(), "cora", db => db.mediations.put("m", openly)) is none
+  expect broken(opened(), "max", db => db.mediations.put("m", openly)) == rule
+  expect broken(opened(), "cora", db => db.mediations.put("m", quietly)) == rule
+
+  var handed_over = opened()
+  handed_over.mediations.put("m", openly)
+  expect broken(handed_over, "cora", db => db.mediations.put("m", quietly)) == rule
+}
+
 // ## Messages
 
 const rant = Message {

@@ -5,6 +5,7 @@ import ./layout { Layout }
 import ./account_screen
 import ./home_screen
 import ./mediation_screen
+import ./oversight_screen
 import ./people_screen
 import ./reset_screens
 import ./sign_in { Welcome }

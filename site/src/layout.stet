@@ -32,6 +32,9 @@ pub view Shell(children: view()) in Layout {
       <a class="brand" href="/"><Icon name={icons.messages_square}/>"Go-Between"</a>
       <nav>
         <NavLink section=""><Icon name={icons.house}/>"Home"</NavLink>
+        if @me.role is :coordinator {
+          <NavLink section="oversight"><Icon name={icons.clipboard_list}/>"All mediations"</NavLink>
+        }
         if @me.role is not :resident {
           <NavLink section="people"><Icon name={icons.users}/>"People"</NavLink>
         }

@@ -16,6 +16,11 @@ pub view MediationHeader(mediation: Overview, agreed: List<AgreedTerm>) {
       }
     }
   </header>
+  for index, change in mediation.handovers key index {
+    <div class="alert not-printed">
+      "{change.to} took over from {change.from} on {locale.moment_date(change.at, :long)}. A new mediator can read everything here."
+    </div>
+  }
   if mediation.closed_at is some(closed_at) {
     <div class="alert not-printed">
       "This mediation was closed on {locale.moment_date(closed_at, :long)}. Nothing in it can change unless the mediator reopens it."

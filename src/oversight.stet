@@ -1,0 +1,63 @@
+// A coordinator's list of all the mediations, from which they give one a new mediator.
+import calls { Seen }
+import server/backend { Staff, Tx }
+import ./access
+import ./account { name_of }
+import ./mediations { Resident }
+import ./roles
+import ./rows { Handover, Mediation }
+import ./state { State }
+
+pub data Assignment {
+  key id: Text,
+  topic: Text,
+  residents: List<Resident>,
+  mediator_id: Text,
+  mediator: Text,
+  opened_at: Moment,
+  is_closed: Bool,
+}
+
+export query list(staff: Staff, db: State) -> List<Assignment> {
+  access.all_mediations(db, staff).map(((id, mediation)) => Assignment {
+    id,
+    topic: mediation.topic,
+    residents: mediations.residents_of(db, mediation),
+    mediator_id: mediation.mediator_id,
+    mediator: name_of(db, mediation.mediator_id),
+    opened_at: mediation.opened_at,
+    is_closed: mediation.closed_at is not none,
+  })
+}
+
+export mutation hand_over(
+  staff: Staff,
+  edit db: State,
+  edit tx: Tx,
+  id: Text,
+  seen_mediator_id: Seen<Text>,
+  to_id: Text,
+) {
+  mediation = access.mediation_to_hand_over(db, staff, id)
+  seen_mediator_id.check_unchanged(mediation.mediator_id)
+  if to_id == mediation.mediator_id {
+    fail calls.invalid("They're already its mediator.", field: "to_id")
+  }
+
+  if mediation.has_resident(to_id) {
+    fail calls.invalid("Nobody can mediate their own dispute.", field: "to_id")
+  }
+
+  if not can_mediate(tx, to_id) {
+    fail calls.invalid("Choose someone who is on the staff now.", field: "to_id")
+  }
+
+  var handovers = copy mediation.handovers
+  handovers.push(Handover { from_id: mediation.mediator_id, to_id, at: tx.now })
+  db.mediations.put(id, Mediation { ..mediation, mediator_id: to_id, handovers })
+}
+
+fn can_mediate(tx: Tx, user_id: Str) -> Bool {
+  member = tx.members.get(user_id) else return false
+  roles.with_rank(member.role) is not :resident and not member.disabled and not member.invited
+}

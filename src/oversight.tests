@@ -1,0 +1,64 @@
+import test_tabs { css }
+import server/scenarios { wait }
+import ./account { signed_in }
+import ./cast { Cast }
+import ./main { play }
+import ./people { invited }
+
+with scenarios
+
+test "a handover lets the new mediator in, shuts the old one out, and is shown to residents"
+    with test_tabs {
+  play(() => {
+    (cast, (max, _)) = (Cast(), invited("max", :mediator))
+    _ = cast.ann_writes("Shut up!")
+    (office, mia) = (signed_in("admin").open_tab("/oversight"), cast.open(cast.mia))
+    office.click("Hand over Noise")
+    office.type("New mediator", "max")
+    office.click("Hand it over")
+    wait(3s)
+
+    expect office.texts(css("tbody td"))
+      == ["Noise", "ann and bo", "max", "Open", "Mar 1, 2027", "Hand over"]
+    expect not office.received_text().contains("Shut up")
+    expect mia.is_visible("That isn't one of your mediations.") and not mia.is_visible("Shut up!")
+    expect cast.open(max).is_visible("Shut up!")
+    expect cast.open(cast.bo).screen().contains("max took over from mia on March 1, 2027")
+  })
+}
+
+test "a mediation whose mediator has left is pointed out" with test_tabs {
+  play(() => {
+    (cast, coordinator) = (Cast(), signed_in("admin"))
+    coordinator.send(
+      if each(true, false) {
+        Server.people.set_disabled(cast.mia_id, true)
+      } else {
+        Server.people.set_role(cast.mia_id, :resident)
+      }
+    )
+    expect coordinator.open_tab("/oversight").texts(css("tbody .badge")) == ["Needs a mediator"]
+  })
+}
+
+test "a handover takes a coordinator who is up to date, and staff who aren't in the dispute" {
+  play(() => {
+    Cast { id, mia, mia_id, ann, ann_id, .. } = Cast()
+    (coordinator, (_, max_id), (_, cy_id)) =
+      (signed_in("admin"), invited("max", :mediator), invited("cy"))
+    coordinator.send(Server.people.set_role(ann_id, :coordinator))
+    for (caller, to_id, refusal) in [
+      (mia, max_id, "Only a coordinator can do that."),
+      (ann, max_id, "You can't choose the mediator of your own dispute."),
+      (coordinator, ann_id, "Nobody can mediate their own dispute."),
+      (coordinator, cy_id, "Choose someone who is on the staff now."),
+    ] {
+      expect caller.send(Server.oversight.hand_over(id, Seen.of(mia_id), to_id)) fails e
+        and e.message == refusal
+    }
+
+    to_max = Server.oversight.hand_over(id, Seen.of(mia_id), max_id)
+    coordinator.send(to_max)
+    expect coordinator.send(to_max) fails e and e.code == "changed_elsewhere"
+  })
+}

@@ -40,3 +40,4 @@ Mediations:
 - The mediator can hold a message back for good, with a reason that only its sender sees.
 - A resident can change their answer to a term at any time while the mediation is open.
 - The mediator can remove a term, even an agreed one. Residents then see only that it was removed.
+- Nobody is told what anyone else has read.

@@ -43,6 +43,8 @@ h2 { font-size: 1.3rem }
 .mediations > li { position: relative; display: flex; flex-direction: column; gap: .3rem; margin: 0 }
 .mediations > li:hover { border-color: var(--primary) }
 .mediations > .closed { background: none; box-shadow: none; color: var(--muted-foreground) }
+.to-do { --gap: .4rem; margin-top: .5rem }
+.to-do:empty { display: none }
 .mediations a { color: inherit; text-decoration: none }
 .mediations a::after { content: ""; position: absolute; inset: 0 }
 
@@ -54,6 +56,7 @@ h2 { font-size: 1.3rem }
 }
 [role=tablist] { overflow-x: auto }
 [role=tab] { white-space: nowrap }
+.count { min-width: 1.35rem; padding-inline: .35rem; border-radius: 1rem; background: var(--primary); color: var(--primary-foreground); font-size: .8rem; line-height: 1.35rem; text-align: center }
 .panel:not([hidden]) { display: flex; flex-direction: column; gap: 1rem }
 .panel p { max-width: none; margin: 0 }
 .audience { display: flex; gap: .6rem; padding: .65rem 1rem; border-radius: var(--radius); background: var(--shared); color: var(--primary-text) }

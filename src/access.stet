@@ -158,4 +158,9 @@ pub fn answer(db: State, seat: Seat, number: Int, resident_id: Str) -> Answer? {
   stored.read(private_rows.read_as(resident_id))
 }
 
+// Nobody is told what anyone else has read.
+pub fn read_count(db: State, seat: Seat, thread_id: Text?) -> Size {
+  db.read_counts.get((seat.id, seat.user_id, thread_id else "")) else 0
+}
+
 fn one_to(count: Int) -> List<Int> { List.filled_by(count, index => index + 1) }

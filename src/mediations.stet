@@ -7,6 +7,7 @@ import ./agreement { AgreedTerm }
 import ./roles
 import ./rows { Mediation, Topic }
 import ./state { State }
+import ./waiting { Waiting }
 
 pub data Resident { key id: Text, name: Text }
 
@@ -21,6 +22,7 @@ pub data Overview {
   opened_at: Moment,
   closed_at: Moment?,
   handovers: List<MediatorChange>,
+  waiting: Waiting,
 }
 
 // These go by name, since the order in which they were picked may tell who complained.
@@ -48,6 +50,7 @@ fn overview(db: State, seat: Seat) -> Overview {
     },
     opened_at: mediation.opened_at,
     closed_at: mediation.closed_at,
+    waiting: waiting.for_seat(db, seat),
     handovers: mediation.handovers.map(it => MediatorChange {
       from: name_of(db, it.from_id),
       to: name_of(db, it.to_id),

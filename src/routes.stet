@@ -12,6 +12,7 @@ import ./reset
 import ./state { database }
 import ./terms
 import ./threads
+import ./waiting
 
 pub fn config() -> http.Config {
   http.Config {
@@ -30,6 +31,7 @@ pub fn add(edit router: backend.Router) {
   reset.add_routes(edit router)
   terms.add_routes(edit router)
   threads.add_routes(edit router)
+  waiting.add_routes(edit router)
   backend.add_sign_out(edit router, database)
   router.background(() => account_mail.send_links(database))
 }

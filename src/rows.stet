@@ -85,3 +85,8 @@ pub type Choice = accepted | declined(reason: Reason?)
 
 // `wording` is what the resident was answering.
 pub data Answer { choice: Choice, wording: Wording, answered_at: Moment }
+
+// ## What has been read
+
+// The mediation's id, the reader's, and that of the thread's resident, or "" for what has crossed.
+pub type ReadKey = (Text, Text, Text)

@@ -143,3 +143,12 @@ fn rewording_clears(before: State, after: State) -> Bool {
       and not after.answers.has((id, number, mediation.second_id))
   })
 }
+
+// ## What has been read
+
+fn own_reading(before: State, after: State, tx: saved_state.Tx) -> Bool {
+  after.read_counts.all_changes(
+    before.read_counts,
+    ((_, reader_id, _), _, _) => reader_id == tx.user_id,
+  )
+}

@@ -8,7 +8,7 @@ import server/saved_state
 import server/store
 import ./roles { Role }
 import ./rows {
-  Answer, AnswerKey, Delivery, Mediation, Message, MessageKey, Term, TermKey, UserName,
+  Answer, AnswerKey, Delivery, Mediation, Message, MessageKey, ReadKey, Term, TermKey, UserName,
 }
 
 pub type State {
@@ -16,6 +16,7 @@ pub type State {
   pub mediations: store.Table<Text, Mediation, store.InMemory, MediationIndexes> = store.Table(),
   pub deliveries: store.Table<MessageKey, Delivery> = store.Table(),
   pub terms: store.Table<TermKey, Term> = store.Table(),
+  pub read_counts: store.Table<ReadKey, Size> = store.Table(),
 
   // A private row's owner is the resident whose secret it is. Only access.stet can open one.
   pub messages: store.Table<MessageKey, Private<Message>> = store.Table(),
@@ -56,7 +57,15 @@ pub State is saved_state.Stored {
   // also shows that no mutation can break its rule. The rules are spelled out in rules.stet.
   fn rules(before: State, after: State, edit tx: saved_state.Tx) {
     // A new table won't compile until it's listed here, as a reminder to give it a rule.
-    State { names: _, mediations: _, deliveries: _, terms: _, messages: _, answers: _ } = after
+    State {
+      names: _,
+      mediations: _,
+      deliveries: _,
+      terms: _,
+      read_counts: _,
+      messages: _,
+      answers: _,
+    } = after
 
     kept_names = tx.keeps_rule("only staff set names", staff_set_names(before, after, tx))
     proved require kept_names
@@ -115,5 +124,9 @@ pub State is saved_state.Stored {
 
     kept_clearing = tx.keeps_rule("rewording clears both answers", rewording_clears(before, after))
     proved require kept_clearing
+
+    kept_reading =
+      tx.keeps_rule("people mark only their own reading", own_reading(before, after, tx))
+    proved require kept_reading
   }
 }

@@ -3,6 +3,7 @@ import icons { Icon }
 import locale
 import ../../src/account
 import ../../src/mediations { Overview }
+import ../../src/waiting { Waiting }
 import ./layout { Shell }
 import ./mediation_header { who_is_in }
 import ./new_mediation { NewMediation }
@@ -52,5 +53,22 @@ view MediationCard(mediation: Overview) {
         "Opened {locale.moment_date(mediation.opened_at)}"
       }
     </small>
+    <div class="row to-do">
+      for line in to_do(mediation) { <span class="badge warning">{line}</span> }
+    </div>
   </li>
+}
+
+fn to_do(mediation: Overview) -> List<Text> {
+  Waiting { threads, shared, terms } = mediation.waiting
+  is_mediator = mediation.neighbor is none
+  counts: [(Int, Str, Str)] = [
+    (threads.sum(it => it.drafts), "draft", if is_mediator { "to write" } else { "to approve" }),
+    (threads.sum(it => it.inbox.unread), "private message", "to read"),
+    (shared.unread, "shared message", "to read"),
+    (terms, "term", if is_mediator { "declined" } else { "to answer" }),
+  ]
+  counts
+    .filter(it => it.0 > 0)
+    .map(((count, noun, rest)) => "{count.with_noun(noun, "{noun}s")} {rest}")
 }

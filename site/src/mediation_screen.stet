@@ -6,6 +6,7 @@ import ../../src/mediations { Overview }
 import ../../src/relay
 import ../../src/terms
 import ../../src/threads
+import ../../src/waiting { Inbox, Waiting }
 import ./agreement_panel { AgreementPanel }
 import ./crossed_panel { CrossedPanel }
 import ./layout { Shell }
@@ -13,7 +14,8 @@ import ./mediation_header { MediationHeader }
 import ./terms_panel { TermsPanel }
 import ./thread_panel { ThreadPanel }
 
-// A resident has one private thread, and the mediator has a second.
+// A resident has one private thread, and the mediator has a second. Those two come first, so a
+// thread's part has the same position as the thread.
 pub type Part = private | second | shared | terms | agreement
 
 // This has no title of its own, so that the topic stays out of a shared browser's history.
@@ -60,6 +62,21 @@ view MediationScreen(id: Text, edit part: Part = :private) at "/mediations/{id}"
       </div>
     }
   </tabs.Panel>
+  if @shown is :shared {
+    <MarkRead id={id} thread_id={none} inbox={@mediation.waiting.shared}/>
+  } else if @mediation.waiting.threads.get(Int(@shown)) is some(thread) {
+    <MarkRead key={thread.resident_id} id={id} thread_id={thread.resident_id} inbox={thread.inbox}/>
+  }
+}
+
+// Whatever is in an inbox counts as read while this is drawn.
+view MarkRead(id: Str, thread_id: Text?, inbox: Inbox) {
+  task mark {
+    run while inbox.unread > 0
+    restart on inbox.arrived
+
+    await Server.waiting.mark_read(id, thread_id, inbox.arrived)
+  }
 }
 
 view PartLabel(mediation: Overview, part: Part) {
@@ -72,8 +89,23 @@ view PartLabel(mediation: Overview, part: Part) {
         "Private"
       }
     }
+    :shared => { <Icon name={icons.arrow_left_right}/> "Shared" }
     :terms => { <Icon name={icons.list_checks}/> "Terms" }
     :agreement => { <Icon name={icons.handshake}/> "Agreement" }
-    :shared => { <Icon name={icons.arrow_left_right}/> "Shared" }
+  }
+
+  count = waiting_in(mediation.waiting, part)
+
+  if count > 0 {
+    <span class="count">{count}</span> <span class="sr-only">"waiting"</span>
+  }
+}
+
+fn waiting_in(all: Waiting, part: Part) -> Int {
+  match part {
+    :private | :second => all.threads.get(Int(part)).map(it => it.drafts + it.inbox.unread) else 0
+    :shared => all.shared.unread
+    :terms => all.terms
+    :agreement => 0
   }
 }

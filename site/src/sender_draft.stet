@@ -46,12 +46,13 @@ view Decision(id: Str, neighbor: Str, number: Int, stage: Stage) {
   var is_asking = false
 
   fn approve() {
+    seen = @decision.seen  // The question covers the draft, so one that comes meanwhile is unread.
     if await dialog.confirm(
       "Send this to {neighbor}?",
       detail: "They'll see only the mediator's version. It can't be taken back.",
       accept: "Yes, send it",
     ) {
-      await Server.relay.approve(id, number, @decision.seen)
+      await Server.relay.approve(id, number, seen)
     }
   }
 

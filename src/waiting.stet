@@ -1,0 +1,75 @@
+// What's waiting for someone in a mediation. It's all counted from the rows that they may see.
+import server/backend { User }
+import ./access { Seat }
+import ./mediations
+import ./rows { Message, Stage }
+import ./state { State }
+
+// `arrived` is how much has ever come for the user to read. They pass it back once they have.
+pub data Inbox { arrived: Size, unread: Int }
+
+// `drafts` are to write if the user is the mediator, and to approve if they're the resident.
+pub data ThreadWaiting { resident_id: Text, inbox: Inbox, drafts: Int }
+
+// `terms` are those that a resident hasn't answered, or for the mediator, those that were declined.
+pub data Waiting { threads: List<ThreadWaiting>, shared: Inbox, terms: Int }
+
+pub fn for_seat(db: State, seat: Seat) -> Waiting {
+  is_open = seat.mediation.closed_at is none
+  threads = mediations.confiding_in(db, seat).map(resident => ThreadWaiting {
+    resident_id: resident.id,
+    inbox: inbox(db, seat, resident.id),
+    drafts: messages(db, seat, resident.id)
+      .count(it => is_open and is_their_turn(it.stage, seat.is_mediator)),
+  })
+
+  terms = access.term_numbers(db, seat).count(number => is_open and term_waits(db, seat, number))
+  Waiting { threads, shared: inbox(db, seat, none), terms }
+}
+
+fn messages(db: State, seat: Seat, resident_id: Str) -> List<Message> {
+  access.message_numbers(db, seat, resident_id)
+    .filter_map(number => access.message(db, seat, resident_id, number))
+}
+
+table is_their_turn(stage: Stage, is_mediator: Bool) -> Bool {
+  :needs_draft or :sent_back(_, _) | true  => true
+  :drafted(_)                      | false => true
+  _                                | _     => false
+}
+
+fn term_waits(db: State, seat: Seat, number: Int) -> Bool {
+  if access.term(db, seat, number)?.is_removed != false { return false }
+  if not seat.is_mediator { return access.answer(db, seat, number, seat.user_id) is none }
+  [seat.mediation.first_id, seat.mediation.second_id].any(resident_id => {
+    access.answer(db, seat, number, resident_id)?.choice is some(:declined(_))
+  })
+}
+
+// `thread_id` is the id of the thread's resident, or none for the messages that have crossed over.
+fn inbox(db: State, seat: Seat, thread_id: Text?) -> Inbox {
+  arrived = match thread_id {
+    some(resident_id) => messages(db, seat, resident_id).count(message => is_news(seat, message))
+    none => access.deliveries(db, seat).count(((sender_id, _)) => sender_id != seat.user_id)
+  }
+
+  Inbox { arrived, unread: max(0, arrived - access.read_count(db, seat, thread_id)) }
+}
+
+// Only final stages count, so an inbox never shrinks. A message on its way is counted as a draft.
+fn is_news(seat: Seat, message: Message) -> Bool {
+  match message.stage {
+    :private => message.author_id != seat.user_id
+    :held(_) => not seat.is_mediator
+    else => false
+  }
+}
+
+// This takes the count that was on the screen, so that whatever has come since stays unread.
+export mutation mark_read(user: User, edit db: State, id: Text, thread_id: Text?, arrived: Size) {
+  seat = access.seat(db, user, id)
+  count = min(arrived, inbox(db, seat, thread_id).arrived)
+  if count > access.read_count(db, seat, thread_id) {
+    db.read_counts.put((id, user.id, thread_id else ""), count)
+  }
+}

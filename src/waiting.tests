@@ -1,0 +1,63 @@
+import calls { Seen }
+import test_tabs { css }
+import server/scenarios { TestClient, wait }
+import ./cast { Cast }
+import ./main { play }
+import ./threads
+import ./terms
+import ./relay
+
+with scenarios
+
+fn to_do(person: TestClient) -> List<Text> { person.open_tab("/").texts(css(".to-do .badge")) }
+
+// Ann has sent two messages across, and has one drafted and two that aren't. Mia has written to Ann
+// once. Of four terms, Ann has accepted one, Bo has declined two, and one has been removed.
+fn busy() -> Cast {
+  cast = Cast()
+  for _ in 0..2 { cast.carry(cast.ann, "Ugh.", "Please.") }
+  _ = cast.mia_drafts(cast.ann_writes("Ugh."), "Please.")
+  for _ in 0..2 { _ = cast.ann_writes("Ugh.") }
+  cast.mia.send(Server.threads.write(cast.id, cast.ann_id, "How are you?"))
+  for wording in ["One", "Two", "Three", "Four"] { cast.propose(wording) }
+  cast.answer(cast.ann, 1, :accepted)
+  for number in [1, 2] { cast.answer(cast.bo, number, :declined(none)) }
+  cast.mia.send(Server.terms.remove(cast.id, Seen.of(cast.question(cast.ann, 4).proposal)))
+  cast
+}
+
+test "the first screen says what's waiting for each person" with test_tabs {
+  play(() => {
+    cast = busy()
+    expect to_do(cast.ann)
+      == ["1 draft to approve", "1 private message to read", "2 terms to answer"]
+    expect to_do(cast.bo) == ["2 shared messages to read", "1 term to answer"]
+    expect to_do(cast.mia) == ["2 drafts to write", "2 shared messages to read", "2 terms declined"]
+
+    cast.mia.send(Server.mediations.close(cast.id, Seen.of([])))
+    expect to_do(cast.ann) == ["1 private message to read"]
+  })
+}
+
+test "a tab's count goes when its messages are shown, and not before" with test_tabs {
+  play(() => {
+    cast = busy()
+    (ann, bo) = (cast.open(cast.ann), cast.open(cast.bo))
+    wait(3s)
+    expect ann.texts(css(".count")) == ["1", "2"] and bo.texts(css(".count")) == ["2", "1"]
+    bo.click(css("[role=tab]:nth-child(2)"))
+    wait(3s)
+    expect bo.texts(css(".count")) == ["1"]
+  })
+}
+
+test "what comes after the last look is unread, including a message that's held back"
+    with test_tabs {
+  play(() => {
+    cast = Cast()
+    number = cast.ann_writes("You'll be sorry.")
+    cast.ann.send(Server.waiting.mark_read(cast.id, cast.ann_id, 99))
+    cast.mia.send(Server.relay.hold(cast.id, cast.ann_id, number, Seen.of(:needs_draft), "No."))
+    expect to_do(cast.ann) == ["1 private message to read"] and to_do(cast.mia).is_empty()
+  })
+}

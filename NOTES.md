@@ -41,3 +41,4 @@ Mediations:
 - A resident can change their answer to a term at any time while the mediation is open.
 - The mediator can remove a term, even an agreed one. Residents then see only that it was removed.
 - Nobody is told what anyone else has read.
+- A resident can have one request for a mediator at a time. All of the staff can read it, and no other resident. It's deleted once it's taken up, marked as handled or taken back.

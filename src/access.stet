@@ -4,7 +4,7 @@ import calls
 import server/backend { Staff, User }
 import server/private_rows
 import ./roles { Role }
-import ./rows { Answer, Delivery, Mediation, Message, Term }
+import ./rows { Answer, Delivery, HelpRequest, Mediation, Message, Term }
 import ./state { State }
 
 // Someone's place in one mediation, as its mediator or as one of its two residents. Only this
@@ -61,6 +61,21 @@ pub fn Seat.check_resident(self) {
     fail calls.forbidden("Residents have to decide that for themselves.")
   }
 }
+
+// ## Requests for a mediator
+// Each is for its resident and all of the staff to read.
+
+pub fn request(db: State, user: User, resident_id: Str) -> HelpRequest? {
+  claim if result is not none {
+    user.role >= Role.mediator.rank() or db.requests.row(resident_id)?.owner == user.id
+  }
+
+  if resident_id != user.id and user.role < Role.mediator.rank() { return none }
+  stored = try db.requests.get(resident_id)
+  stored.read(private_rows.read_as(resident_id))
+}
+
+pub fn requester_ids(db: State, _: Staff) -> List<Text> { db.requests.all().keys() }
 
 // ## What a coordinator sees
 // These give no Seat, and so no way to anything that's written in a mediation.

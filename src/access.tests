@@ -56,8 +56,9 @@ fn set_up_users(name: Str) -> Customer {
     people: [ann, bo],
     staff: [copy coordinator, copy mia],
     staff_only: [
-      "/_calls/people/*", "/_calls/oversight/*", "/_calls/mediations/open", "/_calls/relay/draft",
-      "/_calls/relay/hold",
+      "/_calls/people/*", "/_calls/oversight/*", "/_calls/requests/list",
+      "/_calls/requests/take_up", "/_calls/requests/mark_handled", "/_calls/mediations/open",
+      "/_calls/relay/draft", "/_calls/relay/hold",
     ],
     refused: [(signed_out, "/_calls/account/me"), (mia, only_for_coordinators)],
     leavers: [(leaver, coordinator.new_call(Server.people.set_disabled(leaver_id, true)))],

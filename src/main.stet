@@ -22,6 +22,7 @@ claim never uses private_rows.read_as except [
   access.message,
   access.answer,
   access.agreed_at,
+  access.request,
   state.State.rules,
 ]
 

@@ -76,6 +76,10 @@ export mutation open(
   first_id: Text,
   second_id: Text,
 ) -> Text {
+  add(edit db, edit tx, topic, first_id, second_id)
+}
+
+pub fn add(edit db: State, edit tx: Tx, topic: Topic, first_id: Str, second_id: Str) -> Text {
   check_is_resident(tx, first_id, "first_id")
   check_is_resident(tx, second_id, "second_id")
   if first_id == second_id {

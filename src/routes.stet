@@ -8,6 +8,7 @@ import ./mediations
 import ./oversight
 import ./people
 import ./relay
+import ./requests
 import ./reset
 import ./state { database }
 import ./terms
@@ -28,6 +29,7 @@ pub fn add(edit router: backend.Router) {
   oversight.add_routes(edit router)
   people.add_routes(edit router)
   relay.add_routes(edit router)
+  requests.add_routes(edit router)
   reset.add_routes(edit router)
   terms.add_routes(edit router)
   threads.add_routes(edit router)

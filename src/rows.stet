@@ -86,6 +86,10 @@ pub type Choice = accepted | declined(reason: Reason?)
 // `wording` is what the resident was answering.
 pub data Answer { choice: Choice, wording: Wording, answered_at: Moment }
 
+// ## Asking for a mediator
+
+pub data HelpRequest { text: Words, asked_at: Moment }
+
 // ## What has been read
 
 // The mediation's id, the reader's, and that of the thread's resident, or "" for what has crossed.

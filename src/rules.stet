@@ -144,6 +144,15 @@ fn rewording_clears(before: State, after: State) -> Bool {
   })
 }
 
+// ## Asking for a mediator
+
+// Staff may remove a request, once they've dealt with it.
+fn own_requests(before: State, after: State, tx: saved_state.Tx) -> Bool {
+  after.requests.all_changes(before.requests, (resident_id, _, now) => {
+    resident_id == tx.user_id or (now is none and tx.role >= Role.mediator.rank())
+  })
+}
+
 // ## What has been read
 
 fn own_reading(before: State, after: State, tx: saved_state.Tx) -> Bool {

@@ -8,7 +8,8 @@ import server/saved_state
 import server/store
 import ./roles { Role }
 import ./rows {
-  Answer, AnswerKey, Delivery, Mediation, Message, MessageKey, ReadKey, Term, TermKey, UserName,
+  Answer, AnswerKey, Delivery, HelpRequest, Mediation, Message, MessageKey, ReadKey, Term, TermKey,
+  UserName,
 }
 
 pub type State {
@@ -21,6 +22,7 @@ pub type State {
   // A private row's owner is the resident whose secret it is. Only access.stet can open one.
   pub messages: store.Table<MessageKey, Private<Message>> = store.Table(),
   pub answers: store.Table<AnswerKey, Private<Answer>> = store.Table(),
+  pub requests: store.Table<Text, Private<HelpRequest>> = store.Table(),  // by resident's id
 }
 
 pub State is store.Tables
@@ -65,6 +67,7 @@ pub State is saved_state.Stored {
       read_counts: _,
       messages: _,
       answers: _,
+      requests: _,
     } = after
 
     kept_names = tx.keeps_rule("only staff set names", staff_set_names(before, after, tx))
@@ -124,6 +127,9 @@ pub State is saved_state.Stored {
 
     kept_clearing = tx.keeps_rule("rewording clears both answers", rewording_clears(before, after))
     proved require kept_clearing
+
+    kept_requests = tx.keeps_rule("residents ask for themselves", own_requests(before, after, tx))
+    proved require kept_requests
 
     kept_reading =
       tx.keeps_rule("people mark only their own reading", own_reading(before, after, tx))

@@ -217,3 +217,22 @@ test "nothing happens in a closed mediation" {
   expect broken(closed, "mia", db => put_term(edit db, "No TV")) == rule
   expect broken(closed, "ann", db => accept(edit db, "ann", "Quiet after ten")) == rule
 }
+
+// ## Requests and reading
+
+test "residents ask for themselves, and only they or staff remove a request" {
+  rule = "residents ask for themselves"
+  request = Private("ann", HelpRequest { text: "Help", asked_at: Moment.epoch() })
+  expect broken(opened(), each("bo", "mia"), db => db.requests.put("ann", request)) == rule
+
+  var asked = opened()
+  asked.requests.put("ann", request)
+  expect broken(asked, each("ann", "mia"), db => db.requests.remove("ann")) is none
+  expect broken(asked, "bo", db => db.requests.remove("ann")) == rule
+}
+
+test "people mark only their own reading" {
+  expect broken(opened(), "ann", db => db.read_counts.put(("m", "ann", ""), 1)) is none
+  expect broken(opened(), "bo", db => db.read_counts.put(("m", "ann", ""), 1))
+    == "people mark only their own reading"
+}

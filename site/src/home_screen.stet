@@ -3,7 +3,9 @@ import icons { Icon }
 import locale
 import ../../src/account
 import ../../src/mediations { Overview }
+import ../../src/requests
 import ../../src/waiting { Waiting }
+import ./help_requests { AskForHelp, OwnRequest, RequestQueue }
 import ./layout { Shell }
 import ./mediation_header { who_is_in }
 import ./new_mediation { NewMediation }
@@ -12,8 +14,10 @@ import ./sign_in { HowItWorks }
 view HomeScreen() at "/" in Shell {
   live me = await Server.account.me()
   live mine = await Server.mediations.mine()
+  live my_request = await Server.requests.mine()
   live is_staff = @me.role is not :resident
   var is_opening = false
+  var is_asking = false
 
   <header>
     <h1>"Your mediations"</h1>
@@ -21,9 +25,15 @@ view HomeScreen() at "/" in Shell {
       <button class="primary" on.click={@is_opening = true}>
         <Icon name={icons.plus}/>"New mediation"
       </button>
+    } else if @my_request is none {
+      <button class.primary={@mine.is_empty()} on.click={@is_asking = true}>
+        <Icon name={icons.hand}/>"Ask for a mediator"
+      </button>
     }
   </header>
+  if @is_asking { <AskForHelp on.close={@is_asking = false}/> }
   if @is_opening { <NewMediation on.close={@is_opening = false}/> }
+  if @my_request is some(request) { <OwnRequest request={request}/> }
   if @mine.is_empty() {
     <p class="empty">
       if @is_staff {
@@ -39,7 +49,7 @@ view HomeScreen() at "/" in Shell {
       }
     </ul>
   }
-  if not @is_staff { <section><h2>"How it works"</h2><HowItWorks/></section> }
+  if @is_staff { <RequestQueue/> } else { <section><h2>"How it works"</h2><HowItWorks/></section> }
 }
 
 view MediationCard(mediation: Overview) {

@@ -1,0 +1,63 @@
+// A resident's request for a mediator. The neighbor that it's about is never told of it.
+import calls { Seen }
+import server/backend { Staff, Tx, User }
+import server/private_rows { Private }
+import ./access
+import ./account { name_of }
+import ./mediations
+import ./rows { HelpRequest, Topic, Words }
+import ./state { State }
+
+pub data Request { key resident_id: Text, resident: Text, text: Text, asked_at: Moment }
+
+fn find(db: State, user: User, resident_id: Str) -> Request? {
+  HelpRequest { text, asked_at } = try access.request(db, user, resident_id)
+  Request { resident_id, resident: name_of(db, resident_id), text, asked_at }
+}
+
+// ## A resident's part
+
+export query mine(user: User, db: State) -> Request? { find(db, user, user.id) }
+
+export mutation ask(user: User, edit db: State, edit tx: Tx, text: Words) {
+  if db.requests.has(user.id) {
+    fail calls.invalid("You've already asked, and the staff have your request.")
+  }
+
+  db.requests.insert(user.id, Private(user.id, HelpRequest { text, asked_at: tx.now }))
+}
+
+export mutation take_back(user: User, edit db: State) { db.requests.remove(user.id) }
+
+// ## The staff's part
+
+// Whoever has waited longest comes first.
+export query list(staff: Staff, db: State) -> List<Request> {
+  found = access.requester_ids(db, staff).filter_map(id => find(db, User.of_staff(staff), id))
+  found.sorted_by(request => request.asked_at)
+}
+
+// Opens a mediation in the request's place, so two mediators can't both take it up. Returns its id.
+export mutation take_up(
+  staff: Staff,
+  edit db: State,
+  edit tx: Tx,
+  seen: Seen<Request>,
+  topic: Topic,
+  second_id: Text,
+) -> Text {
+  remove(staff, edit db, seen)
+  mediations.add(edit db, edit tx, topic, seen.value.resident_id, second_id)
+}
+
+export mutation mark_handled(staff: Staff, edit db: State, seen: Seen<Request>) {
+  remove(staff, edit db, seen)
+}
+
+fn remove(staff: Staff, edit db: State, seen: Seen<Request>) {
+  resident_id = seen.value.resident_id
+  saved = find(db, User.of_staff(staff), resident_id)
+    else fail calls.invalid("That request has been taken back, or someone else has dealt with it.")
+  seen.check_unchanged(saved)
+  db.requests.remove(resident_id)
+}

@@ -1,0 +1,61 @@
+import tasks
+import test_tabs { css }
+import server/scenarios { wait }
+import ./account { signed_in }
+import ./cast { Cast }
+import ./main { play }
+
+with scenarios
+
+test "a resident asks for a mediator, who takes the request up" with test_tabs {
+  play(() => {
+    cast = Cast()
+    (ann, bo) = (cast.ann.open_tab("/"), cast.bo.open_tab("/"))
+    ann.click("Ask for a mediator")
+    ann.type("Who is it with, and what is it about?", "Bo is a slob.")
+    ann.click("Send to the staff")
+    mia = cast.mia.open_tab("/")
+    mia.click("Take this up")
+    mia.type("The other resident", "bo")
+    mia.click("bo (bo@example.com)")
+    mia.type(css("[name=topic]"), "The kitchen")
+    mia.click("Open mediation")
+    wait(3s)
+    expect mia.texts(css("hgroup > *")) == ["The kitchen", "Between ann and bo"]
+    expect ann.texts(css(".mediations h2")) == ["The kitchen", "Noise"]
+    expect not ann.is_visible("Bo is a slob.") and not bo.received_text().contains("slob")
+  })
+}
+
+test "requests are listed oldest first, until they're handled or taken back" with test_tabs {
+  play(() => {
+    cast = Cast()
+    cast.bo.send(Server.requests.ask("The dog"))
+    wait(1h)
+    cast.ann.send(Server.requests.ask("The smoke"))
+    expect cast.ann.send(Server.requests.ask("Again")) fails e
+      and e.message.starts_with("You've already asked")
+    mia = cast.mia.open_tab("/")
+    expect mia.texts(css(".request .words")) == ["The dog", "The smoke"]
+
+    cast.bo.open_tab("/").click("Take it back")
+    wait(3s)
+    mia.click("Mark as handled")
+    mia.click("Yes, it's handled")
+    expect mia.count(css(".request")) == 0 and cast.ann.send(Server.requests.mine()) is none
+  })
+}
+
+test "of two mediators who take up one request at once, just one gets it" {
+  play(() => {
+    simulate(only: [], () => {
+      Cast { mia, ann, bo_id, .. } = Cast()
+      ann.send(Server.requests.ask("The smoke"))
+      taking = Server.requests.take_up(Seen.of(mia.send(Server.requests.list())[0]), "Smoke", bo_id)
+      staff = [mia, signed_in("admin")]
+      replies = tasks.map_index(2, i => staff[i].post_call(taking))
+      expect replies.count(reply => reply.contains("someone else has dealt with it")) == 1
+      expect ann.send(Server.mediations.mine()).map(it => it.topic) == ["Smoke", "Noise"]
+    })
+  })
+}

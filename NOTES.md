@@ -42,3 +42,4 @@ Mediations:
 - The mediator can remove a term, even an agreed one. Residents then see only that it was removed.
 - Nobody is told what anyone else has read.
 - A resident can have one request for a mediator at a time. All of the staff can read it, and no other resident. It's deleted once it's taken up, marked as handled or taken back.
+- Someone who has news gets an email five minutes later, which covers all that came meanwhile. It has no names, topics or words from the app.

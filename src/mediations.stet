@@ -4,6 +4,7 @@ import server/backend { Staff, Tx, User }
 import ./access { Seat }
 import ./account { name_of }
 import ./agreement { AgreedTerm }
+import ./nudges { nudge_residents }
 import ./roles
 import ./rows { Mediation, Topic }
 import ./state { State }
@@ -91,14 +92,9 @@ pub fn add(edit db: State, edit tx: Tx, topic: Topic, first_id: Str, second_id: 
   }
 
   id = tx.new_id()
-  db.mediations.insert(id, Mediation {
-    topic,
-    first_id,
-    second_id,
-    mediator_id: tx.user_id,
-    opened_at: tx.now,
-  })
-
+  mediation = Mediation { topic, first_id, second_id, mediator_id: tx.user_id, opened_at: tx.now }
+  db.mediations.insert(id, mediation)
+  nudge_residents(edit tx, mediation)
   id
 }
 
@@ -127,10 +123,12 @@ export mutation close(
     message: "The agreement has just changed. Please look at it before you close.",
   )
   db.mediations.put(id, Mediation { ..seat.mediation, closed_at: tx.now })
+  nudge_residents(edit tx, seat.mediation)
 }
 
-export mutation reopen(user: User, edit db: State, id: Text) {
+export mutation reopen(user: User, edit db: State, edit tx: Tx, id: Text) {
   seat = access.seat(db, user, id)
   seat.check_mediator()
   db.mediations.put(id, Mediation { ..seat.mediation, closed_at: none })
+  nudge_residents(edit tx, seat.mediation)
 }

@@ -4,6 +4,7 @@ import server/backend { Staff, Tx }
 import ./access
 import ./account { name_of }
 import ./mediations { Resident }
+import ./nudges { nudge, nudge_residents }
 import ./roles
 import ./rows { Handover, Mediation }
 import ./state { State }
@@ -55,6 +56,8 @@ export mutation hand_over(
   var handovers = copy mediation.handovers
   handovers.push(Handover { from_id: mediation.mediator_id, to_id, at: tx.now })
   db.mediations.put(id, Mediation { ..mediation, mediator_id: to_id, handovers })
+  nudge_residents(edit tx, mediation)
+  nudge(edit tx, to_id)
 }
 
 fn can_mediate(tx: Tx, user_id: Str) -> Bool {

@@ -4,6 +4,7 @@ import server/backend { Tx, User }
 import server/private_rows { Private }
 import ./access { Seat }
 import ./account { name_of }
+import ./nudges { nudge }
 import ./rows { Delivery, Message, Reason, Stage, Words }
 import ./state { State }
 
@@ -33,6 +34,7 @@ export query crossed(user: User, db: State, id: Text) -> List<Crossed> {
 export mutation draft(
   user: User,
   edit db: State,
+  edit tx: Tx,
   id: Text,
   sender_id: Text,
   number: Int,
@@ -44,11 +46,13 @@ export mutation draft(
   message = on_its_way(db, seat, sender_id, number)
   seen.check_unchanged(message.stage)
   move(edit db, seat, sender_id, number, message, :drafted(wording))
+  nudge(edit tx, sender_id)
 }
 
 export mutation hold(
   user: User,
   edit db: State,
+  edit tx: Tx,
   id: Text,
   sender_id: Text,
   number: Int,
@@ -60,6 +64,7 @@ export mutation hold(
   message = on_its_way(db, seat, sender_id, number)
   seen.check_unchanged(message.stage)
   move(edit db, seat, sender_id, number, message, :held(reason))
+  nudge(edit tx, sender_id)
 }
 
 // ## The sender's part
@@ -84,11 +89,13 @@ export mutation approve(
   move(edit db, seat, user.id, number, message, :approved(wording))
   position = db.deliveries.count_under(id) + 1
   db.deliveries.insert((id, user.id, number), Delivery { wording, position, delivered_at: tx.now })
+  nudge(edit tx, seat.mediation.neighbor_of(user.id))
 }
 
 export mutation send_back(
   user: User,
   edit db: State,
+  edit tx: Tx,
   id: Text,
   number: Int,
   seen: Seen<Stage>,
@@ -97,6 +104,7 @@ export mutation send_back(
   seat = access.open_seat(db, user, id)
   (message, wording) = draft_to_decide(db, seat, number, seen)
   move(edit db, seat, user.id, number, message, :sent_back(wording, reason))
+  nudge(edit tx, seat.mediation.mediator_id)
 }
 
 // This takes no Seen, since a newer draft is no reason to keep what its sender wants dropped.

@@ -5,6 +5,7 @@ import server/private_rows { Private }
 import ./access
 import ./account { name_of }
 import ./mediations
+import ./nudges { nudge_staff }
 import ./rows { HelpRequest, Topic, Words }
 import ./state { State }
 
@@ -25,6 +26,7 @@ export mutation ask(user: User, edit db: State, edit tx: Tx, text: Words) {
   }
 
   db.requests.insert(user.id, Private(user.id, HelpRequest { text, asked_at: tx.now }))
+  nudge_staff(edit tx)
 }
 
 export mutation take_back(user: User, edit db: State) { db.requests.remove(user.id) }

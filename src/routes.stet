@@ -5,6 +5,7 @@ import ./account
 import ./account_mail
 import ./agreement
 import ./mediations
+import ./nudges
 import ./oversight
 import ./people
 import ./relay
@@ -36,6 +37,7 @@ pub fn add(edit router: backend.Router) {
   waiting.add_routes(edit router)
   backend.add_sign_out(edit router, database)
   router.background(() => account_mail.send_links(database))
+  router.background(() => nudges.send_all())
 }
 
 // Says who sent each request.

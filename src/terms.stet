@@ -4,6 +4,7 @@ import server/backend { Tx, User }
 import server/private_rows { Private }
 import ./access { Seat }
 import ./mediations { Resident }
+import ./nudges { nudge, nudge_residents }
 import ./rows { Answer, Choice, Term, Wording }
 import ./state { State }
 
@@ -52,14 +53,17 @@ export query list(user: User, db: State, id: Text) -> TermList {
 
 // ## The mediator's part
 
-export mutation propose(user: User, edit db: State, id: Text, wording: Wording) {
-  access.open_seat(db, user, id).check_mediator()
+export mutation propose(user: User, edit db: State, edit tx: Tx, id: Text, wording: Wording) {
+  seat = access.open_seat(db, user, id)
+  seat.check_mediator()
   db.terms.insert((id, db.terms.count_under(id) + 1), Term { wording })
+  nudge_residents(edit tx, seat.mediation)
 }
 
 export mutation reword(
   user: User,
   edit db: State,
+  edit tx: Tx,
   id: Text,
   number: Int,
   change: Edit<Wording>,
@@ -69,7 +73,7 @@ export mutation reword(
   term = current_term(db, seat, number)
   wording = change.over(term.wording)
   if wording != term.wording {
-    replace_term(edit db, seat, number, Term {
+    replace_term(edit db, edit tx, seat, number, Term {
       wording,
       revision: term.revision + 1,
       earlier_wording: term.wording,
@@ -79,19 +83,20 @@ export mutation reword(
   wording
 }
 
-export mutation remove(user: User, edit db: State, id: Text, seen: Seen<Proposal>) {
+export mutation remove(user: User, edit db: State, edit tx: Tx, id: Text, seen: Seen<Proposal>) {
   seat = access.open_seat(db, user, id)
   seat.check_mediator()
   number = seen.value.number
   term = current_term(db, seat, number)
   seen.check_unchanged(Proposal(number, term))
-  replace_term(edit db, seat, number, Term { ..term, is_removed: true })
+  replace_term(edit db, edit tx, seat, number, Term { ..term, is_removed: true })
 }
 
-fn replace_term(edit db: State, seat: Seat, number: Int, term: Term) {
+fn replace_term(edit db: State, edit tx: Tx, seat: Seat, number: Int, term: Term) {
   db.terms.put((seat.id, number), term)
   db.answers.remove((seat.id, number, seat.mediation.first_id))
   db.answers.remove((seat.id, number, seat.mediation.second_id))
+  nudge_residents(edit tx, seat.mediation)
 }
 
 // ## A resident's part
@@ -129,6 +134,7 @@ export mutation answer(
   )
   given = Answer { choice, wording: term.wording, answered_at: tx.now }
   db.answers.put((id, number, user.id), Private(user.id, given))
+  nudge(edit tx, seat.mediation.mediator_id)
 }
 
 fn current_term(db: State, seat: Seat, number: Int) -> Term {

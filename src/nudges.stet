@@ -1,0 +1,58 @@
+// The email that tells someone to come and look. It's always the same, with no names and none of
+// anyone's words, since a mailbox or a lock screen may be read by others.
+import error
+import smtp
+import server/backend { Tx }
+import server/jobs
+import server/mail
+import ./mail_settings
+import ./roles
+import ./rows { Mediation }
+import ./state { database }
+
+// A nudge waits this long, so that a burst of news makes one email.
+const delay = 5m
+
+// Each job holds the id of the person to nudge.
+data Nudges {}
+
+Nudges is jobs.Queue { name = "nudges" }
+
+pub fn nudge(edit tx: Tx, user_id: Str) {
+  queue = Nudges {}
+  if queue.count_for(tx, user_id) == 0 { queue.add(edit tx, user_id, user_id) }
+}
+
+pub fn nudge_residents(edit tx: Tx, mediation: Mediation) {
+  nudge(edit tx, mediation.first_id)
+  nudge(edit tx, mediation.second_id)
+}
+
+pub fn nudge_staff(edit tx: Tx) {
+  staff = tx.members.list().items.filter(member => roles.with_rank(member.role) is not :resident)
+  for member in staff { nudge(edit tx, member.id) }
+}
+
+// Sends the nudges until the server stops.
+pub fn send_all() { Nudges {}.run_calls(database, :one_peer, send) }
+
+fn send(job: jobs.Job<Text>) {
+  time_left = job.added_at + delay - Clock.now()
+  if time_left > 0s { fail jobs.again_in(time_left) }
+
+  member = database.members().get(job.value) else return
+  if member.disabled or member.invited { return }
+  address =
+    smtp.Address.parse_international(member.name) else fail jobs.give_up(error.other("bad address"))
+  (mailer, site_url) = (mail_settings.mailer(), mail_settings.site_url())
+  message = smtp.Mail {
+    sender: smtp.Mailbox { name: "Go-Between", address: mailer.sender },
+    to: [smtp.Mailbox { name: "", address }],
+    subject: "There's something new for you",
+    text: "There's something new for you in Go-Between. Have a look when you're ready.\n\n{site_url}\n",
+  }
+
+  with mail.Transport = mailer.relay {
+    jobs.require_sent(mail.try_send(job.idempotency_key, message))
+  }
+}

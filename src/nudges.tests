@@ -1,0 +1,68 @@
+import calls { Seen }
+import server/scenarios { Checkpoint, checkpoint, kill, start, wait }
+import ./account { signed_in }
+import ./cast { Cast }
+import ./main { play }
+import ./relay
+import ./people
+import ./requests
+
+with scenarios
+
+// Lets the nudges go out, and returns the name that each went to.
+fn nudged(since: Checkpoint) -> List<Text> {
+  wait(10m)
+  ["admin", "ann", "bo", "mia"].flat_map(
+    name => since.outgoing_calls("MAIL {name}@example.com").map(_ => Text(name))
+  )
+}
+
+test "each step of a message nudges just whoever is next" {
+  play(() => {
+    cast = Cast()
+    wait(10m)
+    var since = checkpoint()
+    number = cast.ann_writes("Shut up!")
+    expect nudged(since) == ["mia"]
+
+    since = checkpoint()
+    seen = cast.mia_drafts(number, "Quieter, please.")
+    expect nudged(since) == ["ann"]
+
+    since = checkpoint()
+    cast.ann.send(Server.relay.approve(cast.id, number, seen))
+    expect nudged(since) == ["bo"]
+    for word in ["Shut up", "Quieter", "Noise"] { expect since.places_reached(word).is_empty() }
+  })
+}
+
+test "a burst of terms makes one email each, even across a restart, and an answer nudges only the mediator" {
+  play(() => {
+    cast = Cast()
+    wait(10m)
+    var since = checkpoint()
+    for wording in ["One", "Two", "Three"] {
+      cast.propose(wording)
+      wait(1m)
+    }
+
+    kill()
+    start([])
+    expect nudged(since) == ["ann", "bo"]
+
+    since = checkpoint()
+    cast.answer(cast.ann, 1, :declined(none))
+    expect nudged(since) == ["mia"]
+  })
+}
+
+test "a request nudges the staff, apart from any who have left" {
+  play(() => {
+    cast = Cast()
+    wait(10m)
+    signed_in("admin").send(Server.people.set_disabled(cast.mia_id, true))
+    since = checkpoint()
+    cast.ann.send(Server.requests.ask("The smoke"))
+    expect nudged(since) == ["admin"]
+  })
+}

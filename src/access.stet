@@ -2,6 +2,7 @@
 // test the user themselves.
 import calls
 import server/backend { Staff, User }
+import server/members { Member }
 import server/private_rows
 import ./roles { Role }
 import ./rows { Answer, Delivery, HelpRequest, Mediation, Message, Term }
@@ -60,6 +61,12 @@ pub fn Seat.check_resident(self) {
   if @is_mediator {
     fail calls.forbidden("Residents have to decide that for themselves.")
   }
+}
+
+// ## Accounts
+
+pub fn may_manage(staff: Staff, member: Member) -> Bool {
+  member.role < staff.role or (staff.role >= Role.coordinator.rank() and member.id != staff.id)
 }
 
 // ## Requests for a mediator

@@ -1,5 +1,5 @@
-import test_tabs { open_tab }
-import server/scenarios { TestClient, anonymous, checkpoint }
+import test_tabs { css }
+import server/scenarios { TestClient, anonymous, checkpoint, wait }
 import ./account { mailed_code, signed_in }
 import ./main { play }
 import ./people
@@ -24,6 +24,7 @@ test "a coordinator invites someone as a mediator, demotes them, and disables th
   play(() => {
     (office, since) = (signed_in("admin").open_tab("/account"), checkpoint())
     office.click("People")
+    office.click("Invite someone")
     office.type("Their name", "ann")
     office.type("Their email", "ann@example.com")
     office.type("Their role", "mediator")
@@ -32,9 +33,13 @@ test "a coordinator invites someone as a mediator, demotes them, and disables th
 
     ann = signed_in("ann")
     expect ann.send(Server.people.list()).size == 2
-    office.click("Make ann@example.com resident")
+    wait(3s)
+    office.click("Change ann@example.com")
+    office.click("Make resident")
     expect ann.send(Server.people.list()) fails e and e.kind is :forbidden
-    office.click("Disable ann@example.com")
+    office.click("Change ann@example.com")
+    office.click("Disable account")
+    expect office.texts(css("tbody td"))[..4] == ["ann", "ann@example.com", "resident", "Disabled"]
     expect ann.send(Server.people.list()) fails e and e.kind is :signed_out
   })
 }
@@ -56,5 +61,23 @@ test "a coordinator can disable another, even the first, but not themselves" wit
     ann.send(Server.people.set_disabled(id_of(ann, "admin"), true))
     expect first.send(Server.people.list()) fails e and e.kind is :signed_out
     expect ann.send(Server.people.set_disabled(ann_id, true)) fails e and e.kind is :forbidden
+  })
+}
+
+test "a mediator renames a resident but not other staff, and residents rename nobody"
+    with scenarios, test_tabs {
+  play(() => {
+    ((mia, _), (ann, ann_id)) = (invited("mia", :mediator), invited("ann"))
+    tab = mia.open_tab("/people")
+    tab.click("Change ann@example.com")
+    tab.click("Rename")
+    tab.type("New name", "Ann Lee")
+    tab.click("Save")
+    expect ann.send(Server.account.me()).name == "Ann Lee"
+    expect ann.send(Server.people.rename(ann_id, Edit.of("Ann Lee", "Turn it down"))) fails e
+      and e.kind is :forbidden
+    expect mia.send(
+      Server.people.rename(id_of(mia, "admin"), Edit.of("Coordinator", "Boss"))
+    ) fails e and e.kind is :forbidden
   })
 }

@@ -1,13 +1,20 @@
+import calls { Edit, Seen }
 import server/access_test { Customer }
-import server/scenarios { anonymous }
+import server/scenarios { Reply, TestClient, anonymous }
 import server/two_worlds
 import ./account { signed_in }
+import ./agreement
 import ./cast { Cast }
-import ./rows { Words }
 import ./main { play }
-import ./people { invited }
 import ./mediations
+import ./oversight
+import ./people { invited }
 import ./relay
+import ./requests
+import ./rows { Stage, Wording, Words }
+import ./terms { Proposal, Question }
+import ./threads
+import ./waiting
 
 // This fails if a user can see or change what's another's, or use what's only for staff. It finds
 // each export by itself.
@@ -16,9 +23,6 @@ test "each route keeps users apart" with scenarios {
   access_test.run(play, set_up_users, [:shared("/_calls/reset/*")])
 }
 
-// The test above lets a `:shared` route send anything. This one plays a scene twice, changing only
-// a secret, and fails if any route then sends an outsider something different. Copy it for each
-// thing that your app hides, such as a private title or a bid.
 test "only staff can tell what a member's email address is" with scenarios {
   set_time_limit(5m)
   two_worlds.run(play, worlds => {
@@ -32,11 +36,94 @@ test "only staff can tell what a member's email address is" with scenarios {
   })
 }
 
+// The first test lets staff see everything, so these two try the people whom it leaves out.
+test "staff who aren't its mediator get nothing from a mediation" with scenarios {
+  play(() => {
+    cast = under_way(Cast(), "ours")
+    for stranger in [invited("max", :mediator).0, signed_in("admin"), invited("cy").0] {
+      for reply in mediator_calls(cast, stranger)
+          + resident_calls(cast, stranger)
+          + common_calls(cast, stranger) {
+        expect reply.contains("That isn't one of your mediations.")
+      }
+    }
+  })
+}
+
+test "a resident can't do the mediator's part, nor the mediator a resident's" with scenarios {
+  play(() => {
+    cast = under_way(Cast(), "ours")
+    for reply in mediator_calls(cast, cast.ann) + mediator_calls(cast, cast.bo) {
+      expect reply.contains("Only the mediator can do that.")
+    }
+
+    for reply in resident_calls(cast, cast.mia) {
+      expect reply.contains("Residents have to decide that for themselves.")
+    }
+  })
+}
+
+const draft: Stage = :drafted("We have to talk.")
+const proposal = Proposal { number: 2, wording: "No TV", revision: 1 }
+
+fn mediator_calls(cast: Cast, caller: TestClient) -> List<Reply> {
+  [
+    caller.post_call(Server.relay.draft(cast.id, cast.ann_id, 2, Seen.of(draft), "Hush.")),
+    caller.post_call(Server.relay.hold(cast.id, cast.ann_id, 2, Seen.of(draft), "No.")),
+    caller.post_call(Server.terms.propose(cast.id, "No guests")),
+    caller.post_call(Server.terms.reword(cast.id, 2, Edit.of("No TV", "No radio"))),
+    caller.post_call(Server.terms.remove(cast.id, Seen.of(proposal))),
+    caller.post_call(Server.mediations.close(cast.id, Seen.of([]))),
+    caller.post_call(Server.mediations.reopen(cast.id)),
+  ]
+}
+
+fn resident_calls(cast: Cast, caller: TestClient) -> List<Reply> {
+  question = Seen.of(Question { proposal, choice: none })
+  [
+    caller.post_call(Server.relay.approve(cast.id, 2, Seen.of(draft))),
+    caller.post_call(Server.relay.send_back(cast.id, 2, Seen.of(draft), "No.")),
+    caller.post_call(Server.relay.withdraw(cast.id, 2)),
+    caller.post_call(Server.terms.answer(cast.id, question, :accepted)),
+  ]
+}
+
+fn common_calls(cast: Cast, caller: TestClient) -> List<Reply> {
+  [
+    caller.post_call(Server.mediations.one(cast.id)),
+    caller.post_call(Server.threads.list(cast.id)),
+    caller.post_call(Server.threads.write(cast.id, cast.ann_id, "Hello.")),
+    caller.post_call(Server.relay.crossed(cast.id)),
+    caller.post_call(Server.terms.list(cast.id)),
+    caller.post_call(Server.agreement.terms(cast.id)),
+    caller.post_call(Server.waiting.mark_read(cast.id, none, 1)),
+  ]
+}
+
+// Gives a mediation one of each kind of row. A leak is recognized by the `name` in its text.
+fn under_way(cast: Cast, name: Str) -> Cast {
+  cast.carry(cast.ann, "Shut up, {name}!", Words.of("Quieter, {name}.") else never)
+  seen = cast.mia_drafts(cast.ann_writes("Move out, {name}!"), "Let's talk, {name}.")
+  cast.ann.send(Server.relay.send_back(cast.id, 2, seen, "Too soft, {name}."))
+  _ = cast.mia_drafts(2, "We have to talk.")
+  cast.propose("Quiet after ten, {name}")
+  cast.both_accept(1)
+  cast.propose("No TV")
+  cast.ann.send(Server.requests.ask("Bo smokes, {name}."))
+  cast
+}
+
 // List what a lower role may use after `except`, so that a route that's added later is refused too.
 const only_for_coordinators = """
-  /_calls/oversight/* /_calls/people/* except /_calls/people/list /_calls/people/invite /_calls/people/withdraw
-  /_calls/people/set_disabled /_calls/people/rename
+  /_calls/oversight/* /_calls/people/* except /_calls/people/list /_calls/people/invite
+  /_calls/people/withdraw /_calls/people/set_disabled /_calls/people/rename
   """
+
+const only_for_staff: [Str] = [
+  "people/*", "oversight/*", "requests/list", "requests/take_up", "requests/mark_handled",
+  "mediations/open", "mediations/close", "mediations/reopen", "relay/draft", "relay/hold",
+  "terms/propose", "terms/reword", "terms/remove",
+]
 
 // A customer here is one mediation's people. Two of them share a server.
 fn set_up_users(name: Str) -> Customer {
@@ -45,21 +132,20 @@ fn set_up_users(name: Str) -> Customer {
   ((ann, ann_id), (bo, bo_id)) = (invited("ann-{name}"), invited("bo-{name}"))
   ((mia, mia_id), (leaver, leaver_id)) =
     (invited("mia-{name}", :mediator), invited("left-{name}", :mediator))
-  _ = leaver.send(Server.mediations.open("Parking, {name}", ann_id, bo_id))
   id = mia.send(Server.mediations.open("Noise, {name}", ann_id, bo_id))
-  cast = Cast { id, mia, ann, bo, mia_id, ann_id, bo_id }
-  cast.carry(ann, "Shut up, {name}!", Words.of("Quieter, {name}.") else never)
-  seen = cast.mia_drafts(cast.ann_writes("Move out, {name}!"), "Let's talk, {name}.")
-  ann.send(Server.relay.send_back(id, 2, seen, "Too soft, {name}."))
-  _ = cast.mia_drafts(2, "We have to talk, {name}.")
+  cast = under_way(Cast { id, mia, ann, bo, mia_id, ann_id, bo_id }, name)
+
+  // The test can't make these calls up by itself, so they're here for it to copy.
+  old_id = leaver.send(Server.mediations.open("Parking, {name}", ann_id, bo_id))
+  leaver.send(Server.mediations.close(old_id, Seen.of([])))
+  coordinator.send(Server.oversight.hand_over(old_id, Seen.of(leaver_id), mia_id))
+  mia.send(Server.relay.draft(cast.id, ann_id, 2, Seen.of(draft), "Can we talk, {name}?"))
+  threat = cast.ann_writes("You'll be sorry, {name}.")
+  mia.send(Server.relay.hold(cast.id, ann_id, threat, Seen.of(:needs_draft), "No, {name}."))
   Customer {
     people: [ann, bo],
-    staff: [copy coordinator, copy mia],
-    staff_only: [
-      "/_calls/people/*", "/_calls/oversight/*", "/_calls/requests/list",
-      "/_calls/requests/take_up", "/_calls/requests/mark_handled", "/_calls/mediations/open",
-      "/_calls/relay/draft", "/_calls/relay/hold",
-    ],
+    staff: [copy mia, copy coordinator],
+    staff_only: only_for_staff.map(route => "/_calls/{route}"),
     refused: [(signed_out, "/_calls/account/me"), (mia, only_for_coordinators)],
     leavers: [(leaver, coordinator.new_call(Server.people.set_disabled(leaver_id, true)))],
   }

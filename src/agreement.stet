@@ -26,5 +26,15 @@ export query terms(user: User, db: State, id: Text) -> List<AgreedTerm> {
     }
   }
 
+  // And none that they both accept is left out.
+  claim if succeeds and db.mediations.row(id) is some(mediation) {
+    every number in 1..=db.terms.count_in(:under(id)) {
+      if access.accepts(db, id, number, mediation.first_id)
+          and access.accepts(db, id, number, mediation.second_id) {
+        any shown in result { shown.number == number }
+      }
+    }
+  }
+
   gather(db, access.seat(db, user, id))
 }

@@ -71,6 +71,16 @@ test "a mediator who stops being staff loses their mediations" with scenarios {
   })
 }
 
+test "the order of the residents doesn't tell which was named first" with scenarios {
+  play(() => {
+    Cast { mia, bo, ann_id, bo_id, .. } = Cast()
+    _ = mia.send(Server.mediations.open("Parking", bo_id, ann_id))
+    for mediation in bo.send(Server.mediations.mine()) {
+      expect mediation.residents.map(it => it.name) == ["ann", "bo"]
+    }
+  })
+}
+
 // ## Closing
 
 test "a closed mediation can be read but not changed, until it's reopened"

@@ -44,7 +44,11 @@ fn thread(db: State, seat: Seat, resident: Resident) -> Thread {
 // A resident gets their own thread, and the mediator gets both.
 export query list(user: User, db: State, id: Text) -> List<Thread> {
   seat = access.seat(db, user, id)
-  mediations.confiding_in(db, seat).map(resident => thread(db, seat, resident))
+  if seat.is_mediator {
+    mediations.residents_of(db, seat.mediation).map(resident => thread(db, seat, resident))
+  } else {
+    [thread(db, seat, Resident { id: user.id, name: name_of(db, user.id) })]
+  }
 }
 
 pub type Purpose = pass_on | keep_private

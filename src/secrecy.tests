@@ -1,0 +1,83 @@
+// Each of these plays a scene twice, changing only a secret. The outsiders then make every call,
+// and the test fails if any reply differs by a byte.
+import calls { Seen }
+import server/scenarios { Reply, wait }
+import server/two_worlds
+import ./cast { Cast }
+import ./main { play }
+import ./requests
+
+with scenarios
+
+type Step = writing | confiding | drafting | sending_back | withdrawing | holding | asking
+
+fn take_step(cast: Cast, step: Step) -> Reply {
+  Cast { id, mia, ann, ann_id, .. } = cast
+  seen = Seen<rows.Stage>.of(:drafted("Quieter, please."))
+  match step {
+    :writing => ann.post_call(Server.threads.write(id, ann_id, "Move out!", :pass_on))
+    :confiding => ann.post_call(Server.threads.write(id, ann_id, "I'm afraid.", :keep_private))
+    :drafting => mia.post_call(Server.relay.draft(id, ann_id, 1, seen, "Hush."))
+    :sending_back => ann.post_call(Server.relay.send_back(id, 1, seen, "Too soft."))
+    :withdrawing => ann.post_call(Server.relay.withdraw(id, 1))
+    :holding => mia.post_call(Server.relay.hold(id, ann_id, 1, seen, "No."))
+    :asking => ann.post_call(Server.requests.ask("Bo smokes."))
+  }
+}
+
+// Bo sends each of a sender's calls, for a draft of his own and for the numbers of Ann's messages.
+fn bo_probes(cast: Cast) {
+  Cast { id, mia, bo, bo_id, .. } = cast
+  seen = Seen<rows.Stage>.of(:drafted("Quieter, please."))
+  bo.send(Server.threads.write(id, bo_id, "Nag!", :pass_on))
+  mia.send(Server.relay.draft(id, bo_id, 1, Seen.of(:needs_draft), "Quieter, please."))
+  for number in 1..=3 {
+    _ = bo.post_call(Server.relay.send_back(id, number, seen, "No."))
+    _ = bo.post_call(Server.relay.withdraw(id, number))
+    _ = bo.post_call(Server.relay.approve(id, number, seen))
+  }
+
+  cast.carry(bo, "Nag!", "I will.")
+}
+
+test "Bo can't tell what passes between Ann and the staff, even once a later message crosses" {
+  set_time_limit(5m)
+  step = Step.all[each(0..Step.all.size)]
+  two_worlds.run(play, worlds => {
+    cast = Cast()
+    _ = cast.mia_drafts(cast.ann_writes("Shut up!"), "Quieter, please.")
+    _ = worlds.secretly(owner: cast.ann, outsiders: [cast.bo], () => take_step(cast, step))
+    cast.carry(cast.ann, "Slob!", "Please wash up.")
+    bo_probes(cast)
+
+    // A nudge that's pending in just one world shifts the simulated random numbers, and so Bo's
+    // next session token. This lets the nudges go out first.
+    wait(10m)
+  })
+}
+
+test "Bo can't tell that Ann has declined, even by accepting" {
+  set_time_limit(5m)
+  two_worlds.run(play, worlds => {
+    cast = Cast()
+    cast.propose("No TV")
+    no = Server.terms.answer(cast.id, Seen.of(cast.question(cast.ann, 1)), :declined("Unfair."))
+    _ = worlds.secretly(owner: cast.ann, outsiders: [cast.bo], () => cast.ann.post_call(no))
+    cast.answer(cast.bo, 1, :accepted)
+  })
+}
+
+test "Bo can't tell that Ann has accepted, unless he accepts too" {
+  set_time_limit(5m)
+  two_worlds.run(
+    play,
+    worlds => {
+      cast = Cast()
+      cast.propose("No TV")
+      yes = Server.terms.answer(cast.id, Seen.of(cast.question(cast.ann, 1)), :accepted)
+      _ = worlds.secretly(owner: cast.ann, outsiders: [cast.bo], () => cast.ann.post_call(yes))
+      cast.answer(cast.bo, 1, :declined(none))
+    },
+    except: ["POST /_calls/terms/answer"],
+  )
+}

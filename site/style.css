@@ -15,6 +15,11 @@ h1, h2, h3 { font-family: var(--font-heading); overflow-wrap: anywhere }
 h1 { font-size: 1.85rem }
 h2 { font-size: 1.3rem }
 .screen { max-width: 66rem }
+.screen > section { padding-top: 1.5rem; border-top: 1px solid var(--border) }
+.screen > section > h2 { margin-bottom: 1rem }
+.screen p.empty { max-width: none; padding: 2.5rem 1.5rem; border: 1px dashed var(--border); border-radius: 16px }
+dialog [role=combobox] { width: 100% }
+.screen td { white-space: normal }
 .short-form { max-width: 28rem }
 
 .crisis { margin: 2rem auto 0; padding: 1rem; color: var(--muted-foreground); font-size: .875rem; text-align: center; text-wrap: balance }
@@ -45,6 +50,7 @@ h2 { font-size: 1.3rem }
 .mediations > .closed { background: none; box-shadow: none; color: var(--muted-foreground) }
 .to-do { --gap: .4rem; margin-top: .5rem }
 .to-do:empty { display: none }
+.mediations p { margin: 0 }
 .mediations a { color: inherit; text-decoration: none }
 .mediations a::after { content: ""; position: absolute; inset: 0 }
 
@@ -57,6 +63,14 @@ h2 { font-size: 1.3rem }
 [role=tablist] { overflow-x: auto }
 [role=tab] { white-space: nowrap }
 .count { min-width: 1.35rem; padding-inline: .35rem; border-radius: 1rem; background: var(--primary); color: var(--primary-foreground); font-size: .8rem; line-height: 1.35rem; text-align: center }
+
+/* On a phone each tab's icon goes above its name, so that all of them fit. */
+@media (width < 46rem) {
+  [role=tablist] { gap: 0; align-items: stretch }
+  [role=tab] { position: relative; flex: 1 1 0; flex-direction: column; justify-content: start; gap: .2rem; min-width: min-content; height: auto; padding: .5rem .15rem; font-size: .85rem; line-height: 1.15; white-space: normal }
+  .count { position: absolute; top: 0; inset-inline-start: calc(50% + .5rem) }
+}
+
 .panel:not([hidden]) { display: flex; flex-direction: column; gap: 1rem }
 .panel p { max-width: none; margin: 0 }
 .audience { display: flex; gap: .6rem; padding: .65rem 1rem; border-radius: var(--radius); background: var(--shared); color: var(--primary-text) }
@@ -65,7 +79,8 @@ h2 { font-size: 1.3rem }
 
 .message { display: grid; gap: .6rem; width: min(44rem, 94%); padding: 1rem; border: 1px solid var(--border); border-radius: 4px 16px 16px; background: var(--card) }
 .message.mine { align-self: end; border-radius: 16px 4px 16px 16px }
-.byline { display: flex; flex-wrap: wrap; gap: 0 .6rem; align-items: center }
+.byline { display: flex; gap: .6rem; align-items: center }
+.byline > div { display: flex; flex-wrap: wrap; gap: 0 .6rem; align-items: baseline }
 .words { white-space: pre-wrap; overflow-wrap: anywhere }
 .composer textarea { min-height: 6rem }
 .composer fieldset { display: grid; gap: .5rem; padding: 0; border: 0 }
@@ -74,7 +89,7 @@ h2 { font-size: 1.3rem }
 .draft { display: grid; gap: .7rem; padding-top: .8rem; border-top: 1px solid var(--border) }
 .draft .status { white-space: normal; font-weight: 500 }
 .draft textarea { min-height: 5rem }
-.message:has(.your-turn) { border-color: var(--primary); box-shadow: 0 0 0 1px var(--primary) }
+:is(.message, .term):has(.your-turn) { border-color: var(--primary); box-shadow: 0 0 0 1px var(--primary) }
 .wording { padding: .8rem 1rem; border: 1px dashed var(--muted-foreground); border-radius: var(--radius) }
 .crossed { border: 1px solid transparent; background: var(--shared) }
 .wording, .crossed > .words { font-family: var(--font-heading); font-size: 1.1rem }
@@ -82,7 +97,7 @@ h2 { font-size: 1.3rem }
 /* Terms and the agreement */
 .term { display: grid; gap: .7rem }
 .term > *, .message > *, .draft > * { margin: 0 }
-.term.agreed { border-inline-start: 4px solid var(--success) }
+.term.agreed { background: color-mix(in srgb, var(--success) 5%, var(--card)) }
 .term .status { white-space: normal }
 .term-wording { font-family: var(--font-heading); font-size: 1.25rem; line-height: 1.4 }
 .stances { display: grid; grid-template-columns: repeat(auto-fit, minmax(14rem, 1fr)); gap: .6rem }

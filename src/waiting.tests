@@ -48,6 +48,11 @@ test "a tab's count goes when its messages are shown, and not before" with test_
     bo.click(css("[role=tab]:nth-child(2)"))
     wait(3s)
     expect bo.texts(css(".count")) == ["1"]
+
+    // The first screen leads to whatever is still waiting.
+    bo.click("Home")
+    bo.click("Noise")
+    expect bo.is_visible("You haven't answered")
   })
 }
 

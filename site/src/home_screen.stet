@@ -8,6 +8,7 @@ import ../../src/waiting { Waiting }
 import ./help_requests { AskForHelp, OwnRequest, RequestQueue }
 import ./layout { Shell }
 import ./mediation_header { who_is_in }
+import ./mediation_screen { first_to_see }
 import ./new_mediation { NewMediation }
 import ./sign_in { HowItWorks }
 
@@ -15,6 +16,8 @@ view HomeScreen() at "/" in Shell {
   live me = await Server.account.me()
   live mine = await Server.mediations.mine()
   live my_request = await Server.requests.mine()
+  live open = @mine.filter(it => it.closed_at is none)
+  live closed = @mine.filter(it => it.closed_at is not none)
   live is_staff = @me.role is not :resident
   var is_opening = false
   var is_asking = false
@@ -26,7 +29,7 @@ view HomeScreen() at "/" in Shell {
         <Icon name={icons.plus}/>"New mediation"
       </button>
     } else if @my_request is none {
-      <button class.primary={@mine.is_empty()} on.click={@is_asking = true}>
+      <button class.primary={@open.is_empty()} on.click={@is_asking = true}>
         <Icon name={icons.hand}/>"Ask for a mediator"
       </button>
     }
@@ -34,27 +37,35 @@ view HomeScreen() at "/" in Shell {
   if @is_asking { <AskForHelp on.close={@is_asking = false}/> }
   if @is_opening { <NewMediation on.close={@is_opening = false}/> }
   if @my_request is some(request) { <OwnRequest request={request}/> }
-  if @mine.is_empty() {
+  if @open.is_empty() {
     <p class="empty">
       if @is_staff {
-        "You aren't mediating anything yet. Invite two residents from People, and then open a mediation."
+        "You have no open mediations. Residents have to be invited, from People, before you can open one."
       } else {
-        "You aren't in a mediation."
+        "You have no open mediations. If something comes up with a neighbor, ask for a mediator."
       }
     </p>
   } else {
-    <ul class="mediations">
-      for mediation in @mine.sorted_by(it => it.closed_at is not none) {
-        <MediationCard mediation={mediation}/>
-      }
-    </ul>
+    <MediationList listed={@open}/>
   }
-  if @is_staff { <RequestQueue/> } else { <section><h2>"How it works"</h2><HowItWorks/></section> }
+  if @is_staff { <RequestQueue/> }
+  if not @closed.is_empty() {
+    <section><h2>"Closed"</h2><MediationList listed={@closed}/></section>
+  }
+  if not @is_staff { <section><h2>"How it works"</h2><HowItWorks/></section> }
+}
+
+view MediationList(listed: [Overview]) {
+  <ul class="mediations">
+    for mediation in listed { <MediationCard mediation={mediation}/> }
+  </ul>
 }
 
 view MediationCard(mediation: Overview) {
   <li class="card" class.closed={mediation.closed_at is not none}>
-    <h2><a href="/mediations/{mediation.id}">{mediation.topic}</a></h2>
+    <h2>
+      <a href="/mediations/{mediation.id}?part={first_to_see(mediation).name}">{mediation.topic}</a>
+    </h2>
     <p>{who_is_in(mediation)}</p>
     <small class="muted">
       if mediation.closed_at is some(closed_at) {

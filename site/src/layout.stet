@@ -48,7 +48,7 @@ pub view Shell(children: view()) in Layout {
     </header>
     <main class="flow screen">
       children()
-      <CrisisLine/>
+      if @me.role is :resident { <CrisisLine/> }
     </main>
   </div>
 }
@@ -66,7 +66,7 @@ pub view Plain(children: view()) in Layout { <main class="flow narrow">children(
 
 pub view CrisisLine() {
   <p class="crisis">
-    "Staff may not read this right away. If anyone is in danger, call "
+    "Staff may not read messages right away. If anyone is in danger, call "
     <a href="tel:911">"911"</a>
     ". For the Veterans Crisis Line, day or night, dial "
     <a href="tel:988">"988"</a>

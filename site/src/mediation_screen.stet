@@ -109,3 +109,8 @@ fn waiting_in(all: Waiting, part: Part) -> Int {
     :agreement => 0
   }
 }
+
+pub fn first_to_see(mediation: Overview) -> Part {
+  usual: Part = if mediation.closed_at is none { :private } else { :agreement }
+  Part.all.first_where(part => waiting_in(mediation.waiting, part) > 0) else usual
+}

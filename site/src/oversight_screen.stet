@@ -60,8 +60,8 @@ view OversightScreen() at "/oversight" in Shell {
       <h1>"All mediations"</h1>
       <p>"You can see who is in each one. Only its mediator can read what's written there."</p>
     </hgroup>
-    <data_table.Search table={@table}/>
   </header>
+  <data_table.Search table={@table}/>
   <data_table.Table table={@table} label="All mediations" empty="There are no mediations to show.">
     view cell(line, field) {
       match field {

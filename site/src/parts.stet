@@ -15,10 +15,12 @@ pub view Audience(is_private: Bool, children: view()) {
 pub view Byline(name: Str, is_mine: Bool, at: Moment) {
   <div class="byline">
     <Avatar name={name}/>
-    <strong>
-      if is_mine { "You" } else { {name} }
-    </strong>
-    <small class="muted">{locale.date_time(at)}</small>
+    <div>
+      <strong>
+        if is_mine { "You" } else { {name} }
+      </strong>
+      <small class="muted">{locale.date_time(at)}</small>
+    </div>
   </div>
 }
 

@@ -7,7 +7,9 @@ import ../../src/terms { Question }
 
 pub view TermAnswer(mediation: Overview, question: Question) {
   match question.choice {
-    none => <p class="status warning">"You haven't answered"</p>
+    none => <p class="status warning" class.your-turn={mediation.closed_at is none}>
+      "You haven't answered"
+    </p>
     some(:accepted) => <p class="status success">"You accepted"</p>
     some(:declined(reason)) => {
       <p class="status danger">"You declined"</p>

@@ -49,6 +49,10 @@ pub view ThreadPanel(mediation: Overview, thread: Thread) {
             stage={entry.stage}
           />
         }
+      } else if entry.is_mine != @is_mediator {
+        <div class="row">
+          <span class="badge"><Icon name={icons.lock}/>"Not to be passed on"</span>
+        </div>
       }
     </article>
   }

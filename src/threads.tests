@@ -2,6 +2,7 @@ import test_tabs { css }
 import server/scenarios { becomes_true, wait }
 import ./cast { Cast }
 import ./main { play }
+import ./relay
 
 with scenarios
 
@@ -64,5 +65,41 @@ test "a full thread takes no more, but the neighbor's still does" {
     expect ann.send(Server.threads.write(id, ann_id, "Again!")) fails e
       and e.message.starts_with("This conversation is full.")
     bo.send(Server.threads.write(id, bo_id, "Hello."))
+  })
+}
+
+test "a long thread folds its start, but nothing that's unread or on its way" with test_tabs {
+  play(() => {
+    cast = Cast()
+    for number in 1..=8 {
+      purpose: Purpose = if number == 3 { :pass_on } else { :keep_private }
+      cast.ann.send(Server.threads.write(cast.id, cast.ann_id, "{number}", purpose))
+    }
+
+    expect cast.open(cast.mia).count(css(".message")) == 8
+    expect cast.open(cast.ann).texts(css(".message .words")) == ["3", "4", "5", "6", "7", "8"]
+    cast.ann.send(Server.relay.withdraw(cast.id, 3))
+    tab = cast.open(cast.ann)
+    expect tab.texts(css(".message .words")) == ["5", "6", "7", "8"]
+    tab.click("Show 4 earlier messages")
+    expect tab.count(css(".message")) == 8
+  })
+}
+
+test "the mediator's tab for each resident reads and writes just that resident's thread"
+    with test_tabs {
+  play(() => {
+    cast = Cast()
+    cast.mia.send(Server.threads.write(cast.id, cast.ann_id, "For Ann"))
+    mia = cast.open(cast.mia)
+    mia.type("Write to ann", "Half a thought")
+    mia.click(css("[role=tab]", text: "bo"))
+    expect not mia.is_visible("For Ann") and mia.value("Write to bo") == ""
+    mia.type("Write to bo", "For Bo")
+    mia.click("Send to bo")
+    expect cast.open(cast.bo).texts(css(".message .words")) == ["For Bo"]
+    expect cast.open(cast.ann).texts(css(".message .words")) == ["For Ann"]
+    mia.click(css("[role=tab]", text: "ann"))
+    expect mia.value("Write to ann") == "Half a thought"
   })
 }

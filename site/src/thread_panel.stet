@@ -1,7 +1,7 @@
 // A resident's private conversation with the mediator, from either side.
 import icons { Icon }
 import ../../src/mediations { Overview }
-import ../../src/threads { Thread }
+import ../../src/threads { Entry, Thread }
 import ./mediator_draft { MediatorDraft }
 import ./parts { Audience, Byline }
 import ./sender_draft { SenderDraft }
@@ -10,6 +10,9 @@ pub view ThreadPanel(mediation: Overview, thread: Thread) {
   live is_mediator = mediation.neighbor is none
   live partner = if @is_mediator { thread.resident.name } else { mediation.mediator }
   live outsider = mediation.residents.first_where(it => it.id != thread.resident.id)?.name else ""
+
+  // This is fixed as the thread appears, so that nothing folds while it's being read.
+  var folded = count_to_fold(mediation, thread)
 
   <Audience is_private={true}>
     "Only you and {@partner} can read this. {@outsider} never sees it."
@@ -23,12 +26,16 @@ pub view ThreadPanel(mediation: Overview, thread: Thread) {
       }
     </p>
   }
-  for entry in thread.entries {
+  if @folded > 0 {
+    <button on.click={@folded = 0}>
+      "Show {@folded.with_noun("earlier message", "earlier messages")}"
+    </button>
+  }
+  for entry in thread.entries if entry.number > @folded {
     <article class="message" class.mine={entry.is_mine}>
       <Byline name={entry.author} is_mine={entry.is_mine} at={entry.written_at}/>
       <p class="words">{entry.text}</p>
-      if mediation.closed_at is not none
-          and entry.stage is :needs_draft | :drafted(_) | :sent_back(_, _) {
+      if mediation.closed_at is not none and is_on_its_way(entry) {
         <div class="draft">
           <p class="status">"This wasn't sent before the mediation closed."</p>
         </div>
@@ -59,6 +66,24 @@ pub view ThreadPanel(mediation: Overview, thread: Thread) {
   if mediation.closed_at is none {
     <Composer mediation={mediation} resident_id={thread.resident.id} partner={@partner}/>
   }
+}
+
+fn is_on_its_way(entry: Entry) -> Bool {
+  entry.stage is :needs_draft | :drafted(_) | :sent_back(_, _)
+}
+
+// A long thread begins at its last few messages, or at the first that's unread or on its way.
+fn count_to_fold(mediation: Overview, thread: Thread) -> Int {
+  unread = mediation.waiting.threads.first_where(
+    it => it.resident_id == thread.resident.id
+  )?.inbox.unread else 0
+  var count = max(0, thread.entries.size - 4), unread_left = unread
+  for entry in reverse thread.entries {
+    if unread_left > 0 or is_on_its_way(entry) { count = min(count, entry.number - 1) }
+    if entry.stage is :private and not entry.is_mine { unread_left -= 1 }
+  }
+
+  count
 }
 
 view Composer(mediation: Overview, resident_id: Str, partner: Str) {

@@ -26,7 +26,7 @@ Terms:
 - A term is in the agreement only while both of us accept its current wording.
 - Rewording a term clears both answers.
 - Only I can answer for myself, and only the mediator proposes, rewords or removes a term.
-- My neighbor never sees my answer or my reason. They learn that I've accepted only if they accept too, and can't tell a no from no answer yet.
+- My neighbor never sees my answer or my reason. They learn that I've accepted only if they accept too, and can't tell a no from no answer yet, unless my no takes a term out of the agreement.
 
 Mediations:
 - A mediation is between two different residents, who never change. Neither can be its mediator.

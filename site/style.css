@@ -111,5 +111,5 @@ dialog [role=combobox] { width: 100% }
 .agreement dt { color: var(--muted-foreground); font-size: .875rem }
 
 @media print {
-  .not-printed, .audience, .crisis, [role=tablist], .screen > header { display: none }
+  .not-printed, .audience, .crisis, [role=tablist], .shell > header, .screen > header { display: none }
 }

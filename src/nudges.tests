@@ -66,3 +66,17 @@ test "a request nudges the staff, apart from any who have left" {
     expect nudged(since) == ["admin"]
   })
 }
+
+test "a neighbor is nudged when a term enters or leaves the agreement" {
+  play(() => {
+    cast = Cast()
+    cast.propose("No TV")
+    cast.answer(cast.bo, 1, :accepted)
+    wait(10m)
+    for choice in [rows.Choice.accepted, :declined(none)] {
+      since = checkpoint()
+      cast.answer(cast.ann, 1, choice)
+      expect nudged(since) == ["bo", "mia"]
+    }
+  })
+}

@@ -38,7 +38,7 @@ fn listed(db: State, seat: Seat, number: Int) -> ListedTerm? {
       resident,
       choice: access.answer(db, seat, number, resident.id)?.choice,
     }),
-    is_agreed: access.agreed_at(db, seat, number) is not none,
+    is_agreed: is_agreed(db, seat, number),
   }
 }
 
@@ -133,8 +133,18 @@ export mutation answer(
     message: out_of_date,
   )
   given = Answer { choice, wording: term.wording, answered_at: tx.now }
+  was_agreed = is_agreed(db, seat, number)
   db.answers.put((id, number, user.id), Private(user.id, given))
   nudge(edit tx, seat.mediation.mediator_id)
+
+  // A nudge for any other answer would tell the neighbor that there had been one.
+  if is_agreed(db, seat, number) != was_agreed {
+    nudge(edit tx, seat.mediation.neighbor_of(user.id))
+  }
+}
+
+fn is_agreed(db: State, seat: Seat, number: Int) -> Bool {
+  access.agreed_at(db, seat, number) is not none
 }
 
 fn current_term(db: State, seat: Seat, number: Int) -> Term {

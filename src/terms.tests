@@ -118,6 +118,8 @@ test "a term is proposed, declined, reworded, accepted and removed" with test_ta
 
     wait(3s)
     expect ann.is_visible("In the agreement")
+    ann.click("Decline instead, term 1")
+    expect ann.screen().contains("Your neighbor will see this leave the agreement")
     mia.click("Remove term 1")
     mia.click("Remove it")
     wait(3s)

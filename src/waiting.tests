@@ -1,6 +1,7 @@
 import calls { Seen }
 import test_tabs { css }
 import server/scenarios { TestClient, wait }
+import ./account { signed_in }
 import ./cast { Cast }
 import ./main { play }
 import ./threads
@@ -64,5 +65,13 @@ test "what comes after the last look is unread, including a message that's held 
     cast.ann.send(Server.waiting.mark_read(cast.id, cast.ann_id, 99))
     cast.mia.send(Server.relay.hold(cast.id, cast.ann_id, number, Seen.of(:needs_draft), "No."))
     expect to_do(cast.ann) == ["1 private message to read"] and to_do(cast.mia).is_empty()
+  })
+}
+
+test "no screen panics, whatever is pressed" with test_tabs {
+  set_time_limit(2m)
+  play(() => {
+    cast = busy()
+    cast.open([cast.ann, cast.mia, signed_in("admin")][each(0..3)]).run_random_steps(150)
   })
 }

@@ -31,14 +31,14 @@ pub view Shell(children: view()) in Layout {
     <header>
       <a class="brand" href="/"><Icon name={icons.messages_square}/>"Go-Between"</a>
       <nav>
-        <NavLink section=""><Icon name={icons.house}/>"Home"</NavLink>
+        <NavLink to="/"><Icon name={icons.house}/>"Home"</NavLink>
         if @me.role is :coordinator {
-          <NavLink section="oversight"><Icon name={icons.clipboard_list}/>"All mediations"</NavLink>
+          <NavLink to="/oversight"><Icon name={icons.clipboard_list}/>"All mediations"</NavLink>
         }
         if @me.role is not :resident {
-          <NavLink section="people"><Icon name={icons.users}/>"People"</NavLink>
+          <NavLink to="/people"><Icon name={icons.users}/>"People"</NavLink>
         }
-        <NavLink section="account"><Icon name={icons.key_round}/>"Account"</NavLink>
+        <NavLink to="/account"><Icon name={icons.key_round}/>"Account"</NavLink>
       </nav>
       <div class="row">
         <Avatar name={@me.name}/>
@@ -53,10 +53,10 @@ pub view Shell(children: view()) in Layout {
   </div>
 }
 
-view NavLink(section: Str, children: view()) {
-  live is_current = (router.segments().first() else "") == section
+view NavLink(to: Href, children: view()) {
+  live path = "/" + router.segments().join("/")
 
-  <a href="/{section}" aria-current={if @is_current { "page" }}>
+  <a href={to} aria-current={if @path == "{to}" { "page" }}>
     children()
   </a>
 }

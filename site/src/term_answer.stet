@@ -5,7 +5,7 @@ import ../../src/mediations { Overview }
 import ../../src/rows { Reason }
 import ../../src/terms { Question }
 
-pub view TermAnswer(mediation: Overview, question: Question) {
+pub view TermAnswer(mediation: Overview, question: Question, is_agreed: Bool) {
   match question.choice {
     none => <p class="status warning" class.your-turn={mediation.closed_at is none}>
       "You haven't answered"
@@ -16,10 +16,12 @@ pub view TermAnswer(mediation: Overview, question: Question) {
       if reason is some(given) { <p class="words muted">"“{given}”"</p> }
     }
   }
-  if mediation.closed_at is none { <Choices id={mediation.id} question={question}/> }
+  if mediation.closed_at is none {
+    <Choices id={mediation.id} question={question} is_agreed={is_agreed}/>
+  }
 }
 
-view Choices(id: Str, question: Question) {
+view Choices(id: Str, question: Question, is_agreed: Bool) {
   live decision = calls.deciding_on(question)
   live number = question.proposal.number
   var is_declining = false
@@ -34,6 +36,11 @@ view Choices(id: Str, question: Question) {
       <label>
         "What would work better? (optional)" <textarea name="reason" autofocus></textarea>
       </label>
+      if is_agreed {
+        <small class="muted">
+          "Your neighbor will see this leave the agreement, but not your reason."
+        </small>
+      }
       <div class="row">
         <button class="primary">"Decline this term"</button>
         <button type="button" class="ghost" on.click={@is_declining = false}>"Cancel"</button>

@@ -52,6 +52,7 @@ view TermCard(mediation: Overview, term: ListedTerm) {
       <TermAnswer
         mediation={mediation}
         question={Question { proposal: term.proposal, choice: term.stances.first()?.choice }}
+        is_agreed={term.is_agreed}
       />
     }
   </article>

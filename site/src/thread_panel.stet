@@ -79,7 +79,8 @@ fn count_to_fold(mediation: Overview, thread: Thread) -> Int {
   )?.inbox.unread else 0
   var count = max(0, thread.entries.size - 4), unread_left = unread
   for entry in reverse thread.entries {
-    if unread_left > 0 or is_on_its_way(entry) { count = min(count, entry.number - 1) }
+    may_be_unread = unread_left > 0 or (unread > 0 and entry.stage is :held(_))
+    if may_be_unread or is_on_its_way(entry) { count = min(count, entry.number - 1) }
     if entry.stage is :private and not entry.is_mine { unread_left -= 1 }
   }
 

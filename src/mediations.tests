@@ -101,6 +101,26 @@ test "a closed mediation can be read but not changed, until it's reopened"
   })
 }
 
+test "a closed mediation opens at its agreement, and its terms have no buttons"
+    with scenarios, test_tabs {
+  play(() => {
+    cast = Cast()
+    cast.propose("No TV")
+    cast.both_accept(1)
+    wait(48h)
+    agreed = cast.mia.send(Server.agreement.terms(cast.id))
+    cast.mia.send(Server.mediations.close(cast.id, Seen.of(agreed)))
+    for person in [cast.ann, cast.mia] {
+      tab = person.open_tab("/")
+      expect tab.texts(css(".mediations small")) == ["Closed Mar 3, 2027"]
+      tab.click("Noise")
+      expect tab.texts(css(".agreement dd")) == ["No TV"]
+      tab.click(css("[role=tab]", text: "Terms"))
+      expect tab.count(css(".term")) == 1 and tab.count(css(".panel:not([hidden]) button")) == 0
+    }
+  })
+}
+
 test "the server refuses each change to a closed mediation" with scenarios {
   play(() => {
     cast = Cast()

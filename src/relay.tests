@@ -184,6 +184,9 @@ test "a message can be kept private, withdrawn or held back" with test_tabs {
     expect [1, 2, 3].map(number => cast.stage(number))
       == [:private, :withdrawn, :held("It's a threat.")]
     expect ann.is_visible("“It's a threat.”")
+    for tab in [ann, mia] {
+      expect tab.texts(css(".message .badge")) == ["Not to be passed on"]
+    }
   })
 }
 

@@ -84,10 +84,19 @@ fn originals_stay(before: State, after: State) -> Bool {
   })
 }
 
-fn mediator_drafts(before: State, after: State, tx: saved_state.Tx) -> Bool {
-  after.messages.all_changes(before.messages, ((id, _, _), was, now) => {
-    stage = inside(now)?.stage
-    stage is not some(:drafted(_)) or stage == inside(was)?.stage or is_mediator(before, tx, id)
+// A screen shows each stage as somebody's doing, and quotes a reason as their words.
+fn own_steps(before: State, after: State, tx: saved_state.Tx) -> Bool {
+  after.messages.all_changes(before.messages, ((id, resident_id, _), was, now) => {
+    (earlier, some(stage)) = (inside(was)?.stage, inside(now)?.stage) else return true
+    if earlier == stage { return true }
+    is_sender = resident_id == tx.user_id
+    match stage {
+      :private => was is none
+      :needs_draft => was is none and is_sender
+      :drafted(_) | :held(_) => was is not none and is_mediator(before, tx, id)
+      :sent_back(wording, _) | :approved(wording) => is_sender and earlier == Stage.drafted(wording)
+      :withdrawn => was is not none and is_sender
+    }
   })
 }
 

@@ -8,8 +8,8 @@ import server/saved_state
 import server/store
 import ./roles { Role }
 import ./rows {
-  Answer, AnswerKey, Delivery, HelpRequest, Mediation, Message, MessageKey, ReadKey, Term, TermKey,
-  UserName,
+  Answer, AnswerKey, Delivery, HelpRequest, Mediation, Message, MessageKey, ReadKey, Stage, Term,
+  TermKey, UserName,
 }
 
 pub type State {
@@ -102,9 +102,6 @@ pub State is saved_state.Stored {
     kept_originals = tx.keeps_rule("what was written never changes", originals_stay(before, after))
     proved require kept_originals
 
-    kept_drafts = tx.keeps_rule("only the mediator drafts", mediator_drafts(before, after, tx))
-    proved require kept_drafts
-
     kept_approval = tx.keeps_rule(
       "only what its sender approves crosses over",
       sender_approves(before, after, tx),
@@ -117,6 +114,12 @@ pub State is saved_state.Stored {
 
     kept_final = tx.keeps_rule("a final stage is final", final_stages_stay(before, after))
     proved require kept_final
+
+    kept_steps = tx.keeps_rule(
+      "the mediator drafts and holds, and the sender decides",
+      own_steps(before, after, tx),
+    )
+    proved require kept_steps
 
     kept_terms =
       tx.keeps_rule("only the mediator words terms", mediator_words_terms(before, after, tx))

@@ -96,7 +96,8 @@ fn with_message(message: Message) -> State {
 test "people write in their own name and thread" {
   rule = "people write in their own name and thread"
   author_id = each("ann", "mia", "bo", "cora")
-  refusal = broken(opened(), author_id, db => put_message(edit db, Message { ..rant, author_id }))
+  note = Message { ..rant, author_id, stage: :private }
+  refusal = broken(opened(), author_id, db => put_message(edit db, note))
   expect if author_id is "ann" | "mia" { refusal is none } else { refusal == rule }
   expect broken(opened(), "mia", db => put_message(edit db, rant)) == rule
 }
@@ -122,10 +123,52 @@ fn deliver(edit db: State, wording: rows.Words) {
   })
 }
 
-test "only the mediator drafts" {
-  expect broken(with_message(rant), "mia", db => put_message(edit db, drafted)) is none
-  expect broken(with_message(rant), each("ann", "bo", "cora"), db => put_message(edit db, drafted))
-    == "only the mediator drafts"
+const steps_rule = "the mediator drafts and holds, and the sender decides"
+
+// Who may take Ann's message to `stage`. Everyone else has to be stopped by `steps_rule`.
+fn who_may_move(before: State, stage: Stage) -> List<Text> {
+  everyone: List<Text> = ["ann", "bo", "mia", "max", "cora", ""]
+  everyone.filter(user_id => {
+    refusal = broken(before, user_id, db => put_message(edit db, Message { ..rant, stage }))
+    expect refusal is none or refusal == steps_rule
+    refusal is none
+  })
+}
+
+test "only the mediator drafts a message or holds it back" {
+  before = with_message(each(rant, drafted))
+  expect who_may_move(before, each(:drafted("Hush."), :held("No."))) == ["mia"]
+}
+
+test "only its sender withdraws a message, or sends back the draft that was waiting" {
+  expect who_may_move(with_message(each(rant, drafted)), :withdrawn) == ["ann"]
+
+  sent_back = Stage.sent_back("Quieter, please.", "Too soft.")
+  expect who_may_move(with_message(drafted), sent_back) == ["ann"]
+  expect who_may_move(with_message(rant), sent_back).is_empty()
+  expect who_may_move(with_message(drafted), :sent_back("Shut up!", "Too soft.")).is_empty()
+}
+
+test "nobody rewrites a sender's reason, or quietly drops it" {
+  before = with_message(Message { ..rant, stage: :sent_back("Hush.", "Too soft.") })
+  stage: Stage = each(:sent_back("Hush.", "I was wrong."), :needs_draft, :private)
+  expect who_may_move(before, stage).is_empty()
+}
+
+test "a message begins as private, or as its sender's request for a draft" {
+  author_id = each("ann", "mia")
+  stage: Stage = each(
+    :private,
+    :needs_draft,
+    :drafted("Hi."),
+    :sent_back("Hi.", "No."),
+    :withdrawn,
+    :held("No."),
+  )
+  refusal =
+    broken(opened(), author_id, db => put_message(edit db, Message { ..rant, author_id, stage }))
+  is_allowed = stage is :private or (stage is :needs_draft and author_id == "ann")
+  expect if is_allowed { refusal is none } else { refusal == steps_rule }
 }
 
 test "only what its sender approves crosses over, and it stays as it was" {

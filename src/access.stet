@@ -5,7 +5,7 @@ import server/backend { Staff, User }
 import server/members { Member }
 import server/private_rows
 import ./roles { Role }
-import ./rows { Answer, Delivery, HelpRequest, Mediation, Message, Term }
+import ./rows { Answer, Delivery, HelpRequest, Mediation, Message, MessageKey, Term }
 import ./state { State }
 
 // Someone's place in one mediation, as its mediator or as one of its two residents. Only this
@@ -45,6 +45,11 @@ pub fn open_seat(db: State, user: User, id: Str) -> Seat {
   found = seat(db, user, id)
   if found.mediation.closed_at is not none { fail calls.invalid("This mediation has been closed.") }
   found
+}
+
+// Whether the user is one of this mediation's two residents, and it isn't closed.
+pub spec fn is_in_open_mediation(db: State, user: User, id: Str) -> Bool {
+  db.mediations.row(id) is some(saved) and saved.has_resident(user.id) and saved.closed_at is none
 }
 
 // The user's seat in each of their mediations, newest first.
@@ -162,6 +167,12 @@ pub fn message(db: State, seat: Seat, resident_id: Str, number: Int) -> Message?
   if not seat.is_trusted_by(resident_id) { return none }
   stored = try db.messages.get((seat.id, resident_id, number))
   stored.read(private_rows.read_as(resident_id))
+}
+
+// What's inside a saved message, for claims to speak of.
+pub spec fn saved_message(db: State, key: MessageKey) -> Message? {
+  stored = try db.messages.row(key)
+  stored.read(private_rows.read_as(key.1))
 }
 
 // The numbers of the messages in a resident's thread, oldest first.

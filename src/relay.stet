@@ -5,7 +5,7 @@ import server/private_rows { Private }
 import ./access { Seat }
 import ./account { name_of }
 import ./nudges { nudge }
-import ./rows { Delivery, Message, Reason, Stage, Words }
+import ./rows { Delivery, Message, MessageKey, Reason, Stage, Words }
 import ./state { State }
 
 pub data Crossed {
@@ -41,6 +41,10 @@ export mutation draft(
   seen: Seen<Stage>,
   wording: Words,
 ) {
+  claim if succeeds {
+    has_moved(old db, db, (id, sender_id, number), :drafted(wording))
+  }
+
   seat = access.open_seat(db, user, id)
   seat.check_mediator()
   message = on_its_way(db, seat, sender_id, number)
@@ -59,6 +63,10 @@ export mutation hold(
   seen: Seen<Stage>,
   reason: Reason,
 ) {
+  claim if succeeds {
+    has_moved(old db, db, (id, sender_id, number), :held(reason))
+  }
+
   seat = access.open_seat(db, user, id)
   seat.check_mediator()
   message = on_its_way(db, seat, sender_id, number)
@@ -84,6 +92,13 @@ export mutation approve(
     seen.value is :drafted(shown) and db.deliveries.row((id, user.id, number))?.wording == shown
   }
 
+  // A sender can always approve the draft that's waiting, while the mediation is open.
+  claim if access.is_in_open_mediation(old db, user, id)
+      and seen.value is :drafted(_)
+      and access.saved_message(old db, (id, user.id, number))?.stage == seen.value {
+    succeeds
+  }
+
   seat = access.open_seat(db, user, id)
   (message, wording) = draft_to_decide(db, seat, number, seen)
   move(edit db, seat, user.id, number, message, :approved(wording))
@@ -101,6 +116,11 @@ export mutation send_back(
   seen: Seen<Stage>,
   reason: Reason,
 ) {
+  claim if succeeds {
+    seen.value is :drafted(shown)
+      and has_moved(old db, db, (id, user.id, number), :sent_back(shown, reason))
+  }
+
   seat = access.open_seat(db, user, id)
   (message, wording) = draft_to_decide(db, seat, number, seen)
   move(edit db, seat, user.id, number, message, :sent_back(wording, reason))
@@ -109,6 +129,13 @@ export mutation send_back(
 
 // This takes no Seen, since a newer draft is no reason to keep what its sender wants dropped.
 export mutation withdraw(user: User, edit db: State, id: Text, number: Int) {
+  // Until a message's fate is settled, nothing but closing can keep its sender from withdrawing it.
+  claim succeeds
+    == (access.is_in_open_mediation(old db, user, id)
+      and access.saved_message(old db, (id, user.id, number))?.stage
+        is some(:needs_draft | :drafted(_) | :sent_back(_, _)))
+  claim if succeeds { has_moved(old db, db, (id, user.id, number), :withdrawn) }
+
   seat = access.open_seat(db, user, id)
   seat.check_resident()
   message = on_its_way(db, seat, user.id, number)
@@ -142,4 +169,10 @@ fn on_its_way(db: State, seat: Seat, sender_id: Str, number: Int) -> Message {
 
 fn move(edit db: State, seat: Seat, sender_id: Str, number: Int, message: Message, stage: Stage) {
   db.messages.put((seat.id, sender_id, number), Private(sender_id, Message { ..message, stage }))
+}
+
+// The message at `key` is now at `stage`, and no other has changed.
+spec fn has_moved(before: State, after: State, key: MessageKey, stage: Stage) -> Bool {
+  after.messages.differs_only_at(before.messages, key)
+    and access.saved_message(after, key)?.stage == stage
 }

@@ -62,6 +62,27 @@ export mutation write(
   text: Words,
   purpose: Purpose = :keep_private,
 ) {
+  spec size = (old db).messages.count_in(:under((id, resident_id)))
+
+  // A resident can always write in their own thread, while it's open and has room.
+  claim if access.is_in_open_mediation(old db, user, id) and resident_id == user.id and size < 500 {
+    succeeds
+  }
+
+  // The message is saved as it was written, and is private unless its writer chose to pass it on.
+  claim if succeeds {
+    key = (id, resident_id, size + 1)
+    db.messages.differs_only_at((old db).messages, key)
+      and access.saved_message(db, key) is some(saved)
+      and saved.text == text
+      and saved.author_id == user.id
+      and if purpose is :keep_private {
+        saved.stage is :private
+      } else {
+        saved.stage is :needs_draft
+      }
+  }
+
   seat = access.open_seat(db, user, id)
   seat.check_trusted_by(resident_id)
   if purpose is :pass_on { seat.check_resident() }

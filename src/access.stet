@@ -109,9 +109,9 @@ pub fn mediation_to_hand_over(db: State, staff: Staff, id: Str) -> Mediation {
 
 // ## What both residents see
 
-// Each delivery with its sender's id, in the order that they crossed over.
-pub fn deliveries(db: State, seat: Seat) -> List<(Text, Delivery)> {
-  found = db.deliveries.all().under(seat.id).map(row => (row.key().1, row.value()))
+// Each delivery with its message's key, in the order that they crossed over.
+pub fn deliveries(db: State, seat: Seat) -> List<(MessageKey, Delivery)> {
+  found = db.deliveries.all().under(seat.id).to_list()
   found.sorted_by(((_, delivery)) => delivery.position)
 }
 

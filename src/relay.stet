@@ -18,7 +18,30 @@ pub data Crossed {
 }
 
 export query crossed(user: User, db: State, id: Text) -> List<Crossed> {
-  access.deliveries(db, access.seat(db, user, id)).map(((sender_id, delivery)) => Crossed {
+  // Each is a delivery in this mediation, word for word, and is shown under its sender's name.
+  claim if succeeds {
+    every shown in result {
+      shown.sender == (db.names.row(shown.sender_id) else "Someone")
+        and shown.is_mine == (shown.sender_id == user.id)
+        and any key: MessageKey { key.0 == id and shows(db, shown, key) }
+    }
+  }
+
+  // None is left out or shown twice, and they're in the order that they crossed.
+  claim if succeeds {
+    every key: MessageKey {
+      if key.0 == id and db.deliveries.row(key) is not none {
+        any shown in result { shows(db, shown, key) }
+      }
+    }
+  }
+
+  claim if succeeds { result.size == db.deliveries.count_in(:under(id)) }
+  claim if succeeds {
+    every i in 1..result.size { result[i - 1].position <= result[i].position }
+  }
+
+  access.deliveries(db, access.seat(db, user, id)).map((((_, sender_id, _), delivery)) => Crossed {
     position: delivery.position,
     sender_id,
     sender: name_of(db, sender_id),
@@ -26,6 +49,14 @@ export query crossed(user: User, db: State, id: Text) -> List<Crossed> {
     wording: delivery.wording,
     delivered_at: delivery.delivered_at,
   })
+}
+
+spec fn shows(db: State, shown: Crossed, key: MessageKey) -> Bool {
+  db.deliveries.row(key) is some(delivery)
+    and shown.sender_id == key.1
+    and shown.wording == delivery.wording
+    and shown.position == delivery.position
+    and shown.delivered_at == delivery.delivered_at
 }
 
 // ## The mediator's part

@@ -50,7 +50,7 @@ fn term_waits(db: State, seat: Seat, number: Int) -> Bool {
 fn inbox(db: State, seat: Seat, thread_id: Text?) -> Inbox {
   arrived = match thread_id {
     some(resident_id) => messages(db, seat, resident_id).count(message => is_news(seat, message))
-    none => access.deliveries(db, seat).count(((sender_id, _)) => sender_id != seat.user_id)
+    none => access.deliveries(db, seat).count((((_, sender_id, _), _)) => sender_id != seat.user_id)
   }
 
   Inbox { arrived, unread: max(0, arrived - access.read_count(db, seat, thread_id)) }

@@ -1,5 +1,6 @@
-// What each rule in `State.rules` means. Each function compares the State before a change with the
-// State after it. `all_changes` passes none for a row that didn't exist, or no longer does.
+// What each rule in `State.rules` and `State.invariants` means. Each function compares the State
+// before a change with the State after it. `all_changes` passes none for a row that didn't exist,
+// or no longer does.
 part of state
 
 // The rules have to look inside everyone's private rows. Nothing that they see leaves this file.
@@ -118,6 +119,14 @@ fn approved_is_delivered(before: State, after: State) -> Bool {
   })
 }
 
+// So nothing can be slipped in ahead of a reply that has already crossed.
+fn deliveries_go_last(before: State, after: State) -> Bool {
+  after.deliveries.all_changes(before.deliveries, ((id, _, _), _, now) => {
+    now is some(delivery)
+      and before.deliveries.count_under(id) < delivery.position <= after.deliveries.count_under(id)
+  })
+}
+
 // So a message that's private, withdrawn or held can never get the draft that it needs to cross.
 fn final_stages_stay(before: State, after: State) -> Bool {
   after.messages.all_changes(before.messages, (_, was, now) => {
@@ -169,4 +178,21 @@ fn own_reading(before: State, after: State, tx: saved_state.Tx) -> Bool {
     before.read_counts,
     ((_, reader_id, _), _, _) => reader_id == tx.user_id,
   )
+}
+
+// ## Numbers
+// A new term or message is numbered by the count so far, and a thread is read by counting from 1.
+// Keys differ, so if no number is over the count, none is skipped.
+
+fn terms_are_numbered(before: State, after: State) -> Bool {
+  after.terms.all_changes(before.terms, ((id, number), was, now) => {
+    now is not none and (was is not none or 1 <= number <= after.terms.count_under(id))
+  })
+}
+
+fn messages_are_numbered(before: State, after: State) -> Bool {
+  after.messages.all_changes(before.messages, ((id, resident_id, number), was, now) => {
+    count = after.messages.count_under((id, resident_id))
+    now is not none and (was is not none or 1 <= number <= count)
+  })
 }

@@ -112,6 +112,9 @@ pub State is saved_state.Stored {
       tx.keeps_rule("what's approved is delivered", approved_is_delivered(before, after))
     proved require kept_delivery
 
+    kept_order = tx.keeps_rule("a delivery goes last", deliveries_go_last(before, after))
+    proved require kept_order
+
     kept_final = tx.keeps_rule("a final stage is final", final_stages_stay(before, after))
     proved require kept_final
 
@@ -137,5 +140,16 @@ pub State is saved_state.Stored {
     kept_reading =
       tx.keeps_rule("people mark only their own reading", own_reading(before, after, tx))
     proved require kept_reading
+  }
+
+  // This runs after every change too, and on all the rows when a new release starts on older ones.
+  fn invariants(before: State, after: State, edit checks: saved_state.Checks) {
+    kept_term_numbers =
+      checks.keeps_rule("terms are numbered without gaps", terms_are_numbered(before, after))
+    proved require kept_term_numbers
+
+    kept_message_numbers =
+      checks.keeps_rule("messages are numbered without gaps", messages_are_numbered(before, after))
+    proved require kept_message_numbers
   }
 }

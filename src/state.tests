@@ -189,6 +189,16 @@ test "what's approved is delivered" {
     == "what's approved is delivered"
 }
 
+test "a delivery goes last" {
+  position = each(0, 2)
+  refusal = broken(with_message(drafted), "ann", db => {
+    deliver(edit db, "Quieter, please.")
+    _ = db.deliveries.update(("m", "ann", 1), delivery => { delivery.position = position })
+  })
+
+  expect refusal == "a delivery goes last"
+}
+
 test "a message that's private, withdrawn or held never gets a draft" {
   before = with_message(Message { ..rant, stage: each(:private, :withdrawn, :held("No.")) })
   expect broken(before, "mia", db => put_message(edit db, drafted)) == "a final stage is final"
@@ -278,4 +288,26 @@ test "people mark only their own reading" {
   expect broken(opened(), "ann", db => db.read_counts.put(("m", "ann", ""), 1)) is none
   expect broken(opened(), "bo", db => db.read_counts.put(("m", "ann", ""), 1))
     == "people mark only their own reading"
+}
+
+// ## Invariants
+
+test "terms are numbered without gaps" {
+  (rule, before) = ("terms are numbered without gaps", accepted_by([]))
+  term = Term { wording: "No TV" }
+  expect broken(before, "mia", db => db.terms.put(("m", 2), term)) is none
+  number = each(-1, 0, 3)
+  expect broken(before, "mia", db => db.terms.put(("m", number), term)) == rule
+  expect broken(before, "mia", db => db.terms.remove(("m", 1))) == rule
+}
+
+test "each thread's messages are numbered without gaps" {
+  (rule, before) = ("messages are numbered without gaps", with_message(rant))
+  note = Message { ..rant, author_id: "mia", stage: :private }
+  (resident_id, number) = (each("ann", "bo"), each(0, 2, 3))
+  refusal = broken(before, "mia", db => {
+    db.messages.put(("m", resident_id, number), Private(resident_id, note))
+  })
+
+  expect if resident_id == "ann" and number == 2 { refusal is none } else { refusal == rule }
 }

@@ -117,7 +117,13 @@ pub fn deliveries(db: State, seat: Seat) -> List<(MessageKey, Delivery)> {
 
 pub fn term(db: State, seat: Seat, number: Int) -> Term? { db.terms.get((seat.id, number)) }
 
-pub fn term_numbers(db: State, seat: Seat) -> List<Int> { one_to(db.terms.count_under(seat.id)) }
+pub fn term_numbers(db: State, seat: Seat) -> List<Int> {
+  claim every number: Int {
+    result.has(number) == (db.terms.row((seat.id, number)) is not none)
+  }
+
+  db.terms.keys_in(:under(seat.id)).map(((_, number)) => number)
+}
 
 // Returns when the second resident accepted a term, or none if it isn't in the agreement. This is
 // all that a resident ever learns of their neighbor's answer.
@@ -137,6 +143,13 @@ fn accepted_at(db: State, seat: Seat, number: Int, resident_id: Str) -> Moment? 
   given = try stored.read(private_rows.read_as(resident_id))
   if proposed.is_removed or given.wording != proposed.wording { return none }
   if given.choice is :accepted { given.answered_at } else { none }
+}
+
+// What the brief means by a term's being in the agreement.
+pub spec fn both_accept(db: State, id: Str, number: Int) -> Bool {
+  db.mediations.row(id) is some(mediation)
+    and accepts(db, id, number, mediation.first_id)
+    and accepts(db, id, number, mediation.second_id)
 }
 
 // What the brief means by accepting a term's current wording.
@@ -178,7 +191,7 @@ pub spec fn saved_message(db: State, key: MessageKey) -> Message? {
 // The numbers of the messages in a resident's thread, oldest first.
 pub fn message_numbers(db: State, seat: Seat, resident_id: Str) -> List<Int> {
   if not seat.is_trusted_by(resident_id) { return [] }
-  one_to(db.messages.count_under((seat.id, resident_id)))
+  List.filled_by(db.messages.count_under((seat.id, resident_id)), index => index + 1)
 }
 
 pub fn answer(db: State, seat: Seat, number: Int, resident_id: Str) -> Answer? {
@@ -195,5 +208,3 @@ pub fn answer(db: State, seat: Seat, number: Int, resident_id: Str) -> Answer? {
 pub fn read_count(db: State, seat: Seat, thread_id: Text?) -> Size {
   db.read_counts.get((seat.id, seat.user_id, thread_id else "")) else 0
 }
-
-fn one_to(count: Int) -> List<Int> { List.filled_by(count, index => index + 1) }

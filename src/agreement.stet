@@ -19,18 +19,15 @@ export query terms(user: User, db: State, id: Text) -> List<AgreedTerm> {
   // A term appears only while both residents accept its current wording.
   claim if succeeds {
     every shown in result {
-      db.mediations.row(id) is some(mediation)
-        and db.terms.row((id, shown.number))?.wording == shown.wording
-        and access.accepts(db, id, shown.number, mediation.first_id)
-        and access.accepts(db, id, shown.number, mediation.second_id)
+      db.terms.row((id, shown.number))?.wording == shown.wording
+        and access.both_accept(db, id, shown.number)
     }
   }
 
   // And none that they both accept is left out.
-  claim if succeeds and db.mediations.row(id) is some(mediation) {
-    every number in 1..=db.terms.count_in(:under(id)) {
-      if access.accepts(db, id, number, mediation.first_id)
-          and access.accepts(db, id, number, mediation.second_id) {
+  claim if succeeds {
+    every number: Int {
+      if access.both_accept(db, id, number) {
         any shown in result { shown.number == number }
       }
     }

@@ -43,6 +43,25 @@ fn listed(db: State, seat: Seat, number: Int) -> ListedTerm? {
 }
 
 export query list(user: User, db: State, id: Text) -> TermList {
+  // Each term has its current wording, and is marked as agreed just while both accept that.
+  claim if succeeds {
+    every shown in result.current {
+      db.terms.row((id, shown.proposal.number)) is some(term)
+        and not term.is_removed
+        and shown.proposal.wording == term.wording
+        and shown.is_agreed == access.both_accept(db, id, shown.proposal.number)
+    }
+  }
+
+  // A resident couldn't take back their yes to a term that was left out.
+  claim if succeeds {
+    every number: Int {
+      if db.terms.row((id, number))?.is_removed == false {
+        any shown in result.current { shown.proposal.number == number }
+      }
+    }
+  }
+
   seat = access.seat(db, user, id)
   numbers = access.term_numbers(db, seat)
   TermList {
@@ -121,6 +140,16 @@ export mutation answer(
     shown = seen.value.proposal
     db.terms.row((id, shown.number))?.wording == shown.wording
       and access.accepts(db, id, shown.number, user.id) == (choice is :accepted)
+  }
+
+  // While the mediation is open, nobody is held to a yes that they want to take back.
+  claim if access.is_in_open_mediation(old db, user, id) {
+    shown = seen.value.proposal
+    term = (old db).terms.row((id, shown.number))
+    is_up_to_date = term?.wording == shown.wording
+      and term?.revision == shown.revision
+      and seen.value.choice is some(:accepted)
+    if is_up_to_date and access.accepts(old db, id, shown.number, user.id) { succeeds }
   }
 
   seat = access.open_seat(db, user, id)

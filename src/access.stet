@@ -54,6 +54,16 @@ pub spec fn is_in_open_mediation(db: State, user: User, id: Str) -> Bool {
 
 // The user's seat in each of their mediations, newest first.
 pub fn seats(db: State, user: User) -> List<Seat> {
+  claim every found in result {
+    found.user_id == user.id
+      and db.mediations.row(found.id) == found.mediation
+      and if found.is_mediator {
+        found.mediation.mediator_id == user.id and user.role >= Role.mediator.rank()
+      } else {
+        found.mediation.has_resident(user.id)
+      }
+  }
+
   ids = db.mediations.all_with_key(it => it.person, user.id).reversed().keys()
   ids.filter_map(id => find_seat(db, user, id))
 }

@@ -6,7 +6,7 @@ import ./state { State }
 
 pub data AgreedTerm { key number: Int, wording: Text, agreed_at: Moment }
 
-fn agreed_term(db: State, seat: Seat, number: Int) -> AgreedTerm? {
+pub fn agreed_term(db: State, seat: Seat, number: Int) -> AgreedTerm? {
   term = try access.term(db, seat, number)
   AgreedTerm { number, wording: term.wording, agreed_at: try access.agreed_at(db, seat, number) }
 }

@@ -28,7 +28,7 @@ fn Proposal.new(number: Int, term: Term) -> Proposal {
   Proposal { number, wording: term.wording, revision: term.revision }
 }
 
-fn listed(db: State, seat: Seat, number: Int) -> ListedTerm? {
+pub fn listed(db: State, seat: Seat, number: Int) -> ListedTerm? {
   term = try access.term(db, seat, number)
   if term.is_removed { return none }
   ListedTerm {

@@ -8,28 +8,42 @@ import ./state { State }
 // `arrived` is how much has ever come for the user to read. They pass it back once they have.
 pub data Inbox { arrived: Size, unread: Int }
 
+fn Inbox.new(arrived: Size, read_count: Size) -> Inbox {
+  Inbox { arrived, unread: max(0, arrived - read_count) }
+}
+
 // `drafts` are to write if the user is the mediator, and to approve if they're the resident.
 pub data ThreadWaiting { resident_id: Text, inbox: Inbox, drafts: Int }
 
 // `terms` are those that a resident hasn't answered, or for the mediator, those that were declined.
 pub data Waiting { threads: List<ThreadWaiting>, shared: Inbox, terms: Int }
 
+// Private rows are fetched with `map`, and counted afterward, so that secrecy.stet can follow them.
 pub fn for_seat(db: State, seat: Seat) -> Waiting {
-  is_open = seat.mediation.closed_at is none
-  threads = mediations.confiding_in(db, seat).map(resident => ThreadWaiting {
-    resident_id: resident.id,
-    inbox: inbox(db, seat, resident.id),
-    drafts: messages(db, seat, resident.id)
-      .count(it => is_open and is_their_turn(it.stage, seat.is_mediator)),
-  })
-
-  terms = access.term_numbers(db, seat).count(number => is_open and term_waits(db, seat, number))
-  Waiting { threads, shared: inbox(db, seat, none), terms }
+  threads = mediations.confiding_in(db, seat).map(resident => in_thread(db, seat, resident.id))
+  waits = access.term_numbers(db, seat).map(number => term_waits(db, seat, number))
+  Waiting { threads, shared: shared_inbox(db, seat), terms: waits.count(it => it) }
 }
 
-fn messages(db: State, seat: Seat, resident_id: Str) -> List<Message> {
-  access.message_numbers(db, seat, resident_id)
-    .filter_map(number => access.message(db, seat, resident_id, number))
+pub fn in_thread(db: State, seat: Seat, resident_id: Str) -> ThreadWaiting {
+  numbers = access.message_numbers(db, seat, resident_id)
+  found = numbers.map(number => access.message(db, seat, resident_id, number))
+  count_thread(seat, resident_id, found, access.read_count(db, seat, resident_id))
+}
+
+fn count_thread(
+  seat: Seat,
+  resident_id: Str,
+  found: [Message?],
+  read_count: Size,
+) -> ThreadWaiting {
+  messages = found.filter_map(message => message)
+  is_open = seat.mediation.closed_at is none
+  ThreadWaiting {
+    resident_id,
+    inbox: Inbox(messages.count(message => is_news(seat, message)), read_count),
+    drafts: messages.count(it => is_open and is_their_turn(it.stage, seat.is_mediator)),
+  }
 }
 
 table is_their_turn(stage: Stage, is_mediator: Bool) -> Bool {
@@ -38,7 +52,8 @@ table is_their_turn(stage: Stage, is_mediator: Bool) -> Bool {
   _                                | _     => false
 }
 
-fn term_waits(db: State, seat: Seat, number: Int) -> Bool {
+pub fn term_waits(db: State, seat: Seat, number: Int) -> Bool {
+  if seat.mediation.closed_at is not none { return false }
   if access.term(db, seat, number)?.is_removed != false { return false }
   if not seat.is_mediator { return access.answer(db, seat, number, seat.user_id) is none }
   [seat.mediation.first_id, seat.mediation.second_id].any(resident_id => {
@@ -46,14 +61,9 @@ fn term_waits(db: State, seat: Seat, number: Int) -> Bool {
   })
 }
 
-// `thread_id` is the id of the thread's resident, or none for the messages that have crossed over.
-fn inbox(db: State, seat: Seat, thread_id: Text?) -> Inbox {
-  arrived = match thread_id {
-    some(resident_id) => messages(db, seat, resident_id).count(message => is_news(seat, message))
-    none => access.deliveries(db, seat).count((((_, sender_id, _), _)) => sender_id != seat.user_id)
-  }
-
-  Inbox { arrived, unread: max(0, arrived - access.read_count(db, seat, thread_id)) }
+fn shared_inbox(db: State, seat: Seat) -> Inbox {
+  arrived = access.deliveries(db, seat).count((((_, sender_id, _), _)) => sender_id != seat.user_id)
+  Inbox(arrived, access.read_count(db, seat, none))
 }
 
 // Only final stages count, so an inbox never shrinks. A message on its way is counted as a draft.
@@ -66,9 +76,15 @@ fn is_news(seat: Seat, message: Message) -> Bool {
 }
 
 // This takes the count that was on the screen, so that whatever has come since stays unread.
+// `thread_id` is the id of the thread's resident, or none for the messages that have crossed over.
 export mutation mark_read(user: User, edit db: State, id: Text, thread_id: Text?, arrived: Size) {
   seat = access.seat(db, user, id)
-  count = min(arrived, inbox(db, seat, thread_id).arrived)
+  inbox = match thread_id {
+    some(resident_id) => in_thread(db, seat, resident_id).inbox
+    none => shared_inbox(db, seat)
+  }
+
+  count = min(arrived, inbox.arrived)
   if count > access.read_count(db, seat, thread_id) {
     db.read_counts.put((id, user.id, thread_id else ""), count)
   }

@@ -3,13 +3,15 @@
 // these functions. secrecy.tests tries the same on the whole server.
 part secrecy_lemmas
 
-import server/backend { User }
+import calls { Seen }
+import server/backend { Tx, User }
 import ./access { Seat }
 import ./agreement
 import ./mediations
 import ./relay
+import ./requests
 import ./roles { Role }
-import ./rows { AnswerKey, MessageKey, ReadKey }
+import ./rows { AnswerKey, Choice, MessageKey, ReadKey, Reason, Stage, Words }
 import ./state { State }
 import ./terms
 import ./threads
@@ -27,6 +29,7 @@ spec fn look_alike(a: State, b: State, user: User) -> Bool {
     and same_messages(a, b, user)
     and same_answers(a, b, user)
     and same_reading(a, b, user)
+    and identical(a.requests.row(user.id), b.requests.row(user.id))
 }
 
 // This doesn't ask for a Seat, or a mistake there would change the rule along with the code.
@@ -39,9 +42,12 @@ spec fn same_messages(a: State, b: State, user: User) -> Bool {
   every key: MessageKey {
     if may_know(a, user, key.0, key.1) { identical(a.messages.row(key), b.messages.row(key)) }
   }
-    and every thread: (Text, Text) {
-      if may_know(a, user, thread.0, thread.1) {
-        a.messages.count_in(:under(thread)) == b.messages.count_in(:under(thread))
+    and every id: Text {
+      every resident_id: Text {
+        if may_know(a, user, id, resident_id) {
+          a.messages.count_in(:under((id, resident_id)))
+            == b.messages.count_in(:under((id, resident_id)))
+        }
       }
     }
 }
@@ -63,13 +69,104 @@ spec fn same_reading(a: State, b: State, user: User) -> Bool {
   }
 }
 
+// ## A private step changes nothing else
+// So none can copy a secret into a row that an outsider may know.
+
+pub type PrivateStep =
+  | write(text: Words, purpose: threads.Purpose)
+  | draft(number: Int, seen: Seen<Stage>, wording: Words)
+  | hold(number: Int, seen: Seen<Stage>, reason: Reason)
+  | send_back(number: Int, seen: Seen<Stage>, reason: Reason)
+  | withdraw(number: Int)
+  | mark_read(thread_id: Text?, arrived: Size)
+  | ask(text: Words)
+  | take_back
+
+pub fn step_is_hidden(
+  edit db: State,
+  edit tx: Tx,
+  caller: User,
+  id: Text,
+  resident_id: Text,
+  step: PrivateStep,
+  outsider: User,
+) {
+  claim if outsider.id != caller.id and not may_know(old db, outsider, id, resident_id) {
+    look_alike(old db, db, outsider)
+  }
+
+  make_call(edit db, edit tx, caller, id, resident_id, step)
+}
+
+fn make_call(
+  edit db: State,
+  edit tx: Tx,
+  caller: User,
+  id: Text,
+  resident_id: Text,
+  step: PrivateStep,
+) {
+  match step {
+    :write(text, purpose) =>
+      threads.write(caller, edit db, edit tx, id, resident_id, text, purpose: purpose)
+    :draft(number, seen, wording) =>
+      relay.draft(caller, edit db, edit tx, id, resident_id, number, seen, wording)
+    :hold(number, seen, reason) =>
+      relay.hold(caller, edit db, edit tx, id, resident_id, number, seen, reason)
+    :send_back(number, seen, reason) =>
+      relay.send_back(caller, edit db, edit tx, id, number, seen, reason)
+    :withdraw(number) => relay.withdraw(caller, edit db, id, number)
+    :mark_read(thread_id, arrived) => waiting.mark_read(caller, edit db, id, thread_id, arrived)
+    :ask(text) => requests.ask(caller, edit db, edit tx, text)
+    :take_back => requests.take_back(caller, edit db)
+  }
+}
+
+// An answer shows only if its term was in the agreement, or is now.
+pub fn answer_is_hidden(
+  edit db: State,
+  edit tx: Tx,
+  caller: User,
+  id: Text,
+  seen: Seen<terms.Question>,
+  choice: Choice,
+  outsider: User,
+) {
+  spec number = seen.value.proposal.number
+  claim if not may_know(old db, outsider, id, caller.id)
+      and not access.both_accept(old db, id, number)
+      and not access.both_accept(db, id, number) {
+    look_alike(old db, db, outsider)
+  }
+
+  terms.answer(caller, edit db, edit tx, id, seen, choice)
+}
+
+// Even a no that takes a term out of the agreement looks the same, whatever its reason.
+pub fn reason_is_hidden(
+  edit a: State,
+  edit b: State,
+  edit tx: Tx,
+  caller: User,
+  id: Text,
+  seen: Seen<terms.Question>,
+  reasons: (Reason?, Reason?),
+  outsider: User,
+) {
+  proved require identical(a, b)
+  claim if succeeds and not may_know(old a, outsider, id, caller.id) { look_alike(a, b, outsider) }
+
+  terms.answer(caller, edit a, edit tx, id, seen, :declined(reasons.0))
+  terms.answer(caller, edit b, edit tx, id, seen, :declined(reasons.1))
+}
+
 // ## No query shows any more
 
 // A refusal could give a secret away too, so it's compared like any reply.
 type Outcome<T, E> = replied(T) | refused(E)
 
-fn outcome<T: Owned, E: Owned>(db: State, ask: fn(State) -> T fails E) -> Outcome<T, E> {
-  :replied(ask(db) catch refusal { return :refused(refusal) })
+fn outcome<T: Owned, E: Owned>(call: fn() -> T fails E) -> Outcome<T, E> {
+  :replied(call() catch refusal { return :refused(refusal) })
 }
 
 fn same_outcome<T: Owned + Copy, E: Owned + Copy>(
@@ -77,7 +174,7 @@ fn same_outcome<T: Owned + Copy, E: Owned + Copy>(
   b: State,
   ask: fn(State) -> T fails E,
 ) -> ProofOnly<Bool> {
-  (in_a, in_b) = (outcome(a, ask), outcome(b, ask))
+  (in_a, in_b) = (outcome(() => ask(a)), outcome(() => ask(b)))
   proof_only(identical(in_a, in_b))
 }
 
@@ -111,7 +208,7 @@ pub fn hidden_from_threads(a: State, b: State, user: User, id: Text) -> ProofOnl
   proved require look_alike(a, b, user)
   claim result
 
-  proof if access.seat(a, user, id) returns seat { same_reads(a, b, user, seat) }
+  proof if access.seat(a, user, id) returns seat { same_threads(a, b, user, seat) }
   same_outcome(a, b, db => threads.list(user, db, id))
 }
 
@@ -139,4 +236,64 @@ pub fn hidden_from_agreement(a: State, b: State, user: User, id: Text) -> ProofO
 
   proof if access.seat(a, user, id) returns seat { same_agreement(a, b, user, seat) }
   same_outcome(a, b, db => agreement.terms(user, db, id))
+}
+
+pub fn hidden_from_own_request(a: State, b: State, user: User) -> ProofOnly<Bool> fails nothing {
+  proved require look_alike(a, b, user)
+  claim result
+
+  same_outcome(a, b, db => requests.mine(user, db))
+}
+
+// ## Nor does a refused step
+
+pub fn hidden_from_steps(
+  edit a: State,
+  edit b: State,
+  edit tx: Tx,
+  user: User,
+  id: Text,
+  resident_id: Text,
+  step: PrivateStep,
+) -> ProofOnly<Bool> fails nothing {
+  proved require look_alike(a, b, user)
+  claim result
+
+  in_a = outcome(() => make_call(edit a, edit tx, user, id, resident_id, step))
+  in_b = outcome(() => make_call(edit b, edit tx, user, id, resident_id, step))
+  proof_only(identical(in_a, in_b))
+}
+
+pub fn hidden_from_answering(
+  edit a: State,
+  edit b: State,
+  edit tx: Tx,
+  user: User,
+  id: Text,
+  seen: Seen<terms.Question>,
+  choice: Choice,
+) -> ProofOnly<Bool> fails nothing {
+  proved require look_alike(a, b, user)
+  claim result
+
+  in_a = outcome(() => terms.answer(user, edit a, edit tx, id, seen, choice))
+  in_b = outcome(() => terms.answer(user, edit b, edit tx, id, seen, choice))
+  proof_only(identical(in_a, in_b))
+}
+
+pub fn hidden_from_approving(
+  edit a: State,
+  edit b: State,
+  edit tx: Tx,
+  user: User,
+  id: Text,
+  number: Int,
+  seen: Seen<Stage>,
+) -> ProofOnly<Bool> fails nothing {
+  proved require look_alike(a, b, user)
+  claim result
+
+  in_a = outcome(() => relay.approve(user, edit a, edit tx, id, number, seen))
+  in_b = outcome(() => relay.approve(user, edit b, edit tx, id, number, seen))
+  proof_only(identical(in_a, in_b))
 }

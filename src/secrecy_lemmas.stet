@@ -63,6 +63,18 @@ proof fn same_waiting(a: State, b: State, user: User, seat: Seat) {
   }
 }
 
+proof fn same_threads(a: State, b: State, user: User, seat: Seat) {
+  require alike_from_seat(a, b, user, seat)
+  claim every resident: mediations.Resident {
+    if threads.thread(a, seat, resident) returns in_a
+        and threads.thread(b, seat, resident) returns in_b {
+      identical(in_a, in_b)
+    }
+  }
+
+  same_reads(a, b, user, seat)
+}
+
 proof fn same_terms(a: State, b: State, user: User, seat: Seat) {
   require alike_from_seat(a, b, user, seat)
 

@@ -36,7 +36,7 @@ fn entry(db: State, seat: Seat, resident_id: Str, number: Int) -> Entry {
   }
 }
 
-fn thread(db: State, seat: Seat, resident: Resident) -> Thread {
+pub fn thread(db: State, seat: Seat, resident: Resident) -> Thread {
   numbers = access.message_numbers(db, seat, resident.id)
   Thread { resident, entries: numbers.map(number => entry(db, seat, resident.id, number)) }
 }

@@ -12,6 +12,7 @@ Who may see and do what:
 - A **resident** sees only their own mediations. In one, they see their private conversation with the mediator, the messages that have crossed over, the terms, their own answers and the agreement.
 - A **mediator** opens mediations, and invites residents. They see all of a mediation that they run, and nothing of any other. They lose it if it's handed over, or if they stop being staff.
 - A **coordinator** is a mediator who also gives out roles and hands mediations over. They see who is in each mediation and its topic, but nothing that's written in one that they don't run.
+- A **neighbor** is the other resident in any of my mediations, open or closed. If they join the staff, they still can't read or remove my request for a mediator, or tell that I've made one.
 - A **visitor** sees only the sign-in screens. Nobody joins without an invitation.
 
 Messages:
@@ -41,7 +42,7 @@ Mediations:
 - A resident can change their answer to a term at any time while the mediation is open.
 - The mediator can remove a term, even an agreed one. Residents then see only that it was removed.
 - Nobody is told what anyone else has read.
-- A resident can have one request for a mediator at a time. All of the staff can read it, and no other resident. It's deleted once it's taken up, marked as handled or taken back.
+- A resident can have one request for a mediator at a time. The staff can read it, and no other resident. It's deleted once it's taken up, marked as handled or taken back.
 - Someone who has news gets an email five minutes later, which covers all that came meanwhile. It has no names, topics or words from the app.
 - A topic has up to 80 characters, a term 300 and a reason 1,000.
 - Closing leaves any message that's still on its way unsent. Reopening picks it up where it was.

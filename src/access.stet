@@ -85,14 +85,19 @@ pub fn may_manage(staff: Staff, member: Member) -> Bool {
 }
 
 // ## Requests for a mediator
-// Each is for its resident and all of the staff to read.
+// Each is for its resident and the staff to read, apart from a neighbor who has joined the staff.
 
-pub fn request(db: State, user: User, resident_id: Str) -> HelpRequest? {
-  claim if result is not none {
-    user.role >= Role.mediator.rank() or db.requests.row(resident_id)?.owner == user.id
-  }
+pub fn own_request(db: State, user: User) -> HelpRequest? {
+  claim if result is not none { db.requests.row(user.id)?.owner == user.id }
 
-  if resident_id != user.id and user.role < Role.mediator.rank() { return none }
+  stored = try db.requests.get(user.id)
+  stored.read(private_rows.read_as(user.id))
+}
+
+pub fn request(db: State, staff: Staff, resident_id: Str) -> HelpRequest? {
+  claim if db.are_neighbors(staff.id, resident_id) { result is none }
+
+  if db.are_neighbors(staff.id, resident_id) { return none }
   stored = try db.requests.get(resident_id)
   stored.read(private_rows.read_as(resident_id))
 }

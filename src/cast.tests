@@ -2,7 +2,9 @@
 import calls { Edit, Seen }
 import test_tabs { BrowserTab }
 import server/scenarios { TestClient }
+import ./account { signed_in }
 import ./people { invited }
+import ./roles { Role }
 import ./rows { Choice, Stage, Wording, Words }
 import ./terms { Question }
 import ./mediations
@@ -26,6 +28,11 @@ pub fn Cast.new() -> Cast {
     (invited("mia", :mediator), invited("ann"), invited("bo"))
   id = mia.send(Server.mediations.open("Noise", ann_id, bo_id))
   Cast { id, mia, ann, bo, mia_id, ann_id, bo_id }
+}
+
+pub fn Cast.promote_bo(self, role: Role) {
+  signed_in("admin").send(Server.people.set_role(@bo_id, role))
+  expect @bo.send(Server.account.me()).role == role
 }
 
 // Opens the mediation's screen.

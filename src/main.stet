@@ -23,6 +23,7 @@ claim never uses private_rows.read_as except [
   access.message,
   access.answer,
   access.agreed_at,
+  access.own_request,
   access.request,
   state.State.rules,
 ]

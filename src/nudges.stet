@@ -8,7 +8,7 @@ import server/mail
 import ./mail_settings
 import ./roles
 import ./rows { Mediation }
-import ./state { database }
+import ./state { database, State }
 
 // A nudge waits this long, so that a burst of news makes one email.
 const delay = 5m
@@ -28,9 +28,12 @@ pub fn nudge_residents(edit tx: Tx, mediation: Mediation) {
   nudge(edit tx, mediation.second_id)
 }
 
-pub fn nudge_staff(edit tx: Tx) {
+// Tells the staff about a resident's request, leaving out that resident's neighbors.
+pub fn nudge_staff(db: State, edit tx: Tx, resident_id: Str) {
   staff = tx.members.list().items.filter(member => roles.with_rank(member.role) is not :resident)
-  for member in staff { nudge(edit tx, member.id) }
+  for member in staff {
+    if not db.are_neighbors(member.id, resident_id) { nudge(edit tx, member.id) }
+  }
 }
 
 // Sends the nudges until the server stops.

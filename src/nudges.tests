@@ -67,6 +67,17 @@ test "a request nudges the staff, apart from any who have left" {
   })
 }
 
+test "a request doesn't nudge a neighbor who has joined the staff" {
+  play(() => {
+    cast = Cast()
+    cast.promote_bo(each(:mediator, :coordinator))
+    wait(10m)
+    since = checkpoint()
+    cast.ann.send(Server.requests.ask("Bo smokes."))
+    expect nudged(since) == ["admin", "mia"]
+  })
+}
+
 test "a neighbor is nudged when a term enters or leaves the agreement" {
   play(() => {
     cast = Cast()

@@ -11,14 +11,16 @@ import ./state { State }
 
 pub data Request { key resident_id: Text, resident: Text, text: Text, asked_at: Moment }
 
-fn find(db: State, user: User, resident_id: Str) -> Request? {
-  HelpRequest { text, asked_at } = try access.request(db, user, resident_id)
+fn shown(db: State, resident_id: Str, saved: HelpRequest?) -> Request? {
+  HelpRequest { text, asked_at } = try saved
   Request { resident_id, resident: name_of(db, resident_id), text, asked_at }
 }
 
 // ## A resident's part
 
-export query mine(user: User, db: State) -> Request? { find(db, user, user.id) }
+export query mine(user: User, db: State) -> Request? {
+  shown(db, user.id, access.own_request(db, user))
+}
 
 export mutation ask(user: User, edit db: State, edit tx: Tx, text: Words) {
   if db.requests.has(user.id) {
@@ -26,16 +28,24 @@ export mutation ask(user: User, edit db: State, edit tx: Tx, text: Words) {
   }
 
   db.requests.insert(user.id, Private(user.id, HelpRequest { text, asked_at: tx.now }))
-  nudge_staff(edit tx)
+  nudge_staff(db, edit tx, user.id)
 }
 
 export mutation take_back(user: User, edit db: State) { db.requests.remove(user.id) }
 
 // ## The staff's part
 
+fn find(db: State, staff: Staff, resident_id: Str) -> Request? {
+  shown(db, resident_id, access.request(db, staff, resident_id))
+}
+
 // Whoever has waited longest comes first.
 export query list(staff: Staff, db: State) -> List<Request> {
-  found = access.requester_ids(db, staff).filter_map(id => find(db, User.of_staff(staff), id))
+  claim if succeeds {
+    every request in result { not db.are_neighbors(staff.id, request.resident_id) }
+  }
+
+  found = access.requester_ids(db, staff).filter_map(id => find(db, staff, id))
   found.sorted_by(request => request.asked_at)
 }
 
@@ -57,8 +67,10 @@ export mutation mark_handled(staff: Staff, edit db: State, seen: Seen<Request>) 
 }
 
 fn remove(staff: Staff, edit db: State, seen: Seen<Request>) {
+  claim if (old db).are_neighbors(staff.id, seen.value.resident_id) { fails }
+
   resident_id = seen.value.resident_id
-  saved = find(db, User.of_staff(staff), resident_id)
+  saved = find(db, staff, resident_id)
     else fail calls.invalid("That request has been taken back, or someone else has dealt with it.")
   seen.check_unchanged(saved)
   db.requests.remove(resident_id)

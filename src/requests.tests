@@ -4,6 +4,7 @@ import server/scenarios { wait }
 import ./account { signed_in }
 import ./cast { Cast }
 import ./main { play }
+import ./people { invited }
 
 with scenarios
 
@@ -57,5 +58,28 @@ test "of two mediators who take up one request at once, just one gets it" {
       expect replies.count(reply => reply.contains("someone else has dealt with it")) == 1
       expect ann.send(Server.mediations.mine()).map(it => it.topic) == ["Smoke", "Noise"]
     })
+  })
+}
+
+test "a neighbor on the staff can't read or dismiss a request, even once their mediation is closed" {
+  play(() => {
+    (cast, (cy, cy_id)) = (Cast(), invited("cy"))
+    Cast { id, mia, ann, bo, .. } = cast
+    if each(true, false) { mia.send(Server.mediations.close(id, Seen.of([]))) }
+    ann.send(Server.requests.ask("Bo smokes."))
+    cy.send(Server.requests.ask("The dog"))
+    cast.promote_bo(each(:mediator, :coordinator))
+    expect bo.send(Server.requests.list()).map(it => it.text) == ["The dog"]
+
+    seen = Seen.of(mia.send(Server.requests.list())[0])
+    expect seen.value.text == "Bo smokes."
+    for reply in [
+      bo.post_call(Server.requests.mark_handled(seen)),
+      bo.post_call(Server.requests.take_up(seen, "Smoke", cy_id)),
+    ] {
+      expect reply.contains("That request has been taken back")
+    }
+
+    mia.send(Server.requests.mark_handled(seen))
   })
 }

@@ -81,3 +81,49 @@ test "Bo can't tell that Ann has accepted, unless he accepts too" {
     except: ["POST /_calls/terms/answer"],
   )
 }
+
+// ## A neighbor who has since joined the staff
+
+test "on the staff, Bo still can't tell what Ann has written or answered" {
+  set_time_limit(5m)
+  role: Role = each(:mediator, :coordinator)
+  two_worlds.run(play, worlds => {
+    cast = Cast()
+    cast.propose("No TV")
+    _ = cast.mia_drafts(cast.ann_writes("Shut up!"), "Quieter, please.")
+    cast.promote_bo(role)
+    _ = worlds.secretly(owner: cast.ann, outsiders: [cast.bo], () => {
+      cast.answer(cast.ann, 1, :declined("Unfair."))
+      for step in [Step.writing, :confiding, :sending_back] {
+        expect take_step(cast, step).status() == 200
+      }
+
+      take_step(cast, :withdrawing)
+    })
+
+    cast.answer(cast.bo, 1, :accepted)
+    cast.carry(cast.ann, "Slob!", "Please wash up.")
+    bo_probes(cast)
+    wait(10m)
+  })
+}
+
+test "on the staff, Bo still can't tell that Ann has asked for a mediator" {
+  set_time_limit(5m)
+  role: Role = each(:mediator, :coordinator)
+  two_worlds.run(play, worlds => {
+    cast = Cast()
+    cast.promote_bo(role)
+    _ = worlds.secretly(owner: cast.ann, outsiders: [cast.bo], () => take_step(cast, :asking))
+    guess = Seen.of(requests.Request {
+      resident_id: cast.ann_id,
+      resident: "ann",
+      text: "Bo smokes.",
+      asked_at: Moment.epoch(),
+    })
+
+    _ = cast.bo.post_call(Server.requests.mark_handled(guess))
+    _ = cast.bo.post_call(Server.requests.take_up(guess, "Smoke", cast.bo_id))
+    wait(10m)
+  })
+}

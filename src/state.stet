@@ -37,6 +37,22 @@ pub MediationIndexes is store.Indexes<Text, Mediation> {
   }
 }
 
+// Whether these two are the residents of some mediation, open or closed. Either may have joined the
+// staff since.
+pub fn State.are_neighbors(self, user_id: Str, resident_id: Str) -> Bool {
+  // Claims and the code that they check both call this, so it has a claim of its own.
+  claim result
+    == (user_id != resident_id and any id: Text {
+      @mediations.row(id) is some(saved)
+        and saved.has_resident(user_id)
+        and saved.has_resident(resident_id)
+    })
+
+  theirs = @mediations.all_with_key(it => it.person, resident_id).values()
+  user_id != resident_id
+    and theirs.any(it => it.has_resident(user_id) and it.has_resident(resident_id))
+}
+
 pub const database = saved_state.Database<State>.new()
 
 // Users sign in with an email address that they've shown is theirs. Their session is in a cookie.

@@ -30,7 +30,7 @@ Terms:
 - My neighbor never sees my answer or my reason. They learn that I've accepted only if they accept too, and can't tell a no from no answer yet, unless my no takes a term out of the agreement.
 
 Mediations:
-- A mediation is between two different residents, who never change. Neither can be its mediator.
+- A mediation is between two different residents, who never change. Neither can be its mediator, and no neighbor of theirs can become it.
 - Nothing is written, carried or answered in a closed mediation.
 - Every change of mediator is recorded, and both residents see it.
 

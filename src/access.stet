@@ -78,6 +78,14 @@ pub fn Seat.check_resident(self) {
   }
 }
 
+// A mediator reads both residents' own words, so a neighbor who joins the staff can't be theirs.
+pub fn check_impartial(db: State, mediator_id: Str, mediation: Mediation) {
+  if db.are_neighbors(mediator_id, mediation.first_id)
+      or db.are_neighbors(mediator_id, mediation.second_id) {
+    fail calls.invalid("Nobody can mediate for someone they've had a dispute with.")
+  }
+}
+
 // ## Accounts
 
 pub fn may_manage(staff: Staff, member: Member) -> Bool {

@@ -93,6 +93,7 @@ pub fn add(edit db: State, edit tx: Tx, topic: Topic, first_id: Str, second_id: 
 
   id = tx.new_id()
   mediation = Mediation { topic, first_id, second_id, mediator_id: tx.user_id, opened_at: tx.now }
+  access.check_impartial(db, tx.user_id, mediation)
   db.mediations.insert(id, mediation)
   nudge_residents(edit tx, mediation)
   id

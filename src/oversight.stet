@@ -53,6 +53,7 @@ export mutation hand_over(
     fail calls.invalid("Choose someone who is on the staff now.", field: "to_id")
   }
 
+  access.check_impartial(db, to_id, mediation)
   var handovers = copy mediation.handovers
   handovers.push(Handover { from_id: mediation.mediator_id, to_id, at: tx.now })
   db.mediations.put(id, Mediation { ..mediation, mediator_id: to_id, handovers })

@@ -62,3 +62,23 @@ test "a handover takes a coordinator who is up to date, and staff who aren't in 
     expect coordinator.send(to_max) fails e and e.code == "changed_elsewhere"
   })
 }
+
+test "a neighbor on the staff can't become the mediator of a resident's other dispute" {
+  play(() => {
+    (cast, (_, cy_id), (_, di_id)) = (Cast(), invited("cy"), invited("di"))
+    Cast { mia, bo, mia_id, ann_id, bo_id, .. } = cast
+    cast.promote_bo(:coordinator)
+    (first_id, second_id) = each((ann_id, cy_id), (cy_id, ann_id))
+    refusal = "Nobody can mediate for someone they've had a dispute with."
+    expect bo.send(Server.mediations.open("Parking", first_id, second_id)) fails e
+      and e.message == refusal
+
+    id = mia.send(Server.mediations.open("Parking", first_id, second_id))
+    for caller in [bo, signed_in("admin")] {
+      expect caller.send(Server.oversight.hand_over(id, Seen.of(mia_id), bo_id)) fails e
+        and e.message == refusal
+    }
+
+    _ = bo.send(Server.mediations.open("The dog", cy_id, di_id))
+  })
+}

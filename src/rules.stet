@@ -49,6 +49,15 @@ fn handovers_are_recorded(before: State, after: State, tx: saved_state.Tx) -> Bo
   })
 }
 
+fn mediators_are_impartial(before: State, after: State) -> Bool {
+  after.mediations.all_changes(before.mediations, (_, was, new_row) => {
+    now = new_row else return true
+    was?.mediator_id == now.mediator_id
+      or not (before.are_neighbors(now.mediator_id, now.first_id)
+        or before.are_neighbors(now.mediator_id, now.second_id))
+  })
+}
+
 fn mediator_closes(before: State, after: State, tx: saved_state.Tx) -> Bool {
   after.mediations.all_changes(before.mediations, (id, was, now) => {
     was?.closed_at == now?.closed_at or is_mediator(before, tx, id)

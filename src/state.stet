@@ -101,6 +101,12 @@ pub State is saved_state.Stored {
     )
     proved require kept_handovers
 
+    kept_impartial = tx.keeps_rule(
+      "nobody becomes their neighbor's mediator",
+      mediators_are_impartial(before, after),
+    )
+    proved require kept_impartial
+
     kept_closing =
       tx.keeps_rule("only its mediator closes or reopens it", mediator_closes(before, after, tx))
     proved require kept_closing

@@ -28,8 +28,12 @@ table role_of(user_id: Str) -> Role {
 
 // Returns the name of the first rule that `user_id` would break by making this edit.
 fn broken(before: State, user_id: Str, make_edit: fn(edit State)) -> Text? {
+  broken_as(before, user_id, role_of(user_id), make_edit)
+}
+
+fn broken_as(before: State, user_id: Str, role: Role, make_edit: fn(edit State)) -> Text? {
   var after = copy before
-  var tx = saved_state.fake_tx(user_id, Moment.epoch(), role_of(user_id).rank())
+  var tx = saved_state.fake_tx(user_id, Moment.epoch(), role.rank())
   make_edit(edit after)
   saved_state.run_rules(before, after, edit tx)
   tx.broken_rule.map(rule => "{rule.text()}")
@@ -71,6 +75,20 @@ test "a coordinator changes the mediator, on the record" {
   var handed_over = opened()
   handed_over.mediations.put("m", openly)
   expect broken(handed_over, "cora", db => db.mediations.put("m", quietly)) == rule
+}
+
+test "nobody becomes their neighbor's mediator" {
+  rule = "nobody becomes their neighbor's mediator"
+  (first_id, second_id) = each(("ann", "cy"), ("cy", "ann"))
+  by_mia = Mediation { ..noise(), first_id, second_id }
+  by_bo = Mediation { ..by_mia, mediator_id: "bo" }
+  expect broken_as(opened(), "bo", :mediator, db => db.mediations.put("n", by_bo)) == rule
+
+  var before = opened()
+  before.mediations.put("n", by_mia)
+  handover = rows.Handover { from_id: "mia", to_id: "bo", at: Moment.epoch() }
+  handed_over = Mediation { ..by_bo, handovers: [handover] }
+  expect broken(before, "cora", db => db.mediations.put("n", handed_over)) == rule
 }
 
 // ## Messages

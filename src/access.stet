@@ -92,6 +92,15 @@ pub fn may_manage(staff: Staff, member: Member) -> Bool {
   member.role < staff.role or (staff.role >= Role.coordinator.rank() and member.id != staff.id)
 }
 
+// A new name reaches a neighbor's screen without anyone's approval.
+pub fn check_may_rename(db: State, user_id: Str) {
+  if db.has_neighbor(user_id) {
+    fail calls.forbidden(
+      "You've had a mediation of your own, so someone else on the staff has to change names."
+    )
+  }
+}
+
 // ## Requests for a mediator
 // Each is for its resident and the staff to read, apart from a neighbor who has joined the staff.
 

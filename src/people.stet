@@ -63,6 +63,10 @@ Invitation is backend.Change {
     if @role is not :resident { roles.check_coordinator(staff.role) }
     member = password_reset.invite(edit tx, @email, members.as_staff(staff), database)
     members.set_role(edit tx, member.id, @role.rank(), members.as_staff(staff), database)
+    if db.names.get(member.id) is some(saved) and saved != @name {
+      access.check_may_rename(db, tx.user_id)
+    }
+
     db.names.put(member.id, @name)
   }
 }
@@ -86,6 +90,7 @@ export mutation rename(
     fail calls.forbidden("Only a coordinator can rename other staff.")
   }
 
+  access.check_may_rename(db, tx.user_id)
   name = change.over(saved)
   db.names.put(id, name)
   name

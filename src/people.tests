@@ -1,6 +1,7 @@
 import test_tabs { css }
 import server/scenarios { TestClient, anonymous, checkpoint, wait }
 import ./account { mailed_code, signed_in }
+import ./cast { Cast }
 import ./main { play }
 import ./people
 import ./reset
@@ -79,5 +80,27 @@ test "a mediator renames a resident but not other staff, and residents rename no
     expect mia.send(
       Server.people.rename(id_of(mia, "admin"), Edit.of("Coordinator", "Boss"))
     ) fails e and e.kind is :forbidden
+  })
+}
+
+test "a neighbor on the staff can't send a message by changing a name" with scenarios {
+  play(() => {
+    cast = Cast()
+    Cast { bo, mia, .. } = cast
+    mia.send(Server.people.invite("cy", "cy@example.com", :resident))
+    cast.promote_bo(:coordinator)
+    for reply in [
+      bo.post_call(Server.people.rename(cast.bo_id, Edit.of("bo", "Move out"))),
+      bo.post_call(Server.people.rename(cast.ann_id, Edit.of("ann", "Move out"))),
+      bo.post_call(Server.people.rename(cast.mia_id, Edit.of("mia", "Move out"))),
+      bo.post_call(Server.people.invite("Move out", "cy@example.com", :resident)),
+    ] {
+      expect reply.contains("someone else on the staff has to change names")
+    }
+
+    // He can still invite people, and send an invitation again.
+    for name in ["cy", "di"] {
+      bo.send(Server.people.invite(name, "{name}@example.com", :resident))
+    }
   })
 }

@@ -18,10 +18,16 @@ fn is_resident(db: State, user_id: Str, mediation_id: Str) -> Bool {
 }
 
 // Neighbors see each other's names, so a resident who could set their own could send a message in
-// it. The server names the first coordinator itself.
+// it. So could one who has joined the staff, by changing anyone's. The server names the first
+// coordinator itself.
 fn staff_set_names(before: State, after: State, tx: saved_state.Tx) -> Bool {
   after.names.all_changes(before.names, (id, old_name, _) => {
-    tx.role >= Role.mediator.rank() or (old_name is none and id == tx.user_id)
+    is_staff = tx.role >= Role.mediator.rank()
+    if old_name is none {
+      is_staff or id == tx.user_id
+    } else {
+      is_staff and not before.has_neighbor(tx.user_id)
+    }
   })
 }
 

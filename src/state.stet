@@ -53,6 +53,14 @@ pub fn State.are_neighbors(self, user_id: Str, resident_id: Str) -> Bool {
     and theirs.any(it => it.has_resident(user_id) and it.has_resident(resident_id))
 }
 
+pub fn State.has_neighbor(self, user_id: Str) -> Bool {
+  claim result == any id: Text {
+    @mediations.row(id) is some(saved) and saved.has_resident(user_id)
+  }
+
+  @mediations.all_with_key(it => it.person, user_id).values().any(it => it.has_resident(user_id))
+}
+
 pub const database = saved_state.Database<State>.new()
 
 // Users sign in with an email address that they've shown is theirs. Their session is in a cookie.

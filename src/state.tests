@@ -41,8 +41,14 @@ fn broken_as(before: State, user_id: Str, role: Role, make_edit: fn(edit State))
 
 test "only staff set names" {
   expect broken(opened(), "mia", db => db.names.put("ann", "Annie")) is none
-  expect broken(opened(), each("ann", "bo"), db => db.names.put("ann", "Turn it down"))
+  expect broken(opened(), each("ann", "bo", "cy"), db => db.names.put("ann", "Turn it down"))
     == "only staff set names"
+}
+
+test "a neighbor on the staff can name a newcomer, but can't change a name" {
+  id = each("ann", "cy")
+  refusal = broken_as(opened(), "bo", :coordinator, db => db.names.put(id, "Turn it down"))
+  expect if id == "cy" { refusal is none } else { refusal == "only staff set names" }
 }
 
 test "only staff open a mediation, and as its mediator" {

@@ -134,6 +134,13 @@ fn approved_is_delivered(before: State, after: State) -> Bool {
   })
 }
 
+// Otherwise a message could cross over, and then be withdrawn and shown as never sent.
+fn delivered_is_approved(before: State, after: State) -> Bool {
+  after.deliveries.all_changes(before.deliveries, (key, _, now) => {
+    inside(after.messages.get(key))?.stage is some(:approved(wording)) and now?.wording == wording
+  })
+}
+
 // So nothing can be slipped in ahead of a reply that has already crossed.
 fn deliveries_go_last(before: State, after: State) -> Bool {
   after.deliveries.all_changes(before.deliveries, ((id, _, _), _, now) => {

@@ -142,6 +142,10 @@ pub State is saved_state.Stored {
       tx.keeps_rule("what's approved is delivered", approved_is_delivered(before, after))
     proved require kept_delivery
 
+    kept_marking =
+      tx.keeps_rule("what's delivered is approved", delivered_is_approved(before, after))
+    proved require kept_marking
+
     kept_order = tx.keeps_rule("a delivery goes last", deliveries_go_last(before, after))
     proved require kept_order
 

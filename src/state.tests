@@ -213,6 +213,16 @@ test "what's approved is delivered" {
     == "what's approved is delivered"
 }
 
+test "what's delivered is approved" {
+  left_as = each(drafted, Message { ..rant, stage: :withdrawn })
+  refusal = broken(with_message(drafted), "ann", db => {
+    deliver(edit db, "Quieter, please.")
+    put_message(edit db, left_as)
+  })
+
+  expect refusal == "what's delivered is approved"
+}
+
 test "a delivery goes last" {
   position = each(0, 2)
   refusal = broken(with_message(drafted), "ann", db => {

@@ -6,6 +6,8 @@ import ./main { play }
 import ./relay
 import ./people
 import ./requests
+import ./threads
+import ./terms
 
 with scenarios
 
@@ -33,6 +35,31 @@ test "each step of a message nudges just whoever is next" {
     cast.ann.send(Server.relay.approve(cast.id, number, seen))
     expect nudged(since) == ["bo"]
     for word in ["Shut up", "Quieter", "Noise"] { expect since.places_reached(word).is_empty() }
+  })
+}
+
+test "none of Ann's private steps nudges Bo, even if he has joined the staff" {
+  play(() => {
+    cast = Cast()
+    Cast { id, mia, ann, ann_id, .. } = cast
+    if each(false, true) { cast.promote_bo(:coordinator) }
+    seen = cast.mia_drafts(cast.ann_writes("Shut up!"), "Quieter, please.")
+    for wording in ["No TV", "No guests"] { cast.propose(wording) }
+    cast.answer(cast.bo, 2, :accepted)
+    (unanswered, bo_accepts) = (Seen.of(cast.question(ann, 1)), Seen.of(cast.question(ann, 2)))
+    (person, call, expected) = [
+      (ann, Server.threads.write(id, ann_id, "I'm afraid.", :keep_private), "mia"),
+      (mia, Server.threads.write(id, ann_id, "How are you?"), "ann"),
+      (ann, Server.relay.send_back(id, 1, seen, "Too soft."), "mia"),
+      (ann, Server.relay.withdraw(id, 1), ""),
+      (mia, Server.relay.hold(id, ann_id, 1, seen, "No."), "ann"),
+      (ann, Server.terms.answer(id, unanswered, :accepted), "mia"),
+      (ann, Server.terms.answer(id, bo_accepts, :declined("Unfair.")), "mia"),
+    ][each(0..7)]
+    wait(10m)
+    since = checkpoint()
+    person.send(call)
+    expect nudged(since).join(" ") == expected
   })
 }
 

@@ -245,6 +245,21 @@ pub fn hidden_from_own_request(a: State, b: State, user: User) -> ProofOnly<Bool
   same_outcome(a, b, db => requests.mine(user, db))
 }
 
+// `look_alike` lets anyone know the terms and what has crossed over, so this keeps strangers from
+// them.
+pub fn hidden_from_strangers(db: State, user: User, id: Text) -> Bool fails nothing {
+  proved require db.mediations.row(id) is some(mediation)
+    and not may_know(db, user, id, mediation.first_id)
+    and not may_know(db, user, id, mediation.second_id)
+  claim result
+
+  outcome(() => mediations.one(user, db, id)) is :refused(_)
+    and outcome(() => threads.list(user, db, id)) is :refused(_)
+    and outcome(() => relay.crossed(user, db, id)) is :refused(_)
+    and outcome(() => terms.list(user, db, id)) is :refused(_)
+    and outcome(() => agreement.terms(user, db, id)) is :refused(_)
+}
+
 // ## Nor does a refused step
 
 pub fn hidden_from_steps(

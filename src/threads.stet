@@ -43,6 +43,21 @@ pub fn thread(db: State, seat: Seat, resident: Resident) -> Thread {
 
 // A resident gets their own thread, and the mediator gets both.
 export query list(user: User, db: State, id: Text) -> List<Thread> {
+  // A thread has all of its messages, each with its own words, author and stage.
+  claim if succeeds {
+    every shown in result {
+      shown.entries.size == db.messages.count_in(:under((id, shown.resident.id)))
+        and every index, line in shown.entries {
+          line.number == index + 1
+            and access.saved_message(db, (id, shown.resident.id, line.number)) is some(saved)
+            and line.text == saved.text
+            and line.stage == saved.stage
+            and line.author == (db.names.row(saved.author_id) else "Someone")
+            and line.is_mine == (saved.author_id == user.id)
+        }
+    }
+  }
+
   seat = access.seat(db, user, id)
   if seat.is_mediator {
     mediations.residents_of(db, seat.mediation).map(resident => thread(db, seat, resident))

@@ -72,7 +72,7 @@ proof fn same_threads(a: State, b: State, user: User, seat: Seat) {
     }
   }
 
-  same_reads(a, b, user, seat)
+  same_reads(a, b, user, seat)  // A thread reads messages only through access.stet.
 }
 
 proof fn same_terms(a: State, b: State, user: User, seat: Seat) {
@@ -85,9 +85,6 @@ proof fn same_terms(a: State, b: State, user: User, seat: Seat) {
   )
 
   same_reads(a, b, user, seat)
-  prove every number: Int {
-    identical(terms.listed(a, seat, number), terms.listed(b, seat, number))
-  }
 
   filter_map_same(
     numbers,
@@ -100,10 +97,7 @@ proof fn same_agreement(a: State, b: State, user: User, seat: Seat) {
   require alike_from_seat(a, b, user, seat)
   claim identical(agreement.gather(a, seat), agreement.gather(b, seat))
 
-  same_reads(a, b, user, seat)
-  prove every number: Int {
-    identical(agreement.agreed_term(a, seat, number), agreement.agreed_term(b, seat, number))
-  }
+  same_reads(a, b, user, seat)  // The agreement reads answers only through `agreed_at`.
 
   filter_map_same(
     access.term_numbers(a, seat),

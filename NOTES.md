@@ -4,6 +4,7 @@
 - **May a sender see a draft that isn't approved yet?** Read strictly, the brief forbids it, but then nobody could approve one. A resident sees the drafts of their own messages, and never their neighbor's.
 - **Can a resident take back an acceptance after a mediation is closed?** Not today. Closing fixes the agreement as it stands, and the mediator has to reopen it first.
 - **Should a new mediator read what was written to the one before?** Today they can, so that nobody has to tell their story twice. A coordinator could therefore read a mediation by taking it over, but not without both residents being shown that.
+- **How much should a neighbor who joins the staff be able to do?** They can't read the other resident's request, become their mediator or change a name. They keep their other powers, such as disabling that resident's account. As a coordinator they see the topics of that resident's other mediations, and could hand their own to a second account that they've invited, though the handover would be shown. And the app knows two people as neighbors only once they've had a mediation, so until then any of the staff can read a request, even one that's about them.
 - **How long are mediations kept?** For good, since the brief gives no limit.
 - **Is the program in the United States?** The screens assume so, and give 911 and the Veterans Crisis Line.
 
@@ -21,7 +22,7 @@ Messages:
 - A message crosses over once, and can't be changed or taken back afterward.
 - What I mark as just for the mediator, or withdraw, never crosses over.
 - Nobody can write in my name, or change what I wrote.
-- Only the mediator writes drafts.
+- Only the mediator writes drafts, or holds a message back. Only I send back or withdraw my own.
 
 Terms:
 - A term is in the agreement only while both of us accept its current wording.

@@ -10,30 +10,50 @@ Residents can ask for a mediator, and everyone is shown and emailed when somethi
 Sign in as that first coordinator, invite two residents from People, and open a mediation. `stet run` prints each invitation's link in place of mailing it. The tests and `--watch` need Node 22.15 or later, and the tests also use Chromium and Python 3.
 
 ## What's proved
-For every change that the server can make (src/rules.stet):
-- A message crosses over only by its sender's own act, in the words of a draft that the mediator wrote. It's never changed or removed afterward, and never crosses twice.
-- A message that's saved as private, withdrawn or held back stays that way, so it never crosses.
-- Nobody writes in another's name or their neighbor's thread, and an original never changes.
+For every change that the server can make, and checked again before each is saved (src/rules.stet):
+- A message crosses over only by its sender's own act, in the words of a draft that the mediator wrote. It goes after those that crossed before, is never changed or removed, and never crosses twice.
+- A message that's saved as private, withdrawn or held back stays that way, and never crosses.
+- Nobody writes in another's name or their neighbor's thread, and an original never changes. Only the mediator drafts a message or holds it back. Only its sender withdraws it, or sends a draft back with a reason.
 - Only the mediator words terms. Only a resident gives their own answer, and to the current wording. Rewording clears both answers.
+- Terms, and the messages in each thread, are numbered without gaps.
 - A mediation keeps its two residents. Only a coordinator changes its mediator, and that's recorded. Only its mediator closes it, and then no message, term or answer changes.
+- A neighbor who joins the staff can't become my mediator, or change anyone's name.
 
-For single calls:
+For what a call saves:
+- A message is saved as it was written. One that's sent as "Keep this between us" is saved as private.
+- Drafting, holding, sending back and withdrawing each do that to just the message that was named, with the words that were given.
 - An approval sends, and an acceptance is of, exactly the wording that the call says was on the screen.
-- The agreement that the server sends has only terms whose current wording both residents accept. It leaves none out, given that terms are numbered without gaps, which is only tested.
-- Adding or changing a neighbor's original or draft makes no difference to the private thread, shared messages, terms or agreement that a resident is sent (src/secrecy.stet).
+- While a mediation is open, a resident can always write until their thread is full, and withdraw what's on its way. From a screen that's up to date, they can always approve a draft, and take back a yes.
 
-The proofs take Stet's store and sign-in on trust.
+For what the server sends:
+- A thread has all of its messages, each with its own words, author and stage.
+- The shared messages are just those that crossed over in this mediation, each once, in order, word for word and under its sender's name.
+- The agreement has every term whose current wording both residents accept, and no other. The list of terms has all that aren't removed, and marks just those same ones as "In the agreement".
+- Anyone but a mediation's residents and its mediator is refused its overview, threads, shared messages, terms and agreement. So is a mediator who has stopped being staff.
+- A neighbor on the staff isn't sent my request for a mediator, and can't take it up or dismiss it.
+
+For secrets, whatever the neighbor's role is now (src/secrecy.stet):
+- My originals, drafts, reasons, request and what I've read make no difference to my neighbor's list of mediations, their own request, or any part of a mediation's screen, including the counts of what's waiting. Nor does my answer to a term that isn't in the agreement.
+- They make no difference to whether or how my neighbor is refused when they write, approve, send back, withdraw, answer, ask or mark something as read.
+- No private step, by me or the mediator, changes anything that those replies depend on, unless it's an answer to a term that was in the agreement or is now.
+
+Where the proofs stop:
+- They take Stet's store and sign-in on trust, and say nothing of a call that panics, or of how long one takes.
+- They end at the server's exports, so they don't cover which call a button makes, or how a reply is drawn.
+- The rules are about changes. Of rows that an earlier release saved, only the numbering is checked, as the server starts.
+- The secrecy proofs cover only the calls that src/secrecy.stet lists. They treat all of a delivery as known, though its key has its message's number, which would tell how much its sender had written.
 
 ## What's only tested
-- That nothing else gives a neighbor's messages away, such as a count, a refusal or an email, and that their answers and requests stay hidden.
-- That strangers and other staff are turned away from each call, and that the right people's calls succeed.
+- That nothing else gives a secret away, such as an email, an id, that number, or a call that's only for staff. The neighbor is tried as a resident, a mediator and a coordinator.
+- That the wrong people get the right refusal from each call, and that the staff's calls and a first answer succeed.
+- That the list of terms has each answer and reason under the right resident.
 - Stale screens, races, lost replies, crashes and restarts.
-- Accounts, the counts of what's waiting, the emails, and everything that the page shows.
+- Accounts, that the counts of what's waiting are right, the emails, and everything that the page shows.
 
 No check can stop a mediator from repeating something private in a term or a note.
 
 ## Reading the code
-src/rows.stet has the data, src/rules.stet how it may change, and src/access.stet who may see it. The other files in src/ export what the screens in site/src/ call. Most tests start from the three people in src/cast.tests.
+src/rows.stet has the data, src/rules.stet how it may change, and src/access.stet who may see it. The two secrecy*.stet files hold only proofs. The other files in src/ export what the screens in site/src/ call. Most tests start from the three people in src/cast.tests.
 
 The page uses Stet's look, tabs, dialogs, menus, toasts, combobox, data table and prose diff. It leaves out three parts that might have fit:
 - Panes, since a mediator who sees one thread at a time is less likely to write to the wrong resident.

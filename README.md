@@ -45,7 +45,7 @@ Where the proofs stop:
 
 ## What's only tested
 - That nothing else gives a secret away, such as an email, an id, that number, or a call that's only for staff. The neighbor is tried as a resident, a mediator and a coordinator.
-- That the wrong people get the right refusal from each call, and that the staff's calls and a first answer succeed.
+- That the wrong people get the right refusal from each call, and that the right people's other calls succeed, including every query.
 - That the list of terms has each answer and reason under the right resident.
 - Stale screens, races, lost replies, crashes and restarts.
 - Accounts, that the counts of what's waiting are right, the emails, and everything that the page shows.

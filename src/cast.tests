@@ -35,6 +35,14 @@ pub fn Cast.promote_bo(self, role: Role) {
   expect @bo.send(Server.account.me()).role == role
 }
 
+// Mia leaves the staff, and has a dispute of her own with this resident. She then has `role`.
+pub fn Cast.mia_falls_out_with(self, resident_id: Str, role: Role) {
+  coordinator = signed_in("admin")
+  coordinator.send(Server.people.set_role(@mia_id, :resident))
+  _ = coordinator.send(Server.mediations.open("The dog", @mia_id, resident_id))
+  coordinator.send(Server.people.set_role(@mia_id, role))
+}
+
 // Opens the mediation's screen.
 pub fn Cast.open(self, person: TestClient) -> BrowserTab { person.open_tab("/mediations/{@id}") }
 

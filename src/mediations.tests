@@ -71,6 +71,19 @@ test "a mediator who stops being staff loses their mediations" with scenarios {
   })
 }
 
+test "a mediator who has since had a dispute with a resident doesn't get their mediation back"
+    with scenarios {
+  play(() => {
+    cast = Cast()
+    Cast { id, mia, ann_id, bo_id, .. } = cast
+    cast.mia_falls_out_with(each(ann_id, bo_id), :mediator)
+    _ = cast.ann_writes("Mia's dog scares me.")
+    expect mia.send(Server.threads.list(id)) fails e and e.kind is :not_found
+    expect mia.send(Server.terms.propose(id, "Move out")) fails e and e.kind is :not_found
+    expect mia.send(Server.mediations.mine()).map(it => it.topic) == ["The dog"]
+  })
+}
+
 test "the order of the residents doesn't tell which was named first" with scenarios {
   play(() => {
     Cast { mia, bo, ann_id, bo_id, .. } = Cast()

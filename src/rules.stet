@@ -9,8 +9,13 @@ fn inside<T: Copy + Owned>(stored: Private<T>?) -> T? {
   row.read(private_rows.read_as(row.owner))
 }
 
+// Someone can become a resident's neighbor long after they became the mediator.
 fn is_mediator(db: State, tx: saved_state.Tx, mediation_id: Str) -> Bool {
-  db.mediations.get(mediation_id)?.mediator_id == tx.user_id
+  db.mediations.get(mediation_id) is some(mediation)
+    and mediation.mediator_id == tx.user_id
+    and tx.role >= Role.mediator.rank()
+    and not db.are_neighbors(tx.user_id, mediation.first_id)
+    and not db.are_neighbors(tx.user_id, mediation.second_id)
 }
 
 fn is_resident(db: State, user_id: Str, mediation_id: Str) -> Bool {

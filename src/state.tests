@@ -284,6 +284,22 @@ test "rewording clears both answers" {
   expect broken(before, "mia", db => reword(edit db, [only_one])) == "rewording clears both answers"
 }
 
+test "a mediator who has left the staff, or become a neighbor, no longer counts as one" {
+  rule = "only the mediator words terms"
+  expect broken_as(opened(), "mia", :resident, db => put_term(edit db, "No TV")) == rule
+
+  var before = opened()
+  dispute = Mediation {
+    ..noise(),
+    first_id: each("ann", "bo"),
+    second_id: "mia",
+    mediator_id: "max",
+  }
+
+  before.mediations.put("n", dispute)
+  expect broken(before, "mia", db => put_term(edit db, "No TV")) == rule
+}
+
 // ## Closing
 
 fn close(edit db: State) {

@@ -11,7 +11,7 @@
 ## Rules that must always hold
 Who may see and do what:
 - A **resident** sees only their own mediations. In one, they see their private conversation with the mediator, the messages that have crossed over, the terms, their own answers and the agreement.
-- A **mediator** opens mediations, and invites residents. They see all of a mediation that they run, and nothing of any other. They lose it if it's handed over, or if they stop being staff.
+- A **mediator** opens mediations, and invites residents. They see all of a mediation that they run, and nothing of any other. They lose it if it's handed over, while they aren't staff, and for good if they become either resident's neighbor.
 - A **coordinator** is a mediator who also gives out roles and hands mediations over. They see who is in each mediation and its topic, but nothing that's written in one that they don't run.
 - A **neighbor** is the other resident in any of my mediations, open or closed. If they join the staff, they still can't read or remove my request for a mediator, or tell that I've made one.
 - A **visitor** sees only the sign-in screens. Nobody joins without an invitation.
@@ -31,7 +31,7 @@ Terms:
 - My neighbor never sees my answer or my reason. They learn that I've accepted only if they accept too, and can't tell a no from no answer yet, unless my no takes a term out of the agreement.
 
 Mediations:
-- A mediation is between two different residents, who never change. Neither can be its mediator, and no neighbor of theirs can become it.
+- A mediation is between two different residents, who never change. Neither can be its mediator, and nor can any neighbor of theirs.
 - Nothing is written, carried or answered in a closed mediation.
 - Every change of mediator is recorded, and both residents see it.
 

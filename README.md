@@ -17,7 +17,7 @@ For every change that the server can make, and checked again before each is save
 - Only the mediator words terms. Only a resident gives their own answer, and to the current wording. Rewording clears both answers.
 - Terms, and the messages in each thread, are numbered without gaps.
 - A mediation keeps its two residents. Only a coordinator changes its mediator, and that's recorded. Only its mediator closes it, and then no message, term or answer changes.
-- A neighbor who joins the staff can't become my mediator, or change anyone's name.
+- A neighbor who joins the staff can't become my mediator or act as it, or change anyone's name.
 
 For what a call saves:
 - A message is saved as it was written. One that's sent as "Keep this between us" is saved as private.
@@ -29,7 +29,7 @@ For what the server sends:
 - A thread has all of its messages, each with its own words, author and stage.
 - The shared messages are just those that crossed over in this mediation, each once, in order, word for word and under its sender's name.
 - The agreement has every term whose current wording both residents accept, and no other. The list of terms has all that aren't removed, and marks just those same ones as "In the agreement".
-- Anyone but a mediation's residents and its mediator is refused its overview, threads, shared messages, terms and agreement. So is a mediator who has stopped being staff.
+- Anyone but a mediation's residents and its mediator is refused its overview, threads, shared messages, terms and agreement. So is a mediator who has stopped being staff, or has become either resident's neighbor.
 - A neighbor on the staff isn't sent my request for a mediator, and can't take it up or dismiss it.
 
 For secrets, whatever the neighbor's role is now (src/secrecy.stet):

@@ -17,9 +17,29 @@ pub check Seat {
   pub readonly is_mediator: Bool,
 }
 
+// A mediator reads both residents' own words, so a neighbor of either can't be theirs.
+pub fn is_impartial(db: State, mediator_id: Str, mediation: Mediation) -> Bool {
+  not db.are_neighbors(mediator_id, mediation.first_id)
+    and not db.are_neighbors(mediator_id, mediation.second_id)
+}
+
+// Whoever is recorded as the mediator may since have left the staff, or become a neighbor.
+pub fn is_mediating(db: State, user_id: Str, rank: Int, mediation: Mediation) -> Bool {
+  // Claims and the code that they check both call this, so it has a claim of its own.
+  claim result
+    == (mediation.mediator_id == user_id
+      and rank >= Role.mediator.rank()
+      and not db.are_neighbors(user_id, mediation.first_id)
+      and not db.are_neighbors(user_id, mediation.second_id))
+
+  mediation.mediator_id == user_id
+    and rank >= Role.mediator.rank()
+    and is_impartial(db, user_id, mediation)
+}
+
 fn find_seat(db: State, user: User, id: Str) -> Seat? {
   mediation = try db.mediations.get(id)
-  is_mediator = mediation.mediator_id == user.id and user.role >= Role.mediator.rank()
+  is_mediator = is_mediating(db, user.id, user.role, mediation)
   if not is_mediator and not mediation.has_resident(user.id) { return none }
   Seat { id, mediation, user_id: user.id, is_mediator }
 }
@@ -28,8 +48,7 @@ fn find_seat(db: State, user: User, id: Str) -> Seat? {
 pub fn seat(db: State, user: User, id: Str) -> Seat {
   claim succeeds
     == (db.mediations.row(id) is some(saved)
-      and (saved.has_resident(user.id)
-        or (saved.mediator_id == user.id and user.role >= Role.mediator.rank())))
+      and (saved.has_resident(user.id) or is_mediating(db, user.id, user.role, saved)))
   claim if succeeds {
     result.id == id
       and result.user_id == user.id
@@ -58,7 +77,7 @@ pub fn seats(db: State, user: User) -> List<Seat> {
     found.user_id == user.id
       and db.mediations.row(found.id) == found.mediation
       and if found.is_mediator {
-        found.mediation.mediator_id == user.id and user.role >= Role.mediator.rank()
+        is_mediating(db, user.id, user.role, found.mediation)
       } else {
         found.mediation.has_resident(user.id)
       }
@@ -78,10 +97,8 @@ pub fn Seat.check_resident(self) {
   }
 }
 
-// A mediator reads both residents' own words, so a neighbor who joins the staff can't be theirs.
 pub fn check_impartial(db: State, mediator_id: Str, mediation: Mediation) {
-  if db.are_neighbors(mediator_id, mediation.first_id)
-      or db.are_neighbors(mediator_id, mediation.second_id) {
+  if not is_impartial(db, mediator_id, mediation) {
     fail calls.invalid("Nobody can mediate for someone they've had a dispute with.")
   }
 }

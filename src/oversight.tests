@@ -41,6 +41,18 @@ test "a mediation whose mediator has left is pointed out" with test_tabs {
   })
 }
 
+test "so is one whose mediator has become a neighbor, until it's handed over" with test_tabs {
+  play(() => {
+    (cast, (_, max_id), coordinator) = (Cast(), invited("max", :mediator), signed_in("admin"))
+    cast.mia_falls_out_with(cast.ann_id, :mediator)
+    office = coordinator.open_tab("/oversight")
+    expect office.texts(css("tbody .badge")) == ["Open", "Needs a mediator"]
+    coordinator.send(Server.oversight.hand_over(cast.id, Seen.of(cast.mia_id), max_id))
+    wait(3s)
+    expect office.texts(css("tbody .badge")) == ["Open", "Open"]
+  })
+}
+
 test "a handover takes a coordinator who is up to date, and staff who aren't in the dispute" {
   play(() => {
     Cast { id, mia, mia_id, ann, ann_id, .. } = Cast()

@@ -35,9 +35,11 @@ spec fn look_alike(a: State, b: State, user: User) -> Bool {
 // This doesn't ask for a Seat, or a mistake there would change the rule along with the code.
 spec fn may_know(db: State, user: User, id: Str, resident_id: Str) -> Bool {
   user.id == resident_id
-    or (db.mediations.row(id)?.mediator_id == user.id
+    or (db.mediations.row(id) is some(mediation)
+      and mediation.mediator_id == user.id
       and user.role >= Role.mediator.rank()
-      and not db.are_neighbors(user.id, resident_id))
+      and not db.are_neighbors(user.id, mediation.first_id)
+      and not db.are_neighbors(user.id, mediation.second_id))
 }
 
 spec fn same_messages(a: State, b: State, user: User) -> Bool {

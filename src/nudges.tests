@@ -63,6 +63,17 @@ test "none of Ann's private steps nudges Bo, even if he has joined the staff" {
   })
 }
 
+test "a former mediator who is now Ann's neighbor isn't emailed when she writes" {
+  play(() => {
+    cast = Cast()
+    cast.mia_falls_out_with(cast.ann_id, each(:resident, :mediator))
+    wait(10m)
+    since = checkpoint()
+    _ = cast.ann_writes("Mia's dog scares me.")
+    expect nudged(since).is_empty()
+  })
+}
+
 test "a burst of terms makes one email each, even across a restart, and an answer nudges only the mediator" {
   play(() => {
     cast = Cast()

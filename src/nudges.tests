@@ -3,6 +3,8 @@ import server/scenarios { Checkpoint, checkpoint, kill, start, wait }
 import ./account { signed_in }
 import ./cast { Cast }
 import ./main { play }
+import ./mediations
+import ./oversight
 import ./relay
 import ./people
 import ./requests
@@ -71,6 +73,48 @@ test "a former mediator who is now Ann's neighbor isn't emailed when she writes"
     since = checkpoint()
     _ = cast.ann_writes("Mia's dog scares me.")
     expect nudged(since).is_empty()
+  })
+}
+
+type Departure = stays | demoted | handed_over | neighbor_of_ann | neighbor_of_bo
+
+fn see_mia_off(cast: Cast, departure: Departure) {
+  coordinator = signed_in("admin")
+  match departure {
+    :stays => {}
+    :demoted => coordinator.send(Server.people.set_role(cast.mia_id, :resident))
+    :handed_over => {
+      to_id = coordinator.send(Server.account.me()).id
+      coordinator.send(Server.oversight.hand_over(cast.id, Seen.of(cast.mia_id), to_id))
+    }
+    :neighbor_of_ann => cast.mia_falls_out_with(cast.ann_id, :mediator)
+    :neighbor_of_bo => cast.mia_falls_out_with(cast.bo_id, :coordinator)
+  }
+}
+
+test "whatever a resident does, the staff who are emailed are just those who can open the mediation" {
+  play(() => {
+    cast = Cast()
+    Cast { id, ann, ann_id, .. } = cast
+    seen = cast.mia_drafts(cast.ann_writes("Shut up!"), "Quieter, please.")
+    cast.propose("No TV")
+    see_mia_off(cast, Departure.all[each(0..Departure.all.size)])
+    (call, is_for_mediator) = [
+      (Server.threads.write(id, ann_id, "I'm afraid.", :keep_private), true),
+      (Server.threads.write(id, ann_id, "Slob!", :pass_on), true),
+      (Server.relay.send_back(id, 1, seen, "Too soft."), true),
+      (Server.terms.answer(id, Seen.of(cast.question(ann, 1)), :accepted), true),
+      (Server.relay.approve(id, 1, seen), false),
+      (Server.relay.withdraw(id, 1), false),
+    ][each(0..6)]
+    wait(10m)
+    since = checkpoint()
+    ann.send(call)
+    emailed = nudged(since)
+    for name in ["admin", "mia"] {
+      can_open = signed_in(name).post_call(Server.mediations.one(id)).status() == 200
+      expect emailed.has(name) == (is_for_mediator and can_open)
+    }
   })
 }
 

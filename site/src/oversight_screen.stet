@@ -26,7 +26,8 @@ data Line {
 Line is fields.Fields
 
 fn Line.new(assignment: Assignment, staff: [Person]) -> Line {
-  Assignment { id, topic, residents, mediator_id, mediator, is_impartial, opened_at, is_closed } = assignment
+  Assignment { id, topic, residents, mediator_id, mediator, is_impartial, opened_at, is_closed } =
+    assignment
   has_mediator = is_impartial and staff.any(person => person.id == mediator_id)
   standing: Standing = if is_closed { :closed } else if has_mediator { :open } else { :stranded }
   Line {

@@ -44,6 +44,6 @@ Mediations:
 - The mediator can remove a term, even an agreed one. Residents then see only that it was removed.
 - Nobody is told what anyone else has read.
 - A resident can have one request for a mediator at a time. The staff can read it, and no other resident. It's deleted once it's taken up, marked as handled or taken back.
-- Someone who has news gets an email five minutes later, which covers all that came meanwhile. It has no names, topics or words from the app.
+- Someone who has news gets an email five minutes later, which covers all that came meanwhile. It has no names, topics or words from the app. A mediator who has lost a mediation gets none about it.
 - A topic has up to 80 characters, a term 300 and a reason 1,000.
 - Closing leaves any message that's still on its way unsent. Reopening picks it up where it was.

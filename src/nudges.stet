@@ -5,6 +5,7 @@ import smtp
 import server/backend { Tx }
 import server/jobs
 import server/mail
+import ./access
 import ./mail_settings
 import ./roles
 import ./rows { Mediation }
@@ -26,6 +27,12 @@ pub fn nudge(edit tx: Tx, user_id: Str) {
 pub fn nudge_residents(edit tx: Tx, mediation: Mediation) {
   nudge(edit tx, mediation.first_id)
   nudge(edit tx, mediation.second_id)
+}
+
+// Someone who has lost a mediation mustn't go on hearing when its residents write.
+pub fn nudge_mediator(db: State, edit tx: Tx, mediation: Mediation) {
+  member = tx.members.get(mediation.mediator_id) else return
+  if access.is_mediating(db, member.id, member.role, mediation) { nudge(edit tx, member.id) }
 }
 
 // Tells the staff about a resident's request, leaving out that resident's neighbors.

@@ -4,7 +4,7 @@ import server/backend { Tx, User }
 import server/private_rows { Private }
 import ./access { Seat }
 import ./account { name_of }
-import ./nudges { nudge }
+import ./nudges { nudge, nudge_mediator }
 import ./rows { Delivery, Message, MessageKey, Reason, Stage, Words }
 import ./state { State }
 
@@ -155,7 +155,7 @@ export mutation send_back(
   seat = access.open_seat(db, user, id)
   (message, wording) = draft_to_decide(db, seat, number, seen)
   move(edit db, seat, user.id, number, message, :sent_back(wording, reason))
-  nudge(edit tx, seat.mediation.mediator_id)
+  nudge_mediator(db, edit tx, seat.mediation)
 }
 
 // This takes no Seen, since a newer draft is no reason to keep what its sender wants dropped.

@@ -4,7 +4,7 @@ import server/backend { Tx, User }
 import server/private_rows { Private }
 import ./access { Seat }
 import ./mediations { Resident }
-import ./nudges { nudge, nudge_residents }
+import ./nudges { nudge, nudge_mediator, nudge_residents }
 import ./rows { Answer, Choice, Term, Wording }
 import ./state { State }
 
@@ -164,7 +164,7 @@ export mutation answer(
   given = Answer { choice, wording: term.wording, answered_at: tx.now }
   was_agreed = is_agreed(db, seat, number)
   db.answers.put((id, number, user.id), Private(user.id, given))
-  nudge(edit tx, seat.mediation.mediator_id)
+  nudge_mediator(db, edit tx, seat.mediation)
 
   // A nudge for any other answer would tell the neighbor that there had been one.
   if is_agreed(db, seat, number) != was_agreed {

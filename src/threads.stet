@@ -5,7 +5,7 @@ import server/private_rows { Private }
 import ./access { Seat }
 import ./account { name_of }
 import ./mediations { Resident }
-import ./nudges { nudge }
+import ./nudges { nudge, nudge_mediator }
 import ./rows { Message, Stage, Words }
 import ./state { State }
 
@@ -110,5 +110,9 @@ export mutation write(
   stage: Stage = if purpose is :pass_on { :needs_draft } else { :private }
   message = Message { author_id: user.id, text, written_at: tx.now, stage }
   db.messages.insert((id, resident_id, count + 1), Private(resident_id, message))
-  nudge(edit tx, if seat.is_mediator { resident_id } else { seat.mediation.mediator_id })
+  if seat.is_mediator {
+    nudge(edit tx, resident_id)
+  } else {
+    nudge_mediator(db, edit tx, seat.mediation)
+  }
 }

@@ -104,3 +104,21 @@ test "a neighbor on the staff can't send a message by changing a name" with scen
     }
   })
 }
+
+test "a neighbor who is a coordinator can't put a second account of his own on the staff"
+    with scenarios {
+  play(() => {
+    (cast, (pat, pat_id)) = (Cast(), invited("pat"))
+    cast.promote_bo(:coordinator)
+    role: Role = each(:mediator, :coordinator)
+    for reply in [
+      cast.bo.post_call(Server.people.invite("Sam", "sam@example.com", role)),
+      cast.bo.post_call(Server.people.set_role(pat_id, role)),
+    ] {
+      expect reply.contains("another coordinator has to appoint staff")
+    }
+
+    expect pat.send(Server.account.me()).role is :resident
+    signed_in("admin").send(Server.people.set_role(pat_id, role))
+  })
+}

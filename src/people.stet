@@ -60,9 +60,8 @@ data Invitation { name: UserName, email: Text, role: Role }
 
 Invitation is backend.Change {
   fn save(self, staff: Staff, edit db: State, edit tx: Tx) {
-    if @role is not :resident { roles.check_coordinator(staff.role) }
     member = password_reset.invite(edit tx, @email, members.as_staff(staff), database)
-    members.set_role(edit tx, member.id, @role.rank(), members.as_staff(staff), database)
+    give_role(staff, db, edit tx, member.id, @role)
     if db.names.get(member.id) is some(saved) and saved != @name {
       access.check_may_rename(db, tx.user_id)
     }
@@ -96,8 +95,19 @@ export mutation rename(
   name
 }
 
-export mutation set_role(staff: Staff, edit _db: State, edit tx: Tx, id: Text, role: Role) {
+export mutation set_role(staff: Staff, edit db: State, edit tx: Tx, id: Text, role: Role) {
   roles.check_coordinator(staff.role)
+  give_role(staff, db, edit tx, id, role)
+}
+
+fn give_role(staff: Staff, db: State, edit tx: Tx, id: Str, role: Role) {
+  // A neighbor could appoint a second account of their own, which nothing would know as a neighbor.
+  claim before members.set_role(_, _, rank, _, _) {
+    rank < Role.mediator.rank()
+      or (staff.role >= Role.coordinator.rank() and not db.has_neighbor(staff.id))
+  }
+
+  if role is not :resident { roles.check_coordinator(staff.role) }
   members.set_role(edit tx, id, role.rank(), members.as_staff(staff), database)
 }
 

@@ -20,6 +20,7 @@ For every change that the server can make, and checked again before each is save
 - A neighbor who joins the staff can't become my mediator or act as it, or change anyone's name.
 
 For what a call saves:
+- Only a coordinator who has never been a resident in a mediation gives anyone a staff role, apart from the one that ADMIN_EMAIL adds.
 - A message is saved as it was written. One that's sent as "Keep this between us" is saved as private.
 - Drafting, holding, sending back and withdrawing each do that to just the message that was named, with the words that were given.
 - An approval sends, and an acceptance is of, exactly the wording that the call says was on the screen.
@@ -67,5 +68,5 @@ For a hosting service, run `stet release --verify --target x86_64-linux-gnu` and
 - HOST=0.0.0.0 serves other machines, and PORT is 8080 by default. HOSTS lists the names that people call it by, separated by commas, such as notes.example.com or a router's nas.lan or nas.fritz.box. The server refuses any other, apart from an address or a local name such as localhost.
 - STET_BEHIND_PROXY=https says that a proxy in front of it handles TLS. With no proxy, as on a local network, set it to `none`. Passwords and cookies then travel unencrypted.
 - DATA is the folder that it saves in, which has to be on a disk that lasts. After the first start, set DATA_THERE=1, so that it won't start empty if that disk is missing. Back it up with `out/backup --from FOLDER --to NEW_FOLDER`, and never with cp. It isn't encrypted, so whoever can read it can read every message.
-- ADMIN_EMAIL and ADMIN_PASSWORD add the first coordinator. Use an address that's yours, since its mail can reset the password. Coordinators can demote or disable each other. If none can sign in, a new address adds another.
+- ADMIN_EMAIL and ADMIN_PASSWORD add the first coordinator. Use an address that's yours, since its mail can reset the password. Coordinators can demote or disable each other. If none can sign in, or none who's left may appoint staff, a new address adds another.
 - SMTP is the mail relay's HOST:PORT, and SMTP_LOGIN is user:password@HOST if it needs a login. MAIL_FROM is the sender's address, and SITE_URL is where a mail's links lead.

@@ -109,6 +109,16 @@ pub fn may_manage(staff: Staff, member: Member) -> Bool {
   member.role < staff.role or (staff.role >= Role.coordinator.rank() and member.id != staff.id)
 }
 
+// A neighbor could appoint a second account of their own, which nothing would know as a neighbor.
+pub fn check_may_appoint(db: State, staff: Staff) {
+  roles.check_coordinator(staff.role)
+  if db.has_neighbor(staff.id) {
+    fail calls.forbidden(
+      "You've had a mediation of your own, so another coordinator has to appoint staff."
+    )
+  }
+}
+
 // A new name reaches a neighbor's screen without anyone's approval.
 pub fn check_may_rename(db: State, user_id: Str) {
   if db.has_neighbor(user_id) {

@@ -101,13 +101,13 @@ export mutation set_role(staff: Staff, edit db: State, edit tx: Tx, id: Text, ro
 }
 
 fn give_role(staff: Staff, db: State, edit tx: Tx, id: Str, role: Role) {
-  // A neighbor could appoint a second account of their own, which nothing would know as a neighbor.
+  // Only a coordinator who is nobody's neighbor puts anyone on the staff.
   claim before members.set_role(_, _, rank, _, _) {
     rank < Role.mediator.rank()
       or (staff.role >= Role.coordinator.rank() and not db.has_neighbor(staff.id))
   }
 
-  if role is not :resident { roles.check_coordinator(staff.role) }
+  if role is not :resident { access.check_may_appoint(db, staff) }
   members.set_role(edit tx, id, role.rank(), members.as_staff(staff), database)
 }
 

@@ -122,3 +122,17 @@ test "a neighbor who is a coordinator can't put a second account of his own on t
     signed_in("admin").send(Server.people.set_role(pat_id, role))
   })
 }
+
+test "a neighbor on the staff can't lock the other resident out" with scenarios {
+  play(() => {
+    cast = Cast()
+    cast.propose("No TV")
+    cast.both_accept(1)
+    cast.promote_bo(each(:mediator, :coordinator))
+    expect cast.bo.send(Server.people.set_disabled(cast.ann_id, true)) fails e
+      and e.kind is :forbidden
+
+    cast.answer(cast.ann, 1, :declined(none))
+    expect cast.agreed().is_empty()
+  })
+}

@@ -109,6 +109,13 @@ pub fn may_manage(staff: Staff, member: Member) -> Bool {
   member.role < staff.role or (staff.role >= Role.coordinator.rank() and member.id != staff.id)
 }
 
+// What staff need in order to change the account that has this id.
+pub fn power_over(db: State, staff: Staff, id: Str) -> members.Permission {
+  claim fails == db.are_neighbors(staff.id, id)
+
+  members.as_staff(staff)
+}
+
 // A neighbor could appoint a second account of their own, which nothing would know as a neighbor.
 pub fn check_may_appoint(db: State, staff: Staff) {
   roles.check_coordinator(staff.role)

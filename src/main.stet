@@ -29,6 +29,9 @@ claim never uses private_rows.read_as except [
   state.State.rules,
 ]
 
+// Nothing else gives staff the permission to change someone's account.
+claim never uses members.as_staff except [access.power_over, people.mail_invitation]
+
 // Nothing else can change someone's role.
 claim never uses members.set_role except [people.give_role]
 

@@ -60,7 +60,7 @@ data Invitation { name: UserName, email: Text, role: Role }
 
 Invitation is backend.Change {
   fn save(self, staff: Staff, edit db: State, edit tx: Tx) {
-    member = password_reset.invite(edit tx, @email, members.as_staff(staff), database)
+    member = mail_invitation(staff, edit tx, @email)
     give_role(staff, db, edit tx, member.id, @role)
     if db.names.get(member.id) is some(saved) and saved != @name {
       access.check_may_rename(db, tx.user_id)
@@ -70,10 +70,16 @@ Invitation is backend.Change {
   }
 }
 
+// Whose address this is only comes out here. If they're a neighbor, `give_role` then fails, and
+// nothing is saved or mailed.
+fn mail_invitation(staff: Staff, edit tx: Tx, email: Str) -> members.Member {
+  password_reset.invite(edit tx, email, members.as_staff(staff), database)
+}
+
 // Removes someone who hasn't accepted, which ends their link and frees their address. Their name
 // stays, since they may already be in a mediation.
-export mutation withdraw(staff: Staff, edit _db: State, edit tx: Tx, id: Text) {
-  members.withdraw_invitation(edit tx, id, members.as_staff(staff), database)
+export mutation withdraw(staff: Staff, edit db: State, edit tx: Tx, id: Text) {
+  members.withdraw_invitation(edit tx, id, access.power_over(db, staff, id), database)
 }
 
 export mutation rename(
@@ -108,20 +114,20 @@ fn give_role(staff: Staff, db: State, edit tx: Tx, id: Str, role: Role) {
   }
 
   if role is not :resident { access.check_may_appoint(db, staff) }
-  members.set_role(edit tx, id, role.rank(), members.as_staff(staff), database)
+  members.set_role(edit tx, id, role.rank(), access.power_over(db, staff, id), database)
 }
 
 // For someone who has left. They're signed out and can't sign in, and their rows stay.
 export mutation set_disabled(
   staff: Staff,
-  edit _db: State,
+  edit db: State,
   edit tx: Tx,
   id: Text,
   is_disabled: Bool,
 ) {
   if is_disabled {
-    members.disable(edit tx, id, members.as_staff(staff), database)
+    members.disable(edit tx, id, access.power_over(db, staff, id), database)
   } else {
-    members.enable(edit tx, id, members.as_staff(staff), database)
+    members.enable(edit tx, id, access.power_over(db, staff, id), database)
   }
 }

@@ -6,6 +6,7 @@ import ./main { play }
 import ./people
 import ./reset
 import ./roles { Role }
+import ./mediations
 
 // Returns someone whom the coordinator has invited, and their account's id.
 pub fn invited(name: Str, role: Role = :resident) -> (TestClient, Text) {
@@ -134,5 +135,27 @@ test "a neighbor on the staff can't lock the other resident out" with scenarios 
 
     cast.answer(cast.ann, 1, :declined(none))
     expect cast.agreed().is_empty()
+  })
+}
+
+test "no staff call changes a neighbor's account, though others may make each one" with scenarios {
+  play(() => {
+    Cast { mia, bo, bo_id, .. } = Cast()
+    admin = signed_in("admin")
+    mia.send(Server.people.invite("cy", "cy@example.com", :resident))
+    cy_id = id_of(mia, "cy")
+    _ = mia.send(Server.mediations.open("The dog", bo_id, cy_id))
+    admin.send(Server.people.set_role(bo_id, :coordinator))
+    if each(false, true) { admin.send(Server.people.set_role(cy_id, :mediator)) }
+    call = [
+      Server.people.invite("cy", "cy@example.com", :resident),
+      Server.people.set_disabled(cy_id, true),
+      Server.people.set_disabled(cy_id, false),
+      Server.people.set_role(cy_id, :resident),
+    ][each(0..4)]
+    expect bo.send(call) fails e and e.kind is :forbidden
+    expect bo.send(Server.people.list()).filter(it => it.may_change).map(it => it.name)
+      == ["Coordinator", "mia"]
+    admin.send(call)
   })
 }

@@ -4,7 +4,7 @@
 - **May a sender see a draft that isn't approved yet?** Read strictly, the brief forbids it, but then nobody could approve one. A resident sees the drafts of their own messages, and never their neighbor's.
 - **Can a resident take back an acceptance after a mediation is closed?** Not today. Closing fixes the agreement as it stands, and the mediator has to reopen it first.
 - **Should a new mediator read what was written to the one before?** Today they can, so that nobody has to tell their story twice. A coordinator could therefore read a mediation by taking it over, but not without both residents being shown that.
-- **How much should a neighbor who joins the staff be able to do?** They can't read the other resident's request, be their mediator, change a name or appoint staff. They keep their other powers, such as disabling that resident's account. As a coordinator they see the topics of that resident's other mediations. And the app knows two people as neighbors only once they've had a mediation, so until then any of the staff can read a request, even one that's about them.
+- **How much should a neighbor who joins the staff be able to do?** They can't read the other resident's request, be their mediator, change their account, change a name or appoint staff. They keep their other powers. As a coordinator they see the topics of that resident's other mediations. And the app knows two people as neighbors only once they've had a mediation, so until then any of the staff can read a request, even one that's about them.
 - **How long are mediations kept?** For good, since the brief gives no limit.
 - **Is the program in the United States?** The screens assume so, and give 911 and the Veterans Crisis Line.
 
@@ -13,7 +13,7 @@ Who may see and do what:
 - A **resident** sees only their own mediations. In one, they see their private conversation with the mediator, the messages that have crossed over, the terms, their own answers and the agreement.
 - A **mediator** opens mediations, and invites residents. They see all of a mediation that they run, and nothing of any other. They lose it if it's handed over, while they aren't staff, and for good if they become either resident's neighbor.
 - A **coordinator** is a mediator who also gives out roles and hands mediations over. They see who is in each mediation and its topic, but nothing that's written in one that they don't run.
-- A **neighbor** is the other resident in any of my mediations, open or closed. If they join the staff, they still can't read or remove my request for a mediator, or tell that I've made one.
+- A **neighbor** is the other resident in any of my mediations, open or closed. If they join the staff, they still can't read or remove my request for a mediator, tell that I've made one, or change my account.
 - Only a coordinator who has no neighbor appoints staff, since a neighbor could appoint a second account of their own.
 - A **visitor** sees only the sign-in screens. Nobody joins without an invitation.
 

@@ -105,13 +105,18 @@ pub fn check_impartial(db: State, mediator_id: Str, mediation: Mediation) {
 
 // ## Accounts
 
-pub fn may_manage(staff: Staff, member: Member) -> Bool {
+pub fn may_manage(db: State, staff: Staff, member: Member) -> Bool {
+  if db.are_neighbors(staff.id, member.id) { return false }
   member.role < staff.role or (staff.role >= Role.coordinator.rank() and member.id != staff.id)
 }
 
 // What staff need in order to change the account that has this id.
 pub fn power_over(db: State, staff: Staff, id: Str) -> members.Permission {
   claim fails == db.are_neighbors(staff.id, id)
+
+  if db.are_neighbors(staff.id, id) {
+    fail calls.forbidden("You've had a mediation with them, so someone else has to do that.")
+  }
 
   members.as_staff(staff)
 }

@@ -1,6 +1,6 @@
 // What staff do to other people's accounts. Each can change those of a lower rank, and coordinators
-// can also demote or disable each other. Nobody can change their own, so a coordinator is always
-// left.
+// can also demote or disable each other. Nobody can change a neighbor's, or their own, so a
+// coordinator is always left.
 //
 // Nothing here sets a password or an address, since whoever can do that can sign in as anyone, and
 // read what's private to them. People choose their own passwords, by a link that's mailed to them.
@@ -44,7 +44,7 @@ export query list(staff: Staff) -> List<Person> {
     role: roles.with_rank(member.role),
     is_invited: member.invited,
     is_disabled: member.disabled,
-    may_change: access.may_manage(staff, member),
+    may_change: access.may_manage(database.state(), staff, member),
   })
 }
 
@@ -91,11 +91,11 @@ export mutation rename(
 ) -> UserName {
   (some(member), some(saved)) =
     (tx.members.get(id), db.names.get(id)) else fail calls.not_found("There's no such person.")
-  if id != staff.id and not access.may_manage(staff, member) {
+  access.check_may_rename(db, tx.user_id)
+  if id != staff.id and not access.may_manage(db, staff, member) {
     fail calls.forbidden("Only a coordinator can rename other staff.")
   }
 
-  access.check_may_rename(db, tx.user_id)
   name = change.over(saved)
   db.names.put(id, name)
   name

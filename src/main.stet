@@ -35,6 +35,11 @@ claim never uses members.as_staff except [access.power_over, people.mail_invitat
 // Nothing else can change someone's role.
 claim never uses members.set_role except [people.give_role]
 
+// Nothing else can remove an account.
+claim never uses members.withdraw_invitation except [people.withdraw]
+claim never uses members.remove_account except [people.withdraw]
+claim never uses members.delete_account
+
 fn main() {
   system.private_file_modes()  // so that this machine's other users can't read what it saves
   host = settings.host("HOST") else "127.0.0.1"

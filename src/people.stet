@@ -79,6 +79,11 @@ fn mail_invitation(staff: Staff, edit tx: Tx, email: Str) -> members.Member {
 // Removes someone who hasn't accepted, which ends their link and frees their address. Their name
 // stays, since they may already be in a mediation.
 export mutation withdraw(staff: Staff, edit db: State, edit tx: Tx, id: Text) {
+  // A mediation is never left with a resident who has no account.
+  claim before members.withdraw_invitation(_, removed_id, _, _) {
+    not (old db).has_neighbor(removed_id)
+  }
+
   members.withdraw_invitation(edit tx, id, access.power_over(db, staff, id), database)
 }
 

@@ -40,6 +40,7 @@ Mediations:
 - A message has up to 4,000 characters, and a private conversation holds 500 messages.
 - Nothing that's typed is stored on the device, since neighbors may share a computer. So a reload loses an unsent message.
 - Only staff set names, so that a name can't be used to send a neighbor a message. Staff who have a neighbor can name a newcomer, but can't change anyone's name.
+- A mediation can be opened for someone who has only been invited. That invitation can then be sent again or disabled, but not withdrawn, and the refusal tells any of the staff that they're in a mediation.
 - The mediator can hold a message back for good, with a reason that only its sender sees.
 - A resident can change their answer to a term at any time while the mediation is open.
 - The mediator can remove a term, even an agreed one. Residents then see only that it was removed.

@@ -22,6 +22,7 @@ For every change that the server can make, and checked again before each is save
 For what a call saves:
 - Only a coordinator who has never been a resident in a mediation gives anyone a staff role, apart from the one that ADMIN_EMAIL adds.
 - Staff are refused the permission to change a neighbor's account. That each call asks it for the right account is only tested.
+- No account is removed once it's a resident in a mediation.
 - A message is saved as it was written. One that's sent as "Keep this between us" is saved as private.
 - Drafting, holding, sending back and withdrawing each do that to just the message that was named, with the words that were given.
 - An approval sends, and an acceptance is of, exactly the wording that the call says was on the screen.

@@ -76,15 +76,21 @@ fn mail_invitation(staff: Staff, edit tx: Tx, email: Str) -> members.Member {
   password_reset.invite(edit tx, email, members.as_staff(staff), database)
 }
 
-// Removes someone who hasn't accepted, which ends their link and frees their address. Their name
-// stays, since they may already be in a mediation.
+// Removes someone who hasn't accepted, which ends their link and frees their address.
 export mutation withdraw(staff: Staff, edit db: State, edit tx: Tx, id: Text) {
   // A mediation is never left with a resident who has no account.
   claim before members.withdraw_invitation(_, removed_id, _, _) {
     not (old db).has_neighbor(removed_id)
   }
 
-  members.withdraw_invitation(edit tx, id, access.power_over(db, staff, id), database)
+  permission = access.power_over(db, staff, id)
+  if db.has_neighbor(id) {
+    fail calls.invalid(
+      "They're in a mediation, so their account has to stay. Invite them again to send a new link, or disable the account if its address is wrong."
+    )
+  }
+
+  members.withdraw_invitation(edit tx, id, permission, database)
 }
 
 export mutation rename(

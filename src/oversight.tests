@@ -4,6 +4,7 @@ import ./account { signed_in }
 import ./cast { Cast }
 import ./main { play }
 import ./people { invited }
+import ./relay
 
 with scenarios
 
@@ -92,5 +93,17 @@ test "a neighbor on the staff can't become the mediator of a resident's other di
     }
 
     _ = bo.send(Server.mediations.open("The dog", cy_id, di_id))
+  })
+}
+
+test "after a handover, what the first mediator held back isn't put down to the second"
+    with test_tabs {
+  play(() => {
+    (cast, (_, max_id)) = (Cast(), invited("max", :mediator))
+    number = cast.ann_writes("You'll be sorry.")
+    cast.mia.send(Server.relay.hold(cast.id, cast.ann_id, number, Seen.of(:needs_draft), "No."))
+    signed_in("admin").send(Server.oversight.hand_over(cast.id, Seen.of(cast.mia_id), max_id))
+    expect cast.open(cast.ann).texts(css(".draft p"))
+      == ["This was held back. Nothing was sent.", "“No.”"]
   })
 }

@@ -5,6 +5,7 @@ import ./cast { Cast }
 import ./main { play }
 import ./people { invited }
 import ./relay
+import ./threads
 
 with scenarios
 
@@ -105,5 +106,29 @@ test "after a handover, what the first mediator held back isn't put down to the 
     signed_in("admin").send(Server.oversight.hand_over(cast.id, Seen.of(cast.mia_id), max_id))
     expect cast.open(cast.ann).texts(css(".draft p"))
       == ["This was held back. Nothing was sent.", "“No.”"]
+  })
+}
+
+type Past = confided | noted | approved | withdrawn | held
+
+test "a handover doesn't change what a thread says has happened" with test_tabs {
+  play(() => {
+    (cast, (max, max_id)) = (Cast(), invited("max", :mediator))
+    Cast { id, mia, ann, ann_id, .. } = cast
+    match Past.all[each(0..Past.all.size)] {
+      :confided => ann.send(Server.threads.write(id, ann_id, "I'm afraid.", :keep_private))
+      :noted => mia.send(Server.threads.write(id, ann_id, "How are you?"))
+      :approved => cast.carry(ann, "Shut up!", "Quieter, please.")
+      :withdrawn => ann.send(Server.relay.withdraw(id, cast.ann_writes("Shut up!")))
+      :held => mia.send(
+        Server.relay.hold(id, ann_id, cast.ann_writes("Shut up!"), Seen.of(:needs_draft), "No.")
+      )
+    }
+
+    // A byline says "You" to its author, so that does differ between the two mediators.
+    told = css(".message > :not(.byline)")
+    before = [ann, mia].map(person => cast.open(person).texts(told))
+    signed_in("admin").send(Server.oversight.hand_over(id, Seen.of(cast.mia_id), max_id))
+    expect [ann, max].map(person => cast.open(person).texts(told)) == before
   })
 }

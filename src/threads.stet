@@ -16,6 +16,7 @@ pub data Entry {
   key number: Int,
   author: Text,
   is_mine: Bool,
+  is_from_resident: Bool,
   text: Text,
   written_at: Moment,
   stage: Stage,
@@ -30,6 +31,7 @@ fn entry(db: State, seat: Seat, resident_id: Str, number: Int) -> Entry {
     number,
     author: name_of(db, message.author_id),
     is_mine: message.author_id == seat.user_id,
+    is_from_resident: message.author_id == resident_id,
     text: message.text,
     written_at: message.written_at,
     stage: message.stage,
@@ -54,6 +56,7 @@ export query list(user: User, db: State, id: Text) -> List<Thread> {
             and line.stage == saved.stage
             and line.author == (db.names.row(saved.author_id) else "Someone")
             and line.is_mine == (saved.author_id == user.id)
+            and line.is_from_resident == (saved.author_id == shown.resident.id)
         }
     }
   }

@@ -29,7 +29,8 @@ pub view SenderDraft(mediation: Overview, neighbor: Str, number: Int, stage: Sta
       }
       :withdrawn => <p class="status">"You withdrew this. Nothing was sent."</p>
       :held(reason) => {
-        <p class="status">"{@mediator} held this back. Nothing was sent."</p>
+        // This names nobody, since an earlier mediator may have held it.
+        <p class="status">"This was held back. Nothing was sent."</p>
         <p class="words">"“{reason}”"</p>
       }
     }

@@ -56,7 +56,7 @@ pub view ThreadPanel(mediation: Overview, thread: Thread) {
             stage={entry.stage}
           />
         }
-      } else if entry.is_mine != @is_mediator {
+      } else if entry.is_from_resident {
         <div class="row">
           <span class="badge"><Icon name={icons.lock}/>"Not to be passed on"</span>
         </div>

@@ -38,7 +38,7 @@ Mediations:
 
 ## Other rules
 - A message has up to 4,000 characters, and a private conversation holds 500 messages.
-- Nothing that's typed is stored on the device, since neighbors may share a computer. So a reload loses an unsent message.
+- Nothing that's typed is stored on the device, since neighbors may share a computer. So leaving a screen loses what's unsent on it, and the page asks first, at a link, a reload or a sign-out.
 - Only staff set names, so that a name can't be used to send a neighbor a message. Staff who have a neighbor can name a newcomer, but can't change anyone's name.
 - A mediation can be opened for someone who has only been invited. That invitation can then be sent again or disabled, but not withdrawn, and the refusal tells any of the staff that they're in a mediation.
 - The mediator can hold a message back for good, with a reason that only its sender sees.

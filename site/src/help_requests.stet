@@ -3,7 +3,7 @@ import calls
 import widgets/dialog
 import ../../src/requests { Request }
 import ./new_mediation { NewMediation }
-import ./parts { Byline }
+import ./parts { AskBeforeLeaving, Byline }
 
 pub view AskForHelp(on.close) {
   <dialog.Dialog aria-label="Ask the staff for a mediator" on.close={on.close()}>
@@ -12,11 +12,13 @@ pub view AskForHelp(on.close) {
       "Any of the staff mediators can read this, and one will be in touch. Your neighbor never sees it."
     </p>
     <form
+      id="ask"
       on.submit={
         await Server.requests.ask(form)
         on.close()
       }
     >
+      <AskBeforeLeaving form_id="ask"/>
       <label>
         "Who is it with, and what is it about?" <textarea name="text" required></textarea>
       </label>

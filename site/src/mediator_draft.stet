@@ -4,7 +4,7 @@ import icons { Icon }
 import ../../src/mediations { Overview, Resident }
 import ../../src/relay
 import ../../src/rows { Stage }
-import ./parts { ReasonForm }
+import ./parts { AskBeforeLeaving, ReasonForm }
 
 type Activity = drafting | holding
 
@@ -56,13 +56,16 @@ view Response(
 ) {
   live decision = calls.deciding_on(stage)
 
+  form_id: HtmlName = "response-{sender.id}-{number}"
   match activity {
     :drafting => <form
+      id={form_id}
       on.submit={
         await Server.relay.draft(id, sender.id, number, @decision.seen, form)
         on.close()
       }
     >
+      <AskBeforeLeaving form_id={form_id}/>
       <label>
         "A calmer version, for {neighbor} to read"
         <textarea name="wording" value={last_wording(stage)} required autofocus></textarea>
@@ -74,6 +77,7 @@ view Response(
       </div>
     </form>
     :holding => <ReasonForm
+      id={form_id}
       label="Tell {sender.name} why you won't carry this"
       submit="Hold it back for good"
       on.send={await Server.relay.hold(id, sender.id, number, @decision.seen, value)}

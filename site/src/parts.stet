@@ -1,7 +1,9 @@
 // Small pieces that a mediation's panels share.
 import avatar { Avatar }
+import form_state
 import icons { Icon }
 import locale
+import router
 import ../../src/rows { Reason }
 
 // Each panel begins by saying who can read it.
@@ -24,11 +26,21 @@ pub view Byline(name: Str, is_mine: Bool, at: Moment) {
   </div>
 }
 
+// Goes in each form that people write in. Typing isn't stored on the device, so leaving loses it.
+pub view AskBeforeLeaving(form_id: Str) {
+  task ask {
+    run while form_state.is_dirty(form_id)
+
+    await router.ask_before_leaving("What you've written hasn't been sent. Leave and lose it?")
+  }
+}
+
 // A short form that unfolds in place, to ask why.
-pub view ReasonForm(label: Str, submit: Str, on.send: Reason, on.cancel) {
+pub view ReasonForm(id: HtmlName, label: Str, submit: Str, on.send: Reason, on.cancel) {
   fn send(reason: Reason) { await on.send(reason) }
 
-  <form on.submit={await send(form)}>
+  <form id={id} on.submit={await send(form)}>
+    <AskBeforeLeaving form_id={id}/>
     <label>{label} <textarea name="reason" required autofocus></textarea></label>
     <div class="row">
       <button class="primary">{submit}</button>

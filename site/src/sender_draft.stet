@@ -59,6 +59,7 @@ view Decision(id: Str, neighbor: Str, number: Int, stage: Stage) {
 
   if @is_asking {
     <ReasonForm
+      id="send-back-{number}"
       label="What should be different?"
       submit="Ask for a new draft"
       on.send={await Server.relay.send_back(id, number, @decision.seen, value)}

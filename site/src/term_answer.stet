@@ -4,6 +4,7 @@ import icons { Icon }
 import ../../src/mediations { Overview }
 import ../../src/rows { Reason }
 import ../../src/terms { Question }
+import ./parts { AskBeforeLeaving }
 
 pub view TermAnswer(mediation: Overview, question: Question, is_agreed: Bool) {
   match question.choice {
@@ -32,7 +33,9 @@ view Choices(id: Str, question: Question, is_agreed: Bool) {
   }
 
   if @is_declining {
-    <form on.submit={await decline(form)}>
+    form_id: HtmlName = "decline-{@number}"
+    <form id={form_id} on.submit={await decline(form)}>
+      <AskBeforeLeaving form_id={form_id}/>
       <label>
         "What would work better? (optional)" <textarea name="reason" autofocus></textarea>
       </label>

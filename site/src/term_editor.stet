@@ -4,6 +4,7 @@ import editing { Draft }
 import icons { Icon }
 import widgets/dialog
 import ../../src/terms { Proposal, Stance }
+import ./parts { AskBeforeLeaving }
 
 // Starting points for the disputes that come up most.
 table Idea  | label: Str    | wording: Str {
@@ -17,12 +18,14 @@ pub view ProposeForm(id: Str) {
   var wording = ""
 
   <form
+    id="propose"
     class="card"
     on.submit={
       await Server.terms.propose(id, form)
       @wording = ""
     }
   >
+    <AskBeforeLeaving form_id="propose"/>
     <label>
       "Propose a term" <textarea name="wording" value={edit @wording} required></textarea>
     </label>
@@ -90,7 +93,9 @@ pub view TermTools(id: Str, proposal: Proposal) {
 view RewordForm(id: Str, proposal: Proposal, on.close) {
   var draft = Draft.of(proposal.wording)
 
+  form_id: HtmlName = "reword-{proposal.number}"
   <form
+    id={form_id}
     edits={edit @draft}
     key={proposal.number}
     on.submit={
@@ -98,6 +103,7 @@ view RewordForm(id: Str, proposal: Proposal, on.close) {
       on.close()
     }
   >
+    <AskBeforeLeaving form_id={form_id}/>
     <label>"New wording" <textarea value={edit @draft} required autofocus></textarea></label>
     <small class="muted">"Any change clears both answers, and each resident is asked again."</small>
     <div class="row">

@@ -3,7 +3,7 @@ import icons { Icon }
 import ../../src/mediations { Overview }
 import ../../src/threads { Entry, Thread }
 import ./mediator_draft { MediatorDraft }
-import ./parts { Audience, Byline }
+import ./parts { AskBeforeLeaving, Audience, Byline }
 import ./sender_draft { SenderDraft }
 
 pub view ThreadPanel(mediation: Overview, thread: Thread) {
@@ -88,7 +88,9 @@ fn count_to_fold(mediation: Overview, thread: Thread) -> Int {
 }
 
 view Composer(mediation: Overview, resident_id: Str, partner: Str) {
+  form_id: HtmlName = "write-{resident_id}"
   <form
+    id={form_id}
     class="card composer"
     key={resident_id}
     on.submit={
@@ -96,6 +98,7 @@ view Composer(mediation: Overview, resident_id: Str, partner: Str) {
       form.reset()
     }
   >
+    <AskBeforeLeaving form_id={form_id}/>
     <label>
       "Write to {partner}"
       <textarea

@@ -37,7 +37,7 @@ claim never uses members.set_role except [people.give_role]
 
 // Nothing else can remove an account.
 claim never uses members.withdraw_invitation except [people.withdraw]
-claim never uses members.remove_account except [people.withdraw]
+claim never uses members.remove_account
 claim never uses members.delete_account
 
 fn main() {

@@ -1,4 +1,4 @@
-// A resident's request for a mediator. The neighbor that it's about is never told of it.
+// A resident's request for a mediator, which only the staff are told of.
 import calls { Seen }
 import server/backend { Staff, Tx, User }
 import server/private_rows { Private }

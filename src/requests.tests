@@ -13,6 +13,7 @@ test "a resident asks for a mediator, who takes the request up" with test_tabs {
     cast = Cast()
     (ann, bo) = (cast.ann.open_tab("/"), cast.bo.open_tab("/"))
     ann.click("Ask for a mediator")
+    expect ann.screen().contains("If your neighbor is on the staff, they may see it")
     ann.type("Who is it with, and what is it about?", "Bo is a slob.")
     ann.click("Send to the staff")
     mia = cast.mia.open_tab("/")

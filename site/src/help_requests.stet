@@ -9,7 +9,7 @@ pub view AskForHelp(on.close) {
   <dialog.Dialog aria-label="Ask the staff for a mediator" on.close={on.close()}>
     <h2>"Trouble with a neighbor?"</h2>
     <p>
-      "Any of the staff mediators can read this, and one will be in touch. Your neighbor never sees it."
+      "Any of the staff mediators can read this, and one will be in touch. No other resident sees it. If your neighbor is on the staff, they may see it, so speak to someone you trust instead."
     </p>
     <form
       id="ask"

@@ -20,13 +20,15 @@ For every change that the server can make, and checked again before each is save
 - A neighbor who joins the staff can't become my mediator or act as it, or change anyone's name.
 
 For what a call saves:
-- Only a coordinator who has never been a resident in a mediation gives anyone a staff role, apart from the one that ADMIN_EMAIL adds.
-- Staff are refused the permission to change a neighbor's account. That each call asks it for the right account is only tested.
-- No account is removed once it's a resident in a mediation.
 - A message is saved as it was written. One that's sent as "Keep this between us" is saved as private.
 - Drafting, holding, sending back and withdrawing each do that to just the message that was named, with the words that were given.
 - An approval sends, and an acceptance is of, exactly the wording that the call says was on the screen.
 - While a mediation is open, a resident can always write until their thread is full, and withdraw what's on its way. From a screen that's up to date, they can always approve a draft, and take back a yes.
+
+For accounts:
+- Apart from the coordinator that ADMIN_EMAIL adds, people are put on the staff only by a coordinator who has never been a resident in a mediation.
+- Staff aren't given permission to change a neighbor's account. That each call asks about the right account is only tested.
+- A resident's account isn't removed once they're in a mediation.
 
 For what the server sends:
 - A thread has all of its messages, each with its own words, author and stage.
@@ -41,6 +43,7 @@ For secrets, whatever the neighbor's role is now (src/secrecy.stet):
 - No private step, by me or the mediator, changes anything that those replies depend on, unless it's an answer to a term that was in the agreement or is now.
 
 Where the proofs stop:
+- They know people by their accounts, and two as neighbors only once they've had a mediation. They can't tell if one person has two accounts.
 - They take Stet's store and sign-in on trust, and say nothing of a call that panics, or of how long one takes.
 - They end at the server's exports, so they don't cover which call a button makes, or how a reply is drawn.
 - The rules are about changes. Of rows that an earlier release saved, only the numbering is checked, as the server starts.
@@ -51,7 +54,7 @@ Where the proofs stop:
 - That the wrong people get the right refusal from each call, and that the right people's other calls succeed, including every query.
 - That the list of terms has each answer and reason under the right resident.
 - Stale screens, races, lost replies, crashes and restarts.
-- Accounts, that the counts of what's waiting are right, the emails, and everything that the page shows.
+- The rest of accounts, that the counts of what's waiting are right, the emails, and everything that the page shows.
 
 No check can stop a mediator from repeating something private in a term or a note.
 

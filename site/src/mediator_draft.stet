@@ -57,6 +57,7 @@ view Response(
   live decision = calls.deciding_on(stage)
 
   form_id: HtmlName = "response-{sender.id}-{number}"
+
   match activity {
     :drafting => <form
       id={form_id}

@@ -94,6 +94,7 @@ view RewordForm(id: Str, proposal: Proposal, on.close) {
   var draft = Draft.of(proposal.wording)
 
   form_id: HtmlName = "reword-{proposal.number}"
+
   <form
     id={form_id}
     edits={edit @draft}

@@ -89,6 +89,7 @@ fn count_to_fold(mediation: Overview, thread: Thread) -> Int {
 
 view Composer(mediation: Overview, resident_id: Str, partner: Str) {
   form_id: HtmlName = "write-{resident_id}"
+
   <form
     id={form_id}
     class="card composer"

@@ -179,3 +179,14 @@ test "an invitation can't be withdrawn once its resident is in a mediation, but 
     expect not mia.send(Server.people.list()).any(it => it.name == "di")
   })
 }
+
+test "withdrawing doesn't tell other staff which of the residents who have joined are in a mediation"
+    with scenarios {
+  play(() => {
+    (cast, (max, _), (_, cy_id)) = (Cast(), invited("max", :mediator), invited("cy"))
+    for id in [cast.ann_id, cy_id, "nobody"] {
+      expect max.send(Server.people.withdraw(id)) fails e
+        and e.message == "That invitation has already been accepted or withdrawn."
+    }
+  })
+}

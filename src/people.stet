@@ -83,6 +83,11 @@ export mutation withdraw(staff: Staff, edit db: State, edit tx: Tx, id: Text) {
     not (old db).has_neighbor(removed_id)
   }
 
+  // This comes first, or the last refusal would tell any of the staff who has had a mediation.
+  if tx.members.get(id)?.invited != true {
+    fail calls.invalid("That invitation has already been accepted or withdrawn.")
+  }
+
   permission = access.power_over(db, staff, id)
   if db.has_neighbor(id) {
     fail calls.invalid(

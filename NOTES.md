@@ -1,16 +1,16 @@
 # Notes
 
 ## Open questions
-- **May a sender see a draft that isn't approved yet?** Read strictly, the brief forbids it, but then nobody could approve one. A resident sees the drafts of their own messages, and never their neighbor's.
-- **Can a resident take back an acceptance after a mediation is closed?** Not today. Closing fixes the agreement as it stands, and the mediator has to reopen it first.
-- **Should a new mediator read what was written to the one before?** Today they can, so that nobody has to tell their story twice. A coordinator could therefore read a mediation, even a closed one, by taking it over, but not without both residents being shown that.
-- **Should someone who has had a mediation be a coordinator at all?** Today they can. They can't read the other resident's request, be their mediator, change their account, change a name or appoint staff. But they see the topics of that resident's other mediations, can hand those to other staff, and can demote or disable their own mediator. The alternative is to let them be mediators only.
-- **Who should read a request that's about someone on the staff?** The app knows two people as neighbors only once they've had a mediation, so until then any of the staff can read it, even if they joined after it was written. The form warns of that. The alternative is for the resident to choose who reads it.
-- **Should a session end sooner on a shared computer?** It lasts 30 days, so a resident who forgets to sign out leaves their own words open to whoever sits down next. A short idle limit would also sign people out on their own phones.
-- **Should residents be told when their mediator or neighbor has gone?** Today their screen still says that it's waiting for a draft, or that a message was sent. A lost mediator shows only on the coordinator's list, and nobody is emailed.
-- **Should a mediation wait until both invitations are accepted?** Today it needn't, so if an address was mistyped, whoever has it can accept and take that resident's place.
-- **How long are mediations kept?** For good, since the brief gives no limit.
-- **Is the program in the United States?** The screens assume so, and give 911 and the Veterans Crisis Line.
+None.
+
+The owner has settled these:
+- A sender sees the drafts of their own messages.
+- Closing fixes the agreement.
+- A new mediator reads the earlier conversations, and residents are shown the handover.
+- Any staff may read a request, apart from known neighbors, and the form warns of that.
+- A resident isn't told that their neighbor's account is disabled. That's for the mediator to say.
+- A mediation can be opened for someone who has only been invited.
+- Mediations are kept for good, and the program is in the United States.
 
 ## Rules that must always hold
 Who may see and do what:
@@ -19,7 +19,9 @@ Who may see and do what:
 - A **coordinator** is a mediator who also gives out roles and hands mediations over. They see who is in each mediation and its topic, but nothing that's written in one that they don't run.
 - A **neighbor** is the other resident in any of my mediations, open or closed. If they join the staff, they still can't read or remove my request for a mediator, tell that I've made one, or change my account.
 - A **visitor** sees only the sign-in screens. Nobody joins without an invitation.
-- Only a coordinator who has no neighbor appoints staff, since a neighbor could appoint a second account of their own.
+- Nobody who has been a resident in a mediation has a coordinator's powers. They may be a mediator.
+- Half an hour after I walk away, nobody at that computer can read or do anything as me.
+- I can't tell anything that my neighbor does in private.
 
 Messages:
 - I never see my neighbor's own words, or a draft that they didn't approve. I can't even tell that they've written.
@@ -42,9 +44,14 @@ Mediations:
 
 ## Other rules
 - A message has up to 4,000 characters, and a private conversation holds 500 messages.
+- Everyone is signed out after 30 minutes without a key, click or touch in the app, whether the page is open or not. Typing counts as use, and news arriving doesn't. The sign-in screen gives the limit.
+- A page that's left open then shows nothing private. If the same person signs in on it, their unsent words are still there, and nobody else gets them.
 - Nothing that's typed is stored on the device, since neighbors may share a computer. So leaving a screen loses what's unsent on it, and the page asks first, at a link, a reload or a sign-out.
 - Only staff set names, so that a name can't be used to send a neighbor a message. Staff who have a neighbor can name a newcomer, but can't change anyone's name.
-- A mediation can be opened for someone who has only been invited. That invitation can then be sent again or disabled, but not withdrawn, and the refusal tells any of the staff that they're in a mediation.
+- Once someone who has only been invited is in a mediation, their invitation can be sent again or disabled, but not withdrawn, and the refusal tells any of the staff that they're in a mediation.
+- An open mediation has no mediator while its mediator is disabled, off the staff or either resident's neighbor. Both residents see that on its screen and its card, and never why. They can do all that they could before, and are told that the next mediator will read what they write.
+- Coordinators get the usual email when a mediation loses its mediator, and their first screen says how many need one.
+- Making someone a coordinator, by a change of role or an invitation, is refused with the reason if they've been a resident in a mediation. One who was saved as a coordinator earlier is a mediator in every way, and is listed as one.
 - The mediator can hold a message back for good, with a reason that only its sender sees.
 - A resident can change their answer to a term at any time while the mediation is open.
 - The mediator can remove a term, even an agreed one. Residents then see only that it was removed. Rewording doesn't hide a term's words, since residents are shown what changed.

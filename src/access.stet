@@ -1,7 +1,7 @@
 // Who may see and do what. Queries and mutations get their rows from these functions, and don't
 // test the user themselves.
 import calls
-import server/backend { Staff, User }
+import server/backend { Staff, Tx, User }
 import server/members { Member }
 import server/private_rows
 import ./roles { Role }
@@ -105,28 +105,57 @@ pub fn check_impartial(db: State, mediator_id: Str, mediation: Mediation) {
 
 // ## Accounts
 
+// An earlier release let a neighbor be saved as a coordinator. They count as a mediator.
+pub fn role_of(db: State, user_id: Str, rank: Int) -> Role {
+  claim (result is :coordinator) == has_coordinators_powers(db, user_id, rank)
+  claim (result is :resident) == (rank < Role.mediator.rank())
+
+  saved = roles.with_rank(rank)
+  if saved is :coordinator and db.has_neighbor(user_id) { :mediator } else { saved }
+}
+
+// Who the owner means to have them.
+pub spec fn has_coordinators_powers(db: State, user_id: Str, rank: Int) -> Bool {
+  rank >= Role.coordinator.rank() and not db.has_neighbor(user_id)
+}
+
+fn is_coordinator(db: State, staff: Staff) -> Bool {
+  role_of(db, staff.id, staff.role) is :coordinator
+}
+
+pub fn check_coordinator(db: State, staff: Staff) {
+  if not is_coordinator(db, staff) { fail calls.forbidden("Only a coordinator can do that.") }
+}
+
 pub fn may_manage(db: State, staff: Staff, member: Member) -> Bool {
-  if db.are_neighbors(staff.id, member.id) { return false }
-  member.role < staff.role or (staff.role >= Role.coordinator.rank() and member.id != staff.id)
+  if db.are_neighbors(staff.id, member.id) or member.id == staff.id { return false }
+  member.role < Role.mediator.rank() or is_coordinator(db, staff)
 }
 
 // What staff need in order to change the account that has this id.
-pub fn power_over(db: State, staff: Staff, id: Str) -> members.Permission {
-  claim fails == db.are_neighbors(staff.id, id)
+pub fn power_over(db: State, tx: Tx, staff: Staff, id: Str) -> members.Permission {
+  spec is_staff = tx.members.get(id) is some(member) and member.role >= Role.mediator.rank()
+  claim fails
+    == (db.are_neighbors(staff.id, id)
+      or (is_staff and not has_coordinators_powers(db, staff.id, staff.role)))
 
   if db.are_neighbors(staff.id, id) {
     fail calls.forbidden("You've had a mediation with them, so someone else has to do that.")
   }
 
+  // The permission itself goes by the rank that was saved, which may be too high.
+  if tx.members.get(id) is some(member) and member.role >= Role.mediator.rank() {
+    check_coordinator(db, staff)
+  }
+
   members.as_staff(staff)
 }
 
-// A neighbor could appoint a second account of their own, which nothing would know as a neighbor.
-pub fn check_may_appoint(db: State, staff: Staff) {
-  roles.check_coordinator(staff.role)
-  if db.has_neighbor(staff.id) {
-    fail calls.forbidden(
-      "You've had a mediation of your own, so another coordinator has to appoint staff."
+pub fn check_may_appoint(db: State, staff: Staff, id: Str, role: Role) {
+  check_coordinator(db, staff)
+  if role is :coordinator and db.has_neighbor(id) {
+    fail calls.invalid(
+      "They've been a resident in a mediation, so they can be a mediator, but never a coordinator."
     )
   }
 }
@@ -164,18 +193,13 @@ pub fn requester_ids(db: State, _: Staff) -> List<Text> { db.requests.all().keys
 // These give no Seat, and so no way to anything that's written in a mediation.
 
 pub fn all_mediations(db: State, staff: Staff) -> List<(Text, Mediation)> {
-  roles.check_coordinator(staff.role)
+  check_coordinator(db, staff)
   db.mediations.all().reversed().to_list()
 }
 
 pub fn mediation_to_hand_over(db: State, staff: Staff, id: Str) -> Mediation {
-  roles.check_coordinator(staff.role)
-  mediation = db.mediations.get(id) else fail calls.not_found("There's no such mediation.")
-  if mediation.has_resident(staff.id) {
-    fail calls.forbidden("You can't choose the mediator of your own dispute.")
-  }
-
-  mediation
+  check_coordinator(db, staff)
+  db.mediations.get(id) else fail calls.not_found("There's no such mediation.")
 }
 
 // ## What both residents see

@@ -136,6 +136,7 @@ fn set_up_users(name: Str) -> Customer {
   cast = under_way(Cast { id, mia, ann, bo, mia_id, ann_id, bo_id }, name)
 
   // The test can't make these calls up by itself, so they're here for it to copy.
+  coordinator.send(Server.people.set_role(invited("boss-{name}").1, :coordinator))
   old_id = leaver.send(Server.mediations.open("Parking, {name}", ann_id, bo_id))
   leaver.send(Server.mediations.close(old_id, Seen.of([])))
   coordinator.send(Server.oversight.hand_over(old_id, Seen.of(leaver_id), mia_id))

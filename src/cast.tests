@@ -3,6 +3,7 @@ import calls { Edit, Seen }
 import test_tabs { BrowserTab }
 import server/scenarios { TestClient }
 import ./account { signed_in }
+import ./main { save_as_coordinator }
 import ./people { invited }
 import ./roles { Role }
 import ./rows { Choice, Stage, Wording, Words }
@@ -30,9 +31,15 @@ pub fn Cast.new() -> Cast {
   Cast { id, mia, ann, bo, mia_id, ann_id, bo_id }
 }
 
+// Only an earlier release could make Bo a coordinator, and he now counts as a mediator.
 pub fn Cast.promote_bo(self, role: Role) {
-  signed_in("admin").send(Server.people.set_role(@bo_id, role))
-  expect @bo.send(Server.account.me()).role == role
+  if role is :coordinator {
+    save_as_coordinator(@bo_id)
+  } else {
+    signed_in("admin").send(Server.people.set_role(@bo_id, role))
+  }
+
+  expect @bo.send(Server.account.me()).role is :mediator
 }
 
 // Mia leaves the staff, and has a dispute of her own with this resident. She then has `role`.
@@ -40,7 +47,11 @@ pub fn Cast.mia_falls_out_with(self, resident_id: Str, role: Role) {
   coordinator = signed_in("admin")
   coordinator.send(Server.people.set_role(@mia_id, :resident))
   _ = coordinator.send(Server.mediations.open("The dog", @mia_id, resident_id))
-  coordinator.send(Server.people.set_role(@mia_id, role))
+  if role is :coordinator {
+    save_as_coordinator(@mia_id)
+  } else {
+    coordinator.send(Server.people.set_role(@mia_id, role))
+  }
 }
 
 // Opens the mediation's screen.

@@ -21,6 +21,8 @@ pub data Assignment {
 }
 
 export query list(staff: Staff, db: State) -> List<Assignment> {
+  claim if succeeds { access.has_coordinators_powers(db, staff.id, staff.role) }
+
   access.all_mediations(db, staff).map(((id, mediation)) => Assignment {
     id,
     topic: mediation.topic,

@@ -2,7 +2,7 @@ import test_tabs { css }
 import server/scenarios { wait }
 import ./account { signed_in }
 import ./cast { Cast }
-import ./main { play }
+import ./main { play, save_as_coordinator }
 import ./people { invited }
 import ./relay
 import ./threads
@@ -60,10 +60,10 @@ test "a handover takes a coordinator who is up to date, and staff who aren't in 
     Cast { id, mia, mia_id, ann, ann_id, .. } = Cast()
     (coordinator, (_, max_id), (_, cy_id)) =
       (signed_in("admin"), invited("max", :mediator), invited("cy"))
-    coordinator.send(Server.people.set_role(ann_id, :coordinator))
+    save_as_coordinator(ann_id)
     for (caller, to_id, refusal) in [
       (mia, max_id, "Only a coordinator can do that."),
-      (ann, max_id, "You can't choose the mediator of your own dispute."),
+      (ann, max_id, "Only a coordinator can do that."),
       (coordinator, ann_id, "Nobody can mediate their own dispute."),
       (coordinator, cy_id, "Choose someone who is on the staff now."),
     ] {
@@ -88,10 +88,9 @@ test "a neighbor on the staff can't become the mediator of a resident's other di
       and e.message == refusal
 
     id = mia.send(Server.mediations.open("Parking", first_id, second_id))
-    for caller in [bo, signed_in("admin")] {
-      expect caller.send(Server.oversight.hand_over(id, Seen.of(mia_id), bo_id)) fails e
-        and e.message == refusal
-    }
+    to_bo = Server.oversight.hand_over(id, Seen.of(mia_id), bo_id)
+    expect signed_in("admin").send(to_bo) fails e and e.message == refusal
+    expect bo.send(to_bo) fails e and e.message == "Only a coordinator can do that."
 
     _ = bo.send(Server.mediations.open("The dog", cy_id, di_id))
   })

@@ -41,7 +41,7 @@ export query list(staff: Staff) -> List<Person> {
     id: member.id,
     name: account.name_of(database.state(), member.id),
     email: member.name,
-    role: roles.with_rank(member.role),
+    role: access.role_of(database.state(), member.id, member.role),
     is_invited: member.invited,
     is_disabled: member.disabled,
     may_change: access.may_manage(database.state(), staff, member),
@@ -60,6 +60,11 @@ data Invitation { name: UserName, email: Text, role: Role }
 
 Invitation is backend.Change {
   fn save(self, staff: Staff, edit db: State, edit tx: Tx) {
+    // Mailing it would refuse someone who has joined, but without this reason.
+    if @role is :coordinator and tx.members.by_name(@email) is some(known) {
+      access.check_may_appoint(db, staff, known.id, @role)
+    }
+
     member = mail_invitation(staff, edit tx, @email)
     give_role(staff, db, edit tx, member.id, @role)
     if db.names.get(member.id) is some(saved) and saved != @name {
@@ -70,8 +75,8 @@ Invitation is backend.Change {
   }
 }
 
-// Whose address this is only comes out here. If they're a neighbor, `give_role` then fails, and
-// nothing is saved or mailed.
+// Whose address this is only comes out here. If the caller has no power over them, `give_role` then
+// fails, and nothing is saved or mailed.
 fn mail_invitation(staff: Staff, edit tx: Tx, email: Str) -> members.Member {
   password_reset.invite(edit tx, email, members.as_staff(staff), database)
 }
@@ -88,7 +93,7 @@ export mutation withdraw(staff: Staff, edit db: State, edit tx: Tx, id: Text) {
     fail calls.invalid("That invitation has already been accepted or withdrawn.")
   }
 
-  permission = access.power_over(db, staff, id)
+  permission = access.power_over(db, tx, staff, id)
   if db.has_neighbor(id) {
     fail calls.invalid(
       "They're in a mediation, so their account has to stay. Invite them again to send a new link, or disable the account if its address is wrong."
@@ -118,19 +123,24 @@ export mutation rename(
 }
 
 export mutation set_role(staff: Staff, edit db: State, edit tx: Tx, id: Text, role: Role) {
-  roles.check_coordinator(staff.role)
+  access.check_coordinator(db, staff)
   give_role(staff, db, edit tx, id, role)
 }
 
 fn give_role(staff: Staff, db: State, edit tx: Tx, id: Str, role: Role) {
   // Only a coordinator who is nobody's neighbor puts anyone on the staff.
   claim before members.set_role(_, _, rank, _, _) {
-    rank < Role.mediator.rank()
-      or (staff.role >= Role.coordinator.rank() and not db.has_neighbor(staff.id))
+    rank < Role.mediator.rank() or access.has_coordinators_powers(db, staff.id, staff.role)
   }
 
-  if role is not :resident { access.check_may_appoint(db, staff) }
-  members.set_role(edit tx, id, role.rank(), access.power_over(db, staff, id), database)
+  // Nobody who has been a resident in a mediation is made a coordinator.
+  claim before members.set_role(_, given_id, rank, _, _) {
+    rank < Role.coordinator.rank() or not db.has_neighbor(given_id)
+  }
+
+  if role is not :resident { access.check_may_appoint(db, staff, id, role) }
+  permission = access.power_over(db, tx, staff, id)
+  members.set_role(edit tx, id, role.rank(), permission, database)
 }
 
 // For someone who has left. They're signed out and can't sign in, and their rows stay.
@@ -141,9 +151,10 @@ export mutation set_disabled(
   id: Text,
   is_disabled: Bool,
 ) {
+  permission = access.power_over(db, tx, staff, id)
   if is_disabled {
-    members.disable(edit tx, id, access.power_over(db, staff, id), database)
+    members.disable(edit tx, id, permission, database)
   } else {
-    members.enable(edit tx, id, access.power_over(db, staff, id), database)
+    members.enable(edit tx, id, permission, database)
   }
 }

@@ -2,11 +2,12 @@ import test_tabs { css }
 import server/scenarios { TestClient, anonymous, checkpoint, wait }
 import ./account { mailed_code, signed_in }
 import ./cast { Cast }
-import ./main { play }
+import ./main { play, save_as_coordinator }
 import ./people
 import ./reset
 import ./roles { Role }
 import ./mediations
+import ./oversight
 
 // Returns someone whom the coordinator has invited, and their account's id.
 pub fn invited(name: Str, role: Role = :resident) -> (TestClient, Text) {
@@ -116,7 +117,7 @@ test "a neighbor who is a coordinator can't put a second account of his own on t
       cast.bo.post_call(Server.people.invite("Sam", "sam@example.com", role)),
       cast.bo.post_call(Server.people.set_role(pat_id, role)),
     ] {
-      expect reply.contains("another coordinator has to appoint staff")
+      expect reply.contains("Only a coordinator can do that.")
     }
 
     expect pat.send(Server.account.me()).role is :resident
@@ -145,7 +146,7 @@ test "no staff call changes a neighbor's account, though others may make each on
     mia.send(Server.people.invite("cy", "cy@example.com", :resident))
     cy_id = id_of(mia, "cy")
     _ = mia.send(Server.mediations.open("The dog", bo_id, cy_id))
-    admin.send(Server.people.set_role(bo_id, :coordinator))
+    save_as_coordinator(bo_id)
     if each(false, true) { admin.send(Server.people.set_role(cy_id, :mediator)) }
     call = [
       Server.people.invite("cy", "cy@example.com", :resident),
@@ -154,8 +155,7 @@ test "no staff call changes a neighbor's account, though others may make each on
       Server.people.set_role(cy_id, :resident),
     ][each(0..4)]
     expect bo.send(call) fails e and e.kind is :forbidden
-    expect bo.send(Server.people.list()).filter(it => it.may_change).map(it => it.name)
-      == ["Coordinator", "mia"]
+    expect not bo.send(Server.people.list()).any(it => it.may_change)
     admin.send(call)
   })
 }
@@ -188,5 +188,69 @@ test "withdrawing doesn't tell other staff which of the residents who have joine
       expect max.send(Server.people.withdraw(id)) fails e
         and e.message == "That invitation has already been accepted or withdrawn."
     }
+  })
+}
+
+const never_a_coordinator =
+  "They've been a resident in a mediation, so they can be a mediator, but never a coordinator."
+
+test "someone who has had a mediation can be made a mediator, but not a coordinator"
+    with scenarios, test_tabs {
+  play(() => {
+    (cast, (cy, cy_id), admin) = (Cast(), invited("cy"), signed_in("admin"))
+    cast.mia.send(Server.mediations.close(cast.id, calls.Seen.of([])))
+    office = admin.open_tab("/people")
+    office.click("Change bo@example.com")
+    office.click("Make coordinator")
+    expect office.screen().contains(never_a_coordinator)
+    expect cast.bo.send(Server.account.me()).role is :resident
+
+    cast.promote_bo(:mediator)
+    expect admin.send(Server.people.set_role(cast.bo_id, :coordinator)) fails e
+      and e.message == never_a_coordinator
+    admin.send(Server.people.set_role(cy_id, :coordinator))
+    expect cy.send(Server.account.me()).role is :coordinator
+  })
+}
+
+test "nor can they be invited as one" with scenarios {
+  play(() => {
+    (Cast { mia, ann_id, .. }, admin) = (Cast(), signed_in("admin"))
+    mia.send(Server.people.invite("cy", "cy@example.com", :resident))
+    _ = mia.send(Server.mediations.open("The dog", ann_id, id_of(mia, "cy")))
+    name = each("cy", "bo")
+    expect admin.send(Server.people.invite(name, "{name}@example.com", :coordinator)) fails e
+      and e.message == never_a_coordinator
+    expect admin.send(Server.people.list()).count(it => it.role is :coordinator) == 1
+  })
+}
+
+test "a neighbor who was saved as a coordinator has only a mediator's powers"
+    with scenarios, test_tabs {
+  play(() => {
+    (cast, (_, max_id), (_, cy_id)) = (Cast(), invited("max", :mediator), invited("cy"))
+    Cast { bo, mia, mia_id, ann_id, .. } = cast
+    other_id = mia.send(Server.mediations.open("Parking", ann_id, cy_id))
+    signed_in("admin").send(Server.people.invite("sam", "sam@example.com", :mediator))
+    cast.promote_bo(:coordinator)
+    for reply in [
+      bo.post_call(Server.oversight.list()),
+      bo.post_call(Server.oversight.hand_over(other_id, calls.Seen.of(mia_id), max_id)),
+      bo.post_call(Server.people.set_disabled(mia_id, true)),
+      bo.post_call(Server.people.set_disabled(mia_id, false)),
+      bo.post_call(Server.people.set_disabled(id_of(bo, "admin"), true)),
+      bo.post_call(Server.people.set_role(mia_id, :resident)),
+      bo.post_call(Server.people.set_role(cy_id, :resident)),
+      bo.post_call(Server.people.invite("sam", "sam@example.com", :resident)),
+      bo.post_call(Server.people.withdraw(id_of(bo, "sam"))),
+    ] {
+      expect reply.contains("Only a coordinator can do that.")
+    }
+
+    everyone = bo.send(Server.people.list())
+    expect everyone.filter(it => it.role is :coordinator).map(it => it.name) == ["Coordinator"]
+    expect everyone.filter(it => it.may_change).map(it => it.name) == ["cy"]
+    expect bo.open_tab("/").texts(css("nav a")) == ["Home", "People", "Account"]
+    bo.send(Server.people.set_disabled(cy_id, true))
   })
 }

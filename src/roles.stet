@@ -1,6 +1,5 @@
 // Each account has one role, which is saved as its rank (`user.role`). An export that takes `Staff`
 // in place of `User` is for mediators and coordinators.
-import calls
 
 pub type Role = resident | mediator | coordinator
 
@@ -11,10 +10,8 @@ pub table Role.rank(self) -> Int {
   :coordinator => 5
 }
 
+// This is the role that was saved. For whether someone has a coordinator's powers, ask
+// `access.role_of`.
 pub fn with_rank(rank: Int) -> Role {
   Role.all.filter(role => role.rank() <= rank).max_by(role => role.rank()) else :resident
-}
-
-pub fn check_coordinator(rank: Int) {
-  if rank < Role.coordinator.rank() { fail calls.forbidden("Only a coordinator can do that.") }
 }

@@ -56,7 +56,9 @@ fn handovers_are_recorded(before: State, after: State, tx: saved_state.Tx) -> Bo
     if now.mediator_id == was.mediator_id { return now.handovers == was.handovers }
     var recorded = copy was.handovers
     recorded.push(rows.Handover { from_id: was.mediator_id, to_id: now.mediator_id, at: tx.now })
-    tx.role >= Role.coordinator.rank() and now.handovers == recorded
+    tx.role >= Role.coordinator.rank()
+      and not before.has_neighbor(tx.user_id)
+      and now.handovers == recorded
   })
 }
 

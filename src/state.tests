@@ -76,6 +76,7 @@ test "a coordinator changes the mediator, on the record" {
 
   expect broken(opened(), "cora", db => db.mediations.put("m", openly)) is none
   expect broken(opened(), "max", db => db.mediations.put("m", openly)) == rule
+  expect broken_as(opened(), "bo", :coordinator, db => db.mediations.put("m", openly)) == rule
   expect broken(opened(), "cora", db => db.mediations.put("m", quietly)) == rule
 
   var handed_over = opened()

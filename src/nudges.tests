@@ -1,5 +1,5 @@
 import calls { Seen }
-import server/scenarios { Checkpoint, checkpoint, kill, start, wait }
+import server/scenarios { Checkpoint, checkpoint, kill, set_peer, start, wait }
 import ./account { signed_in }
 import ./cast { Cast }
 import ./main { play }
@@ -171,5 +171,42 @@ test "a neighbor is nudged when a term enters or leaves the agreement" {
       cast.answer(cast.ann, 1, choice)
       expect nudged(since) == ["bo", "mia"]
     }
+  })
+}
+
+// ## The log
+
+const late_warning = "the oldest pending item"
+
+test "an email goes out after five minutes, with no warning in the log" {
+  play(() => {
+    cast = Cast()
+    wait(10m)
+    since = checkpoint()
+    _ = cast.ann_writes("Shut up!")
+    wait(295s)
+    expect since.outgoing_calls("MAIL").is_empty()
+    wait(10s)
+    expect since.outgoing_calls("MAIL mia@example.com").size == 1
+    expect nudged(since) == ["mia"]
+    expect not since.was_logged(late_warning)
+  })
+}
+
+test "the log does warn while the relay is down, and one email comes once it's back" {
+  play(() => {
+    cast = Cast()
+    wait(10m)
+    since = checkpoint()
+    set_peer("smtp", :down)
+    for _ in 0..3 {
+      _ = cast.ann_writes("Shut up!")
+      wait(5m)
+    }
+
+    expect since.was_logged(late_warning)
+    set_peer("smtp", :ok)
+    wait(10m)
+    expect nudged(since) == ["mia"]
   })
 }

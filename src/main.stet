@@ -10,6 +10,7 @@ import server/compression
 import server/config
 import server/earlier_pages
 import server/http
+import server/jobs
 import server/members
 import server/private_rows
 import server/saved_state
@@ -39,6 +40,9 @@ claim never uses members.set_role except [people.give_role]
 claim never uses members.withdraw_invitation except [people.withdraw]
 claim never uses members.remove_account
 claim never uses members.delete_account
+
+// A job is done as soon as it can be, so the log's warning of one that's waiting means an outage.
+claim never uses jobs.again_in
 
 fn main() {
   system.private_file_modes()  // so that this machine's other users can't read what it saves

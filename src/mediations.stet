@@ -95,7 +95,7 @@ pub fn add(edit db: State, edit tx: Tx, topic: Topic, first_id: Str, second_id: 
   mediation = Mediation { topic, first_id, second_id, mediator_id: tx.user_id, opened_at: tx.now }
   access.check_impartial(db, tx.user_id, mediation)
   db.mediations.insert(id, mediation)
-  nudge_residents(edit tx, mediation)
+  nudge_residents(edit db, tx, mediation)
   id
 }
 
@@ -124,12 +124,12 @@ export mutation close(
     message: "The agreement has just changed. Please look at it before you close.",
   )
   db.mediations.put(id, Mediation { ..seat.mediation, closed_at: tx.now })
-  nudge_residents(edit tx, seat.mediation)
+  nudge_residents(edit db, tx, seat.mediation)
 }
 
 export mutation reopen(user: User, edit db: State, edit tx: Tx, id: Text) {
   seat = access.seat(db, user, id)
   seat.check_mediator()
   db.mediations.put(id, Mediation { ..seat.mediation, closed_at: none })
-  nudge_residents(edit tx, seat.mediation)
+  nudge_residents(edit db, tx, seat.mediation)
 }

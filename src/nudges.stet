@@ -11,7 +11,8 @@ import ./roles
 import ./rows { Mediation }
 import ./state { database, State }
 
-// A nudge waits this long, so that a burst of news makes one email.
+// A nudge waits this long, so that a burst of news makes one email. It waits in a table, since the
+// log warns of a job that has been in its queue for long.
 const delay = 5m
 
 // Each job holds the id of the person to nudge.
@@ -19,37 +20,44 @@ data Nudges {}
 
 Nudges is jobs.Queue { name = "nudges" }
 
-pub fn nudge(edit tx: Tx, user_id: Str) {
-  queue = Nudges {}
-  if queue.count_for(tx, user_id) == 0 { queue.add(edit tx, user_id, user_id) }
+pub fn nudge(edit db: State, tx: Tx, user_id: Str) {
+  if db.nudges.has(user_id) or Nudges {}.count_for(tx, user_id) > 0 { return }
+  db.nudges.insert(user_id, tx.now + delay)
 }
 
-pub fn nudge_residents(edit tx: Tx, mediation: Mediation) {
-  nudge(edit tx, mediation.first_id)
-  nudge(edit tx, mediation.second_id)
+pub fn nudge_residents(edit db: State, tx: Tx, mediation: Mediation) {
+  nudge(edit db, tx, mediation.first_id)
+  nudge(edit db, tx, mediation.second_id)
 }
 
 // Someone who has lost a mediation mustn't go on hearing when its residents write.
-pub fn nudge_mediator(db: State, edit tx: Tx, mediation: Mediation) {
+pub fn nudge_mediator(edit db: State, tx: Tx, mediation: Mediation) {
   member = tx.members.get(mediation.mediator_id) else return
-  if access.is_mediating(db, member.id, member.role, mediation) { nudge(edit tx, member.id) }
+  if access.is_mediating(db, member.id, member.role, mediation) { nudge(edit db, tx, member.id) }
 }
 
 // Tells the staff about a resident's request, leaving out that resident's neighbors.
-pub fn nudge_staff(db: State, edit tx: Tx, resident_id: Str) {
+pub fn nudge_staff(edit db: State, tx: Tx, resident_id: Str) {
   staff = tx.members.list().items.filter(member => roles.with_rank(member.role) is not :resident)
   for member in staff {
-    if not db.are_neighbors(member.id, resident_id) { nudge(edit tx, member.id) }
+    if not db.are_neighbors(member.id, resident_id) { nudge(edit db, tx, member.id) }
   }
 }
 
-// Sends the nudges until the server stops.
+// Queues each nudge as its time comes, until the server stops.
+pub fn queue_all() {
+  jobs.when_due(database, db => db.nudges.times(it => it.due), queue)
+}
+
+fn queue(edit db: State, edit tx: Tx, user_id: Str) {
+  db.nudges.remove(user_id)
+  Nudges {}.add(edit tx, user_id, user_id)
+}
+
+// Sends the queued nudges until the server stops.
 pub fn send_all() { Nudges {}.run_calls(database, :one_peer, send) }
 
 fn send(job: jobs.Job<Text>) {
-  time_left = job.added_at + delay - Clock.now()
-  if time_left > 0s { fail jobs.again_in(time_left) }
-
   member = database.members().get(job.value) else return
   if member.disabled or member.invited { return }
   address =

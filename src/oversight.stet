@@ -61,8 +61,8 @@ export mutation hand_over(
   var handovers = copy mediation.handovers
   handovers.push(Handover { from_id: mediation.mediator_id, to_id, at: tx.now })
   db.mediations.put(id, Mediation { ..mediation, mediator_id: to_id, handovers })
-  nudge_residents(edit tx, mediation)
-  nudge(edit tx, to_id)
+  nudge_residents(edit db, tx, mediation)
+  nudge(edit db, tx, to_id)
 }
 
 fn can_mediate(tx: Tx, user_id: Str) -> Bool {

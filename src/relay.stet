@@ -81,7 +81,7 @@ export mutation draft(
   message = on_its_way(db, seat, sender_id, number)
   seen.check_unchanged(message.stage)
   move(edit db, seat, sender_id, number, message, :drafted(wording))
-  nudge(edit tx, sender_id)
+  nudge(edit db, tx, sender_id)
 }
 
 export mutation hold(
@@ -103,7 +103,7 @@ export mutation hold(
   message = on_its_way(db, seat, sender_id, number)
   seen.check_unchanged(message.stage)
   move(edit db, seat, sender_id, number, message, :held(reason))
-  nudge(edit tx, sender_id)
+  nudge(edit db, tx, sender_id)
 }
 
 // ## The sender's part
@@ -135,7 +135,7 @@ export mutation approve(
   move(edit db, seat, user.id, number, message, :approved(wording))
   position = db.deliveries.count_under(id) + 1
   db.deliveries.insert((id, user.id, number), Delivery { wording, position, delivered_at: tx.now })
-  nudge(edit tx, seat.mediation.neighbor_of(user.id))
+  nudge(edit db, tx, seat.mediation.neighbor_of(user.id))
 }
 
 export mutation send_back(
@@ -155,7 +155,7 @@ export mutation send_back(
   seat = access.open_seat(db, user, id)
   (message, wording) = draft_to_decide(db, seat, number, seen)
   move(edit db, seat, user.id, number, message, :sent_back(wording, reason))
-  nudge_mediator(db, edit tx, seat.mediation)
+  nudge_mediator(edit db, tx, seat.mediation)
 }
 
 // This takes no Seen, since a newer draft is no reason to keep what its sender wants dropped.

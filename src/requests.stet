@@ -28,7 +28,7 @@ export mutation ask(user: User, edit db: State, edit tx: Tx, text: Words) {
   }
 
   db.requests.insert(user.id, Private(user.id, HelpRequest { text, asked_at: tx.now }))
-  nudge_staff(db, edit tx, user.id)
+  nudge_staff(edit db, tx, user.id)
 }
 
 export mutation take_back(user: User, edit db: State) { db.requests.remove(user.id) }

@@ -37,6 +37,7 @@ pub fn add(edit router: backend.Router) {
   waiting.add_routes(edit router)
   backend.add_sign_out(edit router, database)
   router.background(() => account_mail.send_links(database))
+  router.background(() => nudges.queue_all())
   router.background(() => nudges.send_all())
 }
 

@@ -19,6 +19,9 @@ pub type State {
   pub terms: store.Table<TermKey, Term> = store.Table(),
   pub read_counts: store.Table<ReadKey, Size> = store.Table(),
 
+  // When each person's next email is due, by their id.
+  pub nudges: store.Table<Text, Moment, store.InMemory, NudgeIndexes> = store.Table(),
+
   // A private row's owner is the resident whose secret it is. Only access.stet can open one.
   pub messages: store.Table<MessageKey, Private<Message>> = store.Table(),
   pub answers: store.Table<AnswerKey, Private<Answer>> = store.Table(),
@@ -35,6 +38,12 @@ pub MediationIndexes is store.Indexes<Text, Mediation> {
     @person.add(mediation.second_id)
     @person.add(mediation.mediator_id)
   }
+}
+
+pub data NudgeIndexes { due: store.Due }
+
+pub NudgeIndexes is store.Indexes<Text, Moment> {
+  fn add_keys(edit self, _user_id: Text, due_at: Moment) { @due.add(due_at) }
 }
 
 // Whether these two are the residents of some mediation, open or closed. Either may have joined the
@@ -89,6 +98,7 @@ pub State is saved_state.Stored {
       deliveries: _,
       terms: _,
       read_counts: _,
+      nudges: _,
       messages: _,
       answers: _,
       requests: _,

@@ -76,7 +76,7 @@ export mutation propose(user: User, edit db: State, edit tx: Tx, id: Text, wordi
   seat = access.open_seat(db, user, id)
   seat.check_mediator()
   db.terms.insert((id, db.terms.count_under(id) + 1), Term { wording })
-  nudge_residents(edit tx, seat.mediation)
+  nudge_residents(edit db, tx, seat.mediation)
 }
 
 export mutation reword(
@@ -115,7 +115,7 @@ fn replace_term(edit db: State, edit tx: Tx, seat: Seat, number: Int, term: Term
   db.terms.put((seat.id, number), term)
   db.answers.remove((seat.id, number, seat.mediation.first_id))
   db.answers.remove((seat.id, number, seat.mediation.second_id))
-  nudge_residents(edit tx, seat.mediation)
+  nudge_residents(edit db, tx, seat.mediation)
 }
 
 // ## A resident's part
@@ -164,11 +164,11 @@ export mutation answer(
   given = Answer { choice, wording: term.wording, answered_at: tx.now }
   was_agreed = is_agreed(db, seat, number)
   db.answers.put((id, number, user.id), Private(user.id, given))
-  nudge_mediator(db, edit tx, seat.mediation)
+  nudge_mediator(edit db, tx, seat.mediation)
 
   // A nudge for any other answer would tell the neighbor that there had been one.
   if is_agreed(db, seat, number) != was_agreed {
-    nudge(edit tx, seat.mediation.neighbor_of(user.id))
+    nudge(edit db, tx, seat.mediation.neighbor_of(user.id))
   }
 }
 

@@ -114,8 +114,8 @@ export mutation write(
   message = Message { author_id: user.id, text, written_at: tx.now, stage }
   db.messages.insert((id, resident_id, count + 1), Private(resident_id, message))
   if seat.is_mediator {
-    nudge(edit tx, resident_id)
+    nudge(edit db, tx, resident_id)
   } else {
-    nudge_mediator(db, edit tx, seat.mediation)
+    nudge_mediator(edit db, tx, seat.mediation)
   }
 }

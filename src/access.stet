@@ -2,7 +2,7 @@
 // test the user themselves.
 import calls
 import server/backend { Staff, Tx, User }
-import server/members { Member }
+import server/members { Member, Members }
 import server/private_rows
 import ./roles { Role }
 import ./rows { Answer, Delivery, HelpRequest, Mediation, Message, MessageKey, Term }
@@ -18,7 +18,7 @@ pub check Seat {
 }
 
 // A mediator reads both residents' own words, so a neighbor of either can't be theirs.
-pub fn is_impartial(db: State, mediator_id: Str, mediation: Mediation) -> Bool {
+fn is_impartial(db: State, mediator_id: Str, mediation: Mediation) -> Bool {
   not db.are_neighbors(mediator_id, mediation.first_id)
     and not db.are_neighbors(mediator_id, mediation.second_id)
 }
@@ -35,6 +35,22 @@ pub fn is_mediating(db: State, user_id: Str, rank: Int, mediation: Mediation) ->
   mediation.mediator_id == user_id
     and rank >= Role.mediator.rank()
     and is_impartial(db, user_id, mediation)
+}
+
+// Whether a mediation is open, and has nobody who can mediate it right now.
+pub fn needs_mediator(db: State, accounts: Members, mediation: Mediation) -> Bool {
+  // Claims and the code that they check both call this, so it has a claim of its own.
+  claim result
+    == (mediation.closed_at is none
+      and (accounts.get(mediation.mediator_id) is not some(member)
+        or member.disabled
+        or member.role < Role.mediator.rank()
+        or db.are_neighbors(mediation.mediator_id, mediation.first_id)
+        or db.are_neighbors(mediation.mediator_id, mediation.second_id)))
+
+  if mediation.closed_at is not none { return false }
+  member = accounts.get(mediation.mediator_id) else return true
+  member.disabled or not is_mediating(db, mediation.mediator_id, member.role, mediation)
 }
 
 fn find_seat(db: State, user: User, id: Str) -> Seat? {
@@ -195,6 +211,30 @@ pub fn requester_ids(db: State, _: Staff) -> List<Text> { db.requests.all().keys
 pub fn all_mediations(db: State, staff: Staff) -> List<(Text, Mediation)> {
   check_coordinator(db, staff)
   db.mediations.all().reversed().to_list()
+}
+
+// The ids of the mediations that need a mediator. A coordinator gets them all, and anyone else just
+// those that they're a resident in.
+pub fn stranded_ids(db: State, accounts: Members, user: User) -> List<Text> {
+  claim every id: Text {
+    result.has(id)
+      == (db.mediations.row(id) is some(saved)
+        and needs_mediator(db, accounts, saved)
+        and (saved.has_resident(user.id) or has_coordinators_powers(db, user.id, user.role)))
+  }
+
+  sees_all = role_of(db, user.id, user.role) is :coordinator
+  ids = if sees_all {
+    db.mediations.all().keys()
+  } else {
+    db.mediations.all_with_key(it => it.person, user.id).keys()
+  }
+
+  ids.filter(id => {
+    db.mediations.get(id) is some(mediation)
+      and (sees_all or mediation.has_resident(user.id))
+      and needs_mediator(db, accounts, mediation)
+  })
 }
 
 pub fn mediation_to_hand_over(db: State, staff: Staff, id: Str) -> Mediation {

@@ -54,6 +54,18 @@ pub fn Cast.mia_falls_out_with(self, resident_id: Str, role: Role) {
   }
 }
 
+// The ways in which Mia can stop being able to mediate, with nobody in her place.
+pub type Loss = disabled | demoted | neighbor_of_ann | neighbor_of_bo
+
+pub fn Cast.lose_mia(self, loss: Loss) {
+  match loss {
+    :disabled => signed_in("admin").send(Server.people.set_disabled(@mia_id, true))
+    :demoted => signed_in("admin").send(Server.people.set_role(@mia_id, :resident))
+    :neighbor_of_ann => @mia_falls_out_with(@ann_id, :mediator)
+    :neighbor_of_bo => @mia_falls_out_with(@bo_id, :mediator)
+  }
+}
+
 // Opens the mediation's screen.
 pub fn Cast.open(self, person: TestClient) -> BrowserTab { person.open_tab("/mediations/{@id}") }
 

@@ -7,7 +7,7 @@ import ./agreement { AgreedTerm }
 import ./nudges { nudge_residents }
 import ./roles
 import ./rows { Mediation, Topic }
-import ./state { State }
+import ./state { database, State }
 import ./waiting { Waiting }
 
 pub data Resident { key id: Text, name: Text }
@@ -66,6 +66,11 @@ export query mine(user: User, db: State) -> List<Overview> {
 
 export query one(user: User, db: State, id: Text) -> Overview {
   overview(db, access.seat(db, user, id))
+}
+
+// This is apart from the Overview, since a query that takes `db` can't read the accounts.
+export query stranded_ids(user: User) -> List<Text> {
+  access.stranded_ids(database.state(), database.members(), user)
 }
 
 // Whoever opens a mediation is its mediator. Returns its id.

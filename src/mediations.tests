@@ -2,12 +2,13 @@ import calls { Edit }
 import test_tabs { css }
 import server/scenarios { anonymous, wait }
 import ./account { signed_in }
-import ./cast { Cast }
+import ./cast { Cast, Loss }
 import ./people { invited }
 import ./main { play }
 import ./threads
 import ./relay
 import ./terms
+import ./oversight
 
 test "a newcomer has no mediations, and a visitor is asked to sign in" with scenarios {
   play(() => {
@@ -168,5 +169,95 @@ test "a mediation isn't closed on an agreement that a resident has just left" wi
     cast.answer(cast.bo, 1, :declined(none))
     expect cast.mia.send(Server.mediations.close(cast.id, seen)) fails e
       and e.message.starts_with("The agreement has just changed.")
+  })
+}
+
+// ## A lost mediator
+
+const no_mediator = "This mediation has no mediator right now. You can carry on, and the next mediator will read what you write."
+
+const no_mediator_on_card = "This has no mediator right now."
+
+test "both residents see that there's no mediator, in the same words, until a handover"
+    with scenarios, test_tabs {
+  play(() => {
+    (cast, (max, max_id)) = (Cast(), invited("max", :mediator))
+    _ = cast.ann_writes("Shut up!")
+    screens = [cast.ann, cast.bo].map(person => cast.open(person))
+    homes = [cast.ann, cast.bo].map(person => person.open_tab("/"))
+    screens[0].type("Write to mia", "Slob!")
+    cast.lose_mia(Loss.all[each(0..Loss.all.size)])
+    wait(3s)
+    for tab in screens { expect tab.texts(css(".alert")) == [no_mediator] }
+    for tab in homes {
+      expect tab.texts(css(".mediations .status")) == [no_mediator_on_card]
+    }
+
+    expect screens[0].is_visible("Waiting for a draft from the next mediator")
+    screens[0].click("Send to the next mediator")
+
+    signed_in("admin").send(Server.oversight.hand_over(cast.id, Seen.of(cast.mia_id), max_id))
+    wait(3s)
+    for tab in screens + homes { expect not tab.screen().contains("no mediator") }
+    expect screens[0].texts(css(".draft .status")) == List.filled(2, "Waiting for a draft from max")
+    expect max.open_tab("/").texts(css(".to-do .badge")) == ["2 drafts to write"]
+  })
+}
+
+test "nothing on a resident's screens names a lost mediator, and they can still take each step"
+    with scenarios, test_tabs {
+  play(() => {
+    cast = Cast()
+    Cast { id, ann, .. } = cast
+    cast.carry(ann, "Ugh.", "Please.")
+    _ = cast.ann_writes("Ugh.")
+    drafts = [3, 4].map(number => cast.mia_drafts(cast.ann_writes("Ugh {number}."), "Hush."))
+    for wording in ["No TV", "No guests"] { cast.propose(wording) }
+    cast.both_accept(1)
+    cast.lose_mia(each(:disabled, :demoted))
+    ann.send(Server.relay.send_back(id, 3, drafts[0], "Too soft."))
+    cast.answer(ann, 2, :accepted)
+    for person in [ann, cast.bo] {
+      tab = person.open_tab("/")
+      expect not tab.screen().contains("mia")
+      for part in ["private", "shared", "terms", "agreement"] {
+        tab.visit("/mediations/{id}?part={part}")
+        expect tab.is_visible(no_mediator) and not tab.screen().contains("mia")
+      }
+    }
+
+    ann.send(Server.relay.withdraw(id, 2))
+    ann.send(Server.relay.approve(id, 4, drafts[1]))
+    expect cast.what_bo_reads() == ["Please.", "Hush."]
+  })
+}
+
+test "the notice goes when the mediator is back, and is never on a closed mediation"
+    with scenarios, test_tabs {
+  play(() => {
+    (cast, (cy, _), coordinator) = (Cast(), invited("cy"), signed_in("admin"))
+    Cast { id, mia, ann, mia_id, ann_id, bo_id, .. } = cast
+    closed_id = mia.send(Server.mediations.open("Parking", ann_id, bo_id))
+    mia.send(Server.mediations.close(closed_id, Seen.of([])))
+    (loss, return_of_mia) = each(
+      (Loss.demoted, Server.people.set_role(mia_id, :mediator)),
+      (Loss.disabled, Server.people.set_disabled(mia_id, false)),
+    )
+    cast.lose_mia(loss)
+    for person in [ann, coordinator] {
+      expect person.send(Server.mediations.stranded_ids()) == [id]
+    }
+
+    for person in [cy, invited("max", :mediator).0] {
+      expect person.send(Server.mediations.stranded_ids()).is_empty()
+    }
+
+    expect not ann.open_tab("/mediations/{closed_id}").screen().contains("no mediator")
+    (home, tab) = (ann.open_tab("/"), cast.open(ann))
+    expect home.count(css(".mediations .status")) == 1 and tab.is_visible(no_mediator)
+    coordinator.send(return_of_mia)
+    wait(3s)
+    expect home.count(css(".mediations .status")) == 0 and tab.count(css(".alert")) == 0
+    expect tab.is_visible("Send to mia")
   })
 }

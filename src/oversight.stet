@@ -15,7 +15,6 @@ pub data Assignment {
   residents: List<Resident>,
   mediator_id: Text,
   mediator: Text,
-  is_impartial: Bool,
   opened_at: Moment,
   is_closed: Bool,
 }
@@ -29,7 +28,6 @@ export query list(staff: Staff, db: State) -> List<Assignment> {
     residents: mediations.residents_of(db, mediation),
     mediator_id: mediation.mediator_id,
     mediator: name_of(db, mediation.mediator_id),
-    is_impartial: access.is_impartial(db, mediation.mediator_id, mediation),
     opened_at: mediation.opened_at,
     is_closed: mediation.closed_at is not none,
   })

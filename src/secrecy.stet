@@ -5,6 +5,7 @@ part secrecy_lemmas
 
 import calls { Seen }
 import server/backend { Tx, User }
+import server/members { Members }
 import ./access { Seat }
 import ./agreement
 import ./mediations
@@ -240,6 +241,14 @@ pub fn hidden_from_agreement(a: State, b: State, user: User, id: Text) -> ProofO
 
   proof if access.seat(a, user, id) returns seat { same_agreement(a, b, user, seat) }
   same_outcome(a, b, db => agreement.terms(user, db, id))
+}
+
+pub fn hidden_from_stranded(a: State, b: State, accounts: Members, user: User) -> ProofOnly<Bool>
+    fails nothing {
+  proved require look_alike(a, b, user)
+  claim result
+
+  same_outcome(a, b, db => access.stranded_ids(db, accounts, user))
 }
 
 pub fn hidden_from_own_request(a: State, b: State, user: User) -> ProofOnly<Bool> fails nothing {

@@ -5,7 +5,7 @@ import ../../src/agreement { AgreedTerm }
 import ../../src/mediations { Overview }
 import ./parts { Audience }
 
-pub view AgreementPanel(mediation: Overview, agreed: [AgreedTerm]) {
+pub view AgreementPanel(mediation: Overview, is_stranded: Bool, agreed: [AgreedTerm]) {
   <Audience is_private={false}>
     "Both residents see this. A term is here only while both accept its wording."
   </Audience>
@@ -16,7 +16,8 @@ pub view AgreementPanel(mediation: Overview, agreed: [AgreedTerm]) {
       <Icon name={icons.handshake}/>
       <h2>"Our agreement: {mediation.topic}"</h2>
       <p class="muted">
-        "Between {locale.list(mediation.residents.map(it => it.name))}, with {mediation.mediator} as mediator"
+        "Between {locale.list(mediation.residents.map(it => it.name))}"
+        if not is_stranded { ", with {mediation.mediator} as mediator" }
       </p>
       <dl>
         for term in agreed {

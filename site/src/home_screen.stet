@@ -15,6 +15,7 @@ import ./sign_in { HowItWorks }
 view HomeScreen() at "/" in Shell {
   live me = await Server.account.me()
   live mine = await Server.mediations.mine()
+  live stranded_ids = await Server.mediations.stranded_ids()
   live my_request = await Server.requests.mine()
   live open = @mine.filter(it => it.closed_at is none)
   live closed = @mine.filter(it => it.closed_at is not none)
@@ -46,7 +47,7 @@ view HomeScreen() at "/" in Shell {
       }
     </p>
   } else {
-    <MediationList listed={@open}/>
+    <MediationList listed={@open} stranded_ids={@stranded_ids}/>
   }
   if @is_staff { <RequestQueue/> }
   if not @closed.is_empty() {
@@ -55,18 +56,19 @@ view HomeScreen() at "/" in Shell {
   if not @is_staff { <section><h2>"How it works"</h2><HowItWorks/></section> }
 }
 
-view MediationList(listed: [Overview]) {
+view MediationList(listed: [Overview], stranded_ids: [Text] = []) {
   <ul class="mediations">
-    for mediation in listed { <MediationCard mediation={mediation}/> }
+    for mediation in listed { <MediationCard mediation={mediation} is_stranded={stranded_ids.has(mediation.id)}/> }
   </ul>
 }
 
-view MediationCard(mediation: Overview) {
+view MediationCard(mediation: Overview, is_stranded: Bool) {
   <li class="card" class.closed={mediation.closed_at is not none}>
     <h2>
       <a href="/mediations/{mediation.id}?part={first_to_see(mediation).name}">{mediation.topic}</a>
     </h2>
-    <p>{who_is_in(mediation)}</p>
+    <p>{who_is_in(mediation, is_stranded)}</p>
+    if is_stranded { <p class="status danger">"This has no mediator right now."</p> }
     <small class="muted">
       if mediation.closed_at is some(closed_at) {
         "Closed {locale.moment_date(closed_at)}"

@@ -5,9 +5,9 @@ import widgets/dialog
 import ../../src/agreement { AgreedTerm }
 import ../../src/mediations { Overview }
 
-pub view MediationHeader(mediation: Overview, agreed: List<AgreedTerm>) {
+pub view MediationHeader(mediation: Overview, is_stranded: Bool, agreed: List<AgreedTerm>) {
   <header>
-    <hgroup><h1>{mediation.topic}</h1><p>{who_is_in(mediation)}</p></hgroup>
+    <hgroup><h1>{mediation.topic}</h1><p>{who_is_in(mediation, is_stranded)}</p></hgroup>
     if mediation.neighbor is none {
       if mediation.closed_at is none {
         <CloseButton id={mediation.id} agreed={agreed}/>
@@ -16,6 +16,12 @@ pub view MediationHeader(mediation: Overview, agreed: List<AgreedTerm>) {
       }
     }
   </header>
+  // This never says why, since the reason may be a neighbor's other dispute.
+  if is_stranded {
+    <div class="alert warning not-printed" role="status">
+      "This mediation has no mediator right now. You can carry on, and the next mediator will read what you write."
+    </div>
+  }
   for index, change in mediation.handovers key index {
     <div class="alert not-printed">
       "{change.to} took over from {change.from} on {locale.moment_date(change.at, :long)}. A new mediator can read everything here."
@@ -41,8 +47,9 @@ view CloseButton(id: Str, agreed: List<AgreedTerm>) {
   <button on.click={await close()}>"Close mediation"</button>
 }
 
-pub fn who_is_in(mediation: Overview) -> Text {
+pub fn who_is_in(mediation: Overview, is_stranded: Bool) -> Text {
   match mediation.neighbor {
+    some(neighbor) if is_stranded => "With {neighbor}"
     some(neighbor) => "With {neighbor}, through {mediation.mediator}"
     none => "Between {locale.list(mediation.residents.map(resident => resident.name))}"
   }

@@ -25,6 +25,11 @@ view MediationScreen(id: Text, edit part: Part = :private) at "/mediations/{id}"
   live crossed = await Server.relay.crossed(id)
   live listed = await Server.terms.list(id)
   live agreed = await Server.agreement.terms(id)
+  live stranded_ids = await Server.mediations.stranded_ids()
+  live is_stranded = @stranded_ids.has(id)
+
+  // Whoever will read what a resident writes now.
+  live mediator = if @is_stranded { "the next mediator" } else { @mediation.mediator }
   live parts = Part.all.filter(it => it is not :second or @mediation.neighbor is none)
   live shown = if @parts.has(@part) { @part } else { Part.private }
 
@@ -33,7 +38,7 @@ view MediationScreen(id: Text, edit part: Part = :private) at "/mediations/{id}"
     Window.focus("composer")
   }
 
-  <MediationHeader mediation={@mediation} agreed={@agreed}/>
+  <MediationHeader mediation={@mediation} is_stranded={@is_stranded} agreed={@agreed}/>
   <tabs.Tabs
     id="parts"
     aria-label="Parts of this mediation"
@@ -49,15 +54,15 @@ view MediationScreen(id: Text, edit part: Part = :private) at "/mediations/{id}"
       <div class="panel" hidden={item != @shown}>
         match item {
           :private | :second => if @my_threads.get(Int(item)) is some(thread) {
-            <ThreadPanel key={thread.resident.id} mediation={@mediation} thread={thread}/>
+            <ThreadPanel key={thread.resident.id} mediation={@mediation} mediator={@mediator} thread={thread}/>
           }
           :shared => <CrossedPanel
             mediation={@mediation}
             messages={@crossed}
             on.reply={start_reply()}
           />
-          :terms => <TermsPanel mediation={@mediation} listed={@listed}/>
-          :agreement => <AgreementPanel mediation={@mediation} agreed={@agreed}/>
+          :terms => <TermsPanel mediation={@mediation} mediator={@mediator} listed={@listed}/>
+          :agreement => <AgreementPanel mediation={@mediation} is_stranded={@is_stranded} agreed={@agreed}/>
         }
       </div>
     }

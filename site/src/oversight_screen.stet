@@ -4,6 +4,7 @@ import fields
 import locale
 import extra/data_table { column }
 import widgets/dialog
+import ../../src/mediations
 import ../../src/oversight { Assignment }
 import ../../src/people { Person }
 import ./layout { Shell }
@@ -25,11 +26,9 @@ data Line {
 
 Line is fields.Fields
 
-fn Line.new(assignment: Assignment, staff: [Person]) -> Line {
-  Assignment { id, topic, residents, mediator_id, mediator, is_impartial, opened_at, is_closed } =
-    assignment
-  has_mediator = is_impartial and staff.any(person => person.id == mediator_id)
-  standing: Standing = if is_closed { :closed } else if has_mediator { :open } else { :stranded }
+fn Line.new(assignment: Assignment, stranded_ids: [Text]) -> Line {
+  Assignment { id, topic, residents, mediator, opened_at, is_closed, .. } = assignment
+  standing: Standing = if is_closed { :closed } else if stranded_ids.has(id) { :stranded } else { :open }
   Line {
     id,
     topic,
@@ -42,6 +41,7 @@ fn Line.new(assignment: Assignment, staff: [Person]) -> Line {
 
 view OversightScreen() at "/oversight" in Shell {
   live assignments = await Server.oversight.list()
+  live stranded_ids = await Server.mediations.stranded_ids()
   live everyone = await Server.people.list()
   live staff =
     @everyone.filter(it => it.role is not :resident and not it.is_disabled and not it.is_invited)
@@ -53,7 +53,7 @@ view OversightScreen() at "/oversight" in Shell {
     column("opened_at", "Opened"),
     data_table.actions_column("Actions", width: 130),
   ]
-  live table = data_table.table(@assignments.map(it => Line(it, @staff)), line => line.id, @columns)
+  live table = data_table.table(@assignments.map(it => Line(it, @stranded_ids)), line => line.id, @columns)
   var chosen_id: Text? = none
 
   <header>

@@ -2,24 +2,21 @@
 import calls
 import icons { Icon }
 import widgets/dialog
-import ../../src/mediations { Overview }
 import ../../src/relay
 import ../../src/rows { Stage }
 import ./parts { ReasonForm }
 
-pub view SenderDraft(mediation: Overview, neighbor: Str, number: Int, stage: Stage) {
-  live mediator = mediation.mediator
-
+pub view SenderDraft(id: Str, mediator: Str, neighbor: Str, number: Int, stage: Stage) {
   <div class="draft" class.your-turn={stage is :drafted(_)}>
     match stage {
       :private => {}
-      :needs_draft => <p class="status">"Waiting for a draft from {@mediator}"</p>
+      :needs_draft => <p class="status">"Waiting for a draft from {mediator}"</p>
       :drafted(wording) => {
         <p class="status warning">"Your turn. Is this what you want {neighbor} to read?"</p>
         <p class="words wording">{wording}</p>
       }
       :sent_back(wording, reason) => {
-        <p class="status">"Waiting for a new draft from {@mediator}"</p>
+        <p class="status">"Waiting for a new draft from {mediator}"</p>
         <p class="words wording">{wording}</p>
         <p class="words">"You asked: “{reason}”"</p>
       }
@@ -35,9 +32,9 @@ pub view SenderDraft(mediation: Overview, neighbor: Str, number: Int, stage: Sta
       }
     }
     if stage is :drafted(_) {
-      <Decision id={mediation.id} neighbor={neighbor} number={number} stage={stage}/>
+      <Decision id={id} neighbor={neighbor} number={number} stage={stage}/>
     } else if stage is :needs_draft | :sent_back(_, _) {
-      <div class="row"><WithdrawButton id={mediation.id} number={number}/></div>
+      <div class="row"><WithdrawButton id={id} number={number}/></div>
     }
   </div>
 }

@@ -8,10 +8,10 @@ import ./parts { Audience }
 import ./term_answer { TermAnswer }
 import ./term_editor { ProposeForm, Stances, TermTools }
 
-pub view TermsPanel(mediation: Overview, listed: TermList) {
+pub view TermsPanel(mediation: Overview, mediator: Str, listed: TermList) {
   <Audience is_private={true}>
     if mediation.neighbor is some(neighbor) {
-      "You both see these terms, but only {mediation.mediator} sees your answers. {neighbor} finds out only when you both accept."
+      "You both see these terms, but only {mediator} sees your answers. {neighbor} finds out only when you both accept."
     } else {
       "Both residents see these terms, but not each other's answers."
     }

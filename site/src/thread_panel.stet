@@ -6,9 +6,9 @@ import ./mediator_draft { MediatorDraft }
 import ./parts { AskBeforeLeaving, Audience, Byline }
 import ./sender_draft { SenderDraft }
 
-pub view ThreadPanel(mediation: Overview, thread: Thread) {
+pub view ThreadPanel(mediation: Overview, mediator: Text, thread: Thread) {
   live is_mediator = mediation.neighbor is none
-  live partner = if @is_mediator { thread.resident.name } else { mediation.mediator }
+  live partner = if @is_mediator { thread.resident.name } else { mediator }
   live outsider = mediation.residents.first_where(it => it.id != thread.resident.id)?.name else ""
 
   // This is fixed as the thread appears, so that nothing folds while it's being read.
@@ -50,7 +50,8 @@ pub view ThreadPanel(mediation: Overview, thread: Thread) {
           />
         } else {
           <SenderDraft
-            mediation={mediation}
+            id={mediation.id}
+            mediator={mediator}
             neighbor={@outsider}
             number={entry.number}
             stage={entry.stage}

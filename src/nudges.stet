@@ -44,6 +44,12 @@ pub fn nudge_staff(edit db: State, tx: Tx, resident_id: Str) {
   }
 }
 
+pub fn nudge_coordinators(edit db: State, tx: Tx) {
+  for member in tx.members.list().items {
+    if access.role_of(db, member.id, member.role) is :coordinator { nudge(edit db, tx, member.id) }
+  }
+}
+
 // Queues each nudge as its time comes, until the server stops.
 pub fn queue_all() {
   jobs.when_due(database, db => db.nudges.times(it => it.due), queue)

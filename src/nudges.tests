@@ -1,12 +1,12 @@
 import calls { Seen }
 import server/scenarios { Checkpoint, checkpoint, kill, set_peer, start, wait }
 import ./account { signed_in }
-import ./cast { Cast }
+import ./cast { Cast, Loss }
 import ./main { play }
 import ./mediations
 import ./oversight
 import ./relay
-import ./people
+import ./people { invited }
 import ./requests
 import ./threads
 import ./terms
@@ -141,8 +141,8 @@ test "a burst of terms makes one email each, even across a restart, and an answe
 test "a request nudges the staff, apart from any who have left" {
   play(() => {
     cast = Cast()
+    cast.lose_mia(:disabled)
     wait(10m)
-    signed_in("admin").send(Server.people.set_disabled(cast.mia_id, true))
     since = checkpoint()
     cast.ann.send(Server.requests.ask("The smoke"))
     expect nudged(since) == ["admin"]
@@ -171,6 +171,53 @@ test "a neighbor is nudged when a term enters or leaves the agreement" {
       cast.answer(cast.ann, 1, choice)
       expect nudged(since) == ["bo", "mia"]
     }
+  })
+}
+
+// ## A lost mediator
+
+test "each coordinator gets one email when mediations lose their mediator, and nobody else does" {
+  play(() => {
+    (cast, _, _) = (Cast(), invited("cora", :coordinator), invited("max", :mediator))
+    _ = cast.mia.send(Server.mediations.open("Parking", cast.ann_id, cast.bo_id))
+    cast.promote_bo(:coordinator)
+    wait(10m)
+    since = checkpoint()
+    cast.lose_mia(each(Loss.disabled, :demoted))
+    _ = cast.ann_writes("Shut up!")
+    expect nudged(since) == ["admin"]
+    expect since.outgoing_calls("MAIL cora@example.com").size == 1
+    expect since.outgoing_calls("MAIL").size == 2
+  })
+}
+
+type History = mediating | closed | handed_over | disabled | demoted | neighbor
+
+test "a change to an account emails the coordinator just when a mediation newly needs a mediator" {
+  play(() => {
+    (cast, coordinator) = (Cast(), signed_in("admin"))
+    match History.all[each(0..History.all.size)] {
+      :mediating => {}
+      :closed => cast.mia.send(Server.mediations.close(cast.id, Seen.of([])))
+      :handed_over => see_mia_off(cast, :handed_over)
+      :disabled => cast.lose_mia(:disabled)
+      :demoted => cast.lose_mia(:demoted)
+      :neighbor => cast.lose_mia(:neighbor_of_bo)
+    }
+
+    wait(10m)
+    (since, before) = (checkpoint(), coordinator.send(Server.mediations.stranded_ids()))
+    coordinator.send(
+      [
+        Server.people.set_disabled(cast.mia_id, true),
+        Server.people.set_disabled(cast.mia_id, false),
+        Server.people.set_role(cast.mia_id, :resident),
+        Server.people.set_role(cast.mia_id, :mediator),
+        Server.people.set_disabled(cast.ann_id, true),
+      ][each(0..5)]
+    )
+    is_newly_lost = coordinator.send(Server.mediations.stranded_ids()).any(id => not before.has(id))
+    expect nudged(since).join(" ") == if is_newly_lost { "admin" } else { "" }
   })
 }
 

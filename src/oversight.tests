@@ -43,7 +43,32 @@ test "a mediation whose mediator has left is pointed out" with test_tabs {
   })
 }
 
-test "so is one whose mediator has become a neighbor, until it's handed over" with test_tabs {
+test "a coordinator's first screen counts the open mediations that need a mediator" with test_tabs {
+  play(() => {
+    (cast, (max, max_id), coordinator) = (Cast(), invited("max", :mediator), signed_in("admin"))
+    Cast { id, mia, mia_id, ann_id, bo_id, .. } = cast
+    [closed_id, other_id] = ["Parking", "The dog"].map(
+      topic => mia.send(Server.mediations.open(topic, ann_id, bo_id))
+    ) else never
+    mia.send(Server.mediations.close(closed_id, Seen.of([])))
+    home = coordinator.open_tab("/")
+    expect home.count(css(".alert")) == 0
+
+    cast.lose_mia(each(:disabled, :demoted))
+    wait(3s)
+    expect home.texts(css(".alert")) == ["2 mediations need a mediator"]
+    for person in [max, cast.ann] { expect person.open_tab("/").count(css(".alert")) == 0 }
+    coordinator.send(Server.oversight.hand_over(other_id, Seen.of(mia_id), max_id))
+    wait(3s)
+    expect home.texts(css(".alert")) == ["1 mediation needs a mediator"]
+    coordinator.send(Server.oversight.hand_over(id, Seen.of(mia_id), max_id))
+    wait(3s)
+    expect home.count(css(".alert")) == 0
+  })
+}
+
+test "one whose mediator has become a neighbor is pointed out, until it's handed over"
+    with test_tabs {
   play(() => {
     (cast, (_, max_id), coordinator) = (Cast(), invited("max", :mediator), signed_in("admin"))
     cast.mia_falls_out_with(cast.ann_id, :mediator)

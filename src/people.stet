@@ -11,6 +11,7 @@ import server/password_reset
 import ./access
 import ./account { UserName }
 import ./account_mail
+import ./nudges { nudge_coordinators }
 import ./roles { Role }
 import ./state { database, State }
 
@@ -66,7 +67,7 @@ Invitation is backend.Change {
     }
 
     member = mail_invitation(staff, edit tx, @email)
-    give_role(staff, db, edit tx, member.id, @role)
+    give_role(staff, edit db, edit tx, member.id, @role)
     if db.names.get(member.id) is some(saved) and saved != @name {
       access.check_may_rename(db, tx.user_id)
     }
@@ -124,23 +125,25 @@ export mutation rename(
 
 export mutation set_role(staff: Staff, edit db: State, edit tx: Tx, id: Text, role: Role) {
   access.check_coordinator(db, staff)
-  give_role(staff, db, edit tx, id, role)
+  give_role(staff, edit db, edit tx, id, role)
 }
 
-fn give_role(staff: Staff, db: State, edit tx: Tx, id: Str, role: Role) {
+fn give_role(staff: Staff, edit db: State, edit tx: Tx, id: Str, role: Role) {
   // Only a coordinator who is nobody's neighbor puts anyone on the staff.
   claim before members.set_role(_, _, rank, _, _) {
-    rank < Role.mediator.rank() or access.has_coordinators_powers(db, staff.id, staff.role)
+    rank < Role.mediator.rank() or access.has_coordinators_powers(old db, staff.id, staff.role)
   }
 
   // Nobody who has been a resident in a mediation is made a coordinator.
   claim before members.set_role(_, given_id, rank, _, _) {
-    rank < Role.coordinator.rank() or not db.has_neighbor(given_id)
+    rank < Role.coordinator.rank() or not (old db).has_neighbor(given_id)
   }
 
   if role is not :resident { access.check_may_appoint(db, staff, id, role) }
   permission = access.power_over(db, tx, staff, id)
+  was_mediating = is_mediating_any(db, tx, id)
   members.set_role(edit tx, id, role.rank(), permission, database)
+  if was_mediating and not is_mediating_any(db, tx, id) { nudge_coordinators(edit db, tx) }
 }
 
 // For someone who has left. They're signed out and can't sign in, and their rows stay.
@@ -153,8 +156,19 @@ export mutation set_disabled(
 ) {
   permission = access.power_over(db, tx, staff, id)
   if is_disabled {
+    if is_mediating_any(db, tx, id) { nudge_coordinators(edit db, tx) }
     members.disable(edit tx, id, permission, database)
   } else {
     members.enable(edit tx, id, permission, database)
   }
+}
+
+// Whether some open mediation would lose its mediator if this person left. Nobody loses one by
+// becoming a neighbor, since they have to leave the staff first.
+fn is_mediating_any(db: State, tx: Tx, id: Str) -> Bool {
+  db.mediations.all_with_key(it => it.person, id).values().any(mediation => {
+    mediation.mediator_id == id
+      and mediation.closed_at is none
+      and not access.needs_mediator(db, tx.members, mediation)
+  })
 }

@@ -37,6 +37,13 @@ view HomeScreen() at "/" in Shell {
   </header>
   if @is_asking { <AskForHelp on.close={@is_asking = false}/> }
   if @is_opening { <NewMediation on.close={@is_opening = false}/> }
+  if @me.role is :coordinator and not @stranded_ids.is_empty() {
+    <div class="alert warning" role="status">
+      <a href="/oversight">
+        "{@stranded_ids.size.with_noun("mediation needs", "mediations need")} a mediator"
+      </a>
+    </div>
+  }
   if @my_request is some(request) { <OwnRequest request={request}/> }
   if @open.is_empty() {
     <p class="empty">

@@ -1,7 +1,9 @@
+import calls { Edit }
 import test_tabs { css }
 import server/scenarios { TestClient, becomes_true, wait }
 import ./cast { Cast }
 import ./main { play }
+import ./people { invited }
 import ./relay
 
 with scenarios
@@ -145,5 +147,21 @@ test "the mediator's tab for each resident reads and writes just that resident's
     expect cast.open(cast.ann).texts(css(".message .words")) == ["For Ann"]
     mia.click(css("[role=tab]", text: "ann"))
     expect mia.value("Write to ann") == "Half a thought"
+  })
+}
+
+test "the mediator stays in a conversation, with her text, when its resident is renamed"
+    with test_tabs {
+  play(() => {
+    (cast, (max, _)) = (Cast(), invited("max", :mediator))
+    mia = cast.open(cast.mia)
+    mia.type("Write to ann", "About what you told me")
+    _ = max.send(Server.people.rename(cast.ann_id, Edit.of("ann", "zoe")))
+    wait(3s)
+    expect mia.texts(css("[role=tab][aria-selected=true]")) == ["zoe"]
+    expect mia.value("Write to zoe") == "About what you told me" and mia.is_focused("Write to zoe")
+    mia.click("Send to zoe")
+    expect cast.open(cast.ann).texts(css(".message .words")) == ["About what you told me"]
+    expect cast.open(cast.bo).count(css(".message")) == 0
   })
 }

@@ -165,3 +165,35 @@ test "the mediator stays in a conversation, with her text, when its resident is 
     expect cast.open(cast.bo).count(css(".message")) == 0
   })
 }
+
+test "whoever is renamed to whatever, the mediator reads and writes in the conversation that she chose"
+    with test_tabs {
+  set_time_limit(2m)
+  play(() => {
+    Cast { id, mia, ann, bo, ann_id, bo_id, .. } = Cast()
+    residents: [(TestClient, Text, Text)] = [(ann, ann_id, "ann"), (bo, bo_id, "bo")]
+    (chosen, chosen_id, chosen_name) = residents[each(0..2)]
+    chosen.send(Server.threads.write(id, chosen_id, "Between us."))
+
+    // A card leads to whoever has written, and the bare address to whoever is first.
+    tab = mia.open_tab("/")
+    if each(true, false) {
+      tab.click("Noise")
+    } else {
+      tab.visit("/mediations/{id}")
+      if chosen_id == bo_id { tab.click(css("[role=tab]:nth-child(2)")) }
+    }
+
+    expect tab.is_visible("Write to {chosen_name}")
+    (_, renamed_id, old_name) = residents[each(0..2)]
+    _ = mia.send(Server.people.rename(renamed_id, Edit.of(old_name, each("al", "ann", "zoe"))))
+    wait(3s)
+    if each(false, true) { tab.reload() }
+    expect tab.texts(css(".message .words")) == ["Between us."]
+    tab.type(css(".panel:not([hidden]) textarea"), "I see.")
+    tab.click(css(".panel:not([hidden]) .composer button"))
+    for thread in mia.send(Server.threads.list(id)) {
+      expect thread.entries.size == if thread.resident.id == chosen_id { 2 } else { 0 }
+    }
+  })
+}

@@ -65,17 +65,21 @@ view HomeScreen() at "/" in Shell {
 
 view MediationList(listed: [Overview], stranded_ids: [Text] = []) {
   <ul class="mediations">
-    for mediation in listed { <MediationCard mediation={mediation} is_stranded={stranded_ids.has(mediation.id)}/> }
+    for mediation in listed {
+      <MediationCard mediation={mediation} is_stranded={stranded_ids.has(mediation.id)}/>
+    }
   </ul>
 }
 
 view MediationCard(mediation: Overview, is_stranded: Bool) {
   <li class="card" class.closed={mediation.closed_at is not none}>
     <h2>
-      <a href="/mediations/{mediation.id}?part={first_to_see(mediation).name}">{mediation.topic}</a>
+      <a href={first_to_see(mediation)}>{mediation.topic}</a>
     </h2>
     <p>{who_is_in(mediation, is_stranded)}</p>
-    if is_stranded { <p class="status danger">"This has no mediator right now."</p> }
+    if is_stranded {
+      <p class="status danger">"This has no mediator right now."</p>
+    }
     <small class="muted">
       if mediation.closed_at is some(closed_at) {
         "Closed {locale.moment_date(closed_at)}"

@@ -16,6 +16,7 @@ pub view MediationHeader(mediation: Overview, is_stranded: Bool, agreed: List<Ag
       }
     }
   </header>
+
   // This never says why, since the reason may be a neighbor's other dispute.
   if is_stranded {
     <div class="alert warning not-printed" role="status">

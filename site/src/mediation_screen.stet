@@ -6,7 +6,7 @@ import ../../src/mediations { Overview }
 import ../../src/relay
 import ../../src/terms
 import ../../src/threads
-import ../../src/waiting { Inbox, Waiting }
+import ../../src/waiting { Inbox, ThreadWaiting, Waiting }
 import ./agreement_panel { AgreementPanel }
 import ./crossed_panel { CrossedPanel }
 import ./layout { Shell }
@@ -14,12 +14,23 @@ import ./mediation_header { MediationHeader }
 import ./terms_panel { TermsPanel }
 import ./thread_panel { ThreadPanel }
 
-// A resident has one private thread, and the mediator has a second. Those two come first, so a
-// thread's part has the same position as the thread.
-pub type Part = private | second | shared | terms | agreement
+pub type Part = private | shared | terms | agreement
+
+// A resident has one private tab, and the mediator has one for each resident. Those go in order of
+// name, which can change, so each is known by its resident's id.
+data Tab { part: Part, resident_id: Text? = none }
+
+fn tabs_of(mediation: Overview) -> List<Tab> {
+  mediation.waiting.threads.map(it => Tab { part: :private, resident_id: it.resident_id })
+    + Part.all.filter(part => part is not :private).map(part => Tab { part })
+}
 
 // This has no title of its own, so that the topic stays out of a shared browser's history.
-view MediationScreen(id: Text, edit part: Part = :private) at "/mediations/{id}" in Shell {
+view MediationScreen(
+  id: Text,
+  edit part: Part = :private,
+  edit resident: Text? = none,
+) at "/mediations/{id}" in Shell {
   live mediation = await Server.mediations.one(id)
   live my_threads = await Server.threads.list(id)
   live crossed = await Server.relay.crossed(id)
@@ -30,8 +41,23 @@ view MediationScreen(id: Text, edit part: Part = :private) at "/mediations/{id}"
 
   // Whoever will read what a resident writes now.
   live mediator = if @is_stranded { "the next mediator" } else { @mediation.mediator }
-  live parts = Part.all.filter(it => it is not :second or @mediation.neighbor is none)
-  live shown = if @parts.has(@part) { @part } else { Part.private }
+  live all_tabs = tabs_of(@mediation)
+  live private_tab = @all_tabs.first_where(
+    it => it.resident_id is not none and it.resident_id == @resident
+  ) else @all_tabs[0]
+  live shown = if @part is :private { @private_tab } else { Tab { part: @part } }
+
+  // An address that names nobody opens on the first resident, and then has to stay with them.
+  task name_resident {
+    run while @mediation.neighbor is none and @resident != @private_tab.resident_id
+
+    @resident = @private_tab.resident_id
+  }
+
+  fn select(tab: Tab) {
+    @part = tab.part
+    if @mediation.neighbor is none and tab.part is :private { @resident = tab.resident_id }
+  }
 
   fn start_reply() {
     @part = :private
@@ -42,19 +68,25 @@ view MediationScreen(id: Text, edit part: Part = :private) at "/mediations/{id}"
   <tabs.Tabs
     id="parts"
     aria-label="Parts of this mediation"
-    items={@parts}
+    items={@all_tabs}
     selected={@shown}
-    on.select={@part = value}
+    on.select={select(value)}
   >
-    view label(item) { <PartLabel mediation={@mediation} part={item}/> }
+    view label(item) { <TabLabel mediation={@mediation} tab={item}/> }
   </tabs.Tabs>
   <tabs.Panel id="parts">
     // The other parts are hidden and not removed, so that half a message survives a look at them.
-    for item in @parts {
+    for item in @all_tabs key (item.part, item.resident_id) {
       <div class="panel" hidden={item != @shown}>
-        match item {
-          :private | :second => if @my_threads.get(Int(item)) is some(thread) {
-            <ThreadPanel key={thread.resident.id} mediation={@mediation} mediator={@mediator} thread={thread}/>
+        match item.part {
+          :private => if @my_threads.first_where(it => it.resident.id == item.resident_id)
+              is some(thread) {
+            <ThreadPanel
+              key={thread.resident.id}
+              mediation={@mediation}
+              mediator={@mediator}
+              thread={thread}
+            />
           }
           :shared => <CrossedPanel
             mediation={@mediation}
@@ -62,14 +94,18 @@ view MediationScreen(id: Text, edit part: Part = :private) at "/mediations/{id}"
             on.reply={start_reply()}
           />
           :terms => <TermsPanel mediation={@mediation} mediator={@mediator} listed={@listed}/>
-          :agreement => <AgreementPanel mediation={@mediation} is_stranded={@is_stranded} agreed={@agreed}/>
+          :agreement => <AgreementPanel
+            mediation={@mediation}
+            is_stranded={@is_stranded}
+            agreed={@agreed}
+          />
         }
       </div>
     }
   </tabs.Panel>
-  if @shown is :shared {
+  if @shown.part is :shared {
     <MarkRead id={id} thread_id={none} inbox={@mediation.waiting.shared}/>
-  } else if @mediation.waiting.threads.get(Int(@shown)) is some(thread) {
+  } else if thread_in(@mediation.waiting, @shown) is some(thread) {
     <MarkRead key={thread.resident_id} id={id} thread_id={thread.resident_id} inbox={thread.inbox}/>
   }
 }
@@ -84,12 +120,12 @@ view MarkRead(id: Str, thread_id: Text?, inbox: Inbox) {
   }
 }
 
-view PartLabel(mediation: Overview, part: Part) {
-  match part {
-    :private | :second => {
+view TabLabel(mediation: Overview, tab: Tab) {
+  match tab.part {
+    :private => {
       <Icon name={icons.lock}/>
       if mediation.neighbor is none {
-        {mediation.residents.get(Int(part))?.name else ""}
+        {mediation.residents.first_where(it => it.id == tab.resident_id)?.name else ""}
       } else {
         "Private"
       }
@@ -99,23 +135,33 @@ view PartLabel(mediation: Overview, part: Part) {
     :agreement => { <Icon name={icons.handshake}/> "Agreement" }
   }
 
-  count = waiting_in(mediation.waiting, part)
+  count = waiting_in(mediation.waiting, tab)
 
   if count > 0 {
     <span class="count">{count}</span> <span class="sr-only">"waiting"</span>
   }
 }
 
-fn waiting_in(all: Waiting, part: Part) -> Int {
-  match part {
-    :private | :second => all.threads.get(Int(part)).map(it => it.drafts + it.inbox.unread) else 0
+fn thread_in(all: Waiting, tab: Tab) -> ThreadWaiting? {
+  all.threads.first_where(it => it.resident_id == tab.resident_id)
+}
+
+fn waiting_in(all: Waiting, tab: Tab) -> Int {
+  match tab.part {
+    :private => thread_in(all, tab).map(it => it.drafts + it.inbox.unread) else 0
     :shared => all.shared.unread
     :terms => all.terms
     :agreement => 0
   }
 }
 
-pub fn first_to_see(mediation: Overview) -> Part {
-  usual: Part = if mediation.closed_at is none { :private } else { :agreement }
-  Part.all.first_where(part => waiting_in(mediation.waiting, part) > 0) else usual
+// The address of the first tab where something is waiting.
+pub fn first_to_see(mediation: Overview) -> Href {
+  usual = Tab { part: if mediation.closed_at is none { :private } else { :agreement } }
+  tab = tabs_of(mediation).first_where(it => waiting_in(mediation.waiting, it) > 0) else usual
+  if mediation.neighbor is none and tab.resident_id is some(resident_id) {
+    "/mediations/{mediation.id}?resident={resident_id}"
+  } else {
+    "/mediations/{mediation.id}?part={tab.part.name}"
+  }
 }

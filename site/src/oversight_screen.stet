@@ -28,7 +28,14 @@ Line is fields.Fields
 
 fn Line.new(assignment: Assignment, stranded_ids: [Text]) -> Line {
   Assignment { id, topic, residents, mediator, opened_at, is_closed, .. } = assignment
-  standing: Standing = if is_closed { :closed } else if stranded_ids.has(id) { :stranded } else { :open }
+  standing: Standing = if is_closed {
+    :closed
+  } else if stranded_ids.has(id) {
+    :stranded
+  } else {
+    :open
+  }
+
   Line {
     id,
     topic,
@@ -53,7 +60,8 @@ view OversightScreen() at "/oversight" in Shell {
     column("opened_at", "Opened"),
     data_table.actions_column("Actions", width: 130),
   ]
-  live table = data_table.table(@assignments.map(it => Line(it, @stranded_ids)), line => line.id, @columns)
+  live table =
+    data_table.table(@assignments.map(it => Line(it, @stranded_ids)), line => line.id, @columns)
   var chosen_id: Text? = none
 
   <header>

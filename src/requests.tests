@@ -84,3 +84,26 @@ test "a neighbor on the staff can't read or dismiss a request, even once their m
     mia.send(Server.requests.mark_handled(seen))
   })
 }
+
+test "taking up the request of someone who has been disabled says so, and leaves it to be handled"
+    with test_tabs {
+  play(() => {
+    (_, (max, _), (cy, cy_id)) = (Cast(), invited("max", :mediator), invited("cy"))
+    cy.send(Server.requests.ask("The dog"))
+    max.send(Server.people.set_disabled(cy_id, true))
+    tab = max.open_tab("/")
+    tab.click("Take this up")
+    tab.type("The other resident", "bo")
+    tab.click("bo (bo@example.com)")
+    tab.type(css("[name=topic]"), "Barking")
+    tab.click("Open mediation")
+    expect tab.texts(css("dialog [role=alert]"))
+      == ["cy is no longer an active resident. You can mark the request as handled."]
+
+    tab.click("Cancel")
+    expect tab.texts(css(".request .words")) == ["The dog"]
+    tab.click("Mark as handled")
+    tab.click("Yes, it's handled")
+    expect max.send(Server.requests.list()).is_empty()
+  })
+}

@@ -58,6 +58,9 @@ export mutation take_up(
   topic: Topic,
   second_id: Text,
 ) -> Text {
+  // A refusal only asks for another choice where the form has one to make.
+  claim if fails calls.CallError(refusal) { refusal.field is none or refusal.field == "second_id" }
+
   remove(staff, edit db, seen)
   mediations.add(edit db, edit tx, topic, seen.value.resident_id, second_id)
 }

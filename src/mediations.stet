@@ -104,14 +104,16 @@ pub fn add(edit db: State, edit tx: Tx, topic: Topic, first_id: Str, second_id: 
   id
 }
 
-fn check_is_resident(tx: Tx, user_id: Str, field: Str) {
-  if tx.members.get(user_id) is some(member)
-      and roles.with_rank(member.role) is :resident
-      and not member.disabled {
-    return
-  }
+pub fn is_active_resident(tx: Tx, user_id: Str) -> Bool {
+  tx.members.get(user_id) is some(member)
+    and roles.with_rank(member.role) is :resident
+    and not member.disabled
+}
 
-  fail calls.invalid("Choose someone who is a resident now.", field: field)
+fn check_is_resident(tx: Tx, user_id: Str, field: Str) {
+  if not is_active_resident(tx, user_id) {
+    fail calls.invalid("Choose someone who is a resident now.", field: field)
+  }
 }
 
 // Closing fixes the agreement, so it's refused if that isn't the one that the mediator saw.

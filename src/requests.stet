@@ -62,7 +62,14 @@ export mutation take_up(
   claim if fails calls.CallError(refusal) { refusal.field is none or refusal.field == "second_id" }
 
   remove(staff, edit db, seen)
-  mediations.add(edit db, edit tx, topic, seen.value.resident_id, second_id)
+  Request { resident_id, resident, .. } = seen.value
+  if not mediations.is_active_resident(tx, resident_id) {
+    fail calls.invalid(
+      "{resident} is no longer an active resident. You can mark the request as handled."
+    )
+  }
+
+  mediations.add(edit db, edit tx, topic, resident_id, second_id)
 }
 
 export mutation mark_handled(staff: Staff, edit db: State, seen: Seen<Request>) {

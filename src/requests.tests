@@ -85,12 +85,13 @@ test "a neighbor on the staff can't read or dismiss a request, even once their m
   })
 }
 
-test "taking up the request of someone who has been disabled says so, and leaves it to be handled"
+test "taking up the request of someone who is no longer an active resident says so, and leaves it to be handled"
     with test_tabs {
   play(() => {
     (_, (max, _), (cy, cy_id)) = (Cast(), invited("max", :mediator), invited("cy"))
     cy.send(Server.requests.ask("The dog"))
-    max.send(Server.people.set_disabled(cy_id, true))
+    signed_in("admin")
+      .send(each(Server.people.set_disabled(cy_id, true), Server.people.set_role(cy_id, :mediator)))
     tab = max.open_tab("/")
     tab.click("Take this up")
     tab.type("The other resident", "bo")

@@ -1,10 +1,15 @@
 // Scenes get their users from `signed_in`, and from `invited` in people.tests.
-import test_tabs { BrowserTab, open_tab }
+import test_tabs { BrowserTab, css, open_tab }
 import server/scenarios {
-  Checkpoint, Reply, TestClient, anonymous, as_user, becomes_true, checkpoint, last_as_reply,
+  Checkpoint, Reply, TestClient, anonymous, as_user, becomes_true, checkpoint, kill, last_as_reply,
+  start, wait,
 }
+import ./cast { Cast }
 import ./main { play }
 import ./people { invited }
+import ./threads
+import ./relay
+import ./requests
 
 // Returns the code in the newest mail to them, which starts with that or with a link that ends in
 // it.
@@ -38,5 +43,138 @@ test "signing in takes the right password, which its owner can change" with scen
     tab.type("New password", "another-password")
     tab.click("Change password")
     expect tab.is_visible("Your password has been changed.")
+  })
+}
+
+// ## Walking away
+
+const limit_notice = "You'll be signed out after 30 minutes without using Go-Between."
+
+fn is_signed_out(person: TestClient) -> Bool {
+  person.post_call(Server.account.me()).status() == 401
+}
+
+test "half an hour after Ann walks away she's signed out, and only she gets her half message back"
+    with scenarios, test_tabs {
+  play(() => {
+    cast = Cast()
+    tab = cast.open(cast.ann)
+    tab.type("Write to mia", "It started in")
+    wait(20m)
+    cast.mia.send(Server.threads.write(cast.id, cast.ann_id, "How are you?"))
+    wait(9m)
+    expect tab.is_visible("How are you?")
+    wait(2m)
+    expect tab.is_visible(limit_notice) and is_signed_out(cast.ann)
+    for word in ["Noise", "How are", "It started"] { expect not tab.screen().contains(word) }
+
+    name = each("ann", "bo")
+    sign_in_by_form(tab, name, "a-password")
+    expect tab.value("Write to mia") == if name == "ann" { "It started in" } else { "" }
+    expect tab.is_visible("How are you?") == (name == "ann")
+    expect tab.screen().contains("It started") == (name == "ann")
+    expect tab.browser_messages().is_empty()
+  })
+}
+
+test "typing for an hour keeps Ann signed in, and closing the browser doesn't"
+    with scenarios, test_tabs {
+  play(() => {
+    cast = Cast()
+    (tab, words) = (cast.open(cast.ann), "one two three four five six seven".split(' ').list())
+    for count in 1..=7 {
+      if count > 1 { wait(10m) }
+      tab.type("Write to mia", words[..count].join(" "))
+    }
+
+    tab.click("Send to mia")
+    expect tab.texts(css(".message .words")) == [words.join(" ")]
+    tab.close()
+    wait(31m)
+    expect cast.open(cast.ann).is_visible(limit_notice)
+  })
+}
+
+type Use = key | click | touch | typing_in_dialog | key_in_dialog
+
+test "any key, click or touch starts the half hour again" with scenarios, test_tabs {
+  set_time_limit(3m)
+  play(() => {
+    cast = Cast()
+    (tab, use) = (cast.ann.open_tab("/"), Use.all[each(0..Use.all.size)])
+    if use is :typing_in_dialog | :key_in_dialog { tab.click("Ask for a mediator") }
+    wait(29m)
+    match use {
+      :key | :key_in_dialog => tab.press("left")
+      :click => tab.click(css("h1"))
+      :touch => tab.tap(css("h1"))
+      :typing_in_dialog => tab.type("Who is it with, and what is it about?", "Bo")
+    }
+
+    wait(29m)
+    expect not tab.is_visible("Sign in")
+    wait(2m)
+    expect tab.is_visible("Sign in") and is_signed_out(cast.ann)
+  })
+}
+
+test "news that came while Ann was away is unread until she's back" with scenarios, test_tabs {
+  play(() => {
+    cast = Cast()
+    tab = cast.open(cast.ann)
+    wait(1m)
+    cast.mia.send(Server.threads.write(cast.id, cast.ann_id, "How are you?"))
+    wait(1m)
+    expect tab.texts(css(".count")) == ["1"]
+    tab.press("shift")
+    expect tab.count(css(".count")) == 0
+  })
+}
+
+type Event = news | hidden_and_shown | outage | restart | lost_and_regained | use_elsewhere
+
+test "nothing that happens with nobody at the computer keeps its session alive"
+    with scenarios, test_tabs {
+  set_time_limit(2m)
+  play(() => {
+    cast = Cast()
+    Cast { id, mia, mia_id, ann, ann_id, .. } = cast
+    tab = mia.open_tab(
+      ["/", "/people", "/mediations/{id}", "/mediations/{id}?part=shared"][each(0..4)]
+    )
+    seen = cast.mia_drafts(cast.ann_writes("Shut up!"), "Quieter, please.")
+    wait(20m)
+    match Event.all[each(0..Event.all.size)] {
+      :news => {}
+      :hidden_and_shown => {
+        tab.hide()
+        wait(1m)
+        tab.show()
+      }
+      :outage => {
+        tab.set_network(:offline)
+        wait(1m)
+        tab.set_network(:ok)
+      }
+      :restart => {
+        kill()
+        wait(1m)
+        start([])
+      }
+      :lost_and_regained => {
+        cast.lose_mia(:demoted)
+        wait(1m)
+        signed_in("admin").send(Server.people.set_role(mia_id, :mediator))
+      }
+      :use_elsewhere => signed_in("mia").open_tab("/", browser: "phone").click("Noise")
+    }
+
+    ann.send(Server.threads.write(id, ann_id, "I'm afraid.", :keep_private))
+    ann.send(Server.relay.approve(id, 1, seen))
+    ann.send(Server.requests.ask("The smoke"))
+    wait(5m)
+    tab.close()
+    wait(6m)
+    expect is_signed_out(mia)
   })
 }

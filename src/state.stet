@@ -6,6 +6,7 @@ import server/members
 import server/private_rows { Private }
 import server/saved_state
 import server/store
+import /share/sessions
 import ./roles { Role }
 import ./rows {
   Answer, AnswerKey, Delivery, HelpRequest, Mediation, Message, MessageKey, ReadKey, Stage, Term,
@@ -76,6 +77,7 @@ pub const database = saved_state.Database<State>.new()
 pub const store_options: saved_state.Options = saved_state.Options {
   members: members.Options {
     token_transport: :cookie,
+    idle_timeout: sessions.idle_limit,
     names: :confirmed_emails,
     // So that an admin who leaves can be removed by another. Any admin can then demote or disable
     // the rest, so say that in your README.

@@ -5,6 +5,7 @@ import router
 import widgets/dialog
 import widgets/toasts
 import ../../src/account
+import ./presence
 import ./sign_in { SignInAgain }
 
 // Goes around every screen.
@@ -26,6 +27,8 @@ pub view Shell(children: view()) in Layout {
   live me = await Server.account.me()
 
   task live { await Server.follow_changes() }
+
+  task arrive { presence.begin() }
 
   <div class="shell">
     <header>

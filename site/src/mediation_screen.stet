@@ -11,6 +11,7 @@ import ./agreement_panel { AgreementPanel }
 import ./crossed_panel { CrossedPanel }
 import ./layout { Shell }
 import ./mediation_header { MediationHeader }
+import ./presence
 import ./terms_panel { TermsPanel }
 import ./thread_panel { ThreadPanel }
 
@@ -110,10 +111,10 @@ view MediationScreen(
   }
 }
 
-// Whatever is in an inbox counts as read while this is drawn.
+// Whatever is in an inbox counts as read while this is drawn, and someone is there to read it.
 view MarkRead(id: Str, thread_id: Text?, inbox: Inbox) {
   task mark {
-    run while inbox.unread > 0
+    run while inbox.unread > 0 and presence.is_in_use
     restart on inbox.arrived
 
     await Server.waiting.mark_read(id, thread_id, inbox.arrived)

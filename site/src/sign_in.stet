@@ -1,5 +1,6 @@
 // Signing in, which loads the page afresh at the same address.
 import icons { Icon }
+import ../../share/sessions
 import ../../src/account
 import ./layout { CrisisLine, Field }
 
@@ -49,6 +50,9 @@ view SignInForm() {
       // This loads a new page, so that SignInAgain doesn't stay over it.
       <a href="/forgot-password" rel="external">"Forgot your password?"</a>
     </form>
+    <small class="muted">
+      "You'll be signed out after {sessions.idle_minutes} minutes without using Go-Between."
+    </small>
     <small class="muted">"No account yet? Ask the housing staff to invite you."</small>
   </div>
 }

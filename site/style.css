@@ -37,7 +37,8 @@ dialog [role=combobox] { width: 100% }
 .steps li::before { content: counter(step); position: absolute; inset-inline-start: 0; display: grid; place-items: center; width: 2.1rem; height: 2.1rem; border-radius: 50%; background: var(--primary); color: var(--primary-foreground); font-weight: 600 }
 .steps strong { display: block; color: var(--foreground) }
 .sign-in { width: 100%; max-width: 24rem; margin-inline: auto }
-.signed-out { visibility: hidden }
+/* An open dialog doesn't inherit its visibility. */
+.signed-out, .signed-out * { visibility: hidden }
 .sign-in-again { width: 26rem; border: 0; background: none; box-shadow: none }
 .sign-in-again[open] { display: grid; gap: 1rem }
 .sign-in-again > .row { order: -1 }

@@ -1,4 +1,5 @@
 // Scenes get their users from `signed_in`, and from `invited` in people.tests.
+import calls { Seen }
 import test_tabs { BrowserTab, css, open_tab }
 import server/scenarios {
   Checkpoint, Reply, TestClient, anonymous, as_user, becomes_true, checkpoint, kill, last_as_reply,
@@ -10,6 +11,7 @@ import ./people { invited }
 import ./threads
 import ./relay
 import ./requests
+import ./mediations
 
 // Returns the code in the newest mail to them, which starts with that or with a link that ends in
 // it.
@@ -56,6 +58,7 @@ fn is_signed_out(person: TestClient) -> Bool {
 
 test "half an hour after Ann walks away she's signed out, and only she gets her half message back"
     with scenarios, test_tabs {
+  set_time_limit(2m)
   play(() => {
     cast = Cast()
     tab = cast.open(cast.ann)
@@ -79,6 +82,7 @@ test "half an hour after Ann walks away she's signed out, and only she gets her 
 
 test "typing for an hour keeps Ann signed in, and closing the browser doesn't"
     with scenarios, test_tabs {
+  set_time_limit(2m)
   play(() => {
     cast = Cast()
     (tab, words) = (cast.open(cast.ann), "one two three four five six seven".split(' ').list())
@@ -176,5 +180,113 @@ test "nothing that happens with nobody at the computer keeps its session alive"
     tab.close()
     wait(6m)
     expect is_signed_out(mia)
+  })
+}
+
+type Leftover = half_message | request_dialog | question | quoted_words | error_page
+
+// Leaves something private on the page, and returns words of it.
+fn leave_on_screen(cast: Cast, leftover: Leftover) -> (BrowserTab, Text) {
+  _ = cast.ann_writes("Shut up!")
+  tab = cast.open(if leftover is :error_page { cast.mia } else { cast.ann })
+  match leftover {
+    :half_message => tab.type("Write to mia", "It started in")
+    :request_dialog => {
+      tab.click("Home")
+      tab.click("Ask for a mediator")
+      tab.type("Who is it with, and what is it about?", "It started in")
+    }
+    :question => {
+      tab.click("Withdraw")
+      return (tab, "Withdraw this message?")
+    }
+    :quoted_words => {
+      tab.type("Write to mia", "It started in")
+      cast.mia.send(Server.mediations.close(cast.id, Seen.of([])))
+    }
+    :error_page => {
+      tab.type("Write to ann", "It started in")
+      cast.lose_mia(:demoted)
+    }
+  }
+
+  wait(3s)
+  (tab, "It started in")
+}
+
+test "a page that's left open shows nothing private, even offline, until its owner signs in again"
+    with scenarios, test_tabs {
+  set_time_limit(3m)
+  play(() => {
+    leftover = Leftover.all[each(0..Leftover.all.size)]
+    (tab, words) = leave_on_screen(Cast(), leftover)
+    expect tab.screen().contains(words)
+    is_offline = each(false, true)
+    if is_offline { tab.set_network(:offline) }
+    wait(30m + 5s)
+    for _ in 0..3 { tab.press("escape") }
+    expect tab.is_visible(limit_notice) and tab.title() == "Sign in again"
+    for secret in [words, "Noise", "Shut up", "mia"] { expect not tab.screen().contains(secret) }
+
+    if is_offline { tab.set_network(:ok) }
+    sign_in_by_form(tab, if leftover is :error_page { "mia" } else { "ann" }, "a-password")
+    expect tab.screen().contains(words)
+  })
+}
+
+test "whoever sits down next isn't told of unsent words, and can't go back to Ann's screens"
+    with scenarios, test_tabs {
+  set_time_limit(2m)
+  play(() => {
+    cast = Cast()
+    _ = cast.ann_writes("Shut up!")
+    tab = cast.open(cast.ann)
+    tab.click("Home")
+    tab.click("Noise")
+    tab.type("Write to mia", "It started in")
+    wait(31m)
+    if each(true, false) { tab.click("Continue as a visitor") }
+    sign_in_by_form(tab, "bo", "a-password")
+    for step in 0..3 {
+      if step > 0 { tab.back() }
+      for secret in ["It started", "Shut up", "With bo"] {
+        expect not tab.screen().contains(secret)
+      }
+    }
+
+    expect tab.browser_messages().is_empty()
+  })
+}
+
+test "using one tab keeps another open, and leaving both locks a hidden one too"
+    with scenarios, test_tabs {
+  set_time_limit(2m)
+  play(() => {
+    cast = Cast()
+    (used, hidden) = (cast.open(cast.ann), cast.open(cast.ann))
+    hidden.hide()
+    for _ in 0..2 {
+      wait(20m)
+      used.press("shift")
+    }
+
+    expect hidden.is_visible("Noise")
+    wait(31m)
+    expect not hidden.is_visible("Noise")
+  })
+}
+
+test "a browser that stores nothing stays signed in while it's used" with scenarios, test_tabs {
+  set_time_limit(2m)
+  play(() => {
+    cast = Cast()
+    tab = cast.open(cast.ann)
+    tab.set_storage_full(true)
+    for _ in 0..2 {
+      wait(20m)
+      tab.press("shift")
+    }
+
+    expect tab.is_visible("Noise")
   })
 }

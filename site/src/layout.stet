@@ -11,15 +11,17 @@ import ./sign_in { SignInAgain }
 // Goes around every screen.
 pub view Layout(children: view()) {
   <title>"Go-Between"</title>
-  if Server.session_ended { <SignInAgain/> }
+  if presence.is_locked { <SignInAgain/> }
 
   // Neighbors may share a computer, so nothing that's typed is stored on it.
-  <div class.signed-out={Server.session_ended} data-never-store="">children()</div>
-  <dialog.ConfirmDialog/>
-  <toasts.ToastList/>
+  <div class.signed-out={presence.is_locked} data-never-store="">
+    children()
+    <dialog.ConfirmDialog/>
+    <toasts.ToastList/>
+  </div>
 
   // The last title wins, and the screen's may be private.
-  if Server.session_ended { <title>"Sign in again"</title> }
+  if presence.is_locked { <title>"Sign in again"</title> }
 }
 
 // Goes around the screens that need an account.

@@ -5,6 +5,7 @@ import icons { Icon }
 import locale
 import router
 import ../../src/rows { Reason }
+import ./presence
 
 // Each panel begins by saying who can read it.
 pub view Audience(is_private: Bool, children: view()) {
@@ -27,9 +28,10 @@ pub view Byline(name: Str, is_mine: Bool, at: Moment) {
 }
 
 // Goes in each form that people write in. Typing isn't stored on the device, so leaving loses it.
+// Once the page is locked, the question would tell whoever is there that something was written.
 pub view AskBeforeLeaving(form_id: Str) {
   task ask {
-    run while form_state.is_dirty(form_id)
+    run while form_state.is_dirty(form_id) and not presence.is_locked
 
     await router.ask_before_leaving("What you've written hasn't been sent. Leave and lose it?")
   }

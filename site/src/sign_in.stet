@@ -1,5 +1,6 @@
 // Signing in, which loads the page afresh at the same address.
 import icons { Icon }
+import notices { Notices }
 import ../../share/sessions
 import ../../src/account
 import ./layout { CrisisLine, Field }
@@ -49,6 +50,7 @@ view SignInForm() {
       <button class="primary">"Sign in"</button>
       // This loads a new page, so that SignInAgain doesn't stay over it.
       <a href="/forgot-password" rel="external">"Forgot your password?"</a>
+      <Notices/>
     </form>
     <small class="muted">
       "You'll be signed out after {sessions.idle_minutes} minutes without using Go-Between."
@@ -59,8 +61,14 @@ view SignInForm() {
 
 // For a session that ends while a screen is open. The same member signs in with no reload.
 pub view SignInAgain() {
-  // Escape does nothing, since there's no screen to go back to.
-  <dialog aria-label="Sign in again" class="sign-in-again" on.cancel={}>
+  // Escape does nothing, since there's no screen to go back to, and a few would close the dialog
+  // behind this one.
+  <dialog
+    aria-label="Sign in again"
+    class="sign-in-again"
+    on.cancel={}
+    on.keydown.escape.prevent={}
+  >
     <SignInForm/>
 
     // This follows the form so that it doesn't get the focus, where a typed space would press it.
@@ -68,5 +76,12 @@ pub view SignInAgain() {
       <p>"Your session has ended."</p>
       <button class="end" on.click={Nav.reload()}>"Continue as a visitor"</button>
     </div>
+
+    // The hidden screen's notices may quote unsent words, and any that nothing draws show anyway.
+    for status in [false, true] {
+      <Notices status={status} class="sr-only">
+        view show(_) { "Please sign in." }
+      </Notices>
+    }
   </dialog>
 }

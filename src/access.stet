@@ -135,17 +135,15 @@ pub spec fn has_coordinators_powers(db: State, user_id: Str, rank: Int) -> Bool 
   rank >= Role.coordinator.rank() and not db.has_neighbor(user_id)
 }
 
-fn is_coordinator(db: State, staff: Staff) -> Bool {
-  role_of(db, staff.id, staff.role) is :coordinator
-}
-
-pub fn check_coordinator(db: State, staff: Staff) {
-  if not is_coordinator(db, staff) { fail calls.forbidden("Only a coordinator can do that.") }
+pub fn check_coordinator(db: State, user_id: Str, rank: Int) {
+  if role_of(db, user_id, rank) is not :coordinator {
+    fail calls.forbidden("Only a coordinator can do that.")
+  }
 }
 
 pub fn may_manage(db: State, staff: Staff, member: Member) -> Bool {
   if db.are_neighbors(staff.id, member.id) or member.id == staff.id { return false }
-  member.role < Role.mediator.rank() or is_coordinator(db, staff)
+  member.role < Role.mediator.rank() or role_of(db, staff.id, staff.role) is :coordinator
 }
 
 // What staff need in order to change the account that has this id.
@@ -161,14 +159,14 @@ pub fn power_over(db: State, tx: Tx, staff: Staff, id: Str) -> members.Permissio
 
   // The permission itself goes by the rank that was saved, which may be too high.
   if tx.members.get(id) is some(member) and member.role >= Role.mediator.rank() {
-    check_coordinator(db, staff)
+    check_coordinator(db, staff.id, staff.role)
   }
 
   members.as_staff(staff)
 }
 
 pub fn check_may_appoint(db: State, staff: Staff, id: Str, role: Role) {
-  check_coordinator(db, staff)
+  check_coordinator(db, staff.id, staff.role)
   if role is :coordinator and db.has_neighbor(id) {
     fail calls.invalid(
       "They've been a resident in a mediation, so they can be a mediator, but never a coordinator."
@@ -209,7 +207,7 @@ pub fn requester_ids(db: State, _: Staff) -> List<Text> { db.requests.all().keys
 // These give no Seat, and so no way to anything that's written in a mediation.
 
 pub fn all_mediations(db: State, staff: Staff) -> List<(Text, Mediation)> {
-  check_coordinator(db, staff)
+  check_coordinator(db, staff.id, staff.role)
   db.mediations.all().reversed().to_list()
 }
 
@@ -237,8 +235,8 @@ pub fn stranded_ids(db: State, accounts: Members, user: User) -> List<Text> {
   })
 }
 
-pub fn mediation_to_hand_over(db: State, staff: Staff, id: Str) -> Mediation {
-  check_coordinator(db, staff)
+pub fn mediation_to_hand_over(db: State, tx: Tx, id: Str) -> Mediation {
+  check_coordinator(db, tx.user_id, tx.role)
   db.mediations.get(id) else fail calls.not_found("There's no such mediation.")
 }
 

@@ -34,14 +34,14 @@ export query list(staff: Staff, db: State) -> List<Assignment> {
 }
 
 export mutation hand_over(
-  staff: Staff,
+  _: Staff,
   edit db: State,
   edit tx: Tx,
   id: Text,
   seen_mediator_id: Seen<Text>,
   to_id: Text,
 ) {
-  mediation = access.mediation_to_hand_over(db, staff, id)
+  mediation = access.mediation_to_hand_over(db, tx, id)
   seen_mediator_id.check_unchanged(mediation.mediator_id)
   if to_id == mediation.mediator_id {
     fail calls.invalid("They're already its mediator.", field: "to_id")

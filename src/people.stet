@@ -124,7 +124,7 @@ export mutation rename(
 }
 
 export mutation set_role(staff: Staff, edit db: State, edit tx: Tx, id: Text, role: Role) {
-  access.check_coordinator(db, staff)
+  access.check_coordinator(db, staff.id, staff.role)
   give_role(staff, edit db, edit tx, id, role)
 }
 

@@ -289,6 +289,14 @@ pub fn hidden_from_steps(
 
   in_a = outcome(() => make_call(edit a, edit tx, user, id, resident_id, step))
   in_b = outcome(() => make_call(edit b, edit tx, user, id, resident_id, step))
+
+  // The proof is far shorter if it takes the harder steps one at a time.
+  prove if step is :write(_, _) { identical(in_a, in_b) }
+  prove if step is :draft(_, _, _) { identical(in_a, in_b) }
+  prove if step is :hold(_, _, _) { identical(in_a, in_b) }
+  prove if step is :send_back(_, _, _) { identical(in_a, in_b) }
+  prove if step is :withdraw(_) { identical(in_a, in_b) }
+  prove if step is :mark_read(_, _) { identical(in_a, in_b) }
   proof_only(identical(in_a, in_b))
 }
 

@@ -1,7 +1,7 @@
 # Notes
 
 ## Open questions
-None.
+- **Should a page that's left open forget its screen, as well as hide it?** Today it keeps it in memory, so that the same person gets their unsent words back. Someone who opens the browser's developer tools on that tab could read it, until the tab is closed or reloaded, or someone else signs in. The alternatives are to lose the unsent words, or to turn those tools off on the lounge computer.
 
 The owner has settled these:
 - A sender sees the drafts of their own messages.
@@ -44,9 +44,10 @@ Mediations:
 
 ## Other rules
 - A message has up to 4,000 characters, and a private conversation holds 500 messages.
-- Everyone is signed out after 30 minutes without a key, click or touch in the app, whether the page is open or not. Typing counts as use, and news arriving doesn't. The sign-in screen gives the limit.
+- Everyone is signed out after 30 minutes without a key, click or touch in the app, whether the page is open or not. Typing counts as use, and so does opening or reloading the app. News arriving doesn't, and nor does scrolling with a wheel, or using another device. The time is kept to within about five seconds, and the sign-in screen gives the limit.
+- News that comes to an open screen counts as read only once someone presses a key, clicks or touches it.
 - A page that's left open then shows nothing private. If the same person signs in on it, their unsent words are still there, and nobody else gets them.
-- Nothing that's typed is stored on the device, since neighbors may share a computer. So leaving a screen loses what's unsent on it, and the page asks first, at a link, a reload or a sign-out.
+- Nothing that's typed is stored on the device, since neighbors may share a computer. So leaving a screen loses what's unsent on it, and the page asks first, at a link, a reload or a sign-out. It doesn't ask once the session has ended, since that would tell the next person that something was written.
 - Only staff set names, so that a name can't be used to send a neighbor a message. Staff who have a neighbor can name a newcomer, but can't change anyone's name.
 - Once someone who has only been invited is in a mediation, their invitation can be sent again or disabled, but not withdrawn, and the refusal tells any of the staff that they're in a mediation.
 - An open mediation has no mediator while its mediator is disabled, off the staff or either resident's neighbor. Both residents see that on its screen and its card, and never why. They can do all that they could before, and are told that the next mediator will read what they write.
@@ -57,6 +58,9 @@ Mediations:
 - The mediator can remove a term, even an agreed one. Residents then see only that it was removed. Rewording doesn't hide a term's words, since residents are shown what changed.
 - Nobody is told what anyone else has read.
 - A resident can have one request for a mediator at a time. The staff can read it, and no other resident. It's deleted once it's taken up, marked as handled or taken back.
+- A request can't be taken up once its resident is disabled or on the staff. The refusal names them, and it can still be marked as handled.
+- A mediator's tabs go in order of name, and a rename leaves them in the same person's conversation.
+- The log warns of a pending email only when it's late, and not during its five-minute wait.
 - Someone who has news gets an email five minutes later, which covers all that came meanwhile. It has no names, topics or words from the app. A mediator who has lost a mediation gets none about it.
 - A topic has up to 80 characters, a term 300 and a reason 1,000.
 - Closing leaves any message that's still on its way unsent. Reopening picks it up where it was.

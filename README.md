@@ -2,7 +2,7 @@
 
 A private channel for neighbors in supportive housing. Each writes freely to a staff mediator, who drafts a calmer version, and that crosses over once its sender approves it. The mediator also proposes terms. Each resident answers in private, and the terms that both accept make up an agreement that they can print.
 
-Residents can ask for a mediator, and everyone is shown and emailed when something is waiting. A coordinator gives out roles, and can hand a mediation to someone else. NOTES.md has the rules and the open questions.
+Residents can ask for a mediator, and everyone is shown and emailed when something is waiting. A coordinator gives out roles, is told when a mediation loses its mediator, and can hand it to someone else. Neighbors may share a computer, so everyone is signed out after 30 minutes without use. NOTES.md has the rules and the open questions.
 
     ADMIN_EMAIL=you@example.com ADMIN_PASSWORD=… stet run --watch    # http://127.0.0.1:8081
     stet prove && stet test --scripts
@@ -16,7 +16,7 @@ For every change that the server can make, and checked again before each is save
 - Nobody writes in another's name or their neighbor's thread, and an original never changes. Only the mediator drafts a message or holds it back. Only its sender withdraws it, or sends a draft back with a reason.
 - Only the mediator words terms. Only a resident gives their own answer, and to the current wording. Rewording clears both answers.
 - Terms, and the messages in each thread, are numbered without gaps.
-- A mediation keeps its two residents. Only a coordinator changes its mediator, and that's recorded. Only its mediator closes it, and then no message, term or answer changes.
+- A mediation keeps its two residents. Only a coordinator who has never been a resident in a mediation changes its mediator, and that's recorded. Only its mediator closes it, and then no message, term or answer changes.
 - A neighbor who joins the staff can't become my mediator or act as it, or change anyone's name.
 
 For what a call saves:
@@ -27,7 +27,8 @@ For what a call saves:
 
 For accounts:
 - Apart from the coordinator that ADMIN_EMAIL adds, people are put on the staff only by a coordinator who has never been a resident in a mediation.
-- Staff aren't given permission to change a neighbor's account. That each call asks about the right account is only tested.
+- Nobody who has been a resident in a mediation is made a coordinator. One who was saved as a coordinator earlier is refused the list of all mediations.
+- Staff aren't given permission to change a neighbor's account, and only a coordinator who has never been a resident in a mediation is given it for other staff. That each call asks about the right account is only tested.
 - A resident's account isn't removed once they're in a mediation.
 
 For what the server sends:
@@ -36,9 +37,10 @@ For what the server sends:
 - The agreement has every term whose current wording both residents accept, and no other. The list of terms has all that aren't removed, and marks just those same ones as "In the agreement".
 - Anyone but a mediation's residents and its mediator is refused its overview, threads, shared messages, terms and agreement. So is a mediator who has stopped being staff, or has become either resident's neighbor.
 - A neighbor on the staff isn't sent my request for a mediator, and can't take it up or dismiss it.
+- A mediation is listed as needing a mediator just while it's open, and its mediator is disabled, off the staff or either resident's neighbor. It's listed for its residents and the coordinators, and nobody else.
 
 For secrets, whatever the neighbor's role is now (src/secrecy.stet):
-- My originals, drafts, reasons, request and what I've read make no difference to my neighbor's list of mediations, their own request, or any part of a mediation's screen, including the counts of what's waiting. Nor does my answer to a term that isn't in the agreement.
+- My originals, drafts, reasons, request and what I've read make no difference to my neighbor's list of mediations, which of them need a mediator, their own request, or any part of a mediation's screen, including the counts of what's waiting. Nor does my answer to a term that isn't in the agreement.
 - They make no difference to whether or how my neighbor is refused when they write, approve, send back, withdraw, answer, ask or mark something as read.
 - No private step, by me or the mediator, changes anything that those replies depend on, unless it's an answer to a term that was in the agreement or is now.
 
@@ -50,16 +52,17 @@ Where the proofs stop:
 - The secrecy proofs cover only the calls that src/secrecy.stet lists. They treat all of a delivery as known, though its key has its message's number, which would tell how much its sender had written.
 
 ## What's only tested
-- That nothing else gives a secret away, such as an email, an id, that number, or a call that's only for staff. The neighbor is tried as a resident, a mediator and a coordinator.
+- That nothing else gives a secret away, such as an email, an id, that number, or a call that's only for staff. The neighbor is tried as a resident, as a mediator, and saved as a coordinator.
 - That the wrong people get the right refusal from each call, and that the right people's other calls succeed, including every query.
 - That the list of terms has each answer and reason under the right resident.
+- Signing out after 30 minutes, and what a page that's left open shows. Such a page hides its screen but still holds it, so as to give back unsent words, and someone who opens the browser's developer tools could read it there.
 - Stale screens, races, lost replies, crashes and restarts.
 - The rest of accounts, that the counts of what's waiting are right, the emails, and everything that the page shows.
 
 No check can stop a mediator from repeating something private in a term or a note.
 
 ## Reading the code
-src/rows.stet has the data, src/rules.stet how it may change, and src/access.stet who may see it. The two secrecy*.stet files hold only proofs. The other files in src/ export what the screens in site/src/ call. Most tests start from the three people in src/cast.tests.
+src/rows.stet has the data, src/rules.stet how it may change, and src/access.stet who may see it. The two secrecy*.stet files hold only proofs. The other files in src/ export what the screens in site/src/ call. site/src/presence.stet decides what counts as using the app. Most tests start from the three people in src/cast.tests.
 
 The page uses Stet's look, tabs, dialogs, menus, toasts, combobox, data table and prose diff. It leaves out three parts that might have fit:
 - Panes, since a mediator who sees one thread at a time is less likely to write to the wrong resident.
@@ -73,5 +76,5 @@ For a hosting service, run `stet release --verify --target x86_64-linux-gnu` and
 - HOST=0.0.0.0 serves other machines, and PORT is 8080 by default. HOSTS lists the names that people call it by, separated by commas, such as notes.example.com or a router's nas.lan or nas.fritz.box. The server refuses any other, apart from an address or a local name such as localhost.
 - STET_BEHIND_PROXY=https says that a proxy in front of it handles TLS. With no proxy, as on a local network, set it to `none`. Passwords and cookies then travel unencrypted.
 - DATA is the folder that it saves in, which has to be on a disk that lasts. After the first start, set DATA_THERE=1, so that it won't start empty if that disk is missing. Back it up with `out/backup --from FOLDER --to NEW_FOLDER`, and never with cp. It isn't encrypted, so whoever can read it can read every message.
-- ADMIN_EMAIL and ADMIN_PASSWORD add the first coordinator. Use an address that's yours, since its mail can reset the password. Coordinators can demote or disable each other. If none can sign in, or none who's left may appoint staff, a new address adds another.
+- ADMIN_EMAIL and ADMIN_PASSWORD add the first coordinator. Use an address that's yours, since its mail can reset the password. Coordinators can demote or disable each other. If none can sign in, or the only ones left have had a mediation and so count as mediators, a new address adds another.
 - SMTP is the mail relay's HOST:PORT, and SMTP_LOGIN is user:password@HOST if it needs a login. MAIL_FROM is the sender's address, and SITE_URL is where a mail's links lead.

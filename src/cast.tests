@@ -31,6 +31,11 @@ pub fn Cast.new() -> Cast {
   Cast { id, mia, ann, bo, mia_id, ann_id, bo_id }
 }
 
+// The same people, after a wait that has ended their sessions.
+pub fn Cast.signed_in_again(self) -> Cast {
+  Cast { ..self, mia: signed_in("mia"), ann: signed_in("ann"), bo: signed_in("bo") }
+}
+
 // Only an earlier release could make Bo a coordinator, and he now counts as a mediator.
 pub fn Cast.promote_bo(self, role: Role) {
   if role is :coordinator {

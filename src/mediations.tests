@@ -118,10 +118,11 @@ test "a closed mediation can be read but not changed, until it's reopened"
 test "a closed mediation opens at its agreement, and its terms have no buttons"
     with scenarios, test_tabs {
   play(() => {
-    cast = Cast()
+    var cast = Cast()
     cast.propose("No TV")
     cast.both_accept(1)
     wait(48h)
+    cast = cast.signed_in_again()
     agreed = cast.mia.send(Server.agreement.terms(cast.id))
     cast.mia.send(Server.mediations.close(cast.id, Seen.of(agreed)))
     for person in [cast.ann, cast.mia] {

@@ -163,14 +163,16 @@ test "no staff call changes a neighbor's account, though others may make each on
 test "an invitation can't be withdrawn once its resident is in a mediation, but can be sent again"
     with scenarios {
   play(() => {
-    Cast { mia, ann_id, .. } = Cast()
+    cast = Cast()
+    var mia = cast.mia
     for name in ["cy", "di"] {
       mia.send(Server.people.invite(name, "{name}@example.com", :resident))
     }
 
     cy_id = id_of(mia, "cy")
-    _ = mia.send(Server.mediations.open("The dog", ann_id, cy_id))
+    _ = mia.send(Server.mediations.open("The dog", cast.ann_id, cy_id))
     wait(200h)
+    mia = signed_in("mia")
     expect mia.send(Server.people.withdraw(cy_id)) fails e
       and e.message.starts_with("They're in a mediation")
     expect invited("cy").0.send(Server.mediations.mine()).map(it => it.topic) == ["The dog"]

@@ -31,9 +31,10 @@ test "a resident asks for a mediator, who takes the request up" with test_tabs {
 
 test "requests are listed oldest first, until they're handled or taken back" with test_tabs {
   play(() => {
-    cast = Cast()
+    var cast = Cast()
     cast.bo.send(Server.requests.ask("The dog"))
     wait(1h)
+    cast = cast.signed_in_again()
     cast.ann.send(Server.requests.ask("The smoke"))
     expect cast.ann.send(Server.requests.ask("Again")) fails e
       and e.message.starts_with("You've already asked")

@@ -140,11 +140,12 @@ test "Accept is stopped once if the words change under the resident's eyes" with
 
 test "everyone's agreement has just what both accept, dated by the second yes" with test_tabs {
   play(() => {
-    cast = with_one_term()
+    var cast = with_one_term()
     for wording in ["No guests", "Wash up", "Knock first"] { cast.propose(wording) }
     cast.both_accept(3)
     for number in [1, 2, 4] { cast.answer(cast.ann, number, :accepted) }
     wait(48h)
+    cast = cast.signed_in_again()
     cast.answer(cast.bo, 1, :accepted)
     cast.answer(cast.bo, 2, :declined(none))
     for person in [cast.ann, cast.bo, cast.mia] {

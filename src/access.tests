@@ -135,6 +135,10 @@ fn set_up_users(name: Str) -> Customer {
   id = mia.send(Server.mediations.open("Noise, {name}", ann_id, bo_id))
   cast = under_way(Cast { id, mia, ann, bo, mia_id, ann_id, bo_id }, name)
 
+  (absent, absent_id) = invited("away-{name}", :mediator)
+  _ = absent.send(Server.mediations.open("The dog, {name}", ann_id, bo_id))
+  coordinator.send(Server.people.set_disabled(absent_id, true))
+
   // The test can't make these calls up by itself, so they're here for it to copy.
   coordinator.send(Server.people.set_role(invited("boss-{name}").1, :coordinator))
   old_id = leaver.send(Server.mediations.open("Parking, {name}", ann_id, bo_id))

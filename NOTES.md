@@ -1,7 +1,7 @@
 # Notes
 
 ## Open questions
-- **Should a page that's left open forget its screen, as well as hide it?** Today it keeps it in memory, so that the same person gets their unsent words back. Someone who opens the browser's developer tools on that tab could read it, until the tab is closed or reloaded, or someone else signs in. The alternatives are to lose the unsent words, or to turn those tools off on the lounge computer.
+- **Should residents be emailed when a check-in is set or moved after closing, or a follow-up ends?** Today they aren't, since the ticket doesn't list those emails. So someone whose mediation was closed long ago may first hear of its follow-up when the check-in comes.
 
 The owner has settled these:
 - A sender sees the drafts of their own messages.
@@ -11,12 +11,13 @@ The owner has settled these:
 - A resident isn't told that their neighbor's account is disabled. That's for the mediator to say.
 - A mediation can be opened for someone who has only been invited.
 - Mediations are kept for good, and the program is in the United States.
+- A locked page may go on holding its hidden screen, so that the same person gets their unsent words back.
 
 ## Rules that must always hold
 Who may see and do what:
-- A **resident** sees only their own mediations. In one, they see their private conversation with the mediator, the messages that have crossed over, the terms, their own answers and the agreement.
+- A **resident** sees only their own mediations. In one, they see their private conversation with the mediator, the messages that have crossed over, the terms, their own answers and reports, and the agreement.
 - A **mediator** opens mediations, and invites residents. They see all of a mediation that they run, and nothing of any other. They lose it if it's handed over, while they aren't staff, and for good if they become either resident's neighbor.
-- A **coordinator** is a mediator who also gives out roles and hands mediations over. They see who is in each mediation and its topic, but nothing that's written in one that they don't run.
+- A **coordinator** is a mediator who also gives out roles and hands mediations over. They see who is in each mediation, its topic, and whether it's being followed up, with the check-in's date. They see nothing that's written in one that they don't run, and nothing about its reports.
 - A **neighbor** is the other resident in any of my mediations, open or closed. If they join the staff, they still can't read or remove my request for a mediator, tell that I've made one, or change my account.
 - A **visitor** sees only the sign-in screens. Nobody joins without an invitation.
 - Nobody who has been a resident in a mediation has a coordinator's powers. They may be a mediator.
@@ -39,8 +40,14 @@ Terms:
 
 Mediations:
 - A mediation is between two different residents, who never change. Neither can be its mediator, and nor can any neighbor of theirs.
-- Nothing is written, carried or answered in a closed mediation.
+- Nothing is written, carried or answered in a closed mediation, apart from the reports in a follow-up.
 - Every change of mediator is recorded, and both residents see it.
+
+Follow-ups:
+- Only the mediator sets a check-in or ends a follow-up, and only a closed mediation is followed up.
+- My neighbor can't tell whether, when or what I've reported, from any screen, count, refusal or email.
+- Only I report for myself, and my report is never changed, removed or attached to other words.
+- Nothing in a follow-up changes the agreement or anyone's answer to a term, or carries anything to my neighbor.
 
 ## Other rules
 - A message has up to 4,000 characters, and a private conversation holds 500 messages.
@@ -50,7 +57,7 @@ Mediations:
 - Nothing that's typed is stored on the device, since neighbors may share a computer. So leaving a screen loses what's unsent on it, and the page asks first, at a link, a reload or a sign-out. It doesn't ask once the session has ended, since that would tell the next person that something was written.
 - Only staff set names, so that a name can't be used to send a neighbor a message. Staff who have a neighbor can name a newcomer, but can't change anyone's name.
 - Once someone who has only been invited is in a mediation, their invitation can be sent again or disabled, but not withdrawn, and the refusal tells any of the staff that they're in a mediation.
-- An open mediation has no mediator while its mediator is disabled, off the staff or either resident's neighbor. Both residents see that on its screen and its card, and never why. They can do all that they could before, and are told that the next mediator will read what they write.
+- An open or followed-up mediation has no mediator while its mediator is disabled, off the staff or either resident's neighbor. Both residents see that on its screen and its card, and never why. They can do all that they could before, and are told that the next mediator will read what they write. A check-in still comes.
 - Coordinators get the usual email when a mediation loses its mediator, and their first screen says how many need one.
 - Making someone a coordinator, by a change of role or an invitation, is refused with the reason if they've been a resident in a mediation. One who was saved as a coordinator earlier is a mediator in every way, and is listed as one.
 - The mediator can hold a message back for good, with a reason that only its sender sees.
@@ -64,3 +71,15 @@ Mediations:
 - Someone who has news gets an email five minutes later, which covers all that came meanwhile. It has no names, topics or words from the app. A mediator who has lost a mediation gets none about it.
 - A topic has up to 80 characters, a term 300 and a reason 1,000.
 - Closing leaves any message that's still on its way unsent. Reopening picks it up where it was.
+
+Follow-ups:
+- The mediator can set a check-in when closing, or later while it's closed, if the agreement has a term. It's 1 to 90 days of 24 hours ahead, and the form offers 14. Closing sets none unless she ticks the box.
+- The mediation is then followed up until she ends that or reopens it. Its card and screen say so, with the date. The printed agreement gives the date until it has come.
+- In a follow-up, a resident can report "Working", "Partly" or "Not working" on a term in the agreement, with a note of up to 1,000 characters. Each can make 500 reports in a mediation, over all of its follow-ups. The mediator gets the usual email.
+- A report is on the wording that was shown when its form was opened. If that has left the agreement, or the follow-up has ended, it's refused and the note stays.
+- A later report on a term becomes the latest, and the earlier ones stay. Once a follow-up ends, none of its reports counts as latest, even in a later one. Setting another check-in doesn't end it.
+- When the check-in comes, both residents get the usual email, and are shown how many terms they haven't reported on since. Whoever still has one three days after its date gets one more email.
+- Setting another check-in replaces that count and reminder, and ending the follow-up or reopening cancels them. An email that's already in its five-minute wait still goes.
+- An email that fell due while the server was down goes out once it's back. If the check-in's and the reminder both did, they make one.
+- The mediator's card counts the reports that she hasn't read, even after the follow-up, and the terms where either latest report is "Not working". After a handover, all the reports are unread for the new mediator.
+- The first screen lists followed-up mediations between the open and the closed ones, earliest check-in first. The mediator's has those with a term that isn't working ahead of the rest.

@@ -245,7 +245,7 @@ test "whoever sits down next isn't told of unsent words, and can't go back to An
     tab.click("Noise")
     tab.type("Write to mia", "It started in")
     wait(31m)
-    if each(true, false) { tab.click("Continue as a visitor") }
+    if each(true, false) { tab.click("Start over") }
     sign_in_by_form(tab, "bo", "a-password")
     for step in 0..3 {
       if step > 0 { tab.back() }

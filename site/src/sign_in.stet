@@ -74,7 +74,7 @@ pub view SignInAgain() {
     // This follows the form so that it doesn't get the focus, where a typed space would press it.
     <div class="row">
       <p>"Your session has ended."</p>
-      <button class="end" on.click={Nav.reload()}>"Continue as a visitor"</button>
+      <button class="end" on.click={Nav.reload()}>"Start over"</button>
     </div>
 
     // The hidden screen's notices may quote unsent words, and any that nothing draws show anyway.

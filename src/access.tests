@@ -5,6 +5,7 @@ import server/two_worlds
 import ./account { signed_in }
 import ./agreement
 import ./cast { Cast }
+import ./follow_ups
 import ./main { play }
 import ./mediations
 import ./oversight
@@ -75,6 +76,8 @@ fn mediator_calls(cast: Cast, caller: TestClient) -> List<Reply> {
     caller.post_call(Server.terms.remove(cast.id, Seen.of(proposal))),
     caller.post_call(Server.mediations.close(cast.id, Seen.of([]))),
     caller.post_call(Server.mediations.reopen(cast.id)),
+    caller.post_call(Server.follow_ups.set_check_in(cast.id, 14)),
+    caller.post_call(Server.follow_ups.end(cast.id, Seen.of(Moment.epoch()))),
   ]
 }
 
@@ -122,7 +125,7 @@ const only_for_coordinators = """
 const only_for_staff: [Str] = [
   "people/*", "oversight/*", "requests/list", "requests/take_up", "requests/mark_handled",
   "mediations/open", "mediations/close", "mediations/reopen", "relay/draft", "relay/hold",
-  "terms/propose", "terms/reword", "terms/remove",
+  "terms/propose", "terms/reword", "terms/remove", "follow_ups/*",
 ]
 
 // A customer here is one mediation's people. Two of them share a server.
@@ -134,6 +137,11 @@ fn set_up_users(name: Str) -> Customer {
     (invited("mia-{name}", :mediator), invited("left-{name}", :mediator))
   id = mia.send(Server.mediations.open("Noise, {name}", ann_id, bo_id))
   cast = under_way(Cast { id, mia, ann, bo, mia_id, ann_id, bo_id }, name)
+
+  followed_up = cast.with_another("The kitchen, {name}")
+  followed_up.close(14)
+  followed_up.end_follow_up()
+  mia.send(Server.follow_ups.set_check_in(followed_up.id, 30))
 
   (absent, absent_id) = invited("away-{name}", :mediator)
   _ = absent.send(Server.mediations.open("The dog, {name}", ann_id, bo_id))

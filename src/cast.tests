@@ -6,12 +6,13 @@ import ./account { signed_in }
 import ./main { save_as_coordinator }
 import ./people { invited }
 import ./roles { Role }
-import ./rows { Choice, Stage, Wording, Words }
+import ./rows { CheckInDays, Choice, Stage, Wording, Words }
 import ./terms { Question }
 import ./mediations
 import ./threads
 import ./relay
 import ./agreement
+import ./follow_ups
 
 // Mia mediates between the residents Ann and Bo, in the mediation whose id is `id`.
 pub data Cast {
@@ -128,4 +129,44 @@ pub fn Cast.reword(self, number: Int, wording: Wording) {
 
 pub fn Cast.agreed(self) -> List<Text> {
   @bo.send(Server.agreement.terms(@id)).map(term => term.wording)
+}
+
+// ## Following up
+
+// Both residents accept terms 1 and 2, and only Ann accepts term 3.
+pub fn Cast.agreeing() -> Cast {
+  cast = Cast()
+  for wording in ["Quiet after ten", "Wash pans the same day", "No guests"] {
+    cast.propose(wording)
+  }
+
+  for number in [1, 2] { cast.both_accept(number) }
+  cast.answer(cast.ann, 3, :accepted)
+  cast
+}
+
+// Mia has then closed it on day 0, which is March 1, with a check-in in 14 days.
+pub fn Cast.followed_up() -> Cast {
+  cast = Cast.agreeing()
+  cast.close(14)
+  cast
+}
+
+pub fn Cast.close(self, check_in_days: CheckInDays?) {
+  agreed = @mia.send(Server.agreement.terms(@id))
+  @mia.send(Server.mediations.close(@id, Seen.of(agreed), check_in_days))
+}
+
+pub fn Cast.check_in_at(self) -> Moment? { @ann.send(Server.mediations.one(@id)).check_in?.at }
+
+pub fn Cast.end_follow_up(self) {
+  @mia.send(Server.follow_ups.end(@id, Seen.of(@check_in_at() else panic("no follow-up"))))
+}
+
+// The same people, in another mediation of Mia's, in which both accept one term.
+pub fn Cast.with_another(self, topic: Str) -> Cast {
+  other = Cast { ..self, id: @mia.send(Server.mediations.open(topic, @ann_id, @bo_id)) }
+  other.propose("Take turns")
+  other.both_accept(1)
+  other
 }

@@ -4,9 +4,10 @@ import server/backend { Staff, Tx, User }
 import ./access { Seat }
 import ./account { name_of }
 import ./agreement { AgreedTerm }
+import ./follow_ups
 import ./nudges { nudge_residents }
 import ./roles
-import ./rows { Mediation, Topic }
+import ./rows { CheckIn, CheckInDays, Mediation, Topic }
 import ./state { database, State }
 import ./waiting { Waiting }
 
@@ -22,6 +23,7 @@ pub data Overview {
   neighbor: Text?,  // the other resident's name, or none if the user is the mediator
   opened_at: Moment,
   closed_at: Moment?,
+  check_in: CheckIn?,  // none unless it's being followed up
   handovers: List<MediatorChange>,
   waiting: Waiting,
 }
@@ -51,6 +53,7 @@ fn overview(db: State, seat: Seat) -> Overview {
     },
     opened_at: mediation.opened_at,
     closed_at: mediation.closed_at,
+    check_in: mediation.check_in,
     waiting: waiting.for_seat(db, seat),
     handovers: mediation.handovers.map(it => MediatorChange {
       from: name_of(db, it.from_id),
@@ -123,6 +126,7 @@ export mutation close(
   edit tx: Tx,
   id: Text,
   seen: Seen<List<AgreedTerm>>,
+  check_in_days: CheckInDays? = none,
 ) {
   seat = access.open_seat(db, user, id)
   seat.check_mediator()
@@ -131,12 +135,13 @@ export mutation close(
     message: "The agreement has just changed. Please look at it before you close.",
   )
   db.mediations.put(id, Mediation { ..seat.mediation, closed_at: tx.now })
+  if check_in_days is some(days) { follow_ups.set_check_in(user, edit db, edit tx, id, days) }
   nudge_residents(edit db, tx, seat.mediation)
 }
 
 export mutation reopen(user: User, edit db: State, edit tx: Tx, id: Text) {
   seat = access.seat(db, user, id)
   seat.check_mediator()
-  db.mediations.put(id, Mediation { ..seat.mediation, closed_at: none })
+  db.mediations.put(id, Mediation { ..seat.mediation, closed_at: none, check_in: none })
   nudge_residents(edit db, tx, seat.mediation)
 }

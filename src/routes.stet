@@ -4,6 +4,7 @@ import server/http
 import ./account
 import ./account_mail
 import ./agreement
+import ./follow_ups
 import ./mediations
 import ./nudges
 import ./oversight
@@ -26,6 +27,7 @@ pub fn config() -> http.Config {
 pub fn add(edit router: backend.Router) {
   account.add_routes(edit router)
   agreement.add_routes(edit router)
+  follow_ups.add_routes(edit router)
   mediations.add_routes(edit router)
   oversight.add_routes(edit router)
   people.add_routes(edit router)

@@ -10,6 +10,10 @@ pub type Topic = Text
 
 pub data Handover { from_id: Text, to_id: Text, at: Moment }
 
+pub type CheckInDays = Int where 1 <= it <= 90, "Enter a whole number of days, from 1 to 90."
+
+pub data CheckIn { at: Moment }
+
 pub data Mediation {
   topic: Topic,
   first_id: Text,
@@ -18,7 +22,12 @@ pub data Mediation {
   opened_at: Moment,
   closed_at: Moment? = none,
   handovers: List<Handover> = [],
-} where first_id != second_id and mediator_id != first_id and mediator_id != second_id
+  check_in: CheckIn? = none,  // It's being followed up for as long as it has one.
+}
+  where first_id != second_id
+    and mediator_id != first_id
+    and mediator_id != second_id
+    and (check_in is none or closed_at is not none)
 
 pub fn Mediation.has_resident(self, user_id: Str) -> Bool {
   // The rules and the code that they check both call this, so it has a claim of its own.

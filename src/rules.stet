@@ -191,6 +191,14 @@ fn rewording_clears(before: State, after: State) -> Bool {
   })
 }
 
+// ## Follow-ups
+
+fn mediator_follows_up(before: State, after: State, tx: saved_state.Tx) -> Bool {
+  after.mediations.all_changes(before.mediations, (id, was, now) => {
+    was?.check_in == now?.check_in or is_mediator(before, tx, id)
+  })
+}
+
 // ## Asking for a mediator
 
 // Staff may remove a request, once they've dealt with it.

@@ -135,6 +135,10 @@ pub State is saved_state.Stored {
       tx.keeps_rule("nothing happens in a closed mediation", closed_is_still(before, after))
     proved require kept_closed
 
+    kept_check_ins =
+      tx.keeps_rule("only its mediator follows it up", mediator_follows_up(before, after, tx))
+    proved require kept_check_ins
+
     kept_authors = tx.keeps_rule(
       "people write in their own name and thread",
       authors_are_real(before, after, tx),

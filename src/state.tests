@@ -322,6 +322,32 @@ test "nothing happens in a closed mediation" {
   expect broken(closed, "ann", db => accept(edit db, "ann", "Quiet after ten")) == rule
 }
 
+// ## Follow-ups
+
+fn put_check_in(edit db: State, check_in: rows.CheckIn?) {
+  db.mediations.put("m", Mediation { ..noise(), closed_at: Moment.epoch(), check_in })
+}
+
+// Both residents accept term 1, and the mediation is closed.
+fn closed_with(check_in: rows.CheckIn?) -> State {
+  var db = accepted_by(["ann", "bo"])
+  put_check_in(edit db, check_in)
+  db
+}
+
+fn in_days(days: Int) -> rows.CheckIn? { rows.CheckIn { at: Moment.epoch() + 24h * days } }
+
+test "only its mediator sets, moves or ends a check-in" {
+  (was, now) = each<(rows.CheckIn?, rows.CheckIn?)>(
+    (none, in_days(14)),
+    (in_days(14), in_days(7)),
+    (in_days(14), none),
+  )
+  expect broken(closed_with(was), "mia", db => put_check_in(edit db, now)) is none
+  expect broken(closed_with(was), each("ann", "max", "cora", ""), db => put_check_in(edit db, now))
+    == "only its mediator follows it up"
+}
+
 // ## Requests and reading
 
 test "residents ask for themselves, and only they or staff remove a request" {

@@ -27,6 +27,9 @@ pub view AgreementPanel(mediation: Overview, is_stranded: Bool, agreed: [AgreedT
           </div>
         }
       </dl>
+      if mediation.check_in is some(check_in) {
+        <p class="check-in">"We'll check in on {locale.moment_date(check_in.at, :long)}."</p>
+      }
     </article>
     <div class="row not-printed">
       <button class="end" on.click={Window.print()}>

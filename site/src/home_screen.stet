@@ -18,7 +18,8 @@ view HomeScreen() at "/" in Shell {
   live stranded_ids = await Server.mediations.stranded_ids()
   live my_request = await Server.requests.mine()
   live open = @mine.filter(it => it.closed_at is none)
-  live closed = @mine.filter(it => it.closed_at is not none)
+  live followed_up = @mine.filter(it => it.check_in is not none).sorted_by(urgency)
+  live closed = @mine.filter(it => it.closed_at is not none and it.check_in is none)
   live is_staff = @me.role is not :resident
   var is_opening = false
   var is_asking = false
@@ -57,10 +58,17 @@ view HomeScreen() at "/" in Shell {
     <MediationList listed={@open} stranded_ids={@stranded_ids}/>
   }
   if @is_staff { <RequestQueue/> }
+  if not @followed_up.is_empty() {
+    <section><h2>"Being followed up"</h2><MediationList listed={@followed_up}/></section>
+  }
   if not @closed.is_empty() {
     <section><h2>"Closed"</h2><MediationList listed={@closed}/></section>
   }
   if not @is_staff { <section><h2>"How it works"</h2><HowItWorks/></section> }
+}
+
+fn urgency(followed_up: Overview) -> Moment {
+  followed_up.check_in?.at else panic("a follow-up has a check-in")
 }
 
 view MediationList(listed: [Overview], stranded_ids: [Text] = []) {
@@ -72,7 +80,7 @@ view MediationList(listed: [Overview], stranded_ids: [Text] = []) {
 }
 
 view MediationCard(mediation: Overview, is_stranded: Bool) {
-  <li class="card" class.closed={mediation.closed_at is not none}>
+  <li class="card" class.closed={mediation.closed_at is not none and mediation.check_in is none}>
     <h2>
       <a href={first_to_see(mediation)}>{mediation.topic}</a>
     </h2>
@@ -81,7 +89,9 @@ view MediationCard(mediation: Overview, is_stranded: Bool) {
       <p class="status danger">"This has no mediator right now."</p>
     }
     <small class="muted">
-      if mediation.closed_at is some(closed_at) {
+      if mediation.check_in is some(check_in) {
+        "Being followed up · Check-in {locale.moment_date(check_in.at)}"
+      } else if mediation.closed_at is some(closed_at) {
         "Closed {locale.moment_date(closed_at)}"
       } else {
         "Opened {locale.moment_date(mediation.opened_at)}"

@@ -1,9 +1,11 @@
-// The top of a mediation's screen: who is in it, and whether it's open.
+// The top of a mediation's screen: who is in it, and whether it's open or followed up.
 import calls
 import locale
 import widgets/dialog
 import ../../src/agreement { AgreedTerm }
 import ../../src/mediations { Overview }
+import ../../src/rows { CheckInDays }
+import ./check_in_controls { CheckInControls, DaysField }
 
 pub view MediationHeader(mediation: Overview, is_stranded: Bool, agreed: List<AgreedTerm>) {
   <header>
@@ -12,7 +14,10 @@ pub view MediationHeader(mediation: Overview, is_stranded: Bool, agreed: List<Ag
       if mediation.closed_at is none {
         <CloseButton id={mediation.id} agreed={agreed}/>
       } else {
-        <button on.click={await Server.mediations.reopen(mediation.id)}>"Reopen"</button>
+        <div class="row">
+          if not agreed.is_empty() { <CheckInControls mediation={mediation}/> }
+          <button on.click={await Server.mediations.reopen(mediation.id)}>"Reopen"</button>
+        </div>
       }
     }
   </header>
@@ -30,22 +35,50 @@ pub view MediationHeader(mediation: Overview, is_stranded: Bool, agreed: List<Ag
   }
   if mediation.closed_at is some(closed_at) {
     <div class="alert not-printed">
-      "This mediation was closed on {locale.moment_date(closed_at, :long)}. Nothing in it can change unless the mediator reopens it."
+      "This mediation was closed on {locale.moment_date(closed_at, :long)}"
+      if mediation.check_in is some(check_in) {
+        ", and is being followed up, with a check-in on {locale.moment_date(check_in.at, :long)}."
+      } else {
+        ". Nothing in it can change unless the mediator reopens it."
+      }
     </div>
   }
 }
 
 view CloseButton(id: Str, agreed: List<AgreedTerm>) {
-  fn close() {
+  // The agreement as it was when the button was pressed, since the question then covers it.
+  var asking_about: List<AgreedTerm>? = none
+
+  fn close(shown: List<AgreedTerm>, days: CheckInDays?) {
+    @asking_about = none
+
     // allow(unchecked-edit): the agreement grows as the mediator watches, and the question restates it.
-    seen = calls.Seen.of(agreed)
-    detail = "The agreement has {agreed.size.with_noun("term", "terms")}. Everyone can still read, but nobody can write or answer."
-    if await dialog.confirm("Close this mediation?", detail: detail, accept: "Close it") {
-      await Server.mediations.close(id, seen)
-    }
+    await Server.mediations.close(id, calls.Seen.of(shown), days)
   }
 
-  <button on.click={await close()}>"Close mediation"</button>
+  <button on.click={@asking_about = agreed}>"Close mediation"</button>
+  if @asking_about is some(shown) {
+    <dialog.AlertDialog aria-label="Close this mediation?" on.close={@asking_about = none}>
+      <h2>"Close this mediation?"</h2>
+      <p>
+        "The agreement has {shown.size.with_noun("term", "terms")}. Everyone can still read, but nobody can write or answer."
+      </p>
+      <form on.submit={await close(shown, form)}>
+        if not shown.is_empty() { <OptionalCheckIn/> }
+        <footer>
+          <button type="button" on.click={@asking_about = none}>"Cancel"</button>
+          <button class="primary">"Close it"</button>
+        </footer>
+      </form>
+    </dialog.AlertDialog>
+  }
+}
+
+view OptionalCheckIn() {
+  var is_wanted = false
+
+  <label><input type="checkbox" checked={edit @is_wanted}/>"Follow up with a check-in"</label>
+  <DaysField is_disabled={not @is_wanted}/>
 }
 
 pub fn who_is_in(mediation: Overview, is_stranded: Bool) -> Text {

@@ -20,6 +20,7 @@ h2 { font-size: 1.3rem }
 .screen p.empty { max-width: none; padding: 2.5rem 1.5rem; border: 1px dashed var(--border); border-radius: 16px }
 dialog [role=combobox] { width: 100% }
 .screen td { white-space: normal }
+.screen td .check-in { display: block }
 .short-form { max-width: 28rem }
 
 .crisis { margin: 2rem auto 0; padding: 1rem; color: var(--muted-foreground); font-size: .875rem; text-align: center; text-wrap: balance }

@@ -37,18 +37,18 @@ pub fn is_mediating(db: State, user_id: Str, rank: Int, mediation: Mediation) ->
     and is_impartial(db, user_id, mediation)
 }
 
-// Whether a mediation is open, and has nobody who can mediate it right now.
+// Whether a mediation is open or followed up, and has nobody who can mediate it right now.
 pub fn needs_mediator(db: State, accounts: Members, mediation: Mediation) -> Bool {
   // Claims and the code that they check both call this, so it has a claim of its own.
   claim result
-    == (mediation.closed_at is none
+    == ((mediation.closed_at is none or mediation.check_in is not none)
       and (accounts.get(mediation.mediator_id) is not some(member)
         or member.disabled
         or member.role < Role.mediator.rank()
         or db.are_neighbors(mediation.mediator_id, mediation.first_id)
         or db.are_neighbors(mediation.mediator_id, mediation.second_id)))
 
-  if mediation.closed_at is not none { return false }
+  if not mediation.is_under_way() { return false }
   member = accounts.get(mediation.mediator_id) else return true
   member.disabled or not is_mediating(db, mediation.mediator_id, member.role, mediation)
 }

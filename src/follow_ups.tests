@@ -1,8 +1,12 @@
 import test_tabs { css }
 import server/scenarios { checkpoint, wait }
-import ./cast { Cast }
+import ./account { signed_in }
+import ./cast { Cast, Loss }
 import ./main { play }
 import ./mediations
+import ./nudges { nudged }
+import ./oversight
+import ./people { invited }
 
 with scenarios
 
@@ -130,5 +134,34 @@ test "followed-up mediations are listed between the open and the closed, by date
       expect person.open_tab("/").texts(css(".mediations h2"))
         == ["Open", "Sooner", "Noise", "Later", "Done"]
     }
+  })
+}
+
+// ## A lost mediator
+
+test "a follow-up that loses its mediator needs one, and a handover keeps its date" with test_tabs {
+  play(() => {
+    (cast, (_, max_id)) = (Cast.followed_up(), invited("max", :mediator))
+    cast.with_another("Parking").close(none)
+    check_in_at = cast.check_in_at()
+    wait(48h)
+    (since, coordinator) = (checkpoint(), signed_in("admin"))
+    cast.lose_mia(each(Loss.disabled, :demoted))
+    expect nudged(since) == ["admin"]
+    expect coordinator.open_tab("/").texts(css(".alert")) == ["1 mediation needs a mediator"]
+    office = coordinator.open_tab("/oversight")
+    expect office.texts(css("tbody .badge")) == ["Closed", "Needs a mediator"]
+    for name in ["ann", "bo"] {
+      tab = signed_in(name).open_tab("/")
+      expect tab.texts(css(".mediations .status")) == ["This has no mediator right now."]
+      tab.click("Noise")
+      expect tab.screen().contains("This mediation has no mediator right now.")
+    }
+
+    coordinator.send(Server.oversight.hand_over(cast.id, Seen.of(cast.mia_id), max_id))
+    wait(3s)
+    expect office.texts(css("tbody .badge")) == ["Closed", "Being followed up"]
+    expect office.texts(css("tbody .check-in")) == ["Check-in Mar 15, 2027"]
+    expect signed_in("max").send(Server.mediations.one(cast.id)).check_in?.at == check_in_at
   })
 }

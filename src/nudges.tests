@@ -14,7 +14,7 @@ import ./terms
 with scenarios
 
 // Lets the nudges go out, and returns the name that each went to.
-fn nudged(since: Checkpoint) -> List<Text> {
+pub fn nudged(since: Checkpoint) -> List<Text> {
   wait(10m)
   ["admin", "ann", "bo", "mia"].flat_map(
     name => since.outgoing_calls("MAIL {name}@example.com").map(_ => Text(name))
@@ -191,7 +191,7 @@ test "each coordinator gets one email when mediations lose their mediator, and n
   })
 }
 
-type History = mediating | closed | handed_over | disabled | demoted | neighbor
+type History = mediating | closed | followed_up | handed_over | disabled | demoted | neighbor
 
 test "a change to an account emails the coordinator just when a mediation newly needs a mediator" {
   play(() => {
@@ -199,6 +199,11 @@ test "a change to an account emails the coordinator just when a mediation newly 
     match History.all[each(0..History.all.size)] {
       :mediating => {}
       :closed => cast.mia.send(Server.mediations.close(cast.id, Seen.of([])))
+      :followed_up => {
+        cast.propose("No TV")
+        cast.both_accept(1)
+        cast.close(14)
+      }
       :handed_over => see_mia_off(cast, :handed_over)
       :disabled => cast.lose_mia(:disabled)
       :demoted => cast.lose_mia(:demoted)

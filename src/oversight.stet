@@ -17,6 +17,7 @@ pub data Assignment {
   mediator: Text,
   opened_at: Moment,
   is_closed: Bool,
+  check_in_at: Moment?,  // none unless it's being followed up
 }
 
 export query list(staff: Staff, db: State) -> List<Assignment> {
@@ -30,6 +31,7 @@ export query list(staff: Staff, db: State) -> List<Assignment> {
     mediator: name_of(db, mediation.mediator_id),
     opened_at: mediation.opened_at,
     is_closed: mediation.closed_at is not none,
+    check_in_at: mediation.check_in?.at,
   })
 }
 

@@ -163,12 +163,12 @@ export mutation set_disabled(
   }
 }
 
-// Whether some open mediation would lose its mediator if this person left. Nobody loses one by
-// becoming a neighbor, since they have to leave the staff first.
+// Whether some mediation would need a mediator if this person left. Nobody loses one by becoming a
+// neighbor, since they have to leave the staff first.
 fn is_mediating_any(db: State, tx: Tx, id: Str) -> Bool {
   db.mediations.all_with_key(it => it.person, id).values().any(mediation => {
     mediation.mediator_id == id
-      and mediation.closed_at is none
+      and mediation.is_under_way()
       and not access.needs_mediator(db, tx.members, mediation)
   })
 }

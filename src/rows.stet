@@ -36,6 +36,9 @@ pub fn Mediation.has_resident(self, user_id: Str) -> Bool {
   user_id == @first_id or user_id == @second_id
 }
 
+// Whether it's open or being followed up, and so has to have a mediator.
+pub fn Mediation.is_under_way(self) -> Bool { @closed_at is none or @check_in is not none }
+
 pub fn Mediation.neighbor_of(self, resident_id: Str) -> Text {
   if resident_id == @first_id { @second_id } else { @first_id }
 }

@@ -59,7 +59,10 @@ view HomeScreen() at "/" in Shell {
   }
   if @is_staff { <RequestQueue/> }
   if not @followed_up.is_empty() {
-    <section><h2>"Being followed up"</h2><MediationList listed={@followed_up}/></section>
+    <section>
+      <h2>"Being followed up"</h2>
+      <MediationList listed={@followed_up} stranded_ids={@stranded_ids}/>
+    </section>
   }
   if not @closed.is_empty() {
     <section><h2>"Closed"</h2><MediationList listed={@closed}/></section>

@@ -9,10 +9,11 @@ import ../../src/oversight { Assignment }
 import ../../src/people { Person }
 import ./layout { Shell }
 
-table Standing | label: Str         | tone: Literal {
-  open         | "Open"             | "primary"
-  stranded     | "Needs a mediator" | "danger"
-  closed       | "Closed"           | "muted"
+table Standing | label: Str          | tone: Literal {
+  open         | "Open"              | "primary"
+  stranded     | "Needs a mediator"  | "danger"
+  followed_up  | "Being followed up" | "success"
+  closed       | "Closed"            | "muted"
 }
 
 data Line {
@@ -22,16 +23,19 @@ data Line {
   mediator: Text,
   standing: Standing,
   opened_at: Moment,
+  check_in_at: Moment?,
 }
 
 Line is fields.Fields
 
 fn Line.new(assignment: Assignment, stranded_ids: [Text]) -> Line {
-  Assignment { id, topic, residents, mediator, opened_at, is_closed, .. } = assignment
-  standing: Standing = if is_closed {
-    :closed
-  } else if stranded_ids.has(id) {
+  Assignment { id, topic, residents, mediator, opened_at, is_closed, check_in_at, .. } = assignment
+  standing: Standing = if stranded_ids.has(id) {
     :stranded
+  } else if check_in_at is not none {
+    :followed_up
+  } else if is_closed {
+    :closed
   } else {
     :open
   }
@@ -43,6 +47,7 @@ fn Line.new(assignment: Assignment, stranded_ids: [Text]) -> Line {
     mediator,
     standing,
     opened_at,
+    check_in_at,
   }
 }
 
@@ -75,7 +80,12 @@ view OversightScreen() at "/oversight" in Shell {
     view cell(line, field) {
       match field {
         "topic" | "residents" | "mediator" => "{@table.cell_text(line, field)}"
-        "standing" => <span class="badge {line.standing.tone}">{line.standing.label}</span>
+        "standing" => <div>
+          <span class="badge {line.standing.tone}">{line.standing.label}</span>
+          if line.check_in_at is some(at) {
+            <small class="muted check-in">"Check-in {locale.moment_date(at)}"</small>
+          }
+        </div>
         "opened_at" => "{locale.moment_date(line.opened_at)}"
         else => <button
           class="small"

@@ -5,7 +5,9 @@ import server/backend { Staff, Tx, User }
 import server/members { Member, Members }
 import server/private_rows
 import ./roles { Role }
-import ./rows { Answer, Delivery, HelpRequest, Mediation, Message, MessageKey, Term }
+import ./rows {
+  Answer, CheckIn, Delivery, HelpRequest, Mediation, Message, MessageKey, Report, ReportKey, Term,
+}
 import ./state { State }
 
 // Someone's place in one mediation, as its mediator or as one of its two residents. Only this
@@ -111,6 +113,10 @@ pub fn Seat.check_resident(self) {
   if @is_mediator {
     fail calls.forbidden("Residents have to decide that for themselves.")
   }
+}
+
+pub fn Seat.check_followed_up(self) -> ignorable CheckIn {
+  @mediation.check_in else fail calls.invalid("This mediation isn't being followed up.")
 }
 
 pub fn check_impartial(db: State, mediator_id: Str, mediation: Mediation) {
@@ -335,6 +341,27 @@ pub fn answer(db: State, seat: Seat, number: Int, resident_id: Str) -> Answer? {
   if not seat.is_trusted_by(resident_id) { return none }
   stored = try db.answers.get((seat.id, number, resident_id))
   stored.read(private_rows.read_as(resident_id))
+}
+
+pub fn report(db: State, seat: Seat, resident_id: Str, number: Int) -> Report? {
+  claim if result is not none {
+    seat.is_mediator or db.reports.row((seat.id, resident_id, number))?.owner == seat.user_id
+  }
+
+  if not seat.is_trusted_by(resident_id) { return none }
+  stored = try db.reports.get((seat.id, resident_id, number))
+  stored.read(private_rows.read_as(resident_id))
+}
+
+// What's inside a saved report, for claims to speak of.
+pub spec fn saved_report(db: State, key: ReportKey) -> Report? {
+  stored = try db.reports.row(key)
+  stored.read(private_rows.read_as(key.1))
+}
+
+// How many of a resident's reports the user may read.
+pub fn report_count(db: State, seat: Seat, resident_id: Str) -> Size {
+  if seat.is_trusted_by(resident_id) { db.reports.count_under((seat.id, resident_id)) } else { 0 }
 }
 
 // Nobody is told what anyone else has read.

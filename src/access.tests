@@ -11,8 +11,9 @@ import ./mediations
 import ./oversight
 import ./people { invited }
 import ./relay
+import ./reports
 import ./requests
-import ./rows { Stage, Wording, Words }
+import ./rows { Note, Stage, Wording, Words }
 import ./terms { Proposal, Question }
 import ./threads
 import ./waiting
@@ -88,6 +89,7 @@ fn resident_calls(cast: Cast, caller: TestClient) -> List<Reply> {
     caller.post_call(Server.relay.send_back(cast.id, 2, Seen.of(draft), "No.")),
     caller.post_call(Server.relay.withdraw(cast.id, 2)),
     caller.post_call(Server.terms.answer(cast.id, question, :accepted)),
+    caller.post_call(Server.reports.add(cast.id, 2, "No TV", :working)),
   ]
 }
 
@@ -99,6 +101,7 @@ fn common_calls(cast: Cast, caller: TestClient) -> List<Reply> {
     caller.post_call(Server.relay.crossed(cast.id)),
     caller.post_call(Server.terms.list(cast.id)),
     caller.post_call(Server.agreement.terms(cast.id)),
+    caller.post_call(Server.reports.list(cast.id)),
     caller.post_call(Server.waiting.mark_read(cast.id, none, 1)),
   ]
 }
@@ -142,6 +145,8 @@ fn set_up_users(name: Str) -> Customer {
   followed_up.close(14)
   followed_up.end_follow_up()
   mia.send(Server.follow_ups.set_check_in(followed_up.id, 30))
+  followed_up.report(ann, 1, :partly, note: Note.of("Greasy pans, {name}."))
+  _ = ann.send(Server.reports.list(followed_up.id))
 
   (absent, absent_id) = invited("away-{name}", :mediator)
   _ = absent.send(Server.mediations.open("The dog, {name}", ann_id, bo_id))

@@ -6,13 +6,14 @@ import ./account { signed_in }
 import ./main { save_as_coordinator }
 import ./people { invited }
 import ./roles { Role }
-import ./rows { CheckInDays, Choice, Stage, Wording, Words }
+import ./rows { CheckInDays, Choice, Note, Stage, Verdict, Wording, Words }
 import ./terms { Question }
 import ./mediations
 import ./threads
 import ./relay
 import ./agreement
 import ./follow_ups
+import ./reports
 
 // Mia mediates between the residents Ann and Bo, in the mediation whose id is `id`.
 pub data Cast {
@@ -161,6 +162,12 @@ pub fn Cast.check_in_at(self) -> Moment? { @ann.send(Server.mediations.one(@id))
 
 pub fn Cast.end_follow_up(self) {
   @mia.send(Server.follow_ups.end(@id, Seen.of(@check_in_at() else panic("no follow-up"))))
+}
+
+// Reports on a term in the agreement, from a screen that's up to date.
+pub fn Cast.report(self, resident: TestClient, number: Int, verdict: Verdict, note: Note? = none) {
+  wording = @question(resident, number).proposal.wording
+  resident.send(Server.reports.add(@id, number, wording, verdict, note))
 }
 
 // The same people, in another mediation of Mia's, in which both accept one term.

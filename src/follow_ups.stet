@@ -2,7 +2,7 @@
 // ends the follow-up or reopens the mediation.
 import calls { Seen }
 import server/backend { Tx, User }
-import ./access { Seat }
+import ./access
 import ./agreement
 import ./rows { CheckIn, CheckInDays, Mediation }
 import ./state { State }
@@ -20,17 +20,15 @@ export mutation set_check_in(user: User, edit db: State, edit tx: Tx, id: Text, 
   }
 
   check_in = CheckIn { at: tx.now + 24h * days }
-  db.mediations.put(id, Mediation { ..seat.mediation, check_in })
+  var mediation = Mediation { ..seat.mediation, check_in }
+  if seat.mediation.check_in is none { mediation.follow_up_count += 1 }
+  db.mediations.put(id, mediation)
 }
 
 // `seen` is the check-in's time, so that a late call can't end a newer follow-up.
 export mutation end(user: User, edit db: State, id: Text, seen: Seen<Moment>) {
   seat = access.seat(db, user, id)
   seat.check_mediator()
-  seen.check_unchanged(current_check_in(seat).at)
+  seen.check_unchanged(seat.check_followed_up().at)
   db.mediations.put(id, Mediation { ..seat.mediation, check_in: none })
-}
-
-fn current_check_in(seat: Seat) -> CheckIn {
-  seat.mediation.check_in else fail calls.invalid("This mediation isn't being followed up.")
 }

@@ -25,6 +25,7 @@ claim never uses private_rows.read_as except [
   access.message,
   access.answer,
   access.agreed_at,
+  access.report,
   access.own_request,
   access.request,
   state.State.rules,

@@ -10,6 +10,7 @@ import ./nudges
 import ./oversight
 import ./people
 import ./relay
+import ./reports
 import ./requests
 import ./reset
 import ./state { database }
@@ -32,6 +33,7 @@ pub fn add(edit router: backend.Router) {
   oversight.add_routes(edit router)
   people.add_routes(edit router)
   relay.add_routes(edit router)
+  reports.add_routes(edit router)
   requests.add_routes(edit router)
   reset.add_routes(edit router)
   terms.add_routes(edit router)

@@ -23,6 +23,7 @@ pub data Mediation {
   closed_at: Moment? = none,
   handovers: List<Handover> = [],
   check_in: CheckIn? = none,  // It's being followed up for as long as it has one.
+  follow_up_count: Int = 0,   // how many have begun, which is also the latest one's number
 }
   where first_id != second_id
     and mediator_id != first_id
@@ -97,6 +98,27 @@ pub type Choice = accepted | declined(reason: Reason?)
 
 // `wording` is what the resident was answering.
 pub data Answer { choice: Choice, wording: Wording, answered_at: Moment }
+
+// ## Reports
+
+// The mediation's id, the resident's, and the report's number among that resident's. A shared
+// counter would tell, by its gaps, that a neighbor had reported.
+pub type ReportKey = (Text, Text, Int)
+
+pub type Verdict = working | partly | not_working
+
+pub type Note = Text where it.char_count() <= 1_000, "Keep the note to 1,000 characters."
+
+// `follow_up` is the number of the one that it was made in, and `wording` is the term's at the
+// time.
+pub data Report {
+  follow_up: Int,
+  term_number: Int,
+  wording: Wording,
+  verdict: Verdict,
+  note: Note?,
+  reported_at: Moment,
+}
 
 // ## Asking for a mediator
 

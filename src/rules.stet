@@ -199,6 +199,45 @@ fn mediator_follows_up(before: State, after: State, tx: saved_state.Tx) -> Bool 
   })
 }
 
+// So an earlier follow-up's reports can't pass for this one's.
+fn follow_ups_are_counted(before: State, after: State) -> Bool {
+  after.mediations.all_changes(before.mediations, (_, old_row, new_row) => {
+    (some(was), some(now)) = (old_row, new_row) else return true
+    if was.check_in is none and now.check_in is not none {
+      now.follow_up_count > was.follow_up_count
+    } else {
+      now.follow_up_count == was.follow_up_count
+    }
+  })
+}
+
+fn reports_stay(before: State, after: State) -> Bool {
+  after.reports.all_old_rows(before.reports, _ => false)
+}
+
+fn own_reports(before: State, after: State, tx: saved_state.Tx) -> Bool {
+  after.reports.all_changes(before.reports, ((id, resident_id, _), _, now) => {
+    (some(mediation), some(report)) = (before.mediations.get(id), inside(now)) else return false
+    resident_id == tx.user_id
+      and now?.owner == resident_id
+      and mediation.has_resident(resident_id)
+      and mediation.check_in is not none
+      and report.follow_up == mediation.follow_up_count
+      and report.reported_at == tx.now
+      and has_accepted(before, (id, report.term_number, mediation.first_id), report.wording)
+      and has_accepted(before, (id, report.term_number, mediation.second_id), report.wording)
+  })
+}
+
+fn has_accepted(db: State, key: AnswerKey, wording: Str) -> Bool {
+  db.terms.get((key.0, key.1)) is some(term)
+    and not term.is_removed
+    and term.wording == wording
+    and inside(db.answers.get(key)) is some(answer)
+    and answer.choice is :accepted
+    and answer.wording == wording
+}
+
 // ## Asking for a mediator
 
 // Staff may remove a request, once they've dealt with it.
@@ -218,8 +257,8 @@ fn own_reading(before: State, after: State, tx: saved_state.Tx) -> Bool {
 }
 
 // ## Numbers
-// A new term or message is numbered by the count so far, and a thread is read by counting from 1.
-// Keys differ, so if no number is over the count, none is skipped.
+// A new term, message or report is numbered by the count so far, and the last two are read by
+// counting from 1. Keys differ, so if no number is over the count, none is skipped.
 
 fn terms_are_numbered(before: State, after: State) -> Bool {
   after.terms.all_changes(before.terms, ((id, number), was, now) => {
@@ -230,6 +269,13 @@ fn terms_are_numbered(before: State, after: State) -> Bool {
 fn messages_are_numbered(before: State, after: State) -> Bool {
   after.messages.all_changes(before.messages, ((id, resident_id, number), was, now) => {
     count = after.messages.count_under((id, resident_id))
+    now is not none and (was is not none or 1 <= number <= count)
+  })
+}
+
+fn reports_are_numbered(before: State, after: State) -> Bool {
+  after.reports.all_changes(before.reports, ((id, resident_id, number), was, now) => {
+    count = after.reports.count_under((id, resident_id))
     now is not none and (was is not none or 1 <= number <= count)
   })
 }

@@ -9,8 +9,8 @@ import server/store
 import /share/sessions
 import ./roles { Role }
 import ./rows {
-  Answer, AnswerKey, Delivery, HelpRequest, Mediation, Message, MessageKey, ReadKey, Stage, Term,
-  TermKey, UserName,
+  Answer, AnswerKey, Delivery, HelpRequest, Mediation, Message, MessageKey, ReadKey, Report,
+  ReportKey, Stage, Term, TermKey, UserName,
 }
 
 pub type State {
@@ -26,6 +26,7 @@ pub type State {
   // A private row's owner is the resident whose secret it is. Only access.stet can open one.
   pub messages: store.Table<MessageKey, Private<Message>> = store.Table(),
   pub answers: store.Table<AnswerKey, Private<Answer>> = store.Table(),
+  pub reports: store.Table<ReportKey, Private<Report>> = store.Table(),
   pub requests: store.Table<Text, Private<HelpRequest>> = store.Table(),  // by resident's id
 }
 
@@ -103,6 +104,7 @@ pub State is saved_state.Stored {
       nudges: _,
       messages: _,
       answers: _,
+      reports: _,
       requests: _,
     } = after
 
@@ -138,6 +140,19 @@ pub State is saved_state.Stored {
     kept_check_ins =
       tx.keeps_rule("only its mediator follows it up", mediator_follows_up(before, after, tx))
     proved require kept_check_ins
+
+    kept_follow_ups =
+      tx.keeps_rule("each follow-up has a new number", follow_ups_are_counted(before, after))
+    proved require kept_follow_ups
+
+    kept_reports = tx.keeps_rule("a report never changes", reports_stay(before, after))
+    proved require kept_reports
+
+    kept_reporters = tx.keeps_rule(
+      "residents report for themselves, on the agreement, in a follow-up",
+      own_reports(before, after, tx),
+    )
+    proved require kept_reporters
 
     kept_authors = tx.keeps_rule(
       "people write in their own name and thread",
@@ -201,5 +216,9 @@ pub State is saved_state.Stored {
     kept_message_numbers =
       checks.keeps_rule("messages are numbered without gaps", messages_are_numbered(before, after))
     proved require kept_message_numbers
+
+    kept_report_numbers =
+      checks.keeps_rule("reports are numbered without gaps", reports_are_numbered(before, after))
+    proved require kept_report_numbers
   }
 }

@@ -325,7 +325,18 @@ test "nothing happens in a closed mediation" {
 // ## Follow-ups
 
 fn put_check_in(edit db: State, check_in: rows.CheckIn?) {
-  db.mediations.put("m", Mediation { ..noise(), closed_at: Moment.epoch(), check_in })
+  follow_up_count = if check_in is none {
+    db.mediations.get("m")?.follow_up_count else never
+  } else {
+    1
+  }
+
+  db.mediations.put("m", Mediation {
+    ..noise(),
+    closed_at: Moment.epoch(),
+    check_in,
+    follow_up_count,
+  })
 }
 
 // Both residents accept term 1, and the mediation is closed.
@@ -346,6 +357,68 @@ test "only its mediator sets, moves or ends a check-in" {
   expect broken(closed_with(was), "mia", db => put_check_in(edit db, now)) is none
   expect broken(closed_with(was), each("ann", "max", "cora", ""), db => put_check_in(edit db, now))
     == "only its mediator follows it up"
+}
+
+test "each follow-up has a new number, and keeps it" {
+  var before = closed_with(in_days(14))
+  is_ended = each(false, true)
+  if is_ended { put_check_in(edit before, none) }
+  refusal = broken(before, "mia", db => {
+    put_check_in(edit db, in_days(7))
+    if not is_ended {
+      _ = db.mediations.update("m", it => { it.follow_up_count = 2 })
+    }
+  })
+
+  expect refusal == "each follow-up has a new number"
+}
+
+const complaint = Report {
+  follow_up: 1,
+  term_number: 1,
+  wording: "Quiet after ten",
+  verdict: :not_working,
+  note: "TV until 2 AM again",
+  reported_at: Moment.epoch(),
+}
+
+fn put_report(edit db: State, resident_id: Str, report: Report, number: Int = 1) {
+  db.reports.put(("m", resident_id, number), Private(resident_id, report))
+}
+
+test "residents report for themselves, on the agreement, in a follow-up" {
+  rule = "residents report for themselves, on the agreement, in a follow-up"
+  before = closed_with(in_days(14))
+  expect broken(before, "ann", db => put_report(edit db, "ann", complaint)) is none
+  for user_id in ["bo", "mia", ""] {
+    expect broken(before, user_id, db => put_report(edit db, "ann", complaint)) == rule
+  }
+
+  expect broken(before, "cy", db => put_report(edit db, "cy", complaint)) == rule
+  for wrong in [
+    Report { ..complaint, wording: "Quiet after nine" },
+    Report { ..complaint, term_number: 2 },
+    Report { ..complaint, follow_up: 2 },
+    Report { ..complaint, reported_at: Moment.epoch() + 1h },
+  ] {
+    expect broken(before, "ann", db => put_report(edit db, "ann", wrong)) == rule
+  }
+
+  var ended = copy before, not_agreed = copy before
+  put_check_in(edit ended, none)
+  not_agreed.answers.remove(("m", 1, each("ann", "bo")))
+  for unready in [ended, not_agreed] {
+    expect broken(unready, "ann", db => put_report(edit db, "ann", complaint)) == rule
+  }
+}
+
+test "a report is never changed or removed" {
+  (rule, user_id) = ("a report never changes", each("ann", "mia"))
+  var before = closed_with(in_days(14))
+  put_report(edit before, "ann", complaint)
+  softened = Report { ..complaint, verdict: :partly }
+  expect broken(before, user_id, db => put_report(edit db, "ann", softened)) == rule
+  expect broken(before, user_id, db => db.reports.remove(("m", "ann", 1))) == rule
 }
 
 // ## Requests and reading
@@ -387,4 +460,13 @@ test "each thread's messages are numbered without gaps" {
   })
 
   expect if resident_id == "ann" and number == 2 { refusal is none } else { refusal == rule }
+}
+
+test "each resident's reports are numbered without gaps" {
+  number = each(0, 2)
+  expect broken(
+    closed_with(in_days(14)),
+    "ann",
+    db => put_report(edit db, "ann", complaint, number: number),
+  ) == "reports are numbered without gaps"
 }

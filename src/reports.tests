@@ -1,0 +1,146 @@
+import calls { Seen }
+import server/scenarios { TestClient, checkpoint, kill, start, wait }
+import ./account { signed_in }
+import ./cast { Cast }
+import ./follow_ups
+import ./main { play }
+import ./mediations
+import ./nudges { nudged }
+import ./oversight
+import ./people { invited }
+import ./threads
+
+with scenarios
+
+const not_agreed = "That wording isn't in the agreement now, so your report wasn't sent."
+const not_followed_up = "This mediation isn't being followed up."
+
+// For each term, the latest verdict of each resident whose reports this person can read.
+fn latest(cast: Cast, person: TestClient) -> List<Text> {
+  person.send(Server.reports.list(cast.id)).terms.map(followed => {
+    followed.standings.map(it => Text(it.latest?.verdict.name else "none")).join(" ")
+  })
+}
+
+fn earlier(cast: Cast, person: TestClient) -> List<Text> {
+  person.send(Server.reports.list(cast.id)).earlier.map(it => "{it.wording}: {it.verdict.name}")
+}
+
+test "a report goes to Mia alone, and a later one becomes the latest" {
+  play(() => {
+    var cast = Cast.followed_up()
+    wait(72h)
+    cast = cast.signed_in_again()
+    since = checkpoint()
+    cast.report(cast.ann, 1, :not_working, note: "TV until 2 AM again")
+    expect nudged(since) == ["mia"] and since.places_reached("2 AM").is_empty()
+    expect latest(cast, cast.mia) == ["not_working none", "none none"]
+    expect latest(cast, cast.bo) == ["none", "none"]
+    expect cast.agreed() == ["Quiet after ten", "Wash pans the same day"]
+
+    kill()
+    start([])
+    wait(48h)
+    cast = cast.signed_in_again()
+    cast.report(cast.ann, 1, :working)
+    cast.report(cast.bo, 1, :partly)
+    expect latest(cast, cast.mia) == ["working partly", "none none"]
+    expect latest(cast, cast.ann) == ["working", "none"]
+    for person in [cast.ann, cast.mia] {
+      expect earlier(cast, person) == ["Quiet after ten: not_working"]
+    }
+
+    expect earlier(cast, cast.bo).is_empty()
+  })
+}
+
+test "only a report is taken, on an agreed term, with a note of up to 1,000 characters" {
+  play(() => {
+    cast = Cast.followed_up()
+    Cast { id, ann, ann_id, .. } = cast
+    for (number, wording) in [(3, "No guests"), (4, "No guests"), (2, "Quiet after ten")] {
+      expect ann.send(Server.reports.add(id, number, wording, :working)) fails e
+        and e.message == not_agreed
+    }
+
+    expect ann.send(Server.threads.write(id, ann_id, "It's loud.")) fails e
+      and e.message == "This mediation has been closed."
+
+    fields = `"term_number": 1, "wording": "Quiet after ten", "verdict": "partly"`
+    for (size, status) in [(1_001, 400), (1_000, 200)] {
+      body = "\{\"id\": \"{id}\", {fields}, \"note\": \"{"é".repeat(size)}\"}"
+      expect ann.post("/_calls/reports/add", body).status() == status
+    }
+
+    expect latest(cast, ann) == ["partly", "none"] and earlier(cast, ann).is_empty()
+  })
+}
+
+test "reports are taken only in a follow-up, and are latest only in their own" {
+  play(() => {
+    cast = Cast.agreeing()
+    Cast { id, mia, ann, .. } = cast
+    expect cast.report(ann, 1, :working) fails e and e.message == not_followed_up
+    cast.close(none)
+    expect cast.report(ann, 1, :working) fails e and e.message == not_followed_up
+
+    mia.send(Server.follow_ups.set_check_in(id, 14))
+    cast.report(ann, 1, :not_working)
+    mia.send(Server.follow_ups.set_check_in(id, 7))
+    expect latest(cast, ann) == ["not_working", "none"]
+
+    if each(true, false) { cast.end_follow_up() } else { mia.send(Server.mediations.reopen(id)) }
+    expect cast.report(ann, 1, :working) fails e and e.message == not_followed_up
+    expect latest(cast, ann).is_empty() and earlier(cast, ann) == ["Quiet after ten: not_working"]
+
+    mia.send(Server.mediations.reopen(id))
+    cast.close(14)
+    expect latest(cast, mia) == ["none none", "none none"]
+    expect earlier(cast, mia) == ["Quiet after ten: not_working"]
+  })
+}
+
+test "Ann can report with no mediator, and a handover takes her report from Mia to Max" {
+  play(() => {
+    (cast, (max, max_id)) = (Cast.followed_up(), invited("max", :mediator))
+    coordinator = signed_in("admin")
+    cast.lose_mia(:disabled)
+    wait(10m)
+    since = checkpoint()
+    cast.report(cast.ann, 1, :not_working)
+    expect nudged(since).is_empty()
+
+    coordinator.send(Server.oversight.hand_over(cast.id, Seen.of(cast.mia_id), max_id))
+    expect latest(cast, max) == ["not_working none", "none none"]
+    coordinator.send(Server.people.set_disabled(cast.mia_id, false))
+    expect latest(cast, signed_in("mia")) fails e and e.kind is :not_found
+  })
+}
+
+test "each resident has 500 reports, and one who joins the staff is still just a resident here" {
+  set_time_limit(2m)
+  play(() => {
+    cast = Cast.followed_up()
+    Cast { id, mia, ann, bo, .. } = cast
+    for _ in 0..500 {
+      ann.send(Server.reports.add(id, 1, "Quiet after ten", :partly))
+    }
+
+    refusal = "You've made 500 reports, which is the limit for one mediation."
+    expect cast.report(ann, 2, :working) fails e and e.message == refusal
+    cast.report(bo, 1, :not_working)
+
+    cast.promote_bo(:mediator)
+    cast.report(bo, 1, :working)
+    expect latest(cast, bo) == ["working", "none"]
+    expect earlier(cast, bo) == ["Quiet after ten: not_working"]
+    end = Server.follow_ups.end(id, Seen.of(cast.check_in_at() else never))
+    for call in [Server.follow_ups.set_check_in(id, 7), end] {
+      expect bo.send(call) fails e and e.message == "Only the mediator can do that."
+    }
+
+    cast.end_follow_up()
+    mia.send(Server.follow_ups.set_check_in(id, 7))
+    expect cast.report(ann, 2, :working) fails e and e.message == refusal
+  })
+}

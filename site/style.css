@@ -85,7 +85,7 @@ dialog [role=combobox] { width: 100% }
 .byline > div { display: flex; flex-wrap: wrap; gap: 0 .6rem; align-items: baseline }
 .words { white-space: pre-wrap; overflow-wrap: anywhere }
 .composer textarea { min-height: 6rem }
-.composer fieldset { display: grid; gap: .5rem; padding: 0; border: 0 }
+:is(.composer, #report) fieldset { display: grid; gap: .5rem; padding: 0; border: 0 }
 
 /* A draft has a dashed edge until it has crossed over. */
 .draft { display: grid; gap: .7rem; padding-top: .8rem; border-top: 1px solid var(--border) }

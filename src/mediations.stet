@@ -23,7 +23,8 @@ pub data Overview {
   neighbor: Text?,  // the other resident's name, or none if the user is the mediator
   opened_at: Moment,
   closed_at: Moment?,
-  check_in: CheckIn?,  // none unless it's being followed up
+  check_in: CheckIn?,     // none unless it's being followed up
+  was_followed_up: Bool,  // now or earlier
   handovers: List<MediatorChange>,
   waiting: Waiting,
 }
@@ -54,6 +55,7 @@ fn overview(db: State, seat: Seat) -> Overview {
     opened_at: mediation.opened_at,
     closed_at: mediation.closed_at,
     check_in: mediation.check_in,
+    was_followed_up: mediation.follow_up_count > 0,
     waiting: waiting.for_seat(db, seat),
     handovers: mediation.handovers.map(it => MediatorChange {
       from: name_of(db, it.from_id),

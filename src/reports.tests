@@ -1,4 +1,5 @@
 import calls { Seen }
+import test_tabs { BrowserTab, css }
 import server/scenarios { TestClient, checkpoint, kill, start, wait }
 import ./account { signed_in }
 import ./cast { Cast }
@@ -142,5 +143,82 @@ test "each resident has 500 reports, and one who joins the staff is still just a
     cast.end_follow_up()
     mia.send(Server.follow_ups.set_check_in(id, 7))
     expect cast.report(ann, 2, :working) fails e and e.message == refusal
+  })
+}
+
+// ## The screens
+
+fn open_follow_up(person: TestClient) -> BrowserTab {
+  tab = person.open_tab("/")
+  tab.click("Noise")
+  tab
+}
+
+test "Ann reports from her screen, and Mia sees both residents' reports together" with test_tabs {
+  play(() => {
+    cast = Cast.followed_up()
+    [ann, bo, mia] = [cast.ann, cast.bo, cast.mia].map(open_follow_up) else never
+    cast.report(cast.bo, 1, :partly)
+    wait(3s)
+    bos_screen = bo.screen()
+    for (verdict, note) in [("Not working", "TV until 2 AM again"), ("Working", "")] {
+      ann.click("Report on term 1")
+      expect ann.is_visible("Only you and mia will see this report.")
+      ann.click(verdict)
+      ann.type("Note (optional)", note)
+      ann.click("Send report")
+    }
+
+    wait(3s)
+    expect ann.texts(css(".followed .status")) == ["You: Working", "You: No report yet"]
+    expect mia.texts(css(".followed .status"))
+      == ["ann: Working", "bo: Partly", "ann: No report yet", "bo: No report yet"]
+    expect mia.texts(css(".earlier p"))
+      == ["Quiet after ten", "ann: Not working", "“TV until 2 AM again”", "Mar 1, 2027, 9:00 AM"]
+    expect mia.count(css(".followed button")) == 0
+    expect bo.screen() == bos_screen and not bo.received_text().contains("2 AM")
+  })
+}
+
+test "a report on words that have left the agreement is refused, and its note stays"
+    with test_tabs {
+  play(() => {
+    cast = Cast.followed_up()
+    cast.report(cast.ann, 1, :not_working)
+    ann = open_follow_up(cast.ann)
+    ann.click("Report on term 1")
+    ann.click("Partly")
+    ann.type("Note (optional)", "Better by eleven")
+    cast.mia.send(Server.mediations.reopen(cast.id))
+    wait(3s)
+    ann.click("Send report")
+    expect ann.is_visible(not_followed_up)
+
+    cast.reword(1, "Quiet after nine")
+    cast.both_accept(1)
+    cast.close(14)
+    wait(3s)
+    ann.click("Send report")
+    expect ann.is_visible(not_agreed) and ann.value("Note (optional)") == "Better by eleven"
+    ann.click("Cancel")
+    for tab in [ann, open_follow_up(cast.mia)] {
+      expect tab.texts(css(".earlier .term-wording")) == ["Quiet after ten"]
+      expect tab.texts(css(".followed .term-wording"))[0] == "Quiet after nine"
+      expect tab.texts(css(".followed .status")).all(it => it.ends_with("No report yet"))
+    }
+  })
+}
+
+test "the tab comes with the first follow-up, and keeps its reports afterward" with test_tabs {
+  play(() => {
+    cast = Cast.agreeing()
+    ann = cast.ann.open_tab("/mediations/{cast.id}?part=follow_up")
+    expect ann.is_visible("Send to mia") and ann.count(css("[role=tab]")) == 4
+    cast.close(14)
+    cast.report(cast.ann, 2, :working)
+    cast.end_follow_up()
+    wait(3s)
+    expect ann.is_visible("The follow-up has ended.") and not ann.is_visible("Report on term 2")
+    expect ann.texts(css(".earlier .status")) == ["You: Working"]
   })
 }

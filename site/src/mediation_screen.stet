@@ -1,21 +1,24 @@
 // One mediation, as its mediator or one of its residents sees it.
 import icons { Icon }
 import widgets/tabs
-import ../../src/agreement
+import ../../src/agreement { AgreedTerm }
 import ../../src/mediations { Overview }
 import ../../src/relay
+import ../../src/reports
 import ../../src/terms
 import ../../src/threads
 import ../../src/waiting { Inbox, ThreadWaiting, Waiting }
 import ./agreement_panel { AgreementPanel }
 import ./crossed_panel { CrossedPanel }
+import ./follow_up_panel { FollowUpPanel }
 import ./layout { Shell }
 import ./mediation_header { MediationHeader }
 import ./presence
+import ./report_form { ReportForm }
 import ./terms_panel { TermsPanel }
 import ./thread_panel { ThreadPanel }
 
-pub type Part = private | shared | terms | agreement
+pub type Part = private | shared | terms | agreement | follow_up
 
 // A resident has one private tab, and the mediator has one for each resident. Those go in order of
 // name, which can change, so each is known by its resident's id.
@@ -23,7 +26,8 @@ data Tab { part: Part, resident_id: Text? = none }
 
 fn tabs_of(mediation: Overview) -> List<Tab> {
   mediation.waiting.threads.map(it => Tab { part: :private, resident_id: it.resident_id })
-    + Part.all.filter(part => part is not :private).map(part => Tab { part })
+    + [Part.shared, :terms, :agreement].map(part => Tab { part })
+    + if mediation.was_followed_up { [Tab { part: :follow_up }] } else { [] }
 }
 
 // This has no title of its own, so that the topic stays out of a shared browser's history.
@@ -37,6 +41,7 @@ view MediationScreen(
   live crossed = await Server.relay.crossed(id)
   live listed = await Server.terms.list(id)
   live agreed = await Server.agreement.terms(id)
+  live reported = await Server.reports.list(id)
   live stranded_ids = await Server.mediations.stranded_ids()
   live is_stranded = @stranded_ids.has(id)
 
@@ -46,7 +51,11 @@ view MediationScreen(
   live private_tab = @all_tabs.first_where(
     it => it.resident_id is not none and it.resident_id == @resident
   ) else @all_tabs[0]
-  live shown = if @part is :private { @private_tab } else { Tab { part: @part } }
+  live shown = if @all_tabs.has(Tab { part: @part }) { Tab { part: @part } } else { @private_tab }
+
+  // The term as it was when its form was opened. The form is drawn whatever has happened since, so
+  // that a note is neither lost nor moved to other words.
+  var reporting_on: AgreedTerm? = none
 
   // An address that names nobody opens on the first resident, and then has to stay with them.
   task name_resident {
@@ -100,10 +109,19 @@ view MediationScreen(
             is_stranded={@is_stranded}
             agreed={@agreed}
           />
+          :follow_up => <FollowUpPanel
+            mediation={@mediation}
+            mediator={@mediator}
+            listed={@reported}
+            on.report={@reporting_on = value}
+          />
         }
       </div>
     }
   </tabs.Panel>
+  if @reporting_on is some(term) {
+    <ReportForm id={id} mediator={@mediator} term={term} on.close={@reporting_on = none}/>
+  }
   if @shown.part is :shared {
     <MarkRead id={id} thread_id={none} inbox={@mediation.waiting.shared}/>
   } else if thread_in(@mediation.waiting, @shown) is some(thread) {
@@ -134,6 +152,7 @@ view TabLabel(mediation: Overview, tab: Tab) {
     :shared => { <Icon name={icons.arrow_left_right}/> "Shared" }
     :terms => { <Icon name={icons.list_checks}/> "Terms" }
     :agreement => { <Icon name={icons.handshake}/> "Agreement" }
+    :follow_up => { <Icon name={icons.calendar_check}/> "Follow-up" }
   }
 
   count = waiting_in(mediation.waiting, tab)
@@ -152,13 +171,22 @@ fn waiting_in(all: Waiting, tab: Tab) -> Int {
     :private => thread_in(all, tab).map(it => it.drafts + it.inbox.unread) else 0
     :shared => all.shared.unread
     :terms => all.terms
-    :agreement => 0
+    :agreement | :follow_up => 0
   }
 }
 
 // The address of the first tab where something is waiting.
 pub fn first_to_see(mediation: Overview) -> Href {
-  usual = Tab { part: if mediation.closed_at is none { :private } else { :agreement } }
+  usual = Tab {
+    part: if mediation.closed_at is none {
+      :private
+    } else if mediation.check_in is none {
+      :agreement
+    } else {
+      :follow_up
+    },
+  }
+
   tab = tabs_of(mediation).first_where(it => waiting_in(mediation.waiting, it) > 0) else usual
   if mediation.neighbor is none and tab.resident_id is some(resident_id) {
     "/mediations/{mediation.id}?resident={resident_id}"

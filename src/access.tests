@@ -79,6 +79,7 @@ fn mediator_calls(cast: Cast, caller: TestClient) -> List<Reply> {
     caller.post_call(Server.mediations.reopen(cast.id)),
     caller.post_call(Server.follow_ups.set_check_in(cast.id, 14)),
     caller.post_call(Server.follow_ups.end(cast.id, Seen.of(Moment.epoch()))),
+    caller.post_call(Server.waiting.mark_reports_read(cast.id, 1)),
   ]
 }
 
@@ -128,7 +129,7 @@ const only_for_coordinators = """
 const only_for_staff: [Str] = [
   "people/*", "oversight/*", "requests/list", "requests/take_up", "requests/mark_handled",
   "mediations/open", "mediations/close", "mediations/reopen", "relay/draft", "relay/hold",
-  "terms/propose", "terms/reword", "terms/remove", "follow_ups/*",
+  "terms/propose", "terms/reword", "terms/remove", "follow_ups/*", "waiting/mark_reports_read",
 ]
 
 // A customer here is one mediation's people. Two of them share a server.

@@ -10,6 +10,7 @@ import ./nudges { nudged }
 import ./oversight
 import ./people { invited }
 import ./threads
+import ./waiting { to_do }
 
 with scenarios
 
@@ -220,5 +221,51 @@ test "the tab comes with the first follow-up, and keeps its reports afterward" w
     wait(3s)
     expect ann.is_visible("The follow-up has ended.") and not ann.is_visible("Report on term 2")
     expect ann.texts(css(".earlier .status")) == ["You: Working"]
+  })
+}
+
+// ## The mediator's counts
+
+test "Mia's card counts unread reports and terms that aren't working, which put it first"
+    with test_tabs {
+  play(() => {
+    cast = Cast.followed_up()
+    cast.with_another("Sooner").close(3)
+    (home, order) = (cast.mia.open_tab("/"), css(".mediations h2"))
+    cast.report(cast.ann, 1, :not_working)
+    wait(3s)
+    expect to_do(cast.mia) == ["1 report to read", "1 term not working"]
+    expect home.texts(order) == ["Noise", "Sooner"]
+    for person in [cast.ann, cast.bo] {
+      expect to_do(person).is_empty() and person.open_tab("/").texts(order) == ["Sooner", "Noise"]
+    }
+
+    cast.report(cast.bo, 1, :not_working)
+    cast.report(cast.bo, 2, :partly)
+    cast.report(cast.ann, 1, :working)
+    expect to_do(cast.mia) == ["4 reports to read", "1 term not working"]
+
+    tab = open_follow_up(cast.mia)
+    wait(3s)
+    expect to_do(cast.mia) == ["1 term not working"]
+    tab.close()
+    cast.report(cast.bo, 1, :working)
+    wait(3s)
+    expect to_do(cast.mia) == ["1 report to read"] and home.texts(order) == ["Sooner", "Noise"]
+  })
+}
+
+test "a report that came after Mia's look stays unread, and an old one isn't counted as not working"
+    with test_tabs {
+  play(() => {
+    cast = Cast.followed_up()
+    cast.mia.send(Server.waiting.mark_reports_read(cast.id, 99))
+    for number in [1, 2] { cast.report(cast.ann, number, :not_working) }
+    cast.mia.send(Server.waiting.mark_reports_read(cast.id, 1))
+    expect to_do(cast.mia) == ["1 report to read", "2 terms not working"]
+    cast.end_follow_up()
+    expect to_do(cast.mia) == ["1 report to read"]
+    cast.mia.send(Server.follow_ups.set_check_in(cast.id, 14))
+    expect to_do(cast.mia) == ["1 report to read"]
   })
 }

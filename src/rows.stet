@@ -126,5 +126,6 @@ pub data HelpRequest { text: Words, asked_at: Moment }
 
 // ## What has been read
 
-// The mediation's id, the reader's, and that of the thread's resident, or "" for what has crossed.
+// The mediation's id, the reader's, and that of the thread's resident. The last is "" for what has
+// crossed, and "reports" for those.
 pub type ReadKey = (Text, Text, Text)

@@ -2,6 +2,7 @@
 import server/backend { User }
 import ./access { Seat }
 import ./mediations
+import ./reports
 import ./rows { Message, Stage }
 import ./state { State }
 
@@ -15,14 +16,28 @@ fn Inbox.new(arrived: Size, read_count: Size) -> Inbox {
 // `drafts` are to write if the user is the mediator, and to approve if they're the resident.
 pub data ThreadWaiting { resident_id: Text, inbox: Inbox, drafts: Int }
 
+// The reports that have come, and the terms where either latest one is "Not working", are counted
+// only for the mediator.
+pub data FollowUpWaiting { inbox: Inbox, not_working: Int }
+
 // `terms` are those that a resident hasn't answered, or for the mediator, those that were declined.
-pub data Waiting { threads: List<ThreadWaiting>, shared: Inbox, terms: Int }
+pub data Waiting {
+  threads: List<ThreadWaiting>,
+  shared: Inbox,
+  terms: Int,
+  follow_up: FollowUpWaiting,
+}
 
 // Private rows are fetched with `map`, and counted afterward, so that secrecy.stet can follow them.
 pub fn for_seat(db: State, seat: Seat) -> Waiting {
   threads = mediations.confiding_in(db, seat).map(resident => in_thread(db, seat, resident.id))
   waits = access.term_numbers(db, seat).map(number => term_waits(db, seat, number))
-  Waiting { threads, shared: shared_inbox(db, seat), terms: waits.count(it => it) }
+  Waiting {
+    threads,
+    shared: shared_inbox(db, seat),
+    terms: waits.count(it => it),
+    follow_up: in_follow_up(db, seat),
+  }
 }
 
 pub fn in_thread(db: State, seat: Seat, resident_id: Str) -> ThreadWaiting {
@@ -66,6 +81,26 @@ fn shared_inbox(db: State, seat: Seat) -> Inbox {
   Inbox(arrived, access.read_count(db, seat, none))
 }
 
+pub fn in_follow_up(db: State, seat: Seat) -> FollowUpWaiting {
+  standings = reports.followed_terms(db, seat).map(followed => followed.standings)
+  FollowUpWaiting {
+    inbox: reports_inbox(db, seat),
+    not_working: standings.count(
+      both => seat.is_mediator and both.any(it => it.latest?.verdict is some(:not_working))
+    ),
+  }
+}
+
+// This stands for a thread's id in a ReadKey.
+const reports_id = "reports"
+
+fn reports_inbox(db: State, seat: Seat) -> Inbox {
+  if not seat.is_mediator { return Inbox(0, 0) }
+  arrived = access.report_count(db, seat, seat.mediation.first_id)
+    + access.report_count(db, seat, seat.mediation.second_id)
+  Inbox(arrived, access.read_count(db, seat, reports_id))
+}
+
 // Only final stages count, so an inbox never shrinks. A message on its way is counted as a draft.
 fn is_news(seat: Seat, message: Message) -> Bool {
   match message.stage {
@@ -84,8 +119,17 @@ export mutation mark_read(user: User, edit db: State, id: Text, thread_id: Text?
     none => shared_inbox(db, seat)
   }
 
-  count = min(arrived, inbox.arrived)
+  save_read_count(edit db, seat, thread_id, min(arrived, inbox.arrived))
+}
+
+export mutation mark_reports_read(user: User, edit db: State, id: Text, arrived: Size) {
+  seat = access.seat(db, user, id)
+  seat.check_mediator()
+  save_read_count(edit db, seat, reports_id, min(arrived, reports_inbox(db, seat).arrived))
+}
+
+fn save_read_count(edit db: State, seat: Seat, thread_id: Text?, count: Size) {
   if count > access.read_count(db, seat, thread_id) {
-    db.read_counts.put((id, user.id, thread_id else ""), count)
+    db.read_counts.put((seat.id, seat.user_id, thread_id else ""), count)
   }
 }

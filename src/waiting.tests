@@ -10,7 +10,7 @@ import ./relay
 
 with scenarios
 
-fn to_do(person: TestClient) -> List<Text> { person.open_tab("/").texts(css(".to-do .badge")) }
+pub fn to_do(person: TestClient) -> List<Text> { person.open_tab("/").texts(css(".to-do .badge")) }
 
 // Ann has sent two messages across, and has one drafted and two that aren't. Mia has written to Ann
 // once. Of four terms, Ann has accepted one, Bo has declined two, and one has been removed.

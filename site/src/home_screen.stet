@@ -70,8 +70,10 @@ view HomeScreen() at "/" in Shell {
   if not @is_staff { <section><h2>"How it works"</h2><HowItWorks/></section> }
 }
 
-fn urgency(followed_up: Overview) -> Moment {
-  followed_up.check_in?.at else panic("a follow-up has a check-in")
+// Those with a term that isn't working come first, and then the earliest check-in.
+fn urgency(followed_up: Overview) -> (Bool, Moment) {
+  check_in = followed_up.check_in else panic("a follow-up has a check-in")
+  (followed_up.waiting.follow_up.not_working == 0, check_in.at)
 }
 
 view MediationList(listed: [Overview], stranded_ids: [Text] = []) {
@@ -107,13 +109,15 @@ view MediationCard(mediation: Overview, is_stranded: Bool) {
 }
 
 fn to_do(mediation: Overview) -> List<Text> {
-  Waiting { threads, shared, terms } = mediation.waiting
+  Waiting { threads, shared, terms, follow_up } = mediation.waiting
   is_mediator = mediation.neighbor is none
   counts: [(Int, Str, Str)] = [
     (threads.sum(it => it.drafts), "draft", if is_mediator { "to write" } else { "to approve" }),
     (threads.sum(it => it.inbox.unread), "private message", "to read"),
     (shared.unread, "shared message", "to read"),
     (terms, "term", if is_mediator { "declined" } else { "to answer" }),
+    (follow_up.inbox.unread, "report", "to read"),
+    (follow_up.not_working, "term", "not working"),
   ]
   counts
     .filter(it => it.0 > 0)

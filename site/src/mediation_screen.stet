@@ -123,19 +123,31 @@ view MediationScreen(
     <ReportForm id={id} mediator={@mediator} term={term} on.close={@reporting_on = none}/>
   }
   if @shown.part is :shared {
-    <MarkRead id={id} thread_id={none} inbox={@mediation.waiting.shared}/>
+    <MarkRead
+      inbox={@mediation.waiting.shared}
+      on.read={await Server.waiting.mark_read(id, none, value)}
+    />
+  } else if @shown.part is :follow_up {
+    <MarkRead
+      inbox={@mediation.waiting.follow_up.inbox}
+      on.read={await Server.waiting.mark_reports_read(id, value)}
+    />
   } else if thread_in(@mediation.waiting, @shown) is some(thread) {
-    <MarkRead key={thread.resident_id} id={id} thread_id={thread.resident_id} inbox={thread.inbox}/>
+    <MarkRead
+      key={thread.resident_id}
+      inbox={thread.inbox}
+      on.read={await Server.waiting.mark_read(id, thread.resident_id, value)}
+    />
   }
 }
 
 // Whatever is in an inbox counts as read while this is drawn, and someone is there to read it.
-view MarkRead(id: Str, thread_id: Text?, inbox: Inbox) {
+view MarkRead(inbox: Inbox, on.read: Size) {
   task mark {
     run while inbox.unread > 0 and presence.is_in_use
     restart on inbox.arrived
 
-    await Server.waiting.mark_read(id, thread_id, inbox.arrived)
+    await on.read(inbox.arrived)
   }
 }
 
@@ -171,7 +183,8 @@ fn waiting_in(all: Waiting, tab: Tab) -> Int {
     :private => thread_in(all, tab).map(it => it.drafts + it.inbox.unread) else 0
     :shared => all.shared.unread
     :terms => all.terms
-    :agreement | :follow_up => 0
+    :agreement => 0
+    :follow_up => all.follow_up.inbox.unread
   }
 }
 

@@ -104,6 +104,7 @@ dialog [role=combobox] { width: 100% }
 .term-wording { font-family: var(--font-heading); font-size: 1.25rem; line-height: 1.4 }
 .stances { display: grid; grid-template-columns: repeat(auto-fit, minmax(14rem, 1fr)); gap: .6rem }
 .stances > div { padding: .6rem .9rem; border-radius: var(--radius); background: var(--muted) }
+.awaited { font-weight: 500 }
 .agreement { display: grid; gap: .5rem; justify-items: center; padding: clamp(1.25rem, 5vw, 3rem); text-align: center }
 .agreement > * { margin: 0 }
 .agreement > svg { width: 2.5rem; height: 2.5rem; color: var(--primary-text) }

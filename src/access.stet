@@ -84,6 +84,13 @@ pub fn open_seat(db: State, user: User, id: Str) -> Seat {
   found
 }
 
+// For the server's own use, when nobody has called. main.stet says what may ask for one.
+pub fn seat_of_resident(db: State, id: Str, resident_id: Str) -> Seat? {
+  mediation = try db.mediations.get(id)
+  if not mediation.has_resident(resident_id) { return none }
+  Seat { id, mediation, user_id: resident_id, is_mediator: false }
+}
+
 // Whether the user is one of this mediation's two residents, and it isn't closed.
 pub spec fn is_in_open_mediation(db: State, user: User, id: Str) -> Bool {
   db.mediations.row(id) is some(saved) and saved.has_resident(user.id) and saved.closed_at is none

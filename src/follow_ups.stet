@@ -2,10 +2,13 @@
 // ends the follow-up or reopens the mediation.
 import calls { Seen }
 import server/backend { Tx, User }
+import server/jobs
 import ./access
 import ./agreement
+import ./nudges { nudge, nudge_residents }
 import ./rows { CheckIn, CheckInDays, Mediation }
-import ./state { State }
+import ./state { database, State }
+import ./waiting
 
 // Begins a follow-up, or replaces its check-in.
 export mutation set_check_in(user: User, edit db: State, edit tx: Tx, id: Text, days: CheckInDays) {
@@ -31,4 +34,35 @@ export mutation end(user: User, edit db: State, id: Text, seen: Seen<Moment>) {
   seat.check_mediator()
   seen.check_unchanged(seat.check_followed_up().at)
   db.mediations.put(id, Mediation { ..seat.mediation, check_in: none })
+}
+
+// Takes each check-in to its next stage as the time comes, until the server stops.
+pub fn run_check_ins() {
+  jobs.when_due(database, db => db.mediations.times(it => it.check_in), move_on)
+}
+
+pub fn move_on(edit db: State, edit tx: Tx, id: Str) {
+  mediation = db.mediations.get(id) else panic("a row that's due is there")
+  check_in = mediation.check_in else panic("a row that's due has a check-in")
+  due_at = check_in.next_stage_at() else panic("a check-in that's due has a next stage")
+  if tx.now < due_at { return }  // The clock has been put back, and this will be tried again.
+
+  if check_in.stage is :ahead {
+    nudge_residents(edit db, tx, mediation)
+  } else {
+    remind(edit db, tx, id, mediation.first_id)
+    remind(edit db, tx, id, mediation.second_id)
+  }
+
+  moved = CheckIn {
+    ..check_in,
+    stage: if check_in.stage is :ahead { :come } else { :past_reminder },
+  }
+
+  db.mediations.put(id, Mediation { ..mediation, check_in: moved })
+}
+
+pub fn remind(edit db: State, tx: Tx, id: Str, resident_id: Str) {
+  seat = access.seat_of_resident(db, id, resident_id) else panic("they're one of its residents")
+  if waiting.in_follow_up(db, seat).to_report > 0 { nudge(edit db, tx, resident_id) }
 }

@@ -1,5 +1,6 @@
 import test_tabs { css }
-import server/scenarios { checkpoint, wait }
+import time
+import server/scenarios { Checkpoint, checkpoint, kill, start, wait }
 import ./account { signed_in }
 import ./cast { Cast, Loss }
 import ./main { play }
@@ -7,6 +8,7 @@ import ./mediations
 import ./nudges { nudged }
 import ./oversight
 import ./people { invited }
+import ./waiting { to_do }
 
 with scenarios
 
@@ -134,6 +136,129 @@ test "followed-up mediations are listed between the open and the closed, by date
       expect person.open_tab("/").texts(css(".mediations h2"))
         == ["Open", "Sooner", "Noise", "Later", "Done"]
     }
+  })
+}
+
+// ## The check-in
+
+const day = 24h
+
+// Waits until just before the time of day at which the scene began, on this day. Whatever is due on
+// that day then comes within a minute.
+fn wait_for_day(number: Int) {
+  began = time.parse("2027-03-01T09:00:00Z") else never
+  wait(Duration.from_ms((began + day * number).ms() - checkpoint().at))
+}
+
+fn counts() -> List<Text> { ["ann", "bo"].flat_map(name => to_do(signed_in(name))) }
+
+const two_each: List<Text> = ["2 terms to report on", "2 terms to report on"]
+
+test "the check-in emails both, and three days later whoever still has a term, and then nobody"
+    with test_tabs {
+  play(() => {
+    var cast = Cast.followed_up()
+    wait_for_day(3)
+    cast.signed_in_again().report(signed_in("ann"), 1, :working)
+    wait(10m)
+    var since = checkpoint()
+    wait_for_day(14)
+    expect since.outgoing_calls("MAIL").is_empty()
+    expect nudged(since) == ["ann", "bo"] and counts() == two_each
+
+    cast = cast.signed_in_again()
+    for number in [1, 2] { cast.report(cast.ann, number, :working) }
+    cast.report(cast.bo, 1, :partly)
+    expect to_do(cast.ann).is_empty() and to_do(cast.bo) == ["1 term to report on"]
+    mia = cast.mia.open_tab("/mediations/{cast.id}?part=follow_up")
+    expect mia.texts(css(".awaited")) == ["bo has yet to report since the check-in."]
+    expect mia.texts(css(".followed:has(.awaited) .term-wording")) == ["Wash pans the same day"]
+    mia.close()
+    wait(10m)
+
+    since = checkpoint()
+    wait_for_day(17)
+    expect since.outgoing_calls("MAIL").is_empty()
+    expect nudged(since) == ["bo"]
+
+    since = checkpoint()
+    wait_for_day(60)
+    expect nudged(since).is_empty() and counts() == ["1 term to report on"]
+    cast.report(signed_in("bo"), 2, :working)
+    expect counts().is_empty()
+  })
+}
+
+test "an open screen shows the check-in as it comes, and the agreement stops giving it"
+    with test_tabs {
+  play(() => {
+    cast = Cast.followed_up()
+    wait_for_day(13)
+    wait(day - 5m)
+    ann = signed_in("ann").open_tab("/mediations/{cast.id}?part=agreement")
+    expect ann.count(css(".agreement .check-in")) == 1 and ann.count(css(".count")) == 0
+    wait(6m)
+    expect ann.count(css(".agreement .check-in")) == 0 and ann.texts(css(".count")) == ["2"]
+    expect ann.has_text(css(".alert"), "Its check-in came on March 15, 2027.")
+    ann.click(css("[role=tab]:last-child"))
+    expect ann.is_visible("It's time to check in. You have 2 terms to report on.")
+  })
+}
+
+test "another check-in replaces the count and the reminder, and comes even after an outage"
+    with test_tabs {
+  play(() => {
+    cast = Cast.followed_up()
+    wait_for_day(15)
+    var since = checkpoint()
+    signed_in("mia").send(Server.follow_ups.set_check_in(cast.id, 30))
+    expect counts().is_empty()
+    wait_for_day(44)
+    expect since.outgoing_calls("MAIL").is_empty()
+
+    kill()
+    wait_for_day(46)
+    start([])
+    expect nudged(since) == ["ann", "bo"] and counts() == two_each
+
+    wait_for_day(47)
+    since = checkpoint()
+    cast.signed_in_again().end_follow_up()
+    wait_for_day(60)
+    expect nudged(since).is_empty() and counts().is_empty()
+    expect cast.report(signed_in("ann"), 1, :working) fails e and e.kind is :invalid
+    expect signed_in("ann").open_tab("/").texts(css(".mediations small")) == ["Closed Mar 1, 2027"]
+  })
+}
+
+test "an outage over both the check-in and its reminder makes one email each" {
+  play(() => {
+    _ = Cast.followed_up()
+    wait_for_day(13)
+    since = checkpoint()
+    kill()
+    wait_for_day(20)
+    start([])
+    wait_for_day(30)
+    expect nudged(since) == ["ann", "bo"]
+  })
+}
+
+test "reopening cancels the check-in or its reminder, and losing the mediator doesn't" {
+  play(() => {
+    cast = Cast.followed_up()
+    (today, is_reopened) = (each(2, 15), each(true, false))
+    wait_for_day(today)
+    if is_reopened {
+      signed_in("mia").send(Server.mediations.reopen(cast.id))
+    } else {
+      cast.lose_mia(:disabled)
+    }
+
+    wait(10m)
+    since = checkpoint()
+    wait_for_day(today + 13)
+    expect nudged(since).join(" ") == if is_reopened { "" } else { "ann bo" }
   })
 }
 

@@ -15,6 +15,7 @@ import server/members
 import server/private_rows
 import server/saved_state
 import ./access
+import ./follow_ups
 import ./people
 import ./routes
 import ./secrecy  // so that its claims are proved
@@ -30,6 +31,9 @@ claim never uses private_rows.read_as except [
   access.request,
   state.State.rules,
 ]
+
+// Nothing else takes the seat of someone who hasn't called, and this only emails that same person.
+claim never uses access.seat_of_resident except [follow_ups.remind]
 
 // Nothing else gives staff the permission to change someone's account.
 claim never uses members.as_staff except [access.power_over, people.mail_invitation]

@@ -25,7 +25,8 @@ pub data ShownReport {
   reported_at: Moment,
 }
 
-pub data Standing { resident: Resident, latest: ShownReport? }
+// `is_awaited` is whether the check-in has come, and they haven't reported on the term since.
+pub data Standing { resident: Resident, latest: ShownReport?, is_awaited: Bool }
 
 // A resident gets only their own standing, and the mediator gets both.
 pub data FollowedTerm { term: AgreedTerm, standings: List<Standing> }
@@ -69,7 +70,10 @@ fn standing(seat: Seat, term: AgreedTerm, resident: Resident, all: [ShownReport]
       and it.wording == term.wording
   })
 
-  Standing { resident, latest }
+  is_awaited = seat.mediation.check_in is some(check_in)
+    and check_in.stage is not :ahead
+    and (latest is not some(report) or report.reported_at < check_in.at)
+  Standing { resident, latest, is_awaited }
 }
 
 export query list(user: User, db: State, id: Text) -> ReportList {

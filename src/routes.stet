@@ -41,6 +41,7 @@ pub fn add(edit router: backend.Router) {
   waiting.add_routes(edit router)
   backend.add_sign_out(edit router, database)
   router.background(() => account_mail.send_links(database))
+  router.background(() => follow_ups.run_check_ins())
   router.background(() => nudges.queue_all())
   router.background(() => nudges.send_all())
 }

@@ -12,7 +12,18 @@ pub data Handover { from_id: Text, to_id: Text, at: Moment }
 
 pub type CheckInDays = Int where 1 <= it <= 90, "Enter a whole number of days, from 1 to 90."
 
-pub data CheckIn { at: Moment }
+// Both residents see this, so it moves on at the same times whether or not anyone has reported.
+pub type CheckInStage = ahead | come | past_reminder
+
+pub data CheckIn { at: Moment, stage: CheckInStage = :ahead }
+
+pub fn CheckIn.next_stage_at(self) -> Moment? {
+  match @stage {
+    :ahead => @at
+    :come => @at + 72h
+    :past_reminder => none
+  }
+}
 
 pub data Mediation {
   topic: Topic,

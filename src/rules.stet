@@ -195,8 +195,20 @@ fn rewording_clears(before: State, after: State) -> Bool {
 
 fn mediator_follows_up(before: State, after: State, tx: saved_state.Tx) -> Bool {
   after.mediations.all_changes(before.mediations, (id, was, now) => {
-    was?.check_in == now?.check_in or is_mediator(before, tx, id)
+    was?.check_in == now?.check_in
+      or is_mediator(before, tx, id)
+      or moves_on_time(was?.check_in, now?.check_in, tx.now)
   })
+}
+
+// The server takes a check-in through its stages by itself, and never early.
+fn moves_on_time(earlier: rows.CheckIn?, later: rows.CheckIn?, time: Moment) -> Bool {
+  (some(was), some(now)) = (earlier, later) else return false
+  now.at == was.at and match (was.stage, now.stage) {
+    (:ahead, :come) => time >= was.at
+    (:come, :past_reminder) => time >= was.at + 3 * 24h
+    else => false
+  }
 }
 
 // So an earlier follow-up's reports can't pass for this one's.

@@ -32,13 +32,14 @@ pub type State {
 
 pub State is store.Tables
 
-pub data MediationIndexes { person: store.Index<Text> }
+pub data MediationIndexes { person: store.Index<Text>, check_in: store.Due }
 
 pub MediationIndexes is store.Indexes<Text, Mediation> {
   fn add_keys(edit self, _id: Text, mediation: Mediation) {
     @person.add(mediation.first_id)
     @person.add(mediation.second_id)
     @person.add(mediation.mediator_id)
+    @check_in.add(mediation.check_in?.next_stage_at())
   }
 }
 

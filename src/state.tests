@@ -359,6 +359,21 @@ test "only its mediator sets, moves or ends a check-in" {
     == "only its mediator follows it up"
 }
 
+test "the server moves a check-in on, a stage at a time and never early" {
+  (days, was, now, is_allowed) = each<(Int, rows.CheckInStage, rows.CheckInStage, Bool)>(
+    (0, :ahead, :come, true),
+    (1, :ahead, :come, false),
+    (-3, :come, :past_reminder, true),
+    (-2, :come, :past_reminder, false),
+    (-3, :ahead, :past_reminder, false),
+    (-3, :past_reminder, :come, false),
+  )
+  at = Moment.epoch() + 24h * days
+  before = closed_with(rows.CheckIn { at, stage: was })
+  refusal = broken(before, "", db => put_check_in(edit db, rows.CheckIn { at, stage: now }))
+  expect if is_allowed { refusal is none } else { refusal == "only its mediator follows it up" }
+}
+
 test "each follow-up has a new number, and keeps it" {
   var before = closed_with(in_days(14))
   is_ended = each(false, true)

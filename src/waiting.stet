@@ -17,8 +17,8 @@ fn Inbox.new(arrived: Size, read_count: Size) -> Inbox {
 pub data ThreadWaiting { resident_id: Text, inbox: Inbox, drafts: Int }
 
 // The reports that have come, and the terms where either latest one is "Not working", are counted
-// only for the mediator.
-pub data FollowUpWaiting { inbox: Inbox, not_working: Int }
+// only for the mediator. The terms to report on since the check-in are counted only for a resident.
+pub data FollowUpWaiting { inbox: Inbox, not_working: Int, to_report: Int }
 
 // `terms` are those that a resident hasn't answered, or for the mediator, those that were declined.
 pub data Waiting {
@@ -88,6 +88,7 @@ pub fn in_follow_up(db: State, seat: Seat) -> FollowUpWaiting {
     not_working: standings.count(
       both => seat.is_mediator and both.any(it => it.latest?.verdict is some(:not_working))
     ),
+    to_report: standings.count(own => not seat.is_mediator and own.any(it => it.is_awaited)),
   }
 }
 

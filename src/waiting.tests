@@ -10,7 +10,12 @@ import ./relay
 
 with scenarios
 
-pub fn to_do(person: TestClient) -> List<Text> { person.open_tab("/").texts(css(".to-do .badge")) }
+pub fn to_do(person: TestClient) -> List<Text> {
+  tab = person.open_tab("/")
+  badges = tab.texts(css(".to-do .badge"))
+  tab.close()  // An open page would make a wait of days slow.
+  badges
+}
 
 // Ann has sent two messages across, and has one drafted and two that aren't. Mia has written to Ann
 // once. Of four terms, Ann has accepted one, Bo has declined two, and one has been removed.

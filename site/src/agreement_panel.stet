@@ -27,7 +27,7 @@ pub view AgreementPanel(mediation: Overview, is_stranded: Bool, agreed: [AgreedT
           </div>
         }
       </dl>
-      if mediation.check_in is some(check_in) {
+      if mediation.check_in is some(check_in) and check_in.stage is :ahead {
         <p class="check-in">"We'll check in on {locale.moment_date(check_in.at, :long)}."</p>
       }
     </article>

@@ -21,6 +21,14 @@ pub view FollowUpPanel(
     }
   </Audience>
   if mediation.check_in is none { <p class="empty">"The follow-up has ended."</p> }
+
+  to_report = mediation.waiting.follow_up.to_report
+
+  if to_report > 0 {
+    <p role="status">
+      "It's time to check in. You have {to_report.with_noun("term", "terms")} to report on."
+    </p>
+  }
   for followed in listed.terms key followed.term.number {
     <FollowedCard mediation={mediation} followed={followed} on.report={on.report(followed.term)}/>
   }
@@ -47,6 +55,12 @@ view FollowedCard(mediation: Overview, followed: FollowedTerm, on.report) {
             <ReportBody mediation={mediation} report={report}/>
           } else {
             <p class="status">"{name_in(mediation, standing.resident.id)}: No report yet"</p>
+          }
+          if standing.is_awaited {
+            <p class="awaited" class.your-turn={mediation.neighbor is not none}>
+              if mediation.neighbor is none { "{standing.resident.name} has" } else { "You have" }
+              " yet to report since the check-in."
+            </p>
           }
         </div>
       }

@@ -118,6 +118,7 @@ fn to_do(mediation: Overview) -> List<Text> {
     (terms, "term", if is_mediator { "declined" } else { "to answer" }),
     (follow_up.inbox.unread, "report", "to read"),
     (follow_up.not_working, "term", "not working"),
+    (follow_up.to_report, "term", "to report on"),
   ]
   counts
     .filter(it => it.0 > 0)

@@ -37,7 +37,12 @@ pub view MediationHeader(mediation: Overview, is_stranded: Bool, agreed: List<Ag
     <div class="alert not-printed">
       "This mediation was closed on {locale.moment_date(closed_at, :long)}"
       if mediation.check_in is some(check_in) {
-        ", and is being followed up, with a check-in on {locale.moment_date(check_in.at, :long)}."
+        date = locale.moment_date(check_in.at, :long)
+        if check_in.stage is :ahead {
+          ", and is being followed up, with a check-in on {date}."
+        } else {
+          ", and is being followed up. Its check-in came on {date}."
+        }
       } else {
         ". Nothing in it can change unless the mediator reopens it."
       }

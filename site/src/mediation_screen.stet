@@ -184,7 +184,7 @@ fn waiting_in(all: Waiting, tab: Tab) -> Int {
     :shared => all.shared.unread
     :terms => all.terms
     :agreement => 0
-    :follow_up => all.follow_up.inbox.unread
+    :follow_up => all.follow_up.inbox.unread + all.follow_up.to_report
   }
 }
 

@@ -8,6 +8,7 @@ import ./mediations
 import ./nudges { nudged }
 import ./oversight
 import ./people { invited }
+import ./reports
 import ./waiting { to_do }
 
 with scenarios
@@ -187,6 +188,38 @@ test "the check-in emails both, and three days later whoever still has a term, a
     cast.report(signed_in("bo"), 2, :working)
     expect counts().is_empty()
   })
+}
+
+test "Bo's emails and all that he's sent go by his own reports, and never by Ann's" {
+  play(() => {
+    var cast = Cast.followed_up()
+    (ann_reports, bo_reports) = (each(false, true), each(false, true))
+    wait_for_day(15)
+    cast = cast.signed_in_again()
+    if bo_reports {
+      for number in [1, 2] { cast.report(cast.bo, number, :working) }
+    }
+
+    before = what_is_sent(cast, "bo")
+    if ann_reports {
+      for number in [1, 2] { cast.report(cast.ann, number, :not_working) }
+    }
+
+    expect what_is_sent(cast, "bo") == before
+
+    wait(10m)
+    since = checkpoint()
+    wait_for_day(18)
+    emailed = nudged(since)
+    expect emailed.has("ann") == not ann_reports and emailed.has("bo") == not bo_reports
+    expect what_is_sent(cast, "bo") == before.replace(`"come"`, `"past_reminder"`)
+  })
+}
+
+fn what_is_sent(cast: Cast, name: Str) -> Text {
+  person = signed_in(name)
+  person.post_call(Server.mediations.mine()).body
+    + person.post_call(Server.reports.list(cast.id)).body
 }
 
 test "an open screen shows the check-in as it comes, and the agreement stops giving it"

@@ -3,8 +3,10 @@
 import calls { Seen }
 import server/scenarios { Reply, wait }
 import server/two_worlds
+import ./account { signed_in }
 import ./cast { Cast }
 import ./main { play }
+import ./reports
 import ./requests
 
 with scenarios
@@ -80,6 +82,28 @@ test "Bo can't tell that Ann has accepted, unless he accepts too" {
     },
     except: ["POST /_calls/terms/answer"],
   )
+}
+
+// ## Reports
+
+test "neither Bo nor a coordinator can tell that Ann has reported, with or without a mediator" {
+  set_time_limit(5m)
+  have_roles_changed = each(false, true)
+  two_worlds.run(play, worlds => {
+    cast = Cast.followed_up()
+    if have_roles_changed {
+      cast.promote_bo(:mediator)
+      cast.lose_mia(:disabled)
+    }
+
+    wait(10m)
+    report = Server.reports.add(cast.id, 1, "Quiet after ten", :not_working, "TV until 2 AM again")
+    outsiders = [copy cast.bo, signed_in("admin")]
+    _ = worlds.secretly(owner: cast.ann, outsiders: outsiders, () => cast.ann.post_call(report))
+    cast.report(cast.bo, 1, :working)
+    _ = cast.bo.post_call(Server.reports.add(cast.id, 3, "No guests", :working))
+    wait(10m)
+  })
 }
 
 // ## A neighbor who has since joined the staff

@@ -1,8 +1,9 @@
 #!/bin/sh
 # Fills both of a mediation's threads with the longest messages on the built server, and checks that
-# each person still gets just their own.
+# each person still gets just their own. It then does the same with a follow-up's reports, which both
+# residents send at once, past their limit.
 exec python3 - <<'END'
-import http.client, json, os, re, socket, subprocess, tempfile, time, uuid
+import concurrent.futures, http.client, json, os, re, socket, subprocess, tempfile, time, uuid
 
 def call(cookie, export, **arguments):
     connection = http.client.HTTPConnection("127.0.0.1", port, timeout=60)
@@ -39,6 +40,40 @@ def invite(name):
     cookie = sign_in(name)
     return cookie, call(cookie, "account/me")["id"]
 
+def fill_reports(mia, residents, id):
+    wordings = [chr(0x1F600 + index) * 300 for index in range(50)]
+    for number, wording in enumerate(wordings, 1):
+        call(mia, "terms/propose", id=id, wording=wording)
+        seen = {"proposal": {"number": number, "wording": wording, "revision": 1}, "choice": None}
+        for cookie in residents:
+            call(cookie, "terms/answer", id=id, seen=seen, choice="accepted")
+    call(mia, "mediations/close", id=id, seen=call(mia, "agreement/terms", id=id), check_in_days=90)
+
+    def is_taken(cookie, index):
+        try:
+            call(cookie, "reports/add", id=id, term_number=index % 50 + 1, wording=wordings[index % 50],
+                 verdict="not_working", note=residents[cookie] * 1000)
+        except AssertionError as refusal:
+            assert "made 500 reports" in str(refusal), refusal
+            return False
+        return True
+
+    with concurrent.futures.ThreadPoolExecutor(8) as pool:
+        sent = [(cookie, pool.submit(is_taken, cookie, index)) for index in range(510) for cookie in residents]
+
+    def notes(cookie):
+        listed = call(cookie, "reports/list", id=id)
+        latest = [standing["latest"] for term in listed["terms"] for standing in term["standings"]]
+        return [report["note"] for report in latest + listed["earlier"]]
+
+    for cookie, letter in residents.items():
+        assert sum(reply.result() for sender, reply in sent if sender == cookie) == 500
+        assert notes(cookie) == [letter * 1000] * 500
+
+    assert len(notes(mia)) == 1000
+    counts = call(mia, "mediations/one", id=id)["waiting"]["follow_up"]
+    assert (counts["inbox"]["unread"], counts["not_working"]) == (1000, 50)
+
 with socket.create_server(("127.0.0.1", 0)) as probe:
     port = probe.getsockname()[1]
 
@@ -59,6 +94,7 @@ with tempfile.TemporaryDirectory() as folder, open(f"{folder}/log", "w") as log:
         assert [len(thread["entries"]) for thread in call(mia, "threads/list", id=id)] == [500, 500]
         [overview] = call(mia, "mediations/mine")
         assert [thread["drafts"] for thread in overview["waiting"]["threads"]] == [500, 500]
+        fill_reports(mia, {ann: "😠", bo: "😡"}, id)
     finally:
         server.kill()
         server.wait()

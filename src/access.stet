@@ -371,6 +371,11 @@ pub fn report_count(db: State, seat: Seat, resident_id: Str) -> Size {
   if seat.is_trusted_by(resident_id) { db.reports.count_under((seat.id, resident_id)) } else { 0 }
 }
 
+// The numbers of a resident's reports, oldest first.
+pub fn report_numbers(db: State, seat: Seat, resident_id: Str) -> List<Int> {
+  List.filled_by(report_count(db, seat, resident_id), index => index + 1)
+}
+
 // Nobody is told what anyone else has read.
 pub fn read_count(db: State, seat: Seat, thread_id: Text?) -> Size {
   db.read_counts.get((seat.id, seat.user_id, thread_id else "")) else 0

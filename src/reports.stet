@@ -43,7 +43,9 @@ pub fn shown(db: State, seat: Seat, resident_id: Str, number: Int) -> ShownRepor
 
 // Oldest first.
 pub fn made_by(db: State, seat: Seat, resident_id: Str) -> List<ShownReport> {
-  numbers = List.filled_by(access.report_count(db, seat, resident_id), index => index + 1)
+  claim every report in result { is_as_saved(db, seat.id, report) }
+
+  numbers = access.report_numbers(db, seat, resident_id)
   numbers.filter_map(number => shown(db, seat, resident_id, number))
 }
 
@@ -77,10 +79,42 @@ fn standing(seat: Seat, term: AgreedTerm, resident: Resident, all: [ShownReport]
 }
 
 export query list(user: User, db: State, id: Text) -> ReportList {
+  // No report is shown in other words, or under another name or term, than it was made with.
+  claim if succeeds {
+    every report in result.earlier { is_as_saved(db, id, report) }
+  }
+
+  // Nor is one from a follow-up that has ended shown as the latest.
+  claim if succeeds {
+    every followed in result.terms {
+      every theirs in followed.standings {
+        if theirs.latest is some(report) {
+          is_as_saved(db, id, report)
+            and report.resident_id == theirs.resident.id
+            and report.term_number == followed.term.number
+            and report.wording == followed.term.wording
+            and db.mediations.row(id) is some(mediation)
+            and mediation.check_in is not none
+            and report.follow_up == mediation.follow_up_count
+        }
+      }
+    }
+  }
+
   seat = access.seat(db, user, id)
   terms = followed_terms(db, seat)
   earlier = readable(db, seat).filter(report => not is_latest(report, terms))
   ReportList { terms, earlier: earlier.sorted_by(it => it.reported_at).reversed() }
+}
+
+spec fn is_as_saved(db: State, id: Str, report: ShownReport) -> Bool {
+  access.saved_report(db, (id, report.resident_id, report.number)) is some(saved)
+    and report.follow_up == saved.follow_up
+    and report.term_number == saved.term_number
+    and report.wording == saved.wording
+    and report.verdict == saved.verdict
+    and report.note == saved.note
+    and report.reported_at == saved.reported_at
 }
 
 fn is_latest(report: ShownReport, terms: [FollowedTerm]) -> Bool {
@@ -100,6 +134,28 @@ export mutation add(
   verdict: Verdict,
   note: Note? = none,
 ) {
+  spec made = (old db).reports.count_in(:under((id, user.id)))
+
+  // A resident can report on any agreed wording throughout a follow-up, up to 500 times.
+  claim succeeds
+    == ((old db).mediations.row(id) is some(mediation)
+      and mediation.has_resident(user.id)
+      and mediation.check_in is not none
+      and access.both_accept(old db, id, term_number)
+      and (old db).terms.row((id, term_number))?.wording == wording
+      and made < 500)
+
+  // The report is saved as it was made, on the words that were on the screen.
+  claim if succeeds {
+    key = (id, user.id, made + 1)
+    db.reports.differs_only_at((old db).reports, key)
+      and access.saved_report(db, key) is some(saved)
+      and saved.term_number == term_number
+      and saved.wording == wording
+      and saved.verdict == verdict
+      and saved.note == note
+  }
+
   seat = access.seat(db, user, id)
   seat.check_resident()
   seat.check_followed_up()

@@ -8,11 +8,15 @@ import server/backend { Tx, User }
 import server/members { Members }
 import ./access { Seat }
 import ./agreement
+import ./follow_ups
 import ./mediations
 import ./relay
+import ./reports
 import ./requests
 import ./roles { Role }
-import ./rows { AnswerKey, Choice, MessageKey, ReadKey, Reason, Stage, Words }
+import ./rows {
+  AnswerKey, Choice, MessageKey, Note, ReadKey, Reason, ReportKey, Stage, Verdict, Wording, Words,
+}
 import ./state { State }
 import ./terms
 import ./threads
@@ -29,6 +33,7 @@ spec fn look_alike(a: State, b: State, user: User) -> Bool {
     and identical(a.terms, b.terms)
     and same_messages(a, b, user)
     and same_answers(a, b, user)
+    and same_reports(a, b, user)
     and same_reading(a, b, user)
     and identical(a.requests.row(user.id), b.requests.row(user.id))
 }
@@ -66,6 +71,20 @@ spec fn same_answers(a: State, b: State, user: User) -> Bool {
       identical(a.answers.row(key), b.answers.row(key))
     }
   }
+}
+
+spec fn same_reports(a: State, b: State, user: User) -> Bool {
+  every key: ReportKey {
+    if may_know(a, user, key.0, key.1) { identical(a.reports.row(key), b.reports.row(key)) }
+  }
+    and every id: Text {
+      every resident_id: Text {
+        if may_know(a, user, id, resident_id) {
+          a.reports.count_in(:under((id, resident_id)))
+            == b.reports.count_in(:under((id, resident_id)))
+        }
+      }
+    }
 }
 
 spec fn same_reading(a: State, b: State, user: User) -> Bool {
@@ -165,6 +184,66 @@ pub fn reason_is_hidden(
   terms.answer(caller, edit b, edit tx, id, seen, :declined(reasons.1))
 }
 
+pub type FollowUpStep =
+  | report(term_number: Int, wording: Wording, verdict: Verdict, note: Note?)
+  | mark_read(arrived: Size)
+
+// Nor does a step in a follow-up start or put off an outsider's email.
+pub fn follow_up_step_is_hidden(
+  edit db: State,
+  edit tx: Tx,
+  caller: User,
+  id: Text,
+  step: FollowUpStep,
+  outsider: User,
+) {
+  claim if not may_know(old db, outsider, id, caller.id) { look_alike(old db, db, outsider) }
+  claim if (old db).mediations.row(id)?.mediator_id != outsider.id {
+    db.nudges.row(outsider.id) == (old db).nudges.row(outsider.id)
+  }
+
+  make_follow_up_call(edit db, edit tx, caller, id, step)
+}
+
+fn make_follow_up_call(edit db: State, edit tx: Tx, caller: User, id: Text, step: FollowUpStep) {
+  match step {
+    :report(term_number, wording, verdict, note) =>
+      reports.add(caller, edit db, edit tx, id, term_number, wording, verdict, note: note)
+    :mark_read(arrived) => waiting.mark_reports_read(caller, edit db, id, arrived)
+  }
+}
+
+// A check-in's stage goes by the clock, whatever the private rows hold. All else that it changes is
+// who gets an email.
+pub fn check_in_is_hidden(edit a: State, edit b: State, edit tx: Tx, id: Text) {
+  proved require identical(a.mediations, b.mediations)
+  claim identical(a.mediations, b.mediations)
+  claim identical(a, State { ..old a, mediations: a.mediations, nudges: a.nudges })
+
+  follow_ups.move_on(edit a, edit tx, id)
+  follow_ups.move_on(edit b, edit tx, id)
+}
+
+// When a resident's reminder falls due, nobody's email depends on a report that they may not know.
+pub fn reminder_is_hidden(
+  edit a: State,
+  edit b: State,
+  tx: Tx,
+  id: Text,
+  resident_id: Text,
+  user: User,
+) {
+  proved require look_alike(a, b, user) and a.nudges.row(user.id) == b.nudges.row(user.id)
+  claim a.nudges.row(user.id) == b.nudges.row(user.id)
+
+  proof if resident_id == user.id and access.seat_of_resident(a, id, user.id) is some(seat) {
+    same_follow_up(a, b, user, seat)
+  }
+
+  follow_ups.remind(edit a, tx, id, resident_id)
+  follow_ups.remind(edit b, tx, id, resident_id)
+}
+
 // ## No query shows any more
 
 // A refusal could give a secret away too, so it's compared like any reply.
@@ -243,6 +322,15 @@ pub fn hidden_from_agreement(a: State, b: State, user: User, id: Text) -> ProofO
   same_outcome(a, b, db => agreement.terms(user, db, id))
 }
 
+pub fn hidden_from_reports(a: State, b: State, user: User, id: Text) -> ProofOnly<Bool>
+    fails nothing {
+  proved require look_alike(a, b, user)
+  claim result
+
+  proof if access.seat(a, user, id) returns seat { same_follow_up(a, b, user, seat) }
+  same_outcome(a, b, db => reports.list(user, db, id))
+}
+
 pub fn hidden_from_stranded(a: State, b: State, accounts: Members, user: User) -> ProofOnly<Bool>
     fails nothing {
   proved require look_alike(a, b, user)
@@ -271,6 +359,7 @@ pub fn hidden_from_strangers(db: State, user: User, id: Text) -> Bool fails noth
     and outcome(() => relay.crossed(user, db, id)) is :refused(_)
     and outcome(() => terms.list(user, db, id)) is :refused(_)
     and outcome(() => agreement.terms(user, db, id)) is :refused(_)
+    and outcome(() => reports.list(user, db, id)) is :refused(_)
 }
 
 // ## Nor does a refused step
@@ -331,5 +420,21 @@ pub fn hidden_from_approving(
 
   in_a = outcome(() => relay.approve(user, edit a, edit tx, id, number, seen))
   in_b = outcome(() => relay.approve(user, edit b, edit tx, id, number, seen))
+  proof_only(identical(in_a, in_b))
+}
+
+pub fn hidden_from_follow_up_steps(
+  edit a: State,
+  edit b: State,
+  edit tx: Tx,
+  user: User,
+  id: Text,
+  step: FollowUpStep,
+) -> ProofOnly<Bool> fails nothing {
+  proved require look_alike(a, b, user)
+  claim result
+
+  in_a = outcome(() => make_follow_up_call(edit a, edit tx, user, id, step))
+  in_b = outcome(() => make_follow_up_call(edit b, edit tx, user, id, step))
   proof_only(identical(in_a, in_b))
 }

@@ -60,6 +60,10 @@ proof fn same_waiting(a: State, b: State, user: User, seat: Seat) {
   } by {
     same_reads(a, b, user, seat)
   }
+
+  prove identical(waiting.in_follow_up(a, seat), waiting.in_follow_up(b, seat)) by {
+    same_follow_up(a, b, user, seat)
+  }
 }
 
 proof fn same_threads(a: State, b: State, user: User, seat: Seat) {
@@ -102,6 +106,27 @@ proof fn same_agreement(a: State, b: State, user: User, seat: Seat) {
     access.term_numbers(a, seat),
     number => agreement.agreed_term(a, seat, number),
     number => agreement.agreed_term(b, seat, number),
+  )
+}
+
+proof fn same_follow_up(a: State, b: State, user: User, seat: Seat) {
+  require alike_from_seat(a, b, user, seat)
+  claim identical(reports.readable(a, seat), reports.readable(b, seat))
+  claim identical(reports.followed_terms(a, seat), reports.followed_terms(b, seat))
+
+  same_made_by(a, b, user, seat, seat.mediation.first_id)
+  same_made_by(a, b, user, seat, seat.mediation.second_id)
+  same_agreement(a, b, user, seat)
+}
+
+proof fn same_made_by(a: State, b: State, user: User, seat: Seat, resident_id: Str) {
+  require alike_from_seat(a, b, user, seat)
+  claim identical(reports.made_by(a, seat, resident_id), reports.made_by(b, seat, resident_id))
+
+  filter_map_same(
+    access.report_numbers(a, seat, resident_id),
+    number => reports.shown(a, seat, resident_id, number),
+    number => reports.shown(b, seat, resident_id, number),
   )
 }
 

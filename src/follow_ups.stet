@@ -12,6 +12,18 @@ import ./waiting
 
 // Begins a follow-up, or replaces its check-in.
 export mutation set_check_in(user: User, edit db: State, edit tx: Tx, id: Text, days: CheckInDays) {
+  // Residents are never asked to check in on an agreement that has nothing in it.
+  claim if succeeds {
+    any number: Int { access.both_accept(old db, id, number) }
+  }
+
+  // The new check-in is that many days of 24 hours ahead, whatever stage the old one had reached.
+  claim if succeeds {
+    db.mediations.row(id)?.check_in is some(set)
+      and set.at.ms() == (old tx).now.ms() + days * 86_400_000
+      and set.stage is :ahead
+  }
+
   seat = access.seat(db, user, id)
   seat.check_mediator()
   if seat.mediation.closed_at is none {

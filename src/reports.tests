@@ -224,6 +224,15 @@ test "the tab comes with the first follow-up, and keeps its reports afterward" w
   })
 }
 
+test "no screen of a follow-up panics, whatever is pressed" with test_tabs {
+  set_time_limit(2m)
+  play(() => {
+    cast = Cast.followed_up()
+    for verdict in Verdict.all { cast.report(cast.ann, 1, verdict) }
+    open_follow_up([cast.ann, cast.mia][each(0..2)]).run_random_steps(60)
+  })
+}
+
 // ## The mediator's counts
 
 test "Mia's card counts unread reports and terms that aren't working, which put it first"

@@ -115,7 +115,7 @@ proof fn same_follow_up(a: State, b: State, user: User, seat: Seat) {
   claim identical(reports.followed_terms(a, seat), reports.followed_terms(b, seat))
 
   same_made_by(a, b, user, seat, seat.mediation.first_id)
-  same_made_by(a, b, user, seat, seat.mediation.second_id)
+  same_made_by(a, b, user, seat, seat.mediation.second_id)  // Each has a list of their own.
   same_agreement(a, b, user, seat)
 }
 

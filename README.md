@@ -1,6 +1,6 @@
 # Go-Between
 
-A private channel for neighbors in supportive housing. Each writes freely to a staff mediator, who drafts a calmer version, and that crosses over once its sender approves it. The mediator also proposes terms. Each resident answers in private, and the terms that both accept make up an agreement that they can print.
+A private channel for neighbors in supportive housing. Each writes freely to a staff mediator, who drafts a calmer version, and that crosses over once its sender approves it. The mediator also proposes terms. Each resident answers in private, and the terms that both accept make up an agreement that they can print. After closing, the mediator can follow up with a check-in, and each resident tells her in private how the terms are working.
 
 Residents can ask for a mediator, and everyone is shown and emailed when something is waiting. A coordinator gives out roles, is told when a mediation loses its mediator, and can hand it to someone else. Neighbors may share a computer, so everyone is signed out after 30 minutes without use. NOTES.md has the rules and the open questions.
 
@@ -15,8 +15,10 @@ For every change that the server can make, and checked again before each is save
 - A message that's saved as private, withdrawn or held back stays that way, and never crosses.
 - Nobody writes in another's name or their neighbor's thread, and an original never changes. Only the mediator drafts a message or holds it back. Only its sender withdraws it, or sends a draft back with a reason.
 - Only the mediator words terms. Only a resident gives their own answer, and to the current wording. Rewording clears both answers.
-- Terms, and the messages in each thread, are numbered without gaps.
+- Terms, the messages in each thread, and each resident's reports are numbered without gaps.
 - A mediation keeps its two residents. Only a coordinator who has never been a resident in a mediation changes its mediator, and that's recorded. Only its mediator closes it, and then no message, term or answer changes.
+- Only its mediator sets, moves or ends a check-in. Nobody else does more than take it to its next stage, and never early. Each follow-up has a new number.
+- Only a resident reports for themselves, during a follow-up, and on a wording that's in the agreement. A report is never changed or removed.
 - A neighbor who joins the staff can't become my mediator or act as it, or change anyone's name.
 
 For what a call saves:
@@ -24,6 +26,8 @@ For what a call saves:
 - Drafting, holding, sending back and withdrawing each do that to just the message that was named, with the words that were given.
 - An approval sends, and an acceptance is of, exactly the wording that the call says was on the screen.
 - While a mediation is open, a resident can always write until their thread is full, and withdraw what's on its way. From a screen that's up to date, they can always approve a draft, and take back a yes.
+- A check-in is set only if the agreement has a term, and for exactly the days that were given.
+- A report is saved as it was made, on the wording that the call says was on the screen. It's taken just when it's a resident's, in a follow-up, on an agreed wording, and within their 500.
 
 For accounts:
 - Apart from the coordinator that ADMIN_EMAIL adds, people are put on the staff only by a coordinator who has never been a resident in a mediation.
@@ -35,14 +39,16 @@ For what the server sends:
 - A thread has all of its messages, each with its own words, author and stage.
 - The shared messages are just those that crossed over in this mediation, each once, in order, word for word and under its sender's name.
 - The agreement has every term whose current wording both residents accept, and no other. The list of terms has all that aren't removed, and marks just those same ones as "In the agreement".
-- Anyone but a mediation's residents and its mediator is refused its overview, threads, shared messages, terms and agreement. So is a mediator who has stopped being staff, or has become either resident's neighbor.
+- Each report that's sent has the wording, verdict, note and time that it was saved with, under its own resident. One that's sent as a term's latest is on that term's wording, and from the follow-up that's under way. That it's the last such, and that none is left out, is only tested.
+- Anyone but a mediation's residents and its mediator is refused its overview, threads, shared messages, terms, agreement and reports. So is a mediator who has stopped being staff, or has become either resident's neighbor.
 - A neighbor on the staff isn't sent my request for a mediator, and can't take it up or dismiss it.
-- A mediation is listed as needing a mediator just while it's open, and its mediator is disabled, off the staff or either resident's neighbor. It's listed for its residents and the coordinators, and nobody else.
+- A mediation is listed as needing a mediator just while it's open or followed up, and its mediator is disabled, off the staff or either resident's neighbor. It's listed for its residents and the coordinators, and nobody else.
 
 For secrets, whatever the neighbor's role is now (src/secrecy.stet):
-- My originals, drafts, reasons, request and what I've read make no difference to my neighbor's list of mediations, which of them need a mediator, their own request, or any part of a mediation's screen, including the counts of what's waiting. Nor does my answer to a term that isn't in the agreement.
-- They make no difference to whether or how my neighbor is refused when they write, approve, send back, withdraw, answer, ask or mark something as read.
+- My originals, drafts, reasons, reports, request and what I've read make no difference to my neighbor's list of mediations, which of them need a mediator, their own request, or any part of a mediation's screen, including the counts of what's waiting. Nor does my answer to a term that isn't in the agreement.
+- They make no difference to whether or how my neighbor is refused when they write, approve, send back, withdraw, answer, report, ask or mark something as read.
 - No private step, by me or the mediator, changes anything that those replies depend on, unless it's an answer to a term that was in the agreement or is now.
+- My report starts no email but the mediator's. My reports make no difference to a check-in's stage, or to whether my neighbor is sent a reminder.
 
 Where the proofs stop:
 - They know people by their accounts, and two as neighbors only once they've had a mediation. They can't tell if one person has two accounts.
@@ -56,6 +62,7 @@ Where the proofs stop:
 - That the wrong people get the right refusal from each call, and that the right people's other calls succeed, including every query.
 - That the list of terms has each answer and reason under the right resident.
 - Signing out after 30 minutes, and what a page that's left open shows. Such a page hides its screen but still holds it, so as to give back unsent words, and someone who opens the browser's developer tools could read it there.
+- That a check-in and its reminder come when they're due, that ending or reopening cancels them, and the order of the first screen. That only a closed mediation has a check-in is checked on every change.
 - Stale screens, races, lost replies, crashes and restarts.
 - The rest of accounts, that the counts of what's waiting are right, the emails, and everything that the page shows.
 

@@ -224,24 +224,17 @@ pub fn check_in_is_hidden(edit a: State, edit b: State, edit tx: Tx, id: Text) {
   follow_ups.move_on(edit b, edit tx, id)
 }
 
-// When a resident's reminder falls due, nobody's email depends on a report that they may not know.
-pub fn reminder_is_hidden(
-  edit a: State,
-  edit b: State,
-  tx: Tx,
-  id: Text,
-  resident_id: Text,
-  user: User,
-) {
+// And nobody's email depends on a report that they may not know.
+pub fn reminder_is_hidden(edit a: State, edit b: State, edit tx: Tx, id: Text, user: User) {
   proved require look_alike(a, b, user) and a.nudges.row(user.id) == b.nudges.row(user.id)
   claim a.nudges.row(user.id) == b.nudges.row(user.id)
 
-  proof if resident_id == user.id and access.seat_of_resident(a, id, user.id) is some(seat) {
+  proof if access.seat_of_resident(a, id, user.id) is some(seat) {
     same_follow_up(a, b, user, seat)
   }
 
-  follow_ups.remind(edit a, tx, id, resident_id)
-  follow_ups.remind(edit b, tx, id, resident_id)
+  follow_ups.move_on(edit a, edit tx, id)
+  follow_ups.move_on(edit b, edit tx, id)
 }
 
 // ## No query shows any more

@@ -1,7 +1,8 @@
 # Notes
 
 ## Open questions
-- **Should residents be emailed when a check-in is set or moved after closing, or a follow-up ends?** Today they aren't, since the ticket doesn't list those emails. So someone whose mediation was closed long ago may first hear of its follow-up when the check-in comes.
+- **Should a resident be told when the whole check-in is finished?** Today they aren't, since it would tell them whether and when their neighbor had reported, which a rule below forbids. So a resident's card and screen go by their own reports alone, and the mediator's by both. If Ann reports on March 16 and Bo on March 20, Ann sees that hers finished on March 16, while Bo and Mia see waiting, then overdue, and then March 20. Ann learns that it's all over when Mia ends the follow-up.
+- **Is a report still wanted from someone who can't make one,** because they're disabled or have made their 500? Today it is, so that check-in stays overdue until the mediator ends the follow-up or sets another.
 
 The owner has settled these:
 - A sender sees the drafts of their own messages.
@@ -12,6 +13,7 @@ The owner has settled these:
 - A mediation can be opened for someone who has only been invited.
 - Mediations are kept for good, and the program is in the United States.
 - A locked page may go on holding its hidden screen, so that the same person gets their unsent words back.
+- Both residents are emailed when a check-in is set or moved after closing, and when the mediator ends a follow-up.
 
 ## Rules that must always hold
 Who may see and do what:
@@ -48,6 +50,8 @@ Follow-ups:
 - My neighbor can't tell whether, when or what I've reported, from any screen, count, refusal or email.
 - Only I report for myself, and my report is never changed, removed or attached to other words.
 - Nothing in a follow-up changes the agreement or anyone's answer to a term, or carries anything to my neighbor.
+- I'm never told that a check-in is finished while I still have a term to report on.
+- A finished check-in stays finished, with the same date, until another is set or the follow-up ends.
 
 ## Other rules
 - A message has up to 4,000 characters, and a private conversation holds 500 messages.
@@ -74,12 +78,16 @@ Follow-ups:
 
 Follow-ups:
 - The mediator can set a check-in when closing, or later while it's closed, if the agreement has a term. It's 1 to 90 days of 24 hours ahead, and the form offers 14. Closing sets none unless she ticks the box.
-- The mediation is then followed up until she ends that or reopens it. Its card and screen say so, with the date. The printed agreement gives the date until it has come.
+- The mediation is then followed up until she ends that or reopens it. Its card and screen say so. They and the printed agreement give the check-in's date until it has come.
+- Both residents get the usual email when a check-in is set or moved, and when the mediator ends the follow-up. Closing with a check-in makes one email each.
 - In a follow-up, a resident can report "Working", "Partly" or "Not working" on a term in the agreement, with a note of up to 1,000 characters. Each can make 500 reports in a mediation, over all of its follow-ups. The mediator gets the usual email.
 - A report is on the wording that was shown when its form was opened. If that has left the agreement, or the follow-up has ended, it's refused and the note stays.
 - A later report on a term becomes the latest, and the earlier ones stay. Once a follow-up ends, none of its reports counts as latest, even in a later one. Setting another check-in doesn't end it.
 - When the check-in comes, both residents get the usual email, and are shown how many terms they haven't reported on since. Whoever still has one three days after its date gets one more email.
-- Setting another check-in replaces that count and reminder, and ending the follow-up or reopening cancels them. An email that's already in its five-minute wait still goes.
+- From then on, the card and screen say where it stands, and keep up without a reload. It's **waiting** while a report is still wanted, and **overdue** if one still is three days of 24 hours after its date. Both give that date. It's **finished** once none is, with the date of the report that finished it.
+- A report is wanted on each agreed term: from both residents on the mediator's screens, and from just themselves on a resident's. Any verdict counts, and reports from before the check-in don't.
+- Finishing doesn't end the follow-up or send an email, and residents can still report.
+- Setting another check-in starts it over and replaces the count and reminder, and ending the follow-up or reopening cancels them. An email that's already in its five-minute wait still goes.
 - An email that fell due while the server was down goes out once it's back. If the check-in's and the reminder both did, they make one.
 - The mediator's card counts the reports that she hasn't read, even after the follow-up, and the terms where either latest report is "Not working". After a handover, all the reports are unread for the new mediator.
-- The first screen lists followed-up mediations between the open and the closed ones, earliest check-in first. The mediator's has those with a term that isn't working ahead of the rest.
+- The first screen lists followed-up mediations between the open and the closed ones, with the finished ones last, and each group by its check-in's date. The mediator's has those with a term that isn't working ahead of all the rest, in that same order.

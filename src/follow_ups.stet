@@ -38,14 +38,16 @@ export mutation set_check_in(user: User, edit db: State, edit tx: Tx, id: Text, 
   var mediation = Mediation { ..seat.mediation, check_in }
   if seat.mediation.check_in is none { mediation.follow_up_count += 1 }
   db.mediations.put(id, mediation)
+  nudge_residents(edit db, tx, mediation)
 }
 
 // `seen` is the check-in's time, so that a late call can't end a newer follow-up.
-export mutation end(user: User, edit db: State, id: Text, seen: Seen<Moment>) {
+export mutation end(user: User, edit db: State, edit tx: Tx, id: Text, seen: Seen<Moment>) {
   seat = access.seat(db, user, id)
   seat.check_mediator()
   seen.check_unchanged(seat.check_followed_up().at)
   db.mediations.put(id, Mediation { ..seat.mediation, check_in: none })
+  nudge_residents(edit db, tx, seat.mediation)
 }
 
 // Takes each check-in to its next stage as the time comes, until the server stops.

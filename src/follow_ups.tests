@@ -126,6 +126,36 @@ test "reopening ends a follow-up, and a late call doesn't end a newer one" {
   })
 }
 
+test "setting, moving and ending each email both residents once, and a refusal emails nobody" {
+  play(() => {
+    cast = Cast.agreeing()
+    wait(10m)
+    var since = checkpoint()
+    cast.close(14)
+    expect nudged(since) == ["ann", "bo"]
+
+    wait_for_day(1)
+    since = checkpoint()
+    too_late = "\{\"id\": \"{cast.id}\", \"days\": 91}"
+    expect signed_in("mia").post("/_calls/follow_ups/set_check_in", too_late).status() == 400
+    stale_end = Server.follow_ups.end(cast.id, Seen.of(Moment.epoch()))
+    expect signed_in("mia").send(stale_end) fails e and e.code == "changed_elsewhere"
+    expect nudged(since).is_empty()
+
+    // She moves the check-in, ends the follow-up, and begins another.
+    for days in [some(7), none, some(30)] {
+      since = checkpoint()
+      if days is some(ahead) {
+        signed_in("mia").send(Server.follow_ups.set_check_in(cast.id, ahead))
+      } else {
+        cast.signed_in_again().end_follow_up()
+      }
+
+      expect nudged(since) == ["ann", "bo"]
+    }
+  })
+}
+
 test "followed-up mediations are listed between the open and the closed, by date" with test_tabs {
   play(() => {
     cast = Cast.followed_up()
@@ -245,7 +275,8 @@ test "another check-in replaces the count and the reminder, and comes even after
     wait_for_day(15)
     var since = checkpoint()
     signed_in("mia").send(Server.follow_ups.set_check_in(cast.id, 30))
-    expect counts().is_empty()
+    expect counts().is_empty() and nudged(since) == ["ann", "bo"]
+    since = checkpoint()
     wait_for_day(44)
     expect since.outgoing_calls("MAIL").is_empty()
 
@@ -257,6 +288,8 @@ test "another check-in replaces the count and the reminder, and comes even after
     wait_for_day(47)
     since = checkpoint()
     cast.signed_in_again().end_follow_up()
+    expect nudged(since) == ["ann", "bo"]
+    since = checkpoint()
     wait_for_day(60)
     expect nudged(since).is_empty() and counts().is_empty()
     expect cast.report(signed_in("ann"), 1, :working) fails e and e.kind is :invalid

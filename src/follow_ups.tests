@@ -1,6 +1,6 @@
 import test_tabs { css }
 import time
-import server/scenarios { Checkpoint, checkpoint, kill, start, wait }
+import server/scenarios { Checkpoint, checkpoint, kill, move_clock, start, wait }
 import ./account { signed_in }
 import ./cast { Cast, Loss }
 import ./main { play }
@@ -325,6 +325,200 @@ test "reopening cancels the check-in or its reminder, and losing the mediator do
     since = checkpoint()
     wait_for_day(today + 13)
     expect nudged(since).join(" ") == if is_reopened { "" } else { "ann bo" }
+  })
+}
+
+// ## Where a check-in stands
+
+// What this person's card and notice say, leaving out what they say of every follow-up.
+fn status(name: Str) -> (Text, Text) {
+  tab = signed_in(name).open_tab("/")
+  card = tab.texts(css(".mediations small"))[0]
+  tab.click("Noise")
+  notice = tab.texts(css(".alert")).last() else never
+  tab.close()
+  (
+    card.replace("Being followed up · ", ""),
+    notice.replace("This mediation was closed on March 1, 2027, and is being followed up", ""),
+  )
+}
+
+// Each of these is what `status` should give, for this day in March.
+fn ahead(date: Int) -> (Text, Text) {
+  ("Check-in Mar {date}, 2027", ", with a check-in on March {date}, 2027.")
+}
+
+fn waiting_since(date: Int) -> (Text, Text) {
+  (
+    "Check-in Mar {date}, 2027 · Waiting",
+    ". Its check-in came on March {date}, 2027. It's waiting for a report.",
+  )
+}
+
+fn overdue_since(date: Int) -> (Text, Text) {
+  (
+    "Check-in Mar {date}, 2027 · Overdue",
+    ". Its check-in came on March {date}, 2027. A report is overdue.",
+  )
+}
+
+fn all_finished(date: Int) -> (Text, Text) {
+  ("Check-in finished Mar {date}, 2027", ". Its check-in finished on March {date}, 2027.")
+}
+
+fn own_finished(date: Int) -> (Text, Text) {
+  (
+    "Your check-in finished Mar {date}, 2027",
+    ". Your check-in finished on March {date}, 2027. You can still report.",
+  )
+}
+
+const all_three: List<Text> = ["ann", "bo", "mia"]
+
+fn report_on_both(cast: Cast, name: Str) {
+  resident = signed_in(name)
+  for number in [1, 2] { cast.report(resident, number, :working) }
+}
+
+test "a check-in gives its date, is waiting for 72 hours, and then is overdue on an open page"
+    with test_tabs {
+  play(() => {
+    cast = Cast.followed_up()
+    came_at = cast.check_in_at() else never
+    wait_for_day(13)
+    for name in all_three { expect status(name) == ahead(15) }
+    wait_for_day(14)
+    wait(1m)
+    for name in all_three { expect status(name) == waiting_since(15) }
+
+    wait(Duration.from_ms((came_at + 72h - 1m).ms() - checkpoint().at))
+    for name in all_three { expect status(name) == waiting_since(15) }
+    homes = all_three.map(name => signed_in(name).open_tab("/"))
+    screens = all_three.map(name => cast.open(signed_in(name)))
+    wait(2m)
+    (card, notice) = overdue_since(15)
+    for tab in homes { expect tab.has_text(css(".mediations small"), card) }
+    for tab in screens { expect tab.has_text(css(".alert"), notice) }
+  })
+}
+
+test "reports from before a check-in don't finish it" with test_tabs {
+  play(() => {
+    cast = Cast.followed_up()
+    wait_for_day(3)
+    for name in ["ann", "bo"] { report_on_both(cast, name) }
+    wait_for_day(13)
+    for name in all_three { expect status(name) == ahead(15) }
+    wait_for_day(14)
+    wait(1m)
+    for name in all_three { expect status(name) == waiting_since(15) }
+  })
+}
+
+test "a finished check-in keeps its date through a later report and a restart, until the next"
+    with test_tabs {
+  play(() => {
+    var cast = Cast.followed_up()
+    wait_for_day(15)
+    cast = cast.signed_in_again()
+    var since = checkpoint()
+    home = cast.mia.open_tab("/")
+    cast.report(cast.ann, 1, :not_working)
+    cast.report(cast.ann, 2, :partly)
+    report_on_both(cast, "bo")
+    wait(3s)
+    expect home.has_text(css(".mediations small"), all_finished(16).0)
+    home.close()
+    expect to_do(cast.mia) == ["4 reports to read", "1 term not working"]
+    finished = [own_finished(16), own_finished(16), all_finished(16)]
+    expect all_three.map(status) == finished
+    wait_for_day(20)
+    expect nudged(since) == ["mia"]  // That's for the reports, and there's no reminder.
+
+    cast = cast.signed_in_again()
+    cast.report(cast.ann, 1, :working)
+    expect all_three.map(status) == finished
+    kill()
+    start([])
+    expect all_three.map(status) == finished
+
+    wait_for_day(21)
+    since = checkpoint()
+    signed_in("mia").send(Server.follow_ups.set_check_in(cast.id, 7))
+    expect nudged(since) == ["ann", "bo"]
+    for name in all_three { expect status(name) == ahead(29) }
+    wait_for_day(28)
+    wait(1m)
+    for name in all_three { expect status(name) == waiting_since(29) }
+
+    wait_for_day(29)
+    since = checkpoint()
+    cast.signed_in_again().end_follow_up()
+    expect nudged(since) == ["ann", "bo"]
+    for name in all_three {
+      (card, notice) = status(name)
+      expect card == "Closed Mar 1, 2027" and not notice.contains("check-in")
+    }
+  })
+}
+
+test "it takes each resident's report on each term to finish, and Max then sees the same"
+    with test_tabs {
+  play(() => {
+    var cast = Cast.followed_up()
+    (_, max_id) = invited("max", :mediator)
+    wait_for_day(15)
+    cast = cast.signed_in_again()
+    for _ in 0..2 {
+      cast.report(cast.ann, 1, :working)
+      cast.report(cast.bo, 2, :working)
+    }
+
+    for name in all_three { expect status(name) == waiting_since(15) }
+    wait_for_day(18)
+    for name in all_three { expect status(name) == overdue_since(15) }
+
+    wait_for_day(19)
+    cast = cast.signed_in_again()
+    cast.report(cast.ann, 2, :working)
+    cast.report(cast.bo, 1, :working)
+    expect status("mia") == all_finished(20)
+    signed_in("admin").send(Server.oversight.hand_over(cast.id, Seen.of(cast.mia_id), max_id))
+    expect status("max") == all_finished(20)
+  })
+}
+
+test "Ann's check-in finishes with her own reports, and doesn't show whether or when Bo's came"
+    with test_tabs {
+  play(() => {
+    cast = Cast.followed_up()
+    wait_for_day(15)
+    report_on_both(cast, "ann")
+    expect all_three.map(status) == [own_finished(16), waiting_since(15), waiting_since(15)]
+    wait_for_day(18)
+    expect all_three.map(status) == [own_finished(16), overdue_since(15), overdue_since(15)]
+
+    wait_for_day(19)
+    before = what_is_sent(cast, "ann")
+    report_on_both(cast, "bo")
+    expect what_is_sent(cast, "ann") == before
+    expect all_three.map(status) == [own_finished(16), own_finished(20), all_finished(20)]
+  })
+}
+
+test "a report made after the clock is put back doesn't undo a finished check-in or move its date" {
+  play(() => {
+    var cast = Cast.followed_up()
+    wait_for_day(16)
+    for name in ["ann", "bo"] { report_on_both(cast, name) }
+    overview = Server.mediations.one(cast.id)
+    before = all_three.map(name => signed_in(name).send(overview).waiting.follow_up.finished_at)
+    expect before.all(it => it is not none)
+
+    move_clock(day * -each(1, 5))  // to after the check-in, or before it
+    for name in ["ann", "bo"] { report_on_both(cast, name) }
+    after = all_three.map(name => signed_in(name).send(overview).waiting.follow_up)
+    expect after.map(it => it.finished_at) == before and after.all(it => it.to_report == 0)
   })
 }
 

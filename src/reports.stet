@@ -25,8 +25,14 @@ pub data ShownReport {
   reported_at: Moment,
 }
 
-// `is_awaited` is whether the check-in has come, and they haven't reported on the term since.
-pub data Standing { resident: Resident, latest: ShownReport?, is_awaited: Bool }
+// Once the check-in has come, `checked_in_at` is the time of their first report on the term since
+// then, and `is_awaited` is whether they have yet to make one.
+pub data Standing {
+  resident: Resident,
+  latest: ShownReport?,
+  checked_in_at: Moment?,
+  is_awaited: Bool,
+}
 
 // A resident gets only their own standing, and the mediator gets both.
 pub data FollowedTerm { term: AgreedTerm, standings: List<Standing> }
@@ -65,17 +71,29 @@ pub fn followed_terms(db: State, seat: Seat) -> List<FollowedTerm> {
 }
 
 fn standing(seat: Seat, term: AgreedTerm, resident: Resident, all: [ShownReport]) -> Standing {
-  latest = all.last_where(it => {
+  theirs = all.filter(it => {
     it.term_number == term.number
       and it.follow_up == seat.mediation.follow_up_count
       and it.resident_id == resident.id
       and it.wording == term.wording
   })
 
-  is_awaited = seat.mediation.check_in is some(check_in)
-    and check_in.stage is not :ahead
-    and (latest is not some(report) or report.reported_at < check_in.at)
-  Standing { resident, latest, is_awaited }
+  latest = theirs.last()
+  if seat.mediation.check_in is some(check_in) and check_in.stage is not :ahead {
+    // No later report changes which is the first, even if the clock has been put back.
+    checked_in_at = theirs.first_where(it => it.reported_at >= check_in.at)?.reported_at
+    return Standing { resident, latest, checked_in_at, is_awaited: checked_in_at is none }
+  }
+
+  Standing { resident, latest, checked_in_at: none, is_awaited: false }
+}
+
+// The time of the report that finished the check-in, or none until then. A resident has only their
+// own standings, so theirs finishes with their own reports, and tells nothing of their neighbor's.
+pub fn finished_at(terms: [FollowedTerm]) -> Moment? {
+  standings = terms.flat_map(followed => followed.standings)
+  if standings.any(it => it.is_awaited) { return none }
+  standings.filter_map(it => it.checked_in_at).max()
 }
 
 export query list(user: User, db: State, id: Text) -> ReportList {

@@ -18,7 +18,8 @@ pub data ThreadWaiting { resident_id: Text, inbox: Inbox, drafts: Int }
 
 // The reports that have come, and the terms where either latest one is "Not working", are counted
 // only for the mediator. The terms to report on since the check-in are counted only for a resident.
-pub data FollowUpWaiting { inbox: Inbox, not_working: Int, to_report: Int }
+// `finished_at` goes by both residents' reports for the mediator, and by their own for a resident.
+pub data FollowUpWaiting { inbox: Inbox, not_working: Int, to_report: Int, finished_at: Moment? }
 
 // `terms` are those that a resident hasn't answered, or for the mediator, those that were declined.
 pub data Waiting {
@@ -82,13 +83,15 @@ fn shared_inbox(db: State, seat: Seat) -> Inbox {
 }
 
 pub fn in_follow_up(db: State, seat: Seat) -> FollowUpWaiting {
-  standings = reports.followed_terms(db, seat).map(followed => followed.standings)
+  terms = reports.followed_terms(db, seat)
+  standings = terms.map(followed => followed.standings)
   FollowUpWaiting {
     inbox: reports_inbox(db, seat),
     not_working: standings.count(
       both => seat.is_mediator and both.any(it => it.latest?.verdict is some(:not_working))
     ),
     to_report: standings.count(own => not seat.is_mediator and own.any(it => it.is_awaited)),
+    finished_at: reports.finished_at(terms),
   }
 }
 

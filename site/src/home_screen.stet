@@ -5,6 +5,7 @@ import ../../src/account
 import ../../src/mediations { Overview }
 import ../../src/requests
 import ../../src/waiting { Waiting }
+import ./check_in_status { CheckInLine }
 import ./help_requests { AskForHelp, OwnRequest, RequestQueue }
 import ./layout { Shell }
 import ./mediation_header { who_is_in }
@@ -95,7 +96,7 @@ view MediationCard(mediation: Overview, is_stranded: Bool) {
     }
     <small class="muted">
       if mediation.check_in is some(check_in) {
-        "Being followed up · Check-in {locale.moment_date(check_in.at)}"
+        "Being followed up · " <CheckInLine mediation={mediation} check_in={check_in}/>
       } else if mediation.closed_at is some(closed_at) {
         "Closed {locale.moment_date(closed_at)}"
       } else {

@@ -6,6 +6,7 @@ import ../../src/agreement { AgreedTerm }
 import ../../src/mediations { Overview }
 import ../../src/rows { CheckInDays }
 import ./check_in_controls { CheckInControls, DaysField }
+import ./check_in_status { CheckInNotice }
 
 pub view MediationHeader(mediation: Overview, is_stranded: Bool, agreed: List<AgreedTerm>) {
   <header>
@@ -37,12 +38,8 @@ pub view MediationHeader(mediation: Overview, is_stranded: Bool, agreed: List<Ag
     <div class="alert not-printed">
       "This mediation was closed on {locale.moment_date(closed_at, :long)}"
       if mediation.check_in is some(check_in) {
-        date = locale.moment_date(check_in.at, :long)
-        if check_in.stage is :ahead {
-          ", and is being followed up, with a check-in on {date}."
-        } else {
-          ", and is being followed up. Its check-in came on {date}."
-        }
+        ", and is being followed up"
+        <CheckInNotice mediation={mediation} check_in={check_in}/>
       } else {
         ". Nothing in it can change unless the mediator reopens it."
       }

@@ -522,6 +522,33 @@ test "a report made after the clock is put back doesn't undo a finished check-in
   })
 }
 
+fn listed_for(name: Str) -> Text {
+  signed_in(name).open_tab("/").texts(css(".mediations h2")).join(" ")
+}
+
+test "finished follow-ups go last, apart from Mia's with a term that isn't working" with test_tabs {
+  play(() => {
+    cast = Cast()  // Noise stays open, and so is listed first.
+    [c, e, a, d, b] = ["C", "E", "A", "D", "B"].map(topic => cast.with_another(topic)) else never
+    for (follow_up, days) in [(a, 14), (b, 10), (c, 19), (d, 30), (e, 5)] { follow_up.close(days) }
+    wait_for_day(20)
+    (ann, bo) = (signed_in("ann"), signed_in("bo"))
+    a.report(ann, 1, :not_working)
+    a.report(bo, 1, :working)
+    for resident in [ann, bo] { e.report(resident, 1, :working) }
+    expect listed_for("mia") == "Noise A B C D E"
+
+    // A was finished before E, so these go by their check-ins and not by when they finished.
+    expect listed_for("bo") == "Noise B C D E A"
+
+    // Ann's report finishes C for her, and moves nothing for Bo.
+    c.report(ann, 1, :not_working)
+    d.report(ann, 1, :not_working)
+    expect listed_for("mia") == "Noise C D A B E"
+    expect listed_for("ann") == "Noise B D E A C" and listed_for("bo") == "Noise B C D E A"
+  })
+}
+
 // ## A lost mediator
 
 test "a follow-up that loses its mediator needs one, and a handover keeps its date" with test_tabs {

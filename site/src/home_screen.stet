@@ -71,10 +71,12 @@ view HomeScreen() at "/" in Shell {
   if not @is_staff { <section><h2>"How it works"</h2><HowItWorks/></section> }
 }
 
-// Those with a term that isn't working come first, and then the earliest check-in.
-fn urgency(followed_up: Overview) -> (Bool, Moment) {
+// Those with a term that isn't working come first. Among those and among the rest, the finished
+// ones go last, and each group goes by its check-in's date.
+fn urgency(followed_up: Overview) -> (Bool, Bool, Moment) {
   check_in = followed_up.check_in else panic("a follow-up has a check-in")
-  (followed_up.waiting.follow_up.not_working == 0, check_in.at)
+  follow_up = followed_up.waiting.follow_up
+  (follow_up.not_working == 0, follow_up.finished_at is not none, check_in.at)
 }
 
 view MediationList(listed: [Overview], stranded_ids: [Text] = []) {

@@ -1,5 +1,7 @@
 // What each resident tells the mediator, during a follow-up, about how the agreed terms are
 // working.
+part finishing
+
 import calls
 import server/backend { Tx, User }
 import server/private_rows { Private }
@@ -7,7 +9,7 @@ import ./access { Seat }
 import ./agreement { AgreedTerm }
 import ./mediations { Resident }
 import ./nudges { nudge_mediator }
-import ./rows { Note, Report, Verdict, Wording }
+import ./rows { CheckIn, Note, Report, Verdict, Wording }
 import ./state { State }
 
 // For each resident, over all of a mediation's follow-ups.
@@ -71,21 +73,32 @@ pub fn followed_terms(db: State, seat: Seat) -> List<FollowedTerm> {
 }
 
 fn standing(seat: Seat, term: AgreedTerm, resident: Resident, all: [ShownReport]) -> Standing {
-  theirs = all.filter(it => {
-    it.term_number == term.number
-      and it.follow_up == seat.mediation.follow_up_count
-      and it.resident_id == resident.id
-      and it.wording == term.wording
-  })
-
-  latest = theirs.last()
+  latest = all.last_where(it => is_on(it, seat, term, resident.id))
   if seat.mediation.check_in is some(check_in) and check_in.stage is not :ahead {
-    // No later report changes which is the first, even if the clock has been put back.
-    checked_in_at = theirs.first_where(it => it.reported_at >= check_in.at)?.reported_at
+    checked_in_at = first_since(all, seat, term, resident.id, check_in.at)
     return Standing { resident, latest, checked_in_at, is_awaited: checked_in_at is none }
   }
 
   Standing { resident, latest, checked_in_at: none, is_awaited: false }
+}
+
+// Whether a report is this resident's, on this term, in the follow-up that's under way.
+fn is_on(report: ShownReport, seat: Seat, term: AgreedTerm, resident_id: Str) -> Bool {
+  report.term_number == term.number
+    and report.follow_up == seat.mediation.follow_up_count
+    and report.resident_id == resident_id
+    and report.wording == term.wording
+}
+
+// No later report changes which is the first, even if the clock has been put back.
+fn first_since(
+  all: [ShownReport],
+  seat: Seat,
+  term: AgreedTerm,
+  resident_id: Str,
+  since: Moment,
+) -> Moment? {
+  all.first_where(it => is_on(it, seat, term, resident_id) and it.reported_at >= since)?.reported_at
 }
 
 // The time of the report that finished the check-in, or none until then. A resident has only their

@@ -106,6 +106,23 @@ test "neither Bo nor a coordinator can tell that Ann has reported, with or witho
   })
 }
 
+test "nor can they tell that her report has finished the check-in" {
+  set_time_limit(5m)
+  two_worlds.run(play, worlds => {
+    var cast = Cast.agreeing()
+    cast.close(1)
+    wait(25h)
+    cast = cast.signed_in_again()
+    for number in [1, 2] { cast.report(cast.bo, number, :working) }
+    cast.report(cast.ann, 1, :working)
+    wait(10m)
+    report = Server.reports.add(cast.id, 2, "Wash pans the same day", :working)
+    outsiders = [copy cast.bo, signed_in("admin")]
+    _ = worlds.secretly(owner: cast.ann, outsiders: outsiders, () => cast.ann.post_call(report))
+    wait(10m)
+  })
+}
+
 // ## A neighbor who has since joined the staff
 
 test "on the staff, Bo still can't tell what Ann has written or answered" {

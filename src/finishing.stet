@@ -329,6 +329,4 @@ proof fn first_of_joined(
   spec in_front = first_since(front, seat, term, resident_id, since)
   claim first_since(all, seat, term, resident_id, since)
     == if in_front is none { first_since(back, seat, term, resident_id, since) } else { in_front }
-
-  find_join(front, back, it => is_on(it, seat, term, resident_id) and it.reported_at >= since)
 }

@@ -1,6 +1,6 @@
 # Go-Between
 
-A private channel for neighbors in supportive housing. Each writes freely to a staff mediator, who drafts a calmer version, and that crosses over once its sender approves it. The mediator also proposes terms. Each resident answers in private, and the terms that both accept make up an agreement that they can print. After closing, the mediator can follow up with a check-in, and each resident tells her in private how the terms are working.
+A private channel for neighbors in supportive housing. Each writes freely to a staff mediator, who drafts a calmer version, and that crosses over once its sender approves it. The mediator also proposes terms. Each resident answers in private, and the terms that both accept make up an agreement that they can print. After closing, the mediator can follow up with a check-in, and each resident tells her in private how the terms are working. Each card says whether its check-in is waiting, overdue or finished, which for a resident goes by their own reports alone.
 
 Residents can ask for a mediator, and everyone is shown and emailed when something is waiting. A coordinator gives out roles, is told when a mediation loses its mediator, and can hand it to someone else. Neighbors may share a computer, so everyone is signed out after 30 minutes without use. NOTES.md has the rules and the open questions.
 
@@ -40,12 +40,14 @@ For what the server sends:
 - The shared messages are just those that crossed over in this mediation, each once, in order, word for word and under its sender's name.
 - The agreement has every term whose current wording both residents accept, and no other. The list of terms has all that aren't removed, and marks just those same ones as "In the agreement".
 - Each report that's sent has the wording, verdict, note and time that it was saved with, under its own resident. One that's sent as a term's latest is on that term's wording, and from the follow-up that's under way. That it's the last such, and that none is left out, is only tested.
+- A check-in is sent as finished just when it has come, and each agreed term has been reported on since: by both residents for the mediator, and by themselves for a resident. Its time is the latest among each one's first such report on each term. Nobody is sent that together with a term to report on (src/finishing.stet).
+- While the check-in's date, the agreement and the earlier reports stay as they are, it stays finished at that same time, whatever is reported next and whoever takes over as mediator.
 - Anyone but a mediation's residents and its mediator is refused its overview, threads, shared messages, terms, agreement and reports. So is a mediator who has stopped being staff, or has become either resident's neighbor.
 - A neighbor on the staff isn't sent my request for a mediator, and can't take it up or dismiss it.
 - A mediation is listed as needing a mediator just while it's open or followed up, and its mediator is disabled, off the staff or either resident's neighbor. It's listed for its residents and the coordinators, and nobody else.
 
 For secrets, whatever the neighbor's role is now (src/secrecy.stet):
-- My originals, drafts, reasons, reports, request and what I've read make no difference to my neighbor's list of mediations, which of them need a mediator, their own request, or any part of a mediation's screen, including the counts of what's waiting. Nor does my answer to a term that isn't in the agreement.
+- My originals, drafts, reasons, reports, request and what I've read make no difference to my neighbor's list of mediations, which of them need a mediator, their own request, or any part of a mediation's screen, including the counts of what's waiting and whether their check-in is finished. Nor does my answer to a term that isn't in the agreement.
 - They make no difference to whether or how my neighbor is refused when they write, approve, send back, withdraw, answer, report, ask or mark something as read.
 - No private step, by me or the mediator, changes anything that those replies depend on, unless it's an answer to a term that was in the agreement or is now.
 - My report starts no email but the mediator's. My reports make no difference to a check-in's stage, or to whether my neighbor is sent a reminder.
@@ -62,14 +64,14 @@ Where the proofs stop:
 - That the wrong people get the right refusal from each call, and that the right people's other calls succeed, including every query.
 - That the list of terms has each answer and reason under the right resident.
 - Signing out after 30 minutes, and what a page that's left open shows. Such a page hides its screen but still holds it, so as to give back unsent words, and someone who opens the browser's developer tools could read it there.
-- That a check-in and its reminder come when they're due, that ending or reopening cancels them, and the order of the first screen. That only a closed mediation has a check-in is checked on every change.
+- That a check-in and its reminder come when they're due, that ending or reopening cancels them, that an unfinished one is called waiting and then overdue, and the order of the first screen. That only a closed mediation has a check-in is checked on every change.
 - Stale screens, races, lost replies, crashes and restarts.
 - The rest of accounts, that the counts of what's waiting are right, the emails, and everything that the page shows.
 
 No check can stop a mediator from repeating something private in a term or a note.
 
 ## Reading the code
-src/rows.stet has the data, src/rules.stet how it may change, and src/access.stet who may see it. The two secrecy*.stet files hold only proofs. The other files in src/ export what the screens in site/src/ call. site/src/presence.stet decides what counts as using the app. Most tests start from the three people in src/cast.tests.
+src/rows.stet has the data, src/rules.stet how it may change, and src/access.stet who may see it. src/finishing.stet and the two secrecy*.stet files hold only proofs. The other files in src/ export what the screens in site/src/ call. site/src/presence.stet decides what counts as using the app. Most tests start from the three people in src/cast.tests.
 
 The page uses Stet's look, tabs, dialogs, menus, toasts, combobox, data table and prose diff. It leaves out three parts that might have fit:
 - Panes, since a mediator who sees one thread at a time is less likely to write to the wrong resident.

@@ -10,14 +10,16 @@ Residents can ask for a mediator, and everyone is shown and emailed when somethi
 Sign in as that first coordinator, invite two residents from People, and open a mediation. `stet run` prints each invitation's link in place of mailing it. The tests and `--watch` need Node 22.15 or later, and the tests also use Chromium and Python 3.
 
 ## What's proved
+A *neighbor* here is someone I've had a mediation with, whatever their role is now. A *thread* is one resident's private conversation with the mediator. A rule marked † is only partly proved, as "Where the proofs stop" explains.
+
 For every change that the server can make, and checked again before each is saved (src/rules.stet):
 - A message crosses over only by its sender's own act, in the words of a draft that the mediator wrote. It goes after those that crossed before, is never changed or removed, and never crosses twice.
 - A message that's saved as private, withdrawn or held back stays that way, and never crosses.
 - Nobody writes in another's name or their neighbor's thread, and an original never changes. Only the mediator drafts a message or holds it back. Only its sender withdraws it, or sends a draft back with a reason.
 - Only the mediator words terms. Only a resident gives their own answer, and to the current wording. Rewording clears both answers.
 - Terms, the messages in each thread, and each resident's reports are numbered without gaps.
-- A mediation keeps its two residents. Only a coordinator who has never been a resident in a mediation changes its mediator, and that's recorded. Only its mediator closes it, and then no message, term or answer changes.
-- Only its mediator sets, moves or ends a check-in. Nobody else does more than take it to its next stage, and never early. Each follow-up has a new number.
+- A mediation keeps its two residents. Only a coordinator who has never been a resident in a mediation changes its mediator, and that's recorded. Only its mediator closes or reopens it, and no message, term or answer changes while it's closed.
+- Only its mediator sets, moves or ends a check-in. Left alone, it never comes or falls overdue early. Each follow-up has a new number.
 - Only a resident reports for themselves, during a follow-up, and on a wording that's in the agreement. A report is never changed or removed.
 - A neighbor who joins the staff can't become my mediator or act as it, or change anyone's name.
 
@@ -26,38 +28,41 @@ For what a call saves:
 - Drafting, holding, sending back and withdrawing each do that to just the message that was named, with the words that were given.
 - An approval sends, and an acceptance is of, exactly the wording that the call says was on the screen.
 - While a mediation is open, a resident can always write until their thread is full, and withdraw what's on its way. From a screen that's up to date, they can always approve a draft, and take back a yes.
-- A check-in is set only if the agreement has a term, and for exactly the days that were given.
-- A report is saved as it was made, on the wording that the call says was on the screen. It's taken just when it's a resident's, in a follow-up, on an agreed wording, and within their 500.
+- A check-in is set only if the agreement has a term, and for exactly the days that were given. †
+- A report is saved as it was made, on the wording that the call says was on the screen. During a follow-up, a resident can always report on an agreed wording, until they've made 500 reports.
 
 For accounts:
 - Apart from the coordinator that ADMIN_EMAIL adds, people are put on the staff only by a coordinator who has never been a resident in a mediation.
 - Nobody who has been a resident in a mediation is made a coordinator. One who was saved as a coordinator earlier is refused the list of all mediations.
-- Staff aren't given permission to change a neighbor's account, and only a coordinator who has never been a resident in a mediation is given it for other staff. That each call asks about the right account is only tested.
+- Staff can't change a neighbor's account. Other staff's accounts can be changed only by a coordinator who has never been a resident in a mediation. †
 - A resident's account isn't removed once they're in a mediation.
 
 For what the server sends:
 - A thread has all of its messages, each with its own words, author and stage.
 - The shared messages are just those that crossed over in this mediation, each once, in order, word for word and under its sender's name.
 - The agreement has every term whose current wording both residents accept, and no other. The list of terms has all that aren't removed, and marks just those same ones as "In the agreement".
-- Each report that's sent has the wording, verdict, note and time that it was saved with, under its own resident. One that's sent as a term's latest is on that term's wording, and from the follow-up that's under way. That it's the last such, and that none is left out, is only tested.
-- A check-in is sent as finished just when it has come, and each agreed term has been reported on since: by both residents for the mediator, and by themselves for a resident. Its time is the latest among each one's first such report on each term. Nobody is sent that together with a term to report on (src/finishing.stet).
-- While the check-in's date, the agreement and the earlier reports stay as they are, it stays finished at that same time, whatever is reported next and whoever takes over as mediator.
+- Each report has the wording, verdict, note and time that it was saved with, under its own resident. A term's "latest" report is on that term's wording, and from the current follow-up. That it really is the newest, and that no report is left out, is only tested.
+- A check-in is finished just when every agreed term has been reported on since it came. The mediator's needs both residents' reports, and a resident's needs only their own. It's dated by the report that finished it, and nobody is told that it's finished while they have a term to report on (src/finishing.stet).
+- Later reports and a change of mediator don't undo a finished check-in, or move its date.
 - Anyone but a mediation's residents and its mediator is refused its overview, threads, shared messages, terms, agreement and reports. So is a mediator who has stopped being staff, or has become either resident's neighbor.
-- A neighbor on the staff isn't sent my request for a mediator, and can't take it up or dismiss it.
+- A neighbor on the staff isn't sent my request for a mediator.
+- Nor can they take it up or dismiss it. †
 - A mediation is listed as needing a mediator just while it's open or followed up, and its mediator is disabled, off the staff or either resident's neighbor. It's listed for its residents and the coordinators, and nobody else.
 
-For secrets, whatever the neighbor's role is now (src/secrecy.stet):
-- My originals, drafts, reasons, reports, request and what I've read make no difference to my neighbor's list of mediations, which of them need a mediator, their own request, or any part of a mediation's screen, including the counts of what's waiting and whether their check-in is finished. Nor does my answer to a term that isn't in the agreement.
-- They make no difference to whether or how my neighbor is refused when they write, approve, send back, withdraw, answer, report, ask or mark something as read.
-- No private step, by me or the mediator, changes anything that those replies depend on, unless it's an answer to a term that was in the agreement or is now.
-- My report starts no email but the mediator's. My reports make no difference to a check-in's stage, or to whether my neighbor is sent a reminder.
+For my secrets, which are my own words, my drafts, reasons and reports, my request for a mediator, what I've read, and my answer to any term that isn't in the agreement (src/secrecy.stet):
+- My neighbor is sent the same whatever my secrets are. That covers their list of mediations, which of those need a mediator, their own request, and all of a mediation's screen, including its counts and whether their check-in is finished.
+- My secrets make no difference to whether or how my neighbor is refused when they write, approve, send back, withdraw, answer, report, ask or mark something as read.
+- Nothing that I or the mediator do in private changes what my neighbor is sent, unless I answer a term that was in the agreement or is now.
+- My reports make no difference to when a check-in comes or falls overdue, or to whether my neighbor is sent a reminder.
+- My report emails nobody but the mediator. It isn't proved that those emails stop if she loses the mediation with nobody in her place, as by becoming my neighbor, and that's tested only for one who is disabled.
 
 Where the proofs stop:
-- They know people by their accounts, and two as neighbors only once they've had a mediation. They can't tell if one person has two accounts.
+- A rule marked † is proved of one shared function, and it's only tested that each call uses that function properly. So these rest on tests: the days of a check-in that's set while closing, who can take up or dismiss a request, and who can invite someone again or rename other staff.
+- They know people only by their accounts. They can't tell if one person has two, or if two people are in a dispute before their first mediation.
 - They take Stet's store and sign-in on trust, and say nothing of a call that panics, or of how long one takes.
 - They end at the server's exports, so they don't cover which call a button makes, or how a reply is drawn.
 - The rules are about changes. Of rows that an earlier release saved, only the numbering is checked, as the server starts.
-- The secrecy proofs cover only the calls that src/secrecy.stet lists. They treat all of a delivery as known, though its key has its message's number, which would tell how much its sender had written.
+- The secrecy proofs cover only the calls that src/secrecy.stet lists. They also wouldn't notice if a shared message were sent with its number in its sender's thread, which would tell how much that person had written.
 
 ## What's only tested
 - That nothing else gives a secret away, such as an email, an id, that number, or a call that's only for staff. The neighbor is tried as a resident, as a mediator, and saved as a coordinator.

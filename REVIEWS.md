@@ -39,3 +39,41 @@ I saw each of these. They may be as you want them, but could hurt someone.
 - **Should the next person land where the last one was?** When Bo signs in on Ann's locked page, he gets her address, such as their mediation's Follow-up tab. That tells him what she was looking at.
 - **Should removing a term take its words out of earlier reports?** A resident who reported on it still sees them there, though NOTES.md says that they "see only that it was removed".
 - **Should a report be refused if its follow-up has ended and another has begun?** One whose form was opened in the first is saved in the second. NOTES.md says that it's refused once the follow-up has ended.
+
+## 2027-01-08, of 33f1169
+The code is the same as in the review above, so I looked where that one didn't, and haven't repeated its findings. I read the server and the page, and ran the built server with headless Chromium and a small SMTP relay on the same machine, and some scenes.
+
+I found nothing wrong with:
+- A relay that refuses, defers or hangs for some addresses. The others' emails came on time, and later ones reached everyone.
+- Odd email addresses, old invitation and reset links, two coordinators removing each other at once, or ADMIN_EMAIL set to a resident's address.
+- Upgrading from 404f07a with a page open and emails waiting, a second server on the same data, or a missing data folder.
+- An outage that begins as Ann sends or follows a link, or a script that fails to load at first. Each page was locked after 32 real minutes, and neither a key nor a reload opened it.
+- Bo going Back through Ann's history, locking with a menu or dialog open, typing during a slow send, nine tabs, a phone's width, or the print layout while a notice quotes private words.
+
+I couldn't try a backup or `stet deploy docker`, whose tools aren't in this copy of Stet. I didn't try another browser, or a relay that needs TLS or a login.
+
+### Bugs
+**1. A mediator who gets her mediation back isn't emailed about what came meanwhile.**
+- Input: a coordinator disables Mia. Ann, who is told that she can carry on, writes "He has a knife". Ten minutes later the coordinator enables Mia again. Making her a resident and then a mediator again does the same.
+- Right answer: Mia gets the usual email once she's back, as a new mediator does at a handover. NOTES.md says "Someone who has news gets an email five minutes later."
+- What happened: nobody was emailed in the next 48 hours, though Mia's card said "1 private message to read". Ann's card again said "through mia", and the mediation no longer needed a mediator, so only Mia's happening to sign in would bring it to anyone's notice.
+
+**2. Signing out in one tab throws away another tab's unsent message, without asking.**
+- Input: Ann has half a message in one tab. She opens the app in a second tab, as an email's link would, and presses "Sign out" there.
+- Right answer: she's asked first, as she is in the tab that has the words. NOTES.md says that "the page asks first, at a link, a reload or a sign-out".
+- What happened: neither tab asked, and both went to the sign-in screen. When she signed in again on the first, its box was empty, with no notice.
+
+**3. Closing a mediation silently throws away the mediator's half-written term.**
+- Input: Mia types in "Propose a term" and doesn't send it. She presses "Close mediation", and then "Close it".
+- Right answer: she's warned, or her words are quoted back to her. The same presses quote an unsent message, draft or rewording, and the term is quoted too if the mediation is closed from elsewhere.
+- What happened: there was no warning or notice, and the box was empty after reopening. With a message unsent as well, the notice quoted only the message.
+
+### For the owner to decide
+I saw each of these. They may be as you want them, but could hurt someone.
+- **Should inviting a new name at an address that's already invited be refused, or ask first?** Mia invited Gus at desk@example.com, opened a mediation for him, and wrote him a private message. Another mediator then invited Hal at that address, as might happen with a front desk's or a couple's mailbox, and was told only "The invitation is on its way." Gus's account became Hal's. Hal signed in, was Bo's neighbor in Gus's mediation, and read "Gus, about your relapse". Gus was gone from People.
+- **Should "Keep this between us" stay chosen?** After each message the choice goes back to "Draft a version for Bo", even if Ann has already typed on during a slow send. So the second half of a confidence goes to Mia as something to pass on, unless Ann notices. It would still need her approval.
+- **Should the 911 and 988 links work without a question?** If Ann has unsent words, pressing either brings up the browser's question about leaving the page, and choosing to stay cancels the link. I saw this in desktop Chromium, and didn't try a phone.
+- **Should "Reopen" and "Take it back" ask first?** One click on "Reopen" ends a follow-up, though "End follow-up" beside it asks. Closing again with a check-in didn't bring back "1 term not working". One click on "Take it back" deletes a resident's whole request.
+- **Should "Hand over" tell two staff of the same name apart?** It offered "Chris" and "Chris", and the wrong one could then read both private conversations. "New mediation" shows each resident's address for this reason.
+
+Two lines of NOTES.md say a little too much, though I see no harm in either. A mediator who has lost a mediation does get an email that was already in its five-minute wait. And when a mediation is handed back to her, the reports that she read before aren't unread again.

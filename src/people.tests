@@ -8,6 +8,7 @@ import ./reset
 import ./roles { Role }
 import ./mediations
 import ./oversight
+import ./threads
 
 // Returns someone whom the coordinator has invited, and their account's id.
 pub fn invited(name: Str, role: Role = :resident) -> (TestClient, Text) {
@@ -254,5 +255,76 @@ test "a neighbor who was saved as a coordinator has only a mediator's powers"
     expect everyone.filter(it => it.may_change).map(it => it.name) == ["cy"]
     expect bo.open_tab("/").texts(css("nav a")) == ["Home", "People", "Account"]
     bo.send(Server.people.set_disabled(cy_id, true))
+  })
+}
+
+// ## A shared mailbox
+
+fn invite_to_desk(staff: TestClient, name: Str) {
+  staff.send(Server.people.invite(name, "desk@example.com", :resident))
+}
+
+fn invited_as(name: Str) -> Text {
+  "That address has already been invited, for {name}. Each person needs an address of their own."
+}
+
+test "inviting Hal at Gus's address is refused, and leaves Gus his account and his link"
+    with scenarios, test_tabs {
+  play(() => {
+    (Cast { mia, bo_id, .. }, (max, _), admin) =
+      (Cast(), invited("max", :mediator), signed_in("admin"))
+    start = checkpoint()
+    invite_to_desk(mia, "Gus")
+    (code, gus_id) = (mailed_code("desk", start), id_of(mia, "desk"))
+    id = mia.send(Server.mediations.open("The dog", gus_id, bo_id))
+    mia.send(Server.threads.write(id, gus_id, "Gus, about your relapse"))
+    wait(10m)
+
+    since = checkpoint()
+    for staff in [max, admin] {
+      for email in ["desk@example.com", "DESK@example.com"] {
+        tab = staff.open_tab("/people")
+        tab.click("Invite someone")
+        tab.type("Their name", "Hal")
+        tab.type("Their email", email)
+        tab.click("Invite")
+        expect tab.is_visible(invited_as("Gus"))
+        tab.click("Cancel")
+        expect tab.texts(css("tbody tr", showing: "desk@"))
+          == ["Gus desk@example.com resident Invited"]
+        tab.close()
+      }
+    }
+
+    wait(10m)
+    expect since.outgoing_calls("MAIL desk@example.com").is_empty()
+    anonymous().send(Server.reset.set_password(code, "a-password"))
+    expect signed_in("desk").send(Server.account.me()).name == "Gus"
+  })
+}
+
+test "an address is invited again only under its present name, until that's withdrawn"
+    with scenarios {
+  play(() => {
+    ((mia, _), start) = (invited("mia", :mediator), checkpoint())
+    invite_to_desk(mia, "Gus")
+    (first_code, gus_id) = (mailed_code("desk", start), id_of(mia, "desk"))
+    expect invite_to_desk(mia, "Hal") fails e and e.message == invited_as("Gus")
+    since = checkpoint()
+    invite_to_desk(mia, "Gus")
+    expect mailed_code("desk", since) != first_code
+
+    _ = mia.send(Server.people.rename(gus_id, Edit.of("Gus", "Gustav")))
+    invite_to_desk(mia, "Gustav")
+    expect invite_to_desk(mia, "Gus") fails e and e.message == invited_as("Gustav")
+
+    wait(1m)
+    mia.send(Server.people.withdraw(gus_id))
+    withdrawn = checkpoint()
+    invite_to_desk(mia, "Hal")
+    anonymous().send(Server.reset.set_password(mailed_code("desk", withdrawn), "a-password"))
+    hal = signed_in("desk")
+    me = hal.send(Server.account.me())
+    expect me.name == "Hal" and me.id != gus_id and hal.send(Server.mediations.mine()).is_empty()
   })
 }

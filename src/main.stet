@@ -12,6 +12,7 @@ import server/earlier_pages
 import server/http
 import server/jobs
 import server/members
+import server/password_reset
 import server/private_rows
 import server/saved_state
 import ./access
@@ -37,6 +38,9 @@ claim never uses access.seat_of_resident except [follow_ups.remind]
 
 // Nothing else gives staff the permission to change someone's account.
 claim never uses members.as_staff except [access.power_over, people.mail_invitation]
+
+// Nothing else sends an invitation.
+claim never uses password_reset.invite except [people.Invitation.save]
 
 // Nothing else can change someone's role.
 claim never uses members.set_role except [people.give_role]

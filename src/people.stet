@@ -61,6 +61,20 @@ data Invitation { name: UserName, email: Text, role: Role }
 
 Invitation is backend.Change {
   fn save(self, staff: Staff, edit db: State, edit tx: Tx) {
+    // An invitation never changes whose account it is. Its link is to an account that's new, or
+    // that already had the name that was given, and everyone keeps the name that they had.
+    claim if succeeds {
+      every mail_invitation returned member {
+        ((old db).names.row(member.id) else @name) == @name and db.names.row(member.id) == @name
+      }
+    }
+
+    claim if succeeds {
+      every id: Text {
+        if (old db).names.row(id) is some(saved) { db.names.row(id) == saved }
+      }
+    }
+
     // Mailing it would refuse someone who has joined, but without this reason.
     if @role is :coordinator and tx.members.by_name(@email) is some(known) {
       access.check_may_appoint(db, staff, known.id, @role)

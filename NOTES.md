@@ -22,6 +22,7 @@ Who may see and do what:
 - A **coordinator** is a mediator who also gives out roles and hands mediations over. They see who is in each mediation, its topic, and whether it's being followed up, with the check-in's date. They see nothing that's written in one that they don't run, and nothing about its reports.
 - A **neighbor** is the other resident in any of my mediations, open or closed. If they join the staff, they still can't read or remove my request for a mediator, tell that I've made one, or change my account.
 - A **visitor** sees only the sign-in screens. Nobody joins without an invitation.
+- An invitation never changes whose account it is.
 - Nobody who has been a resident in a mediation has a coordinator's powers. They may be a mediator.
 - Half an hour after I walk away, nobody at that computer can read or do anything as me.
 - I can't tell anything that my neighbor does in private.
@@ -60,6 +61,7 @@ Follow-ups:
 - A page that's left open then shows nothing private. If the same person signs in on it, their unsent words are still there, and nobody else gets them.
 - Nothing that's typed is stored on the device, since neighbors may share a computer. So leaving a screen loses what's unsent on it, and the page asks first, at a link, a reload or a sign-out. It doesn't ask once the session has ended, since that would tell the next person that something was written.
 - Only staff set names, so that a name can't be used to send a neighbor a message. Staff who have a neighbor can name a newcomer, but can't change anyone's name.
+- An address that's already invited can be invited again only under exactly the account's present name, which sends a new link. Any other name is refused, the refusal says whose the invitation is, and nothing is changed or mailed. Staff who have a neighbor are only told that they may not. Rename corrects a name, and withdrawing the invitation frees the address.
 - Once someone who has only been invited is in a mediation, their invitation can be sent again or disabled, but not withdrawn, and the refusal tells any of the staff that they're in a mediation.
 - An open or followed-up mediation has no mediator while its mediator is disabled, off the staff or either resident's neighbor. Both residents see that on its screen and its card, and never why. They can do all that they could before, and are told that the next mediator will read what they write. A check-in still comes.
 - Coordinators get the usual email when a mediation loses its mediator, and their first screen says how many need one.

@@ -35,6 +35,7 @@ For accounts:
 - Apart from the coordinator that ADMIN_EMAIL adds, people are put on the staff only by a coordinator who has never been a resident in a mediation.
 - Nobody who has been a resident in a mediation is made a coordinator. One who was saved as a coordinator earlier is refused the list of all mediations.
 - Staff can't change a neighbor's account. Other staff's accounts can be changed only by a coordinator who has never been a resident in a mediation. †
+- An invitation never changes anyone's name, and its link is only ever to a new account or to one that already has the name that was given.
 - A resident's account isn't removed once they're in a mediation.
 
 For what the server sends:
@@ -73,7 +74,9 @@ Where the proofs stop:
 - Stale screens, races, lost replies, crashes and restarts.
 - The rest of accounts, that the counts of what's waiting are right, the emails, and everything that the page shows.
 
-No check can stop a mediator from repeating something private in a term or a note.
+## Limits
+- No check can stop a mediator from repeating something private in a term or a note.
+- Whoever reads a mailbox can take its account, by its invitation's link or by resetting its password. So invite each person at an address that only they read.
 
 ## Reading the code
 src/rows.stet has the data, src/rules.stet how it may change, and src/access.stet who may see it. src/finishing.stet and the two secrecy*.stet files hold only proofs. The other files in src/ export what the screens in site/src/ call. site/src/presence.stet decides what counts as using the app. Most tests start from the three people in src/cast.tests.

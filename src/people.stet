@@ -49,7 +49,9 @@ export query list(staff: Staff) -> List<Person> {
   })
 }
 
-// Adds a member, and mails them a link. Until they've used it, inviting them again sends a new one.
+// Adds a member, and mails them a link. Until they've used it, inviting them again by the same name
+// sends a new one.
+//
 // Checking the mail settings needs a port, which a transaction can't use. So this returns `After`,
 // and Invitation's `save` is the transaction.
 export mutation invite(_: Staff, name: UserName, email: Text, role: Role) -> After<Invitation, ()> {
@@ -75,18 +77,28 @@ Invitation is backend.Change {
       }
     }
 
-    // Mailing it would refuse someone who has joined, but without this reason.
-    if @role is :coordinator and tx.members.by_name(@email) is some(known) {
-      access.check_may_appoint(db, staff, known.id, @role)
+    // Mailing it or giving the role may be refused anyway, but without these reasons. A neighbor on
+    // the staff is only told what they may not do.
+    if tx.members.by_name(@email) is some(known) {
+      if known.invited and not db.has_neighbor(staff.id) { @check_is_for(db, staff, known.id) }
+      if @role is :coordinator { access.check_may_appoint(db, staff, known.id, @role) }
     }
 
     member = mail_invitation(staff, edit tx, @email)
     give_role(staff, edit db, edit tx, member.id, @role)
-    if db.names.get(member.id) is some(saved) and saved != @name {
-      access.check_may_rename(db, tx.user_id)
-    }
-
+    @check_is_for(db, staff, member.id)
     db.names.put(member.id, @name)
+  }
+}
+
+// People may share a mailbox, and whoever follows the link gets all that's in the account.
+fn Invitation.check_is_for(self, db: State, staff: Staff, id: Str) {
+  if db.names.get(id) is some(saved) and saved != @name {
+    access.check_may_rename(db, staff.id)
+    fail calls.invalid(
+      "That address has already been invited, for {saved}. Each person needs an address of their own.",
+      field: "email",
+    )
   }
 }
 

@@ -1,3 +1,4 @@
+import tasks
 import test_tabs { css }
 import server/scenarios { TestClient, anonymous, checkpoint, wait }
 import ./account { mailed_code, signed_in }
@@ -326,5 +327,41 @@ test "an address is invited again only under its present name, until that's with
     hal = signed_in("desk")
     me = hal.send(Server.account.me())
     expect me.name == "Hal" and me.id != gus_id and hal.send(Server.mediations.mine()).is_empty()
+  })
+}
+
+test "the refusal says whose address it is, whatever else would have stopped the invitation"
+    with scenarios {
+  play(() => {
+    (Cast { mia, bo_id, .. }, admin) = (Cast(), signed_in("admin"))
+    invite_to_desk(mia, "Gus")
+    gus_id = id_of(mia, "desk")
+    match each(0..3) {
+      0 => _ = mia.send(Server.mediations.open("The dog", gus_id, bo_id))
+      1 => admin.send(Server.people.set_role(gus_id, :mediator))
+      else => admin.send(Server.people.set_disabled(gus_id, true))
+    }
+
+    for (staff, role) in [(mia, Role.resident), (admin, Role.mediator), (admin, Role.coordinator)] {
+      expect staff.send(Server.people.invite("Hal", "desk@example.com", role)) fails e
+        and e.message == invited_as("Gus")
+    }
+  })
+}
+
+test "of two mediators who invite different people to one address at once, just one does"
+    with scenarios {
+  play(() => {
+    simulate(only: [], () => {
+      (staff, names) = ([invited("mia", :mediator).0, invited("max", :mediator).0], ["Gus", "Hal"])
+      replies = tasks.map_index(
+        2,
+        i => staff[i].post_call(Server.people.invite(names[i], "desk@example.com", :resident)),
+      )
+      winner = if replies[0].status() == 200 { 0 } else { 1 }
+      expect replies[1 - winner].contains(invited_as(names[winner]))
+      expect staff[0].send(Server.people.list()).filter(it => it.is_invited).map(it => it.name)
+        == [names[winner]]
+    })
   })
 }

@@ -25,6 +25,7 @@ Who may see and do what:
 - An invitation never changes whose account it is.
 - Nobody who has been a resident in a mediation has a coordinator's powers. They may be a mediator.
 - Half an hour after I walk away, nobody at that computer can read or do anything as me.
+- Nothing that I write is stored on the device, by the page or by the browser. That covers every box, including names and searches, apart from my own address and password at sign-in.
 - I can't tell anything that my neighbor does in private.
 
 Messages:
@@ -59,7 +60,7 @@ Follow-ups:
 - Everyone is signed out after 30 minutes without a key, click or touch in the app, whether the page is open or not. Typing counts as use, and so does opening or reloading the app. News arriving doesn't, and nor does scrolling with a wheel, or using another device. The time is kept to within about five seconds, and the sign-in screen gives the limit.
 - News that comes to an open screen counts as read only once someone presses a key, clicks or touches it.
 - A page that's left open then shows nothing private. If the same person signs in on it, their unsent words are still there, and nobody else gets them.
-- Nothing that's typed is stored on the device, since neighbors may share a computer. So leaving a screen loses what's unsent on it, and the page asks first, at a link, a reload or a sign-out. It doesn't ask once the session has ended, since that would tell the next person that something was written.
+- Since nothing that's typed is stored, leaving a screen loses what's unsent on it, and the page asks first, at a link, a reload or a sign-out. It doesn't ask once the session has ended, since that would tell the next person that something was written.
 - Only staff set names, so that a name can't be used to send a neighbor a message. Staff who have a neighbor can name a newcomer, but can't change anyone's name.
 - An address that's already invited can be invited again only under exactly the account's present name, which sends a new link. Any other name is refused, the refusal says whose the invitation is, and nothing is changed or mailed. Staff who have a neighbor are only told that they may not. Rename corrects a name, and withdrawing the invitation frees the address.
 - Once someone who has only been invited is in a mediation, their invitation can be sent again or disabled, but not withdrawn, and the refusal tells any of the staff that they're in a mediation.

@@ -70,6 +70,7 @@ Where the proofs stop:
 - That the wrong people get the right refusal from each call, and that the right people's other calls succeed, including every query.
 - That the list of terms has each answer and reason under the right resident.
 - Signing out after 30 minutes, and what a page that's left open shows. Such a page hides its screen but still holds it, so as to give back unsent words, and someone who opens the browser's developer tools could read it there.
+- That nothing typed is left in the browser's files. That's tried in Chromium alone, and the page's source is checked to tell any browser not to save a box.
 - That a check-in and its reminder come when they're due, that ending or reopening cancels them, that an unfinished one is called waiting and then overdue, and the order of the first screen. That only a closed mediation has a check-in is checked on every change.
 - Stale screens, races, lost replies, crashes and restarts.
 - The rest of accounts, that the counts of what's waiting are right, the emails, and everything that the page shows.
@@ -77,6 +78,7 @@ Where the proofs stop:
 ## Limits
 - No check can stop a mediator from repeating something private in a term or a note.
 - Whoever reads a mailbox can take its account, by its invitation's link or by resetting its password. So invite each person at an address that only they read.
+- A browser may still remember the address and password that someone signs in with, so turn that off on a shared computer. The app can't erase what a browser saved under an earlier release, so clear its browsing data once.
 
 ## Reading the code
 src/rows.stet has the data, src/rules.stet how it may change, and src/access.stet who may see it. src/finishing.stet and the two secrecy*.stet files hold only proofs. The other files in src/ export what the screens in site/src/ call. site/src/presence.stet decides what counts as using the app. Most tests start from the three people in src/cast.tests.

@@ -18,6 +18,7 @@ pub view CheckInControls(mediation: Overview) {
       <h2>"Check in on the agreement"</h2>
       if mediation.check_in is not none { <p>"This replaces the check-in that's set now."</p> }
       <form
+        autocomplete="off"
         on.submit={
           await Server.follow_ups.set_check_in(mediation.id, form)
           @is_setting = false
@@ -36,7 +37,14 @@ pub view CheckInControls(mediation: Overview) {
 pub view DaysField(is_disabled: Bool = false) {
   <label>
     "Days until the check-in"
-    <input name="days" value="14" inputmode="numeric" required disabled={is_disabled}/>
+    <input
+      name="days"
+      value="14"
+      inputmode="numeric"
+      required
+      autocomplete="off"
+      disabled={is_disabled}
+    />
   </label>
 }
 

@@ -13,6 +13,7 @@ pub view AskForHelp(on.close) {
     </p>
     <form
       id="ask"
+      autocomplete="off"
       on.submit={
         await Server.requests.ask(form)
         on.close()

@@ -65,7 +65,7 @@ view CloseButton(id: Str, agreed: List<AgreedTerm>) {
       <p>
         "The agreement has {shown.size.with_noun("term", "terms")}. Everyone can still read, but nobody can write or answer."
       </p>
-      <form on.submit={await close(shown, form)}>
+      <form autocomplete="off" on.submit={await close(shown, form)}>
         if not shown.is_empty() { <OptionalCheckIn/> }
         <footer>
           <button type="button" on.click={@asking_about = none}>"Cancel"</button>
@@ -79,7 +79,9 @@ view CloseButton(id: Str, agreed: List<AgreedTerm>) {
 view OptionalCheckIn() {
   var is_wanted = false
 
-  <label><input type="checkbox" checked={edit @is_wanted}/>"Follow up with a check-in"</label>
+  <label>
+    <input type="checkbox" autocomplete="off" checked={edit @is_wanted}/>"Follow up with a check-in"
+  </label>
   <DaysField is_disabled={not @is_wanted}/>
 }
 

@@ -61,6 +61,7 @@ view Response(
   match activity {
     :drafting => <form
       id={form_id}
+      autocomplete="off"
       on.submit={
         await Server.relay.draft(id, sender.id, number, @decision.seen, form)
         on.close()

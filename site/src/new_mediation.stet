@@ -15,6 +15,7 @@ pub view NewMediation(request: Request? = none, on.close) {
     } else {
       <h2>"Open a mediation"</h2>
       <form
+        autocomplete="off"
         on.submit={
           id = await Server.mediations.open(form)
           router.push("/mediations/{id}")
@@ -32,6 +33,7 @@ view ForRequest(request: Request, on.close) {
 
   <h2>"Open a mediation for {request.resident}"</h2>
   <form
+    autocomplete="off"
     on.submit={
       id = await Server.requests.take_up(@decision.seen, form)
       router.push("/mediations/{id}")
@@ -72,6 +74,7 @@ view ResidentField(label: Str, name: HtmlName) {
       options={@options}
       mode={:auto_highlight}
       required
+      autocomplete="off"
       placeholder="Type a name"
       no_options="No resident has that name. Invite them from People."
       on.search={@search = value}

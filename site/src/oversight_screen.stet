@@ -75,7 +75,7 @@ view OversightScreen() at "/oversight" in Shell {
       <p>"You can see who is in each one. Only its mediator can read what's written there."</p>
     </hgroup>
   </header>
-  <data_table.Search table={@table}/>
+  <data_table.Search table={@table} autocomplete="off"/>
   <data_table.Table table={@table} label="All mediations" empty="There are no mediations to show.">
     view cell(line, field) {
       match field {
@@ -112,6 +112,7 @@ view HandOver(assignment: Assignment, staff: [Person], on.close) {
       "The new mediator will be able to read all of it, and {assignment.mediator} no longer will. Both residents will see the change."
     </p>
     <form
+      autocomplete="off"
       on.submit={
         await Server.oversight.hand_over(assignment.id, @decision.seen, form)
         on.close()

@@ -41,7 +41,7 @@ pub view AskBeforeLeaving(form_id: Str) {
 pub view ReasonForm(id: HtmlName, label: Str, submit: Str, on.send: Reason, on.cancel) {
   fn send(reason: Reason) { await on.send(reason) }
 
-  <form id={id} on.submit={await send(form)}>
+  <form id={id} autocomplete="off" on.submit={await send(form)}>
     <AskBeforeLeaving form_id={id}/>
     <label>{label} <textarea name="reason" required autofocus></textarea></label>
     <div class="row">

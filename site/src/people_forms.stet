@@ -13,6 +13,7 @@ pub view Invite(gives_roles: Bool, on.close) {
       "They'll get an email with a link to choose a password. If it expires, invite them again."
     </p>
     <form
+      autocomplete="off"
       on.submit={
         await Server.people.invite(form)
         toasts.show("The invitation is on its way.", kind: :success)
@@ -48,6 +49,7 @@ pub view Rename(person: Person, on.close) {
     <form
       edits={edit @draft}
       key={person.id}
+      autocomplete="off"
       on.submit={
         await Server.people.rename(person.id, form)
         on.close()

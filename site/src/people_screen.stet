@@ -48,7 +48,7 @@ view PeopleScreen() at "/people" in Shell {
       <Icon name={icons.user_plus}/>"Invite someone"
     </button>
   </header>
-  <data_table.Search table={@table}/>
+  <data_table.Search table={@table} autocomplete="off"/>
   <data_table.Table table={@table} label="People">
     view cell(line, field) {
       match field {

@@ -23,6 +23,7 @@ pub view ReportForm(id: Str, mediator: Str, term: AgreedTerm, on.close) {
     <p class="words term-wording">{term.wording}</p>
     <form
       id="report"
+      autocomplete="off"
       on.submit={
         await Server.reports.add(id, term.number, term.wording, form)
         on.close()

@@ -34,7 +34,7 @@ view Choices(id: Str, question: Question, is_agreed: Bool) {
 
   if @is_declining {
     form_id: HtmlName = "decline-{@number}"
-    <form id={form_id} on.submit={await decline(form)}>
+    <form id={form_id} autocomplete="off" on.submit={await decline(form)}>
       <AskBeforeLeaving form_id={form_id}/>
       <label>
         "What would work better? (optional)" <textarea name="reason" autofocus></textarea>

@@ -20,6 +20,7 @@ pub view ProposeForm(id: Str) {
   <form
     id="propose"
     class="card"
+    autocomplete="off"
     on.submit={
       await Server.terms.propose(id, form)
       @wording = ""
@@ -99,6 +100,7 @@ view RewordForm(id: Str, proposal: Proposal, on.close) {
     id={form_id}
     edits={edit @draft}
     key={proposal.number}
+    autocomplete="off"
     on.submit={
       await Server.terms.reword(id, proposal.number, form)
       on.close()

@@ -95,6 +95,7 @@ view Composer(mediation: Overview, resident_id: Str, partner: Str) {
     id={form_id}
     class="card composer"
     key={resident_id}
+    autocomplete="off"
     on.submit={
       await Server.threads.write(mediation.id, resident_id, form)
       form.reset()

@@ -258,6 +258,46 @@ test "whoever sits down next isn't told of unsent words, and can't go back to An
   })
 }
 
+pub type WayOut = sign_out | home_link | back
+
+pub fn try_to_leave(tab: BrowserTab, way: WayOut) {
+  match way {
+    :sign_out => tab.click("Sign out")
+    :home_link => tab.click("Home")
+    :back => tab.back()
+  }
+}
+
+pub const leaving_question = "What you've written hasn't been sent. Leave and lose it?"
+
+test "a page locks while it's asking Ann about leaving, and keeps her words for her alone"
+    with scenarios, test_tabs {
+  set_time_limit(3m)
+  play(() => {
+    cast = Cast()
+    tab = cast.ann.open_tab("/")
+    tab.click("Noise")
+    tab.type("Write to mia", "half a thought")
+    try_to_leave(tab, WayOut.all[each(0..WayOut.all.size)])
+
+    // A real page stands still while the browser asks, though a scene's tab answers at once.
+    expect tab.browser_messages().is_empty()
+    wait(29m)
+    expect tab.is_visible(leaving_question)
+    wait(2m)
+    expect tab.is_visible(limit_notice) and is_signed_out(cast.ann)
+    for secret in ["half a", "written", "Leave", "Noise"] {
+      expect not tab.screen().contains(secret)
+    }
+
+    name = each("ann", "bo")
+    sign_in_by_form(tab, name, "a-password")
+    expect tab.value("Write to mia") == if name == "ann" { "half a thought" } else { "" }
+    expect not tab.is_visible(leaving_question) and tab.browser_messages().is_empty()
+    expect tab.screen().contains("half a") == (name == "ann")
+  })
+}
+
 test "using one tab keeps another open, and leaving both locks a hidden one too"
     with scenarios, test_tabs {
   set_time_limit(2m)

@@ -74,35 +74,6 @@ test "a link doesn't throw away an unsent message without asking" with test_tabs
   })
 }
 
-test "every box that people write in asks before its words are lost, and only then" with test_tabs {
-  set_time_limit(2m)
-  play(() => {
-    cast = Cast()
-    Cast { id, mia, ann, .. } = cast
-    _ = cast.mia_drafts(cast.ann_writes("Shut up!"), "Quieter, please.")
-    cast.propose("No TV")
-    (thread, terms): (Text, Text) = ("/mediations/{id}", "/mediations/{id}?part=terms")
-    boxes: [(TestClient, Str, Str, Str)] = [
-      (ann, thread, "", "Write to mia"),
-      (ann, thread, "Ask for changes", "What should be different?"),
-      (ann, terms, "Decline, term 1", "What would work better? (optional)"),
-      (ann, "/", "Ask for a mediator", "Who is it with, and what is it about?"),
-      (mia, thread, "", "Write to ann"),
-      (mia, thread, "Revise the draft", "A calmer version, for bo to read"),
-      (mia, thread, "Hold back", "Tell ann why you won't carry this"),
-      (mia, terms, "", "Propose a term"),
-      (mia, terms, "Reword term 1", "New wording"),
-    ]
-    (person, address, button, box) = boxes[each(0..9)]
-    tab = person.open_tab(address)
-    if button != "" { tab.click(button) }
-    has_typed = each(true, false)
-    if has_typed { tab.type(box, "It started in March.") }
-    tab.reload()
-    expect tab.browser_messages().has("Leave site?") == has_typed
-  })
-}
-
 test "a full thread takes no more, but the neighbor's still does" {
   set_time_limit(2m)
   play(() => {

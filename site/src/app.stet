@@ -1,5 +1,6 @@
 // The page. Each screen is a view with an address, in one of the files that's imported here.
 import calls { CallError }
+import router
 import site
 import ./layout { Layout }
 import ./account_screen
@@ -9,6 +10,9 @@ import ./oversight_screen
 import ./people_screen
 import ./reset_screens
 import ./sign_in { Welcome }
+
+// That asks in the browser's pop-up, and the page can't lock while one of those is up.
+claim never uses router.ask_before_leaving
 
 const config = site.Config {}
 

@@ -1,0 +1,80 @@
+// What becomes of words that haven't been sent, in each box that people write in.
+import test_tabs { BrowserTab, css }
+import server/scenarios
+import ./account { WayOut, leaving_question, try_to_leave }
+import ./cast { Cast }
+import ./main { play }
+
+with scenarios
+
+table Writing | writer: Str | page: Str   | button: Str          | label: Str {
+  message     | "ann"       | "private"   | ""                   | "Write to mia"
+  send_back   | "ann"       | "private"   | "Ask for changes"    | "What should be different?"
+  decline     | "ann"       | "terms"     | "Decline, term 1"    | "What would work better? (optional)"
+  request     | "ann"       | ""          | "Ask for a mediator" | "Who is it with, and what is it about?"
+  report      | "ann"       | "follow_up" | "Report on term 1"   | "Note (optional)"
+  reply       | "mia"       | "private"   | ""                   | "Write to ann"
+  draft       | "mia"       | "private"   | "Revise the draft"   | "A calmer version, for bo to read"
+  hold        | "mia"       | "private"   | "Hold back"          | "Tell ann why you won't carry this"
+  term        | "mia"       | "terms"     | ""                   | "Propose a term"
+  rewording   | "mia"       | "terms"     | "Reword term 1"      | "New wording"
+}
+
+fn each_writing() -> Writing { Writing.all[each(0..Writing.all.size)] }
+
+fn Writing.is_in_dialog(self) -> Bool { self is :request | :report }
+
+// Opens a tab that shows the box. It gets there by a link, so that Back stays in the app.
+fn Writing.open(self) -> BrowserTab {
+  cast = Cast()
+  _ = cast.mia_drafts(cast.ann_writes("Shut up!"), "Quieter, please.")
+  cast.propose("No TV")
+  if self is :report {
+    cast.both_accept(1)
+    cast.close(14)
+  }
+
+  tab = (if @writer == "ann" { cast.ann } else { cast.mia }).open_tab("/account")
+  tab.click("Home")
+  if @page != "" { tab.click("Noise") }
+  if @page == "terms" { tab.click(css("[role=tab]", showing: "Terms")) }
+  if @button != "" { tab.click(@button) }
+  tab
+}
+
+const words = "It started in March."
+
+test "every box that people write in asks before its words are lost, and only then" with test_tabs {
+  set_time_limit(2m)
+  play(() => {
+    writing = each_writing()
+    (tab, has_typed) = (writing.open(), each(true, false))
+    if has_typed { tab.type(writing.label, words) }
+    tab.reload()
+    expect tab.browser_messages().has("Leave site?") == has_typed
+  })
+}
+
+test "from every box, each way out asks on the page, and loses the words only on a yes"
+    with test_tabs {
+  set_time_limit(3m)
+  play(() => {
+    writing = each_writing()
+    way = if writing.is_in_dialog() { WayOut.back } else { WayOut.all[each(0..WayOut.all.size)] }
+    tab = writing.open()
+    tab.type(writing.label, words)
+    address = tab.address()
+    try_to_leave(tab, way)
+    expect tab.browser_messages().is_empty() and tab.is_visible(leaving_question)
+    tab.click("Stay")
+    expect tab.address() == address and tab.value(writing.label) == words
+
+    try_to_leave(tab, way)
+    tab.click("Leave and lose it")
+    expect if way is :sign_out { tab.is_visible("Sign in") } else { tab.address() != address }
+    expect not tab.screen().contains(words) and not tab.is_visible(leaving_question)
+    if way is :home_link { tab.back() }
+    if way is :back { tab.forward() }
+    expect not tab.screen().contains(words) and tab.browser_messages().is_empty()
+  })
+}

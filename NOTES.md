@@ -24,7 +24,7 @@ Who may see and do what:
 - A **visitor** sees only the sign-in screens. Nobody joins without an invitation.
 - An invitation never changes whose account it is.
 - Nobody who has been a resident in a mediation has a coordinator's powers. They may be a mediator.
-- Half an hour after I walk away, nobody at that computer can read or do anything as me.
+- Half an hour after I walk away, nobody at that computer can read or do anything as me. No question from the page keeps it from locking. README.md gives the limit, which is the browser's own pop-ups.
 - Nothing that I write is stored on the device, by the page or by the browser. That covers every box, including names and searches, apart from my own address and password at sign-in.
 - I can't tell anything that my neighbor does in private.
 
@@ -60,7 +60,8 @@ Follow-ups:
 - Everyone is signed out after 30 minutes without a key, click or touch in the app, whether the page is open or not. Typing counts as use, and so does opening or reloading the app. News arriving doesn't, and nor does scrolling with a wheel, or using another device. The time is kept to within about five seconds, and the sign-in screen gives the limit.
 - News that comes to an open screen counts as read only once someone presses a key, clicks or touches it.
 - A page that's left open then shows nothing private. If the same person signs in on it, their unsent words are still there, and nobody else gets them.
-- Since nothing that's typed is stored, leaving a screen loses what's unsent on it, and the page asks first, at a link, a reload or a sign-out. It doesn't ask once the session has ended, since that would tell the next person that something was written.
+- Since nothing that's typed is stored, leaving a screen loses what's unsent on it, and the page asks first, at a link, Back or a sign-out. The browser asks at a reload or on closing the tab. When the page locks, its question goes as if the answer were no, and it doesn't ask again while it's locked, since that would tell the next person that something was written.
+- The 911 and 988 links ask nothing and lose nothing, since they open apart from the page. A computer that can't make calls may be left showing an empty tab.
 - Only staff set names, so that a name can't be used to send a neighbor a message. Staff who have a neighbor can name a newcomer, but can't change anyone's name.
 - An address that's already invited can be invited again only under exactly the account's present name, which sends a new link. Any other name is refused, the refusal says whose the invitation is, and nothing is changed or mailed. Staff who have a neighbor are only told that they may not. Rename corrects a name, and withdrawing the invitation frees the address.
 - Once someone who has only been invited is in a mediation, their invitation can be sent again or disabled, but not withdrawn, and the refusal tells any of the staff that they're in a mediation.

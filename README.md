@@ -69,7 +69,7 @@ Where the proofs stop:
 - That nothing else gives a secret away, such as an email, an id, that number, or a call that's only for staff. The neighbor is tried as a resident, as a mediator, and saved as a coordinator.
 - That the wrong people get the right refusal from each call, and that the right people's other calls succeed, including every query.
 - That the list of terms has each answer and reason under the right resident.
-- Signing out after 30 minutes, and what a page that's left open shows. Such a page hides its screen but still holds it, so as to give back unsent words, and someone who opens the browser's developer tools could read it there.
+- Signing out after 30 minutes, and what a page that's left open shows, even with its question about unsent words up. Such a page hides its screen but still holds it, so as to give back unsent words, and someone who opens the browser's developer tools could read it there.
 - That nothing typed is left in the browser's files. That's tried in Chromium alone, and the page's source is checked to tell any browser not to save a box.
 - That a check-in and its reminder come when they're due, that ending or reopening cancels them, that an unfinished one is called waiting and then overdue, and the order of the first screen. That only a closed mediation has a check-in is checked on every change.
 - Stale screens, races, lost replies, crashes and restarts.
@@ -79,9 +79,10 @@ Where the proofs stop:
 - No check can stop a mediator from repeating something private in a term or a note.
 - Whoever reads a mailbox can take its account, by its invitation's link or by resetting its password. So invite each person at an address that only they read.
 - A browser may still remember the address and password that someone signs in with, so turn that off on a shared computer. The app can't erase what a browser saved under an earlier release, so clear its browsing data once.
+- A page can't lock while one of the browser's own pop-ups is up, since the browser stops it until that's answered. One asks about unsent words at a reload, on closing the tab, and when Back or a typed address would leave the app. The print dialog is another. The session still ends on time, but what's on the screen stays there until the pop-up is closed.
 
 ## Reading the code
-src/rows.stet has the data, src/rules.stet how it may change, and src/access.stet who may see it. src/finishing.stet and the two secrecy*.stet files hold only proofs. The other files in src/ export what the screens in site/src/ call. site/src/presence.stet decides what counts as using the app. Most tests start from the three people in src/cast.tests.
+src/rows.stet has the data, src/rules.stet how it may change, and src/access.stet who may see it. src/finishing.stet and the two secrecy*.stet files hold only proofs. The other files in src/ export what the screens in site/src/ call. site/src/presence.stet decides what counts as using the app, and site/src/unsent.stet asks before unsent words are lost. Most tests start from the three people in src/cast.tests.
 
 The page uses Stet's look, tabs, dialogs, menus, toasts, combobox, data table and prose diff. It leaves out three parts that might have fit:
 - Panes, since a mediator who sees one thread at a time is less likely to write to the wrong resident.

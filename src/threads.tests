@@ -65,6 +65,7 @@ test "a link doesn't throw away an unsent message without asking" with test_tabs
     tab = cast.open(cast.ann)
     tab.type("Write to mia", "It started in March.")
     tab.click("Home")
+    tab.click("Stay")
     expect tab.address().starts_with("/mediations/")
     expect tab.value("Write to mia") == "It started in March."
 

@@ -1,6 +1,6 @@
 // What becomes of words that haven't been sent, in each box that people write in.
 import test_tabs { BrowserTab, css }
-import server/scenarios
+import server/scenarios { wait }
 import ./account { WayOut, leaving_question, try_to_leave }
 import ./cast { Cast }
 import ./main { play }
@@ -63,6 +63,7 @@ test "from every box, each way out asks on the page, and loses the words only on
     way = if writing.is_in_dialog() { WayOut.back } else { WayOut.all[each(0..WayOut.all.size)] }
     tab = writing.open()
     tab.type(writing.label, words)
+    wait(1s)  // Steps take no time, and Stet quotes back text that's typed in the instant it goes.
     address = tab.address()
     try_to_leave(tab, way)
     expect tab.browser_messages().is_empty() and tab.is_visible(leaving_question)
@@ -71,6 +72,7 @@ test "from every box, each way out asks on the page, and loses the words only on
 
     try_to_leave(tab, way)
     tab.click("Leave and lose it")
+    wait(1s)
     expect if way is :sign_out { tab.is_visible("Sign in") } else { tab.address() != address }
     expect not tab.screen().contains(words) and not tab.is_visible(leaving_question)
     if way is :home_link { tab.back() }

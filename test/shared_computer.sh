@@ -25,6 +25,7 @@ def ann_confides(browser):
     write(browser, {"Write to Coordinator": "I am afraid of Bo"}, "Send to Coordinator")
     browser.wait_for_text("Not to be passed on")
     write(browser, {"Write to Coordinator": "half a thought"}, "Home")
+    browser.click("Leave and lose it")
     browser.wait_for_text("Your mediations")
 
 def ann_objects(browser):

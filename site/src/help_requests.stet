@@ -3,7 +3,8 @@ import calls
 import widgets/dialog
 import ../../src/requests { Request }
 import ./new_mediation { NewMediation }
-import ./parts { AskBeforeLeaving, Byline }
+import ./parts { Byline }
+import ./unsent { AskBeforeLeaving }
 
 pub view AskForHelp(on.close) {
   <dialog.Dialog aria-label="Ask the staff for a mediator" on.close={on.close()}>

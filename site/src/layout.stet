@@ -7,6 +7,7 @@ import widgets/toasts
 import ../../src/account
 import ./presence
 import ./sign_in { SignInAgain }
+import ./unsent { LeavingQuestion, SignOutButton }
 
 // Goes around every screen.
 pub view Layout(children: view()) {
@@ -48,7 +49,7 @@ pub view Shell(children: view()) in Layout {
       <div class="row">
         <Avatar name={@me.name}/>
         <span class="wide-only">{@me.name}</span>
-        <button class="small" on.click={Server.sign_out("/")}>"Sign out"</button>
+        <SignOutButton/>
       </div>
     </header>
     <main class="flow screen">
@@ -56,6 +57,7 @@ pub view Shell(children: view()) in Layout {
       if @me.role is :resident { <CrisisLine/> }
     </main>
   </div>
+  <LeavingQuestion/>
 }
 
 view NavLink(to: Href, children: view()) {
@@ -69,12 +71,13 @@ view NavLink(to: Href, children: view()) {
 // Goes around the small screens that a visitor can open.
 pub view Plain(children: view()) in Layout { <main class="flow narrow">children()</main> }
 
+// In this tab, a call would count as leaving the page, and the browser might ask first.
 pub view CrisisLine() {
   <p class="crisis">
     "Staff may not read messages right away. If anyone is in danger, call "
-    <a href="tel:911">"911"</a>
+    <a href="tel:911" target="_blank">"911"</a>
     ". For the Veterans Crisis Line, day or night, dial "
-    <a href="tel:988">"988"</a>
+    <a href="tel:988" target="_blank">"988"</a>
     " and press 1."
   </p>
 }

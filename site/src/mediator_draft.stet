@@ -4,7 +4,8 @@ import icons { Icon }
 import ../../src/mediations { Overview, Resident }
 import ../../src/relay
 import ../../src/rows { Stage }
-import ./parts { AskBeforeLeaving, ReasonForm }
+import ./parts { ReasonForm }
+import ./unsent { AskBeforeLeaving }
 
 type Activity = drafting | holding
 

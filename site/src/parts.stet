@@ -1,11 +1,9 @@
 // Small pieces that a mediation's panels share.
 import avatar { Avatar }
-import form_state
 import icons { Icon }
 import locale
-import router
 import ../../src/rows { Reason }
-import ./presence
+import ./unsent { AskBeforeLeaving }
 
 // Each panel begins by saying who can read it.
 pub view Audience(is_private: Bool, children: view()) {
@@ -25,16 +23,6 @@ pub view Byline(name: Str, is_mine: Bool, at: Moment) {
       <small class="muted">{locale.date_time(at)}</small>
     </div>
   </div>
-}
-
-// Goes in each form that people write in. Typing isn't stored on the device, so leaving loses it.
-// Once the page is locked, the question would tell whoever is there that something was written.
-pub view AskBeforeLeaving(form_id: Str) {
-  task ask {
-    run while form_state.is_dirty(form_id) and not presence.is_locked
-
-    await router.ask_before_leaving("What you've written hasn't been sent. Leave and lose it?")
-  }
 }
 
 // A short form that unfolds in place, to ask why.

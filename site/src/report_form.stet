@@ -3,7 +3,8 @@ import widgets/dialog
 import ../../src/agreement { AgreedTerm }
 import ../../src/reports
 import ../../src/rows { Verdict }
-import ./parts { AskBeforeLeaving, Audience }
+import ./parts { Audience }
+import ./unsent { AskBeforeLeaving }
 
 pub table label_of(verdict: Verdict) -> Str {
   :working     => "Working"

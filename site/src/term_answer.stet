@@ -4,7 +4,7 @@ import icons { Icon }
 import ../../src/mediations { Overview }
 import ../../src/rows { Reason }
 import ../../src/terms { Question }
-import ./parts { AskBeforeLeaving }
+import ./unsent { AskBeforeLeaving }
 
 pub view TermAnswer(mediation: Overview, question: Question, is_agreed: Bool) {
   match question.choice {

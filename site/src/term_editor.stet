@@ -4,7 +4,7 @@ import editing { Draft }
 import icons { Icon }
 import widgets/dialog
 import ../../src/terms { Proposal, Stance }
-import ./parts { AskBeforeLeaving }
+import ./unsent { AskBeforeLeaving }
 
 // Starting points for the disputes that come up most.
 table Idea  | label: Str    | wording: Str {

@@ -3,8 +3,9 @@ import icons { Icon }
 import ../../src/mediations { Overview }
 import ../../src/threads { Entry, Thread }
 import ./mediator_draft { MediatorDraft }
-import ./parts { AskBeforeLeaving, Audience, Byline }
+import ./parts { Audience, Byline }
 import ./sender_draft { SenderDraft }
+import ./unsent { AskBeforeLeaving }
 
 pub view ThreadPanel(mediation: Overview, mediator: Text, thread: Thread) {
   live is_mediator = mediation.neighbor is none

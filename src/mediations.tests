@@ -1,6 +1,6 @@
 import calls { Edit }
 import test_tabs { css }
-import server/scenarios { anonymous, wait }
+import server/scenarios { anonymous, checkpoint, wait }
 import ./account { signed_in }
 import ./cast { Cast, Loss }
 import ./people { invited }
@@ -170,6 +170,47 @@ test "a mediation isn't closed on an agreement that a resident has just left" wi
     cast.answer(cast.bo, 1, :declined(none))
     expect cast.mia.send(Server.mediations.close(cast.id, seen)) fails e
       and e.message.starts_with("The agreement has just changed.")
+  })
+}
+
+const new_message =
+  "A resident has sent a message since you were asked, so this is still open. Please read it first."
+
+test "a message that comes while Mia is asked about closing stops it, until she's asked again"
+    with scenarios, test_tabs {
+  set_time_limit(2m)
+  play(() => {
+    cast = Cast.agreeing()
+    wait(10m)
+    (mia, bo, since) = (cast.open(cast.mia), cast.open(cast.bo), checkpoint())
+    bos_screen = bo.screen()
+    mia.click("Close mediation")
+    expect not mia.screen().contains("draft from you")
+    mia.click("Follow up with a check-in")
+    _ = cast.ann_writes("He has a knife")
+    wait(each(0s, 3s))
+    mia.click("Close it")
+    expect mia.is_visible(new_message) and mia.is_visible("He has a knife")
+    expect mia.texts(css("[role=tab]"))[..2] == ["ann 1 waiting", "bo"]
+    expect cast.ann.send(Server.mediations.one(cast.id)).closed_at is none
+    expect cast.check_in_at() is none
+    wait(10m)
+    expect bo.screen() == bos_screen
+    for name in ["ann", "bo"] {
+      expect since.outgoing_calls("MAIL {name}@example.com").is_empty()
+    }
+
+    mia.click("Close mediation")
+    expect mia.is_visible("1 message still needs a draft from you.")
+    cast.bo.send(Server.threads.write(cast.id, cast.bo_id, "I'm afraid.", :keep_private))
+    wait(3s)
+    mia.click("Close it")
+    expect mia.is_visible(new_message)
+    expect mia.texts(css("[role=tab]"))[..2] == ["ann 1 waiting", "bo 1 waiting"]
+
+    mia.click("Close mediation")
+    mia.click("Close it")
+    expect mia.is_visible("Reopen") and not mia.is_visible(new_message)
   })
 }
 

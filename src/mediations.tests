@@ -1,6 +1,6 @@
 import calls { Edit }
 import test_tabs { css }
-import server/scenarios { anonymous, checkpoint, wait }
+import server/scenarios { TestClient, anonymous, checkpoint, wait }
 import ./account { signed_in }
 import ./cast { Cast, Loss }
 import ./people { invited }
@@ -211,6 +211,66 @@ test "a message that comes while Mia is asked about closing stops it, until she'
     mia.click("Close mediation")
     mia.click("Close it")
     expect mia.is_visible("Reopen") and not mia.is_visible(new_message)
+  })
+}
+
+// What may happen in a resident's thread, which begins with a draft for them to approve.
+table Meanwhile | is_message: Bool | new_drafts: Int {
+  nothing       | false            | 0
+  to_pass_on    | true             | 1
+  confided      | true             | 0
+  withdrawn     | true             | 0
+  drafted       | true             | 0
+  answered      | true             | 0
+  from_mia      | false            | 0
+  sent_back     | false            | 1
+  approved      | false            | 0
+}
+
+fn Meanwhile.happen(self, cast: Cast, resident: TestClient, resident_id: Str) {
+  Cast { id, mia, .. } = cast
+  if @is_message {
+    purpose: threads.Purpose = if self is :confided | :answered { :keep_private } else { :pass_on }
+    resident.send(Server.threads.write(id, resident_id, "Wait!", purpose))
+  }
+
+  match self {
+    :nothing | :to_pass_on | :confided => {}
+    :withdrawn => resident.send(Server.relay.withdraw(id, 2))
+    :drafted => mia.send(Server.relay.draft(id, resident_id, 2, Seen.of(:needs_draft), "Please."))
+    :answered | :from_mia => mia.send(Server.threads.write(id, resident_id, "I see."))
+    :sent_back => resident.send(Server.relay.send_back(id, 1, Seen.of(:drafted("Hush.")), "No."))
+    :approved => resident.send(Server.relay.approve(id, 1, Seen.of(:drafted("Hush."))))
+  }
+}
+
+test "closing is refused just when a resident has written since the question, whatever came of it"
+    with scenarios, test_tabs {
+  set_time_limit(3m)
+  play(() => {
+    cast = Cast()
+    residents = [(cast.ann, cast.ann_id), (cast.bo, cast.bo_id)]
+    for (resident, resident_id) in residents {
+      resident.send(Server.threads.write(cast.id, resident_id, "Ugh.", :pass_on))
+      cast.mia.send(Server.relay.draft(cast.id, resident_id, 1, Seen.of(:needs_draft), "Hush."))
+    }
+
+    ((resident, resident_id), meanwhile) =
+      (residents[each(0..2)], Meanwhile.all[each(0..Meanwhile.all.size)])
+    is_after_asking = each(true, false)
+    if not is_after_asking { meanwhile.happen(cast, resident, resident_id) }
+    tab = cast.open(cast.mia)
+    tab.click("Close mediation")
+    if is_after_asking { meanwhile.happen(cast, resident, resident_id) }
+    wait(3s)
+    drafts_line = tab.texts(css("dialog .alert"))
+    tab.click("Close it")
+
+    is_open = cast.ann.send(Server.mediations.one(cast.id)).closed_at is none
+    expect is_open == (is_after_asking and meanwhile.is_message)
+    expect tab.is_visible(new_message) == is_open
+    expect drafts_line
+      == List.filled(meanwhile.new_drafts, "1 message still needs a draft from you.")
   })
 }
 

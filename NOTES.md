@@ -44,6 +44,7 @@ Terms:
 
 Mediations:
 - A mediation is between two different residents, who never change. Neither can be its mediator, and nor can any neighbor of theirs.
+- A mediation never closes over a message that came after its mediator was asked to confirm.
 - Nothing is written, carried or answered in a closed mediation, apart from the reports in a follow-up.
 - Every change of mediator is recorded, and both residents see it.
 
@@ -78,6 +79,8 @@ Follow-ups:
 - The log warns of a pending email only when it's late, and not during its five-minute wait.
 - Someone who has news gets an email five minutes later, which covers all that came meanwhile. It has no names, topics or words from the app. A mediator who has lost a mediation gets none about it.
 - A topic has up to 80 characters, a term 300 and a reason 1,000.
+- Closing is refused if either resident has written a message of either kind since the question opened, even one that they've withdrawn. The question goes, the screen says why, no check-in is set and nobody is emailed. Approving a draft or sending one back isn't a new message, and nor is the mediator's own.
+- The closing question says how many messages still need a draft from the mediator, if any do, and keeps that up to date. She may close anyway.
 - Closing leaves any message that's still on its way unsent. Reopening picks it up where it was.
 
 Follow-ups:

@@ -28,6 +28,7 @@ For what a call saves:
 - Drafting, holding, sending back and withdrawing each do that to just the message that was named, with the words that were given.
 - An approval sends, and an acceptance is of, exactly the wording that the call says was on the screen.
 - While a mediation is open, a resident can always write until their thread is full, and withdraw what's on its way. From a screen that's up to date, they can always approve a draft, and take back a yes.
+- A mediation isn't closed if either resident has written a message beyond those that the call says were on the screen. That the page says so as of the closing question, and that closing otherwise works, is only tested.
 - A check-in is set only if the agreement has a term, and for exactly the days that were given. †
 - A report is saved as it was made, on the wording that the call says was on the screen. During a follow-up, a resident can always report on an agreed wording, until they've made 500 reports.
 

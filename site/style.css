@@ -62,6 +62,7 @@ dialog [role=combobox] { width: 100% }
   --private-text: light-dark(#654b16, #e5cf9f);
   --shared: light-dark(#e4eff3, #172a32);
 }
+.not-closed { flex-basis: 100%; max-width: none }
 [role=tablist] { overflow-x: auto }
 [role=tab] { white-space: nowrap }
 .count { min-width: 1.35rem; padding-inline: .35rem; border-radius: 1rem; background: var(--primary); color: var(--primary-foreground); font-size: .8rem; line-height: 1.35rem; text-align: center }

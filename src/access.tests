@@ -75,7 +75,7 @@ fn mediator_calls(cast: Cast, caller: TestClient) -> List<Reply> {
     caller.post_call(Server.terms.propose(cast.id, "No guests")),
     caller.post_call(Server.terms.reword(cast.id, 2, Edit.of("No TV", "No radio"))),
     caller.post_call(Server.terms.remove(cast.id, Seen.of(proposal))),
-    caller.post_call(Server.mediations.close(cast.id, Seen.of([]))),
+    caller.post_call(Server.mediations.close(cast.id, Seen.of([]), Map())),
     caller.post_call(Server.mediations.reopen(cast.id)),
     caller.post_call(Server.follow_ups.set_check_in(cast.id, 14)),
     caller.post_call(Server.follow_ups.end(cast.id, Seen.of(Moment.epoch()))),
@@ -156,7 +156,7 @@ fn set_up_users(name: Str) -> Customer {
   // The test can't make these calls up by itself, so they're here for it to copy.
   coordinator.send(Server.people.set_role(invited("boss-{name}").1, :coordinator))
   old_id = leaver.send(Server.mediations.open("Parking, {name}", ann_id, bo_id))
-  leaver.send(Server.mediations.close(old_id, Seen.of([])))
+  leaver.send(Server.mediations.close(old_id, Seen.of([]), Map()))
   coordinator.send(Server.oversight.hand_over(old_id, Seen.of(leaver_id), mia_id))
   mia.send(Server.relay.draft(cast.id, ann_id, 2, Seen.of(draft), "Can we talk, {name}?"))
   threat = cast.ann_writes("You'll be sorry, {name}.")

@@ -11,7 +11,6 @@ import ./people { invited }
 import ./threads
 import ./relay
 import ./requests
-import ./mediations
 
 // Returns the code in the newest mail to them, which starts with that or with a link that ends in
 // it.
@@ -202,7 +201,7 @@ fn leave_on_screen(cast: Cast, leftover: Leftover) -> (BrowserTab, Text) {
     }
     :quoted_words => {
       tab.type("Write to mia", "It started in")
-      cast.mia.send(Server.mediations.close(cast.id, Seen.of([])))
+      cast.close(none)
     }
     :error_page => {
       tab.type("Write to ann", "It started in")

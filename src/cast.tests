@@ -155,7 +155,9 @@ pub fn Cast.followed_up() -> Cast {
 
 pub fn Cast.close(self, check_in_days: CheckInDays?) {
   agreed = @mia.send(Server.agreement.terms(@id))
-  @mia.send(Server.mediations.close(@id, Seen.of(agreed), check_in_days))
+  sizes =
+    Map<Text, Size>.of(@mia.send(Server.threads.list(@id)), it => (it.resident.id, it.entries.size))
+  @mia.send(Server.mediations.close(@id, Seen.of(agreed), sizes, check_in_days))
 }
 
 pub fn Cast.check_in_at(self) -> Moment? { @ann.send(Server.mediations.one(@id)).check_in?.at }

@@ -121,17 +121,29 @@ fn check_is_resident(tx: Tx, user_id: Str, field: Str) {
   }
 }
 
-// Closing fixes the agreement, so it's refused if that isn't the one that the mediator saw.
+// Closing fixes the agreement, so it's refused if that isn't the one that the mediator saw. It's
+// also refused if a resident has written since she was asked, since nothing might then point her to
+// that message. `thread_sizes` has how many messages each thread then had, by its resident's id.
 export mutation close(
   user: User,
   edit db: State,
   edit tx: Tx,
   id: Text,
   seen: Seen<List<AgreedTerm>>,
+  thread_sizes: Map<Text, Size>,
   check_in_days: CheckInDays? = none,
 ) {
+  // A mediation never closes over a resident's message that came after its mediator was asked.
+  claim if succeeds {
+    (old db).mediations.row(id) is some(saved)
+      and has_nothing_new(old db, id, saved.first_id, thread_sizes)
+      and has_nothing_new(old db, id, saved.second_id, thread_sizes)
+  }
+
   seat = access.open_seat(db, user, id)
   seat.check_mediator()
+  check_nothing_new(db, seat, seat.mediation.first_id, thread_sizes)
+  check_nothing_new(db, seat, seat.mediation.second_id, thread_sizes)
   seen.check_unchanged(
     agreement.gather(db, seat),
     message: "The agreement has just changed. Please look at it before you close.",
@@ -139,6 +151,35 @@ export mutation close(
   db.mediations.put(id, Mediation { ..seat.mediation, closed_at: tx.now })
   if check_in_days is some(days) { follow_ups.set_check_in(user, edit db, edit tx, id, days) }
   nudge_residents(edit db, tx, seat.mediation)
+}
+
+// Whether each message that the resident has written was in their thread when it had that size.
+spec fn has_nothing_new(
+  db: State,
+  id: Str,
+  resident_id: Str,
+  thread_sizes: Map<Text, Size>,
+) -> Bool {
+  every number in 1..=db.messages.count_in(:under((id, resident_id))) {
+    if access.saved_message(db, (id, resident_id, number))?.author_id == resident_id {
+      number <= (thread_sizes.get(resident_id) else 0)
+    }
+  }
+}
+
+fn check_nothing_new(db: State, seat: Seat, resident_id: Str, thread_sizes: Map<Text, Size>) {
+  claim if seat.is_trusted_by(resident_id) {
+    succeeds == has_nothing_new(db, seat.id, resident_id, thread_sizes)
+  }
+
+  shown = thread_sizes.get(resident_id) else 0
+  for number in (shown + 1)..=access.message_numbers(db, seat, resident_id).size {
+    if access.message(db, seat, resident_id, number)?.author_id == resident_id {
+      fail calls.invalid(
+        "A resident has sent a message since you were asked, so this is still open. Please read it first."
+      )
+    }
+  }
 }
 
 export mutation reopen(user: User, edit db: State, edit tx: Tx, id: Text) {

@@ -1,4 +1,5 @@
 import calls { Edit }
+import tasks
 import test_tabs { css }
 import server/scenarios { TestClient, anonymous, checkpoint, wait }
 import ./account { signed_in }
@@ -123,8 +124,7 @@ test "a closed mediation opens at its agreement, and its terms have no buttons"
     cast.both_accept(1)
     wait(48h)
     cast = cast.signed_in_again()
-    agreed = cast.mia.send(Server.agreement.terms(cast.id))
-    cast.mia.send(Server.mediations.close(cast.id, Seen.of(agreed)))
+    cast.close(none)
     for person in [cast.ann, cast.mia] {
       tab = person.open_tab("/")
       expect tab.texts(css(".mediations small")) == ["Closed Mar 3, 2027"]
@@ -143,7 +143,7 @@ test "the server refuses each change to a closed mediation" with scenarios {
     draft = cast.mia_drafts(cast.ann_writes("Shut up!"), "Quieter, please.")
     cast.propose("No TV")
     question = cast.question(ann, 1)
-    mia.send(Server.mediations.close(id, Seen.of([])))
+    cast.close(none)
     replies = [
       ann.post_call(Server.threads.write(id, ann_id, "Wait!")),
       ann.post_call(Server.relay.approve(id, 1, draft)),
@@ -168,7 +168,7 @@ test "a mediation isn't closed on an agreement that a resident has just left" wi
     cast.both_accept(1)
     seen = Seen.of(cast.mia.send(Server.agreement.terms(cast.id)))
     cast.answer(cast.bo, 1, :declined(none))
-    expect cast.mia.send(Server.mediations.close(cast.id, seen)) fails e
+    expect cast.mia.send(Server.mediations.close(cast.id, seen, Map())) fails e
       and e.message.starts_with("The agreement has just changed.")
   })
 }
@@ -190,7 +190,7 @@ test "a message that comes while Mia is asked about closing stops it, until she'
     _ = cast.ann_writes("He has a knife")
     wait(each(0s, 3s))
     mia.click("Close it")
-    expect mia.is_visible(new_message) and mia.is_visible("He has a knife")
+    expect mia.texts(css("[role=alert]")) == [new_message] and mia.is_visible("He has a knife")
     expect mia.texts(css("[role=tab]"))[..2] == ["ann 1 waiting", "bo"]
     expect cast.ann.send(Server.mediations.one(cast.id)).closed_at is none
     expect cast.check_in_at() is none
@@ -211,6 +211,22 @@ test "a message that comes while Mia is asked about closing stops it, until she'
     mia.click("Close mediation")
     mia.click("Close it")
     expect mia.is_visible("Reopen") and not mia.is_visible(new_message)
+  })
+}
+
+test "a message that races the closing is either refused, or keeps the mediation open"
+    with scenarios {
+  play(() => {
+    simulate(only: [], () => {
+      Cast { id, mia, ann, ann_id, .. } = Cast()
+      racers = [
+        (mia, Server.mediations.close(id, Seen.of([]), Map())),
+        (ann, Server.threads.write(id, ann_id, "He has a knife", :pass_on)),
+      ]
+      replies = tasks.map_index(2, i => racers[i].0.post_call(racers[i].1))
+      expect replies.count(reply => reply.status() == 200) == 1
+      expect replies[0].contains(new_message) or replies[1].contains("has been closed")
+    })
   })
 }
 
@@ -340,7 +356,7 @@ test "the notice goes when the mediator is back, and is never on a closed mediat
     (cast, (cy, _), coordinator) = (Cast(), invited("cy"), signed_in("admin"))
     Cast { id, mia, ann, mia_id, ann_id, bo_id, .. } = cast
     closed_id = mia.send(Server.mediations.open("Parking", ann_id, bo_id))
-    mia.send(Server.mediations.close(closed_id, Seen.of([])))
+    mia.send(Server.mediations.close(closed_id, Seen.of([]), Map()))
     (loss, return_of_mia) = each(
       (Loss.demoted, Server.people.set_role(mia_id, :mediator)),
       (Loss.disabled, Server.people.set_disabled(mia_id, false)),

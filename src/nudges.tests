@@ -198,7 +198,7 @@ test "a change to an account emails the coordinator just when a mediation newly 
     (cast, coordinator) = (Cast(), signed_in("admin"))
     match History.all[each(0..History.all.size)] {
       :mediating => {}
-      :closed => cast.mia.send(Server.mediations.close(cast.id, Seen.of([])))
+      :closed => cast.close(none)
       :followed_up => {
         cast.propose("No TV")
         cast.both_accept(1)

@@ -50,7 +50,7 @@ test "a coordinator's first screen counts the open mediations that need a mediat
     [closed_id, other_id] = ["Parking", "The dog"].map(
       topic => mia.send(Server.mediations.open(topic, ann_id, bo_id))
     ) else never
-    mia.send(Server.mediations.close(closed_id, Seen.of([])))
+    mia.send(Server.mediations.close(closed_id, Seen.of([]), Map()))
     home = coordinator.open_tab("/")
     expect home.count(css(".alert")) == 0
 

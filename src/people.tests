@@ -202,7 +202,7 @@ test "someone who has had a mediation can be made a mediator, but not a coordina
     with scenarios, test_tabs {
   play(() => {
     (cast, (cy, cy_id), admin) = (Cast(), invited("cy"), signed_in("admin"))
-    cast.mia.send(Server.mediations.close(cast.id, calls.Seen.of([])))
+    cast.close(none)
     office = admin.open_tab("/people")
     office.click("Change bo@example.com")
     office.click("Make coordinator")

@@ -67,7 +67,7 @@ test "a neighbor on the staff can't read or dismiss a request, even once their m
   play(() => {
     (cast, (cy, cy_id)) = (Cast(), invited("cy"))
     Cast { id, mia, ann, bo, .. } = cast
-    if each(true, false) { mia.send(Server.mediations.close(id, Seen.of([]))) }
+    if each(true, false) { cast.close(none) }
     ann.send(Server.requests.ask("Bo smokes."))
     cy.send(Server.requests.ask("The dog"))
     cast.promote_bo(each(:mediator, :coordinator))

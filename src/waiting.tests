@@ -40,7 +40,7 @@ test "the first screen says what's waiting for each person" with test_tabs {
     expect to_do(cast.bo) == ["2 shared messages to read", "1 term to answer"]
     expect to_do(cast.mia) == ["2 drafts to write", "2 shared messages to read", "2 terms declined"]
 
-    cast.mia.send(Server.mediations.close(cast.id, Seen.of([])))
+    cast.close(none)
     expect to_do(cast.ann) == ["1 private message to read"]
   })
 }

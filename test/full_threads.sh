@@ -13,7 +13,9 @@ def fill_reports(mia, residents, id):
         seen = {"proposal": {"number": number, "wording": wording, "revision": 1}, "choice": None}
         for cookie in residents:
             call(cookie, "terms/answer", id=id, seen=seen, choice="accepted")
-    call(mia, "mediations/close", id=id, seen=call(mia, "agreement/terms", id=id), check_in_days=90)
+    sizes = {thread["resident"]["id"]: len(thread["entries"]) for thread in call(mia, "threads/list", id=id)}
+    call(mia, "mediations/close", id=id, seen=call(mia, "agreement/terms", id=id), thread_sizes=sizes,
+         check_in_days=90)
 
     def is_taken(cookie, index):
         try:

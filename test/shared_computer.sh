@@ -106,7 +106,8 @@ with running() as (mia, invite), tempfile.TemporaryDirectory() as folder:
         call(cookie, "threads/write", id=id, resident_id=resident_id, text="Shut up!", purpose="pass_on")
         call(cookie, "terms/answer", id=followed_id, seen=question, choice="accepted")
     call(mia, "relay/draft", id=id, sender_id=ann_id, number=1, seen="needs_draft", wording="Quieter, please.")
-    call(mia, "mediations/close", id=followed_id, seen=call(mia, "agreement/terms", id=followed_id), check_in_days=14)
+    call(mia, "mediations/close", id=followed_id, seen=call(mia, "agreement/terms", id=followed_id),
+         thread_sizes={}, check_in_days=14)
 
     visits = [ann_confides, ann_objects, ann_reports_and_asks, mia_writes, mia_proposes, mia_invites, mia_searches]
     with concurrent.futures.ThreadPoolExecutor(len(visits)) as pool:

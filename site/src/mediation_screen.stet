@@ -74,7 +74,12 @@ view MediationScreen(
     Window.focus("composer")
   }
 
-  <MediationHeader mediation={@mediation} is_stranded={@is_stranded} agreed={@agreed}/>
+  <MediationHeader
+    mediation={@mediation}
+    is_stranded={@is_stranded}
+    agreed={@agreed}
+    threads={@my_threads}
+  />
   <tabs.Tabs
     id="parts"
     aria-label="Parts of this mediation"

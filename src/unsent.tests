@@ -80,3 +80,32 @@ test "from every box, each way out asks on the page, and loses the words only on
     expect not tab.screen().contains(words) and tab.browser_messages().is_empty()
   })
 }
+
+// ## Dialogs
+
+const discarding_question = "What you've written hasn't been sent. Close and lose it?"
+
+fn click_beside_dialog(tab: BrowserTab) {
+  tab.point_at(css("dialog"), -20.0, 20.0)
+  tab.pointer_down()
+  tab.pointer_up()
+}
+
+test "a stray click and Escape leave Ann her request, or her report's note, to send"
+    with test_tabs {
+  play(() => {
+    (writing, text, button) = each(
+      (Writing.request, "Bo and his TV", "Send to the staff"),
+      (Writing.report, "Still loud", "Send report"),
+    )
+    tab = writing.open()
+    if writing is :report { tab.click("Partly") }
+    tab.type(writing.label, text)
+    click_beside_dialog(tab)
+    for _ in 0..each(1..=4) { tab.press("escape") }
+    if tab.is_visible(discarding_question) { tab.click("Keep writing") }
+    expect tab.value(writing.label) == text
+    tab.click(button)
+    expect tab.count(css("dialog")) == 0 and tab.count(css(".words"), showing: text) == 1
+  })
+}

@@ -1,7 +1,7 @@
 // What becomes of words that haven't been sent, in each box that people write in.
 import test_tabs { BrowserTab, css }
 import server/scenarios { wait }
-import ./account { WayOut, leaving_question, try_to_leave }
+import ./account { WayOut, leaving_question, sign_in_by_form, try_to_leave }
 import ./cast { Cast }
 import ./main { play }
 
@@ -107,5 +107,64 @@ test "a stray click and Escape leave Ann her request, or her report's note, to s
     expect tab.value(writing.label) == text
     tab.click(button)
     expect tab.count(css("dialog")) == 0 and tab.count(css(".words"), showing: text) == 1
+  })
+}
+
+test "no box loses its words to Escape or a click beside its dialog, unless its writer agrees"
+    with test_tabs {
+  set_time_limit(3m)
+  play(() => {
+    writing = each_writing()
+    tab = writing.open()
+    is_click = tab.count(css("dialog")) > 0 and each(false, true)
+    tab.type(writing.label, words)
+    wait(1s)
+    if is_click { click_beside_dialog(tab) } else { tab.press("escape") }
+
+    // A report's dialog takes no notice of such a click.
+    is_asked = if is_click { writing is :request } else { writing.is_in_dialog() }
+    expect tab.is_visible(discarding_question) == is_asked and tab.browser_messages().is_empty()
+    if is_asked { tab.click("Keep writing") }
+    expect tab.value(writing.label) == words
+    if not is_asked { return }
+
+    wait(1s)
+    tab.press("escape")
+    tab.click("Close and lose it")
+    expect tab.count(css("dialog")) == 0 and not tab.screen().contains(words)
+  })
+}
+
+test "Cancel closes a dialog at once, and so does Escape if it's empty" with test_tabs {
+  play(() => {
+    writing: Writing = each(:request, :report)
+    tab = writing.open()
+    tab.press("escape")
+    expect tab.count(css("dialog")) == 0
+    tab.click(writing.button)
+    tab.type(writing.label, words)
+    tab.type(writing.label, "")
+    tab.press("escape")
+    expect tab.count(css("dialog")) == 0
+    tab.click(writing.button)
+    tab.type(writing.label, words)
+    tab.click("Cancel")
+    expect tab.count(css("dialog")) == 0 and not tab.screen().contains(words)
+  })
+}
+
+test "a page locks while it's asking about closing a dialog, and keeps the words" with test_tabs {
+  set_time_limit(2m)
+  play(() => {
+    writing: Writing = each(:request, :report)
+    tab = writing.open()
+    tab.type(writing.label, words)
+    tab.press("escape")
+    wait(31m)
+    for _ in 0..3 { tab.press("escape") }
+    expect tab.title() == "Sign in again"
+    for secret in [words, "written"] { expect not tab.screen().contains(secret) }
+    sign_in_by_form(tab, "ann", "a-password")
+    expect not tab.is_visible(discarding_question) and tab.value(writing.label) == words
   })
 }

@@ -62,6 +62,7 @@ Follow-ups:
 - News that comes to an open screen counts as read only once someone presses a key, clicks or touches it.
 - A page that's left open then shows nothing private. If the same person signs in on it, their unsent words are still there, and nobody else gets them.
 - Since nothing that's typed is stored, leaving a screen loses what's unsent on it, and the page asks first, at a link, Back or a sign-out. The browser asks at a reload or on closing the tab. When the page locks, its question goes as if the answer were no, and it doesn't ask again while it's locked, since that would tell the next person that something was written.
+- Once anything is entered in a request for a mediator or a report, Escape asks before closing its dialog. So does a click beside the request's, and one beside a report's does nothing. Cancel closes either at once. The staff's dialogs, which hold only a name, an address, a topic or a number, close without asking.
 - The 911 and 988 links ask nothing and lose nothing, since they open apart from the page. A computer that can't make calls may be left showing an empty tab.
 - Only staff set names, so that a name can't be used to send a neighbor a message. Staff who have a neighbor can name a newcomer, but can't change anyone's name.
 - An address that's already invited can be invited again only under exactly the account's present name, which sends a new link. Any other name is refused, the refusal says whose the invitation is, and nothing is changed or mailed. Staff who have a neighbor are only told that they may not. Rename corrects a name, and withdrawing the invitation frees the address.

@@ -85,7 +85,8 @@ Where the proofs stop:
 ## Reading the code
 src/rows.stet has the data, src/rules.stet how it may change, and src/access.stet who may see it. src/finishing.stet and the two secrecy*.stet files hold only proofs. The other files in src/ export what the screens in site/src/ call. site/src/presence.stet decides what counts as using the app, and site/src/unsent.stet asks before unsent words are lost. Most tests start from the three people in src/cast.tests.
 
-The page uses Stet's look, tabs, dialogs, menus, toasts, combobox, data table and prose diff. It leaves out three parts that might have fit:
+The page uses Stet's look, tabs, dialogs, menus, toasts, combobox, data table and prose diff. It leaves out four parts that might have fit:
+- `dialog.confirm` for the questions about unsent words, since those have to go when the page locks. They're drawn in Stet's AlertDialog.
 - Panes, since a mediator who sees one thread at a time is less likely to write to the wrong resident.
 - Tooltips, since each hint is written out, where a phone can show it too.
 - Relative times, since in a dispute it matters just when something was said.

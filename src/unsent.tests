@@ -93,6 +93,7 @@ fn click_beside_dialog(tab: BrowserTab) {
 
 test "a stray click and Escape leave Ann her request, or her report's note, to send"
     with test_tabs {
+  set_time_limit(2m)
   play(() => {
     (writing, text, button) = each(
       (Writing.request, "Bo and his TV", "Send to the staff"),

@@ -1,13 +1,19 @@
 // Asking for a mediator, as a resident sees it and as the staff do.
 import calls
+import form_state
 import widgets/dialog
 import ../../src/requests { Request }
 import ./new_mediation { NewMediation }
 import ./parts { Byline }
-import ./unsent { AskBeforeLeaving }
+import ./unsent { AskBeforeLeaving, AskToClose }
 
 pub view AskForHelp(on.close) {
-  <dialog.Dialog aria-label="Ask the staff for a mediator" on.close={on.close()}>
+  var is_asking = false
+
+  <dialog.Dialog
+    aria-label="Ask the staff for a mediator"
+    on.close={if form_state.is_dirty("ask") { @is_asking = true } else { on.close() }}
+  >
     <h2>"Trouble with a neighbor?"</h2>
     <p>
       "Any of the staff mediators can read this, and one will be in touch. No other resident sees it. If your neighbor is on the staff, they may see it, so speak to someone you trust instead."
@@ -30,6 +36,9 @@ pub view AskForHelp(on.close) {
       </footer>
     </form>
   </dialog.Dialog>
+  if @is_asking {
+    <AskToClose on.answer={if value { on.close() } else { @is_asking = false }}/>
+  }
 }
 
 pub view OwnRequest(request: Request) {

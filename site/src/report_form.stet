@@ -1,10 +1,11 @@
 // The dialog in which a resident reports on one term.
+import form_state
 import widgets/dialog
 import ../../src/agreement { AgreedTerm }
 import ../../src/reports
 import ../../src/rows { Verdict }
 import ./parts { Audience }
-import ./unsent { AskBeforeLeaving }
+import ./unsent { AskBeforeLeaving, AskToClose }
 
 pub table label_of(verdict: Verdict) -> Str {
   :working     => "Working"
@@ -19,7 +20,12 @@ pub table tone_of(verdict: Verdict) -> Literal {
 }
 
 pub view ReportForm(id: Str, mediator: Str, term: AgreedTerm, on.close) {
-  <dialog.AlertDialog aria-label="Report on a term" on.close={on.close()}>
+  var is_asking = false
+
+  <dialog.AlertDialog
+    aria-label="Report on a term"
+    on.close={if form_state.is_dirty("report") { @is_asking = true } else { on.close() }}
+  >
     <h2>"How is term {term.number} working?"</h2>
     <p class="words term-wording">{term.wording}</p>
     <form
@@ -47,4 +53,7 @@ pub view ReportForm(id: Str, mediator: Str, term: AgreedTerm, on.close) {
       </footer>
     </form>
   </dialog.AlertDialog>
+  if @is_asking {
+    <AskToClose on.answer={if value { on.close() } else { @is_asking = false }}/>
+  }
 }

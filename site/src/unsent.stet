@@ -58,6 +58,20 @@ pub view SignOutButton() {
 }
 
 view AskToLeave(on.answer: Bool) {
+  <Question text={leaving_question} no="Stay" yes="Leave and lose it" on.answer={on.answer(value)}/>
+}
+
+// For a dialog that holds words, after Escape or a click beside it.
+pub view AskToClose(on.answer: Bool) {
+  <Question
+    text="What you've written hasn't been sent. Close and lose it?"
+    no="Keep writing"
+    yes="Close and lose it"
+    on.answer={on.answer(value)}
+  />
+}
+
+view Question(text: Str, no: Str, yes: Str, on.answer: Bool) {
   // Whoever was asked has walked away.
   task withdraw {
     run while presence.is_locked
@@ -65,11 +79,11 @@ view AskToLeave(on.answer: Bool) {
     on.answer(false)
   }
 
-  <dialog.AlertDialog aria-label={leaving_question} on.close={on.answer(false)}>
-    <h2>{leaving_question}</h2>
+  <dialog.AlertDialog aria-label={text} on.close={on.answer(false)}>
+    <h2>{text}</h2>
     <footer>
-      <button autofocus on.click={on.answer(false)}>"Stay"</button>
-      <button class="danger" on.click={on.answer(true)}>"Leave and lose it"</button>
+      <button autofocus on.click={on.answer(false)}>{no}</button>
+      <button class="danger" on.click={on.answer(true)}>{yes}</button>
     </footer>
   </dialog.AlertDialog>
 }

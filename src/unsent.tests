@@ -103,7 +103,12 @@ test "a stray click and Escape leave Ann her request, or her report's note, to s
     if writing is :report { tab.click("Partly") }
     tab.type(writing.label, text)
     click_beside_dialog(tab)
-    for _ in 0..each(1..=4) { tab.press("escape") }
+    for _ in 0..each(1..=4) {
+      was_asked = tab.is_visible(discarding_question)
+      tab.press("escape")
+      expect tab.is_visible(discarding_question) != was_asked
+    }
+
     if tab.is_visible(discarding_question) { tab.click("Keep writing") }
     expect tab.value(writing.label) == text
     tab.click(button)

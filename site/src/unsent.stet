@@ -79,7 +79,12 @@ view Question(text: Str, no: Str, yes: Str, on.answer: Bool) {
     on.answer(false)
   }
 
-  <dialog.AlertDialog aria-label={text} on.close={on.answer(false)}>
+  // Left to the browser, a few Escapes in a row would go to the dialog behind this one too.
+  <dialog.AlertDialog
+    aria-label={text}
+    on.close={on.answer(false)}
+    on.keydown.escape.prevent={on.answer(false)}
+  >
     <h2>{text}</h2>
     <footer>
       <button autofocus on.click={on.answer(false)}>{no}</button>

@@ -1,19 +1,22 @@
 # Notes
 
 ## Open questions
-- **Should a resident be told when the whole check-in is finished?** Today they aren't, since it would tell them whether and when their neighbor had reported, which a rule below forbids. So a resident's card and screen go by their own reports alone, and the mediator's by both. If Ann reports on March 16 and Bo on March 20, Ann sees that hers finished on March 16, while Bo and Mia see waiting, then overdue, and then March 20. Ann learns that it's all over when Mia ends the follow-up.
-- **Is a report still wanted from someone who can't make one,** because they're disabled or have made their 500? Today it is, so that check-in stays overdue until the mediator ends the follow-up or sets another.
+- **Should the browser be told not to remember the address that someone signs in with?** Today it isn't, so that password managers go on working. On a shared computer, the next person may then be offered that address, and so learn who uses the app.
+- **Should sending a draft back stop a closing, as a new message does?** Today it doesn't, though its reason could say anything. The open question's count of messages that need a draft goes up.
 
 The owner has settled these:
 - A sender sees the drafts of their own messages.
 - Closing fixes the agreement.
 - A new mediator reads the earlier conversations, and residents are shown the handover.
 - Any staff may read a request, apart from known neighbors, and the form warns of that.
-- A resident isn't told that their neighbor's account is disabled. That's for the mediator to say.
+- A resident isn't told that their neighbor's account is disabled. That's for the mediator to say. A neighbor on the staff does see it in People, along with their address.
 - A mediation can be opened for someone who has only been invited.
 - Mediations are kept for good, and the program is in the United States.
 - A locked page may go on holding its hidden screen, so that the same person gets their unsent words back.
 - Both residents are emailed when a check-in is set or moved after closing, and when the mediator ends a follow-up.
+- A resident isn't told when the whole check-in is finished, since that would tell them that their neighbor had reported. Their card and screen go by their own reports alone.
+- A report is still wanted from someone who can't make one, because they're disabled or have made their 500. That check-in stays overdue until the mediator ends the follow-up or sets another.
+- The other questions in REVIEWS.md stay as they work today, and "Other rules" has each.
 
 ## Rules that must always hold
 Who may see and do what:
@@ -60,25 +63,27 @@ Follow-ups:
 - A message has up to 4,000 characters, and a private conversation holds 500 messages.
 - Everyone is signed out after 30 minutes without a key, click or touch in the app, whether the page is open or not. Typing counts as use, and so does opening or reloading the app. News arriving doesn't, and nor does scrolling with a wheel, or using another device. The time is kept to within about five seconds, and the sign-in screen gives the limit.
 - News that comes to an open screen counts as read only once someone presses a key, clicks or touches it.
-- A page that's left open then shows nothing private. If the same person signs in on it, their unsent words are still there, and nobody else gets them.
+- A page that's left open then shows nothing private. If the same person signs in on it, their unsent words are still there, and nobody else gets them. Someone else who signs in lands at the same address, which may tell them which tab of a mediation was open.
 - Since nothing that's typed is stored, leaving a screen loses what's unsent on it, and the page asks first, at a link, Back or a sign-out. The browser asks at a reload or on closing the tab. When the page locks, its question goes as if the answer were no, and it doesn't ask again while it's locked, since that would tell the next person that something was written.
 - Once anything is entered in a request for a mediator or a report, Escape asks before closing its dialog. So does a click beside the request's, and one beside a report's does nothing. Cancel closes either at once. The staff's dialogs, which hold only a name, an address, a topic or a number, close without asking.
 - The 911 and 988 links ask nothing and lose nothing, since they open apart from the page. A computer that can't make calls may be left showing an empty tab.
-- Only staff set names, so that a name can't be used to send a neighbor a message. Staff who have a neighbor can name a newcomer, but can't change anyone's name.
+- Only staff set names, so that a name can't be used to send a neighbor a message. Staff who have a neighbor can name a newcomer, but can't change anyone's name. So if both neighbors are on the staff, one could put words before the other in People, as a newcomer's name.
 - An address that's already invited can be invited again only under exactly the account's present name, which sends a new link. Any other name is refused, the refusal says whose the invitation is, and nothing is changed or mailed. Staff who have a neighbor are only told that they may not. Rename corrects a name, and withdrawing the invitation frees the address.
 - Once someone who has only been invited is in a mediation, their invitation can be sent again or disabled, but not withdrawn, and the refusal tells any of the staff that they're in a mediation.
 - An open or followed-up mediation has no mediator while its mediator is disabled, off the staff or either resident's neighbor. Both residents see that on its screen and its card, and never why. They can do all that they could before, and are told that the next mediator will read what they write. A check-in still comes.
 - Coordinators get the usual email when a mediation loses its mediator, and their first screen says how many need one.
 - Making someone a coordinator, by a change of role or an invitation, is refused with the reason if they've been a resident in a mediation. One who was saved as a coordinator earlier is a mediator in every way, and is listed as one.
+- After each message, a resident's choice goes back to asking for a draft, even if the last was "Keep this between us".
+- "Reopen" and a request's "Take it back" don't ask first.
 - The mediator can hold a message back for good, with a reason that only its sender sees.
 - A resident can change their answer to a term at any time while the mediation is open.
-- The mediator can remove a term, even an agreed one. Residents then see only that it was removed. Rewording doesn't hide a term's words, since residents are shown what changed.
+- The mediator can remove a term, even an agreed one. The list of terms then says only that it was removed, but earlier reports on it keep its words. Rewording doesn't hide a term's words, since residents are shown what changed.
 - Nobody is told what anyone else has read.
 - A resident can have one request for a mediator at a time. The staff can read it, and no other resident. It's deleted once it's taken up, marked as handled or taken back.
 - A request can't be taken up once its resident is disabled or on the staff. The refusal names them, and it can still be marked as handled.
-- A mediator's tabs go in order of name, and a rename leaves them in the same person's conversation.
+- A mediator's tabs go in order of name, and a rename leaves them in the same person's conversation. Two people of the same name read alike there, and in "Hand over".
 - The log warns of a pending email only when it's late, and not during its five-minute wait.
-- Someone who has news gets an email five minutes later, which covers all that came meanwhile. It has no names, topics or words from the app. A mediator who has lost a mediation gets none about it.
+- Someone who has news gets an email five minutes later, which covers all that came meanwhile. It has no names, topics or words from the app. A mediator who has lost a mediation gets none about it, apart from one that was already in its wait.
 - A topic has up to 80 characters, a term 300 and a reason 1,000.
 - Closing is refused if either resident has written a message of either kind since the question opened, even one that they've withdrawn. The question goes, the screen says why, no check-in is set and nobody is emailed. Approving a draft or sending one back isn't a new message, and nor is the mediator's own.
 - The closing question says how many messages still need a draft from the mediator, if any do, and keeps that up to date. She may close anyway.
@@ -89,7 +94,7 @@ Follow-ups:
 - The mediation is then followed up until she ends that or reopens it. Its card and screen say so. They and the printed agreement give the check-in's date until it has come.
 - Both residents get the usual email when a check-in is set or moved, and when the mediator ends the follow-up. Closing with a check-in makes one email each.
 - In a follow-up, a resident can report "Working", "Partly" or "Not working" on a term in the agreement, with a note of up to 1,000 characters. Each can make 500 reports in a mediation, over all of its follow-ups. The mediator gets the usual email.
-- A report is on the wording that was shown when its form was opened. If that has left the agreement, or the follow-up has ended, it's refused and the note stays.
+- A report is on the wording that was shown when its form was opened. If that has left the agreement, or the mediation is no longer followed up, it's refused and the note stays. If another follow-up has begun meanwhile, it's saved in that one.
 - A later report on a term becomes the latest, and the earlier ones stay. Once a follow-up ends, none of its reports counts as latest, even in a later one. Setting another check-in doesn't end it.
 - When the check-in comes, both residents get the usual email, and are shown how many terms they haven't reported on since. Whoever still has one three days after its date gets one more email.
 - From then on, the card and screen say where it stands, and keep up without a reload. It's **waiting** while a report is still wanted, and **overdue** if one still is three days of 24 hours after its date. Both give that date. It's **finished** once none is, with the date of the report that finished it.
@@ -97,5 +102,5 @@ Follow-ups:
 - Finishing doesn't end the follow-up or send an email, and residents can still report.
 - Setting another check-in starts it over and replaces the count and reminder, and ending the follow-up or reopening cancels them. An email that's already in its five-minute wait still goes.
 - An email that fell due while the server was down goes out once it's back. If the check-in's and the reminder both did, they make one.
-- The mediator's card counts the reports that she hasn't read, even after the follow-up, and the terms where either latest report is "Not working". After a handover, all the reports are unread for the new mediator.
+- The mediator's card counts the reports that she hasn't read, even after the follow-up, and the terms where either latest report is "Not working". After a handover, all the reports are unread for the new mediator, apart from any that she read when it was hers before.
 - The first screen lists followed-up mediations between the open and the closed ones, with the finished ones last, and each group by its check-in's date. The mediator's has those with a term that isn't working ahead of all the rest, in that same order.

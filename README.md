@@ -82,6 +82,14 @@ Where the proofs stop:
 - A browser may still remember the address and password that someone signs in with, so turn that off on a shared computer. The app can't erase what a browser saved under an earlier release, so clear its browsing data once.
 - A page can't lock while one of the browser's own pop-ups is up, since the browser stops it until that's answered. One asks about unsent words at a reload, on closing the tab, and when Back or a typed address would leave the app. The print dialog is another. The session still ends on time, but what's on the screen stays there until the pop-up is closed.
 
+## Known bugs
+REVIEWS.md has the steps for each of these. Its other bugs are fixed.
+- A mediator who is enabled or put back on the staff isn't emailed about what came while she was out.
+- Signing out in one tab throws away another tab's unsent words, without asking.
+- Closing a mediation throws away the mediator's half-written term, without a warning.
+- Closing with the check-in ticked and only a space for its days sets no check-in, and gives no error.
+- Searching All mediations for the status "Needs a mediator" finds nothing.
+
 ## Reading the code
 src/rows.stet has the data, src/rules.stet how it may change, and src/access.stet who may see it. src/finishing.stet and the two secrecy*.stet files hold only proofs. The other files in src/ export what the screens in site/src/ call. site/src/presence.stet decides what counts as using the app, and site/src/unsent.stet asks before unsent words are lost. Most tests start from the three people in src/cast.tests.
 

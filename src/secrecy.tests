@@ -27,6 +27,14 @@ fn take_step(cast: Cast, step: Step) -> Reply {
   }
 }
 
+// He makes each guess at how many messages Ann has.
+fn bo_tries_to_close(cast: Cast) {
+  for ann_size in 0..=3 {
+    sizes = Map<Text, Size>.of([(cast.bo_id, 1), (cast.ann_id, ann_size)], it => it)
+    _ = cast.bo.post_call(Server.mediations.close(cast.id, Seen.of([]), sizes))
+  }
+}
+
 // Bo sends each of a sender's calls, for a draft of his own and for the numbers of Ann's messages.
 fn bo_probes(cast: Cast) {
   Cast { id, mia, bo, bo_id, .. } = cast
@@ -39,6 +47,7 @@ fn bo_probes(cast: Cast) {
     _ = bo.post_call(Server.relay.approve(id, number, seen))
   }
 
+  bo_tries_to_close(cast)
   cast.carry(bo, "Nag!", "I will.")
 }
 
@@ -66,6 +75,7 @@ test "Bo can't tell that Ann has declined, even by accepting" {
     no = Server.terms.answer(cast.id, Seen.of(cast.question(cast.ann, 1)), :declined("Unfair."))
     _ = worlds.secretly(owner: cast.ann, outsiders: [cast.bo], () => cast.ann.post_call(no))
     cast.answer(cast.bo, 1, :accepted)
+    bo_tries_to_close(cast)
   })
 }
 
@@ -79,6 +89,7 @@ test "Bo can't tell that Ann has accepted, unless he accepts too" {
       yes = Server.terms.answer(cast.id, Seen.of(cast.question(cast.ann, 1)), :accepted)
       _ = worlds.secretly(owner: cast.ann, outsiders: [cast.bo], () => cast.ann.post_call(yes))
       cast.answer(cast.bo, 1, :declined(none))
+      bo_tries_to_close(cast)
     },
     except: ["POST /_calls/terms/answer"],
   )
@@ -165,6 +176,7 @@ test "on the staff, Bo still can't tell that Ann has asked for a mediator" {
 
     _ = cast.bo.post_call(Server.requests.mark_handled(guess))
     _ = cast.bo.post_call(Server.requests.take_up(guess, "Smoke", cast.bo_id))
+    bo_tries_to_close(cast)
     wait(10m)
   })
 }

@@ -27,10 +27,10 @@ class Chromium:
 
     def __init__(self, profile):
         (commands, self.commands), (self.replies, replies) = os.pipe(), os.pipe()
-        flags = ["--headless", "--remote-debugging-pipe", f"--user-data-dir={profile}", "--no-first-run",
-                 "--disable-background-networking", "--window-size=1280,900"]
-        if os.geteuid() == 0:
-            flags.append("--no-sandbox")  # It won't start as root otherwise.
+
+        # Its sandbox won't start in most containers, and it only ever opens this app.
+        flags = ["--headless", "--no-sandbox", "--remote-debugging-pipe", f"--user-data-dir={profile}",
+                 "--no-first-run", "--disable-background-networking", "--window-size=1280,900"]
 
         # It reads commands from descriptor 3, and replies on 4.
         self.process = subprocess.Popen(

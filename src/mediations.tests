@@ -96,6 +96,25 @@ test "the order of the residents doesn't tell which was named first" with scenar
   })
 }
 
+test "Bo is a resident on his own mediation's screen, and the mediator on one that he opens"
+    with scenarios, test_tabs {
+  play(() => {
+    (cast, (_, cy_id), (_, di_id)) = (Cast(), invited("cy"), invited("di"))
+    cast.promote_bo(:mediator)
+    dog_id = cast.bo.send(Server.mediations.open("The dog", cy_id, di_id))
+
+    own = cast.open(cast.bo)
+    expect own.texts(css("hgroup > *")) == ["Noise", "With ann, through mia"]
+    expect own.texts(css("[role=tab]")) == ["Private", "Shared", "Terms", "Agreement"]
+    expect own.is_visible("Keep this between us") and not own.is_visible("Close mediation")
+
+    dog = cast.bo.open_tab("/mediations/{dog_id}")
+    expect dog.texts(css("hgroup > *")) == ["The dog", "Between cy and di"]
+    expect dog.texts(css("[role=tab]")) == ["cy", "di", "Shared", "Terms", "Agreement"]
+    expect dog.is_visible("Close mediation") and not dog.is_visible("Keep this between us")
+  })
+}
+
 // ## Closing
 
 test "a closed mediation can be read but not changed, until it's reopened"
@@ -211,6 +230,31 @@ test "a message that comes while Mia is asked about closing stops it, until she'
     mia.click("Close mediation")
     mia.click("Close it")
     expect mia.is_visible("Reopen") and not mia.is_visible(new_message)
+  })
+}
+
+test "if a message comes and the agreement changes too, Mia is told only of the message"
+    with scenarios, test_tabs {
+  play(() => {
+    cast = Cast()
+    cast.propose("No TV")
+    cast.both_accept(1)
+    mia = cast.open(cast.mia)
+    mia.click("Close mediation")
+    expect mia.screen().contains("The agreement has 1 term.")
+    expect mia.is_visible("Follow up with a check-in")
+    _ = cast.ann_writes("Wait!")
+    cast.answer(cast.bo, 1, :declined(none))
+    wait(3s)
+    mia.click("Close it")
+    expect mia.texts(css("[role=alert]")) == [new_message]
+    expect not mia.screen().contains("has just changed")
+
+    mia.click("Close mediation")
+    expect mia.screen().contains("The agreement has 0 terms.")
+    expect not mia.is_visible("Follow up with a check-in")
+    mia.click("Close it")
+    expect mia.is_visible("Reopen")
   })
 }
 

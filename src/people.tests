@@ -349,6 +349,39 @@ test "the refusal says whose address it is, whatever else would have stopped the
   })
 }
 
+test "Bo isn't told whose an invited address is, as Mia is" with scenarios {
+  play(() => {
+    (cast, admin) = (Cast(), signed_in("admin"))
+    Cast { mia, bo, bo_id, .. } = cast
+    for (name, role) in [("cy", Role.resident), ("di", Role.resident), ("sam", Role.mediator)] {
+      admin.send(Server.people.invite(name, "{name}@example.com", role))
+    }
+
+    _ = mia.send(Server.mediations.open("The dog", id_of(mia, "cy"), bo_id))
+    cast.promote_bo(:mediator)
+    wait(10m)
+    since = checkpoint()
+    taken = "That name or email address already has an account."
+    for (name, told_to_bo) in [
+      ("cy", "You've had a mediation with them, so someone else has to do that."),
+      ("sam", "You don't have permission to do that."),
+      (
+        "di",
+        "You've had a mediation of your own, so someone else on the staff has to change names.",
+      ),
+      ("ann", taken),
+    ] {
+      inviting = Server.people.invite("Hal", "{name}@example.com", :resident)
+      expect bo.send(inviting) fails e and e.message == told_to_bo
+      expect mia.send(inviting) fails e
+        and e.message == if name == "ann" { taken } else { invited_as(name) }
+    }
+
+    wait(10m)
+    expect since.outgoing_calls("MAIL").is_empty()
+  })
+}
+
 test "of two mediators who invite different people to one address at once, just one does"
     with scenarios {
   play(() => {

@@ -190,6 +190,21 @@ test "a message can be kept private, withdrawn or held back" with test_tabs {
   })
 }
 
+test "after a private message, Ann's choice goes back to asking for a draft" with test_tabs {
+  play(() => {
+    cast = Cast()
+    ann = cast.open(cast.ann)
+    ann.click("Keep this between us")
+    for text in ["One", "Two"] {
+      ann.type("Write to mia", text)
+      ann.click("Send to mia")
+    }
+
+    expect [1, 2].map(number => cast.stage(number)) == [:private, :needs_draft]
+    expect ann.texts(css(".draft .status")) == ["Waiting for a draft from mia"]
+  })
+}
+
 test "shared messages are in the order that they crossed, under their senders' names"
     with test_tabs {
   play(() => {

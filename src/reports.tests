@@ -210,6 +210,23 @@ test "a report on words that have left the agreement is refused, and its note st
   })
 }
 
+test "a report whose form was opened in one follow-up is saved in the next" with test_tabs {
+  play(() => {
+    cast = Cast.followed_up()
+    ann = open_follow_up(cast.ann)
+    ann.click("Report on term 1")
+    ann.click("Partly")
+    cast.mia.send(Server.mediations.reopen(cast.id))
+    wait(3s)
+    cast.close(7)
+    wait(3s)
+    ann.click("Send report")
+    expect ann.texts(css(".followed .status")) == ["You: Partly", "You: No report yet"]
+    expect latest(cast, cast.mia) == ["partly none", "none none"]
+    expect earlier(cast, cast.mia).is_empty()
+  })
+}
+
 test "the tab comes with the first follow-up, and keeps its reports afterward" with test_tabs {
   play(() => {
     cast = Cast.agreeing()
@@ -275,6 +292,22 @@ test "a report that came after Mia's look stays unread, and an old one isn't cou
     cast.end_follow_up()
     expect to_do(cast.mia) == ["1 report to read"]
     cast.mia.send(Server.follow_ups.set_check_in(cast.id, 14))
+    expect to_do(cast.mia) == ["1 report to read"]
+  })
+}
+
+test "each mediator has their own count of reports to read, which a handover doesn't lose"
+    with test_tabs {
+  play(() => {
+    (cast, (max, max_id)) = (Cast.followed_up(), invited("max", :mediator))
+    for _ in 0..2 { cast.report(cast.ann, 1, :working) }
+    tab = open_follow_up(cast.mia)
+    wait(3s)
+    tab.close()
+    signed_in("admin").send(Server.oversight.hand_over(cast.id, Seen.of(cast.mia_id), max_id))
+    cast.report(cast.ann, 1, :working)
+    expect to_do(max) == ["3 reports to read"]
+    signed_in("admin").send(Server.oversight.hand_over(cast.id, Seen.of(max_id), cast.mia_id))
     expect to_do(cast.mia) == ["1 report to read"]
   })
 }

@@ -1,4 +1,4 @@
-import calls { Edit }
+import calls { Edit, Seen }
 import test_tabs { css }
 import server/scenarios { TestClient, becomes_true, wait }
 import ./cast { Cast }
@@ -101,6 +101,24 @@ test "a long thread folds its start, but nothing that's unread or on its way" wi
     expect tab.texts(css(".message .words")) == ["5", "6", "7", "8"]
     tab.click("Show 4 earlier messages")
     expect tab.count(css(".message")) == 8
+  })
+}
+
+test "a thread doesn't fold until Ann has read that an early message was held back" with test_tabs {
+  play(() => {
+    cast = Cast()
+    for number in 1..=8 {
+      purpose: Purpose = if number == 2 { :pass_on } else { :keep_private }
+      cast.ann.send(Server.threads.write(cast.id, cast.ann_id, "{number}", purpose))
+    }
+
+    cast.mia.send(Server.relay.hold(cast.id, cast.ann_id, 2, Seen.of(:needs_draft), "No."))
+    tab = cast.open(cast.ann)
+    wait(3s)
+    expect tab.count(css(".message")) == 8
+    tab.reload()
+    expect tab.texts(css(".message .words")) == ["5", "6", "7", "8"]
+    expect tab.is_visible("Show 4 earlier messages")
   })
 }
 

@@ -1,6 +1,6 @@
 import calls { Seen }
 import test_tabs { css }
-import server/scenarios { TestClient, wait }
+import server/scenarios { TestClient, kill, start, wait }
 import ./account { signed_in }
 import ./cast { Cast }
 import ./main { play }
@@ -70,6 +70,38 @@ test "what comes after the last look is unread, including a message that's held 
     cast.ann.send(Server.waiting.mark_read(cast.id, cast.ann_id, 99))
     cast.mia.send(Server.relay.hold(cast.id, cast.ann_id, number, Seen.of(:needs_draft), "No."))
     expect to_do(cast.ann) == ["1 private message to read"] and to_do(cast.mia).is_empty()
+  })
+}
+
+test "Mia's reports, private messages and shared messages are each read apart, and stay read"
+    with test_tabs {
+  play(() => {
+    cast = Cast.agreeing()
+    for text in ["One", "Two"] {
+      cast.ann.send(Server.threads.write(cast.id, cast.ann_id, text, :keep_private))
+    }
+
+    cast.carry(cast.ann, "Ugh.", "Please.")
+    cast.close(14)
+    for _ in 0..3 { cast.report(cast.ann, 1, :working) }
+    (private, shared) = ("2 private messages to read", "1 shared message to read")
+    expect to_do(cast.mia) == [private, shared, "3 reports to read"]
+
+    tab = cast.mia.open_tab("/mediations/{cast.id}?part=follow_up")
+    wait(3s)
+    expect to_do(cast.mia) == [private, shared]
+    tab.click(css("[role=tab]", showing: "ann"))
+    wait(3s)
+    expect to_do(cast.mia) == [shared]
+    tab.click(css("[role=tab]", showing: "Shared"))
+    wait(3s)
+    expect to_do(cast.mia).is_empty()
+
+    tab.close()
+    kill()
+    start([])
+    cast.report(cast.ann, 1, :working)
+    expect to_do(cast.mia) == ["1 report to read"]
   })
 }
 

@@ -3,12 +3,13 @@ import calls
 import widgets/dialog
 import ../../src/follow_ups
 import ../../src/mediations { Overview }
+import ./facts { is_followed_up }
 
 pub view CheckInControls(mediation: Overview) {
   var is_setting = false
 
   <button on.click={@is_setting = true}>
-    if mediation.check_in is none { "Set a check-in" } else { "Set another check-in" }
+    if is_followed_up(mediation) { "Set another check-in" } else { "Set a check-in" }
   </button>
   if mediation.check_in is some(check_in) {
     <EndButton id={mediation.id} check_in_at={check_in.at}/>
@@ -16,7 +17,7 @@ pub view CheckInControls(mediation: Overview) {
   if @is_setting {
     <dialog.Dialog aria-label="Check in on the agreement" on.close={@is_setting = false}>
       <h2>"Check in on the agreement"</h2>
-      if mediation.check_in is not none { <p>"This replaces the check-in that's set now."</p> }
+      if is_followed_up(mediation) { <p>"This replaces the check-in that's set now."</p> }
       <form
         autocomplete="off"
         on.submit={

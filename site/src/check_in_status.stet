@@ -2,12 +2,13 @@
 import locale
 import ../../src/mediations { Overview }
 import ../../src/rows { CheckIn }
+import ./facts { is_mediator }
 
 // A resident's goes by their own reports, so a finished one is called theirs. It mustn't seem to
 // say that their neighbor has reported too.
 pub view CheckInLine(mediation: Overview, check_in: CheckIn) {
   if mediation.waiting.follow_up.finished_at is some(finished_at) {
-    if mediation.neighbor is none { "Check-in " } else { "Your check-in " }
+    if is_mediator(mediation) { "Check-in " } else { "Your check-in " }
     <strong class="success">"finished"</strong>
     " {locale.moment_date(finished_at)}"
   } else {
@@ -21,7 +22,7 @@ pub view CheckInLine(mediation: Overview, check_in: CheckIn) {
 pub view CheckInNotice(mediation: Overview, check_in: CheckIn) {
   if mediation.waiting.follow_up.finished_at is some(finished_at) {
     date = locale.moment_date(finished_at, :long)
-    if mediation.neighbor is none {
+    if is_mediator(mediation) {
       ". Its check-in finished on {date}."
     } else {
       ". Your check-in finished on {date}. You can still report."

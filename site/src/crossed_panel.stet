@@ -2,6 +2,7 @@
 import icons { Icon }
 import ../../src/mediations { Overview }
 import ../../src/relay { Crossed }
+import ./facts { is_mediator, is_open }
 import ./parts { Audience, Byline }
 
 pub view CrossedPanel(mediation: Overview, messages: [Crossed], on.reply) {
@@ -10,7 +11,7 @@ pub view CrossedPanel(mediation: Overview, messages: [Crossed], on.reply) {
   </Audience>
   if messages.is_empty() { <p class="empty">"Nothing has crossed over yet."</p> }
   for message in messages {
-    is_at_end = if mediation.neighbor is none {
+    is_at_end = if is_mediator(mediation) {
       message.sender_id == mediation.residents.last()?.id
     } else {
       message.is_mine
@@ -20,7 +21,7 @@ pub view CrossedPanel(mediation: Overview, messages: [Crossed], on.reply) {
       <p class="words">{message.wording}</p>
     </article>
   }
-  if mediation.neighbor is not none and mediation.closed_at is none {
+  if not is_mediator(mediation) and is_open(mediation) {
     <div class="row">
       <button class="primary end" on.click={on.reply()}>
         <Icon name={icons.pen_line}/>"Write through the mediator"

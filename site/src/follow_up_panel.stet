@@ -4,6 +4,7 @@ import locale
 import ../../src/agreement { AgreedTerm }
 import ../../src/mediations { Overview }
 import ../../src/reports { FollowedTerm, ReportList, ShownReport }
+import ./facts { is_followed_up, is_mediator }
 import ./parts { Audience }
 import ./report_form { label_of, tone_of }
 
@@ -20,7 +21,7 @@ pub view FollowUpPanel(
       "Each resident sees only their own reports."
     }
   </Audience>
-  if mediation.check_in is none { <p class="empty">"The follow-up has ended."</p> }
+  if not is_followed_up(mediation) { <p class="empty">"The follow-up has ended."</p> }
 
   to_report = mediation.waiting.follow_up.to_report
 
@@ -57,15 +58,15 @@ view FollowedCard(mediation: Overview, followed: FollowedTerm, on.report) {
             <p class="status">"{name_in(mediation, standing.resident.id)}: No report yet"</p>
           }
           if standing.is_awaited {
-            <p class="awaited" class.your-turn={mediation.neighbor is not none}>
-              if mediation.neighbor is none { "{standing.resident.name} has" } else { "You have" }
+            <p class="awaited" class.your-turn={not is_mediator(mediation)}>
+              if is_mediator(mediation) { "{standing.resident.name} has" } else { "You have" }
               " yet to report since the check-in."
             </p>
           }
         </div>
       }
     </div>
-    if mediation.neighbor is not none {
+    if not is_mediator(mediation) {
       <div class="row">
         <button aria-label="Report on term {number}" on.click={on.report()}>"Report"</button>
       </div>
@@ -85,6 +86,6 @@ view ReportBody(mediation: Overview, report: ShownReport) {
 
 // A resident is only ever sent their own reports.
 fn name_in(mediation: Overview, resident_id: Str) -> Text {
-  if mediation.neighbor is not none { return "You" }
+  if not is_mediator(mediation) { return "You" }
   mediation.residents.first_where(it => it.id == resident_id)?.name else ""
 }

@@ -6,6 +6,7 @@ import ../../src/mediations { Overview }
 import ../../src/requests
 import ../../src/waiting { Waiting }
 import ./check_in_status { CheckInLine }
+import ./facts { is_followed_up, is_mediator, is_open, phase_of }
 import ./help_requests { AskForHelp, OwnRequest, RequestQueue }
 import ./layout { Shell }
 import ./mediation_header { who_is_in }
@@ -18,9 +19,9 @@ view HomeScreen() at "/" in Shell {
   live mine = await Server.mediations.mine()
   live stranded_ids = await Server.mediations.stranded_ids()
   live my_request = await Server.requests.mine()
-  live open = @mine.filter(it => it.closed_at is none)
-  live followed_up = @mine.filter(it => it.check_in is not none).sorted_by(urgency)
-  live closed = @mine.filter(it => it.closed_at is not none and it.check_in is none)
+  live open = @mine.filter(is_open)
+  live followed_up = @mine.filter(is_followed_up).sorted_by(urgency)
+  live closed = @mine.filter(it => phase_of(it) is :closed(_))
   live is_staff = @me.role is not :resident
   var is_opening = false
   var is_asking = false
@@ -88,7 +89,9 @@ view MediationList(listed: [Overview], stranded_ids: [Text] = []) {
 }
 
 view MediationCard(mediation: Overview, is_stranded: Bool) {
-  <li class="card" class.closed={mediation.closed_at is not none and mediation.check_in is none}>
+  phase = phase_of(mediation)
+
+  <li class="card" class.closed={phase is :closed(_)}>
     <h2>
       <a href={first_to_see(mediation)}>{mediation.topic}</a>
     </h2>
@@ -97,12 +100,12 @@ view MediationCard(mediation: Overview, is_stranded: Bool) {
       <p class="status danger">"This has no mediator right now."</p>
     }
     <small class="muted">
-      if mediation.check_in is some(check_in) {
-        "Being followed up · " <CheckInLine mediation={mediation} check_in={check_in}/>
-      } else if mediation.closed_at is some(closed_at) {
-        "Closed {locale.moment_date(closed_at)}"
-      } else {
-        "Opened {locale.moment_date(mediation.opened_at)}"
+      match phase {
+        :open => "Opened {locale.moment_date(mediation.opened_at)}"
+        :followed_up(_, check_in) => {
+          "Being followed up · " <CheckInLine mediation={mediation} check_in={check_in}/>
+        }
+        :closed(closed_at) => "Closed {locale.moment_date(closed_at)}"
       }
     </small>
     <div class="row to-do">
@@ -113,12 +116,17 @@ view MediationCard(mediation: Overview, is_stranded: Bool) {
 
 fn to_do(mediation: Overview) -> List<Text> {
   Waiting { threads, shared, terms, follow_up } = mediation.waiting
-  is_mediator = mediation.neighbor is none
+  (for_drafts, for_terms) = if is_mediator(mediation) {
+    ("to write", "declined")
+  } else {
+    ("to approve", "to answer")
+  }
+
   counts: [(Int, Str, Str)] = [
-    (threads.sum(it => it.drafts), "draft", if is_mediator { "to write" } else { "to approve" }),
+    (threads.sum(it => it.drafts), "draft", for_drafts),
     (threads.sum(it => it.inbox.unread), "private message", "to read"),
     (shared.unread, "shared message", "to read"),
-    (terms, "term", if is_mediator { "declined" } else { "to answer" }),
+    (terms, "term", for_terms),
     (follow_up.inbox.unread, "report", "to read"),
     (follow_up.not_working, "term", "not working"),
     (follow_up.to_report, "term", "to report on"),

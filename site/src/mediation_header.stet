@@ -8,6 +8,7 @@ import ../../src/rows { CheckInDays }
 import ../../src/threads { Thread }
 import ./check_in_controls { CheckInControls, DaysField }
 import ./check_in_status { CheckInNotice }
+import ./facts { is_mediator, is_open, phase_of }
 
 pub view MediationHeader(
   mediation: Overview,
@@ -17,8 +18,8 @@ pub view MediationHeader(
 ) {
   <header>
     <hgroup><h1>{mediation.topic}</h1><p>{who_is_in(mediation, is_stranded)}</p></hgroup>
-    if mediation.neighbor is none {
-      if mediation.closed_at is none {
+    if is_mediator(mediation) {
+      if is_open(mediation) {
         <CloseButton mediation={mediation} agreed={agreed} threads={threads}/>
       } else {
         <div class="row">
@@ -40,17 +41,24 @@ pub view MediationHeader(
       "{change.to} took over from {change.from} on {locale.moment_date(change.at, :long)}. A new mediator can read everything here."
     </div>
   }
-  if mediation.closed_at is some(closed_at) {
-    <div class="alert not-printed">
-      "This mediation was closed on {locale.moment_date(closed_at, :long)}"
-      if mediation.check_in is some(check_in) {
-        ", and is being followed up"
-        <CheckInNotice mediation={mediation} check_in={check_in}/>
-      } else {
-        ". Nothing in it can change unless the mediator reopens it."
-      }
-    </div>
+  match phase_of(mediation) {
+    :open => {}
+    :followed_up(closed_at, check_in) => <ClosedNotice closed_at={closed_at}>
+      ", and is being followed up"
+      <CheckInNotice mediation={mediation} check_in={check_in}/>
+    </ClosedNotice>
+    :closed(closed_at) => <ClosedNotice closed_at={closed_at}>
+      ". Nothing in it can change unless the mediator reopens it."
+    </ClosedNotice>
   }
+}
+
+// `children` finishes the sentence.
+view ClosedNotice(closed_at: Moment, children: view()) {
+  <div class="alert not-printed">
+    "This mediation was closed on {locale.moment_date(closed_at, :long)}"
+    children()
+  </div>
 }
 
 // What the screen had when the button was pressed, since the question then covers it.

@@ -10,6 +10,7 @@ import ../../src/threads
 import ../../src/waiting { Inbox, ThreadWaiting, Waiting }
 import ./agreement_panel { AgreementPanel }
 import ./crossed_panel { CrossedPanel }
+import ./facts { Phase, is_mediator, phase_of }
 import ./follow_up_panel { FollowUpPanel }
 import ./layout { Shell }
 import ./mediation_header { MediationHeader }
@@ -59,14 +60,14 @@ view MediationScreen(
 
   // An address that names nobody opens on the first resident, and then has to stay with them.
   task name_resident {
-    run while @mediation.neighbor is none and @resident != @private_tab.resident_id
+    run while is_mediator(@mediation) and @resident != @private_tab.resident_id
 
     @resident = @private_tab.resident_id
   }
 
   fn select(tab: Tab) {
     @part = tab.part
-    if @mediation.neighbor is none and tab.part is :private { @resident = tab.resident_id }
+    if is_mediator(@mediation) and tab.part is :private { @resident = tab.resident_id }
   }
 
   fn start_reply() {
@@ -160,7 +161,7 @@ view TabLabel(mediation: Overview, tab: Tab) {
   match tab.part {
     :private => {
       <Icon name={icons.lock}/>
-      if mediation.neighbor is none {
+      if is_mediator(mediation) {
         {mediation.residents.first_where(it => it.id == tab.resident_id)?.name else ""}
       } else {
         "Private"
@@ -193,20 +194,18 @@ fn waiting_in(all: Waiting, tab: Tab) -> Int {
   }
 }
 
+// Where a mediation opens if nothing is waiting.
+table usual_part(phase: Phase) -> Part {
+  :open              => :private
+  :followed_up(_, _) => :follow_up
+  :closed(_)         => :agreement
+}
+
 // The address of the first tab where something is waiting.
 pub fn first_to_see(mediation: Overview) -> Href {
-  usual = Tab {
-    part: if mediation.closed_at is none {
-      :private
-    } else if mediation.check_in is none {
-      :agreement
-    } else {
-      :follow_up
-    },
-  }
-
+  usual = Tab { part: usual_part(phase_of(mediation)) }
   tab = tabs_of(mediation).first_where(it => waiting_in(mediation.waiting, it) > 0) else usual
-  if mediation.neighbor is none and tab.resident_id is some(resident_id) {
+  if is_mediator(mediation) and tab.resident_id is some(resident_id) {
     "/mediations/{mediation.id}?resident={resident_id}"
   } else {
     "/mediations/{mediation.id}?part={tab.part.name}"

@@ -4,6 +4,7 @@ import icons { Icon }
 import ../../src/mediations { Overview, Resident }
 import ../../src/relay
 import ../../src/rows { Stage }
+import ./facts { is_on_its_way, whose_turn }
 import ./parts { ReasonForm }
 import ./unsent { AskBeforeLeaving }
 
@@ -16,12 +17,12 @@ pub view MediatorDraft(
   number: Int,
   stage: Stage,
 ) {
-  live needs_draft = stage is :needs_draft | :sent_back(_, _)
+  live is_my_turn = whose_turn(stage) is some(:mediator)
   var activity: Activity? = none
 
-  <div class="draft" class.your-turn={@needs_draft}>
+  <div class="draft" class.your-turn={@is_my_turn}>
     <Progress sender={sender.name} neighbor={neighbor} stage={stage}/>
-    if @needs_draft or stage is :drafted(_) {
+    if is_on_its_way(stage) {
       if @activity is some(chosen) {
         <Response
           activity={chosen}
@@ -34,7 +35,7 @@ pub view MediatorDraft(
         />
       } else {
         <div class="row">
-          <button class.primary={@needs_draft} on.click={@activity = :drafting}>
+          <button class.primary={@is_my_turn} on.click={@activity = :drafting}>
             <Icon name={icons.pen_line}/>
             if stage is :needs_draft { "Write a draft" } else { "Revise the draft" }
           </button>

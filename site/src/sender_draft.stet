@@ -4,10 +4,13 @@ import icons { Icon }
 import widgets/dialog
 import ../../src/relay
 import ../../src/rows { Stage }
+import ./facts { is_on_its_way, whose_turn }
 import ./parts { ReasonForm }
 
 pub view SenderDraft(id: Str, mediator: Str, neighbor: Str, number: Int, stage: Stage) {
-  <div class="draft" class.your-turn={stage is :drafted(_)}>
+  live is_my_turn = whose_turn(stage) is some(:sender)
+
+  <div class="draft" class.your-turn={@is_my_turn}>
     match stage {
       :private => {}
       :needs_draft => <p class="status">"Waiting for a draft from {mediator}"</p>
@@ -31,9 +34,9 @@ pub view SenderDraft(id: Str, mediator: Str, neighbor: Str, number: Int, stage: 
         <p class="words">"“{reason}”"</p>
       }
     }
-    if stage is :drafted(_) {
+    if @is_my_turn {
       <Decision id={id} neighbor={neighbor} number={number} stage={stage}/>
-    } else if stage is :needs_draft | :sent_back(_, _) {
+    } else if is_on_its_way(stage) {
       <div class="row"><WithdrawButton id={id} number={number}/></div>
     }
   </div>

@@ -4,11 +4,12 @@ import icons { Icon }
 import ../../src/mediations { Overview }
 import ../../src/rows { Reason }
 import ../../src/terms { Question }
+import ./facts { is_open }
 import ./unsent { AskBeforeLeaving }
 
 pub view TermAnswer(mediation: Overview, question: Question, is_agreed: Bool) {
   match question.choice {
-    none => <p class="status warning" class.your-turn={mediation.closed_at is none}>
+    none => <p class="status warning" class.your-turn={is_open(mediation)}>
       "You haven't answered"
     </p>
     some(:accepted) => <p class="status success">"You accepted"</p>
@@ -17,7 +18,7 @@ pub view TermAnswer(mediation: Overview, question: Question, is_agreed: Bool) {
       if reason is some(given) { <p class="words muted">"“{given}”"</p> }
     }
   }
-  if mediation.closed_at is none {
+  if is_open(mediation) {
     <Choices id={mediation.id} question={question} is_agreed={is_agreed}/>
   }
 }

@@ -4,6 +4,7 @@ import extra/diff_view
 import extra/prose_diff
 import ../../src/mediations { Overview }
 import ../../src/terms { ListedTerm, Question, TermList }
+import ./facts { is_mediator, is_open }
 import ./parts { Audience }
 import ./term_answer { TermAnswer }
 import ./term_editor { ProposeForm, Stances, TermTools }
@@ -23,7 +24,7 @@ pub view TermsPanel(mediation: Overview, mediator: Str, listed: TermList) {
   for number in listed.removed_numbers {
     <p class="muted">"The mediator removed term {number}."</p>
   }
-  if mediation.neighbor is none and mediation.closed_at is none { <ProposeForm id={mediation.id}/> }
+  if is_mediator(mediation) and is_open(mediation) { <ProposeForm id={mediation.id}/> }
 }
 
 view TermCard(mediation: Overview, term: ListedTerm) {
@@ -45,9 +46,9 @@ view TermCard(mediation: Overview, term: ListedTerm) {
         />
       </details>
     }
-    if mediation.neighbor is none {
+    if is_mediator(mediation) {
       <Stances stances={term.stances}/>
-      if mediation.closed_at is none { <TermTools id={mediation.id} proposal={term.proposal}/> }
+      if is_open(mediation) { <TermTools id={mediation.id} proposal={term.proposal}/> }
     } else {
       <TermAnswer
         mediation={mediation}

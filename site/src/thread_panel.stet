@@ -1,15 +1,15 @@
 // A resident's private conversation with the mediator, from either side.
 import icons { Icon }
 import ../../src/mediations { Overview }
-import ../../src/threads { Entry, Thread }
+import ../../src/threads { Thread }
+import ./facts { is_mediator, is_on_its_way, is_open }
 import ./mediator_draft { MediatorDraft }
 import ./parts { Audience, Byline }
 import ./sender_draft { SenderDraft }
 import ./unsent { AskBeforeLeaving }
 
 pub view ThreadPanel(mediation: Overview, mediator: Text, thread: Thread) {
-  live is_mediator = mediation.neighbor is none
-  live partner = if @is_mediator { thread.resident.name } else { mediator }
+  live partner = if is_mediator(mediation) { thread.resident.name } else { mediator }
   live outsider = mediation.residents.first_where(it => it.id != thread.resident.id)?.name else ""
 
   // This is fixed as the thread appears, so that nothing folds while it's being read.
@@ -18,9 +18,9 @@ pub view ThreadPanel(mediation: Overview, mediator: Text, thread: Thread) {
   <Audience is_private={true}>
     "Only you and {@partner} can read this. {@outsider} never sees it."
   </Audience>
-  if thread.entries.is_empty() and mediation.closed_at is none {
+  if thread.entries.is_empty() and is_open(mediation) {
     <p class="empty">
-      if @is_mediator {
+      if is_mediator(mediation) {
         "{@partner} hasn't written yet. A few words from you may help them start."
       } else {
         "Tell {@partner} what's going on, in your own words. You don't have to be polite here."
@@ -36,12 +36,12 @@ pub view ThreadPanel(mediation: Overview, mediator: Text, thread: Thread) {
     <article class="message" class.mine={entry.is_mine}>
       <Byline name={entry.author} is_mine={entry.is_mine} at={entry.written_at}/>
       <p class="words">{entry.text}</p>
-      if mediation.closed_at is not none and is_on_its_way(entry) {
+      if not is_open(mediation) and is_on_its_way(entry.stage) {
         <div class="draft">
           <p class="status">"This wasn't sent before the mediation closed."</p>
         </div>
       } else if entry.stage is not :private {
-        if @is_mediator {
+        if is_mediator(mediation) {
           <MediatorDraft
             mediation={mediation}
             sender={thread.resident}
@@ -65,13 +65,9 @@ pub view ThreadPanel(mediation: Overview, mediator: Text, thread: Thread) {
       }
     </article>
   }
-  if mediation.closed_at is none {
+  if is_open(mediation) {
     <Composer mediation={mediation} resident_id={thread.resident.id} partner={@partner}/>
   }
-}
-
-fn is_on_its_way(entry: Entry) -> Bool {
-  entry.stage is :needs_draft | :drafted(_) | :sent_back(_, _)
 }
 
 // A long thread begins at its last few messages, or at the first that's unread or on its way.
@@ -82,7 +78,7 @@ fn count_to_fold(mediation: Overview, thread: Thread) -> Int {
   var count = max(0, thread.entries.size - 4), unread_left = unread
   for entry in reverse thread.entries {
     may_be_unread = unread_left > 0 or (unread > 0 and entry.stage is :held(_))
-    if may_be_unread or is_on_its_way(entry) { count = min(count, entry.number - 1) }
+    if may_be_unread or is_on_its_way(entry.stage) { count = min(count, entry.number - 1) }
     if entry.stage is :private and not entry.is_mine { unread_left -= 1 }
   }
 
@@ -105,11 +101,7 @@ view Composer(mediation: Overview, resident_id: Str, partner: Str) {
     <AskBeforeLeaving form_id={form_id}/>
     <label>
       "Write to {partner}"
-      <textarea
-        id={if mediation.neighbor is not none { "composer" }}
-        name="text"
-        required
-      ></textarea>
+      <textarea id={if not is_mediator(mediation) { "composer" }} name="text" required></textarea>
     </label>
     if mediation.neighbor is some(neighbor) {
       <fieldset>

@@ -35,7 +35,7 @@ pub fn is_mediating(db: State, user_id: Str, rank: Int, mediation: Mediation) ->
       and not db.are_neighbors(user_id, mediation.second_id))
 
   mediation.mediator_id == user_id
-    and rank >= Role.mediator.rank()
+    and roles.is_staff(rank)
     and is_impartial(db, user_id, mediation)
 }
 
@@ -156,7 +156,7 @@ pub fn check_coordinator(db: State, user_id: Str, rank: Int) {
 
 pub fn may_manage(db: State, staff: Staff, member: Member) -> Bool {
   if db.are_neighbors(staff.id, member.id) or member.id == staff.id { return false }
-  member.role < Role.mediator.rank() or role_of(db, staff.id, staff.role) is :coordinator
+  not roles.is_staff(member.role) or role_of(db, staff.id, staff.role) is :coordinator
 }
 
 // What staff need in order to change the account that has this id.
@@ -171,7 +171,7 @@ pub fn power_over(db: State, tx: Tx, staff: Staff, id: Str) -> members.Permissio
   }
 
   // The permission itself goes by the rank that was saved, which may be too high.
-  if tx.members.get(id) is some(member) and member.role >= Role.mediator.rank() {
+  if tx.members.get(id) is some(member) and roles.is_staff(member.role) {
     check_coordinator(db, staff.id, staff.role)
   }
 

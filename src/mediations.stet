@@ -111,7 +111,7 @@ pub fn add(edit db: State, edit tx: Tx, topic: Topic, first_id: Str, second_id: 
 
 pub fn is_active_resident(tx: Tx, user_id: Str) -> Bool {
   tx.members.get(user_id) is some(member)
-    and roles.with_rank(member.role) is :resident
+    and not roles.is_staff(member.role)
     and not member.disabled
 }
 

@@ -38,7 +38,7 @@ pub fn nudge_mediator(edit db: State, tx: Tx, mediation: Mediation) {
 
 // Tells the staff about a resident's request, leaving out that resident's neighbors.
 pub fn nudge_staff(edit db: State, tx: Tx, resident_id: Str) {
-  staff = tx.members.list().items.filter(member => roles.with_rank(member.role) is not :resident)
+  staff = tx.members.list().items.filter(member => roles.is_staff(member.role))
   for member in staff {
     if not db.are_neighbors(member.id, resident_id) { nudge(edit db, tx, member.id) }
   }

@@ -67,5 +67,5 @@ export mutation hand_over(
 
 fn can_mediate(tx: Tx, user_id: Str) -> Bool {
   member = tx.members.get(user_id) else return false
-  roles.with_rank(member.role) is not :resident and not member.disabled and not member.invited
+  roles.is_staff(member.role) and not member.disabled and not member.invited
 }

@@ -165,7 +165,7 @@ fn give_role(staff: Staff, edit db: State, edit tx: Tx, id: Str, role: Role) {
     rank < Role.coordinator.rank() or not (old db).has_neighbor(given_id)
   }
 
-  if role is not :resident { access.check_may_appoint(db, staff, id, role) }
+  if roles.is_staff(role.rank()) { access.check_may_appoint(db, staff, id, role) }
   permission = access.power_over(db, tx, staff, id)
   was_mediating = is_mediating_any(db, tx, id)
   members.set_role(edit tx, id, role.rank(), permission, database)

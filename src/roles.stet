@@ -10,6 +10,10 @@ pub table Role.rank(self) -> Int {
   :coordinator => 5
 }
 
+// Whether a saved rank is a mediator's or a coordinator's. Claims and rules spell this out for
+// themselves, so that a slip here can't change them too.
+pub fn is_staff(rank: Int) -> Bool { rank >= Role.mediator.rank() }
+
 // This is the role that was saved. For whether someone has a coordinator's powers, ask
 // `access.role_of`.
 pub fn with_rank(rank: Int) -> Role {

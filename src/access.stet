@@ -2,8 +2,9 @@
 // test the user themselves.
 import calls
 import server/backend { Staff, Tx, User }
-import server/members { Member, Members }
+import server/members { Members }
 import server/private_rows
+import ./powers
 import ./roles { Role }
 import ./rows {
   Answer, CheckIn, Delivery, HelpRequest, Mediation, Message, MessageKey, Report, ReportKey, Term,
@@ -34,9 +35,7 @@ pub fn is_mediating(db: State, user_id: Str, rank: Int, mediation: Mediation) ->
       and not db.are_neighbors(user_id, mediation.first_id)
       and not db.are_neighbors(user_id, mediation.second_id))
 
-  mediation.mediator_id == user_id
-    and roles.is_staff(rank)
-    and is_impartial(db, user_id, mediation)
+  mediation.mediator_id == user_id and roles.is_staff(rank) and is_impartial(db, user_id, mediation)
 }
 
 // Whether a mediation is open or followed up, and has nobody who can mediate it right now.
@@ -132,70 +131,6 @@ pub fn check_impartial(db: State, mediator_id: Str, mediation: Mediation) {
   }
 }
 
-// ## Accounts
-
-// An earlier release let a neighbor be saved as a coordinator. They count as a mediator.
-pub fn role_of(db: State, user_id: Str, rank: Int) -> Role {
-  claim (result is :coordinator) == has_coordinators_powers(db, user_id, rank)
-  claim (result is :resident) == (rank < Role.mediator.rank())
-
-  saved = roles.with_rank(rank)
-  if saved is :coordinator and db.has_neighbor(user_id) { :mediator } else { saved }
-}
-
-// Who the owner means to have them.
-pub spec fn has_coordinators_powers(db: State, user_id: Str, rank: Int) -> Bool {
-  rank >= Role.coordinator.rank() and not db.has_neighbor(user_id)
-}
-
-pub fn check_coordinator(db: State, user_id: Str, rank: Int) {
-  if role_of(db, user_id, rank) is not :coordinator {
-    fail calls.forbidden("Only a coordinator can do that.")
-  }
-}
-
-pub fn may_manage(db: State, staff: Staff, member: Member) -> Bool {
-  if db.are_neighbors(staff.id, member.id) or member.id == staff.id { return false }
-  not roles.is_staff(member.role) or role_of(db, staff.id, staff.role) is :coordinator
-}
-
-// What staff need in order to change the account that has this id.
-pub fn power_over(db: State, tx: Tx, staff: Staff, id: Str) -> members.Permission {
-  spec is_staff = tx.members.get(id) is some(member) and member.role >= Role.mediator.rank()
-  claim fails
-    == (db.are_neighbors(staff.id, id)
-      or (is_staff and not has_coordinators_powers(db, staff.id, staff.role)))
-
-  if db.are_neighbors(staff.id, id) {
-    fail calls.forbidden("You've had a mediation with them, so someone else has to do that.")
-  }
-
-  // The permission itself goes by the rank that was saved, which may be too high.
-  if tx.members.get(id) is some(member) and roles.is_staff(member.role) {
-    check_coordinator(db, staff.id, staff.role)
-  }
-
-  members.as_staff(staff)
-}
-
-pub fn check_may_appoint(db: State, staff: Staff, id: Str, role: Role) {
-  check_coordinator(db, staff.id, staff.role)
-  if role is :coordinator and db.has_neighbor(id) {
-    fail calls.invalid(
-      "They've been a resident in a mediation, so they can be a mediator, but never a coordinator."
-    )
-  }
-}
-
-// A new name reaches a neighbor's screen without anyone's approval.
-pub fn check_may_rename(db: State, user_id: Str) {
-  if db.has_neighbor(user_id) {
-    fail calls.forbidden(
-      "You've had a mediation of your own, so someone else on the staff has to change names."
-    )
-  }
-}
-
 // ## Requests for a mediator
 // Each is for its resident and the staff to read, apart from a neighbor who has joined the staff.
 
@@ -220,7 +155,7 @@ pub fn requester_ids(db: State, _: Staff) -> List<Text> { db.requests.all().keys
 // These give no Seat, and so no way to anything that's written in a mediation.
 
 pub fn all_mediations(db: State, staff: Staff) -> List<(Text, Mediation)> {
-  check_coordinator(db, staff.id, staff.role)
+  powers.check_coordinator(db, staff.id, staff.role)
   db.mediations.all().reversed().to_list()
 }
 
@@ -231,10 +166,10 @@ pub fn stranded_ids(db: State, accounts: Members, user: User) -> List<Text> {
     result.has(id)
       == (db.mediations.row(id) is some(saved)
         and needs_mediator(db, accounts, saved)
-        and (saved.has_resident(user.id) or has_coordinators_powers(db, user.id, user.role)))
+        and (saved.has_resident(user.id) or powers.has_coordinators_powers(db, user.id, user.role)))
   }
 
-  sees_all = role_of(db, user.id, user.role) is :coordinator
+  sees_all = powers.role_of(db, user.id, user.role) is :coordinator
   ids = if sees_all {
     db.mediations.all().keys()
   } else {
@@ -249,7 +184,7 @@ pub fn stranded_ids(db: State, accounts: Members, user: User) -> List<Text> {
 }
 
 pub fn mediation_to_hand_over(db: State, tx: Tx, id: Str) -> Mediation {
-  check_coordinator(db, tx.user_id, tx.role)
+  powers.check_coordinator(db, tx.user_id, tx.role)
   db.mediations.get(id) else fail calls.not_found("There's no such mediation.")
 }
 

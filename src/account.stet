@@ -1,7 +1,7 @@
 // Signing in, and a user's own account. Nobody joins by themselves: staff invite them in
 // people.stet.
 import server/backend { Password, Session, User }
-import ./access
+import ./powers
 import ./roles { Role }
 import ./rows
 import ./state { database, State }
@@ -13,7 +13,7 @@ pub fn name_of(db: State, user_id: Str) -> UserName { db.names.get(user_id) else
 pub data Me { id: Text, name: Text, role: Role }
 
 export query me(user: User, db: State) -> Me {
-  Me { id: user.id, name: name_of(db, user.id), role: access.role_of(db, user.id, user.role) }
+  Me { id: user.id, name: name_of(db, user.id), role: powers.role_of(db, user.id, user.role) }
 }
 
 export mutation sign_in(edit session: Session, email: Text, password: Password) by anyone {

@@ -18,6 +18,7 @@ import server/saved_state
 import ./access
 import ./follow_ups
 import ./people
+import ./powers
 import ./routes
 import ./secrecy  // so that its claims are proved
 import ./state { database }
@@ -37,7 +38,7 @@ claim never uses private_rows.read_as except [
 claim never uses access.seat_of_resident except [follow_ups.remind]
 
 // Nothing else gives staff the permission to change someone's account.
-claim never uses members.as_staff except [access.power_over, people.mail_invitation]
+claim never uses members.as_staff except [powers.power_over, people.mail_invitation]
 
 // Nothing else sends an invitation.
 claim never uses password_reset.invite except [people.Invitation.save]

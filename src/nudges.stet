@@ -7,6 +7,7 @@ import server/jobs
 import server/mail
 import ./access
 import ./mail_settings
+import ./powers
 import ./roles
 import ./rows { Mediation }
 import ./state { database, State }
@@ -46,7 +47,7 @@ pub fn nudge_staff(edit db: State, tx: Tx, resident_id: Str) {
 
 pub fn nudge_coordinators(edit db: State, tx: Tx) {
   for member in tx.members.list().items {
-    if access.role_of(db, member.id, member.role) is :coordinator { nudge(edit db, tx, member.id) }
+    if powers.role_of(db, member.id, member.role) is :coordinator { nudge(edit db, tx, member.id) }
   }
 }
 

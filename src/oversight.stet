@@ -5,6 +5,7 @@ import ./access
 import ./account { name_of }
 import ./mediations { Resident }
 import ./nudges { nudge, nudge_residents }
+import ./powers
 import ./roles
 import ./rows { Handover, Mediation }
 import ./state { State }
@@ -21,7 +22,7 @@ pub data Assignment {
 }
 
 export query list(staff: Staff, db: State) -> List<Assignment> {
-  claim if succeeds { access.has_coordinators_powers(db, staff.id, staff.role) }
+  claim if succeeds { powers.has_coordinators_powers(db, staff.id, staff.role) }
 
   access.all_mediations(db, staff).map(((id, mediation)) => Assignment {
     id,

@@ -12,6 +12,7 @@ import ./access
 import ./account { UserName }
 import ./account_mail
 import ./nudges { nudge_coordinators }
+import ./powers
 import ./roles { Role }
 import ./state { database, State }
 
@@ -42,10 +43,10 @@ export query list(staff: Staff) -> List<Person> {
     id: member.id,
     name: account.name_of(database.state(), member.id),
     email: member.name,
-    role: access.role_of(database.state(), member.id, member.role),
+    role: powers.role_of(database.state(), member.id, member.role),
     is_invited: member.invited,
     is_disabled: member.disabled,
-    may_change: access.may_manage(database.state(), staff, member),
+    may_change: powers.may_manage(database.state(), staff, member),
   })
 }
 
@@ -81,7 +82,7 @@ Invitation is backend.Change {
     // the staff is only told what they may not do.
     if tx.members.by_name(@email) is some(known) {
       if known.invited and not db.has_neighbor(staff.id) { @check_is_for(db, staff, known.id) }
-      if @role is :coordinator { access.check_may_appoint(db, staff, known.id, @role) }
+      if @role is :coordinator { powers.check_may_appoint(db, staff, known.id, @role) }
     }
 
     member = mail_invitation(staff, edit tx, @email)
@@ -94,7 +95,7 @@ Invitation is backend.Change {
 // People may share a mailbox, and whoever follows the link gets all that's in the account.
 fn Invitation.check_is_for(self, db: State, staff: Staff, id: Str) {
   if db.names.get(id) is some(saved) and saved != @name {
-    access.check_may_rename(db, staff.id)
+    powers.check_may_rename(db, staff.id)
     fail calls.invalid(
       "That address has already been invited, for {saved}. Each person needs an address of their own.",
       field: "email",
@@ -120,7 +121,7 @@ export mutation withdraw(staff: Staff, edit db: State, edit tx: Tx, id: Text) {
     fail calls.invalid("That invitation has already been accepted or withdrawn.")
   }
 
-  permission = access.power_over(db, tx, staff, id)
+  permission = powers.power_over(db, tx, staff, id)
   if db.has_neighbor(id) {
     fail calls.invalid(
       "They're in a mediation, so their account has to stay. Invite them again to send a new link, or disable the account if its address is wrong."
@@ -139,8 +140,8 @@ export mutation rename(
 ) -> UserName {
   (some(member), some(saved)) =
     (tx.members.get(id), db.names.get(id)) else fail calls.not_found("There's no such person.")
-  access.check_may_rename(db, tx.user_id)
-  if id != staff.id and not access.may_manage(db, staff, member) {
+  powers.check_may_rename(db, tx.user_id)
+  if id != staff.id and not powers.may_manage(db, staff, member) {
     fail calls.forbidden("Only a coordinator can rename other staff.")
   }
 
@@ -150,14 +151,14 @@ export mutation rename(
 }
 
 export mutation set_role(staff: Staff, edit db: State, edit tx: Tx, id: Text, role: Role) {
-  access.check_coordinator(db, staff.id, staff.role)
+  powers.check_coordinator(db, staff.id, staff.role)
   give_role(staff, edit db, edit tx, id, role)
 }
 
 fn give_role(staff: Staff, edit db: State, edit tx: Tx, id: Str, role: Role) {
   // Only a coordinator who is nobody's neighbor puts anyone on the staff.
   claim before members.set_role(_, _, rank, _, _) {
-    rank < Role.mediator.rank() or access.has_coordinators_powers(old db, staff.id, staff.role)
+    rank < Role.mediator.rank() or powers.has_coordinators_powers(old db, staff.id, staff.role)
   }
 
   // Nobody who has been a resident in a mediation is made a coordinator.
@@ -165,8 +166,8 @@ fn give_role(staff: Staff, edit db: State, edit tx: Tx, id: Str, role: Role) {
     rank < Role.coordinator.rank() or not (old db).has_neighbor(given_id)
   }
 
-  if roles.is_staff(role.rank()) { access.check_may_appoint(db, staff, id, role) }
-  permission = access.power_over(db, tx, staff, id)
+  if roles.is_staff(role.rank()) { powers.check_may_appoint(db, staff, id, role) }
+  permission = powers.power_over(db, tx, staff, id)
   was_mediating = is_mediating_any(db, tx, id)
   members.set_role(edit tx, id, role.rank(), permission, database)
   if was_mediating and not is_mediating_any(db, tx, id) { nudge_coordinators(edit db, tx) }
@@ -180,7 +181,7 @@ export mutation set_disabled(
   id: Text,
   is_disabled: Bool,
 ) {
-  permission = access.power_over(db, tx, staff, id)
+  permission = powers.power_over(db, tx, staff, id)
   if is_disabled {
     if is_mediating_any(db, tx, id) { nudge_coordinators(edit db, tx) }
     members.disable(edit tx, id, permission, database)

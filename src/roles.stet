@@ -15,7 +15,7 @@ pub table Role.rank(self) -> Int {
 pub fn is_staff(rank: Int) -> Bool { rank >= Role.mediator.rank() }
 
 // This is the role that was saved. For whether someone has a coordinator's powers, ask
-// `access.role_of`.
+// `powers.role_of`.
 pub fn with_rank(rank: Int) -> Role {
   Role.all.filter(role => role.rank() <= rank).max_by(role => role.rank()) else :resident
 }

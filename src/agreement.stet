@@ -1,7 +1,8 @@
 // The agreement isn't saved. It's gathered from the answers each time, so it can't fall behind
 // them.
 import server/backend { User }
-import ./access { Seat }
+import ./access
+import ./seats { Seat }
 import ./state { State }
 
 pub data AgreedTerm { key number: Int, wording: Text, agreed_at: Moment }
@@ -33,5 +34,5 @@ export query terms(user: User, db: State, id: Text) -> List<AgreedTerm> {
     }
   }
 
-  gather(db, access.seat(db, user, id))
+  gather(db, seats.seat(db, user, id))
 }

@@ -68,13 +68,13 @@ spec fn is_finished_at(db: State, seat: Seat, time: Moment) -> Bool {
 
 // The proofs below are about `in_follow_up`, which is what each card and screen is sent.
 pub proof fn is_what_is_sent(db: State, user: User, id: Text) {
-  claim if mediations.one(user, db, id) returns screen and access.seat(db, user, id) returns seat {
+  claim if mediations.one(user, db, id) returns screen and seats.seat(db, user, id) returns seat {
     screen.waiting.follow_up == waiting.in_follow_up(db, seat)
   }
 
   claim if mediations.mine(user, db) returns cards {
     every card in cards {
-      any seat in access.seats(db, user) {
+      any seat in seats.all(db, user) {
         seat.id == card.id and card.waiting.follow_up == waiting.in_follow_up(db, seat)
       }
     }

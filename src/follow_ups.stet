@@ -7,6 +7,7 @@ import ./access
 import ./agreement
 import ./nudges { nudge, nudge_residents }
 import ./rows { CheckIn, CheckInDays, Mediation }
+import ./seats
 import ./state { database, State }
 import ./waiting
 
@@ -24,7 +25,7 @@ export mutation set_check_in(user: User, edit db: State, edit tx: Tx, id: Text, 
       and set.stage is :ahead
   }
 
-  seat = access.seat(db, user, id)
+  seat = seats.seat(db, user, id)
   seat.check_mediator()
   if seat.mediation.closed_at is none {
     fail calls.invalid("Only a closed mediation can have a check-in.")
@@ -43,7 +44,7 @@ export mutation set_check_in(user: User, edit db: State, edit tx: Tx, id: Text, 
 
 // `seen` is the check-in's time, so that a late call can't end a newer follow-up.
 export mutation end(user: User, edit db: State, edit tx: Tx, id: Text, seen: Seen<Moment>) {
-  seat = access.seat(db, user, id)
+  seat = seats.seat(db, user, id)
   seat.check_mediator()
   seen.check_unchanged(seat.check_followed_up().at)
   db.mediations.put(id, Mediation { ..seat.mediation, check_in: none })
@@ -77,6 +78,6 @@ pub fn move_on(edit db: State, edit tx: Tx, id: Str) {
 }
 
 pub fn remind(edit db: State, tx: Tx, id: Str, resident_id: Str) {
-  seat = access.seat_of_resident(db, id, resident_id) else panic("they're one of its residents")
+  seat = seats.seat_of_resident(db, id, resident_id) else panic("they're one of its residents")
   if waiting.in_follow_up(db, seat).to_report > 0 { nudge(edit db, tx, resident_id) }
 }

@@ -20,6 +20,7 @@ import ./follow_ups
 import ./people
 import ./powers
 import ./routes
+import ./seats
 import ./secrecy  // so that its claims are proved
 import ./state { database }
 
@@ -35,7 +36,7 @@ claim never uses private_rows.read_as except [
 ]
 
 // Nothing else takes the seat of someone who hasn't called, and this only emails that same person.
-claim never uses access.seat_of_resident except [follow_ups.remind]
+claim never uses seats.seat_of_resident except [follow_ups.remind]
 
 // Nothing else gives staff the permission to change someone's account.
 claim never uses members.as_staff except [powers.power_over, people.mail_invitation]

@@ -1,14 +1,16 @@
 // Mediations, each of which has two residents and the mediator who goes between them.
 import calls { Seen }
 import server/backend { Staff, Tx, User }
-import ./access { Seat }
+import ./access
 import ./account { name_of }
 import ./agreement { AgreedTerm }
 import ./follow_ups
 import ./nudges { nudge_residents }
 import ./roles
 import ./rows { CheckIn, CheckInDays, Mediation, Topic }
+import ./seats { Seat }
 import ./state { database, State }
+import ./stranded
 import ./waiting { Waiting }
 
 pub data Resident { key id: Text, name: Text }
@@ -66,16 +68,16 @@ fn overview(db: State, seat: Seat) -> Overview {
 }
 
 export query mine(user: User, db: State) -> List<Overview> {
-  access.seats(db, user).map(seat => overview(db, seat))
+  seats.all(db, user).map(seat => overview(db, seat))
 }
 
 export query one(user: User, db: State, id: Text) -> Overview {
-  overview(db, access.seat(db, user, id))
+  overview(db, seats.seat(db, user, id))
 }
 
 // This is apart from the Overview, since a query that takes `db` can't read the accounts.
 export query stranded_ids(user: User) -> List<Text> {
-  access.stranded_ids(database.state(), database.members(), user)
+  stranded.ids_for(database.state(), database.members(), user)
 }
 
 // Whoever opens a mediation is its mediator. Returns its id.
@@ -103,7 +105,7 @@ pub fn add(edit db: State, edit tx: Tx, topic: Topic, first_id: Str, second_id: 
 
   id = tx.new_id()
   mediation = Mediation { topic, first_id, second_id, mediator_id: tx.user_id, opened_at: tx.now }
-  access.check_impartial(db, tx.user_id, mediation)
+  seats.check_impartial(db, tx.user_id, mediation)
   db.mediations.insert(id, mediation)
   nudge_residents(edit db, tx, mediation)
   id
@@ -140,7 +142,7 @@ export mutation close(
       and has_nothing_new(old db, id, saved.second_id, thread_sizes)
   }
 
-  seat = access.open_seat(db, user, id)
+  seat = seats.open_seat(db, user, id)
   seat.check_mediator()
   check_nothing_new(db, seat, seat.mediation.first_id, thread_sizes)
   check_nothing_new(db, seat, seat.mediation.second_id, thread_sizes)
@@ -183,7 +185,7 @@ fn check_nothing_new(db: State, seat: Seat, resident_id: Str, thread_sizes: Map<
 }
 
 export mutation reopen(user: User, edit db: State, edit tx: Tx, id: Text) {
-  seat = access.seat(db, user, id)
+  seat = seats.seat(db, user, id)
   seat.check_mediator()
   db.mediations.put(id, Mediation { ..seat.mediation, closed_at: none, check_in: none })
   nudge_residents(edit db, tx, seat.mediation)

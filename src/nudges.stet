@@ -5,11 +5,11 @@ import smtp
 import server/backend { Tx }
 import server/jobs
 import server/mail
-import ./access
 import ./mail_settings
 import ./powers
 import ./roles
 import ./rows { Mediation }
+import ./seats
 import ./state { database, State }
 
 // A nudge waits this long, so that a burst of news makes one email. It waits in a table, since the
@@ -34,7 +34,7 @@ pub fn nudge_residents(edit db: State, tx: Tx, mediation: Mediation) {
 // Someone who has lost a mediation mustn't go on hearing when its residents write.
 pub fn nudge_mediator(edit db: State, tx: Tx, mediation: Mediation) {
   member = tx.members.get(mediation.mediator_id) else return
-  if access.is_mediating(db, member.id, member.role, mediation) { nudge(edit db, tx, member.id) }
+  if seats.is_mediating(db, member.id, member.role, mediation) { nudge(edit db, tx, member.id) }
 }
 
 // Tells the staff about a resident's request, leaving out that resident's neighbors.

@@ -1,13 +1,14 @@
-// A coordinator's list of all the mediations, from which they give one a new mediator.
+// A coordinator's list of all the mediations, from which they give one a new mediator. They
+// get no Seat here, and so no way to anything that's written in one.
 import calls { Seen }
 import server/backend { Staff, Tx }
-import ./access
 import ./account { name_of }
 import ./mediations { Resident }
 import ./nudges { nudge, nudge_residents }
 import ./powers
 import ./roles
 import ./rows { Handover, Mediation }
+import ./seats
 import ./state { State }
 
 pub data Assignment {
@@ -24,7 +25,8 @@ pub data Assignment {
 export query list(staff: Staff, db: State) -> List<Assignment> {
   claim if succeeds { powers.has_coordinators_powers(db, staff.id, staff.role) }
 
-  access.all_mediations(db, staff).map(((id, mediation)) => Assignment {
+  powers.check_coordinator(db, staff.id, staff.role)
+  db.mediations.all().reversed().to_list().map(((id, mediation)) => Assignment {
     id,
     topic: mediation.topic,
     residents: mediations.residents_of(db, mediation),
@@ -44,7 +46,8 @@ export mutation hand_over(
   seen_mediator_id: Seen<Text>,
   to_id: Text,
 ) {
-  mediation = access.mediation_to_hand_over(db, tx, id)
+  powers.check_coordinator(db, tx.user_id, tx.role)
+  mediation = db.mediations.get(id) else fail calls.not_found("There's no such mediation.")
   seen_mediator_id.check_unchanged(mediation.mediator_id)
   if to_id == mediation.mediator_id {
     fail calls.invalid("They're already its mediator.", field: "to_id")
@@ -58,7 +61,7 @@ export mutation hand_over(
     fail calls.invalid("Choose someone who is on the staff now.", field: "to_id")
   }
 
-  access.check_impartial(db, to_id, mediation)
+  seats.check_impartial(db, to_id, mediation)
   var handovers = copy mediation.handovers
   handovers.push(Handover { from_id: mediation.mediator_id, to_id, at: tx.now })
   db.mediations.put(id, Mediation { ..mediation, mediator_id: to_id, handovers })

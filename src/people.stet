@@ -8,13 +8,13 @@ import calls { Edit }
 import server/backend { After, Staff, Tx }
 import server/members
 import server/password_reset
-import ./access
 import ./account { UserName }
 import ./account_mail
 import ./nudges { nudge_coordinators }
 import ./powers
 import ./roles { Role }
 import ./state { database, State }
+import ./stranded
 
 // If the role went to whoever joined first, a stranger could take over a new server. If none
 // can sign in, a new ADMIN_EMAIL adds another, who can then disable the old ones.
@@ -168,9 +168,9 @@ fn give_role(staff: Staff, edit db: State, edit tx: Tx, id: Str, role: Role) {
 
   if roles.is_staff(role.rank()) { powers.check_may_appoint(db, staff, id, role) }
   permission = powers.power_over(db, tx, staff, id)
-  was_mediating = is_mediating_any(db, tx, id)
+  was_mediating = stranded.is_mediating_any(db, tx, id)
   members.set_role(edit tx, id, role.rank(), permission, database)
-  if was_mediating and not is_mediating_any(db, tx, id) { nudge_coordinators(edit db, tx) }
+  if was_mediating and not stranded.is_mediating_any(db, tx, id) { nudge_coordinators(edit db, tx) }
 }
 
 // For someone who has left. They're signed out and can't sign in, and their rows stay.
@@ -183,19 +183,9 @@ export mutation set_disabled(
 ) {
   permission = powers.power_over(db, tx, staff, id)
   if is_disabled {
-    if is_mediating_any(db, tx, id) { nudge_coordinators(edit db, tx) }
+    if stranded.is_mediating_any(db, tx, id) { nudge_coordinators(edit db, tx) }
     members.disable(edit tx, id, permission, database)
   } else {
     members.enable(edit tx, id, permission, database)
   }
-}
-
-// Whether some mediation would need a mediator if this person left. Nobody loses one by becoming a
-// neighbor, since they have to leave the staff first.
-fn is_mediating_any(db: State, tx: Tx, id: Str) -> Bool {
-  db.mediations.all_with_key(it => it.person, id).values().any(mediation => {
-    mediation.mediator_id == id
-      and mediation.is_under_way()
-      and not access.needs_mediator(db, tx.members, mediation)
-  })
 }

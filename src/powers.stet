@@ -31,12 +31,7 @@ pub fn may_manage(db: State, staff: Staff, member: Member) -> Bool {
 }
 
 // What staff need in order to change the account that has this id.
-pub fn power_over(
-  db: State,
-  tx: Tx,
-  staff: Staff,
-  id: Str,
-) -> members.Permission {
+pub fn power_over(db: State, tx: Tx, staff: Staff, id: Str) -> members.Permission {
   spec is_staff = tx.members.get(id) is some(member) and member.role >= Role.mediator.rank()
   claim fails
     == (db.are_neighbors(staff.id, id)

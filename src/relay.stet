@@ -2,10 +2,11 @@
 import calls { Seen }
 import server/backend { Tx, User }
 import server/private_rows { Private }
-import ./access { Seat }
+import ./access
 import ./account { name_of }
 import ./nudges { nudge, nudge_mediator }
 import ./rows { Delivery, Message, MessageKey, Reason, Stage, Words }
+import ./seats { Seat }
 import ./state { State }
 
 pub data Crossed {
@@ -41,7 +42,7 @@ export query crossed(user: User, db: State, id: Text) -> List<Crossed> {
     every i in 1..result.size { result[i - 1].position <= result[i].position }
   }
 
-  access.deliveries(db, access.seat(db, user, id)).map((((_, sender_id, _), delivery)) => Crossed {
+  access.deliveries(db, seats.seat(db, user, id)).map((((_, sender_id, _), delivery)) => Crossed {
     position: delivery.position,
     sender_id,
     sender: name_of(db, sender_id),
@@ -76,7 +77,7 @@ export mutation draft(
     has_moved(old db, db, (id, sender_id, number), :drafted(wording))
   }
 
-  seat = access.open_seat(db, user, id)
+  seat = seats.open_seat(db, user, id)
   seat.check_mediator()
   message = on_its_way(db, seat, sender_id, number)
   seen.check_unchanged(message.stage)
@@ -98,7 +99,7 @@ export mutation hold(
     has_moved(old db, db, (id, sender_id, number), :held(reason))
   }
 
-  seat = access.open_seat(db, user, id)
+  seat = seats.open_seat(db, user, id)
   seat.check_mediator()
   message = on_its_way(db, seat, sender_id, number)
   seen.check_unchanged(message.stage)
@@ -124,13 +125,13 @@ export mutation approve(
   }
 
   // A sender can always approve the draft that's waiting, while the mediation is open.
-  claim if access.is_in_open_mediation(old db, user, id)
+  claim if seats.is_in_open_mediation(old db, user, id)
       and seen.value is :drafted(_)
       and access.saved_message(old db, (id, user.id, number))?.stage == seen.value {
     succeeds
   }
 
-  seat = access.open_seat(db, user, id)
+  seat = seats.open_seat(db, user, id)
   (message, wording) = draft_to_decide(db, seat, number, seen)
   move(edit db, seat, user.id, number, message, :approved(wording))
   position = db.deliveries.count_under(id) + 1
@@ -152,7 +153,7 @@ export mutation send_back(
       and has_moved(old db, db, (id, user.id, number), :sent_back(shown, reason))
   }
 
-  seat = access.open_seat(db, user, id)
+  seat = seats.open_seat(db, user, id)
   (message, wording) = draft_to_decide(db, seat, number, seen)
   move(edit db, seat, user.id, number, message, :sent_back(wording, reason))
   nudge_mediator(edit db, tx, seat.mediation)
@@ -162,12 +163,12 @@ export mutation send_back(
 export mutation withdraw(user: User, edit db: State, id: Text, number: Int) {
   // Until a message's fate is settled, nothing but closing can keep its sender from withdrawing it.
   claim succeeds
-    == (access.is_in_open_mediation(old db, user, id)
+    == (seats.is_in_open_mediation(old db, user, id)
       and access.saved_message(old db, (id, user.id, number))?.stage
         is some(:needs_draft | :drafted(_) | :sent_back(_, _)))
   claim if succeeds { has_moved(old db, db, (id, user.id, number), :withdrawn) }
 
-  seat = access.open_seat(db, user, id)
+  seat = seats.open_seat(db, user, id)
   seat.check_resident()
   message = on_its_way(db, seat, user.id, number)
   move(edit db, seat, user.id, number, message, :withdrawn)

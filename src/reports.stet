@@ -5,11 +5,12 @@ part finishing
 import calls
 import server/backend { Tx, User }
 import server/private_rows { Private }
-import ./access { Seat }
+import ./access
 import ./agreement { AgreedTerm }
 import ./mediations { Resident }
 import ./nudges { nudge_mediator }
 import ./rows { CheckIn, Note, Report, Verdict, Wording }
+import ./seats { Seat }
 import ./state { State }
 
 // For each resident, over all of a mediation's follow-ups.
@@ -132,7 +133,7 @@ export query list(user: User, db: State, id: Text) -> ReportList {
     }
   }
 
-  seat = access.seat(db, user, id)
+  seat = seats.seat(db, user, id)
   terms = followed_terms(db, seat)
   earlier = readable(db, seat).filter(report => not is_latest(report, terms))
   ReportList { terms, earlier: earlier.sorted_by(it => it.reported_at).reversed() }
@@ -187,7 +188,7 @@ export mutation add(
       and saved.note == note
   }
 
-  seat = access.seat(db, user, id)
+  seat = seats.seat(db, user, id)
   seat.check_resident()
   seat.check_followed_up()
   if agreement.agreed_term(db, seat, term_number)?.wording != wording {

@@ -6,7 +6,7 @@ part secrecy_lemmas
 import calls { Seen }
 import server/backend { Tx, User }
 import server/members { Members }
-import ./access { Seat }
+import ./access
 import ./agreement
 import ./follow_ups
 import ./mediations
@@ -17,7 +17,9 @@ import ./roles { Role }
 import ./rows {
   AnswerKey, Choice, MessageKey, Note, ReadKey, Reason, ReportKey, Stage, Verdict, Wording, Words,
 }
+import ./seats { Seat }
 import ./state { State }
+import ./stranded
 import ./terms
 import ./threads
 import ./waiting
@@ -229,9 +231,7 @@ pub fn reminder_is_hidden(edit a: State, edit b: State, edit tx: Tx, id: Text, u
   proved require look_alike(a, b, user) and a.nudges.row(user.id) == b.nudges.row(user.id)
   claim a.nudges.row(user.id) == b.nudges.row(user.id)
 
-  proof if access.seat_of_resident(a, id, user.id) is some(seat) {
-    same_follow_up(a, b, user, seat)
-  }
+  proof if seats.seat_of_resident(a, id, user.id) is some(seat) { same_follow_up(a, b, user, seat) }
 
   follow_ups.move_on(edit a, edit tx, id)
   follow_ups.move_on(edit b, edit tx, id)
@@ -259,8 +259,8 @@ pub fn hidden_from_home(a: State, b: State, user: User) -> ProofOnly<Bool> fails
   proved require look_alike(a, b, user)
   claim result
 
-  seats = access.seats(a, user)
-  prove every seat in seats {
+  own_seats = seats.all(a, user)
+  prove every seat in own_seats {
     if waiting.for_seat(a, seat) returns in_a and waiting.for_seat(b, seat) returns in_b {
       identical(in_a, in_b)
     }
@@ -276,7 +276,7 @@ pub fn hidden_from_overview(a: State, b: State, user: User, id: Text) -> ProofOn
   proved require look_alike(a, b, user)
   claim result
 
-  proof if access.seat(a, user, id) returns seat { same_waiting(a, b, user, seat) }
+  proof if seats.seat(a, user, id) returns seat { same_waiting(a, b, user, seat) }
   same_outcome(a, b, db => mediations.one(user, db, id))
 }
 
@@ -285,7 +285,7 @@ pub fn hidden_from_threads(a: State, b: State, user: User, id: Text) -> ProofOnl
   proved require look_alike(a, b, user)
   claim result
 
-  proof if access.seat(a, user, id) returns seat { same_threads(a, b, user, seat) }
+  proof if seats.seat(a, user, id) returns seat { same_threads(a, b, user, seat) }
   same_outcome(a, b, db => threads.list(user, db, id))
 }
 
@@ -302,7 +302,7 @@ pub fn hidden_from_terms(a: State, b: State, user: User, id: Text) -> ProofOnly<
   proved require look_alike(a, b, user)
   claim result
 
-  proof if access.seat(a, user, id) returns seat { same_terms(a, b, user, seat) }
+  proof if seats.seat(a, user, id) returns seat { same_terms(a, b, user, seat) }
   same_outcome(a, b, db => terms.list(user, db, id))
 }
 
@@ -311,7 +311,7 @@ pub fn hidden_from_agreement(a: State, b: State, user: User, id: Text) -> ProofO
   proved require look_alike(a, b, user)
   claim result
 
-  proof if access.seat(a, user, id) returns seat { same_agreement(a, b, user, seat) }
+  proof if seats.seat(a, user, id) returns seat { same_agreement(a, b, user, seat) }
   same_outcome(a, b, db => agreement.terms(user, db, id))
 }
 
@@ -320,7 +320,7 @@ pub fn hidden_from_reports(a: State, b: State, user: User, id: Text) -> ProofOnl
   proved require look_alike(a, b, user)
   claim result
 
-  proof if access.seat(a, user, id) returns seat { same_follow_up(a, b, user, seat) }
+  proof if seats.seat(a, user, id) returns seat { same_follow_up(a, b, user, seat) }
   same_outcome(a, b, db => reports.list(user, db, id))
 }
 
@@ -329,7 +329,7 @@ pub fn hidden_from_stranded(a: State, b: State, accounts: Members, user: User) -
   proved require look_alike(a, b, user)
   claim result
 
-  same_outcome(a, b, db => access.stranded_ids(db, accounts, user))
+  same_outcome(a, b, db => stranded.ids_for(db, accounts, user))
 }
 
 pub fn hidden_from_own_request(a: State, b: State, user: User) -> ProofOnly<Bool> fails nothing {

@@ -6,7 +6,7 @@ spec fn alike_from_seat(a: State, b: State, user: User, seat: Seat) -> Bool {
   look_alike(a, b, user)
     and seat.user_id == user.id
     and a.mediations.row(seat.id) == seat.mediation
-    and (not seat.is_mediator or access.is_mediating(a, user.id, user.role, seat.mediation))
+    and (not seat.is_mediator or seats.is_mediating(a, user.id, user.role, seat.mediation))
 }
 
 proof fn same_reads(a: State, b: State, user: User, seat: Seat) {

@@ -2,10 +2,11 @@
 import calls { Edit, Seen }
 import server/backend { Tx, User }
 import server/private_rows { Private }
-import ./access { Seat }
+import ./access
 import ./mediations { Resident }
 import ./nudges { nudge, nudge_mediator, nudge_residents }
 import ./rows { Answer, Choice, Term, Wording }
+import ./seats { Seat }
 import ./state { State }
 
 pub data Proposal { number: Int, wording: Wording, revision: Int }
@@ -62,7 +63,7 @@ export query list(user: User, db: State, id: Text) -> TermList {
     }
   }
 
-  seat = access.seat(db, user, id)
+  seat = seats.seat(db, user, id)
   numbers = access.term_numbers(db, seat)
   TermList {
     current: numbers.filter_map(number => listed(db, seat, number)),
@@ -73,7 +74,7 @@ export query list(user: User, db: State, id: Text) -> TermList {
 // ## The mediator's part
 
 export mutation propose(user: User, edit db: State, edit tx: Tx, id: Text, wording: Wording) {
-  seat = access.open_seat(db, user, id)
+  seat = seats.open_seat(db, user, id)
   seat.check_mediator()
   db.terms.insert((id, db.terms.count_under(id) + 1), Term { wording })
   nudge_residents(edit db, tx, seat.mediation)
@@ -87,7 +88,7 @@ export mutation reword(
   number: Int,
   change: Edit<Wording>,
 ) -> Wording {
-  seat = access.open_seat(db, user, id)
+  seat = seats.open_seat(db, user, id)
   seat.check_mediator()
   term = current_term(db, seat, number)
   wording = change.over(term.wording)
@@ -103,7 +104,7 @@ export mutation reword(
 }
 
 export mutation remove(user: User, edit db: State, edit tx: Tx, id: Text, seen: Seen<Proposal>) {
-  seat = access.open_seat(db, user, id)
+  seat = seats.open_seat(db, user, id)
   seat.check_mediator()
   number = seen.value.number
   term = current_term(db, seat, number)
@@ -143,7 +144,7 @@ export mutation answer(
   }
 
   // While the mediation is open, nobody is held to a yes that they want to take back.
-  claim if access.is_in_open_mediation(old db, user, id) {
+  claim if seats.is_in_open_mediation(old db, user, id) {
     shown = seen.value.proposal
     term = (old db).terms.row((id, shown.number))
     is_up_to_date = term?.wording == shown.wording
@@ -152,7 +153,7 @@ export mutation answer(
     if is_up_to_date and access.accepts(old db, id, shown.number, user.id) { succeeds }
   }
 
-  seat = access.open_seat(db, user, id)
+  seat = seats.open_seat(db, user, id)
   seat.check_resident()
   number = seen.value.proposal.number
   term = current_term(db, seat, number)

@@ -2,11 +2,12 @@
 import calls
 import server/backend { Tx, User }
 import server/private_rows { Private }
-import ./access { Seat }
+import ./access
 import ./account { name_of }
 import ./mediations { Resident }
 import ./nudges { nudge, nudge_mediator }
 import ./rows { Message, Stage, Words }
+import ./seats { Seat }
 import ./state { State }
 
 // This is far more than a dispute needs, and keeps one person from flooding the mediator's screen.
@@ -61,7 +62,7 @@ export query list(user: User, db: State, id: Text) -> List<Thread> {
     }
   }
 
-  seat = access.seat(db, user, id)
+  seat = seats.seat(db, user, id)
   if seat.is_mediator {
     mediations.residents_of(db, seat.mediation).map(resident => thread(db, seat, resident))
   } else {
@@ -83,7 +84,7 @@ export mutation write(
   spec size = (old db).messages.count_in(:under((id, resident_id)))
 
   // A resident can always write in their own thread, while it's open and has room.
-  claim if access.is_in_open_mediation(old db, user, id) and resident_id == user.id and size < 500 {
+  claim if seats.is_in_open_mediation(old db, user, id) and resident_id == user.id and size < 500 {
     succeeds
   }
 
@@ -101,7 +102,7 @@ export mutation write(
       }
   }
 
-  seat = access.open_seat(db, user, id)
+  seat = seats.open_seat(db, user, id)
   seat.check_trusted_by(resident_id)
   if purpose is :pass_on { seat.check_resident() }
 

@@ -1,9 +1,10 @@
 // What's waiting for someone in a mediation. It's all counted from the rows that they may see.
 import server/backend { User }
-import ./access { Seat }
+import ./access
 import ./mediations
 import ./reports
 import ./rows { Message, Stage }
+import ./seats { Seat }
 import ./state { State }
 
 // `arrived` is how much has ever come for the user to read. They pass it back once they have.
@@ -117,7 +118,7 @@ fn is_news(seat: Seat, message: Message) -> Bool {
 // This takes the count that was on the screen, so that whatever has come since stays unread.
 // `thread_id` is the id of the thread's resident, or none for the messages that have crossed over.
 export mutation mark_read(user: User, edit db: State, id: Text, thread_id: Text?, arrived: Size) {
-  seat = access.seat(db, user, id)
+  seat = seats.seat(db, user, id)
   inbox = match thread_id {
     some(resident_id) => in_thread(db, seat, resident_id).inbox
     none => shared_inbox(db, seat)
@@ -127,7 +128,7 @@ export mutation mark_read(user: User, edit db: State, id: Text, thread_id: Text?
 }
 
 export mutation mark_reports_read(user: User, edit db: State, id: Text, arrived: Size) {
-  seat = access.seat(db, user, id)
+  seat = seats.seat(db, user, id)
   seat.check_mediator()
   save_read_count(edit db, seat, reports_id, min(arrived, reports_inbox(db, seat).arrived))
 }

@@ -1,6 +1,7 @@
 // What staff do to other people's accounts. Each can change those of a lower rank, and coordinators
-// can also demote or disable each other. Nobody can change a neighbor's, or their own, so a
-// coordinator is always left.
+// can also demote or disable each other. Nobody can change a neighbor's. Staff may rename
+// themselves, but can't change their own role or disable themselves, so a coordinator is always
+// left.
 //
 // Nothing here sets a password or an address, since whoever can do that can sign in as anyone, and
 // read what's private to them. People choose their own passwords, by a link that's mailed to them.
@@ -78,33 +79,41 @@ Invitation is backend.Change {
       }
     }
 
-    // Mailing it or giving the role may be refused anyway, but without these reasons. A neighbor on
-    // the staff is only told what they may not do.
-    if tx.members.by_name(@email) is some(known) {
-      if known.invited and not db.has_neighbor(staff.id) { @check_is_for(db, staff, known.id) }
-      if @role is :coordinator { powers.check_may_appoint(db, staff, known.id, @role) }
-    }
-
+    if tx.members.by_name(@email) is some(holder) { @refuse_with_reason(db, staff, holder) }
     member = mail_invitation(staff, edit tx, @email)
     give_role(staff, edit db, edit tx, member.id, @role)
-    @check_is_for(db, staff, member.id)
-    db.names.put(member.id, @name)
+    name_account(edit db, member.id, @name)
   }
 }
 
-// People may share a mailbox, and whoever follows the link gets all that's in the account.
-fn Invitation.check_is_for(self, db: State, staff: Staff, id: Str) {
-  if db.names.get(id) is some(saved) and saved != @name {
-    powers.check_may_rename(db, staff.id)
+// The two cases in which an address's account stops an invitation, and staff are told why. This
+// only chooses the words, since the rest of `save` would refuse each of them too, less helpfully.
+fn Invitation.refuse_with_reason(self, db: State, staff: Staff, holder: members.Member) {
+  // Staff who have a neighbor are only told what they may not do.
+  may_be_told_whose = holder.invited and not db.has_neighbor(staff.id)
+  if may_be_told_whose and db.names.get(holder.id) is some(saved) and saved != @name {
     fail calls.invalid(
       "That address has already been invited, for {saved}. Each person needs an address of their own.",
       field: "email",
     )
   }
+
+  // A bar on being a coordinator is for good, so it matters more than that the address is taken.
+  if @role is :coordinator { powers.check_may_appoint(db, staff, holder.id, @role) }
 }
 
-// Whose address this is only comes out here. If the caller has no power over them, `give_role` then
-// fails, and nothing is saved or mailed.
+// People may share a mailbox, and whoever follows the link gets all that's in the account. So one
+// that has a name keeps it. Only staff who may not be told whose it is get this refusal.
+fn name_account(edit db: State, id: Str, name: UserName) {
+  match db.names.get(id) {
+    none => db.names.insert(id, name)
+    some(saved) => if saved != name { fail powers.cannot_change_names() }
+  }
+}
+
+// This refuses an address that isn't valid, is taken, or was invited at the caller's rank or above.
+// If they have no power over its account for another reason, `give_role` then fails, and nothing is
+// saved or mailed.
 fn mail_invitation(staff: Staff, edit tx: Tx, email: Str) -> members.Member {
   password_reset.invite(edit tx, email, members.as_staff(staff), database)
 }

@@ -382,6 +382,25 @@ test "Bo isn't told whose an invited address is, as Mia is" with scenarios {
   })
 }
 
+test "a mediator who asks for a role that she can't give is told of that, or of the address"
+    with scenarios {
+  play(() => {
+    Cast { mia, .. } = Cast()
+    (only_coordinator, bad_address) =
+      ("Only a coordinator can do that.", "That isn't a valid name or email address.")
+    for (email, role, refusal) in [
+      ("ann@example.com", Role.coordinator, only_coordinator),
+      ("ann@example.com", Role.mediator, "That name or email address already has an account."),
+      ("new@example.com", Role.coordinator, only_coordinator),
+      ("new@example.com", Role.mediator, only_coordinator),
+      ("nonsense", Role.coordinator, bad_address),
+      ("nonsense", Role.mediator, bad_address),
+    ] {
+      expect mia.send(Server.people.invite("ann", email, role)) fails e and e.message == refusal
+    }
+  })
+}
+
 test "of two mediators who invite different people to one address at once, just one does"
     with scenarios {
   play(() => {

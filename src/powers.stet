@@ -60,9 +60,12 @@ pub fn check_may_appoint(db: State, staff: Staff, id: Str, role: Role) {
 
 // A new name reaches a neighbor's screen without anyone's approval.
 pub fn check_may_rename(db: State, user_id: Str) {
-  if db.has_neighbor(user_id) {
-    fail calls.forbidden(
-      "You've had a mediation of your own, so someone else on the staff has to change names."
-    )
-  }
+  if db.has_neighbor(user_id) { fail cannot_change_names() }
+}
+
+// What staff who have a neighbor are told, if they give an account a name other than its own.
+pub fn cannot_change_names() -> calls.CallError {
+  calls.forbidden(
+    "You've had a mediation of your own, so someone else on the staff has to change names."
+  )
 }

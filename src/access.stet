@@ -2,7 +2,7 @@
 // lists each function here that does. Those about a mediation take a Seat, from seats.stet.
 import server/backend { Staff, User }
 import server/private_rows
-import ./rows { Answer, Delivery, HelpRequest, Message, MessageKey, Report, ReportKey, Term }
+import ./rows { Answer, Delivery, HelpRequest, Message, MessageKey, ReadKey, Reading, Report, ReportKey, Term }
 import ./seats { Seat }
 import ./state { State }
 
@@ -121,9 +121,15 @@ pub fn report_numbers(db: State, seat: Seat, resident_id: Str) -> List<Int> {
   List.filled_by(report_count(db, seat, resident_id), index => index + 1)
 }
 
-// Nobody is told what anyone else has read.
-pub fn read_count(db: State, seat: Seat, thread_id: Text?) -> Size {
-  db.read_counts.get((seat.id, seat.user_id, thread_id else "")) else 0
+// ## What has been read
+
+// Nobody is told what anyone else has read, so this is always the user's own.
+pub fn read_key(seat: Seat, reading: Reading) -> ReadKey {
+  (seat.id, seat.user_id, reading.saved_name())
+}
+
+pub fn read_count(db: State, seat: Seat, reading: Reading) -> Size {
+  db.read_counts.get(read_key(seat, reading)) else 0
 }
 
 // ## Requests for a mediator

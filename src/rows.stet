@@ -137,6 +137,16 @@ pub data HelpRequest { text: Words, asked_at: Moment }
 
 // ## What has been read
 
-// The mediation's id, the reader's, and that of the thread's resident. The last is "" for what has
-// crossed, and "reports" for those.
+// The parts of a mediation in which each person has their own count of what they've read.
+pub type Reading = thread(resident_id: Text) | shared | reports
+
+// The mediation's id, the reader's, and the Reading's `saved_name`.
 pub type ReadKey = (Text, Text, Text)
+
+// A key can't hold a case, so each is saved as text. These are on disk, and so can't change. No
+// resident's id is either of the last two.
+pub table Reading.saved_name(self) -> Text {
+  :thread(resident_id) => resident_id
+  :shared              => ""
+  :reports             => "reports"
+}

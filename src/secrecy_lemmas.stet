@@ -40,8 +40,8 @@ proof fn same_reads(a: State, b: State, user: User, seat: Seat) {
     identical(access.agreed_at(a, seat, number), access.agreed_at(b, seat, number))
   }
 
-  claim every thread_id: Text? {
-    access.read_count(a, seat, thread_id) == access.read_count(b, seat, thread_id)
+  claim every reading: Reading {
+    access.read_count(a, seat, reading) == access.read_count(b, seat, reading)
   }
 }
 

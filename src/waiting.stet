@@ -3,7 +3,7 @@ import server/backend { User }
 import ./access
 import ./mediations
 import ./reports
-import ./rows { Message, Stage }
+import ./rows { Message, Reading, Stage }
 import ./seats { Seat }
 import ./state { State }
 
@@ -45,7 +45,7 @@ pub fn for_seat(db: State, seat: Seat) -> Waiting {
 pub fn in_thread(db: State, seat: Seat, resident_id: Str) -> ThreadWaiting {
   numbers = access.message_numbers(db, seat, resident_id)
   found = numbers.map(number => access.message(db, seat, resident_id, number))
-  count_thread(seat, resident_id, found, access.read_count(db, seat, resident_id))
+  count_thread(seat, resident_id, found, access.read_count(db, seat, :thread(resident_id)))
 }
 
 fn count_thread(
@@ -80,7 +80,7 @@ pub fn term_waits(db: State, seat: Seat, number: Int) -> Bool {
 
 fn shared_inbox(db: State, seat: Seat) -> Inbox {
   arrived = access.deliveries(db, seat).count((((_, sender_id, _), _)) => sender_id != seat.user_id)
-  Inbox(arrived, access.read_count(db, seat, none))
+  Inbox(arrived, access.read_count(db, seat, :shared))
 }
 
 pub fn in_follow_up(db: State, seat: Seat) -> FollowUpWaiting {
@@ -96,14 +96,11 @@ pub fn in_follow_up(db: State, seat: Seat) -> FollowUpWaiting {
   }
 }
 
-// This stands for a thread's id in a ReadKey.
-const reports_id = "reports"
-
 fn reports_inbox(db: State, seat: Seat) -> Inbox {
   if not seat.is_mediator { return Inbox(0, 0) }
   arrived = access.report_count(db, seat, seat.mediation.first_id)
     + access.report_count(db, seat, seat.mediation.second_id)
-  Inbox(arrived, access.read_count(db, seat, reports_id))
+  Inbox(arrived, access.read_count(db, seat, :reports))
 }
 
 // Only final stages count, so an inbox never shrinks. A message on its way is counted as a draft.
@@ -115,26 +112,28 @@ fn is_news(seat: Seat, message: Message) -> Bool {
   }
 }
 
-// This takes the count that was on the screen, so that whatever has come since stays unread.
 // `thread_id` is the id of the thread's resident, or none for the messages that have crossed over.
 export mutation mark_read(user: User, edit db: State, id: Text, thread_id: Text?, arrived: Size) {
-  seat = seats.seat(db, user, id)
-  inbox = match thread_id {
-    some(resident_id) => in_thread(db, seat, resident_id).inbox
-    none => shared_inbox(db, seat)
-  }
-
-  save_read_count(edit db, seat, thread_id, min(arrived, inbox.arrived))
+  reading: Reading = if thread_id is some(resident_id) { :thread(resident_id) } else { :shared }
+  mark(edit db, seats.seat(db, user, id), reading, arrived)
 }
 
 export mutation mark_reports_read(user: User, edit db: State, id: Text, arrived: Size) {
   seat = seats.seat(db, user, id)
   seat.check_mediator()
-  save_read_count(edit db, seat, reports_id, min(arrived, reports_inbox(db, seat).arrived))
+  mark(edit db, seat, :reports, arrived)
 }
 
-fn save_read_count(edit db: State, seat: Seat, thread_id: Text?, count: Size) {
-  if count > access.read_count(db, seat, thread_id) {
-    db.read_counts.put((seat.id, seat.user_id, thread_id else ""), count)
+// `arrived` is the count that was on the screen, so that whatever has come since stays unread.
+fn mark(edit db: State, seat: Seat, reading: Reading, arrived: Size) {
+  inbox = match reading {
+    :thread(resident_id) => in_thread(db, seat, resident_id).inbox
+    :shared => shared_inbox(db, seat)
+    :reports => reports_inbox(db, seat)
+  }
+
+  count = min(arrived, inbox.arrived)
+  if count > access.read_count(db, seat, reading) {
+    db.read_counts.put(access.read_key(seat, reading), count)
   }
 }

@@ -105,6 +105,25 @@ test "Mia's reports, private messages and shared messages are each read apart, a
   })
 }
 
+test "what has been read is saved under the names that earlier releases used" {
+  expect [Reading.thread("ann"), :shared, :reports].map(it => it.saved_name())
+    == ["ann", "", "reports"]
+}
+
+test "a thread id that spells another part's saved name marks nothing as read" with test_tabs {
+  play(() => {
+    cast = Cast.agreeing()
+    cast.carry(cast.ann, "Ugh.", "Please.")
+    cast.close(14)
+    cast.report(cast.ann, 1, :working)
+    for thread_id in ["", "reports"] {
+      cast.mia.send(Server.waiting.mark_read(cast.id, thread_id, 1))
+    }
+
+    expect to_do(cast.mia) == ["1 shared message to read", "1 report to read"]
+  })
+}
+
 test "no screen panics, whatever is pressed" with test_tabs {
   set_time_limit(2m)
   play(() => {

@@ -70,6 +70,14 @@ view MediationScreen(
     if is_mediator(@mediation) and tab.part is :private { @resident = tab.resident_id }
   }
 
+  fn mark_read(tab: Tab, arrived: Size) {
+    if tab.part is :follow_up {
+      await Server.waiting.mark_reports_read(id, arrived)
+    } else {
+      await Server.waiting.mark_read(id, tab.resident_id, arrived)
+    }
+  }
+
   fn start_reply() {
     @part = :private
     Window.focus("composer")
@@ -102,6 +110,7 @@ view MediationScreen(
               mediation={@mediation}
               mediator={@mediator}
               thread={thread}
+              unread={inbox_in(@mediation.waiting, item)?.unread else 0}
             />
           }
           :shared => <CrossedPanel
@@ -128,21 +137,11 @@ view MediationScreen(
   if @reporting_on is some(term) {
     <ReportForm id={id} mediator={@mediator} term={term} on.close={@reporting_on = none}/>
   }
-  if @shown.part is :shared {
+  if inbox_in(@mediation.waiting, @shown) is some(inbox) {
     <MarkRead
-      inbox={@mediation.waiting.shared}
-      on.read={await Server.waiting.mark_read(id, none, value)}
-    />
-  } else if @shown.part is :follow_up {
-    <MarkRead
-      inbox={@mediation.waiting.follow_up.inbox}
-      on.read={await Server.waiting.mark_reports_read(id, value)}
-    />
-  } else if thread_in(@mediation.waiting, @shown) is some(thread) {
-    <MarkRead
-      key={thread.resident_id}
-      inbox={thread.inbox}
-      on.read={await Server.waiting.mark_read(id, thread.resident_id, value)}
+      key={(@shown.part, @shown.resident_id)}
+      inbox={inbox}
+      on.read={await mark_read(@shown, value)}
     />
   }
 }
@@ -182,6 +181,16 @@ view TabLabel(mediation: Overview, tab: Tab) {
 
 fn thread_in(all: Waiting, tab: Tab) -> ThreadWaiting? {
   all.threads.first_where(it => it.resident_id == tab.resident_id)
+}
+
+// What there is to read in a tab. Nothing in the terms or the agreement is counted as unread.
+fn inbox_in(all: Waiting, tab: Tab) -> Inbox? {
+  match tab.part {
+    :private => thread_in(all, tab)?.inbox
+    :shared => all.shared
+    :follow_up => all.follow_up.inbox
+    :terms | :agreement => none
+  }
 }
 
 fn waiting_in(all: Waiting, tab: Tab) -> Int {

@@ -3,17 +3,18 @@ import icons { Icon }
 import ../../src/mediations { Overview }
 import ../../src/threads { Thread }
 import ./facts { is_mediator, is_on_its_way, is_open }
+import ./folding { count_to_fold }
 import ./mediator_draft { MediatorDraft }
 import ./parts { Audience, Byline }
 import ./sender_draft { SenderDraft }
 import ./unsent { AskBeforeLeaving }
 
-pub view ThreadPanel(mediation: Overview, mediator: Text, thread: Thread) {
+pub view ThreadPanel(mediation: Overview, mediator: Text, thread: Thread, unread: Int) {
   live partner = if is_mediator(mediation) { thread.resident.name } else { mediator }
   live outsider = mediation.residents.first_where(it => it.id != thread.resident.id)?.name else ""
 
   // This is fixed as the thread appears, so that nothing folds while it's being read.
-  var folded = count_to_fold(mediation, thread)
+  var folded = count_to_fold(thread.entries, unread)
 
   <Audience is_private={true}>
     "Only you and {@partner} can read this. {@outsider} never sees it."
@@ -68,21 +69,6 @@ pub view ThreadPanel(mediation: Overview, mediator: Text, thread: Thread) {
   if is_open(mediation) {
     <Composer mediation={mediation} resident_id={thread.resident.id} partner={@partner}/>
   }
-}
-
-// A long thread begins at its last few messages, or at the first that's unread or on its way.
-fn count_to_fold(mediation: Overview, thread: Thread) -> Int {
-  unread = mediation.waiting.threads.first_where(
-    it => it.resident_id == thread.resident.id
-  )?.inbox.unread else 0
-  var count = max(0, thread.entries.size - 4), unread_left = unread
-  for entry in reverse thread.entries {
-    may_be_unread = unread_left > 0 or (unread > 0 and entry.stage is :held(_))
-    if may_be_unread or is_on_its_way(entry.stage) { count = min(count, entry.number - 1) }
-    if entry.stage is :private and not entry.is_mine { unread_left -= 1 }
-  }
-
-  count
 }
 
 view Composer(mediation: Overview, resident_id: Str, partner: Str) {

@@ -1,19 +1,13 @@
 // Asking for a mediator, as a resident sees it and as the staff do.
 import calls
-import form_state
 import widgets/dialog
 import ../../src/requests { Request }
 import ./new_mediation { NewMediation }
 import ./parts { Byline }
-import ./unsent { AskBeforeLeaving, AskToClose }
+import ./unsent { WritingDialog }
 
 pub view AskForHelp(on.close) {
-  var is_asking = false
-
-  <dialog.Dialog
-    aria-label="Ask the staff for a mediator"
-    on.close={if form_state.is_dirty("ask") { @is_asking = true } else { on.close() }}
-  >
+  <WritingDialog label="Ask the staff for a mediator" form_id="ask" on.close={on.close()}>
     <h2>"Trouble with a neighbor?"</h2>
     <p>
       "Any of the staff mediators can read this, and one will be in touch. No other resident sees it. If your neighbor is on the staff, they may see it, so speak to someone you trust instead."
@@ -26,7 +20,6 @@ pub view AskForHelp(on.close) {
         on.close()
       }
     >
-      <AskBeforeLeaving form_id="ask"/>
       <label>
         "Who is it with, and what is it about?" <textarea name="text" required></textarea>
       </label>
@@ -35,10 +28,7 @@ pub view AskForHelp(on.close) {
         <button class="primary">"Send to the staff"</button>
       </footer>
     </form>
-  </dialog.Dialog>
-  if @is_asking {
-    <AskToClose on.answer={if value { on.close() } else { @is_asking = false }}/>
-  }
+  </WritingDialog>
 }
 
 pub view OwnRequest(request: Request) {

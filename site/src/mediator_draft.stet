@@ -6,7 +6,7 @@ import ../../src/relay
 import ../../src/rows { Stage }
 import ./facts { is_on_its_way, whose_turn }
 import ./parts { ReasonForm }
-import ./unsent { AskBeforeLeaving }
+import ./unsent { TrackUnsent }
 
 type Activity = drafting | holding
 
@@ -69,7 +69,7 @@ view Response(
         on.close()
       }
     >
-      <AskBeforeLeaving form_id={form_id}/>
+      <TrackUnsent form_id={form_id}/>
       <label>
         "A calmer version, for {neighbor} to read"
         <textarea name="wording" value={last_wording(stage)} required autofocus></textarea>

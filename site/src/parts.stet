@@ -3,7 +3,7 @@ import avatar { Avatar }
 import icons { Icon }
 import locale
 import ../../src/rows { Reason }
-import ./unsent { AskBeforeLeaving }
+import ./unsent { TrackUnsent }
 
 // Each panel begins by saying who can read it.
 pub view Audience(is_private: Bool, children: view()) {
@@ -30,7 +30,7 @@ pub view ReasonForm(id: HtmlName, label: Str, submit: Str, on.send: Reason, on.c
   fn send(reason: Reason) { await on.send(reason) }
 
   <form id={id} autocomplete="off" on.submit={await send(form)}>
-    <AskBeforeLeaving form_id={id}/>
+    <TrackUnsent form_id={id}/>
     <label>{label} <textarea name="reason" required autofocus></textarea></label>
     <div class="row">
       <button class="primary">{submit}</button>

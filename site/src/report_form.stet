@@ -1,11 +1,9 @@
 // The dialog in which a resident reports on one term.
-import form_state
-import widgets/dialog
 import ../../src/agreement { AgreedTerm }
 import ../../src/reports
 import ../../src/rows { Verdict }
 import ./parts { Audience }
-import ./unsent { AskBeforeLeaving, AskToClose }
+import ./unsent { WritingDialog }
 
 pub table label_of(verdict: Verdict) -> Str {
   :working     => "Working"
@@ -20,12 +18,7 @@ pub table tone_of(verdict: Verdict) -> Literal {
 }
 
 pub view ReportForm(id: Str, mediator: Str, term: AgreedTerm, on.close) {
-  var is_asking = false
-
-  <dialog.AlertDialog
-    aria-label="Report on a term"
-    on.close={if form_state.is_dirty("report") { @is_asking = true } else { on.close() }}
-  >
+  <WritingDialog label="Report on a term" form_id="report" is_alert={true} on.close={on.close()}>
     <h2>"How is term {term.number} working?"</h2>
     <p class="words term-wording">{term.wording}</p>
     <form
@@ -36,7 +29,6 @@ pub view ReportForm(id: Str, mediator: Str, term: AgreedTerm, on.close) {
         on.close()
       }
     >
-      <AskBeforeLeaving form_id="report"/>
       <fieldset name="verdict">
         <legend class="sr-only">"How is it working?"</legend>
         for verdict in Verdict.all {
@@ -52,8 +44,5 @@ pub view ReportForm(id: Str, mediator: Str, term: AgreedTerm, on.close) {
         <button class="primary">"Send report"</button>
       </footer>
     </form>
-  </dialog.AlertDialog>
-  if @is_asking {
-    <AskToClose on.answer={if value { on.close() } else { @is_asking = false }}/>
-  }
+  </WritingDialog>
 }

@@ -5,7 +5,7 @@ import ../../src/mediations { Overview }
 import ../../src/rows { Reason }
 import ../../src/terms { Question }
 import ./facts { is_open }
-import ./unsent { AskBeforeLeaving }
+import ./unsent { TrackUnsent }
 
 pub view TermAnswer(mediation: Overview, question: Question, is_agreed: Bool) {
   match question.choice {
@@ -36,7 +36,7 @@ view Choices(id: Str, question: Question, is_agreed: Bool) {
   if @is_declining {
     form_id: HtmlName = "decline-{@number}"
     <form id={form_id} autocomplete="off" on.submit={await decline(form)}>
-      <AskBeforeLeaving form_id={form_id}/>
+      <TrackUnsent form_id={form_id}/>
       <label>
         "What would work better? (optional)" <textarea name="reason" autofocus></textarea>
       </label>

@@ -4,7 +4,7 @@ import editing { Draft }
 import icons { Icon }
 import widgets/dialog
 import ../../src/terms { Proposal, Stance }
-import ./unsent { AskBeforeLeaving }
+import ./unsent { TrackUnsent }
 
 // Starting points for the disputes that come up most.
 table Idea  | label: Str    | wording: Str {
@@ -26,7 +26,7 @@ pub view ProposeForm(id: Str) {
       @wording = ""
     }
   >
-    <AskBeforeLeaving form_id="propose"/>
+    <TrackUnsent form_id="propose"/>
     <label>
       "Propose a term" <textarea name="wording" value={edit @wording} required></textarea>
     </label>
@@ -106,7 +106,7 @@ view RewordForm(id: Str, proposal: Proposal, on.close) {
       on.close()
     }
   >
-    <AskBeforeLeaving form_id={form_id}/>
+    <TrackUnsent form_id={form_id}/>
     <label>"New wording" <textarea value={edit @draft} required autofocus></textarea></label>
     <small class="muted">"Any change clears both answers, and each resident is asked again."</small>
     <div class="row">

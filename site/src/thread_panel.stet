@@ -7,7 +7,7 @@ import ./folding { count_to_fold }
 import ./mediator_draft { MediatorDraft }
 import ./parts { Audience, Byline }
 import ./sender_draft { SenderDraft }
-import ./unsent { AskBeforeLeaving }
+import ./unsent { TrackUnsent }
 
 pub view ThreadPanel(mediation: Overview, mediator: Text, thread: Thread, unread: Int) {
   live partner = if is_mediator(mediation) { thread.resident.name } else { mediator }
@@ -84,7 +84,7 @@ view Composer(mediation: Overview, resident_id: Str, partner: Str) {
       form.reset()
     }
   >
-    <AskBeforeLeaving form_id={form_id}/>
+    <TrackUnsent form_id={form_id}/>
     <label>
       "Write to {partner}"
       <textarea id={if not is_mediator(mediation) { "composer" }} name="text" required></textarea>

@@ -14,8 +14,8 @@ var form_ids = Set<Text>()
 live has_words = @form_ids.any(id => form_state.is_dirty(id))
 var is_signing_out = false
 
-// Goes in each form that people write in.
-pub view AskBeforeLeaving(form_id: Str) {
+// Goes in each form that people write in, so that the questions below know of its words.
+pub view TrackUnsent(form_id: Str) {
   task list_form {
     restart on form_id
 
@@ -61,14 +61,35 @@ view AskToLeave(on.answer: Bool) {
   <Question text={leaving_question} no="Stay" yes="Leave and lose it" on.answer={on.answer(value)}/>
 }
 
-// For a dialog that holds words, after Escape or a click beside it.
-pub view AskToClose(on.answer: Bool) {
-  <Question
-    text="What you've written hasn't been sent. Close and lose it?"
-    no="Keep writing"
-    yes="Close and lose it"
-    on.answer={on.answer(value)}
-  />
+// A dialog whose form people write in. If anything is entered there, Escape or a click beside it
+// asks before it closes. An alert takes no notice of such a click.
+pub view WritingDialog(
+  label: Str,
+  form_id: Str,
+  is_alert: Bool = false,
+  children: view(),
+  on.close,
+) {
+  var is_asking = false
+
+  fn dismiss() {
+    if form_state.is_dirty(form_id) { @is_asking = true } else { on.close() }
+  }
+
+  <TrackUnsent form_id={form_id}/>
+  if is_alert {
+    <dialog.AlertDialog aria-label={label} on.close={dismiss()}>children()</dialog.AlertDialog>
+  } else {
+    <dialog.Dialog aria-label={label} on.close={dismiss()}>children()</dialog.Dialog>
+  }
+  if @is_asking {
+    <Question
+      text="What you've written hasn't been sent. Close and lose it?"
+      no="Keep writing"
+      yes="Close and lose it"
+      on.answer={if value { on.close() } else { @is_asking = false }}
+    />
+  }
 }
 
 view Question(text: Str, no: Str, yes: Str, on.answer: Bool) {

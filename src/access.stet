@@ -2,7 +2,9 @@
 // lists each function here that does. Those about a mediation take a Seat, from seats.stet.
 import server/backend { Staff, User }
 import server/private_rows
-import ./rows { Answer, Delivery, HelpRequest, Message, MessageKey, ReadKey, Reading, Report, ReportKey, Term }
+import ./rows {
+  Answer, Delivery, HelpRequest, Message, MessageKey, ReadKey, Reading, Report, ReportKey, Term,
+}
 import ./seats { Seat }
 import ./state { State }
 

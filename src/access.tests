@@ -2,14 +2,14 @@ import calls { Edit, Seen }
 import server/access_test { Customer }
 import server/scenarios { Reply, TestClient, anonymous }
 import server/two_worlds
-import ./account { signed_in }
 import ./agreement
 import ./cast { Cast }
 import ./follow_ups
+import ./helpers { invited, signed_in }
 import ./main { play }
 import ./mediations
 import ./oversight
-import ./people { invited }
+import ./people
 import ./relay
 import ./reports
 import ./requests

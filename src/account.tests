@@ -1,37 +1,13 @@
-// Scenes get their users from `signed_in`, and from `invited` in people.tests.
 import calls { Seen }
 import test_tabs { BrowserTab, css, open_tab }
-import server/scenarios {
-  Checkpoint, Reply, TestClient, anonymous, as_user, becomes_true, checkpoint, kill, last_as_reply,
-  start, wait,
-}
+import server/scenarios { kill, start, wait }
 import ./cast { Cast }
+import ./helpers { invited, is_signed_out, limit_notice, sign_in_by_form, signed_in }
 import ./main { play }
-import ./people { invited }
-import ./threads
+import ./people
 import ./relay
 import ./requests
-
-// Returns the code in the newest mail to them, which starts with that or with a link that ends in
-// it.
-pub fn mailed_code(name: Str, since: Checkpoint) -> Text {
-  to_them: Text = "MAIL {name.lower_ascii()}@example.com"
-  expect becomes_true(20s, () => not since.outgoing_calls(to_them).is_empty())
-  line = copy last_as_reply(since.outgoing_calls(to_them)).body.lines()[0]
-  Text(line.cut('#').1 else line)
-}
-
-// The settings in `play` add a coordinator, who is `signed_in("admin")`.
-pub fn signed_in(name: Str) -> TestClient {
-  signing_in = Server.account.sign_in("{name}@example.com", "a-password")
-  as_user(name).with_login(anonymous().post_call(signing_in))
-}
-
-pub fn sign_in_by_form(tab: BrowserTab, name: Str, password: Str) {
-  tab.type("Email", "{name}@example.com")
-  tab.type("Password", password)
-  tab.click("Sign in")
-}
+import ./threads
 
 test "signing in takes the right password, which its owner can change" with scenarios, test_tabs {
   play(() => {
@@ -48,12 +24,6 @@ test "signing in takes the right password, which its owner can change" with scen
 }
 
 // ## Walking away
-
-const limit_notice = "You'll be signed out after 30 minutes without using Go-Between."
-
-fn is_signed_out(person: TestClient) -> Bool {
-  person.post_call(Server.account.me()).status() == 401
-}
 
 test "half an hour after Ann walks away she's signed out, and only she gets her half message back"
     with scenarios, test_tabs {

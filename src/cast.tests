@@ -2,18 +2,19 @@
 import calls { Edit, Seen }
 import test_tabs { BrowserTab }
 import server/scenarios { TestClient }
-import ./account { signed_in }
+import ./account
+import ./agreement
+import ./follow_ups
+import ./helpers { invited, signed_in }
 import ./main { save_as_coordinator }
-import ./people { invited }
+import ./mediations
+import ./people
+import ./relay
+import ./reports
 import ./roles { Role }
 import ./rows { CheckInDays, Choice, Note, Stage, Verdict, Wording, Words }
 import ./terms { Question }
-import ./mediations
 import ./threads
-import ./relay
-import ./agreement
-import ./follow_ups
-import ./reports
 
 // Mia mediates between the residents Ann and Bo, in the mediation whose id is `id`.
 pub data Cast {

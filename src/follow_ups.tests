@@ -1,15 +1,12 @@
 import test_tabs { css }
 import time
-import server/scenarios { Checkpoint, checkpoint, kill, move_clock, start, wait }
-import ./account { signed_in }
+import server/scenarios { checkpoint, kill, move_clock, start, wait }
 import ./cast { Cast, Loss }
+import ./helpers { invited, nudged, signed_in, to_do }
 import ./main { play }
 import ./mediations
-import ./nudges { nudged }
 import ./oversight
-import ./people { invited }
 import ./reports
-import ./waiting { to_do }
 
 with scenarios
 

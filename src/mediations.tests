@@ -2,14 +2,14 @@ import calls { Edit }
 import tasks
 import test_tabs { css }
 import server/scenarios { TestClient, anonymous, checkpoint, wait }
-import ./account { signed_in }
 import ./cast { Cast, Loss }
-import ./people { invited }
+import ./helpers { invited, signed_in }
 import ./main { play }
-import ./threads
+import ./oversight
+import ./people
 import ./relay
 import ./terms
-import ./oversight
+import ./threads
 
 test "a newcomer has no mediations, and a visitor is asked to sign in" with scenarios {
   play(() => {

@@ -1,25 +1,18 @@
 import calls { Seen }
-import server/scenarios { Checkpoint, checkpoint, kill, set_peer, start, wait }
-import ./account { signed_in }
+import server/scenarios { checkpoint, kill, set_peer, start, wait }
+import ./account
 import ./cast { Cast, Loss }
+import ./helpers { invited, nudged, signed_in }
 import ./main { play }
 import ./mediations
 import ./oversight
+import ./people
 import ./relay
-import ./people { invited }
 import ./requests
-import ./threads
 import ./terms
+import ./threads
 
 with scenarios
-
-// Lets the nudges go out, and returns the name that each went to.
-pub fn nudged(since: Checkpoint) -> List<Text> {
-  wait(10m)
-  ["admin", "ann", "bo", "mia"].flat_map(
-    name => since.outgoing_calls("MAIL {name}@example.com").map(_ => Text(name))
-  )
-}
 
 test "each step of a message nudges just whoever is next" {
   play(() => {

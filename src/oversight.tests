@@ -1,9 +1,9 @@
 import test_tabs { css }
 import server/scenarios { wait }
-import ./account { signed_in }
 import ./cast { Cast }
+import ./helpers { invited, signed_in }
 import ./main { play, save_as_coordinator }
-import ./people { invited }
+import ./people
 import ./relay
 import ./threads
 

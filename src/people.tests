@@ -1,28 +1,16 @@
 import tasks
 import test_tabs { css }
 import server/scenarios { TestClient, anonymous, checkpoint, wait }
-import ./account { mailed_code, signed_in }
+import ./account
 import ./cast { Cast }
+import ./helpers { id_of, invited, mailed_code, signed_in }
 import ./main { play, save_as_coordinator }
+import ./mediations
+import ./oversight
 import ./people
 import ./reset
 import ./roles { Role }
-import ./mediations
-import ./oversight
 import ./threads
-
-// Returns someone whom the coordinator has invited, and their account's id.
-pub fn invited(name: Str, role: Role = :resident) -> (TestClient, Text) {
-  (admin, since) = (signed_in("admin"), checkpoint())
-  admin.send(Server.people.invite(name, "{name}@example.com", role))
-  anonymous().send(Server.reset.set_password(mailed_code(name, since), "a-password"))
-  (signed_in(name), id_of(admin, name))
-}
-
-fn id_of(staff: TestClient, name: Str) -> Text {
-  everyone = staff.send(Server.people.list())
-  copy (everyone.first_where(it => it.email == "{name}@example.com") else panic("not listed")).id
-}
 
 test "a coordinator invites someone as a mediator, demotes them, and disables them"
     with scenarios, test_tabs {

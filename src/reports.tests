@@ -1,16 +1,15 @@
 import calls { Seen }
 import test_tabs { BrowserTab, css }
 import server/scenarios { TestClient, checkpoint, kill, start, wait }
-import ./account { signed_in }
 import ./cast { Cast }
 import ./follow_ups
+import ./helpers { invited, nudged, signed_in, to_do }
 import ./main { play }
 import ./mediations
-import ./nudges { nudged }
 import ./oversight
-import ./people { invited }
+import ./people
 import ./threads
-import ./waiting { to_do }
+import ./waiting
 
 with scenarios
 

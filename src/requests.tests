@@ -1,10 +1,10 @@
 import tasks
 import test_tabs { css }
 import server/scenarios { wait }
-import ./account { signed_in }
 import ./cast { Cast }
+import ./helpers { invited, signed_in }
 import ./main { play }
-import ./people { invited }
+import ./people
 
 with scenarios
 

@@ -15,7 +15,8 @@ import ./reports
 import ./requests
 import ./roles { Role }
 import ./rows {
-  AnswerKey, Choice, MessageKey, Note, ReadKey, Reading, Reason, ReportKey, Stage, Verdict, Wording, Words,
+  AnswerKey, Choice, MessageKey, Note, ReadKey, Reading, Reason, ReportKey, Stage, Verdict, Wording,
+  Words,
 }
 import ./seats { Seat }
 import ./state { State }

@@ -3,8 +3,8 @@
 import calls { Seen }
 import server/scenarios { Reply, wait }
 import server/two_worlds
-import ./account { signed_in }
 import ./cast { Cast }
+import ./helpers { signed_in }
 import ./main { play }
 import ./reports
 import ./requests

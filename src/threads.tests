@@ -2,8 +2,9 @@ import calls { Edit, Seen }
 import test_tabs { css }
 import server/scenarios { TestClient, becomes_true, wait }
 import ./cast { Cast }
+import ./helpers { invited }
 import ./main { play }
-import ./people { invited }
+import ./people
 import ./relay
 
 with scenarios

@@ -1,8 +1,9 @@
 // What becomes of words that haven't been sent, in each box that people write in.
 import test_tabs { BrowserTab, css }
 import server/scenarios { wait }
-import ./account { WayOut, leaving_question, sign_in_by_form, try_to_leave }
+import ./account { WayOut, leaving_question, try_to_leave }
 import ./cast { Cast }
+import ./helpers { sign_in_by_form }
 import ./main { play }
 
 with scenarios

@@ -1,21 +1,14 @@
 import calls { Seen }
 import test_tabs { css }
-import server/scenarios { TestClient, kill, start, wait }
-import ./account { signed_in }
+import server/scenarios { kill, start, wait }
 import ./cast { Cast }
+import ./helpers { signed_in, to_do }
 import ./main { play }
-import ./threads
-import ./terms
 import ./relay
+import ./terms
+import ./threads
 
 with scenarios
-
-pub fn to_do(person: TestClient) -> List<Text> {
-  tab = person.open_tab("/")
-  badges = tab.texts(css(".to-do .badge"))
-  tab.close()  // An open page would make a wait of days slow.
-  badges
-}
 
 // Ann has sent two messages across, and has one drafted and two that aren't. Mia has written to Ann
 // once. Of four terms, Ann has accepted one, Bo has declined two, and one has been removed.

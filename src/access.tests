@@ -8,7 +8,6 @@ import ./follow_ups
 import ./helpers { invited, signed_in }
 import ./main { play }
 import ./mediations
-import ./oversight
 import ./people
 import ./relay
 import ./reports
@@ -157,7 +156,7 @@ fn set_up_users(name: Str) -> Customer {
   coordinator.send(Server.people.set_role(invited("boss-{name}").1, :coordinator))
   old_id = leaver.send(Server.mediations.open("Parking, {name}", ann_id, bo_id))
   leaver.send(Server.mediations.close(old_id, Seen.of([]), Map()))
-  coordinator.send(Server.oversight.hand_over(old_id, Seen.of(leaver_id), mia_id))
+  coordinator.send(Cast { ..cast, id: old_id }.handover(mia_id, from_id: leaver_id))
   mia.send(Server.relay.draft(cast.id, ann_id, 2, Seen.of(draft), "Can we talk, {name}?"))
   threat = cast.ann_writes("You'll be sorry, {name}.")
   mia.send(Server.relay.hold(cast.id, ann_id, threat, Seen.of(:needs_draft), "No, {name}."))

@@ -135,7 +135,7 @@ test "nothing that happens with nobody at the computer keeps its session alive"
         start([])
       }
       :lost_and_regained => {
-        cast.lose_mia(:demoted)
+        cast.befall_mia(:demoted)
         wait(1m)
         signed_in("admin").send(Server.people.set_role(mia_id, :mediator))
       }
@@ -175,7 +175,7 @@ fn leave_on_screen(cast: Cast, leftover: Leftover) -> (BrowserTab, Text) {
     }
     :error_page => {
       tab.type("Write to ann", "It started in")
-      cast.lose_mia(:demoted)
+      cast.befall_mia(:demoted)
     }
   }
 

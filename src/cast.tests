@@ -1,13 +1,14 @@
 // The people whom most scenes start with.
-import calls { Edit, Seen }
+import calls { Edit, ExportCall, Seen }
 import test_tabs { BrowserTab }
 import server/scenarios { TestClient }
 import ./account
 import ./agreement
 import ./follow_ups
-import ./helpers { invited, signed_in }
+import ./helpers { id_of, invited, signed_in }
 import ./main { save_as_coordinator }
 import ./mediations
+import ./oversight
 import ./people
 import ./relay
 import ./reports
@@ -39,6 +40,9 @@ pub fn Cast.signed_in_again(self) -> Cast {
   Cast { ..self, mia: signed_in("mia"), ann: signed_in("ann"), bo: signed_in("bo") }
 }
 
+// Opens the mediation's screen.
+pub fn Cast.open(self, person: TestClient) -> BrowserTab { person.open_tab("/mediations/{@id}") }
+
 // Only an earlier release could make Bo a coordinator, and he now counts as a mediator.
 pub fn Cast.promote_bo(self, role: Role) {
   if role is :coordinator {
@@ -48,6 +52,38 @@ pub fn Cast.promote_bo(self, role: Role) {
   }
 
   expect @bo.send(Server.account.me()).role is :mediator
+}
+
+// ## What becomes of Mia
+
+// `is_loss` is whether she can no longer mediate, and has nobody in her place.
+pub table Fate         | is_loss: Bool {
+  stays                | false
+  handed_over          | false  // to the coordinator
+  disabled             | true
+  demoted              | true
+  neighbor_of_ann      | true
+  neighbor_of_bo       | true
+  coordinator_neighbor | true  // Bo's, as an earlier release could have saved her
+}
+
+pub fn each_fate() -> Fate { Fate.all[each(0..Fate.all.size)] }
+
+pub fn each_loss() -> Fate {
+  losses = Fate.all.filter(fate => fate.is_loss)
+  losses[each(0..losses.size)]
+}
+
+pub fn Cast.befall_mia(self, fate: Fate) {
+  match fate {
+    :stays => {}
+    :handed_over => @hand_over(id_of(@mia, "admin"))
+    :disabled => signed_in("admin").send(Server.people.set_disabled(@mia_id, true))
+    :demoted => signed_in("admin").send(Server.people.set_role(@mia_id, :resident))
+    :neighbor_of_ann => @mia_falls_out_with(@ann_id, :mediator)
+    :neighbor_of_bo => @mia_falls_out_with(@bo_id, :mediator)
+    :coordinator_neighbor => @mia_falls_out_with(@bo_id, :coordinator)
+  }
 }
 
 // Mia leaves the staff, and has a dispute of her own with this resident. She then has `role`.
@@ -62,20 +98,16 @@ pub fn Cast.mia_falls_out_with(self, resident_id: Str, role: Role) {
   }
 }
 
-// The ways in which Mia can stop being able to mediate, with nobody in her place.
-pub type Loss = disabled | demoted | neighbor_of_ann | neighbor_of_bo
-
-pub fn Cast.lose_mia(self, loss: Loss) {
-  match loss {
-    :disabled => signed_in("admin").send(Server.people.set_disabled(@mia_id, true))
-    :demoted => signed_in("admin").send(Server.people.set_role(@mia_id, :resident))
-    :neighbor_of_ann => @mia_falls_out_with(@ann_id, :mediator)
-    :neighbor_of_bo => @mia_falls_out_with(@bo_id, :mediator)
-  }
+// The call that hands the mediation on, by default from Mia, for a test that chooses who sends it.
+pub fn Cast.handover(self, to_id: Str, from_id: Text? = none) -> ExportCall<()> {
+  Server.oversight.hand_over(@id, Seen.of(from_id else @mia_id), to_id)
 }
 
-// Opens the mediation's screen.
-pub fn Cast.open(self, person: TestClient) -> BrowserTab { person.open_tab("/mediations/{@id}") }
+pub fn Cast.hand_over(self, to_id: Str, from_id: Text? = none) {
+  signed_in("admin").send(@handover(to_id, from_id: from_id))
+}
+
+// ## Messages and terms
 
 // Has Ann write something to pass on, and returns its number.
 pub fn Cast.ann_writes(self, text: Str) -> Int {

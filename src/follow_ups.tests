@@ -1,11 +1,10 @@
 import test_tabs { css }
 import time
 import server/scenarios { checkpoint, kill, move_clock, start, wait }
-import ./cast { Cast, Loss }
+import ./cast { Cast }
 import ./helpers { invited, nudged, signed_in, to_do }
 import ./main { play }
 import ./mediations
-import ./oversight
 import ./reports
 
 with scenarios
@@ -315,7 +314,7 @@ test "reopening cancels the check-in or its reminder, and losing the mediator do
     if is_reopened {
       signed_in("mia").send(Server.mediations.reopen(cast.id))
     } else {
-      cast.lose_mia(:disabled)
+      cast.befall_mia(:disabled)
     }
 
     wait(10m)
@@ -480,7 +479,7 @@ test "it takes each resident's report on each term to finish, and Max then sees 
     cast.report(cast.ann, 2, :working)
     cast.report(cast.bo, 1, :working)
     expect status("mia") == all_finished(20)
-    signed_in("admin").send(Server.oversight.hand_over(cast.id, Seen.of(cast.mia_id), max_id))
+    cast.hand_over(max_id)
     expect status("max") == all_finished(20)
   })
 }
@@ -555,7 +554,7 @@ test "a follow-up that loses its mediator needs one, and a handover keeps its da
     check_in_at = cast.check_in_at()
     wait(48h)
     (since, coordinator) = (checkpoint(), signed_in("admin"))
-    cast.lose_mia(each(Loss.disabled, :demoted))
+    cast.befall_mia(each(:disabled, :demoted))
     expect nudged(since) == ["admin"]
     expect coordinator.open_tab("/").texts(css(".alert")) == ["1 mediation needs a mediator"]
     office = coordinator.open_tab("/oversight")
@@ -567,7 +566,7 @@ test "a follow-up that loses its mediator needs one, and a handover keeps its da
       expect tab.screen().contains("This mediation has no mediator right now.")
     }
 
-    coordinator.send(Server.oversight.hand_over(cast.id, Seen.of(cast.mia_id), max_id))
+    cast.hand_over(max_id)
     wait(3s)
     expect office.texts(css("tbody .badge")) == ["Closed", "Being followed up"]
     expect office.texts(css("tbody .check-in")) == ["Check-in Mar 15, 2027"]

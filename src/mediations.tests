@@ -2,10 +2,9 @@ import calls { Edit }
 import tasks
 import test_tabs { css }
 import server/scenarios { TestClient, anonymous, checkpoint, wait }
-import ./cast { Cast, Loss }
+import ./cast { Cast, Fate, each_loss }
 import ./helpers { invited, signed_in }
 import ./main { play }
-import ./oversight
 import ./people
 import ./relay
 import ./terms
@@ -77,8 +76,8 @@ test "a mediator who has since had a dispute with a resident doesn't get their m
     with scenarios {
   play(() => {
     cast = Cast()
-    Cast { id, mia, ann_id, bo_id, .. } = cast
-    cast.mia_falls_out_with(each(ann_id, bo_id), :mediator)
+    Cast { id, mia, .. } = cast
+    cast.befall_mia(each(:neighbor_of_ann, :neighbor_of_bo))
     _ = cast.ann_writes("Mia's dog scares me.")
     expect mia.send(Server.threads.list(id)) fails e and e.kind is :not_found
     expect mia.send(Server.terms.propose(id, "Move out")) fails e and e.kind is :not_found
@@ -348,7 +347,7 @@ test "both residents see that there's no mediator, in the same words, until a ha
     screens = [cast.ann, cast.bo].map(person => cast.open(person))
     homes = [cast.ann, cast.bo].map(person => person.open_tab("/"))
     screens[0].type("Write to mia", "Slob!")
-    cast.lose_mia(Loss.all[each(0..Loss.all.size)])
+    cast.befall_mia(each_loss())
     wait(3s)
     for tab in screens { expect tab.texts(css(".alert")) == [no_mediator] }
     for tab in homes {
@@ -358,7 +357,7 @@ test "both residents see that there's no mediator, in the same words, until a ha
     expect screens[0].is_visible("Waiting for a draft from the next mediator")
     screens[0].click("Send to the next mediator")
 
-    signed_in("admin").send(Server.oversight.hand_over(cast.id, Seen.of(cast.mia_id), max_id))
+    cast.hand_over(max_id)
     wait(3s)
     for tab in screens + homes { expect not tab.screen().contains("no mediator") }
     expect screens[0].texts(css(".draft .status")) == List.filled(2, "Waiting for a draft from max")
@@ -376,7 +375,7 @@ test "nothing on a resident's screens names a lost mediator, and they can still 
     drafts = [3, 4].map(number => cast.mia_drafts(cast.ann_writes("Ugh {number}."), "Hush."))
     for wording in ["No TV", "No guests"] { cast.propose(wording) }
     cast.both_accept(1)
-    cast.lose_mia(each(:disabled, :demoted))
+    cast.befall_mia(each(:disabled, :demoted))
     ann.send(Server.relay.send_back(id, 3, drafts[0], "Too soft."))
     cast.answer(ann, 2, :accepted)
     for person in [ann, cast.bo] {
@@ -402,10 +401,10 @@ test "the notice goes when the mediator is back, and is never on a closed mediat
     closed_id = mia.send(Server.mediations.open("Parking", ann_id, bo_id))
     mia.send(Server.mediations.close(closed_id, Seen.of([]), Map()))
     (loss, return_of_mia) = each(
-      (Loss.demoted, Server.people.set_role(mia_id, :mediator)),
-      (Loss.disabled, Server.people.set_disabled(mia_id, false)),
+      (Fate.demoted, Server.people.set_role(mia_id, :mediator)),
+      (Fate.disabled, Server.people.set_disabled(mia_id, false)),
     )
-    cast.lose_mia(loss)
+    cast.befall_mia(loss)
     for person in [ann, coordinator] {
       expect person.send(Server.mediations.stranded_ids()) == [id]
     }

@@ -1,11 +1,9 @@
 import calls { Seen }
 import server/scenarios { checkpoint, kill, set_peer, start, wait }
-import ./account
-import ./cast { Cast, Loss }
+import ./cast { Cast, each_fate }
 import ./helpers { invited, nudged, signed_in }
 import ./main { play }
 import ./mediations
-import ./oversight
 import ./people
 import ./relay
 import ./requests
@@ -69,29 +67,13 @@ test "a former mediator who is now Ann's neighbor isn't emailed when she writes"
   })
 }
 
-type Departure = stays | demoted | handed_over | neighbor_of_ann | neighbor_of_bo
-
-fn see_mia_off(cast: Cast, departure: Departure) {
-  coordinator = signed_in("admin")
-  match departure {
-    :stays => {}
-    :demoted => coordinator.send(Server.people.set_role(cast.mia_id, :resident))
-    :handed_over => {
-      to_id = coordinator.send(Server.account.me()).id
-      coordinator.send(Server.oversight.hand_over(cast.id, Seen.of(cast.mia_id), to_id))
-    }
-    :neighbor_of_ann => cast.mia_falls_out_with(cast.ann_id, :mediator)
-    :neighbor_of_bo => cast.mia_falls_out_with(cast.bo_id, :coordinator)
-  }
-}
-
 test "whatever a resident does, the staff who are emailed are just those who can open the mediation" {
   play(() => {
     cast = Cast()
     Cast { id, ann, ann_id, .. } = cast
     seen = cast.mia_drafts(cast.ann_writes("Shut up!"), "Quieter, please.")
     cast.propose("No TV")
-    see_mia_off(cast, Departure.all[each(0..Departure.all.size)])
+    cast.befall_mia(each_fate())
     (call, is_for_mediator) = [
       (Server.threads.write(id, ann_id, "I'm afraid.", :keep_private), true),
       (Server.threads.write(id, ann_id, "Slob!", :pass_on), true),
@@ -104,8 +86,8 @@ test "whatever a resident does, the staff who are emailed are just those who can
     since = checkpoint()
     ann.send(call)
     emailed = nudged(since)
-    for name in ["admin", "mia"] {
-      can_open = signed_in(name).post_call(Server.mediations.one(id)).status() == 200
+    for (name, person) in [("admin", signed_in("admin")), ("mia", cast.mia)] {
+      can_open = person.post_call(Server.mediations.one(id)).status() == 200
       expect emailed.has(name) == (is_for_mediator and can_open)
     }
   })
@@ -134,7 +116,7 @@ test "a burst of terms makes one email each, even across a restart, and an answe
 test "a request nudges the staff, apart from any who have left" {
   play(() => {
     cast = Cast()
-    cast.lose_mia(:disabled)
+    cast.befall_mia(:disabled)
     wait(10m)
     since = checkpoint()
     cast.ann.send(Server.requests.ask("The smoke"))
@@ -176,7 +158,7 @@ test "each coordinator gets one email when mediations lose their mediator, and n
     cast.promote_bo(:coordinator)
     wait(10m)
     since = checkpoint()
-    cast.lose_mia(each(Loss.disabled, :demoted))
+    cast.befall_mia(each(:disabled, :demoted))
     _ = cast.ann_writes("Shut up!")
     expect nudged(since) == ["admin"]
     expect since.outgoing_calls("MAIL cora@example.com").size == 1
@@ -184,25 +166,14 @@ test "each coordinator gets one email when mediations lose their mediator, and n
   })
 }
 
-type History = mediating | closed | followed_up | handed_over | disabled | demoted | neighbor
-
 test "a change to an account emails the coordinator just when a mediation newly needs a mediator" {
+  set_time_limit(2m)
   play(() => {
     (cast, coordinator) = (Cast(), signed_in("admin"))
-    match History.all[each(0..History.all.size)] {
-      :mediating => {}
-      :closed => cast.close(none)
-      :followed_up => {
-        cast.propose("No TV")
-        cast.both_accept(1)
-        cast.close(14)
-      }
-      :handed_over => see_mia_off(cast, :handed_over)
-      :disabled => cast.lose_mia(:disabled)
-      :demoted => cast.lose_mia(:demoted)
-      :neighbor => cast.lose_mia(:neighbor_of_bo)
-    }
-
+    cast.propose("No TV")
+    cast.both_accept(1)
+    if each(false, true) { cast.close(each(none, some(14))) }
+    cast.befall_mia(each_fate())
     wait(10m)
     (since, before) = (checkpoint(), coordinator.send(Server.mediations.stranded_ids()))
     coordinator.send(

@@ -3,7 +3,6 @@ import server/scenarios { wait }
 import ./cast { Cast }
 import ./helpers { invited, signed_in }
 import ./main { play, save_as_coordinator }
-import ./people
 import ./relay
 import ./threads
 
@@ -32,13 +31,7 @@ test "a handover lets the new mediator in, shuts the old one out, and is shown t
 test "a mediation whose mediator has left is pointed out" with test_tabs {
   play(() => {
     (cast, coordinator) = (Cast(), signed_in("admin"))
-    coordinator.send(
-      if each(true, false) {
-        Server.people.set_disabled(cast.mia_id, true)
-      } else {
-        Server.people.set_role(cast.mia_id, :resident)
-      }
-    )
+    cast.befall_mia(each(:disabled, :demoted))
     expect coordinator.open_tab("/oversight").texts(css("tbody .badge")) == ["Needs a mediator"]
   })
 }
@@ -46,7 +39,7 @@ test "a mediation whose mediator has left is pointed out" with test_tabs {
 test "a coordinator's first screen counts the open mediations that need a mediator" with test_tabs {
   play(() => {
     (cast, (max, max_id), coordinator) = (Cast(), invited("max", :mediator), signed_in("admin"))
-    Cast { id, mia, mia_id, ann_id, bo_id, .. } = cast
+    Cast { mia, ann_id, bo_id, .. } = cast
     [closed_id, other_id] = ["Parking", "The dog"].map(
       topic => mia.send(Server.mediations.open(topic, ann_id, bo_id))
     ) else never
@@ -54,14 +47,14 @@ test "a coordinator's first screen counts the open mediations that need a mediat
     home = coordinator.open_tab("/")
     expect home.count(css(".alert")) == 0
 
-    cast.lose_mia(each(:disabled, :demoted))
+    cast.befall_mia(each(:disabled, :demoted))
     wait(3s)
     expect home.texts(css(".alert")) == ["2 mediations need a mediator"]
     for person in [max, cast.ann] { expect person.open_tab("/").count(css(".alert")) == 0 }
-    coordinator.send(Server.oversight.hand_over(other_id, Seen.of(mia_id), max_id))
+    Cast { ..cast, id: other_id }.hand_over(max_id)
     wait(3s)
     expect home.texts(css(".alert")) == ["1 mediation needs a mediator"]
-    coordinator.send(Server.oversight.hand_over(id, Seen.of(mia_id), max_id))
+    cast.hand_over(max_id)
     wait(3s)
     expect home.count(css(".alert")) == 0
   })
@@ -71,10 +64,10 @@ test "one whose mediator has become a neighbor is pointed out, until it's handed
     with test_tabs {
   play(() => {
     (cast, (_, max_id), coordinator) = (Cast(), invited("max", :mediator), signed_in("admin"))
-    cast.mia_falls_out_with(cast.ann_id, :mediator)
+    cast.befall_mia(:neighbor_of_ann)
     office = coordinator.open_tab("/oversight")
     expect office.texts(css("tbody .badge")) == ["Open", "Needs a mediator"]
-    coordinator.send(Server.oversight.hand_over(cast.id, Seen.of(cast.mia_id), max_id))
+    cast.hand_over(max_id)
     wait(3s)
     expect office.texts(css("tbody .badge")) == ["Open", "Open"]
   })
@@ -82,7 +75,8 @@ test "one whose mediator has become a neighbor is pointed out, until it's handed
 
 test "a handover takes a coordinator who is up to date, and staff who aren't in the dispute" {
   play(() => {
-    Cast { id, mia, mia_id, ann, ann_id, .. } = Cast()
+    cast = Cast()
+    Cast { mia, ann, ann_id, .. } = cast
     (coordinator, (_, max_id), (_, cy_id)) =
       (signed_in("admin"), invited("max", :mediator), invited("cy"))
     save_as_coordinator(ann_id)
@@ -92,11 +86,10 @@ test "a handover takes a coordinator who is up to date, and staff who aren't in 
       (coordinator, ann_id, "Nobody can mediate their own dispute."),
       (coordinator, cy_id, "Choose someone who is on the staff now."),
     ] {
-      expect caller.send(Server.oversight.hand_over(id, Seen.of(mia_id), to_id)) fails e
-        and e.message == refusal
+      expect caller.send(cast.handover(to_id)) fails e and e.message == refusal
     }
 
-    to_max = Server.oversight.hand_over(id, Seen.of(mia_id), max_id)
+    to_max = cast.handover(max_id)
     coordinator.send(to_max)
     expect coordinator.send(to_max) fails e and e.code == "changed_elsewhere"
   })
@@ -105,7 +98,7 @@ test "a handover takes a coordinator who is up to date, and staff who aren't in 
 test "a neighbor on the staff can't become the mediator of a resident's other dispute" {
   play(() => {
     (cast, (_, cy_id), (_, di_id)) = (Cast(), invited("cy"), invited("di"))
-    Cast { mia, bo, mia_id, ann_id, bo_id, .. } = cast
+    Cast { mia, bo, ann_id, bo_id, .. } = cast
     cast.promote_bo(:coordinator)
     (first_id, second_id) = each((ann_id, cy_id), (cy_id, ann_id))
     refusal = "Nobody can mediate for someone they've had a dispute with."
@@ -113,7 +106,7 @@ test "a neighbor on the staff can't become the mediator of a resident's other di
       and e.message == refusal
 
     id = mia.send(Server.mediations.open("Parking", first_id, second_id))
-    to_bo = Server.oversight.hand_over(id, Seen.of(mia_id), bo_id)
+    to_bo = Cast { ..cast, id }.handover(bo_id)
     expect signed_in("admin").send(to_bo) fails e and e.message == refusal
     expect bo.send(to_bo) fails e and e.message == "Only a coordinator can do that."
 
@@ -127,7 +120,7 @@ test "after a handover, what the first mediator held back isn't put down to the 
     (cast, (_, max_id)) = (Cast(), invited("max", :mediator))
     number = cast.ann_writes("You'll be sorry.")
     cast.mia.send(Server.relay.hold(cast.id, cast.ann_id, number, Seen.of(:needs_draft), "No."))
-    signed_in("admin").send(Server.oversight.hand_over(cast.id, Seen.of(cast.mia_id), max_id))
+    cast.hand_over(max_id)
     expect cast.open(cast.ann).texts(css(".draft p"))
       == ["This was held back. Nothing was sent.", "“No.”"]
   })
@@ -152,7 +145,7 @@ test "a handover doesn't change what a thread says has happened" with test_tabs 
     // A byline says "You" to its author, so that does differ between the two mediators.
     told = css(".message > :not(.byline)")
     before = [ann, mia].map(person => cast.open(person).texts(told))
-    signed_in("admin").send(Server.oversight.hand_over(id, Seen.of(cast.mia_id), max_id))
+    cast.hand_over(max_id)
     expect [ann, max].map(person => cast.open(person).texts(told)) == before
   })
 }

@@ -227,7 +227,7 @@ test "a neighbor who was saved as a coordinator has only a mediator's powers"
     cast.promote_bo(:coordinator)
     for reply in [
       bo.post_call(Server.oversight.list()),
-      bo.post_call(Server.oversight.hand_over(other_id, calls.Seen.of(mia_id), max_id)),
+      bo.post_call(Cast { ..cast, id: other_id }.handover(max_id)),
       bo.post_call(Server.people.set_disabled(mia_id, true)),
       bo.post_call(Server.people.set_disabled(mia_id, false)),
       bo.post_call(Server.people.set_disabled(id_of(bo, "admin"), true)),

@@ -6,7 +6,6 @@ import ./follow_ups
 import ./helpers { invited, nudged, signed_in, to_do }
 import ./main { play }
 import ./mediations
-import ./oversight
 import ./people
 import ./threads
 import ./waiting
@@ -105,13 +104,13 @@ test "Ann can report with no mediator, and a handover takes her report from Mia 
   play(() => {
     (cast, (max, max_id)) = (Cast.followed_up(), invited("max", :mediator))
     coordinator = signed_in("admin")
-    cast.lose_mia(:disabled)
+    cast.befall_mia(:disabled)
     wait(10m)
     since = checkpoint()
     cast.report(cast.ann, 1, :not_working)
     expect nudged(since).is_empty()
 
-    coordinator.send(Server.oversight.hand_over(cast.id, Seen.of(cast.mia_id), max_id))
+    cast.hand_over(max_id)
     expect latest(cast, max) == ["not_working none", "none none"]
     coordinator.send(Server.people.set_disabled(cast.mia_id, false))
     expect latest(cast, signed_in("mia")) fails e and e.kind is :not_found
@@ -303,10 +302,10 @@ test "each mediator has their own count of reports to read, which a handover doe
     tab = open_follow_up(cast.mia)
     wait(3s)
     tab.close()
-    signed_in("admin").send(Server.oversight.hand_over(cast.id, Seen.of(cast.mia_id), max_id))
+    cast.hand_over(max_id)
     cast.report(cast.ann, 1, :working)
     expect to_do(max) == ["3 reports to read"]
-    signed_in("admin").send(Server.oversight.hand_over(cast.id, Seen.of(max_id), cast.mia_id))
+    cast.hand_over(cast.mia_id, from_id: max_id)
     expect to_do(cast.mia) == ["1 report to read"]
   })
 }

@@ -104,7 +104,7 @@ test "neither Bo nor a coordinator can tell that Ann has reported, with or witho
     cast = Cast.followed_up()
     if have_roles_changed {
       cast.promote_bo(:mediator)
-      cast.lose_mia(:disabled)
+      cast.befall_mia(:disabled)
     }
 
     wait(10m)

@@ -24,30 +24,7 @@ test "signing in takes the right password, which its owner can change" with scen
 }
 
 // ## Walking away
-
-test "half an hour after Ann walks away she's signed out, and only she gets her half message back"
-    with scenarios, test_tabs {
-  set_time_limit(2m)
-  play(() => {
-    cast = Cast()
-    tab = cast.open(cast.ann)
-    tab.type("Write to mia", "It started in")
-    wait(20m)
-    cast.mia.send(Server.threads.write(cast.id, cast.ann_id, "How are you?"))
-    wait(9m)
-    expect tab.is_visible("How are you?")
-    wait(2m)
-    expect tab.is_visible(limit_notice) and is_signed_out(cast.ann)
-    for word in ["Noise", "How are", "It started"] { expect not tab.screen().contains(word) }
-
-    name = each("ann", "bo")
-    sign_in_by_form(tab, name, "a-password")
-    expect tab.value("Write to mia") == if name == "ann" { "It started in" } else { "" }
-    expect tab.is_visible("How are you?") == (name == "ann")
-    expect tab.screen().contains("It started") == (name == "ann")
-    expect tab.browser_messages().is_empty()
-  })
-}
+// unsent.tests has what becomes of unsent words then.
 
 test "typing for an hour keeps Ann signed in, and closing the browser doesn't"
     with scenarios, test_tabs {
@@ -200,70 +177,6 @@ test "a page that's left open shows nothing private, even offline, until its own
     if is_offline { tab.set_network(:ok) }
     sign_in_by_form(tab, if leftover is :error_page { "mia" } else { "ann" }, "a-password")
     expect tab.screen().contains(words)
-  })
-}
-
-test "whoever sits down next isn't told of unsent words, and can't go back to Ann's screens"
-    with scenarios, test_tabs {
-  set_time_limit(2m)
-  play(() => {
-    cast = Cast()
-    _ = cast.ann_writes("Shut up!")
-    tab = cast.open(cast.ann)
-    tab.click("Home")
-    tab.click("Noise")
-    tab.type("Write to mia", "It started in")
-    wait(31m)
-    if each(true, false) { tab.click("Start over") }
-    sign_in_by_form(tab, "bo", "a-password")
-    for step in 0..3 {
-      if step > 0 { tab.back() }
-      for secret in ["It started", "Shut up", "With bo"] {
-        expect not tab.screen().contains(secret)
-      }
-    }
-
-    expect tab.browser_messages().is_empty()
-  })
-}
-
-pub type WayOut = sign_out | home_link | back
-
-pub fn try_to_leave(tab: BrowserTab, way: WayOut) {
-  match way {
-    :sign_out => tab.click("Sign out")
-    :home_link => tab.click("Home")
-    :back => tab.back()
-  }
-}
-
-pub const leaving_question = "What you've written hasn't been sent. Leave and lose it?"
-
-test "a page locks while it's asking Ann about leaving, and keeps her words for her alone"
-    with scenarios, test_tabs {
-  set_time_limit(3m)
-  play(() => {
-    cast = Cast()
-    tab = cast.ann.open_tab("/")
-    tab.click("Noise")
-    tab.type("Write to mia", "half a thought")
-    try_to_leave(tab, WayOut.all[each(0..WayOut.all.size)])
-
-    // A real page stands still while the browser asks, though a scene's tab answers at once.
-    expect tab.browser_messages().is_empty()
-    wait(29m)
-    expect tab.is_visible(leaving_question)
-    wait(2m)
-    expect tab.is_visible(limit_notice) and is_signed_out(cast.ann)
-    for secret in ["half a", "written", "Leave", "Noise"] {
-      expect not tab.screen().contains(secret)
-    }
-
-    name = each("ann", "bo")
-    sign_in_by_form(tab, name, "a-password")
-    expect tab.value("Write to mia") == if name == "ann" { "half a thought" } else { "" }
-    expect not tab.is_visible(leaving_question) and tab.browser_messages().is_empty()
-    expect tab.screen().contains("half a") == (name == "ann")
   })
 }
 

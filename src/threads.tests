@@ -49,33 +49,6 @@ test "a message is saved once, whatever the network does" with test_tabs {
   })
 }
 
-test "unsent words aren't left on a shared computer" with test_tabs {
-  play(() => {
-    cast = Cast()
-    tab = cast.open(cast.ann)
-    tab.type("Write to mia", "nightmares")
-    wait(10s)
-    tab.reload()
-    expect tab.value("Write to mia") == "" and not tab.screen().contains("nightmares")
-  })
-}
-
-test "a link doesn't throw away an unsent message without asking" with test_tabs {
-  play(() => {
-    cast = Cast()
-    tab = cast.open(cast.ann)
-    tab.type("Write to mia", "It started in March.")
-    tab.click("Home")
-    tab.click("Stay")
-    expect tab.address().starts_with("/mediations/")
-    expect tab.value("Write to mia") == "It started in March."
-
-    tab.click("Send to mia")
-    tab.click("Home")
-    expect tab.address() == "/"
-  })
-}
-
 test "a full thread takes no more, but the neighbor's still does" {
   set_time_limit(2m)
   play(() => {

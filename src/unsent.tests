@@ -1,10 +1,10 @@
 // What becomes of words that haven't been sent, in each box that people write in.
 import test_tabs { BrowserTab, css }
 import server/scenarios { wait }
-import ./account { WayOut, leaving_question, try_to_leave }
 import ./cast { Cast }
-import ./helpers { sign_in_by_form }
+import ./helpers { is_signed_out, limit_notice, sign_in_by_form }
 import ./main { play }
+import ./threads
 
 with scenarios
 
@@ -45,6 +45,20 @@ fn Writing.open(self) -> BrowserTab {
 
 const words = "It started in March."
 
+// ## Leaving
+
+type WayOut = sign_out | home_link | back
+
+fn try_to_leave(tab: BrowserTab, way: WayOut) {
+  match way {
+    :sign_out => tab.click("Sign out")
+    :home_link => tab.click("Home")
+    :back => tab.back()
+  }
+}
+
+const leaving_question = "What you've written hasn't been sent. Leave and lose it?"
+
 test "every box that people write in asks before its words are lost, and only then" with test_tabs {
   set_time_limit(2m)
   play(() => {
@@ -79,6 +93,34 @@ test "from every box, each way out asks on the page, and loses the words only on
     if way is :home_link { tab.back() }
     if way is :back { tab.forward() }
     expect not tab.screen().contains(words) and tab.browser_messages().is_empty()
+  })
+}
+
+test "a link doesn't throw away an unsent message without asking" with test_tabs {
+  play(() => {
+    cast = Cast()
+    tab = cast.open(cast.ann)
+    tab.type("Write to mia", "It started in March.")
+    tab.click("Home")
+    tab.click("Stay")
+    expect tab.address().starts_with("/mediations/")
+    expect tab.value("Write to mia") == "It started in March."
+
+    tab.click("Send to mia")
+    tab.click("Home")
+    expect tab.address() == "/"
+  })
+}
+
+// test/shared_computer.sh checks that the browser leaves none in its own files either.
+test "a reload doesn't bring unsent words back" with test_tabs {
+  play(() => {
+    cast = Cast()
+    tab = cast.open(cast.ann)
+    tab.type("Write to mia", "nightmares")
+    wait(10s)
+    tab.reload()
+    expect tab.value("Write to mia") == "" and not tab.screen().contains("nightmares")
   })
 }
 
@@ -157,6 +199,84 @@ test "Cancel closes a dialog at once, and so does Escape if it's empty" with tes
     tab.type(writing.label, words)
     tab.click("Cancel")
     expect tab.count(css("dialog")) == 0 and not tab.screen().contains(words)
+  })
+}
+
+// ## Locking
+
+test "half an hour after Ann walks away she's signed out, and only she gets her half message back"
+    with test_tabs {
+  set_time_limit(2m)
+  play(() => {
+    cast = Cast()
+    tab = cast.open(cast.ann)
+    tab.type("Write to mia", "It started in")
+    wait(20m)
+    cast.mia.send(Server.threads.write(cast.id, cast.ann_id, "How are you?"))
+    wait(9m)
+    expect tab.is_visible("How are you?")
+    wait(2m)
+    expect tab.is_visible(limit_notice) and is_signed_out(cast.ann)
+    for word in ["Noise", "How are", "It started"] { expect not tab.screen().contains(word) }
+
+    name = each("ann", "bo")
+    sign_in_by_form(tab, name, "a-password")
+    expect tab.value("Write to mia") == if name == "ann" { "It started in" } else { "" }
+    expect tab.is_visible("How are you?") == (name == "ann")
+    expect tab.screen().contains("It started") == (name == "ann")
+    expect tab.browser_messages().is_empty()
+  })
+}
+
+test "whoever sits down next isn't told of unsent words, and can't go back to Ann's screens"
+    with test_tabs {
+  set_time_limit(2m)
+  play(() => {
+    cast = Cast()
+    _ = cast.ann_writes("Shut up!")
+    tab = cast.open(cast.ann)
+    tab.click("Home")
+    tab.click("Noise")
+    tab.type("Write to mia", "It started in")
+    wait(31m)
+    if each(true, false) { tab.click("Start over") }
+    sign_in_by_form(tab, "bo", "a-password")
+    for step in 0..3 {
+      if step > 0 { tab.back() }
+      for secret in ["It started", "Shut up", "With bo"] {
+        expect not tab.screen().contains(secret)
+      }
+    }
+
+    expect tab.browser_messages().is_empty()
+  })
+}
+
+test "a page locks while it's asking Ann about leaving, and keeps her words for her alone"
+    with test_tabs {
+  set_time_limit(3m)
+  play(() => {
+    cast = Cast()
+    tab = cast.ann.open_tab("/")
+    tab.click("Noise")
+    tab.type("Write to mia", "half a thought")
+    try_to_leave(tab, WayOut.all[each(0..WayOut.all.size)])
+
+    // A real page stands still while the browser asks, though a scene's tab answers at once.
+    expect tab.browser_messages().is_empty()
+    wait(29m)
+    expect tab.is_visible(leaving_question)
+    wait(2m)
+    expect tab.is_visible(limit_notice) and is_signed_out(cast.ann)
+    for secret in ["half a", "written", "Leave", "Noise"] {
+      expect not tab.screen().contains(secret)
+    }
+
+    name = each("ann", "bo")
+    sign_in_by_form(tab, name, "a-password")
+    expect tab.value("Write to mia") == if name == "ann" { "half a thought" } else { "" }
+    expect not tab.is_visible(leaving_question) and tab.browser_messages().is_empty()
+    expect tab.screen().contains("half a") == (name == "ann")
   })
 }
 

@@ -4,18 +4,13 @@
 # residents send at once, past their limit.
 PYTHONPATH="$(dirname "$0")/support" exec python3 -B - <<'END'
 import concurrent.futures
+from mediation import agree, close
 from server import call, running
 
 def fill_reports(mia, residents, id):
     wordings = [chr(0x1F600 + index) * 300 for index in range(50)]
-    for number, wording in enumerate(wordings, 1):
-        call(mia, "terms/propose", id=id, wording=wording)
-        seen = {"proposal": {"number": number, "wording": wording, "revision": 1}, "choice": None}
-        for cookie in residents:
-            call(cookie, "terms/answer", id=id, seen=seen, choice="accepted")
-    sizes = {thread["resident"]["id"]: len(thread["entries"]) for thread in call(mia, "threads/list", id=id)}
-    call(mia, "mediations/close", id=id, seen=call(mia, "agreement/terms", id=id), thread_sizes=sizes,
-         check_in_days=90)
+    agree(mia, residents, id, wordings)
+    close(mia, id, check_in_days=90)
 
     def is_taken(cookie, index):
         try:

@@ -5,6 +5,7 @@
 PYTHONPATH="$(dirname "$0")/support" exec python3 -B - <<'END'
 import concurrent.futures, pathlib, tempfile, time
 from chromium import Chromium, skip_if_missing
+from mediation import agree, close
 from server import call, running
 
 skip_if_missing()
@@ -99,15 +100,12 @@ def files_with(words, files):
 with running() as (mia, invite), tempfile.TemporaryDirectory() as folder:
     (ann, ann_id), (bo, bo_id) = invite("ann"), invite("bo")
     id, followed_id = [call(mia, "mediations/open", topic="Noise", first_id=ann_id, second_id=bo_id) for _ in range(2)]
-    for each_id in [id, followed_id]:
-        call(mia, "terms/propose", id=each_id, wording="Quiet after ten")
-    question = {"proposal": {"number": 1, "wording": "Quiet after ten", "revision": 1}, "choice": None}
+    call(mia, "terms/propose", id=id, wording="Quiet after ten")
     for cookie, resident_id in [(ann, ann_id), (bo, bo_id)]:
         call(cookie, "threads/write", id=id, resident_id=resident_id, text="Shut up!", purpose="pass_on")
-        call(cookie, "terms/answer", id=followed_id, seen=question, choice="accepted")
     call(mia, "relay/draft", id=id, sender_id=ann_id, number=1, seen="needs_draft", wording="Quieter, please.")
-    call(mia, "mediations/close", id=followed_id, seen=call(mia, "agreement/terms", id=followed_id),
-         thread_sizes={}, check_in_days=14)
+    agree(mia, [ann, bo], followed_id, ["Quiet after ten"])
+    close(mia, followed_id, check_in_days=14)
 
     visits = [ann_confides, ann_objects, ann_reports_and_asks, mia_writes, mia_proposes, mia_invites, mia_searches]
     with concurrent.futures.ThreadPoolExecutor(len(visits)) as pool:

@@ -74,7 +74,7 @@ pub proof fn is_what_is_sent(db: State, user: User, id: Text) {
 
   claim if mediations.mine(user, db) returns cards {
     every card in cards {
-      any seat in seats.all(db, user) {
+      any seat in seats.seats(db, user) {
         seat.id == card.id and card.waiting.follow_up == waiting.in_follow_up(db, seat)
       }
     }

@@ -68,7 +68,7 @@ fn overview(db: State, seat: Seat) -> Overview {
 }
 
 export query mine(user: User, db: State) -> List<Overview> {
-  seats.all(db, user).map(seat => overview(db, seat))
+  seats.seats(db, user).map(seat => overview(db, seat))
 }
 
 export query one(user: User, db: State, id: Text) -> Overview {
@@ -77,7 +77,7 @@ export query one(user: User, db: State, id: Text) -> Overview {
 
 // This is apart from the Overview, since a query that takes `db` can't read the accounts.
 export query stranded_ids(user: User) -> List<Text> {
-  stranded.ids_for(database.state(), database.members(), user)
+  stranded.stranded_ids(database.state(), database.members(), user)
 }
 
 // Whoever opens a mediation is its mediator. Returns its id.

@@ -75,7 +75,7 @@ pub spec fn is_in_open_mediation(db: State, user: User, id: Str) -> Bool {
 }
 
 // The user's seat in each of their mediations, newest first.
-pub fn all(db: State, user: User) -> List<Seat> {
+pub fn seats(db: State, user: User) -> List<Seat> {
   claim every found in result {
     found.user_id == user.id
       and db.mediations.row(found.id) == found.mediation

@@ -260,7 +260,7 @@ pub fn hidden_from_home(a: State, b: State, user: User) -> ProofOnly<Bool> fails
   proved require look_alike(a, b, user)
   claim result
 
-  own_seats = seats.all(a, user)
+  own_seats = seats.seats(a, user)
   prove every seat in own_seats {
     if waiting.for_seat(a, seat) returns in_a and waiting.for_seat(b, seat) returns in_b {
       identical(in_a, in_b)
@@ -330,7 +330,7 @@ pub fn hidden_from_stranded(a: State, b: State, accounts: Members, user: User) -
   proved require look_alike(a, b, user)
   claim result
 
-  same_outcome(a, b, db => stranded.ids_for(db, accounts, user))
+  same_outcome(a, b, db => stranded.stranded_ids(db, accounts, user))
 }
 
 pub fn hidden_from_own_request(a: State, b: State, user: User) -> ProofOnly<Bool> fails nothing {

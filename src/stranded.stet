@@ -26,7 +26,7 @@ pub fn needs_mediator(db: State, accounts: Members, mediation: Mediation) -> Boo
 
 // The ids of the mediations that need a mediator. A coordinator gets them all, and anyone else just
 // those that they're a resident in.
-pub fn ids_for(db: State, accounts: Members, user: User) -> List<Text> {
+pub fn stranded_ids(db: State, accounts: Members, user: User) -> List<Text> {
   claim every id: Text {
     result.has(id)
       == (db.mediations.row(id) is some(saved)

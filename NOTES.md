@@ -90,6 +90,6 @@ Follow-ups:
 - The first screen lists followed-up mediations between the open and the closed ones, with the finished ones last, and each group by its check-in's date. The mediator's has those with a term that isn't working ahead of all the rest, in that same order.
 
 Emails:
-- Someone who has news gets one email five minutes later, which covers all that came meanwhile. It has no names, topics or words from the app. An email that's already in its wait always goes, even if a check-in is then canceled or a mediator loses the mediation. She gets no others about it.
+- Someone who has news gets one email five minutes later, which covers all that came meanwhile. It has no names, topics or words from the app. One that's already in its wait still goes if a check-in is then moved or canceled. A mediator who has lost a mediation gets none about it, apart from one that was already in its wait.
 - Both residents are emailed when a check-in is set, is moved or comes, and when the mediator ends the follow-up. Closing with a check-in makes one email each. Whoever still has a term to report on three days after its date gets one reminder. A report emails the mediator, and finishing emails nobody.
 - An email that fell due while the server was down goes out once it's back. If the check-in's and the reminder both did, they make one. The log warns of an email only when it's late, and not during its wait.
